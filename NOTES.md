@@ -1,0 +1,39 @@
+# Notes
+
+## Open questions
+The brief leaves these open. Each has the answer that the app gives today.
+
+- **Is the product mix what was made, or what was examined?** The app only knows what was examined,
+  so it takes that for the mix, and a line has "made" a product once a piece of it was examined
+  there. If checkers sample some products more heavily than others, those count for more.
+- **May a closed week be reopened?** No. Closing is final, even for an admin, and even if the week
+  isn't over. The lead is warned first.
+- **May a lead correct a checker's tally?** No, not even if that checker has left.
+- **Does a raw rate include the products that the fair comparison leaves out?** Yes. It's the figure
+  that the workshop would have had without this app, so such a product can be why a pair reverses.
+
+## Rules that always hold
+
+### Who may see and do what
+- A **visitor** sees only the sign-in form. Nobody joins without an invitation.
+- A **checker** sees the products, the lines, the weeks and the pooled counts. They report tallies,
+  and see, amend and withdraw their own. They aren't told who reported any other, or what its note says.
+- A **quality lead** may do all that a checker may. They also list the products and lines, see every
+  tally and its checker, close weeks, and invite and disable checkers.
+- An **admin** may do all that a lead may, and gives out roles.
+
+### Tallies
+- Only a lead changes the list of products and lines.
+- Nobody reports a tally in someone else's name, or amends or withdraws someone else's.
+- Once a week is closed, no tally in it is added, amended or withdrawn.
+- Only a lead closes a week, and a closed week stays closed.
+- A tally has at least one piece, and never more faulty pieces than examined ones.
+- A tally is for a listed product on a listed line, and neither ever leaves the list.
+
+### The comparison
+- The fair comparison uses just the products that every compared line has made.
+- Every other product is listed as left out.
+- A product that wasn't checked on a line is never counted or shown as faultless there.
+- Every compared line is given the same mix, which is the whole workshop's.
+- A pair of lines is highlighted exactly when its raw order and its fair order are opposite. A tie
+  isn't an order, and rounding never decides one.
