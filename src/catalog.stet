@@ -1,0 +1,45 @@
+// The workshop's products and production lines.
+import calls
+import unicode
+import extra/text_order
+import server/backend { Tx, User }
+import ./access
+import ./state { State }
+
+pub type Kind = state.Kind
+pub type EntryName = state.EntryName
+
+pub data Entry { key id: Text, name: EntryName }
+pub data Catalog { lines: List<Entry>, products: List<Entry> }
+
+// Returns the lines or the products, in the order that a person would sort their names.
+pub fn entries(db: State, kind: Kind) -> List<Entry> {
+  var found = List<Entry>()
+  for row in db.catalog.all() {
+    saved = row.value()
+    if saved.kind == kind { found.push(Entry { id: row.key(), name: saved.name }) }
+  }
+
+  text_order.sort_by(edit found, entry => entry.name)
+  found
+}
+
+export query list(_user: User, db: State) -> Catalog {
+  Catalog { lines: entries(db, :line), products: entries(db, :product) }
+}
+
+export mutation add(user: User, edit db: State, edit tx: Tx, kind: Kind, name: EntryName) {
+  access.check_lead(user, "change the products and lines")
+  id = tx.new_id()
+  db.catalog.insert(id, state.Entry { kind, name: free_name(db, id, kind, name) })
+}
+
+// Trims a name for the entry `id`, and refuses it if another entry of that kind has it.
+fn free_name(db: State, id: Str, kind: Kind, typed: EntryName) -> EntryName {
+  holder = db.catalog.find(it => it.name, state.name_key(kind, typed))
+  if holder is some((other_id, other)) and other_id != id {
+    fail calls.invalid("There's already a {kind.name} called {other.name}.", field: "name")
+  }
+
+  EntryName.of(unicode.trim(typed)) else fail calls.invalid("Enter a name.", field: "name")
+}
