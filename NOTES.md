@@ -37,3 +37,7 @@ The brief leaves these open. Each has the answer that the app gives today.
 - Every compared line is given the same mix, which is the whole workshop's.
 - A pair of lines is highlighted exactly when its raw order and its fair order are opposite. A tie
   isn't an order, and rounding never decides one.
+
+## Other rules that a user would notice
+- Two lines, or two products, can't have names that differ only in case or in spaces at their ends.
+- A line or a product is retired, and never deleted. Renaming one renames it in closed weeks too.

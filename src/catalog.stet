@@ -1,5 +1,5 @@
 // The workshop's products and production lines.
-import calls
+import calls { Edit }
 import unicode
 import extra/text_order
 import server/backend { Tx, User }
@@ -9,7 +9,7 @@ import ./state { State }
 pub type Kind = state.Kind
 pub type EntryName = state.EntryName
 
-pub data Entry { key id: Text, name: EntryName }
+pub data Entry { key id: Text, name: EntryName, is_retired: Bool }
 pub data Catalog { lines: List<Entry>, products: List<Entry> }
 
 // Returns the lines or the products, in the order that a person would sort their names.
@@ -17,7 +17,9 @@ pub fn entries(db: State, kind: Kind) -> List<Entry> {
   var found = List<Entry>()
   for row in db.catalog.all() {
     saved = row.value()
-    if saved.kind == kind { found.push(Entry { id: row.key(), name: saved.name }) }
+    if saved.kind == kind {
+      found.push(Entry { id: row.key(), name: saved.name, is_retired: saved.is_retired })
+    }
   }
 
   text_order.sort_by(edit found, entry => entry.name)
@@ -32,6 +34,18 @@ export mutation add(user: User, edit db: State, edit tx: Tx, kind: Kind, name: E
   access.check_lead(user, "change the products and lines")
   id = tx.new_id()
   db.catalog.insert(id, state.Entry { kind, name: free_name(db, id, kind, name) })
+}
+
+export mutation rename(user: User, edit db: State, id: Text, name: Edit<EntryName>) -> EntryName {
+  var entry = access.entry_to_change(db, user, id)
+  entry.name = free_name(db, id, entry.kind, name.over(entry.name))
+  db.catalog.put(id, entry)
+  entry.name
+}
+
+export mutation set_retired(user: User, edit db: State, id: Text, is_retired: Bool) {
+  entry = access.entry_to_change(db, user, id)
+  db.catalog.put(id, state.Entry { ..entry, is_retired })
 }
 
 // Trims a name for the entry `id`, and refuses it if another entry of that kind has it.

@@ -1,9 +1,14 @@
 import test_tabs { css, open_tab }
-import server/scenarios { anonymous }
+import server/scenarios { TestClient, anonymous }
 import ./account { join_by_form, joined, signed_in }
 import ./main { play }
 
 with scenarios
+
+pub fn entry_id(client: TestClient, name: Str) -> Text {
+  Catalog { lines, products } = client.send(Server.catalog.list())
+  copy ((lines + products).first_where(entry => entry.name == name) else panic("not listed")).id
+}
 
 test "a lead lists lines and products, which are sorted as people would" with test_tabs {
   play(() => {
@@ -34,11 +39,36 @@ test "two lines can't share a name, but a line and a product can" with test_tabs
   })
 }
 
-test "a checker can read the list but not add to it, and a visitor can do neither" with test_tabs {
+test "a lead renames a line, retires it and restores it" with test_tabs {
   play(() => {
+    lead = signed_in("admin")
+    lead.send(Server.catalog.add(:line, "north"))
+    lead.send(Server.catalog.add(:line, "South"))
+    tab = lead.open_tab("/workshop")
+    tab.click("Rename north")
+    tab.type("Name", "south")
+    tab.click("Save")
+    expect tab.has_text(css("main"), "There's already a line called South.")
+    tab.type("Name", "North")
+    tab.click("Save")
+
+    tab.click("Retire North")
+    expect tab.texts(css("li.retired .name")) == ["North"]
+    tab.click("Restore North")
+    expect tab.count(css("li.retired")) == 0
+  })
+}
+
+test "a checker can read the list but not change it, and a visitor can do neither" with test_tabs {
+  play(() => {
+    signed_in("admin").send(Server.catalog.add(:line, "North"))
     ann = joined("ann")
-    expect not ann.open_tab("/workshop").is_visible("Add line")
-    expect ann.send(Server.catalog.add(:line, "North")) fails e
+    north = entry_id(ann, "North")
+    expect ann.open_tab("/workshop").count(css("main button")) == 0
+    expect ann.send(Server.catalog.set_retired(north, true)) fails e and e.kind is :forbidden
+    expect ann.send(Server.catalog.rename(north, Edit.of("North", "Mine"))) fails e
+      and e.kind is :forbidden
+    expect ann.send(Server.catalog.add(:line, "South")) fails e
       and e.message == "Only a quality lead can change the products and lines."
     expect anonymous().send(Server.catalog.list()) fails e and e.kind is :signed_out
   })

@@ -15,8 +15,8 @@ pub type EntryName = Text
 
 pub type Kind = line | product
 
-// A production line or a product.
-pub data Entry { kind: Kind, name: EntryName }
+// A production line or a product. A retired one takes no new tallies, and keeps its old ones.
+pub data Entry { kind: Kind, name: EntryName, is_retired: Bool = false }
 
 pub data EntryIndexes { name: store.Index<Text> }
 
@@ -63,6 +63,14 @@ pub State is saved_state.Stored {
     tx.guard_rule("only a lead can set someone else's name", only_own_name or is_lead)
 
     listed_by_lead = catalog.all_changes(before.catalog, (_, _, _) => is_lead)
-    tx.guard_rule("only a lead changes the products and lines", listed_by_lead)
+    kept_catalog = tx.keeps_rule("only a lead changes the products and lines", listed_by_lead)
+    proved require kept_catalog
+
+    stays_listed = catalog.all_changes(before.catalog, (_, old_entry, new_entry) => {
+      old_entry is none or old_entry?.kind == new_entry?.kind
+    })
+
+    kept_entries = tx.keeps_rule("a product or a line never leaves the list", stays_listed)
+    proved require kept_entries
   }
 }

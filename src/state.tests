@@ -27,3 +27,11 @@ test "only a lead changes the products and lines" {
   expect is_allowed("lea", :lead, db => db.catalog.put(id, south))
   expect not is_allowed("ann", :checker, db => db.catalog.put(id, south))
 }
+
+test "a product or a line never leaves the list" {
+  expect not is_allowed("lea", :admin, db => db.catalog.remove("north"))
+  expect not is_allowed("lea", :admin, db => db.catalog.put("north", Entry {
+    kind: :product,
+    name: "North",
+  }))
+}

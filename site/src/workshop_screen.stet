@@ -1,4 +1,5 @@
 // The lists of lines and products, which a lead keeps.
+import editing { Draft }
 import ../../src/account
 import ../../src/catalog { Entry, Kind }
 import ./layout { Shell }
@@ -20,6 +21,11 @@ view WorkshopScreen() at "/workshop" in Shell {
     <EntryList title="Production lines" kind={:line} entries={@listed.lines} may_change={@is_lead}/>
     <EntryList title="Products" kind={:product} entries={@listed.products} may_change={@is_lead}/>
   </div>
+  if @is_lead {
+    <p class="muted">
+      "A retired line or product takes no new tallies. Its earlier ones still count."
+    </p>
+  }
 }
 
 view EntryList(title: Str, kind: Kind, entries: [Entry], may_change: Bool) {
@@ -28,7 +34,7 @@ view EntryList(title: Str, kind: Kind, entries: [Entry], may_change: Bool) {
     if may_change { <NewEntryForm kind={kind}/> }
     if entries.is_empty() { <p class="empty">"No {kind.name}s yet."</p> }
     <ul class="list" id="all-{kind.name}s">
-      for entry in entries { <li><div class="name">{entry.name}</div></li> }
+      for entry in entries { <EntryRow entry={entry} may_change={may_change}/> }
     </ul>
   </section>
 }
@@ -45,5 +51,49 @@ view NewEntryForm(kind: Kind) {
       <input name="name" aria-label="New {kind.name}" placeholder="New {kind.name}" required/>
     </div>
     <button>"Add {kind.name}"</button>
+  </form>
+}
+
+view EntryRow(entry: Entry, may_change: Bool) {
+  var is_renaming = false
+
+  <li class.retired={entry.is_retired} tabindex="-1">
+    if @is_renaming {
+      <RenameForm entry={entry} on.close={@is_renaming = false}/>
+    } else {
+      <div class="name">{entry.name}</div>
+      if entry.is_retired { <span class="badge">"Retired"</span> }
+      if may_change {
+        <button class="ghost small" aria-label="Rename {entry.name}" on.click={@is_renaming = true}>
+          "Rename"
+        </button>
+        verb = if entry.is_retired { "Restore" } else { "Retire" }
+        <button
+          class="ghost small"
+          aria-label="{verb} {entry.name}"
+          on.click={await Server.catalog.set_retired(entry.id, not entry.is_retired)}
+        >
+          {verb}
+        </button>
+      }
+    }
+  </li>
+}
+
+view RenameForm(entry: Entry, on.close) {
+  var draft = Draft.of(entry.name)
+
+  <form
+    class="row"
+    edits={edit @draft}
+    key={entry.id}
+    on.submit={
+      await Server.catalog.rename(entry.id, form)
+      on.close()
+    }
+  >
+    <div><input aria-label="Name" value={edit @draft} required autofocus/></div>
+    <button class="primary">"Save"</button>
+    <button type="button" on.click={on.close()}>"Cancel"</button>
   </form>
 }

@@ -1,0 +1,1 @@
+.retired .name { color: var(--muted-foreground) }
