@@ -41,3 +41,6 @@ The brief leaves these open. Each has the answer that the app gives today.
 ## Other rules that a user would notice
 - Two lines, or two products, can't have names that differ only in case or in spaces at their ends.
 - A line or a product is retired, and never deleted. Renaming one renames it in closed weeks too.
+- A week runs from Monday to Sunday, in the server's time zone. A tally can be reported late, for any
+  week that's still open, but not for one that hasn't begun.
+- A tally has at most 1,000,000 pieces. Several for the same product and line add up.

@@ -2,8 +2,9 @@
 // themselves.
 import calls
 import server/backend { User }
+import server/private_rows { Private }
 import ./roles { Role }
-import ./state { Entry, State }
+import ./state { Entry, State, Tally }
 
 pub fn is_lead(user: User) -> Bool { user.role >= Role.lead.rank() }
 
@@ -16,4 +17,11 @@ pub fn entry_to_change(db: State, user: User, id: Str) -> Entry {
   check_lead(user, "change the products and lines")
   db.catalog.get(id)
     else fail calls.not_found("That isn't one of the workshop's products or lines.")
+}
+
+// Returns none if the user may not see this tally.
+pub fn read_tally(user: User, stored: Private<Tally>) -> Tally? {
+  claim (result is not none) == (stored.owner == user.id or user.role >= Role.lead.rank())
+
+  stored.read(private_rows.read_as(if is_lead(user) { stored.owner } else { user.id }))
 }

@@ -1,9 +1,12 @@
 import server/access_test { Customer }
-import server/scenarios { anonymous }
+import server/scenarios { TestClient, anonymous }
 import server/two_worlds
+import ../share/calendar { this_week }
 import ./account { joined, signed_in }
 import ./main { play }
 import ./people { invited }
+import ./tallies { Report, add_tally, open_workshop, report_of }
+import ./catalog
 
 // This fails if a checker can see or change what's another's, or use what's only for leads. It
 // finds each export by itself, so what the workshop is meant to share is listed here.
@@ -21,15 +24,34 @@ test "each route keeps users apart" with scenarios {
 test "only a lead can tell what someone's email address is" with scenarios {
   set_time_limit(5m)
   two_worlds.run(play, worlds => {
-    (admin, (bo, _)) = (signed_in("admin"), invited("bo"))
+    (lea, bo) = (open_workshop(), joined("bo"))
     _ = worlds.secretly_either(
-      owner: admin,
+      owner: lea,
       outsiders: [bo, anonymous()],
-      () => admin.post_call(Server.people.invite("Ann", "ann@example.com", :checker)),
-      () => admin.post_call(Server.people.invite("Ann", "amy@example.com", :checker)),
+      () => lea.post_call(Server.people.invite("Ann", "ann@example.com", :checker)),
+      () => lea.post_call(Server.people.invite("Ann", "amy@example.com", :checker)),
     )
+    work_as_checker(bo)
   })
 }
+
+test "a checker can't tell who reported another's tally, or what its note says" with scenarios {
+  set_time_limit(5m)
+  two_worlds.run(play, worlds => {
+    (lea, ann, bo, cy) = (open_workshop(), joined("ann"), joined("bo"), joined("cy"))
+    report = report_of(lea, "North", "Mugs", 100, 30)
+    _ = worlds.secretly_either(
+      owner: lea,
+      outsiders: [bo, anonymous()],
+      () => ann.post_call(Server.tallies.add(this_week, Report { ..report, note: "Bo's shift" })),
+      () => cy.post_call(Server.tallies.add(this_week, report)),
+    )
+    work_as_checker(bo)
+  })
+}
+
+// Makes the calls whose arguments two_worlds can't make up by itself.
+fn work_as_checker(checker: TestClient) { add_tally(checker, "South", "Mugs", 50, 1) }
 
 // List what a lower role may use after `except`, so that a route that's added later is refused too.
 const only_for_admins = """
@@ -44,6 +66,12 @@ fn set_up_users(name: Str) -> Customer {
   expect signed_out.post("/_calls/sign_out", "").status() == 204
   ((clerk, _), (leaver, leaver_id)) =
     (invited("clerk-{name}", :lead), invited("left-{name}", :lead))
+
+  // Everyone sees the list, so a user's name in it would be taken for a leak.
+  number = access_test.names.find(name) else panic("the test chooses the names")
+  admin.send(Server.catalog.add(:line, "Line {number}"))
+  admin.send(Server.catalog.add(:product, "Product {number}"))
+  add_tally(user, "Line {number}", "Product {number}", 100, 3)
   Customer {
     people: [user],
     staff: [copy admin, copy clerk],  // They may see every user's data.

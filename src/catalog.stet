@@ -26,6 +26,18 @@ pub fn entries(db: State, kind: Kind) -> List<Entry> {
   found
 }
 
+pub fn name_of(db: State, id: Str) -> Text {
+  db.catalog.get(id)?.name else panic("a tally's line and product stay listed")
+}
+
+pub fn check_in_use(db: State, kind: Kind, id: Str) {
+  if db.catalog.get(id) is some(entry) and entry.kind == kind {
+    if entry.is_retired { fail calls.invalid("{entry.name} has been retired.") }
+  } else {
+    fail calls.invalid("Choose a {kind.name}.")
+  }
+}
+
 export query list(_user: User, db: State) -> Catalog {
   Catalog { lines: entries(db, :line), products: entries(db, :product) }
 }

@@ -2,8 +2,10 @@
 // synced to a log on disk before the reply is sent.
 import unicode
 import server/members
+import server/private_rows { Private }
 import server/saved_state
 import server/store
+import ../share/calendar { Week }
 import ./roles { Role }
 
 // A form shows the message that follows each `where`.
@@ -28,10 +30,29 @@ pub EntryIndexes is store.Indexes<Text, Entry> {
 
 pub fn name_key(kind: Kind, name: Str) -> Text { "{kind.name} {unicode.name_key(name)}" }
 
+pub type Examined = Int where 1 <= it <= 1_000_000, "Enter a number from 1 to 1,000,000."
+pub type Faulty = Int where 0 <= it <= 1_000_000, "Enter a number from 0 to 1,000,000."
+pub type Note = Text where it.char_count() <= 200, "Keep the note to 200 characters."
+
+// The part of a tally that its checker fills in.
+pub data Report {
+  line_id: Text,
+  product_id: Text,
+  examined: Examined,
+  faulty: Faulty,
+  note: Note = "",
+} where faulty <= examined, "There can't be more faulty pieces than were examined."
+
+pub data Tally { report: Report, reported_at: Moment }
+
 pub type State {
   // By user id. Show these to others, and not email addresses.
   pub names: store.Table<Text, UserName> = store.Table(),
   pub catalog: store.Table<Text, Entry, store.InMemory, EntryIndexes> = store.Table(),  // by id
+
+  // By week and id. Each belongs to its checker, so that nobody is blamed for the faults they
+  // found.
+  pub tallies: store.Table<(Week, Text), Private<Tally>> = store.Table(),
 }
 
 pub State is store.Tables
@@ -56,7 +77,7 @@ pub State is saved_state.Stored {
 
   // This runs after every change. If a rule is broken, nothing is saved.
   fn rules(before: State, after: State, edit tx: saved_state.Tx) {
-    State { names, catalog } = after
+    State { names, catalog, tallies } = after
     is_lead = tx.role >= Role.lead.rank()
 
     only_own_name = names.all_changes(before.names, (user_id, _, _) => user_id == tx.user_id)
@@ -72,5 +93,22 @@ pub State is saved_state.Stored {
 
     kept_entries = tx.keeps_rule("a product or a line never leaves the list", stays_listed)
     proved require kept_entries
+
+    only_own_tallies = tallies.all_old_rows(before.tallies, tally => tally.owner == tx.user_id)
+      and tallies.all_new_values(before.tallies, tally => tally.owner, id => id == tx.user_id)
+    kept_owners =
+      tx.keeps_rule("a checker adds, amends and withdraws only their own tallies", only_own_tallies)
+    proved require kept_owners
+  }
+
+  fn invariants(before: State, after: State, edit checks: saved_state.Checks) {
+    is_listed = after.tallies.all_changes(before.tallies, (_, _, new_tally) => {
+      stored = new_tally else return true
+      stored.read(private_rows.read_as(stored.owner)) is some(tally)
+        and after.catalog.get(tally.report.line_id)?.kind == :line
+        and after.catalog.get(tally.report.product_id)?.kind == :product
+    })
+
+    checks.guard_rule("a tally is for a listed product on a listed line", is_listed)
   }
 }

@@ -1,11 +1,24 @@
 // These tests break each rule on purpose. The mutations never do, so nothing else would notice if a
 // rule were weakened or removed.
+import ../share/calendar { this_week }
 
+// Ann has reported one tally.
 fn sample_state() -> State {
   var sample = State {}
   sample.catalog.insert("north", Entry { kind: :line, name: "North" })
   sample.catalog.insert("mugs", Entry { kind: :product, name: "Mugs" })
+  sample.tallies.insert((this_week, "1"), tally_by("ann", faulty: 1))
   sample
+}
+
+fn tally_by(
+  checker_id: Str,
+  faulty: Int = 2,
+  line_id: Str = "north",
+  product_id: Str = "mugs",
+) -> Private<Tally> {
+  report = Report { line_id, product_id, examined: 10, faulty }
+  Private(checker_id, Tally { report, reported_at: Moment.epoch() })
 }
 
 fn is_allowed(user_id: Str, role: Role, make_edit: fn(edit State)) -> Bool {
@@ -34,4 +47,25 @@ test "a product or a line never leaves the list" {
     kind: :product,
     name: "North",
   }))
+}
+
+test "a checker adds, amends and withdraws only their own tallies" {
+  anns = (this_week, "1")
+  new = (this_week, "2")
+  expect is_allowed("ann", :checker, db => db.tallies.put(each(anns, new), tally_by("ann")))
+  expect is_allowed("ann", :checker, db => db.tallies.remove(anns))
+
+  for role in Role.all {
+    expect not is_allowed("bo", role, db => db.tallies.put(new, tally_by("ann")))
+    expect not is_allowed("bo", role, db => db.tallies.put(anns, tally_by("ann")))
+    expect not is_allowed("bo", role, db => db.tallies.put(anns, tally_by("bo")))
+    expect not is_allowed("bo", role, db => db.tallies.remove(anns))
+  }
+}
+
+test "a tally is for a listed product on a listed line" {
+  (line_id, product_id) =
+    each(("west", "mugs"), ("north", "jugs"), ("mugs", "mugs"), ("north", "north"))
+  tally = tally_by("ann", line_id: line_id, product_id: product_id)
+  expect not is_allowed("ann", :checker, db => db.tallies.put((this_week, "2"), tally))
 }

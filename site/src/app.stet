@@ -8,6 +8,7 @@ import ./compare_screen
 import ./people_screen
 import ./reset_screens
 import ./sign_in { SignInForm }
+import ./tallies_screen
 import ./workshop_screen
 
 // The page's settings, which an ordinary app leaves as they are.

@@ -1,0 +1,38 @@
+// One week's tallies, and the form for reporting another.
+import ../../share/calendar { Week, week_name }
+import ../../src/account
+import ../../src/catalog
+import ../../src/tallies
+import ./layout { Shell }
+import ./tally_forms { NewTallyForm }
+import ./tally_table { TallyTable }
+import ./week_stepper { WeekStepper }
+import ./wording { dates_text }
+
+view TalliesScreen(edit week: Week? = none) at "/tallies" in Shell {
+  live sheet = await Server.tallies.sheet(@week)
+  live listed = await Server.catalog.list()
+  live is_lead = await Server.account.is_lead()
+
+  <title>"Tallies"</title>
+  <header>
+    <hgroup>
+      <h1>"{week_name(@sheet.week)} tallies"</h1>
+      <p>{dates_text(@sheet.week, @sheet.week)}</p>
+    </hgroup>
+    <WeekStepper week={@sheet.week} this_week={@sheet.this_week} on.step={@week = value}/>
+  </header>
+
+  if @sheet.week > @sheet.this_week {
+    <p class="empty">"This week hasn't begun yet."</p>
+  } else {
+    <NewTallyForm key={@sheet.week} week={@sheet.week} listed={@listed}/>
+  }
+
+  <section>
+    <h2>
+      if @is_lead { "Everyone's tallies" } else { "Your tallies" }
+    </h2>
+    <TallyTable tallies={@sheet.tallies} shows_checkers={@is_lead}/>
+  </section>
+}

@@ -1,0 +1,77 @@
+// The forms in which a checker enters a tally.
+import editing { Draft }
+import widgets/toasts
+import ../../share/calendar { Week, week_name }
+import ../../src/catalog { Catalog, Entry }
+import ../../src/tallies { Report }
+import ./layout { Field }
+
+pub view NewTallyForm(week: Week, listed: Catalog) {
+  var draft = Draft<Report>.blank()
+
+  if listed.lines.all(line => line.is_retired)
+      or listed.products.all(product => product.is_retired) {
+    <p class="empty">
+      <span>
+        "A quality lead first has to list a line and a product in the "
+        <a href="/workshop">"workshop"</a> "."
+      </span>
+    </p>
+  } else {
+    <form
+      class="card"
+      edits={edit @draft}
+      key={week}
+      on.submit={
+        await Server.tallies.add(week, form)
+        form.reset()
+        toasts.show("Your tally is in {week_name(week)}.", kind: :success)
+      }
+    >
+      <h2>"Report a tally"</h2>
+      <ReportFields report={edit @draft} listed={listed}/>
+      <div class="row">
+        <button class="primary">"Add tally"</button>
+        <small class="muted">
+          "Everyone sees the counts. Only you and the leads see your name and note."
+        </small>
+      </div>
+    </form>
+  }
+}
+
+view ReportFields(edit report: Draft<Report>, listed: Catalog) {
+  <div class="fields">
+    <EntrySelect label="Line" chosen={edit @report.line_id} entries={listed.lines}/>
+    <EntrySelect label="Product" chosen={edit @report.product_id} entries={listed.products}/>
+    <Field
+      label="Pieces examined"
+      value={edit @report.examined}
+      inputmode="numeric"
+      autocomplete="off"
+      required
+    />
+    <Field
+      label="Faulty pieces"
+      value={edit @report.faulty}
+      inputmode="numeric"
+      autocomplete="off"
+      required
+    />
+  </div>
+  <Field label="Note (optional)" value={edit @report.note} autocomplete="off"/>
+}
+
+view EntrySelect(label: Str, edit chosen: Draft<Text>, entries: [Entry]) {
+  <div>
+    <label>
+      {label}
+      <select value={edit @chosen} required>
+        <option value="">"Choose…"</option>
+        for entry in entries if not entry.is_retired or entry.id == @chosen.text() {
+          <option value={entry.id}>{entry.name}</option>
+        }
+      </select>
+    </label>
+  </div>
+}

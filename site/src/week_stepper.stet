@@ -1,0 +1,30 @@
+// Buttons that move a screen to another week.
+import icons { Icon }
+import ../../share/calendar { Week, weeks_after }
+
+// `on.step` is given none for the current week, so that the screen goes on following the calendar.
+pub view WeekStepper(week: Week, this_week: Week, on.step: Week?) {
+  live earlier = weeks_after(week, -1)
+
+  <div class="row" role="group" aria-label="Week">
+    if week != this_week {
+      <button class="ghost" on.click={on.step(none)}>"Back to this week"</button>
+    }
+    <button
+      class="icon"
+      aria-label="A week earlier"
+      disabled={@earlier is none}
+      on.click={on.step(@earlier)}
+    >
+      <Icon name={icons.chevron_left}/>
+    </button>
+    <button
+      class="icon"
+      aria-label="A week later"
+      disabled={week >= this_week}
+      on.click={on.step(weeks_after(week, 1))}
+    >
+      <Icon name={icons.chevron_right}/>
+    </button>
+  </div>
+}

@@ -1,0 +1,18 @@
+// How figures and dates are written, so that every screen agrees.
+import locale
+import messages { DateStyle }
+import ../../share/calendar { Week }
+
+// Only a count with no faults at all is shown as zero.
+pub fn rate_text(rate: F64) -> Text {
+  if 0.0 < rate < 0.0001 { "<{percent(0.0001)}" } else { percent(rate) }
+}
+
+fn percent(rate: F64) -> Text { locale.percent(rate, decimals: 2) }
+
+// From the Monday of `first` to the Sunday of `last`.
+pub fn dates_text(first: Week, last: Week) -> Text {
+  sunday = last.plus_days(6) else last  // The calendar's very last week has no Sunday.
+  style = if first.year == sunday.year { DateStyle.month_and_day } else { :medium }
+  "{locale.date(first, style)} – {locale.date(sunday)}"
+}

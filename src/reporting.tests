@@ -1,0 +1,113 @@
+// Scenes in which checkers and leads use the Tallies screen.
+import test_tabs { BrowserTab, css, role }
+import server/scenarios { wait }
+import ../share/calendar { last_week }
+import ./account { joined }
+import ./catalog { entry_id }
+import ./main { play }
+import ./tallies { add_tally, open_workshop, tallies_seen_by }
+
+with scenarios, test_tabs
+
+fn fill_in(tab: BrowserTab, line: Str, product: Str, examined: Str, faulty: Str) {
+  tab.type(role(:field, "Line"), line)
+  tab.type(role(:field, "Product"), product)
+  tab.type("Pieces examined", examined)
+  tab.type("Faulty pieces", faulty)
+}
+
+// The first `width` cells of each row of a table.
+pub fn table_rows(tab: BrowserTab, width: Int) -> List<Text> {
+  tab.texts(css("tbody tr > :nth-child(-n+{width})")).chunks(width).map(cells => cells.join(" | "))
+}
+
+test "a checker reports tallies, and reads them back with their rates and totals" {
+  play(() => {
+    _ = open_workshop()
+    tab = joined("ann").open_tab("/tallies")
+    expect tab.is_visible("Week 9 tallies") and tab.is_visible("Mar 1 – Mar 7, 2027")
+    expect tab.is_visible("No tallies in this week.")
+    fill_in(tab, "North", "Teapots", "80", "6")
+    tab.click("Add tally")
+    expect tab.value("Pieces examined") == "" and tab.value("Faulty pieces") == ""
+    fill_in(tab, "South", "Mugs", "50000", "1")
+    tab.click("Add tally")
+
+    expect table_rows(tab, 5)
+      == ["Mugs | South | 50,000 | 1 | <0.01%", "Teapots | North | 80 | 6 | 7.50%"]
+    expect tab.is_visible("2 tallies: 50,080 examined, 7 faulty")
+  })
+}
+
+test "a mistake is explained, and what was typed stays" {
+  (examined, faulty, message) = each(
+    ("10", "11", "There can't be more faulty pieces than were examined."),
+    ("0", "0", "Enter a number from 1 to 1,000,000."),
+    ("10", "-1", "Enter a number from 0 to 1,000,000."),
+  )
+  play(() => {
+    (lea, tab) = (open_workshop(), joined("ann").open_tab("/tallies"))
+    fill_in(tab, "North", "Mugs", examined, faulty)
+    tab.click("Add tally")
+    expect tab.is_visible(message) and tab.value("Pieces examined") == examined
+    expect tallies_seen_by(lea).is_empty()
+  })
+}
+
+test "a blank count of faults isn't taken for zero" {
+  play(() => {
+    (lea, tab) = (open_workshop(), joined("ann").open_tab("/tallies"))
+    fill_in(tab, "North", "Mugs", "10", "")
+    tab.click("Add tally")
+    expect tallies_seen_by(lea).is_empty()
+  })
+}
+
+test "a late tally goes in the week that's shown" {
+  play(() => {
+    (lea, tab) = (open_workshop(), joined("ann").open_tab("/tallies"))
+    expect tab.is_disabled("A week later")
+    tab.click("A week earlier")
+    fill_in(tab, "North", "Mugs", "10", "1")
+    tab.click("Add tally")
+    expect tab.is_visible("Your tally is in Week 8.")
+    expect tallies_seen_by(lea, week: last_week).size == 1 and tallies_seen_by(lea).is_empty()
+  })
+}
+
+test "a tally is added once, whatever the network does" {
+  play(() => {
+    (lea, tab) = (open_workshop(), joined("ann").open_tab("/tallies"))
+    fill_in(tab, "North", "Mugs", "10", "1")
+    tab.set_network(each(:lost_request(1), :lost_reply(1), :repeat(5s)))
+    tab.click("Add tally")
+    wait(45s)
+    expect tallies_seen_by(lea).size == 1
+  })
+}
+
+test "a checker is told if their product was retired while they typed" {
+  play(() => {
+    (lea, tab) = (open_workshop(), joined("ann").open_tab("/tallies"))
+    fill_in(tab, "North", "Mugs", "10", "1")
+    for name in ["Mugs", "Vases"] {
+      lea.send(Server.catalog.set_retired(entry_id(lea, name), true))
+    }
+
+    wait(15s)
+    expect tab.count(css("option", text: "Vases")) == 0
+    tab.click("Add tally")
+    expect tab.is_visible("Mugs has been retired.")
+  })
+}
+
+test "a lead's open screen gains each checker's tallies, with their names" {
+  play(() => {
+    tab = open_workshop().open_tab("/tallies")
+    add_tally(joined("ann"), "North", "Mugs", 40, 1)
+    add_tally(joined("bo"), "East", "Vases", 10, 0)
+    wait(15s)
+    expect table_rows(tab, 6)
+      == ["Vases | East | 10 | 0 | 0.00% | bo", "Mugs | North | 40 | 1 | 2.50% | ann"]
+  })
+}
