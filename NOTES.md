@@ -44,3 +44,4 @@ The brief leaves these open. Each has the answer that the app gives today.
 - A week runs from Monday to Sunday, in the server's time zone. A tally can be reported late, for any
   week that's still open, but not for one that hasn't begun.
 - A tally has at most 1,000,000 pieces. Several for the same product and line add up.
+- An amended tally shows what it first said. A withdrawn one is gone.

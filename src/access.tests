@@ -1,3 +1,4 @@
+import calls { Seen }
 import server/access_test { Customer }
 import server/scenarios { TestClient, anonymous }
 import server/two_worlds
@@ -5,7 +6,7 @@ import ../share/calendar { this_week }
 import ./account { joined, signed_in }
 import ./main { play }
 import ./people { invited }
-import ./tallies { Report, add_tally, open_workshop, report_of }
+import ./tallies { Report, add_tally, amend_faulty, open_workshop, report_of, tallies_seen_by }
 import ./catalog
 
 // This fails if a checker can see or change what's another's, or use what's only for leads. It

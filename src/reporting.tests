@@ -111,3 +111,32 @@ test "a lead's open screen gains each checker's tallies, with their names" {
       == ["Vases | East | 10 | 0 | 0.00% | bo", "Mugs | North | 40 | 1 | 2.50% | ann"]
   })
 }
+
+pub fn amend_by_form(tab: BrowserTab, faulty: Str) {
+  tab.type(css("dialog .fields > :last-child input"), faulty)
+  tab.click("Save")
+}
+
+test "a checker amends a tally twice, the lead sees what it first said, and it's withdrawn" {
+  play(() => {
+    (lea, ann) = (open_workshop(), joined("ann"))
+    add_tally(ann, "North", "Mugs", 200, 50)
+    tab = ann.open_tab("/tallies")
+    for faulty in ["4", "5"] {
+      tab.click("Amend Mugs on North")
+      amend_by_form(tab, faulty)
+    }
+
+    expect table_rows(tab, 5) == ["Mugs | North | 200 | 5 | 2.50%"]
+    office = lea.open_tab("/tallies")
+    expect office.is_visible("Amended from 50 faulty of 200 Mugs on North")
+    expect office.count(css("tbody button")) == 0
+
+    tab.click("Withdraw Mugs on North")
+    tab.click("Cancel")
+    expect tallies_seen_by(lea).size == 1
+    tab.click("Withdraw Mugs on North")
+    tab.click(css("dialog .danger"))
+    expect tab.is_visible("No tallies in this week.")
+  })
+}

@@ -43,7 +43,10 @@ pub data Report {
   note: Note = "",
 } where faulty <= examined, "There can't be more faulty pieces than were examined."
 
-pub data Tally { report: Report, reported_at: Moment }
+// What a tally said when it was first reported, and when it was last amended.
+pub data Amendment { original: Report, at: Moment }
+
+pub data Tally { report: Report, reported_at: Moment, amendment: Amendment? = none }
 
 pub type State {
   // By user id. Show these to others, and not email addresses.

@@ -1,6 +1,7 @@
 // What checkers report: how many pieces of a product they examined on a line, and how many were
 // faulty.
-import calls
+import calls { Edit, Seen }
+import fields
 import server/backend { Now, ServerZone, Tx, User }
 import server/private_rows { Private }
 import ../share/calendar { Week, week_name }
@@ -12,10 +13,22 @@ import ./weeks
 
 pub type Report = state.Report
 
+// A tally as its checker saw it when they chose to withdraw it.
 pub data Tally { key id: Text, week: Week, report: Report }
 
 // A tally, with the rest of what's shown for it.
-pub data ListedTally { tally: Tally, line: Text, product: Text, checker: Text, reported_at: Moment }
+pub data ListedTally {
+  tally: Tally,
+  line: Text,
+  product: Text,
+  rate: F64,
+  checker: Text,
+  reported_at: Moment,
+  first_reported_as: Text?,
+  may_change: Bool,
+}
+
+pub ListedTally is fields.Fields
 
 // One week's tallies, as far as the user may see them, with the newest first.
 pub data Sheet { week: Week, this_week: Week, tallies: List<ListedTally> }
@@ -35,12 +48,20 @@ fn visible_tallies(db: State, user: User, week: Week) -> List<ListedTally> {
       tally: Tally { id: row.key().1, week, report: saved.report },
       line: catalog.name_of(db, saved.report.line_id),
       product: catalog.name_of(db, saved.report.product_id),
+      rate: F64(saved.report.faulty) / F64(saved.report.examined),
       checker: account.name_of(db, stored.owner),
       reported_at: saved.reported_at,
+      first_reported_as: saved.amendment.map(it => describe(db, it.original)),
+      may_change: access.change_refusal(user, stored) is none,
     })
   }
 
   listed
+}
+
+fn describe(db: State, report: Report) -> Text {
+  counts = "{report.faulty.with_commas()} faulty of {report.examined.with_commas()}"
+  "{counts} {catalog.name_of(db, report.product_id)} on {catalog.name_of(db, report.line_id)}"
 }
 
 export mutation add(
@@ -59,4 +80,34 @@ export mutation add(
   catalog.check_in_use(db, :product, report.product_id)
   tally = state.Tally { report, reported_at: tx.now }
   db.tallies.insert((week, tx.new_id()), Private(user.id, tally))
+}
+
+export mutation amend(
+  user: User,
+  edit db: State,
+  now: Now,
+  week: Week,
+  id: Text,
+  change: Edit<Report>,
+) -> Report {
+  saved = access.tally_to_change(db, user, week, id)
+  report = change.over(saved.report)
+  if report == saved.report { return report }
+
+  // A count can still be corrected after its line or its product has been retired.
+  if report.line_id != saved.report.line_id { catalog.check_in_use(db, :line, report.line_id) }
+  if report.product_id != saved.report.product_id {
+    catalog.check_in_use(db, :product, report.product_id)
+  }
+
+  amendment = state.Amendment { original: saved.amendment?.original else saved.report, at: now }
+  db.tallies.put((week, id), Private(user.id, state.Tally { ..saved, report, amendment }))
+  report
+}
+
+export mutation withdraw(user: User, edit db: State, seen: Seen<Tally>) {
+  Tally { id, week, .. } = seen.value
+  saved = access.tally_to_change(db, user, week, id)
+  seen.check_unchanged(Tally { id, week, report: saved.report })
+  db.tallies.remove((week, id))
 }

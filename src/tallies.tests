@@ -46,6 +46,11 @@ pub fn tallies_seen_by(client: TestClient, week: Week = this_week) -> List<Tally
   client.send(Server.tallies.sheet(week)).tallies.map(listed => listed.tally)
 }
 
+pub fn amend_faulty(checker: TestClient, tally: Tally, faulty: Int) {
+  change = Edit.of(tally.report, Report { ..tally.report, faulty })
+  _ = checker.send(Server.tallies.amend(tally.week, tally.id, change))
+}
+
 test "a checker sees their own tallies, a lead sees everyone's, and a visitor sees none" {
   play(() => {
     (lea, ann, bo) = (open_workshop(), joined("ann"), joined("bo"))
@@ -100,5 +105,54 @@ test "a tally counts once, even if the server crashes or its disk fails while it
     start([])
     same_call.send(adding)
     expect tallies_seen_by(lea).size == 1
+  })
+}
+
+test "nobody else can amend or withdraw a tally, not even a lead or an admin" {
+  play(() => {
+    (lea, ann) = (open_workshop(), joined("ann"))
+    add_tally(ann, "North", "Mugs", 100, 5)
+    tally = copy tallies_seen_by(ann)[0]
+    refusal = "Only the checker who reported a tally can change it."
+    for other in [joined("bo"), lea, signed_in("admin")] {
+      expect amend_faulty(other, tally, 0) fails e and e.message == refusal
+      expect other.send(Server.tallies.withdraw(Seen.of(tally))) fails e and e.message == refusal
+    }
+
+    expect tallies_seen_by(ann) == [tally]
+  })
+}
+
+test "a screen that's out of date can't amend or withdraw a tally" {
+  play(() => {
+    lea = open_workshop()
+    add_tally(lea, "North", "Mugs", 100, 5)
+    stale = copy tallies_seen_by(lea)[0]
+    amend_faulty(lea, stale, 6)
+    expect amend_faulty(lea, stale, 7) fails e and e.code == "changed_elsewhere"
+    expect lea.send(Server.tallies.withdraw(Seen.of(stale))) fails e
+      and e.code == "changed_elsewhere"
+
+    lea.send(Server.tallies.withdraw(Seen.of(tallies_seen_by(lea)[0])))
+    expect amend_faulty(lea, stale, 7) fails e and e.message == "That tally has been withdrawn."
+  })
+}
+
+test "a tally of a retired product can be corrected, but not moved to another that's retired" {
+  play(() => {
+    lea = open_workshop()
+    add_tally(lea, "North", "Mugs", 100, 5)
+    for name in ["North", "East", "Mugs", "Vases"] {
+      lea.send(Server.catalog.set_retired(entry_id(lea, name), true))
+    }
+
+    amend_faulty(lea, tallies_seen_by(lea)[0], 6)
+
+    tally = copy tallies_seen_by(lea)[0]
+    for (line, product) in [("North", "Vases"), ("East", "Mugs")] {
+      moved = Edit.of(tally.report, report_of(lea, line, product, 100, 6))
+      expect lea.send(Server.tallies.amend(this_week, tally.id, moved)) fails e
+        and e.message.ends_with("has been retired.")
+    }
   })
 }

@@ -4,7 +4,7 @@ import ../../src/account
 import ../../src/catalog
 import ../../src/tallies
 import ./layout { Shell }
-import ./tally_forms { NewTallyForm }
+import ./tally_forms { AmendDialog, NewTallyForm }
 import ./tally_table { TallyTable }
 import ./week_stepper { WeekStepper }
 import ./wording { dates_text }
@@ -13,6 +13,7 @@ view TalliesScreen(edit week: Week? = none) at "/tallies" in Shell {
   live sheet = await Server.tallies.sheet(@week)
   live listed = await Server.catalog.list()
   live is_lead = await Server.account.is_lead()
+  var amending_id: Text? = none
 
   <title>"Tallies"</title>
   <header>
@@ -33,6 +34,9 @@ view TalliesScreen(edit week: Week? = none) at "/tallies" in Shell {
     <h2>
       if @is_lead { "Everyone's tallies" } else { "Your tallies" }
     </h2>
-    <TallyTable tallies={@sheet.tallies} shows_checkers={@is_lead}/>
+    <TallyTable tallies={@sheet.tallies} shows_checkers={@is_lead} on.amend={@amending_id = value}/>
   </section>
+  if @sheet.tallies.first_where(row => row.tally.id == @amending_id) is some(row) {
+    <AmendDialog tally={row.tally} listed={@listed} on.close={@amending_id = none}/>
+  }
 }

@@ -1,9 +1,10 @@
 // The forms in which a checker enters a tally.
 import editing { Draft }
+import widgets/dialog
 import widgets/toasts
 import ../../share/calendar { Week, week_name }
 import ../../src/catalog { Catalog, Entry }
-import ../../src/tallies { Report }
+import ../../src/tallies { Report, Tally }
 import ./layout { Field }
 
 pub view NewTallyForm(week: Week, listed: Catalog) {
@@ -38,6 +39,28 @@ pub view NewTallyForm(week: Week, listed: Catalog) {
       </div>
     </form>
   }
+}
+
+pub view AmendDialog(tally: Tally, listed: Catalog, on.close) {
+  var draft = Draft.of(tally.report)
+
+  <dialog.AlertDialog aria-label="Amend your tally" on.close={on.close()}>
+    <form
+      edits={edit @draft}
+      key={tally.id}
+      on.submit={
+        await Server.tallies.amend(tally.week, tally.id, form)
+        on.close()
+      }
+    >
+      <h2>"Amend your tally"</h2>
+      <ReportFields report={edit @draft} listed={listed}/>
+      <footer>
+        <button type="button" on.click={on.close()}>"Cancel"</button>
+        <button class="primary">"Save"</button>
+      </footer>
+    </form>
+  </dialog.AlertDialog>
 }
 
 view ReportFields(edit report: Draft<Report>, listed: Catalog) {

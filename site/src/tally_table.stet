@@ -1,73 +1,72 @@
 // A week's tallies, to sort, search and filter.
-import fields
+import calls
 import locale
 import extra/data_table { column }
+import widgets/dialog
 import ../../src/tallies { ListedTally }
 import ./wording { rate_text }
 
-data Row {
-  id: Text,
-  line: Text,
-  product: Text,
-  examined: Int,
-  faulty: Int,
-  rate: F64,
-  checker: Text,
-  note: Text,
-  reported_at: Moment,
-}
-
-Row is fields.Fields
-
-fn row_of(listed: ListedTally) -> Row {
-  ListedTally { tally, line, product, checker, reported_at, .. } = listed
-  (examined, faulty) = (tally.report.examined, tally.report.faulty)
-  rate = F64(faulty) / F64(examined)
-  Row {
-    id: tally.id,
-    line,
-    product,
-    examined,
-    faulty,
-    rate,
-    checker,
-    note: tally.report.note,
-    reported_at,
-  }
-}
-
-pub view TallyTable(tallies: [ListedTally], shows_checkers: Bool) {
+pub view TallyTable(tallies: List<ListedTally>, shows_checkers: Bool, on.amend: Text) {
   live columns = [
     column("product", "Product", filter: true),
     column("line", "Line", filter: true),
-    column("examined", "Examined"),
-    column("faulty", "Faulty"),
+    column("tally.report.examined", "Examined"),
+    column("tally.report.faulty", "Faulty"),
     column("rate", "Rate"),
     column("checker", "Checker", filter: true),
     column("reported_at", "Reported"),
-    column("note", "Note", sortable: false, cell_class: "wrap"),
+    column("tally.report.note", "Note", sortable: false, cell_class: "wrap"),
+    data_table.actions_column("Changes", width: 180),
   ].filter(it => shows_checkers or it.field != "checker")
-  live table = data_table.table(tallies.map(row_of), row => row.id, @columns)
+  live table = data_table.table(tallies, row => row.tally.id, @columns)
   live matching = @table.matching_rows()
 
   if shows_checkers and not tallies.is_empty() { <data_table.Toolbar table={@table}/> }
   <data_table.Table table={@table} label="Tallies" empty="No tallies in this week.">
     view cell(row, field) {
       match field {
-        "examined" => "{row.examined.with_commas()}"
-        "faulty" => "{row.faulty.with_commas()}"
+        "tally.report.examined" => "{row.tally.report.examined.with_commas()}"
+        "tally.report.faulty" => "{row.tally.report.faulty.with_commas()}"
         "rate" => "{rate_text(row.rate)}"
         "reported_at" => "{locale.date_time(row.reported_at, :month_and_day)}"
+        "tally.report.note" => {
+          "{row.tally.report.note}"
+          if row.first_reported_as is some(original) {
+            <small class="muted amended">"Amended from {original}"</small>
+          }
+        }
+        "actions" => if row.may_change {
+          <TallyButtons row={row} on.amend={on.amend(row.tally.id)}/>
+        }
         else => "{@table.cell_text(row, field)}"
       }
     }
   </data_table.Table>
   if not @matching.is_empty() {
-    examined = @matching.sum(row => row.examined).with_commas()
-    faulty = @matching.sum(row => row.faulty).with_commas()
+    examined = @matching.sum(row => row.tally.report.examined).with_commas()
+    faulty = @matching.sum(row => row.tally.report.faulty).with_commas()
     <p class="muted totals">
       "{@matching.size.with_noun("tally", "tallies")}: {examined} examined, {faulty} faulty"
     </p>
   }
   if tallies.size > 10 { <data_table.Footer table={@table}/> }
+}
+
+view TallyButtons(row: ListedTally, on.amend) {
+  live decision = calls.deciding_on(row.tally)
+  live subject = "{row.product} on {row.line}"
+
+  <button class="ghost small" aria-label="Amend {@subject}" on.click={on.amend()}>"Amend"</button>
+  <button
+    class="ghost small"
+    aria-label="Withdraw {@subject}"
+    on.click={
+      question = "Withdraw your tally of {@subject}?"
+      if await dialog.confirm(question, accept: "Withdraw", is_destructive: true) {
+        await Server.tallies.withdraw(@decision.seen)
+      }
+    }
+  >
+    "Withdraw"
+  </button>
 }

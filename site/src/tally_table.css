@@ -1,0 +1,1 @@
+.amended { display: block }
