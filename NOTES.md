@@ -45,3 +45,4 @@ The brief leaves these open. Each has the answer that the app gives today.
   week that's still open, but not for one that hasn't begun.
 - A tally has at most 1,000,000 pieces. Several for the same product and line add up.
 - An amended tally shows what it first said. A withdrawn one is gone.
+- A week isn't closed if its tallies have changed since the lead's screen showed them.

@@ -3,9 +3,10 @@
 import calls
 import server/backend { User }
 import server/private_rows { Private }
-import ../share/calendar { Week }
+import ../share/calendar { Week, week_name }
+import ./counts { Count }
 import ./roles { Role }
-import ./state { Entry, State, Tally }
+import ./state { Entry, Report, State, Tally }
 
 pub fn is_lead(user: User) -> Bool { user.role >= Role.lead.rank() }
 
@@ -27,18 +28,40 @@ pub fn read_tally(user: User, stored: Private<Tally>) -> Tally? {
   stored.read(private_rows.read_as(if is_lead(user) { stored.owner } else { user.id }))
 }
 
+// The part of a tally that the whole workshop may see.
+pub data PooledTally { line_id: Text, product_id: Text, count: Count, changed_at: Moment }
+
+pub fn read_pooled(_user: User, stored: Private<Tally>) -> PooledTally {
+  tally = stored.read(private_rows.read_as(stored.owner)) else panic("that's its owner")
+  Report { line_id, product_id, examined, faulty, .. } = tally.report
+  changed_at = tally.amendment?.at else tally.reported_at
+  PooledTally { line_id, product_id, count: Count { examined, faulty }, changed_at }
+}
+
+fn week_refusal(db: State, week: Week) -> Text? {
+  if db.closings.has(week) {
+    "{week_name(week)} is closed, so its tallies are final."
+  } else {
+    none
+  }
+}
+
+pub fn check_may_report(db: State, week: Week) {
+  if week_refusal(db, week) is some(reason) { fail calls.forbidden(reason) }
+}
+
 // Returns why the user may not amend or withdraw this tally, or none if they may. The list asks
 // this too, so the page offers only what the server would allow.
-pub fn change_refusal(user: User, stored: Private<Tally>) -> Text? {
+pub fn change_refusal(db: State, user: User, week: Week, stored: Private<Tally>) -> Text? {
   if stored.owner != user.id {
     return "Only the checker who reported a tally can change it."
   }
 
-  none
+  week_refusal(db, week)
 }
 
 pub fn tally_to_change(db: State, user: User, week: Week, id: Str) -> Tally {
   stored = db.tallies.get((week, id)) else fail calls.not_found("That tally has been withdrawn.")
-  if change_refusal(user, stored) is some(reason) { fail calls.forbidden(reason) }
+  if change_refusal(db, user, week, stored) is some(reason) { fail calls.forbidden(reason) }
   read_tally(user, stored) else panic("a checker can read their own tally")
 }

@@ -17,6 +17,8 @@ test "each route keeps users apart" with scenarios {
     :shared("/_calls/account/join"),
     :shared("/_calls/reset/*"),
     :shared("/_calls/catalog/list"),
+    :shared("/_calls/weeks/list"),
+    :shared("/_calls/weeks/summary"),
   ])
 }
 
@@ -52,7 +54,11 @@ test "a checker can't tell who reported another's tally, or what its note says" 
 }
 
 // Makes the calls whose arguments two_worlds can't make up by itself.
-fn work_as_checker(checker: TestClient) { add_tally(checker, "South", "Mugs", 50, 1) }
+fn work_as_checker(checker: TestClient) {
+  add_tally(checker, "South", "Mugs", 50, 1)
+  amend_faulty(checker, tallies_seen_by(checker)[0], 2)
+  checker.send(Server.tallies.withdraw(Seen.of(tallies_seen_by(checker)[0])))
+}
 
 // List what a lower role may use after `except`, so that a route that's added later is refused too.
 const only_for_admins = """
@@ -76,7 +82,11 @@ fn set_up_users(name: Str) -> Customer {
   Customer {
     people: [user],
     staff: [copy admin, copy clerk],  // They may see every user's data.
-    staff_only: ["/_calls/people/*", "/_calls/catalog/* except /_calls/catalog/list"],
+    staff_only: [
+      "/_calls/people/*",
+      "/_calls/catalog/* except /_calls/catalog/list",
+      "/_calls/weeks/close",
+    ],
     refused: [(signed_out, "/_calls/account/my_name"), (clerk, only_for_admins)],
     leavers: [(leaver, admin.new_call(Server.people.set_disabled(leaver_id, true)))],
   }

@@ -48,6 +48,8 @@ pub data Amendment { original: Report, at: Moment }
 
 pub data Tally { report: Report, reported_at: Moment, amendment: Amendment? = none }
 
+pub data Closing { lead_id: Text, at: Moment }
+
 pub type State {
   // By user id. Show these to others, and not email addresses.
   pub names: store.Table<Text, UserName> = store.Table(),
@@ -56,6 +58,7 @@ pub type State {
   // By week and id. Each belongs to its checker, so that nobody is blamed for the faults they
   // found.
   pub tallies: store.Table<(Week, Text), Private<Tally>> = store.Table(),
+  pub closings: store.Table<Week, Closing> = store.Table(),
 }
 
 pub State is store.Tables
@@ -80,7 +83,7 @@ pub State is saved_state.Stored {
 
   // This runs after every change. If a rule is broken, nothing is saved.
   fn rules(before: State, after: State, edit tx: saved_state.Tx) {
-    State { names, catalog, tallies } = after
+    State { names, catalog, tallies, closings } = after
     is_lead = tx.role >= Role.lead.rank()
 
     only_own_name = names.all_changes(before.names, (user_id, _, _) => user_id == tx.user_id)
@@ -102,6 +105,17 @@ pub State is saved_state.Stored {
     kept_owners =
       tx.keeps_rule("a checker adds, amends and withdraws only their own tallies", only_own_tallies)
     proved require kept_owners
+
+    only_open_weeks =
+      tallies.all_changes(before.tallies, (key, _, _) => not before.closings.has(key.0))
+    kept_tallies = tx.keeps_rule("a closed week's tallies never change", only_open_weeks)
+    proved require kept_tallies
+
+    only_new_closings =
+      closings.all_changes(before.closings, (_, old_closing, _) => is_lead and old_closing is none)
+    kept_closings =
+      tx.keeps_rule("only a lead closes a week, and it stays closed", only_new_closings)
+    proved require kept_closings
   }
 
   fn invariants(before: State, after: State, edit checks: saved_state.Checks) {

@@ -4,7 +4,7 @@ import calls { Edit, Seen }
 import fields
 import server/backend { Now, ServerZone, Tx, User }
 import server/private_rows { Private }
-import ../share/calendar { Week, week_name }
+import ../share/calendar { Week }
 import ./access
 import ./account
 import ./catalog
@@ -52,7 +52,7 @@ fn visible_tallies(db: State, user: User, week: Week) -> List<ListedTally> {
       checker: account.name_of(db, stored.owner),
       reported_at: saved.reported_at,
       first_reported_as: saved.amendment.map(it => describe(db, it.original)),
-      may_change: access.change_refusal(user, stored) is none,
+      may_change: access.change_refusal(db, user, week, stored) is none,
     })
   }
 
@@ -72,10 +72,8 @@ export mutation add(
   week: Week,
   report: Report,
 ) {
-  if week > weeks.current(tx.now, zone) {
-    fail calls.invalid("{week_name(week)} hasn't begun yet.")
-  }
-
+  weeks.check_has_begun(week, tx.now, zone)
+  access.check_may_report(db, week)
   catalog.check_in_use(db, :line, report.line_id)
   catalog.check_in_use(db, :product, report.product_id)
   tally = state.Tally { report, reported_at: tx.now }

@@ -1,8 +1,78 @@
-// The workshop's weeks.
-import server/backend { ServerZone }
-import ../share/calendar { Week }
+// The workshop's weeks, and closing them.
+import calls { Seen }
+import fields
+import server/backend { Now, ServerZone, User }
+import ../share/calendar { Week, week_name }
+import ./access
+import ./account
+import ./counts { Count }
+import ./state { State }
+
+// What a lead sees of a week when they close it. With `last_change`, even an amendment that leaves
+// the sums alone makes them look again.
+pub data Totals { week: Week, tallies: Int = 0, count: Count? = none, last_change: Moment? = none }
+
+pub data Closing { lead: Text, at: Moment }
+pub data Summary { totals: Totals, closing: Closing?, may_close: Bool }
+
+pub Summary is fields.Fields
 
 // The week turns at midnight where the server is, so that everyone agrees on it.
 pub fn current(now: Moment, zone: ServerZone) -> Week {
   Week.of(zone.to_local(now).date.monday()) else panic("the server's clock is before 2000")
+}
+
+pub fn check_has_begun(week: Week, now: Moment, zone: ServerZone) {
+  if week > current(now, zone) { fail calls.invalid("{week_name(week)} hasn't begun yet.") }
+}
+
+fn totals_of(db: State, user: User, week: Week) -> Totals {
+  var totals = Totals { week }
+  for row in db.tallies.all().under(week) {
+    tally = access.read_pooled(user, row.value())
+    totals.tallies += 1
+    totals.count = tally.count.plus(totals.count)
+    totals.last_change = max(tally.changed_at, totals.last_change else tally.changed_at)
+  }
+
+  totals
+}
+
+fn summary_of(db: State, user: User, week: Week, this_week: Week) -> Summary {
+  closing =
+    db.closings.get(week).map(it => Closing { lead: account.name_of(db, it.lead_id), at: it.at })
+  may_close = access.is_lead(user) and closing is none and week <= this_week
+  Summary { totals: totals_of(db, user, week), closing, may_close }
+}
+
+export query summary(user: User, db: State, now: Now, zone: ServerZone, week: Week?) -> Summary {
+  this_week = current(now, zone)
+  summary_of(db, user, week else this_week, this_week)
+}
+
+// Gives the current week and each that has tallies or is closed, with the latest first.
+export query list(user: User, db: State, now: Now, zone: ServerZone) -> List<Summary> {
+  this_week = current(now, zone)
+  var listed = Set.of(db.closings.all().keys())
+  listed.add(this_week)
+  for row in db.tallies.all() { listed.add(row.key().0) }
+
+  listed.into_list().sorted().reversed().map(week => summary_of(db, user, week, this_week))
+}
+
+// Closing can't be undone, so it's refused if the week isn't as the lead saw it.
+export mutation close(user: User, edit db: State, now: Now, zone: ServerZone, seen: Seen<Totals>) {
+  access.check_lead(user, "close a week")
+  week = seen.value.week
+  check_has_begun(week, now, zone)
+  if db.closings.has(week) {
+    fail calls.invalid("{week_name(week)} has already been closed.")
+  }
+
+  seen.check_unchanged(
+    totals_of(db, user, week),
+    message: "The week's tallies have just changed. Look them over, and then close it.",
+  )
+
+  db.closings.insert(week, state.Closing { lead_id: user.id, at: now })
 }

@@ -9,6 +9,7 @@ import ./people_screen
 import ./reset_screens
 import ./sign_in { SignInForm }
 import ./tallies_screen
+import ./weeks_screen
 import ./workshop_screen
 
 // The page's settings, which an ordinary app leaves as they are.

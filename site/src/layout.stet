@@ -39,6 +39,9 @@ pub view Shell(children: view()) in Layout {
         <a href="/tallies" aria-current={if is_at("tallies") { "page" }}>
           <Icon name={icons.clipboard_list}/>"Tallies"
         </a>
+        <a href="/weeks" aria-current={if is_at("weeks") { "page" }}>
+          <Icon name={icons.calendar_check}/>"Weeks"
+        </a>
         <a href="/workshop" aria-current={if is_at("workshop") { "page" }}>
           <Icon name={icons.factory}/>"Workshop"
         </a>

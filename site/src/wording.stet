@@ -2,11 +2,14 @@
 import locale
 import messages { DateStyle }
 import ../../share/calendar { Week }
+import ../../src/counts { Count }
 
 // Only a count with no faults at all is shown as zero.
 pub fn rate_text(rate: F64) -> Text {
   if 0.0 < rate < 0.0001 { "<{percent(0.0001)}" } else { percent(rate) }
 }
+
+pub fn count_rate_text(count: Count) -> Text { rate_text(F64(count.faulty) / F64(count.examined)) }
 
 fn percent(rate: F64) -> Text { locale.percent(rate, decimals: 2) }
 

@@ -1,0 +1,82 @@
+// Every week's totals, and whether it's closed.
+import calls
+import icons { Icon }
+import locale
+import extra/data_table { column }
+import widgets/dialog
+import ../../share/calendar { week_name }
+import ../../src/weeks { Closing, Summary, Totals }
+import ./layout { Shell }
+import ./wording { count_rate_text, dates_text }
+
+view WeeksScreen() at "/weeks" in Shell {
+  live summaries = await Server.weeks.list()
+  live columns = [
+    column("totals.week", "Week"),
+    column("dates", "Dates", has_data: false),
+    column("totals.tallies", "Tallies"),
+    column("totals.count.examined", "Examined"),
+    column("totals.count.faulty", "Faulty"),
+    column("rate", "Raw rate", numeric: true, has_data: false),
+    column("status", "Status", has_data: false),
+    data_table.actions_column("Closing", width: 170),
+  ]
+  live table = data_table.table(@summaries, summary => "{summary.totals.week}", @columns)
+
+  <title>"Weeks"</title>
+  <header>
+    <hgroup>
+      <h1>"Weeks"</h1>
+      <p>"Once a quality lead closes a week, its tallies are final."</p>
+    </hgroup>
+  </header>
+  <data_table.Table table={@table} label="Weeks">
+    view cell(summary, field) { <WeekCell summary={summary} field={field}/> }
+  </data_table.Table>
+  if @summaries.size > 10 { <data_table.Footer table={@table}/> }
+}
+
+view WeekCell(summary: Summary, field: Str) {
+  Totals { week, tallies, count, .. } = summary.totals
+
+  match field {
+    "totals.week" => <a href="/tallies?week={week}">{week_name(week)}</a>
+    "dates" => "{dates_text(week, week)}"
+    "totals.tallies" => "{tallies.with_commas()}"
+    "totals.count.examined" => "{count?.examined.with_commas() else "–"}"
+    "totals.count.faulty" => "{count?.faulty.with_commas() else "–"}"
+    "rate" => "{count.map(count_rate_text) else "–"}"
+    "status" => if summary.closing is some(closing) {
+      <span class="status">{closing_text(closing)}</span>
+    } else {
+      <span class="status success">"Open"</span>
+    }
+    else => if summary.may_close { <CloseButton totals={summary.totals} class="small"/> }
+  }
+}
+
+pub fn closing_text(closing: Closing) -> Text {
+  "Closed by {closing.lead} on {locale.moment_date(closing.at, :month_and_day)}"
+}
+
+pub view CloseButton(totals: Totals, ...button) {
+  live decision = calls.deciding_on(totals)
+  live name = week_name(totals.week)
+  live warning = "It has {totals.tallies.with_noun("tally", "tallies")}. Nobody will be able to add, amend or withdraw one for {dates_text(totals.week, totals.week)}, and a week can't be reopened."
+
+  <button
+    on.click={
+      if await dialog.confirm(
+        "Close {@name}?",
+        detail: @warning,
+        accept: "Close it for good",
+        is_destructive: true,
+      ) {
+        await Server.weeks.close(@decision.seen)
+      }
+    }
+    ...
+  >
+    <Icon name={icons.lock}/>"Close {@name}"
+  </button>
+}

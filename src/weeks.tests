@@ -1,0 +1,143 @@
+import calls { ExportCall }
+import tasks
+import test_tabs { css }
+import time
+import zone
+import server/scenarios { TestClient, kill, start, wait }
+import ../share/calendar { last_week, next_week, this_week }
+import ./account { joined, signed_in }
+import ./main { play }
+import ./reporting { amend_by_form, table_rows }
+import ./tallies { add_tally, amend_faulty, open_workshop, report_of, tallies_seen_by }
+
+with scenarios
+
+const closed = "Week 9 is closed, so its tallies are final."
+
+// The call that would close a week, as this client sees it now.
+pub fn closing_call(client: TestClient, week: Week = this_week) -> ExportCall<()> {
+  Server.weeks.close(Seen.of(client.send(Server.weeks.summary(week)).totals))
+}
+
+test "a lead reads each week's totals, and closes one" with test_tabs {
+  play(() => {
+    (lea, ann) = (open_workshop(), joined("ann"))
+    add_tally(ann, "North", "Mugs", 1500, 10, week: last_week)
+    add_tally(lea, "South", "Vases", 500, 40, week: last_week)
+    tab = lea.open_tab("/weeks")
+    tab.click("Close Week 8")
+    tab.click("Close it for good")
+    rows: List<Text> = [
+      "Week 9 | Mar 1 – Mar 7, 2027 | 0 | – | – | – | Open",
+      "Week 8 | Feb 22 – Feb 28, 2027 | 2 | 2,000 | 50 | 2.50% | Closed by lea on Mar 1",
+    ]
+    expect table_rows(tab, 7) == rows and not tab.is_visible("Close Week 8")
+
+    anns = ann.open_tab("/weeks")
+    expect table_rows(anns, 7) == rows and not anns.is_visible("Close Week 9")
+    anns.click("Week 8")
+    expect anns.has_text(css(".alert"), "Closed by lea on Mar 1")
+    expect not anns.is_visible("Add tally") and anns.count(css("tbody button")) == 0
+  })
+}
+
+test "a closed week's tallies are final for everyone, even after a restart, but no other week's are" {
+  play(() => {
+    lea = open_workshop()
+    checker = if each(true, false) { joined("ann") } else { signed_in("admin") }
+    add_tally(checker, "North", "Mugs", 100, 5)
+    lea.send(closing_call(lea))
+    kill()
+    start([])
+
+    tally = copy tallies_seen_by(checker)[0]
+    expect add_tally(checker, "North", "Mugs", 1, 0) fails e and e.message == closed
+    expect amend_faulty(checker, tally, 0) fails e and e.message == closed
+    expect checker.send(Server.tallies.withdraw(Seen.of(tally))) fails e and e.message == closed
+    add_tally(checker, "North", "Mugs", 1, 0, week: last_week)
+  })
+}
+
+test "a week is closed by a lead, once, and not before it has begun" {
+  play(() => {
+    (lea, ann) = (open_workshop(), joined("ann"))
+    expect ann.send(closing_call(ann)) fails e
+      and e.message == "Only a quality lead can close a week."
+    expect lea.send(closing_call(lea, week: next_week)) fails e
+      and e.message == "Week 10 hasn't begun yet."
+    lea.send(closing_call(lea))
+    expect lea.send(closing_call(lea)) fails e and e.message == "Week 9 has already been closed."
+  })
+}
+
+test "a week that has ended stays open until it's closed" {
+  play(() => {
+    add_tally(open_workshop(), "North", "Mugs", 100, 5)
+    wait(168h)
+    lea = signed_in("lea")
+    expect lea.send(Server.weeks.list()).map(it => it.totals.week) == [next_week, this_week]
+    amend_faulty(lea, tallies_seen_by(lea)[0], 6)
+  })
+}
+
+test "a week isn't closed over a tally that came while the lead was being asked" with test_tabs {
+  // The server refuses, unless the page has had time to hear of the tally and stops the press
+  // itself.
+  (delay, refusal) =
+    each((0s, "The week's tallies have just changed."), (15s, "has changed since you opened it."))
+  play(() => {
+    (tab, ann) = (open_workshop().open_tab("/tallies"), joined("ann"))
+    tab.click("Close Week 9")
+    add_tally(ann, "North", "Mugs", 100, 99)
+    wait(delay)
+    tab.click("Close it for good")
+    expect tab.has_text(css("body"), refusal)
+    amend_faulty(ann, tallies_seen_by(ann)[0], 9)
+  })
+}
+
+test "nor over an amendment that leaves its sums alone" {
+  play(() => {
+    lea = open_workshop()
+    add_tally(lea, "North", "Mugs", 100, 5)
+    (closing, tally) = (closing_call(lea), copy tallies_seen_by(lea)[0])
+    moved = calls.Edit.of(tally.report, report_of(lea, "South", "Mugs", 100, 5))
+    _ = lea.send(Server.tallies.amend(this_week, tally.id, moved))
+    expect lea.send(closing) fails e and e.code == "changed_elsewhere"
+  })
+}
+
+test "a checker who is amending when the week closes is told why it isn't saved" with test_tabs {
+  play(() => {
+    (lea, ann) = (open_workshop(), joined("ann"))
+    add_tally(ann, "North", "Mugs", 100, 5)
+    tab = ann.open_tab("/tallies")
+    tab.click("Amend Mugs on North")
+    lea.send(closing_call(lea))
+    wait(15s)
+    amend_by_form(tab, "0")
+    expect tab.is_visible(closed) and tallies_seen_by(ann)[0].report.faulty == 5
+  })
+}
+
+test "when checkers race a closing, the week holds just the tallies that the lead saw, or stays open" {
+  play(() => {
+    lea = open_workshop()
+    people = [joined("ann"), copy lea, joined("bo")]
+    (closing, adding) =
+      (closing_call(lea), Server.tallies.add(this_week, report_of(lea, "North", "Mugs", 10, 1)))
+    simulate(only: [], () => {
+      replies = tasks.map_index(3, i => people[i].post_call(if i == 1 { closing } else { adding }))
+      is_closed = lea.send(Server.weeks.list())[0].closing is not none
+      expect replies.map(reply => reply.status())
+        == if is_closed { [403, 200, 403] } else { [200, 400, 200] }
+      expect tallies_seen_by(lea).size == if is_closed { 0 } else { 2 }
+    })
+  })
+}
+
+test "the week turns at the workshop's midnight" {
+  tokyo = zone.parse_posix("JST-9") else never
+  expect current(time.parse("2027-02-28T14:59:59Z") else never, tokyo) == last_week
+  expect current(time.parse("2027-02-28T15:00:00Z") else never, tokyo) == this_week
+}
