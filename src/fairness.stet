@@ -1,0 +1,71 @@
+// Works out the fault rate that a line would have had with the whole workshop's mix of products.
+// Statisticians call this direct standardization.
+import ./counts { Count, Pool }
+import ./fractions { Fraction }
+
+// One product's part of the mix. `count` is for the whole workshop, including any lines that aren't
+// being compared.
+pub data Portion { product: Text, count: Count }
+
+// `fair` is none if the compared lines have no product in common.
+pub data Standing { line: Text, count: Count, fair: Fraction? }
+
+pub data Comparison { standings: List<Standing>, mix: List<Portion>, left_out: List<Text> }
+
+spec fn all_have_made(pool: Pool, lines: [Text], product: Text) -> Bool {
+  lines.size > 0 and every line in lines { pool.cells.has((line, product)) }
+}
+
+// Compares `lines`, each of which has some count in the pool.
+pub fn compare(pool: Pool, lines: [Text], products: [Text]) -> Comparison {
+  claim result.mix.map(it => it.product) == products.filter(it => all_have_made(pool, lines, it))
+  claim result.left_out == products.filter(it => not all_have_made(pool, lines, it))
+  claim result.standings.map(it => it.line) == lines
+  claim every standing in result.standings {
+    identical(standing.fair, fair_rate(pool, standing.line, result.mix))
+  }
+
+  var mix = List<Portion>(), left_out = List<Text>()
+  for product in products {
+    if not lines.is_empty() and lines.all(line => pool.get(line, product) is not none) {
+      count = pool.product_total(product) else panic("a line has made it")
+      mix.push(Portion { product, count })
+    } else {
+      left_out.push(product)
+    }
+  }
+
+  var standings = List<Standing>()
+  for line in lines {
+    count = pool.line_total(line) else panic("a line with no tallies can't be compared")
+    standings.push(Standing { line, count, fair: fair_rate(pool, line, mix) })
+  }
+
+  Comparison { standings, mix, left_out }
+}
+
+// Averages a line's own rates, with each product weighted by its part of the mix.
+pub fn fair_rate(pool: Pool, line: Text, mix: [Portion]) -> Fraction? {
+  claim (result is none)
+    == (mix.is_empty() or any portion in mix { not pool.cells.has((line, portion.product)) })
+
+  // A line only looks faultless if every product in the mix was checked on it, and none had a
+  // fault.
+  claim if result is some(rate) and rate.sign() <= 0 {
+    every portion in mix { pool.cells.get((line, portion.product))?.faulty == 0 }
+  }
+
+  if mix.is_empty() { return none }
+  var expected_faults = Fraction(0, 1)
+  for at, portion in mix {
+    invariant expected_faults.sign() >= 0
+    invariant if expected_faults.sign() == 0 {
+      every earlier in mix[..at] { pool.cells.get((line, earlier.product))?.faulty == 0 }
+    }
+
+    own = try pool.get(line, portion.product)
+    expected_faults = expected_faults.plus(own.rate().times(Fraction(portion.count.examined, 1)))
+  }
+
+  expected_faults.times(Fraction(1, mix.sum(portion => portion.count.examined)))
+}

@@ -1,0 +1,103 @@
+// Each row has a line, a product, and the pieces that were examined and faulty.
+pub fn pool_of(rows: [(Str, Str, Int, Int)]) -> Pool {
+  var pool = Pool()
+  for (line, product, examined, faulty) in rows {
+    pool.add(line, product, Count { examined, faulty })
+  }
+
+  pool
+}
+
+pub fn is_exactly(rate: Fraction?, top: Int, bottom: Int) -> Bool {
+  rate is some(found) and found.top.mul_int(bottom) == found.bottom.mul_int(top)
+}
+
+test "the mix includes the work of lines that aren't compared" {
+  pool = pool_of([
+    ("North", "Mugs", 100, 1),
+    ("North", "Teapots", 100, 10),
+    ("East", "Mugs", 800, 400),
+  ])
+
+  // Nine tenths of the workshop's pieces are mugs, so that's 0.9 × 1% + 0.1 × 10%.
+  expect is_exactly(compare(pool, ["North"], ["Mugs", "Teapots"]).standings[0].fair, 19, 1000)
+}
+
+test "a product that one line lacks counts in the raw rate of the other, and in neither fair rate" {
+  pool =
+    pool_of([("North", "Mugs", 100, 2), ("North", "Vases", 100, 50), ("South", "Mugs", 100, 3)])
+  found = compare(pool, ["North", "South"], ["Jugs", "Mugs", "Vases"])
+  expect found.left_out == ["Jugs", "Vases"]
+  expect found.standings[0].count == Count { examined: 200, faulty: 52 }
+  expect is_exactly(found.standings[0].fair, 2, 100) and is_exactly(found.standings[1].fair, 3, 100)
+}
+
+test "lines with no product in common have no fair rate" {
+  pool = pool_of([("North", "Mugs", 100, 2), ("South", "Vases", 100, 3)])
+  expect compare(pool, ["North", "South"], ["Mugs", "Vases"]).standings.all(it => it.fair is none)
+  expect compare(pool, [], ["Mugs", "Vases"]).mix.is_empty()
+}
+
+// ## Generated workshops
+
+type Few = Int where 0 <= it <= 6
+
+// One line's pieces of one product. If there are none, it wasn't checked.
+pub data Pieces { good: Few, bad: Few }
+
+// Three lines, each with three products.
+pub type Grid = [[Pieces; 3]; 3]
+
+pub const names: List<Text> = ["0", "1", "2"]
+
+pub fn Pieces.size(self) -> Int { @good + @bad }
+
+// Each piece is reported by itself, so that adding up is tested too.
+pub fn pool_of_grid(grid: Grid) -> Pool {
+  var pool = Pool()
+  for line, row in grid {
+    for product, pieces in row {
+      for piece in 0..pieces.size() {
+        pool.add("{line}", "{product}", Count {
+          examined: 1,
+          faulty: if piece < pieces.bad { 1 } else { 0 },
+        })
+      }
+    }
+  }
+
+  pool
+}
+
+// Every number of pieces from 1 to 12 divides this, so the model needs no fractions.
+const common_multiple = 27_720
+
+// A plain model of the fair rate, as a numerator and a denominator. The denominator is the same for
+// every line, and is 0 if they share no product.
+pub fn model_rate(grid: Grid, compared: [Int], line: Int) -> (Int, Int) {
+  var faults = 0, pieces = 0
+  for product in 0..3 {
+    if compared.any(other => grid[other][product].size() == 0) { continue }
+    made = grid.sum(row => row[product].size()) * common_multiple
+    faults += made / grid[line][product].size() * grid[line][product].bad
+    pieces += made
+  }
+
+  (faults, pieces)
+}
+
+pub fn busy_lines(grid: Grid) -> List<Int> {
+  [0, 1, 2].filter(line => grid[line].any(pieces => pieces.size() > 0))
+}
+
+test "raw and fair rates match a plain model" (grid: Grid, is_first_compared: Bool) {
+  lines = busy_lines(grid).filter(line => line > 0 or is_first_compared)
+  found = compare(pool_of_grid(grid), lines.map(line => names[line]), names)
+  for at, line in lines {
+    Standing { count, fair, .. } = found.standings[at]
+    expect count
+      == Count { examined: grid[line].sum(it => it.size()), faulty: grid[line].sum(it => it.bad) }
+    (faults, pieces) = model_rate(grid, lines, line)
+    expect if pieces == 0 { fair is none } else { is_exactly(fair, faults, pieces) }
+  }
+}

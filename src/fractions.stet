@@ -1,0 +1,40 @@
+// Exact fractions. With floats, two lines that tie could be put in order by a rounding error, and
+// then be reported as a reversal.
+import big { Integer }
+
+// It isn't kept in lowest terms, so compare two with `is_below`.
+pub type Fraction { pub readonly top: Integer, pub readonly bottom: Integer }
+  claim @bottom.value() > 0
+
+pub spec fn Fraction.sign(self) -> Int {
+  if @top.value() > 0 { 1 } else if @top.value() == 0 { 0 } else { -1 }
+}
+
+pub fn Fraction.new(top: Int, bottom: Int) -> Fraction {
+  require bottom > 0
+
+  Fraction { top: Integer.from_int(top), bottom: Integer.from_int(bottom) }
+}
+
+pub fn Fraction.plus(self, other: Fraction) -> Fraction {
+  claim if @sign() >= 0 and other.sign() >= 0 { result.sign() == max(@sign(), other.sign()) }
+
+  top = @top.mul(other.bottom).add(other.top.mul(@bottom))
+  Fraction { top, bottom: @bottom.mul(other.bottom) }
+}
+
+pub fn Fraction.times(self, other: Fraction) -> Fraction {
+  claim if @sign() >= 0 and other.sign() >= 0 { result.sign() == min(@sign(), other.sign()) }
+
+  Fraction { top: @top.mul(other.top), bottom: @bottom.mul(other.bottom) }
+}
+
+pub fn Fraction.is_below(self, other: Fraction) -> Bool {
+  claim result == (@top.value() * other.bottom.value() < other.top.value() * @bottom.value())
+
+  @top.mul(other.bottom).compare(other.top.mul(@bottom)) < 0
+}
+
+pub fn Fraction.to_float(self) -> F64 {
+  @top.divide_to_float(@bottom) else panic("a rate fits in a float")
+}
