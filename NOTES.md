@@ -46,3 +46,7 @@ The brief leaves these open. Each has the answer that the app gives today.
 - A tally has at most 1,000,000 pieces. Several for the same product and line add up.
 - An amended tally shows what it first said. A withdrawn one is gone.
 - A week isn't closed if its tallies have changed since the lead's screen showed them.
+- The product that's blamed for a reversal is one that the better line had a larger share of than
+  the other, and that fails more often on those two lines than what the other had instead. Of
+  several, it's the one that added most to the raw rate. If there's none, the app says so, and names
+  the product whose faults did most to open the raw gap.

@@ -23,11 +23,23 @@ pub fn Fraction.plus(self, other: Fraction) -> Fraction {
   Fraction { top, bottom: @bottom.mul(other.bottom) }
 }
 
+pub fn Fraction.minus(self, other: Fraction) -> Fraction {
+  @plus(Fraction { top: other.top.neg(), bottom: other.bottom })
+}
+
 pub fn Fraction.times(self, other: Fraction) -> Fraction {
   claim if @sign() >= 0 and other.sign() >= 0 { result.sign() == min(@sign(), other.sign()) }
 
   Fraction { top: @top.mul(other.top), bottom: @bottom.mul(other.bottom) }
 }
+
+// Returns none unless the divisor is above zero.
+pub fn Fraction.over(self, divisor: Fraction) -> Fraction? {
+  if not divisor.is_positive() { return none }
+  @times(Fraction { top: divisor.bottom, bottom: divisor.top })
+}
+
+pub fn Fraction.is_positive(self) -> Bool { @top.sign() > 0 }
 
 pub fn Fraction.is_below(self, other: Fraction) -> Bool {
   claim result == (@top.value() * other.bottom.value() < other.top.value() * @bottom.value())

@@ -1,0 +1,120 @@
+// Finds the pairs of lines whose order reverses, and the product that's to blame.
+import ./counts { Count, Pool }
+import ./fairness { Standing }
+import ./fractions { Fraction }
+
+// Returns the positions of each pair, with the line that's really better first.
+pub fn reversed_pairs(standings: [Standing]) -> List<(Int, Int)> {
+  claim every i: Int, j: Int { result.has((i, j)) == is_reversed_at(standings, i, j) }
+
+  var pairs = List<(Int, Int)>()
+  for i, better in standings {
+    invariant every a: Int, b: Int {
+      pairs.has((a, b)) == (a < i and is_reversed_at(standings, a, b))
+    }
+
+    for j, worse in standings {
+      invariant every a: Int, b: Int {
+        pairs.has((a, b)) == ((a < i or (a == i and b < j)) and is_reversed_at(standings, a, b))
+      }
+
+      if is_reversed(better, worse) { pairs.push((i, j)) }
+    }
+  }
+
+  pairs
+}
+
+spec fn is_reversed_at(standings: [Standing], i: Int, j: Int) -> Bool {
+  0 <= i < standings.size and 0 <= j < standings.size and is_reversed(standings[i], standings[j])
+}
+
+spec fn looks_worse(a: Count, b: Count) -> Bool { a.faulty * b.examined > b.faulty * a.examined }
+
+spec fn is_fairly_better(a: Standing, b: Standing) -> Bool {
+  a.fair is some(x)
+    and b.fair is some(y)
+    and x.top.value() * y.bottom.value() < y.top.value() * x.bottom.value()
+}
+
+fn is_reversed(better: Standing, worse: Standing) -> Bool {
+  claim result == (looks_worse(better.count, worse.count) and is_fairly_better(better, worse))
+
+  lower = better.fair else return false
+  higher = worse.fair else return false
+  worse.count.rate().is_below(better.count.rate()) and lower.is_below(higher)
+}
+
+// How one product figures in a pair's work. A share is the part of a line's pieces that were this
+// product, `rate` is for both lines together, and `raw_gap` is what its faults add to the better
+// line's raw rate, less what they add to the other's.
+pub data Load {
+  product: Text,
+  better_share: Fraction,
+  worse_share: Fraction,
+  rate: Fraction,
+  raw_gap: Fraction,
+}
+
+// `easier_rate` is the fault rate of the work that the other line had in place of the culprit. It's
+// none if harder work doesn't explain the reversal, as when two lines had the same mix and are good
+// at different things.
+pub data Cause { culprit: Load, easier_rate: Fraction? }
+
+pub fn cause(pool: Pool, products: [Text], better: Standing, worse: Standing) -> Cause {
+  loads = products.filter_map(product => load_of(pool, product, better, worse))
+  if harder_work(loads) is some(found) { return found }
+  culprit = greatest(loads, load => load.raw_gap) else panic("some product opens the raw gap")
+  Cause { culprit, easier_rate: none }
+}
+
+fn load_of(pool: Pool, product: Text, better: Standing, worse: Standing) -> Load? {
+  (ours, theirs) = (pool.get(better.line, product), pool.get(worse.line, product))
+  together = ours?.plus(theirs) else try theirs
+  (our_pieces, their_pieces) = (better.count.examined, worse.count.examined)
+  Load {
+    product,
+    better_share: Fraction(ours?.examined else 0, our_pieces),
+    worse_share: Fraction(theirs?.examined else 0, their_pieces),
+    rate: together.rate(),
+    raw_gap: Fraction(ours?.faulty else 0, our_pieces)
+      .minus(Fraction(theirs?.faulty else 0, their_pieces)),
+  }
+}
+
+// Finds the product whose larger share cost the better line the most faults. Going by difficulty
+// alone would blame one that both lines had alike, and going by share alone would blame an easy
+// one.
+fn harder_work(loads: [Load]) -> Cause? {
+  easier_rate = try displaced_rate(loads)
+  heavier = loads.filter(load => load.worse_share.is_below(load.better_share))
+  culprit = try greatest(
+    heavier,
+    load => load.better_share.minus(load.worse_share).times(load.rate.minus(easier_rate)),
+  )
+  Cause { culprit, easier_rate }
+}
+
+// The fault rate of the work that the worse line had more of, or none if their mixes are the same.
+fn displaced_rate(loads: [Load]) -> Fraction? {
+  var share = Fraction(0, 1), faults = Fraction(0, 1)
+  for load in loads {
+    extra = load.worse_share.minus(load.better_share)
+    if not extra.is_positive() { continue }
+    share = share.plus(extra)
+    faults = faults.plus(extra.times(load.rate))
+  }
+
+  faults.over(share)
+}
+
+// Returns the first load with the highest score, or none if no score is above zero.
+fn greatest(loads: [Load], score_of: fn(Load) -> Fraction) -> Load? {
+  var best: Load? = none, best_score = Fraction(0, 1)
+  for load in loads {
+    score = score_of(load)
+    if best_score.is_below(score) { (best, best_score) = (load, score) }
+  }
+
+  best
+}

@@ -1,0 +1,92 @@
+import ./fairness {
+  Grid, busy_lines, compare, is_exactly, model_rate, names, pool_of, pool_of_grid,
+}
+
+const products: List<Text> = ["Bowls", "Mugs", "Teapots", "Vases"]
+
+// Returns why North looks worse than South although it's better, or none if they don't reverse.
+fn cause_in(rows: [(Str, Str, Int, Int)]) -> Cause? {
+  pool = pool_of(rows)
+  standings = compare(pool, ["North", "South"], products).standings
+  pairs = reversed_pairs(standings)
+  if pairs.is_empty() { return none }
+  expect pairs == [(0, 1)]
+  cause(pool, products, standings[0], standings[1])
+}
+
+// These are the kidney stone figures of Charig and others (1986), the textbook case.
+test "a line that's better at everything looks worse for having more of the difficult product" {
+  found = cause_in([
+    ("North", "Mugs", 87, 6), ("North", "Teapots", 263, 71),
+    ("South", "Mugs", 270, 36), ("South", "Teapots", 80, 25),
+  ]) else never
+  expect found.culprit.product == "Teapots" and is_exactly(found.culprit.rate, 96, 343)
+  expect is_exactly(found.culprit.better_share, 263, 350) and is_exactly(found.easier_rate, 42, 357)
+}
+
+test "the hardest product isn't blamed if both lines had nearly as much of it" {
+  found = cause_in([
+    ("North", "Mugs", 90, 0), ("North", "Teapots", 700, 35), ("North", "Vases", 210, 80),
+    ("South", "Mugs", 700, 7), ("South", "Teapots", 100, 6), ("South", "Vases", 200, 82),
+  ])
+  expect found?.culprit.product == "Teapots"
+}
+
+test "nor is an easy one, however much more of it the better line had" {
+  found = cause_in([
+    ("North", "Bowls", 700, 35), ("North", "Mugs", 100, 5), ("North", "Teapots", 200, 40),
+    ("South", "Bowls", 100, 6), ("South", "Mugs", 800, 44), ("South", "Teapots", 100, 22),
+  ])
+  expect found?.culprit.product == "Teapots"
+}
+
+test "a product that's left out of the fair comparison can be to blame" {
+  found =
+    cause_in([("North", "Mugs", 100, 1), ("North", "Vases", 100, 30), ("South", "Mugs", 100, 2)])
+  expect found?.culprit.product == "Vases" and is_exactly(found?.easier_rate, 3, 200)
+}
+
+test "lines that had the same mix aren't said to have had harder work" {
+  found = cause_in([
+    ("North", "Mugs", 100, 1), ("North", "Teapots", 100, 20),
+    ("South", "Mugs", 100, 5), ("South", "Teapots", 100, 10),
+    ("East", "Mugs", 5000, 100),
+  ]) else never
+  expect found.culprit.product == "Teapots" and found.easier_rate is none
+}
+
+test "a tie in either order isn't a reversal" {
+  // The mix is half and half, so the fair rates tie, though 0.1 + 0.2 isn't 0.3 in floats.
+  expect cause_in([
+    ("North", "Mugs", 10, 0), ("North", "Teapots", 90, 27),
+    ("South", "Mugs", 90, 9), ("South", "Teapots", 10, 2),
+  ]) is none
+  expect cause_in([
+    ("North", "Mugs", 10, 0), ("North", "Teapots", 90, 11),
+    ("South", "Mugs", 90, 9), ("South", "Teapots", 10, 2),
+  ]) is none
+}
+
+test "the pairs match a plain model, and each has a cause that's true of it" (grid: Grid) {
+  (pool, lines) = (pool_of_grid(grid), busy_lines(grid))
+  standings = compare(pool, lines.map(line => names[line]), names).standings
+  pairs = reversed_pairs(standings)
+  for i, a in lines {
+    for j, b in lines {
+      (size_a, size_b) = (grid[a].sum(it => it.size()), grid[b].sum(it => it.size()))
+      is_expected = grid[a].sum(it => it.bad) * size_b > grid[b].sum(it => it.bad) * size_a
+        and model_rate(grid, lines, a).0 < model_rate(grid, lines, b).0
+      expect pairs.count(pair => pair == (i, j)) == if is_expected { 1 } else { 0 }
+      if not is_expected { continue }
+
+      Cause { culprit, easier_rate } = cause(pool, names, standings[i], standings[j])
+      product = names.find(culprit.product) else never
+      if easier_rate is some(rate) {
+        expect grid[a][product].size() * size_b > grid[b][product].size() * size_a
+        expect rate.is_below(culprit.rate)
+      } else {
+        expect grid[a][product].bad * size_b > grid[b][product].bad * size_a
+      }
+    }
+  }
+}
