@@ -32,7 +32,7 @@ The brief leaves these open. Each has the answer that the app gives today.
 
 ### The comparison
 - The fair comparison uses just the products that every compared line has made.
-- Every other product is listed as left out.
+- Every other product is listed as left out, unless it's retired and has no tallies in those weeks.
 - A product that wasn't checked on a line is never counted or shown as faultless there.
 - Every compared line is given the same mix, which is the whole workshop's.
 - A pair of lines is highlighted exactly when its raw order and its fair order are opposite. A tie
@@ -50,3 +50,5 @@ The brief leaves these open. Each has the answer that the app gives today.
   the other, and that fails more often on those two lines than what the other had instead. Of
   several, it's the one that added most to the raw rate. If there's none, the app says so, and names
   the product whose faults did most to open the raw gap.
+- A line with no tallies in the chosen weeks isn't compared. One that's set aside still counts toward
+  the workshop's mix.

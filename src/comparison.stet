@@ -1,0 +1,138 @@
+// Pools the tallies of some weeks, and compares the lines for the page.
+import server/backend { Now, ServerZone, User }
+import ../share/calendar { Week, weeks_after }
+import ./access
+import ./catalog
+import ./counts { Count, Pool }
+import ./fairness { Portion, Standing }
+import ./fractions { Fraction }
+import ./state { State }
+import ./weeks
+
+pub type WeekCount = Int where 1 <= it <= 53, "Compare from 1 to 53 weeks."
+
+// `open_weeks` counts those that have tallies which could still change.
+pub data Period { first: Week, last: Week, this_week: Week, open_weeks: Int }
+
+pub type LineStatus = compared | set_aside | unchecked
+pub data LineChoice { key id: Text, name: Text, status: LineStatus }
+
+// The lowest rate has place 1, and lines that tie share a place.
+pub data Placed { rate: F64, place: Int }
+pub data LineRates { key name: Text, count: Count, raw: Placed, fair: Placed? }
+
+pub data LeftOut { key product: Text, unchecked_on: List<Text> }
+
+// `lines` has those that are compared, with the best first.
+pub data Overview {
+  period: Period,
+  choices: List<LineChoice>,
+  lines: List<LineRates>,
+  mix: List<Portion>,
+  left_out: List<LeftOut>,
+}
+
+// The period ends with the week `through`, or else the current one. `set_aside` has the ids of the
+// lines that aren't to be compared.
+export query overview(
+  user: User,
+  db: State,
+  now: Now,
+  zone: ServerZone,
+  through: Week?,
+  week_count: WeekCount,
+  set_aside: List<Text>,
+) -> Overview {
+  this_week = weeks.current(now, zone)
+  covered = weeks_ending(through else this_week, week_count)
+  pool = pool_of_weeks(db, user, covered)
+  choices = line_choices(db, pool, set_aside)
+  lines = choices.filter(it => it.status is :compared).map(it => it.name)
+  products = product_names(db, pool)
+  found = fairness.compare(pool, lines, products)
+  Overview {
+    period: period_of(db, covered, this_week),
+    choices,
+    lines: ranked(found.standings),
+    mix: found.mix,
+    left_out: found.left_out.map(product => left_out(pool, lines, product)),
+  }
+}
+
+// The latest comes first.
+fn weeks_ending(last: Week, count: WeekCount) -> List<Week> {
+  var covered = List<Week>()
+  for back in 0..count { covered.push(weeks_after(last, -back) else break) }
+  covered
+}
+
+fn period_of(db: State, covered: [Week], this_week: Week) -> Period {
+  open_weeks = covered.count(week => db.tallies.count_under(week) > 0 and not db.closings.has(week))
+  Period { first: covered[covered.size - 1], last: covered[0], this_week, open_weeks }
+}
+
+// The pool goes by name, since no two lines share one, and nor do two products.
+fn pool_of_weeks(db: State, user: User, covered: [Week]) -> Pool {
+  var pool = Pool()
+  for week in covered {
+    for row in db.tallies.all().under(week) {
+      tally = access.read_pooled(user, row.value())
+      pool.add(
+        catalog.name_of(db, tally.line_id),
+        catalog.name_of(db, tally.product_id),
+        tally.count,
+      )
+    }
+  }
+
+  pool
+}
+
+// A line with no tallies isn't compared, since it would leave the rest no product in common.
+fn line_choices(db: State, pool: Pool, set_aside: [Text]) -> List<LineChoice> {
+  var choices = List<LineChoice>()
+  for line in catalog.entries(db, :line) {
+    has_tallies = pool.line_total(line.name) is not none
+    if line.is_retired and not has_tallies { continue }
+    choices.push(LineChoice {
+      id: line.id,
+      name: line.name,
+      status: line_status(has_tallies, set_aside.has(line.id)),
+    })
+  }
+
+  choices
+}
+
+table line_status(has_tallies: Bool, is_set_aside: Bool) -> LineStatus {
+  false | _     => :unchecked
+  true  | true  => :set_aside
+  true  | false => :compared
+}
+
+fn product_names(db: State, pool: Pool) -> List<Text> {
+  catalog.entries(db, :product)
+    .filter(product => not product.is_retired or pool.product_total(product.name) is not none)
+    .map(product => product.name)
+}
+
+fn left_out(pool: Pool, lines: [Text], product: Text) -> LeftOut {
+  LeftOut { product, unchecked_on: lines.filter(line => pool.get(line, product) is none) }
+}
+
+fn ranked(standings: [Standing]) -> List<LineRates> {
+  raw_rates = standings.map(it => it.count.rate())
+  fair_rates = standings.filter_map(it => it.fair)
+  lines = standings.map(it => LineRates {
+    name: it.line,
+    count: it.count,
+    raw: placed(it.count.rate(), raw_rates),
+    fair: it.fair.map(rate => placed(rate, fair_rates)),
+  })
+
+  lines.sorted_by(line => (line.fair?.place else 0, line.raw.place))
+}
+
+fn placed(rate: Fraction, all_rates: [Fraction]) -> Placed {
+  Placed { rate: rate.to_float(), place: 1 + all_rates.count(other => other.is_below(rate)) }
+}
