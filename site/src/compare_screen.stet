@@ -1,8 +1,99 @@
-// The first screen, which compares the lines.
+// The first screen, which compares the lines. Its choices are kept in the address, so that a link
+// shows a colleague the same comparison.
+import ../../share/calendar { Week }
+import ../../src/comparison { LineChoice, Overview, Period, WeekCount }
 import ./layout { Shell }
+import ./mix_lists { MixLists }
+import ./rate_chart { RateChart }
+import ./week_stepper { WeekStepper }
+import ./wording { dates_text }
 
-view CompareScreen() at "/" in Shell {
+// `without` has the ids of the lines that are set aside, with spaces between them.
+view CompareScreen(
+  edit through: Week? = none,
+  edit weeks: WeekCount = 4,
+  edit without: Text = "",
+) at "/" in Shell {
+  live found = await Server.comparison.overview(@through, @weeks, ids_in(@without))
+
   <title>"Compare lines"</title>
-  <h1>"Compare lines"</h1>
-  <p class="empty">"There are no tallies to compare."</p>
+  <header>
+    <hgroup><h1>"Compare lines"</h1><p>{period_text(@found.period)}</p></hgroup>
+    <div class="segmented" role="group" aria-label="Length of the period">
+      for count in week_counts {
+        <button aria-pressed={@weeks == count} on.click={@weeks = count}>
+          {count.with_noun("week", "weeks")}
+        </button>
+      }
+    </div>
+    <WeekStepper
+      week={@found.period.last}
+      this_week={@found.period.this_week}
+      on.step={@through = value}
+    />
+  </header>
+  if @found.choices.is_empty() {
+    <div class="empty">
+      <p>"A quality lead begins by listing the workshop's lines and products."</p>
+      <a class="button" href="/workshop">"Open the workshop"</a>
+    </div>
+  } else {
+    <LinePicker choices={@found.choices} without={edit @without}/>
+    <Results found={@found}/>
+  }
+}
+
+const week_counts: List<WeekCount> = [1, 4, 13, 52]
+
+fn ids_in(text: Str) -> List<Text> {
+  text.split(' ').list().filter(id => not id.is_empty()).map(id => Text(id))
+}
+
+fn period_text(period: Period) -> Text {
+  dates = dates_text(period.first, period.last)
+  if period.open_weeks == 0 { return dates }
+  "{dates} · {period.open_weeks.with_noun("week is", "weeks are")} still open"
+}
+
+view LinePicker(choices: [LineChoice], edit without: Text) {
+  fn set_compared(id: Text, is_compared: Bool) {
+    var ids = ids_in(@without).filter(other => other != id)
+    if not is_compared { ids.push(id) }
+    @without = ids.join(" ")
+  }
+
+  <div class="row picker" role="group" aria-label="Lines to compare">
+    for line in choices {
+      has_tallies = line.status is not :unchecked
+      <label>
+        <input
+          type="checkbox"
+          checked={has_tallies and not ids_in(@without).has(line.id)}
+          disabled={not has_tallies}
+          on.change={set_compared(line.id, checked)}
+        />
+        if has_tallies {
+          "{line.name}"
+        } else {
+          <span class="muted">"{line.name} (no tallies)"</span>
+        }
+      </label>
+    }
+  </div>
+}
+
+view Results(found: Overview) {
+  if found.choices.all(line => line.status is :unchecked) {
+    <div class="empty">
+      <p>"Nothing was checked in this period."</p>
+      <a class="button" href="/tallies">"Report a tally"</a>
+    </div>
+  } else if found.lines.is_empty() {
+    <p class="empty">"Tick the lines that you'd like to compare."</p>
+  } else {
+    <div class="columns">
+      <RateChart lines={found.lines}/>
+      <MixLists found={found}/>
+    </div>
+  }
 }

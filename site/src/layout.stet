@@ -36,6 +36,9 @@ pub view Shell(children: view()) in Layout {
     <header>
       <a class="brand" href="/"><Icon name={icons.scale}/>"Fair Defect Tallies"</a>
       <nav>
+        <a href="/" aria-current={if is_at("") { "page" }}>
+          <Icon name={icons.chart_bar}/>"Compare"
+        </a>
         <a href="/tallies" aria-current={if is_at("tallies") { "page" }}>
           <Icon name={icons.clipboard_list}/>"Tallies"
         </a>

@@ -13,6 +13,23 @@ pub fn count_rate_text(count: Count) -> Text { rate_text(F64(count.faulty) / F64
 
 fn percent(rate: F64) -> Text { locale.percent(rate, decimals: 2) }
 
+// A share of a line's work or of the mix. Rounding never makes it look like none or all.
+pub fn share_text(share: F64) -> Text {
+  if 0.0 < share < 0.01 { return "<{locale.percent(0.01)}" }
+  if 0.99 < share < 1.0 { return ">{locale.percent(0.99)}" }
+  locale.percent(share)
+}
+
+pub fn place_text(place: Int) -> Text { "{place}{ordinal_suffix(place / 10 % 10, place % 10)}" }
+
+table ordinal_suffix(tens: Int, ones: Int) -> Str {
+  1 | _ => "th"
+  _ | 1 => "st"
+  _ | 2 => "nd"
+  _ | 3 => "rd"
+  _ | _ => "th"
+}
+
 // From the Monday of `first` to the Sunday of `last`.
 pub fn dates_text(first: Week, last: Week) -> Text {
   sunday = last.plus_days(6) else last  // The calendar's very last week has no Sunday.

@@ -1,0 +1,40 @@
+// Which products the fair rates use, and which they leave out.
+import locale
+import ../../src/comparison { LeftOut, Overview }
+import ./wording { share_text }
+
+pub view MixLists(found: Overview) {
+  live pieces = found.mix.sum(portion => portion.count.examined)
+
+  <section>
+    <h2>"The workshop's mix"</h2>
+    <p class="muted">
+      if found.mix.is_empty() {
+        "No product was checked on all of these lines."
+      } else {
+        "The products that every compared line has made, by the pieces examined in the whole workshop."
+      }
+    </p>
+    <ul class="list" id="mix">
+      for portion in found.mix key portion.product {
+        <li>
+          <div>{portion.product}</div>
+          <span class="number">{share_text(F64(portion.count.examined) / F64(@pieces))}</span>
+        </li>
+      }
+    </ul>
+    if not found.left_out.is_empty() {
+      <h3>"Left out of the fair rates"</h3>
+      <ul class="list" id="left-out">
+        for it in found.left_out {
+          <li><div><span>{it.product}</span><small>{reason(it, found.lines.size)}</small></div></li>
+        }
+      </ul>
+    }
+  </section>
+}
+
+fn reason(left_out: LeftOut, line_count: Int) -> Text {
+  if 1 < line_count <= left_out.unchecked_on.size { return "Not checked on any of these lines" }
+  "Not checked on {locale.list(left_out.unchecked_on, :disjunction)}"
+}

@@ -1,0 +1,92 @@
+// Scenes that read back the Compare screen. Their figures are worked out above `busy_workshop`.
+import test_tabs { BrowserTab, css }
+import server/scenarios { wait }
+import ./account { signed_in }
+import ./comparison { busy_workshop }
+import ./main { play }
+import ./tallies { add_tally, open_workshop }
+
+with scenarios, test_tabs
+
+// Each line's name, raw rate and fair rate.
+fn charted(tab: BrowserTab) -> List<Text> {
+  tab.texts(css("#rates strong, #rates .figure, #rates .missing"))
+    .chunks(3)
+    .map(it => it.join(" | "))
+}
+
+test "a checker sees everyone's counts pooled, with each raw rate beside the fair one" {
+  play(() => {
+    _ = busy_workshop()
+    tab = signed_in("ann").open_tab("/")
+    expect tab.is_visible("Feb 8 – Mar 7, 2027 · 1 week is still open")
+    expect charted(tab) == [
+      "North | 8.20% 2nd | 4.60% 1st",
+      "South | 4.40% 1st | 6.80% 2nd",
+      "East | 10.00% 3rd | 9.00% 3rd",
+    ]
+    expect tab.texts(css("#rates .name small"))
+      == ["82 faulty of 1,000", "44 faulty of 1,000", "200 faulty of 2,000"]
+    expect tab.texts(css("#rates .axis span")) == ["0%", "2%", "4%", "6%", "8%", "10%"]
+    expect tab.attribute(css("#rates li:first-child .raw"), "style") == "width: 82%;"
+    expect tab.attribute(css("#rates li:first-child .fair"), "style") == "width: 46%;"
+    expect tab.texts(css("#mix li > *")) == ["Mugs", "60%", "Teapots", "40%"]
+    expect tab.texts(css("#left-out div > *")) == ["Vases", "Not checked on North or South"]
+  })
+}
+
+test "a line that's set aside still shapes the mix, and the choice lasts through a reload" {
+  play(() => {
+    tab = busy_workshop().open_tab("/")
+    tab.click("East")
+    tab.reload()
+    expect charted(tab) == ["North | 8.20% 2nd | 4.60% 1st", "South | 4.40% 1st | 6.80% 2nd"]
+    expect tab.texts(css("#left-out small")) == ["Not checked on any of these lines"]
+
+    tab.click("North")
+    tab.click("South")
+    expect tab.is_visible("Tick the lines that you'd like to compare.")
+    tab.click("East")
+    expect tab.texts(css("#mix li > *")) == ["Mugs", "45%", "Teapots", "30%", "Vases", "25%"]
+  })
+}
+
+test "a product joins an open screen's mix once the last line has been checked on it" {
+  play(() => {
+    lea = busy_workshop()
+    tab = lea.open_tab("/")
+    add_tally(lea, "North", "Vases", 500, 0)
+    wait(15s)
+    expect tab.texts(css("#left-out small")) == ["Not checked on South"]
+    add_tally(lea, "South", "Vases", 500, 50)
+    wait(15s)
+
+    // The mix is now 36% mugs, 24% teapots and 40% vases.
+    expect tab.texts(css("#rates .bar.fair b")) == ["2.76%", "8.08%", "10.60%"]
+    expect tab.count(css("#left-out")) == 0
+  })
+}
+
+test "lines with nothing in common get no fair rate, and one with no tallies isn't charted" {
+  play(() => {
+    lea = open_workshop()
+    add_tally(lea, "North", "Mugs", 100, 3)
+    add_tally(lea, "South", "Vases", 100, 0)
+    tab = lea.open_tab("/")
+    expect charted(tab) == ["South | 0.00% 1st | No fair rate", "North | 3.00% 2nd | No fair rate"]
+    expect tab.is_disabled("East (no tallies)")
+  })
+}
+
+test "an empty workshop or period says what to do next" {
+  play(() => {
+    expect signed_in("admin").open_tab("/").is_visible("Open the workshop")
+    tab = busy_workshop().open_tab("/")
+    tab.click("13 weeks")
+    tab.click("A week earlier")
+    expect tab.is_visible("Nov 30, 2026 – Feb 28, 2027")
+    expect tab.is_visible("Nothing was checked in this period.")
+    tab.click("Back to this week")
+    expect charted(tab).size == 3
+  })
+}
