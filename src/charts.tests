@@ -74,6 +74,7 @@ test "lines with nothing in common get no fair rate, and one with no tallies isn
     add_tally(lea, "South", "Vases", 100, 0)
     tab = lea.open_tab("/")
     expect charted(tab) == ["South | 0.00% 1st | No fair rate", "North | 3.00% 2nd | No fair rate"]
+    expect tab.has_text(css("#verdict"), "no product in common")
     expect tab.is_disabled("East (no tallies)")
   })
 }
@@ -88,5 +89,64 @@ test "an empty workshop or period says what to do next" {
     expect tab.is_visible("Nothing was checked in this period.")
     tab.click("Back to this week")
     expect charted(tab).size == 3
+  })
+}
+
+test "the pair that reverses is highlighted, with the product to blame" {
+  play(() => {
+    tab = busy_workshop().open_tab("/")
+    expect tab.texts(css("#verdict"))
+      == ["North looks worse than South, but does better with the same mix. See why"]
+    expect tab.texts(css("#rates .badge")) == ["Swaps with South", "Swaps with North"]
+    expect tab.texts(css("#reversals h3")) == ["Teapots made North look worse than South"]
+
+    // Between them, the two lines had 108 faulty teapots and 18 faulty mugs, in 1,000 of each.
+    expect tab.has_text(
+      css(".why"),
+      "10.80% of it was faulty, against 1.80% of what South had instead.",
+    )
+    expect tab.texts(css("#reversals dt, #reversals .share"))
+      == ["North", "80% of its work, 10.00% faulty", "South", "20% of its work, 14.00% faulty"]
+    expect tab.texts(css("g.better text")) == ["8.20%", "4.60%"]
+    expect tab.texts(css("g.worse text")) == ["4.40%", "6.80%"]
+
+    // The drawing runs from 8.2% at 20 down to 4.4% at 120.
+    expect ["y1", "y2"].map(end => tab.attribute(css("g.better line"), end) else "")
+      == ["20", "115"]
+    expect ["y1", "y2"].map(end => tab.attribute(css("g.worse line"), end) else "") == ["120", "57"]
+
+    tab.click("South")
+    expect tab.has_text(css("#verdict"), "No pair of lines changes order")
+    expect tab.count(css("#reversals, #rates .badge")) == 0
+  })
+}
+
+test "every reversed pair gets a card, even if the product to blame is left out" {
+  play(() => {
+    lea = open_workshop()
+    for (line, faulty) in [("North", 10), ("East", 30), ("South", 40)] {
+      add_tally(lea, line, "Mugs", 1000, faulty)
+    }
+
+    add_tally(lea, "North", "Vases", 1000, 300)
+    tab = lea.open_tab("/")
+    expect tab.has_text(css("#verdict"), "1 more pair reverses too.")
+    expect tab.texts(css("#reversals h3"))
+      == ["Vases made North look worse than South", "Vases made North look worse than East"]
+    expect tab.texts(css("#reversals .share"))[..2]
+      == ["50% of its work, 30.00% faulty", "Vases not checked"]
+  })
+}
+
+test "a card doesn't speak of difficult work if both lines had the same" {
+  play(() => {
+    lea = open_workshop()
+    for (line, mugs, teapots) in [("North", 1, 20), ("South", 5, 10)] {
+      add_tally(lea, line, "Mugs", 100, mugs)
+      add_tally(lea, line, "Teapots", 100, teapots)
+    }
+
+    add_tally(lea, "East", "Mugs", 5000, 1000)
+    expect lea.open_tab("/").has_text(css(".why"), "Harder work doesn't explain this one.")
   })
 }

@@ -6,6 +6,7 @@ import ./catalog
 import ./counts { Count, Pool }
 import ./fairness { Portion, Standing }
 import ./fractions { Fraction }
+import ./reversals
 import ./state { State }
 import ./weeks
 
@@ -23,6 +24,12 @@ pub data LineRates { key name: Text, count: Count, raw: Placed, fair: Placed? }
 
 pub data LeftOut { key product: Text, unchecked_on: List<Text> }
 
+// One line of a reversed pair. `share` and `count` are for the product that's to blame.
+pub data Side { line: Text, raw: F64, fair: F64, share: F64, count: Count? }
+
+// `rate` and `easier_rate` are as in `reversals.Cause`.
+pub data Reversal { better: Side, worse: Side, product: Text, rate: F64, easier_rate: F64? }
+
 // `lines` has those that are compared, with the best first.
 pub data Overview {
   period: Period,
@@ -30,6 +37,7 @@ pub data Overview {
   lines: List<LineRates>,
   mix: List<Portion>,
   left_out: List<LeftOut>,
+  reversals: List<Reversal>,
 }
 
 // The period ends with the week `through`, or else the current one. `set_aside` has the ids of the
@@ -56,6 +64,7 @@ export query overview(
     lines: ranked(found.standings),
     mix: found.mix,
     left_out: found.left_out.map(product => left_out(pool, lines, product)),
+    reversals: all_reversals(pool, products, found.standings),
   }
 }
 
@@ -135,4 +144,34 @@ fn ranked(standings: [Standing]) -> List<LineRates> {
 
 fn placed(rate: Fraction, all_rates: [Fraction]) -> Placed {
   Placed { rate: rate.to_float(), place: 1 + all_rates.count(other => other.is_below(rate)) }
+}
+
+// The pair with the widest fair gap comes first, since it's the most misjudged.
+fn all_reversals(pool: Pool, products: [Text], standings: [Standing]) -> List<Reversal> {
+  var found = reversals.reversed_pairs(standings)
+    .map(((better, worse)) => explained(pool, products, standings[better], standings[worse]))
+  found.sort_with((a, b) => a.worse.fair - a.better.fair > b.worse.fair - b.better.fair)
+  found
+}
+
+fn explained(pool: Pool, products: [Text], better: Standing, worse: Standing) -> Reversal {
+  reversals.Cause { culprit, easier_rate } = reversals.cause(pool, products, better, worse)
+  Reversal {
+    better: side(better, culprit.better_share, pool.get(better.line, culprit.product)),
+    worse: side(worse, culprit.worse_share, pool.get(worse.line, culprit.product)),
+    product: culprit.product,
+    rate: culprit.rate.to_float(),
+    easier_rate: easier_rate?.to_float(),
+  }
+}
+
+fn side(standing: Standing, share: Fraction, count: Count?) -> Side {
+  fair = standing.fair?.to_float() else panic("a line in a reversed pair has a fair rate")
+  Side {
+    line: standing.line,
+    raw: standing.count.rate().to_float(),
+    fair,
+    share: share.to_float(),
+    count,
+  }
 }

@@ -1,10 +1,12 @@
 // The first screen, which compares the lines. Its choices are kept in the address, so that a link
 // shows a colleague the same comparison.
+import icons { Icon }
 import ../../share/calendar { Week }
 import ../../src/comparison { LineChoice, Overview, Period, WeekCount }
 import ./layout { Shell }
 import ./mix_lists { MixLists }
 import ./rate_chart { RateChart }
+import ./reversal_cards { ReversalCards }
 import ./week_stepper { WeekStepper }
 import ./wording { dates_text }
 
@@ -91,9 +93,40 @@ view Results(found: Overview) {
   } else if found.lines.is_empty() {
     <p class="empty">"Tick the lines that you'd like to compare."</p>
   } else {
+    <Verdict found={found}/>
     <div class="columns">
-      <RateChart lines={found.lines}/>
+      <RateChart lines={found.lines} reversals={found.reversals}/>
       <MixLists found={found}/>
     </div>
+    if not found.reversals.is_empty() { <ReversalCards reversals={found.reversals}/> }
+  }
+}
+
+view Verdict(found: Overview) {
+  if found.reversals.first() is some(first) {
+    others = found.reversals.size - 1
+    <p class="alert warning" id="verdict">
+      <Icon name={icons.arrow_up_down}/>
+      <span>
+        <strong>
+          "{first.better.line} looks worse than {first.worse.line}, but does better with the same mix. "
+        </strong>
+        if others > 0 {
+          "{others.with_noun("more pair reverses", "more pairs reverse")} too. "
+        }
+        <a href="#reversals">"See why"</a>
+      </span>
+    </p>
+  } else {
+    <p class="alert" id="verdict">
+      <Icon name={icons.info}/>
+      if found.lines.size == 1 {
+        "It takes two lines to make a comparison."
+      } else if found.mix.is_empty() {
+        "These lines have no product in common, so they can't be compared fairly. Try unticking one."
+      } else {
+        "No pair of lines changes order when they're given the same mix."
+      }
+    </p>
   }
 }

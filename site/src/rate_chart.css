@@ -10,8 +10,9 @@ section { --name-width: 10rem; --figure-width: 5.5rem }
 .raw, .fair { print-color-adjust: exact }
 
 ol { margin-bottom: 0; padding: 0; list-style: none }
-li { display: grid; grid-template-columns: var(--name-width) 1fr; align-items: center; margin: 0 }
-.name { display: grid; justify-items: start; padding-inline-end: .75rem; overflow-wrap: anywhere }
+li { display: grid; grid-template-columns: var(--name-width) 1fr; margin: 0 }
+.name { display: grid; align-content: start; padding: 1rem .75rem 0 0; overflow-wrap: anywhere }
+.badge { justify-self: start; height: auto; margin-left: .3rem; white-space: normal }
 
 .plot {
   display: grid;

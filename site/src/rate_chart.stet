@@ -1,11 +1,12 @@
 // Each line's raw rate beside its fair rate, as bars on one scale that starts at zero.
+import icons { Icon }
 import locale
-import ../../src/comparison { LineRates, Placed }
+import ../../src/comparison { LineRates, Placed, Reversal }
 import ./wording { place_text, rate_text }
 
 const divisions = 5
 
-pub view RateChart(lines: [LineRates]) {
+pub view RateChart(lines: [LineRates], reversals: [Reversal]) {
   live top = scale_top(lines.flat_map(line => [line.raw.rate, line.fair?.rate else line.raw.rate]))
 
   <section class="wide" id="rates">
@@ -15,7 +16,9 @@ pub view RateChart(lines: [LineRates]) {
       <span><i class="fair"></i><b>"Fair"</b>", with the workshop's mix"</span>
     </p>
     <ol>
-      for line in lines { <LineBars line={line} top={@top}/> }
+      for line in lines {
+        <LineBars line={line} top={@top} rivals={rivals_of(line.name, reversals)}/>
+      }
     </ol>
     <div class="axis" aria-hidden="true">
       for tick in 0..=divisions {
@@ -31,7 +34,13 @@ fn scale_top(rates: [F64]) -> F64 {
   tops.first_where(top => rates.all(rate => rate <= top)) else 1.0
 }
 
-view LineBars(line: LineRates, top: F64) {
+// The lines that this one changes order with.
+fn rivals_of(line: Str, reversals: [Reversal]) -> List<Text> {
+  beaten = reversals.filter(it => it.better.line == line).map(it => it.worse.line)
+  beaten + reversals.filter(it => it.worse.line == line).map(it => it.better.line)
+}
+
+view LineBars(line: LineRates, top: F64, rivals: List<Text>) {
   <li>
     <div class="name">
       <strong>{line.name}</strong>
@@ -45,6 +54,11 @@ view LineBars(line: LineRates, top: F64) {
         <Bar kind="fair" placed={fair} top={top}/>
       } else {
         <small class="muted missing">"No fair rate"</small>
+      }
+      if not rivals.is_empty() {
+        <span class="badge warning">
+          <Icon name={icons.arrow_up_down}/>"Swaps with {locale.list(rivals)}"
+        </span>
       }
     </div>
   </li>
