@@ -52,3 +52,4 @@ The brief leaves these open. Each has the answer that the app gives today.
   the product whose faults did most to open the raw gap.
 - A line with no tallies in the chosen weeks isn't compared. One that's set aside still counts toward
   the workshop's mix.
+- A product's rate is marked if it rests on fewer than 30 pieces. It still counts in full.

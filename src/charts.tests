@@ -4,6 +4,7 @@ import server/scenarios { wait }
 import ./account { signed_in }
 import ./comparison { busy_workshop }
 import ./main { play }
+import ./reporting { table_rows }
 import ./tallies { add_tally, open_workshop }
 
 with scenarios, test_tabs
@@ -148,5 +149,24 @@ test "a card doesn't speak of difficult work if both lines had the same" {
 
     add_tally(lea, "East", "Mugs", 5000, 1000)
     expect lea.open_tab("/").has_text(css(".why"), "Harder work doesn't explain this one.")
+  })
+}
+
+test "the table has the hardest product first, and gives no rate for what wasn't checked" {
+  play(() => {
+    lea = busy_workshop()
+    add_tally(lea, "South", "Vases", 25, 0)
+    tab = lea.open_tab("/")
+    expect tab.texts(css("#products thead th"))
+      == ["Product", "Whole workshop", "North", "South", "East"]
+    expect table_rows(tab, 4) == [
+      "Vases Left out | 12.68% 130 faulty of 1,025 | Not checked | Few pieces 0.00% 0 faulty of 25",
+      "Teapots | 11.50% 138 faulty of 1,200 | 10.00% 80 faulty of 800 | 14.00% 28 faulty of 200",
+      "Mugs | 3.22% 58 faulty of 1,800 | 1.00% 2 faulty of 200 | 2.00% 16 faulty of 800",
+    ]
+
+    tab.click("North")
+    expect tab.texts(css("#products thead th"))[2..] == ["South", "East"]
+    expect tab.texts(css("#products td:last-child b")) == ["13.00%", "15.00%", "5.00%"]
   })
 }

@@ -1,4 +1,5 @@
 // Pools the tallies of some weeks, and compares the lines for the page.
+import fields
 import server/backend { Now, ServerZone, User }
 import ../share/calendar { Week, weeks_after }
 import ./access
@@ -24,6 +25,17 @@ pub data LineRates { key name: Text, count: Count, raw: Placed, fair: Placed? }
 
 pub data LeftOut { key product: Text, unchecked_on: List<Text> }
 
+// `total` and its `rate` are for the whole workshop, and `by_line` follows the overview's `lines`.
+pub data ProductCounts {
+  product: Text,
+  is_in_mix: Bool,
+  total: Count?,
+  rate: F64?,
+  by_line: List<Count?>,
+}
+
+pub ProductCounts is fields.Fields
+
 // One line of a reversed pair. `share` and `count` are for the product that's to blame.
 pub data Side { line: Text, raw: F64, fair: F64, share: F64, count: Count? }
 
@@ -38,6 +50,7 @@ pub data Overview {
   mix: List<Portion>,
   left_out: List<LeftOut>,
   reversals: List<Reversal>,
+  products: List<ProductCounts>,
 }
 
 // The period ends with the week `through`, or else the current one. `set_aside` has the ids of the
@@ -58,13 +71,15 @@ export query overview(
   lines = choices.filter(it => it.status is :compared).map(it => it.name)
   products = product_names(db, pool)
   found = fairness.compare(pool, lines, products)
+  best_first = ranked(found.standings)
   Overview {
     period: period_of(db, covered, this_week),
     choices,
-    lines: ranked(found.standings),
+    lines: best_first,
     mix: found.mix,
     left_out: found.left_out.map(product => left_out(pool, lines, product)),
     reversals: all_reversals(pool, products, found.standings),
+    products: products.map(product => product_counts(pool, product, best_first, found.mix)),
   }
 }
 
@@ -127,6 +142,17 @@ fn product_names(db: State, pool: Pool) -> List<Text> {
 
 fn left_out(pool: Pool, lines: [Text], product: Text) -> LeftOut {
   LeftOut { product, unchecked_on: lines.filter(line => pool.get(line, product) is none) }
+}
+
+fn product_counts(pool: Pool, product: Text, lines: [LineRates], mix: [Portion]) -> ProductCounts {
+  total = pool.product_total(product)
+  ProductCounts {
+    product,
+    is_in_mix: mix.any(portion => portion.product == product),
+    total,
+    rate: total?.rate().to_float(),
+    by_line: lines.map(line => pool.get(line.name, product)),
+  }
 }
 
 fn ranked(standings: [Standing]) -> List<LineRates> {

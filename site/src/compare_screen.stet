@@ -5,6 +5,7 @@ import ../../share/calendar { Week }
 import ../../src/comparison { LineChoice, Overview, Period, WeekCount }
 import ./layout { Shell }
 import ./mix_lists { MixLists }
+import ./product_table { ProductTable }
 import ./rate_chart { RateChart }
 import ./reversal_cards { ReversalCards }
 import ./week_stepper { WeekStepper }
@@ -99,6 +100,7 @@ view Results(found: Overview) {
       <MixLists found={found}/>
     </div>
     if not found.reversals.is_empty() { <ReversalCards reversals={found.reversals}/> }
+    <ProductTable products={found.products} lines={found.lines.map(line => line.name)}/>
   }
 }
 

@@ -2,7 +2,7 @@
 import icons { Icon }
 import locale
 import ../../src/comparison { LineRates, Placed, Reversal }
-import ./wording { place_text, rate_text }
+import ./wording { count_text, place_text, rate_text }
 
 const divisions = 5
 
@@ -44,9 +44,7 @@ view LineBars(line: LineRates, top: F64, rivals: List<Text>) {
   <li>
     <div class="name">
       <strong>{line.name}</strong>
-      <small class="muted">
-        "{line.count.faulty.with_commas()} faulty of {line.count.examined.with_commas()}"
-      </small>
+      <small class="muted">{count_text(line.count)}</small>
     </div>
     <div class="plot">
       <Bar kind="raw" placed={line.raw} top={top}/>

@@ -11,6 +11,10 @@ pub fn rate_text(rate: F64) -> Text {
 
 pub fn count_rate_text(count: Count) -> Text { rate_text(F64(count.faulty) / F64(count.examined)) }
 
+pub fn count_text(count: Count) -> Text {
+  "{count.faulty.with_commas()} faulty of {count.examined.with_commas()}"
+}
+
 fn percent(rate: F64) -> Text { locale.percent(rate, decimals: 2) }
 
 // A share of a line's work or of the mix. Rounding never makes it look like none or all.
