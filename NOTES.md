@@ -53,3 +53,5 @@ The brief leaves these open. Each has the answer that the app gives today.
 - A line with no tallies in the chosen weeks isn't compared. One that's set aside still counts toward
   the workshop's mix.
 - A product's rate is marked if it rests on fewer than 30 pieces. It still counts in full.
+- A reversal is shown however small it is, with a warning if its fair gap is inside a 95% margin of
+  error. That margin takes each piece for an independent sample.

@@ -96,8 +96,9 @@ test "an empty workshop or period says what to do next" {
 test "the pair that reverses is highlighted, with the product to blame" {
   play(() => {
     tab = busy_workshop().open_tab("/")
-    expect tab.texts(css("#verdict"))
-      == ["North looks worse than South, but does better with the same mix. See why"]
+    expect tab.texts(css("#verdict")) == [
+      "North looks worse than South, but does better with the same mix. That could still be chance. See why",
+    ]
     expect tab.texts(css("#rates .badge")) == ["Swaps with South", "Swaps with North"]
     expect tab.texts(css("#reversals h3")) == ["Teapots made North look worse than South"]
 
@@ -110,6 +111,9 @@ test "the pair that reverses is highlighted, with the product to blame" {
       == ["North", "80% of its work, 10.00% faulty", "South", "20% of its work, 14.00% faulty"]
     expect tab.texts(css("g.better text")) == ["8.20%", "4.60%"]
     expect tab.texts(css("g.worse text")) == ["4.40%", "6.80%"]
+
+    // The fair gap is 2.2 points, and chance allows 2.4.
+    expect tab.count(css(".chance")) == 1
 
     // The drawing runs from 8.2% at 20 down to 4.4% at 120.
     expect ["y1", "y2"].map(end => tab.attribute(css("g.better line"), end) else "")
@@ -131,7 +135,8 @@ test "every reversed pair gets a card, even if the product to blame is left out"
 
     add_tally(lea, "North", "Vases", 1000, 300)
     tab = lea.open_tab("/")
-    expect tab.has_text(css("#verdict"), "1 more pair reverses too.")
+    expect tab.has_text(css("#verdict"), "the same mix. 1 more pair reverses too.")
+    expect tab.count(css(".chance")) == 0
     expect tab.texts(css("#reversals h3"))
       == ["Vases made North look worse than South", "Vases made North look worse than East"]
     expect tab.texts(css("#reversals .share"))[..2]

@@ -5,7 +5,7 @@ import ../share/calendar { Week, weeks_after }
 import ./access
 import ./catalog
 import ./counts { Count, Pool }
-import ./fairness { Portion, Standing }
+import ./fairness { Comparison, Portion, Standing }
 import ./fractions { Fraction }
 import ./reversals
 import ./state { State }
@@ -40,7 +40,14 @@ pub ProductCounts is fields.Fields
 pub data Side { line: Text, raw: F64, fair: F64, share: F64, count: Count? }
 
 // `rate` and `easier_rate` are as in `reversals.Cause`.
-pub data Reversal { better: Side, worse: Side, product: Text, rate: F64, easier_rate: F64? }
+pub data Reversal {
+  better: Side,
+  worse: Side,
+  product: Text,
+  rate: F64,
+  easier_rate: F64?,
+  could_be_chance: Bool,
+}
 
 // `lines` has those that are compared, with the best first.
 pub data Overview {
@@ -78,7 +85,7 @@ export query overview(
     lines: best_first,
     mix: found.mix,
     left_out: found.left_out.map(product => left_out(pool, lines, product)),
-    reversals: all_reversals(pool, products, found.standings),
+    reversals: all_reversals(pool, products, found),
     products: products.map(product => product_counts(pool, product, best_first, found.mix)),
   }
 }
@@ -173,21 +180,33 @@ fn placed(rate: Fraction, all_rates: [Fraction]) -> Placed {
 }
 
 // The pair with the widest fair gap comes first, since it's the most misjudged.
-fn all_reversals(pool: Pool, products: [Text], standings: [Standing]) -> List<Reversal> {
-  var found = reversals.reversed_pairs(standings)
-    .map(((better, worse)) => explained(pool, products, standings[better], standings[worse]))
-  found.sort_with((a, b) => a.worse.fair - a.better.fair > b.worse.fair - b.better.fair)
-  found
+fn all_reversals(pool: Pool, products: [Text], found: Comparison) -> List<Reversal> {
+  var pairs = reversals.reversed_pairs(found.standings).map(((better, worse)) => {
+    explained(pool, products, found.mix, found.standings[better], found.standings[worse])
+  })
+
+  pairs.sort_with((a, b) => a.worse.fair - a.better.fair > b.worse.fair - b.better.fair)
+  pairs
 }
 
-fn explained(pool: Pool, products: [Text], better: Standing, worse: Standing) -> Reversal {
+fn explained(
+  pool: Pool,
+  products: [Text],
+  mix: [Portion],
+  better: Standing,
+  worse: Standing,
+) -> Reversal {
   reversals.Cause { culprit, easier_rate } = reversals.cause(pool, products, better, worse)
+  better_side = side(better, culprit.better_share, pool.get(better.line, culprit.product))
+  worse_side = side(worse, culprit.worse_share, pool.get(worse.line, culprit.product))
+  chance_gap = fairness.chance_gap(pool, [better.line, worse.line], mix)
   Reversal {
-    better: side(better, culprit.better_share, pool.get(better.line, culprit.product)),
-    worse: side(worse, culprit.worse_share, pool.get(worse.line, culprit.product)),
+    better: better_side,
+    worse: worse_side,
     product: culprit.product,
     rate: culprit.rate.to_float(),
     easier_rate: easier_rate?.to_float(),
+    could_be_chance: worse_side.fair - better_side.fair < chance_gap,
   }
 }
 

@@ -69,3 +69,27 @@ pub fn fair_rate(pool: Pool, line: Text, mix: [Portion]) -> Fraction? {
 
   expected_faults.times(Fraction(1, mix.sum(portion => portion.count.examined)))
 }
+
+// Estimates how far apart the fair rates of two equally good lines could be, 19 times out of 20,
+// from nothing but the luck of which pieces were examined.
+pub fn chance_gap(pool: Pool, lines: [Text; 2], mix: [Portion]) -> F64 {
+  pieces = F64(mix.sum(portion => portion.count.examined))
+  var variance = 0.0
+  for line in lines {
+    for portion in mix {
+      own = pool.get(line, portion.product) else panic("a compared line has made all of the mix")
+      weight = F64(portion.count.examined) / pieces
+      variance += weight * weight * variance_of(own)
+    }
+  }
+
+  1.96 * variance.sqrt()
+}
+
+// This adds a good piece and a faulty one, as Agresti and Caffo do. Otherwise a handful of
+// faultless pieces would count as certainty.
+fn variance_of(count: Count) -> F64 {
+  pieces = F64(count.examined) + 2.0
+  rate = (F64(count.faulty) + 1.0) / pieces
+  rate * (1.0 - rate) / pieces
+}

@@ -38,6 +38,17 @@ test "lines with no product in common have no fair rate" {
   expect compare(pool, [], ["Mugs", "Vases"]).mix.is_empty()
 }
 
+test "the gap that chance allows is as worked out by hand, even for a line with no faults" {
+  pool = pool_of([
+    ("North", "Mugs", 98, 0), ("North", "Vases", 8, 0),
+    ("South", "Mugs", 98, 19), ("South", "Vases", 48, 24),
+  ])
+  mix = compare(pool, ["North", "South"], ["Mugs", "Vases"]).mix
+
+  // That's 1.96 × √((7/9)² × (0.000099 + 0.0016) + (2/9)² × (0.009 + 0.005)).
+  expect chance_gap(pool, ["North", "South"], mix).to_fixed(4) == "0.0813"
+}
+
 // ## Generated workshops
 
 type Few = Int where 0 <= it <= 6

@@ -113,6 +113,7 @@ view Verdict(found: Overview) {
         <strong>
           "{first.better.line} looks worse than {first.worse.line}, but does better with the same mix. "
         </strong>
+        if first.could_be_chance { "That could still be chance. " }
         if others > 0 {
           "{others.with_noun("more pair reverses", "more pairs reverse")} too. "
         }

@@ -28,6 +28,11 @@ view ReversalCard(reversal: Reversal) {
         <ShareBar side={better} product={product}/>
         <ShareBar side={worse} product={product}/>
       </dl>
+      if reversal.could_be_chance {
+        <small class="muted chance">
+          "The fair rates are close enough to be chance. More tallies would help to settle it."
+        </small>
+      }
     </div>
   </article>
 }
