@@ -18,6 +18,7 @@ test "each route keeps users apart" with scenarios {
     :shared("/_calls/reset/*"),
     :shared("/_calls/catalog/list"),
     :shared("/_calls/comparison/overview"),
+    :shared("/_calls/coverage/gaps"),
     :shared("/_calls/weeks/list"),
     :shared("/_calls/weeks/summary"),
   ])

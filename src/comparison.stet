@@ -103,7 +103,7 @@ fn period_of(db: State, covered: [Week], this_week: Week) -> Period {
 }
 
 // The pool goes by name, since no two lines share one, and nor do two products.
-fn pool_of_weeks(db: State, user: User, covered: [Week]) -> Pool {
+pub fn pool_of_weeks(db: State, user: User, covered: [Week]) -> Pool {
   var pool = Pool()
   for week in covered {
     for row in db.tallies.all().under(week) {

@@ -5,6 +5,7 @@ import ./catalog { entry_id }
 import ./main { play }
 import ./tallies { add_tally, open_workshop }
 import ./weeks { closing_call }
+import ./coverage
 
 with scenarios
 
@@ -81,6 +82,7 @@ test "a visitor gets no figures" {
   play(() => {
     expect anonymous().send(Server.comparison.overview(none, 1, [])) fails e
       and e.kind is :signed_out
+    expect anonymous().send(Server.coverage.gaps(this_week)) fails e and e.kind is :signed_out
     expect anonymous().send(Server.weeks.list()) fails e and e.kind is :signed_out
     expect anonymous().send(Server.weeks.summary(none)) fails e and e.kind is :signed_out
   })

@@ -140,3 +140,25 @@ test "a checker amends a tally twice, the lead sees what it first said, and it's
     expect tab.is_visible("No tallies in this week.")
   })
 }
+
+test "a checker picks something that nobody has checked this week, and it leaves the list" {
+  play(() => {
+    lea = open_workshop()
+    for name in ["East", "Vases"] {
+      lea.send(Server.catalog.set_retired(entry_id(lea, name), true))
+    }
+
+    add_tally(lea, "North", "Mugs", 10, 0)
+    add_tally(lea, "South", "Mugs", 10, 0, week: last_week)
+    tab = joined("ann").open_tab("/tallies")
+    gaps = css("#gaps strong, #gaps button")
+    expect tab.texts(gaps) == ["North", "Teapots", "South", "Mugs", "Teapots"]
+
+    tab.click("Check Teapots on North")
+    expect tab.is_focused("Pieces examined")
+    tab.type("Pieces examined", "20")
+    tab.type("Faulty pieces", "2")
+    tab.click("Add tally")
+    expect tab.texts(gaps) == ["South", "Mugs", "Teapots"]
+  })
+}

@@ -5,6 +5,7 @@ import ./account
 import ./account_mail
 import ./catalog
 import ./comparison
+import ./coverage
 import ./people
 import ./reset
 import ./state { database }
@@ -23,6 +24,7 @@ pub fn add(edit router: backend.Router) {
   account.add_routes(edit router)
   catalog.add_routes(edit router)
   comparison.add_routes(edit router)
+  coverage.add_routes(edit router)
   people.add_routes(edit router)
   reset.add_routes(edit router)
   tallies.add_routes(edit router)

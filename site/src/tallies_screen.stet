@@ -38,7 +38,7 @@ view TalliesScreen(edit week: Week? = none) at "/tallies" in Shell {
   } else if @sheet.week > @sheet.this_week {
     <p class="empty">"This week hasn't begun yet."</p>
   } else {
-    <NewTallyForm key={@sheet.week} week={@sheet.week} listed={@listed}/>
+    <div class="columns"><NewTallyForm key={@sheet.week} week={@sheet.week} listed={@listed}/></div>
   }
 
   <section>

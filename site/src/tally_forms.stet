@@ -4,11 +4,20 @@ import widgets/dialog
 import widgets/toasts
 import ../../share/calendar { Week, week_name }
 import ../../src/catalog { Catalog, Entry }
+import ../../src/coverage
 import ../../src/tallies { Report, Tally }
 import ./layout { Field }
+import ./still_to_check { StillToCheck }
 
 pub view NewTallyForm(week: Week, listed: Catalog) {
   var draft = Draft<Report>.blank()
+  live gaps = Server.coverage.gaps(week)
+
+  fn begin_with(line: Entry, product: Entry) {
+    @draft.line_id.set(line.id)
+    @draft.product_id.set(product.id)
+    Window.focus("new-examined")
+  }
 
   if listed.lines.all(line => line.is_retired)
       or listed.products.all(product => product.is_retired) {
@@ -30,7 +39,7 @@ pub view NewTallyForm(week: Week, listed: Catalog) {
       }
     >
       <h2>"Report a tally"</h2>
-      <ReportFields report={edit @draft} listed={listed}/>
+      <ReportFields report={edit @draft} listed={listed} examined_id="new-examined"/>
       <div class="row">
         <button class="primary">"Add tally"</button>
         <small class="muted">
@@ -38,6 +47,9 @@ pub view NewTallyForm(week: Week, listed: Catalog) {
         </small>
       </div>
     </form>
+    if @gaps is some(gaps) {
+      <StillToCheck gaps={gaps} on.pick={begin_with(value.0, value.1)}/>
+    }
   }
 }
 
@@ -63,12 +75,13 @@ pub view AmendDialog(tally: Tally, listed: Catalog, on.close) {
   </dialog.AlertDialog>
 }
 
-view ReportFields(edit report: Draft<Report>, listed: Catalog) {
+view ReportFields(edit report: Draft<Report>, listed: Catalog, examined_id: HtmlName? = none) {
   <div class="fields">
     <EntrySelect label="Line" chosen={edit @report.line_id} entries={listed.lines}/>
     <EntrySelect label="Product" chosen={edit @report.product_id} entries={listed.products}/>
     <Field
       label="Pieces examined"
+      id={examined_id}
       value={edit @report.examined}
       inputmode="numeric"
       autocomplete="off"

@@ -1,0 +1,34 @@
+// What nobody has checked yet in a week. Each gap keeps a product out of that week's fair rates.
+import ../../src/catalog { Entry }
+import ../../src/coverage { Gap }
+
+pub view StillToCheck(gaps: [Gap], on.pick: (Entry, Entry)) {
+  <section id="gaps">
+    <h2>"Still to check"</h2>
+    <p class="muted">
+      if gaps.is_empty() {
+        "Nothing. Every product has been checked on every line."
+      } else {
+        "A product only counts in the fair rates once it's been checked on every compared line."
+      }
+    </p>
+    <ul class="list">
+      for gap in gaps key gap.line.id {
+        <li>
+          <strong>{gap.line.name}</strong>
+          <div class="row">
+            for product in gap.products {
+              <button
+                class="small"
+                aria-label="Check {product.name} on {gap.line.name}"
+                on.click={on.pick((gap.line, product))}
+              >
+                {product.name}
+              </button>
+            }
+          </div>
+        </li>
+      }
+    </ul>
+  </section>
+}
