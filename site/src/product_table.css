@@ -1,1 +1,2 @@
 small { display: block }
+.left-out { margin-inline-start: .25rem }

@@ -18,7 +18,7 @@ pub view ProductTable(products: List<ProductCounts>, lines: List<Text>) {
       view cell(row, field) {
         if field == "product" {
           "{row.product} "
-          if not row.is_in_mix { <span class="badge">"Left out"</span> }
+          if not row.is_in_mix { <span class="badge left-out">"Left out"</span> }
         } else if field.to_int() is some(at) {
           <CountCell count={row.by_line.get(at) else none}/>
         } else {
