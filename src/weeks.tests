@@ -25,7 +25,11 @@ test "a lead reads each week's totals, and closes one" with test_tabs {
     add_tally(ann, "North", "Mugs", 1500, 10, week: last_week)
     add_tally(lea, "South", "Vases", 500, 40, week: last_week)
     tab = lea.open_tab("/weeks")
+    tab.click("Close Week 9")
+    expect tab.has_text(css("dialog"), "This week isn't over yet. It has 0 tallies.")
+    tab.click("Cancel")
     tab.click("Close Week 8")
+    expect not tab.has_text(css("dialog"), "isn't over")
     tab.click("Close it for good")
     rows: List<Text> = [
       "Week 9 | Mar 1 – Mar 7, 2027 | 0 | – | – | – | Open",
@@ -38,6 +42,9 @@ test "a lead reads each week's totals, and closes one" with test_tabs {
     anns.click("Week 8")
     expect anns.has_text(css(".alert"), "Closed by lea on Mar 1")
     expect not anns.is_visible("Add tally") and anns.count(css("tbody button")) == 0
+    anns.back()
+    anns.click("2.50%")
+    expect anns.texts(css("hgroup > *")) == ["Compare lines", "Feb 22 – Feb 28, 2027"]
   })
 }
 

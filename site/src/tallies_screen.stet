@@ -26,7 +26,7 @@ view TalliesScreen(edit week: Week? = none) at "/tallies" in Shell {
       <p>{dates_text(@sheet.week, @sheet.week)}</p>
     </hgroup>
     if @summary.may_close {
-      <CloseButton key={@sheet.week} totals={@summary.totals}/>
+      <CloseButton key={@sheet.week} summary={@summary}/>
     }
     <WeekStepper week={@sheet.week} this_week={@sheet.this_week} on.step={@week = value}/>
   </header>

@@ -45,13 +45,19 @@ view WeekCell(summary: Summary, field: Str) {
     "totals.tallies" => "{tallies.with_commas()}"
     "totals.count.examined" => "{count?.examined.with_commas() else "–"}"
     "totals.count.faulty" => "{count?.faulty.with_commas() else "–"}"
-    "rate" => "{count.map(count_rate_text) else "–"}"
+    "rate" => if count is some(checked) {
+      <a href="/?through={week}&weeks=1" title="Compare the lines in this week">
+        {count_rate_text(checked)}
+      </a>
+    } else {
+      "–"
+    }
     "status" => if summary.closing is some(closing) {
       <span class="status">{closing_text(closing)}</span>
     } else {
       <span class="status success">"Open"</span>
     }
-    else => if summary.may_close { <CloseButton totals={summary.totals} class="small"/> }
+    else => if summary.may_close { <CloseButton summary={summary} class="small"/> }
   }
 }
 
@@ -59,16 +65,15 @@ pub fn closing_text(closing: Closing) -> Text {
   "Closed by {closing.lead} on {locale.moment_date(closing.at, :month_and_day)}"
 }
 
-pub view CloseButton(totals: Totals, ...button) {
-  live decision = calls.deciding_on(totals)
-  live name = week_name(totals.week)
-  live warning = "It has {totals.tallies.with_noun("tally", "tallies")}. Nobody will be able to add, amend or withdraw one for {dates_text(totals.week, totals.week)}, and a week can't be reopened."
+pub view CloseButton(summary: Summary, ...button) {
+  live decision = calls.deciding_on(summary.totals)
+  live name = week_name(summary.totals.week)
 
   <button
     on.click={
       if await dialog.confirm(
         "Close {@name}?",
-        detail: @warning,
+        detail: closing_warning(summary),
         accept: "Close it for good",
         is_destructive: true,
       ) {
@@ -79,4 +84,10 @@ pub view CloseButton(totals: Totals, ...button) {
   >
     <Icon name={icons.lock}/>"Close {@name}"
   </button>
+}
+
+fn closing_warning(summary: Summary) -> Text {
+  Totals { week, tallies, .. } = summary.totals
+  opening = if summary.is_over { "" } else { "This week isn't over yet. " }
+  "{opening}It has {tallies.with_noun("tally", "tallies")}. Nobody will be able to add, amend or withdraw one for {dates_text(week, week)}, and a week can't be reopened."
 }
