@@ -9,7 +9,7 @@ import ./tallies { add_tally, open_workshop, tallies_seen_by }
 
 with scenarios, test_tabs
 
-fn fill_in(tab: BrowserTab, line: Str, product: Str, examined: Str, faulty: Str) {
+pub fn fill_in(tab: BrowserTab, line: Str, product: Str, examined: Str, faulty: Str) {
   tab.type(role(:field, "Line"), line)
   tab.type(role(:field, "Product"), product)
   tab.type("Pieces examined", examined)

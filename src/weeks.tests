@@ -3,11 +3,11 @@ import tasks
 import test_tabs { css }
 import time
 import zone
-import server/scenarios { TestClient, kill, start, wait }
+import server/scenarios { TestClient, kill, move_clock, start, wait }
 import ../share/calendar { last_week, next_week, this_week }
 import ./account { joined, signed_in }
 import ./main { play }
-import ./reporting { amend_by_form, table_rows }
+import ./reporting { amend_by_form, fill_in, table_rows }
 import ./tallies { add_tally, amend_faulty, open_workshop, report_of, tallies_seen_by }
 
 with scenarios
@@ -140,6 +140,31 @@ test "when checkers race a closing, the week holds just the tallies that the lea
         == if is_closed { [403, 200, 403] } else { [200, 400, 200] }
       expect tallies_seen_by(lea).size == if is_closed { 0 } else { 2 }
     })
+  })
+}
+
+test "a checker whose new tally is overtaken by the closing is told that it wasn't saved"
+    with test_tabs {
+  play(() => {
+    (lea, tab) = (open_workshop(), joined("ann").open_tab("/tallies"))
+    fill_in(tab, "North", "Mugs", "10", "1")
+    tab.set_network(:late_request(3s), only: "/_calls/tallies/add")
+    tab.click("Add tally")
+    lea.send(closing_call(lea))
+    wait(5s)
+    expect tab.has_text(css("body"), closed) and tallies_seen_by(lea).is_empty()
+  })
+}
+
+test "a screen that's left open on Sunday night moves on to the new week" with test_tabs {
+  play(() => {
+    _ = open_workshop()
+    move_clock(158h + 30m)
+    tab = signed_in("lea").open_tab("/tallies")
+    wait(28m)
+    expect tab.is_visible("Week 9 tallies")
+    wait(4m)
+    expect tab.is_visible("Week 10 tallies")
   })
 }
 
