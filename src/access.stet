@@ -61,6 +61,9 @@ pub fn change_refusal(db: State, user: User, week: Week, stored: Private<Tally>)
 }
 
 pub fn tally_to_change(db: State, user: User, week: Week, id: Str) -> Tally {
+  // The store's rules would all hold if everyone were refused, so this says exactly who isn't.
+  claim succeeds == (db.tallies.row((week, id))?.owner == user.id and db.closings.row(week) is none)
+
   stored = db.tallies.get((week, id)) else fail calls.not_found("That tally has been withdrawn.")
   if change_refusal(db, user, week, stored) is some(reason) { fail calls.forbidden(reason) }
   read_tally(user, stored) else panic("a checker can read their own tally")

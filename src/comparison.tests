@@ -2,10 +2,12 @@ import server/scenarios { TestClient, anonymous }
 import ../share/calendar { last_week, this_week, week_of }
 import ./account { joined }
 import ./catalog { entry_id }
+import ./coverage
 import ./main { play }
+import ./people
+import ./people { invited }
 import ./tallies { add_tally, open_workshop }
 import ./weeks { closing_call }
-import ./coverage
 
 with scenarios
 
@@ -85,5 +87,16 @@ test "a visitor gets no figures" {
     expect anonymous().send(Server.coverage.gaps(this_week)) fails e and e.kind is :signed_out
     expect anonymous().send(Server.weeks.list()) fails e and e.kind is :signed_out
     expect anonymous().send(Server.weeks.summary(none)) fails e and e.kind is :signed_out
+  })
+}
+
+test "a checker who has left gets no figures, but their tallies still count" {
+  play(() => {
+    (lea, (ann, ann_id)) = (open_workshop(), invited("ann"))
+    add_tally(ann, "North", "Mugs", 10, 1)
+    lea.send(Server.people.set_disabled(ann_id, true))
+    asking = Server.comparison.overview(none, 1, [])
+    expect ann.send(asking) fails e and e.kind is :signed_out
+    expect lea.send(asking).lines[0].count == Count { examined: 10, faulty: 1 }
   })
 }

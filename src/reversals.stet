@@ -25,6 +25,11 @@ pub fn reversed_pairs(standings: [Standing]) -> List<(Int, Int)> {
   pairs
 }
 
+// Nobody is told that each of two lines is better than the other, or that a line beats itself.
+pub proof fn never_both_ways(a: Standing, b: Standing) {
+  claim not (is_reversed(a, b) and is_reversed(b, a))
+}
+
 spec fn is_reversed_at(standings: [Standing], i: Int, j: Int) -> Bool {
   0 <= i < standings.size and 0 <= j < standings.size and is_reversed(standings[i], standings[j])
 }

@@ -1,15 +1,19 @@
 // These tests break each rule on purpose. The mutations never do, so nothing else would notice if a
 // rule were weakened or removed.
-import ../share/calendar { this_week }
+import ../share/calendar { last_week, this_week }
 
-// Ann has reported one tally.
+// Ann has a tally in this week, and one in last week, which is closed.
 fn sample_state() -> State {
   var sample = State {}
   sample.catalog.insert("north", Entry { kind: :line, name: "North" })
   sample.catalog.insert("mugs", Entry { kind: :product, name: "Mugs" })
   sample.tallies.insert((this_week, "1"), tally_by("ann", faulty: 1))
+  sample.tallies.insert((last_week, "1"), tally_by("ann", faulty: 1))
+  sample.closings.insert(last_week, closed_by("lea"))
   sample
 }
+
+fn closed_by(lead_id: Str) -> Closing { Closing { lead_id, at: Moment.epoch() } }
 
 fn tally_by(
   checker_id: Str,
@@ -68,4 +72,19 @@ test "a tally is for a listed product on a listed line" {
     each(("west", "mugs"), ("north", "jugs"), ("mugs", "mugs"), ("north", "north"))
   tally = tally_by("ann", line_id: line_id, product_id: product_id)
   expect not is_allowed("ann", :checker, db => db.tallies.put((this_week, "2"), tally))
+}
+
+test "a closed week's tallies never change" {
+  for role in Role.all {
+    expect not is_allowed("ann", role, db => db.tallies.put((last_week, "1"), tally_by("ann")))
+    expect not is_allowed("ann", role, db => db.tallies.put((last_week, "2"), tally_by("ann")))
+    expect not is_allowed("ann", role, db => db.tallies.remove((last_week, "1")))
+  }
+}
+
+test "only a lead closes a week, and it stays closed" {
+  expect is_allowed("lea", :lead, db => db.closings.put(this_week, closed_by("lea")))
+  expect not is_allowed("ann", :checker, db => db.closings.put(this_week, closed_by("ann")))
+  expect not is_allowed("max", :admin, db => db.closings.put(last_week, closed_by("max")))
+  expect not is_allowed("lea", :admin, db => db.closings.remove(last_week))
 }
