@@ -4,10 +4,10 @@ import server/scenarios { TestClient, anonymous }
 import server/two_worlds
 import ../share/calendar { this_week }
 import ./account { joined, signed_in }
+import ./catalog
 import ./main { play }
 import ./people { invited }
 import ./tallies { Report, add_tally, amend_faulty, open_workshop, report_of, tallies_seen_by }
-import ./catalog
 
 // This fails if a checker can see or change what's another's, or use what's only for leads. It
 // finds each export by itself, so what the workshop is meant to share is listed here.

@@ -5,9 +5,9 @@ import ../share/calendar { Week, weeks_after }
 import ./access
 import ./catalog
 import ./counts { Count, Pool }
-import ./fairness { Comparison, Portion, Standing }
+import ./explanations { Reversal }
+import ./fairness { Portion, Standing }
 import ./fractions { Fraction }
-import ./reversals
 import ./state { State }
 import ./weeks
 
@@ -35,19 +35,6 @@ pub data ProductCounts {
 }
 
 pub ProductCounts is fields.Fields
-
-// One line of a reversed pair. `share` and `count` are for the product that's to blame.
-pub data Side { line: Text, raw: F64, fair: F64, share: F64, count: Count? }
-
-// `rate` and `easier_rate` are as in `reversals.Cause`.
-pub data Reversal {
-  better: Side,
-  worse: Side,
-  product: Text,
-  rate: F64,
-  easier_rate: F64?,
-  could_be_chance: Bool,
-}
 
 // `lines` has those that are compared, with the best first.
 pub data Overview {
@@ -85,7 +72,7 @@ export query overview(
     lines: best_first,
     mix: found.mix,
     left_out: found.left_out.map(product => left_out(pool, lines, product)),
-    reversals: all_reversals(pool, products, found),
+    reversals: explanations.all_reversals(pool, products, found),
     products: products.map(product => product_counts(pool, product, best_first, found.mix)),
   }
 }
@@ -177,46 +164,4 @@ fn ranked(standings: [Standing]) -> List<LineRates> {
 
 fn placed(rate: Fraction, all_rates: [Fraction]) -> Placed {
   Placed { rate: rate.to_float(), place: 1 + all_rates.count(other => other.is_below(rate)) }
-}
-
-// The pair with the widest fair gap comes first, since it's the most misjudged.
-fn all_reversals(pool: Pool, products: [Text], found: Comparison) -> List<Reversal> {
-  var pairs = reversals.reversed_pairs(found.standings).map(((better, worse)) => {
-    explained(pool, products, found.mix, found.standings[better], found.standings[worse])
-  })
-
-  pairs.sort_with((a, b) => a.worse.fair - a.better.fair > b.worse.fair - b.better.fair)
-  pairs
-}
-
-fn explained(
-  pool: Pool,
-  products: [Text],
-  mix: [Portion],
-  better: Standing,
-  worse: Standing,
-) -> Reversal {
-  reversals.Cause { culprit, easier_rate } = reversals.cause(pool, products, better, worse)
-  better_side = side(better, culprit.better_share, pool.get(better.line, culprit.product))
-  worse_side = side(worse, culprit.worse_share, pool.get(worse.line, culprit.product))
-  chance_gap = fairness.chance_gap(pool, [better.line, worse.line], mix)
-  Reversal {
-    better: better_side,
-    worse: worse_side,
-    product: culprit.product,
-    rate: culprit.rate.to_float(),
-    easier_rate: easier_rate?.to_float(),
-    could_be_chance: worse_side.fair - better_side.fair < chance_gap,
-  }
-}
-
-fn side(standing: Standing, share: Fraction, count: Count?) -> Side {
-  fair = standing.fair?.to_float() else panic("a line in a reversed pair has a fair rate")
-  Side {
-    line: standing.line,
-    raw: standing.count.rate().to_float(),
-    fair,
-    share: share.to_float(),
-    count,
-  }
 }

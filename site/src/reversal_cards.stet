@@ -1,5 +1,5 @@
 // A card for each pair of lines whose order reverses, which names the product to blame.
-import ../../src/comparison { Reversal, Side }
+import ../../src/explanations { Reversal, Side }
 import ./wording { count_rate_text, rate_text, share_text }
 
 pub view ReversalCards(reversals: [Reversal]) {

@@ -45,7 +45,7 @@ pub view TallyTable(tallies: List<ListedTally>, shows_checkers: Bool, on.amend: 
   if not @matching.is_empty() {
     examined = @matching.sum(row => row.tally.report.examined).with_commas()
     faulty = @matching.sum(row => row.tally.report.faulty).with_commas()
-    <p class="muted totals">
+    <p class="muted">
       "{@matching.size.with_noun("tally", "tallies")}: {examined} examined, {faulty} faulty"
     </p>
   }
