@@ -64,6 +64,7 @@ test "a product joins an open screen's mix once the last line has been checked o
 
     // The mix is now 36% mugs, 24% teapots and 40% vases.
     expect tab.texts(css("#rates .bar.fair b")) == ["2.76%", "8.08%", "10.60%"]
+    expect tab.texts(css("#rates .axis span")).last() == "15%"
     expect tab.count(css("#left-out")) == 0
   })
 }
@@ -109,6 +110,7 @@ test "the pair that reverses is highlighted, with the product to blame" {
     )
     expect tab.texts(css("#reversals dt, #reversals .share"))
       == ["North", "80% of its work, 10.00% faulty", "South", "20% of its work, 14.00% faulty"]
+    expect tab.attribute(css("#reversals dd:first-of-type div"), "style") == "width: 80%;"
     expect tab.texts(css("g.better text")) == ["8.20%", "4.60%"]
     expect tab.texts(css("g.worse text")) == ["4.40%", "6.80%"]
 

@@ -109,6 +109,8 @@ test "a lead's open screen gains each checker's tallies, with their names" {
     wait(15s)
     expect table_rows(tab, 6)
       == ["Vases | East | 10 | 0 | 0.00% | bo", "Mugs | North | 40 | 1 | 2.50% | ann"]
+    tab.type("Search", "ann")
+    expect tab.is_visible("1 tally: 40 examined, 1 faulty")
   })
 }
 
@@ -122,6 +124,9 @@ test "a checker amends a tally twice, the lead sees what it first said, and it's
     (lea, ann) = (open_workshop(), joined("ann"))
     add_tally(ann, "North", "Mugs", 200, 50)
     tab = ann.open_tab("/tallies")
+    tab.click("Amend Mugs on North")
+    tab.click("Save")
+    expect tab.count(css(".amended")) == 0
     for faulty in ["4", "5"] {
       tab.click("Amend Mugs on North")
       amend_by_form(tab, faulty)

@@ -70,6 +70,7 @@ test "a week is closed by a lead, once, and not before it has begun" {
     (lea, ann) = (open_workshop(), joined("ann"))
     expect ann.send(closing_call(ann)) fails e
       and e.message == "Only a quality lead can close a week."
+    expect not lea.send(Server.weeks.summary(next_week)).may_close
     expect lea.send(closing_call(lea, week: next_week)) fails e
       and e.message == "Week 10 hasn't begun yet."
     lea.send(closing_call(lea))
