@@ -6,6 +6,12 @@
 .account { display: flex; align-items: center; gap: .5rem; color: inherit; text-decoration: none }
 .short-form { max-width: 30rem }
 .emblem { width: 2.5rem; height: 2.5rem; color: var(--primary-text) }
+.list > li { column-gap: .5rem }
+
+/* A tablet has no room for the names beside the menu. */
+@media (40rem < width < 64rem) {
+  .brand span, .account .wide-only { display: none }
+}
 
 .entrance { padding-top: 10vh }
 .sign-in { width: 100%; max-width: 24rem; margin-inline: auto }

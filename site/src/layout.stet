@@ -7,6 +7,9 @@ import widgets/toasts
 import ../../src/account
 import ./sign_in { SignInAgain }
 
+// On a tablet a table's rows aren't cards yet, so it has to do without its lesser columns.
+pub var is_tablet = Window.matches_media("(min-width: 641px) and (max-width: 1023px)")
+
 // Goes around every screen.
 pub view Layout(children: view()) {
   <title>"Fair Defect Tallies"</title>
@@ -34,7 +37,9 @@ pub view Shell(children: view()) in Layout {
 
   <div class="shell">
     <header>
-      <a class="brand" href="/"><Icon name={icons.scale}/>"Fair Defect Tallies"</a>
+      <a class="brand" href="/" aria-label="Fair Defect Tallies">
+        <Icon name={icons.scale}/><span>"Fair Defect Tallies"</span>
+      </a>
       <nav>
         <a href="/" aria-current={if is_at("") { "page" }}>
           <Icon name={icons.chart_bar}/>"Compare"

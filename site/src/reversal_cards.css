@@ -1,3 +1,4 @@
+section { scroll-margin-top: 4.5rem }
 article { display: flex; flex-wrap: wrap-reverse; gap: 1rem 2.5rem; align-items: center }
 article > .stack { flex: 1 1 22rem; --gap: .75rem }
 h3 { font-size: 1.15rem }

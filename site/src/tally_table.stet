@@ -4,6 +4,7 @@ import locale
 import extra/data_table { column }
 import widgets/dialog
 import ../../src/tallies { ListedTally }
+import ./layout
 import ./wording { rate_text }
 
 pub view TallyTable(tallies: List<ListedTally>, shows_checkers: Bool, on.amend: Text) {
@@ -12,11 +13,11 @@ pub view TallyTable(tallies: List<ListedTally>, shows_checkers: Bool, on.amend: 
     column("line", "Line", filter: true),
     column("tally.report.examined", "Examined"),
     column("tally.report.faulty", "Faulty"),
-    column("rate", "Rate"),
+    column("rate", "Rate", hidden: layout.is_tablet),
     column("checker", "Checker", filter: true),
-    column("reported_at", "Reported"),
+    column("reported_at", "Reported", hidden: layout.is_tablet),
     column("tally.report.note", "Note", sortable: false, cell_class: "wrap"),
-    data_table.actions_column("Changes", width: 180),
+    data_table.actions_column("Changes", width: 170),
   ].filter(it => shows_checkers or it.field != "checker")
   live table = data_table.table(tallies, row => row.tally.id, @columns)
   live matching = @table.matching_rows()

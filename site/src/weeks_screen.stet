@@ -14,12 +14,12 @@ view WeeksScreen() at "/weeks" in Shell {
   live columns = [
     column("totals.week", "Week"),
     column("dates", "Dates", has_data: false),
-    column("totals.tallies", "Tallies"),
-    column("totals.count.examined", "Examined"),
-    column("totals.count.faulty", "Faulty"),
+    column("totals.tallies", "Tallies", hidden: layout.is_tablet),
+    column("totals.count.examined", "Examined", hidden: layout.is_tablet),
+    column("totals.count.faulty", "Faulty", hidden: layout.is_tablet),
     column("rate", "Raw rate", numeric: true, has_data: false),
     column("status", "Status", has_data: false),
-    data_table.actions_column("Closing", width: 170),
+    data_table.actions_column("Closing", width: 150),
   ]
   live table = data_table.table(@summaries, summary => "{summary.totals.week}", @columns)
 
