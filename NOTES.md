@@ -15,7 +15,7 @@ The brief leaves these open. Each has the answer that the app gives today.
 ## Rules that always hold
 
 ### Who may see and do what
-- A **visitor** sees only the sign-in form. Nobody joins without an invitation.
+- A **visitor** can only sign in or choose a password. Nobody joins without an invitation.
 - A **checker** sees the products, the lines, the weeks and the pooled counts. They report tallies,
   and see, amend and withdraw their own. They aren't told who reported any other, or what its note says.
 - A **quality lead** may do all that a checker may. They also list the products and lines, see every
