@@ -1,5 +1,6 @@
 // Counts of examined and faulty pieces.
 import ./fractions { Fraction }
+import ./ratios { Ratio }
 
 // There's no Count of no pieces. What wasn't checked is none, so it can't pass for faultless.
 pub data Count { examined: Int, faulty: Int } where examined >= 1 and 0 <= faulty <= examined
@@ -9,7 +10,13 @@ pub fn Count.plus(self, other: Count?) -> Count {
   Count { examined: @examined + more.examined, faulty: @faulty + more.faulty }
 }
 
-pub fn Count.rate(self) -> Fraction { Fraction(@faulty, @examined) }
+pub spec fn Count.ratio(self) -> Ratio { Ratio(@faulty, @examined) }
+
+pub fn Count.rate(self) -> Fraction {
+  claim result.value() == @ratio()
+
+  Fraction(@faulty, @examined)
+}
 
 // Everyone's counts, added up for each line and product.
 pub type Pool { pub readonly cells: Map<(Text, Text), Count> = Map() }

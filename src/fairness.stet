@@ -1,7 +1,10 @@
 // Works out the fault rate that a line would have had with the whole workshop's mix of products.
 // Statisticians call this direct standardization.
+part proofs/fairness
+
 import ./counts { Count, Pool }
 import ./fractions { Fraction }
+import ./ratios { Ratio }
 
 // One product's part of the mix. `count` is for the whole workshop, including any lines that aren't
 // being compared.
@@ -44,10 +47,35 @@ pub fn compare(pool: Pool, lines: [Text], products: [Text]) -> Comparison {
   Comparison { standings, mix, left_out }
 }
 
+pub spec fn has_made_all(pool: Pool, line: Text, mix: [Portion]) -> Bool {
+  every portion in mix { pool.cells.has((line, portion.product)) }
+}
+
+pub spec fn own_rate(pool: Pool, line: Text, product: Text) -> Ratio {
+  require pool.cells.has((line, product))
+
+  pool.cells[(line, product)].ratio()
+}
+
+pub spec fn pieces_in(mix: [Portion]) -> Int { mix.sum(portion => portion.count.examined) }
+
+// The faults that a line would have had if it had made every piece of the mix, at its own rates.
+pub spec fn faults_given(pool: Pool, line: Text, mix: [Portion]) -> Ratio {
+  require has_made_all(pool, line, mix)
+
+  last = mix.last() else return Ratio(0, 1)
+  faults_given(pool, line, mix[..mix.size - 1])
+    .plus(own_rate(pool, line, last.product).times(Ratio(last.count.examined, 1)))
+}
+
 // Averages a line's own rates, with each product weighted by its part of the mix.
 pub fn fair_rate(pool: Pool, line: Text, mix: [Portion]) -> Fraction? {
   claim (result is none)
     == (mix.is_empty() or any portion in mix { not pool.cells.has((line, portion.product)) })
+
+  claim if result is some(rate) {
+    rate.value() == faults_given(pool, line, mix).times(Ratio(1, pieces_in(mix)))
+  }
 
   // A line only looks faultless if every product in the mix was checked on it, and none had a
   // fault.
@@ -58,6 +86,8 @@ pub fn fair_rate(pool: Pool, line: Text, mix: [Portion]) -> Fraction? {
   if mix.is_empty() { return none }
   var expected_faults = Fraction(0, 1)
   for at, portion in mix {
+    invariant has_made_all(pool, line, mix[..at])
+    invariant expected_faults.value() == faults_given(pool, line, mix[..at])
     invariant expected_faults.sign() >= 0
     invariant if expected_faults.sign() == 0 {
       every earlier in mix[..at] { pool.cells.get((line, earlier.product))?.faulty == 0 }

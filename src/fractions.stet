@@ -1,10 +1,13 @@
 // Exact fractions. With floats, two lines that tie could be put in order by a rounding error, and
 // then be reported as a reversal.
 import big { Integer }
+import ./ratios { Ratio }
 
 // It isn't kept in lowest terms, so compare two with `is_below`.
 pub type Fraction { pub readonly top: Integer, pub readonly bottom: Integer }
   claim @bottom.value() > 0
+
+pub spec fn Fraction.value(self) -> Ratio { Ratio(@top.value(), @bottom.value()) }
 
 pub spec fn Fraction.sign(self) -> Int {
   if @top.value() > 0 { 1 } else if @top.value() == 0 { 0 } else { -1 }
@@ -12,29 +15,37 @@ pub spec fn Fraction.sign(self) -> Int {
 
 pub fn Fraction.new(top: Int, bottom: Int) -> Fraction {
   require bottom > 0
+  claim result.value() == Ratio(top, bottom)
 
   Fraction { top: Integer.from_int(top), bottom: Integer.from_int(bottom) }
 }
 
 pub fn Fraction.plus(self, other: Fraction) -> Fraction {
   claim if @sign() >= 0 and other.sign() >= 0 { result.sign() == max(@sign(), other.sign()) }
+  claim result.value() == @value().plus(other.value())
 
   top = @top.mul(other.bottom).add(other.top.mul(@bottom))
   Fraction { top, bottom: @bottom.mul(other.bottom) }
 }
 
 pub fn Fraction.minus(self, other: Fraction) -> Fraction {
+  claim result.value() == @value().minus(other.value())
+
   @plus(Fraction { top: other.top.neg(), bottom: other.bottom })
 }
 
 pub fn Fraction.times(self, other: Fraction) -> Fraction {
   claim if @sign() >= 0 and other.sign() >= 0 { result.sign() == min(@sign(), other.sign()) }
+  claim result.value() == @value().times(other.value())
 
   Fraction { top: @top.mul(other.top), bottom: @bottom.mul(other.bottom) }
 }
 
 // Returns none unless the divisor is above zero.
 pub fn Fraction.over(self, divisor: Fraction) -> Fraction? {
+  claim (result is none) == (divisor.sign() <= 0)
+  claim if result is some(quotient) { quotient.value().times(divisor.value()).equals(@value()) }
+
   if not divisor.is_positive() { return none }
   @times(Fraction { top: divisor.bottom, bottom: divisor.top })
 }
@@ -42,7 +53,7 @@ pub fn Fraction.over(self, divisor: Fraction) -> Fraction? {
 pub fn Fraction.is_positive(self) -> Bool { @top.sign() > 0 }
 
 pub fn Fraction.is_below(self, other: Fraction) -> Bool {
-  claim result == (@top.value() * other.bottom.value() < other.top.value() * @bottom.value())
+  claim result == @value().is_below(other.value())
 
   @top.mul(other.bottom).compare(other.top.mul(@bottom)) < 0
 }

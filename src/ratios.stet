@@ -1,0 +1,46 @@
+// The rational numbers that claims are written in. None of this is built into the program.
+
+// It has no limit on its size, and isn't kept in lowest terms, so compare two with `equals`.
+pub spec data Ratio { top: Int, bottom: Int } where bottom > 0
+
+pub spec fn Ratio.new(top: Int, bottom: Int) -> Ratio {
+  require bottom > 0
+
+  Ratio { top, bottom }
+}
+
+pub spec fn Ratio.equals(self, other: Ratio) -> Bool { @top * other.bottom == other.top * @bottom }
+pub spec fn Ratio.is_below(self, other: Ratio) -> Bool { @top * other.bottom < other.top * @bottom }
+pub spec fn Ratio.is_at_most(self, other: Ratio) -> Bool { not other.is_below(self) }
+
+pub spec fn Ratio.plus(self, other: Ratio) -> Ratio {
+  Ratio(@top * other.bottom + other.top * @bottom, @bottom * other.bottom)
+}
+
+pub spec fn Ratio.minus(self, other: Ratio) -> Ratio {
+  Ratio(@top * other.bottom - other.top * @bottom, @bottom * other.bottom)
+}
+
+pub spec fn Ratio.times(self, other: Ratio) -> Ratio {
+  Ratio(@top * other.top, @bottom * other.bottom)
+}
+
+pub proof fn plus_keeps_order(a: Ratio, b: Ratio, c: Ratio, d: Ratio) {
+  require a.is_at_most(b), c.is_at_most(d)
+  claim a.plus(c).is_at_most(b.plus(d))
+
+  prove a.top * b.bottom * (c.bottom * d.bottom) <= b.top * a.bottom * (c.bottom * d.bottom)
+  prove c.top * d.bottom * (a.bottom * b.bottom) <= d.top * c.bottom * (a.bottom * b.bottom)
+}
+
+pub proof fn times_keeps_order(a: Ratio, b: Ratio, factor: Ratio) {
+  require factor.top > 0
+  claim a.times(factor).is_below(b.times(factor)) == a.is_below(b)
+
+  scaling_keeps_order(a.top * b.bottom, b.top * a.bottom, factor.top * factor.bottom)
+}
+
+proof fn scaling_keeps_order(a: Int, b: Int, factor: Int) {
+  require factor > 0
+  claim (a * factor < b * factor) == (a < b)
+}
