@@ -28,6 +28,11 @@ pub fn compare(pool: Pool, lines: [Text], products: [Text]) -> Comparison {
     identical(standing.fair, fair_rate(pool, standing.line, result.mix))
   }
 
+  // A raw count includes the products that are left out, and a weight the lines that aren't
+  // compared.
+  claim every it in result.standings { pool.is_line_total(it.line, it.count) }
+  claim every it in result.mix { pool.is_product_total(it.product, it.count) }
+
   var mix = List<Portion>(), left_out = List<Text>()
   for product in products {
     if not lines.is_empty() and lines.all(line => pool.get(line, product) is not none) {
