@@ -5,7 +5,16 @@ import time
 pub type Week = time.Date
   where it.weekday() == 1 and it.year >= 2000, "A week begins on a Monday, in 2000 or later."
 
+pub spec fn days_between(earlier: Week, later: Week) -> Int {
+  time.epoch_day(later) - time.epoch_day(earlier)
+}
+
+// Returns none if there's no such week.
 pub fn weeks_after(week: Week, count: Int) -> Week? {
+  claim every other: Week {
+    (result == other) == (days_between(week, other) == 7 * count)
+  }
+
   Week.of(try week.plus_days(try count.checked_mul(7)))
 }
 

@@ -1,13 +1,14 @@
 // Pools the tallies of some weeks, and compares the lines for the page.
 import fields
 import server/backend { Now, ServerZone, User }
-import ../share/calendar { Week, weeks_after }
+import ../share/calendar { Week, days_between, weeks_after }
 import ./access
 import ./catalog
 import ./counts { Count, Pool }
 import ./explanations { Reversal }
 import ./fairness { Portion, Standing }
 import ./fractions { Fraction }
+import ./pooling
 import ./state { State }
 import ./weeks
 
@@ -60,7 +61,7 @@ export query overview(
 ) -> Overview {
   this_week = weeks.current(now, zone)
   covered = weeks_ending(through else this_week, week_count)
-  pool = pool_of_weeks(db, user, covered)
+  pool = pooling.pool_of_weeks(db, user, covered)
   choices = line_choices(db, pool, set_aside)
   lines = choices.filter(it => it.status is :compared).map(it => it.name)
   products = product_names(db, pool)
@@ -79,31 +80,28 @@ export query overview(
 
 // The latest comes first.
 fn weeks_ending(last: Week, count: WeekCount) -> List<Week> {
+  claim result.all_distinct(week => week)
+  claim every week: Week {
+    result.has(week) == (0 <= days_between(week, last) < 7 * count)
+  }
+
   var covered = List<Week>()
-  for back in 0..count { covered.push(weeks_after(last, -back) else break) }
+  for back in 0..count {
+    invariant covered.size == back
+      and every at, week in covered { days_between(week, last) == 7 * at }
+    invariant every week: Week {
+      covered.has(week) == (0 <= days_between(week, last) < 7 * back)
+    }
+
+    covered.push(weeks_after(last, -back) else break)
+  }
+
   covered
 }
 
 fn period_of(db: State, covered: [Week], this_week: Week) -> Period {
   open_weeks = covered.count(week => db.tallies.count_under(week) > 0 and not db.closings.has(week))
   Period { first: covered[covered.size - 1], last: covered[0], this_week, open_weeks }
-}
-
-// The pool goes by name, since no two lines share one, and nor do two products.
-pub fn pool_of_weeks(db: State, user: User, covered: [Week]) -> Pool {
-  var pool = Pool()
-  for week in covered {
-    for row in db.tallies.all().under(week) {
-      tally = access.read_pooled(user, row.value())
-      pool.add(
-        catalog.name_of(db, tally.line_id),
-        catalog.name_of(db, tally.product_id),
-        tally.count,
-      )
-    }
-  }
-
-  pool
 }
 
 // A line with no tallies isn't compared, since it would leave the rest no product in common.

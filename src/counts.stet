@@ -30,13 +30,16 @@ pub fn Count.rate(self) -> Fraction {
   Fraction(@faulty, @examined)
 }
 
+// The names of a line and a product.
+pub type Cell = (Text, Text)
+
 // Everyone's counts, added up for each line and product.
-pub type Pool { pub readonly cells: Map<(Text, Text), Count> = Map() }
+pub type Pool { pub readonly cells: Map<Cell, Count> = Map() }
 
 pub fn Pool.new() -> Pool { Pool {} }
 
 pub fn Pool.add(edit self, line: Text, product: Text, count: Count) {
-  claim every key: (Text, Text), measure: Measure {
+  claim every key: Cell, measure: Measure {
     added = if key == (line, product) { measure.of(count) } else { 0 }
     measure.of(@cells.get(key)) == measure.of((old @cells).get(key)) + added
   }
@@ -47,15 +50,20 @@ pub fn Pool.add(edit self, line: Text, product: Text, count: Count) {
 pub fn Pool.get(self, line: Text, product: Text) -> Count? { @cells.get((line, product)) }
 
 pub spec fn Pool.is_line_total(self, line: Str, total: Count?) -> Bool {
-  every measure: Measure { measure.of(total) == @sum_where(measure, (it, _) => it == line) }
+  every measure: Measure {
+    measure.of(total) == @sum_where(measure, (it, _) => it == line)
+  }
 }
 
 pub spec fn Pool.is_product_total(self, product: Str, total: Count?) -> Bool {
-  every measure: Measure { measure.of(total) == @sum_where(measure, (_, it) => it == product) }
+  every measure: Measure {
+    measure.of(total) == @sum_where(measure, (_, it) => it == product)
+  }
 }
 
 pub spec fn Pool.sum_where(self, measure: Measure, is_wanted: fn(Str, Str) -> Bool) -> Int {
-  @cells.entry_list().sum(cell => if is_wanted(cell.key.0, cell.key.1) { measure.of(cell.value) } else { 0 })
+  @cells.entry_list()
+    .sum(cell => if is_wanted(cell.key.0, cell.key.1) { measure.of(cell.value) } else { 0 })
 }
 
 pub fn Pool.line_total(self, line: Str) -> Count? {

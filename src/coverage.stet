@@ -2,13 +2,13 @@
 import server/backend { User }
 import ../share/calendar { Week }
 import ./catalog { Entry }
-import ./comparison
+import ./pooling
 import ./state { State }
 
 pub data Gap { line: Entry, products: List<Entry> }
 
 export query gaps(user: User, db: State, week: Week) -> List<Gap> {
-  pool = comparison.pool_of_weeks(db, user, [week])
+  pool = pooling.pool_of_weeks(db, user, [week])
   products = in_use(db, :product)
   in_use(db, :line)
     .map(line => Gap {

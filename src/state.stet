@@ -1,5 +1,6 @@
 // What the server saves, and the rules that it follows. Rows are held in memory, and each change is
 // synced to a log on disk before the reply is sent.
+import time
 import unicode
 import server/members
 import server/private_rows { Private }
@@ -46,7 +47,13 @@ pub data Report {
 // What a tally said when it was first reported, and when it was last amended.
 pub data Amendment { original: Report, at: Moment }
 
+pub type TallyKey = (Week, Text)
 pub data Tally { report: Report, reported_at: Moment, amendment: Amendment? = none }
+
+// Lets a claim look inside a saved tally, whoever it belongs to.
+pub spec fn tally_inside(stored: Private<Tally>) -> Tally {
+  stored.read(private_rows.read_as(stored.owner)) else never
+}
 
 pub data Closing { lead_id: Text, at: Moment }
 
@@ -62,6 +69,23 @@ pub type State {
 }
 
 pub State is store.Tables
+
+pub fn State.tallies_in(self, week: Week) -> store.Iter<TallyKey, Private<Tally>> {
+  from self
+
+  claim every key: TallyKey {
+    identical(
+      result.rows_left().get(key),
+      if key.0 == week { @tallies.contents().get(key) } else { none },
+    )
+  } by {
+    // A week is saved as its day's number, which no other week has.
+    time.epoch_day_round_trip(week)
+    time.epoch_day_round_trip(key.0)
+  }
+
+  @tallies.all().under(week)
+}
 
 pub const database = saved_state.Database<State>.new()
 

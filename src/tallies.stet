@@ -41,7 +41,7 @@ export query sheet(user: User, db: State, now: Now, zone: ServerZone, week: Week
 
 fn visible_tallies(db: State, user: User, week: Week) -> List<ListedTally> {
   var listed = List<ListedTally>()
-  for row in db.tallies.all().under(week).reversed() {
+  for row in db.tallies_in(week).reversed() {
     stored = row.value()
     saved = access.read_tally(user, stored) else continue
     listed.push(ListedTally {

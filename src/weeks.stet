@@ -28,7 +28,7 @@ pub fn check_has_begun(week: Week, now: Moment, zone: ServerZone) {
 
 fn totals_of(db: State, user: User, week: Week) -> Totals {
   var totals = Totals { week }
-  for row in db.tallies.all().under(week) {
+  for row in db.tallies_in(week) {
     tally = access.read_pooled(user, row.value())
     totals.tallies += 1
     totals.count = tally.count.plus(totals.count)

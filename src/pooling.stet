@@ -1,0 +1,72 @@
+// Adds up everyone's tallies for some weeks.
+part proofs/pooling
+
+import server/backend { User }
+import server/private_rows { Private }
+import ../share/calendar { Week }
+import ./access
+import ./catalog
+import ./counts { Cell, Count, Measure, Pool }
+import ./state { State, Tally, TallyKey }
+
+type Tallies = SpecMap<TallyKey, Private<Tally>>
+
+// Says that the pool has each tally of these weeks exactly once, under its own line and product,
+// and has nothing else.
+pub spec fn is_pool_of(pool: Pool, db: State, covered: [Week]) -> Bool {
+  every cell: Cell, measure: Measure {
+    measure.of(pool.cells.get(cell)) == tallied(db, db.tallies.contents(), covered, cell, measure)
+  }
+}
+
+spec fn tallied(db: State, tallies: Tallies, covered: [Week], cell: Cell, measure: Measure) -> Int {
+  tallies.entry_list()
+    .sum(it => if covered.has(it.key.0) { measure.of(count_for(db, it.value, cell)) } else { 0 })
+}
+
+// A tally's count, if it's for the line and the product that have these names.
+spec fn count_for(db: State, stored: Private<Tally>, cell: Cell) -> Count? {
+  report = state.tally_inside(stored).report
+  if db.catalog.row(report.line_id)?.name != cell.0 { return none }
+  if db.catalog.row(report.product_id)?.name != cell.1 { return none }
+  Count { examined: report.examined, faulty: report.faulty }
+}
+
+// The pool goes by name, since no two lines share one, and nor do two products.
+pub fn pool_of_weeks(db: State, user: User, covered: [Week]) -> Pool {
+  proved require covered.all_distinct(week => week)
+  claim is_pool_of(result, db, covered)
+
+  var pool = Pool()
+  spec var unread = db.tallies.contents()
+  for at, week in covered {
+    invariant lacks_only(pool, unread, db, covered)
+    invariant every key: TallyKey { identical(unread.get(key), outside(db, covered[..at], key)) }
+
+    for row in db.tallies_in(week) {
+      invariant lacks_only(pool, unread, db, covered)
+      invariant every key: TallyKey {
+        left = if key.0 == week {
+          _rest.rows_left().get(key)
+        } else {
+          outside(db, covered[..at], key)
+        }
+
+        identical(unread.get(key), left)
+      }
+
+      spec before = pool
+      tally = access.read_pooled(user, row.value())
+      pool.add(
+        catalog.name_of(db, tally.line_id),
+        catalog.name_of(db, tally.product_id),
+        tally.count,
+      )
+      proof reads_one(before, pool, unread, row.key(), db, covered)
+      spec unread = unread.without(row.key())
+    }
+  }
+
+  proof has_read_all(pool, unread, db, covered)
+  pool
+}
