@@ -44,7 +44,7 @@ pub fn Fraction.times(self, other: Fraction) -> Fraction {
 // Returns none unless the divisor is above zero.
 pub fn Fraction.over(self, divisor: Fraction) -> Fraction? {
   claim (result is none) == (divisor.sign() <= 0)
-  claim if result is some(quotient) { quotient.value().times(divisor.value()).equals(@value()) }
+  claim if result is some(quotient) { quotient.value() == @value().over(divisor.value()) }
 
   if not divisor.is_positive() { return none }
   @times(Fraction { top: divisor.bottom, bottom: divisor.top })
@@ -60,4 +60,31 @@ pub fn Fraction.is_below(self, other: Fraction) -> Bool {
 
 pub fn Fraction.to_float(self) -> F64 {
   @top.divide_to_float(@bottom) else panic("a rate fits in a float")
+}
+
+// Returns the position of the first of the highest scores, or none if no score is above zero.
+pub fn find_greatest(scores: [Fraction]) -> Int? {
+  claim is_greatest(result, scores)
+
+  var best: Int? = none, best_score = Fraction(0, 1)
+  for at, score in scores {
+    invariant is_greatest(best, scores[..at])
+    invariant best_score.value() == if best is some(it) { scores[it].value() } else { Ratio(0, 1) }
+
+    if not best_score.is_below(score) { continue }
+    prove every earlier in scores[..at] { earlier.value().is_below(score.value()) } by {
+      ratios.order_is_transitive(earlier.value(), best_score.value(), score.value())
+    }
+
+    (best, best_score) = (at, score)
+  }
+
+  best
+}
+
+spec fn is_greatest(found: Int?, scores: [Fraction]) -> Bool {
+  at = found else return every score in scores { score.sign() <= 0 }
+  scores.get(at) is some(best)
+    and best.sign() > 0
+    and every score in scores { score.value().is_at_most(best.value()) }
 }

@@ -25,6 +25,17 @@ pub spec fn Ratio.times(self, other: Ratio) -> Ratio {
   Ratio(@top * other.top, @bottom * other.bottom)
 }
 
+pub spec fn Ratio.over(self, divisor: Ratio) -> Ratio {
+  require divisor.top > 0
+
+  Ratio(@top * divisor.bottom, @bottom * divisor.top)
+}
+
+pub proof fn order_is_transitive(a: Ratio, b: Ratio, c: Ratio) {
+  claim if a.is_at_most(b) and b.is_below(c) { a.is_below(c) }
+  claim if a.is_below(b) and b.is_at_most(c) { a.is_below(c) }
+}
+
 pub proof fn plus_keeps_order(a: Ratio, b: Ratio, c: Ratio, d: Ratio) {
   require a.is_at_most(b), c.is_at_most(d)
   claim a.plus(c).is_at_most(b.plus(d))

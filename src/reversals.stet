@@ -1,4 +1,5 @@
 // Finds the pairs of lines whose order reverses, and the product that's to blame.
+import ./blame_rules { Work, all_work, has_harder_work, rate_instead }
 import ./counts { Count, Pool }
 import ./fairness { Standing }
 import ./fractions { Fraction }
@@ -61,19 +62,42 @@ pub data Load {
   raw_gap: Fraction,
 }
 
+pub spec fn Load.value(self) -> Work {
+  Work {
+    product: @product,
+    better_share: @better_share.value(),
+    worse_share: @worse_share.value(),
+    rate: @rate.value(),
+    raw_gap: @raw_gap.value(),
+  }
+}
+
+spec fn values_of(loads: [Load]) -> [Work] { loads.map(load => load.value()) }
+
 // `easier_rate` is the fault rate of the work that the other line had in place of the culprit. It's
 // none if harder work doesn't explain the reversal, as when two lines had the same mix and are good
 // at different things.
 pub data Cause { culprit: Load, easier_rate: Fraction? }
 
 pub fn cause(pool: Pool, products: [Text], better: Standing, worse: Standing) -> Cause {
+  spec all = all_work(pool, products, better, worse)
+  claim all.has(result.culprit.value())
+  claim match result.easier_rate {
+    some(rate) =>
+      rate_instead(all) == rate.value() and result.culprit.value().is_costliest_harder_work(all)
+    none => not has_harder_work(all) and result.culprit.value().opens_widest_gap(all)
+  }
+
   loads = products.filter_map(product => load_of(pool, product, better, worse))
+  prove values_of(loads) == all
   if harder_work(loads) is some(found) { return found }
-  culprit = greatest(loads, load => load.raw_gap) else panic("some product opens the raw gap")
+  culprit = widest_gap(loads) else panic("some product opens the raw gap")
   Cause { culprit, easier_rate: none }
 }
 
 fn load_of(pool: Pool, product: Text, better: Standing, worse: Standing) -> Load? {
+  claim result?.value() == blame_rules.work_on(pool, product, better, worse)
+
   (ours, theirs) = (pool.get(better.line, product), pool.get(worse.line, product))
   together = ours?.plus(theirs) else try theirs
   (our_pieces, their_pieces) = (better.count.examined, worse.count.examined)
@@ -91,19 +115,48 @@ fn load_of(pool: Pool, product: Text, better: Standing, worse: Standing) -> Load
 // alone would blame one that both lines had alike, and going by share alone would blame an easy
 // one.
 fn harder_work(loads: [Load]) -> Cause? {
+  spec all = values_of(loads)
+  claim if result is none { not has_harder_work(all) }
+  claim if result is some(found) {
+    all.has(found.culprit.value())
+      and found.culprit.value().is_costliest_harder_work(all)
+      and found.easier_rate?.value() == rate_instead(all)
+  }
+
   easier_rate = try displaced_rate(loads)
   heavier = loads.filter(load => load.worse_share.is_below(load.better_share))
-  culprit = try greatest(
-    heavier,
-    load => load.better_share.minus(load.worse_share).times(load.rate.minus(easier_rate)),
-  )
-  Cause { culprit, easier_rate }
+  costs = heavier.map(load => cost_of(load, easier_rate))
+  spec instead = easier_rate.value()
+  prove every at, load in heavier {
+    costs[at].value() == load.value().cost(instead)
+      and (costs[at].sign() > 0) == load.value().is_harder_than(instead)
+  }
+
+  prove every load in loads {
+    if load.value().is_harder_than(instead) { heavier.has(load) }
+  }
+
+  Cause { culprit: heavier[try fractions.find_greatest(costs)], easier_rate }
+}
+
+fn cost_of(load: Load, easier_rate: Fraction) -> Fraction {
+  spec work = load.value()
+  claim result.value() == work.cost(easier_rate.value())
+  claim if work.worse_share.is_below(work.better_share) {
+    (result.sign() > 0) == work.is_harder_than(easier_rate.value())
+  }
+
+  load.better_share.minus(load.worse_share).times(load.rate.minus(easier_rate))
 }
 
 // The fault rate of the work that the worse line had more of, or none if their mixes are the same.
 fn displaced_rate(loads: [Load]) -> Fraction? {
+  claim result?.value() == rate_instead(values_of(loads))
+
   var share = Fraction(0, 1), faults = Fraction(0, 1)
-  for load in loads {
+  for at, load in loads {
+    invariant (share.value(), faults.value()) == blame_rules.excess(values_of(loads)[..at])
+
     extra = load.worse_share.minus(load.better_share)
     if not extra.is_positive() { continue }
     share = share.plus(extra)
@@ -113,13 +166,12 @@ fn displaced_rate(loads: [Load]) -> Fraction? {
   faults.over(share)
 }
 
-// Returns the first load with the highest score, or none if no score is above zero.
-fn greatest(loads: [Load], score_of: fn(Load) -> Fraction) -> Load? {
-  var best: Load? = none, best_score = Fraction(0, 1)
-  for load in loads {
-    score = score_of(load)
-    if best_score.is_below(score) { (best, best_score) = (load, score) }
+fn widest_gap(loads: [Load]) -> Load? {
+  spec all = values_of(loads)
+  claim match result {
+    some(load) => all.has(load.value()) and load.value().opens_widest_gap(all)
+    none => every work in all { work.raw_gap.top <= 0 }
   }
 
-  best
+  loads[try fractions.find_greatest(loads.map(load => load.raw_gap))]
 }

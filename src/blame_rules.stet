@@ -1,0 +1,71 @@
+// Which product is to blame for a reversal, as NOTES.md gives the rule. Only claims use this file.
+import ./counts { Measure, Pool }
+import ./fairness { Standing }
+import ./ratios { Ratio }
+
+// What `reversals.Load` has to hold.
+pub spec data Work {
+  product: Text,
+  better_share: Ratio,
+  worse_share: Ratio,
+  rate: Ratio,
+  raw_gap: Ratio,
+}
+
+// The work on each product that was checked on either line.
+pub spec fn all_work(pool: Pool, products: [Text], better: Standing, worse: Standing) -> [Work] {
+  products.filter_map(product => work_on(pool, product, better, worse))
+}
+
+pub spec fn work_on(pool: Pool, product: Text, better: Standing, worse: Standing) -> Work? {
+  (ours, theirs) = (pool.cells.get((better.line, product)), pool.cells.get((worse.line, product)))
+  if ours is none and theirs is none { return none }
+  (examined, faulty) = (Measure.examined, Measure.faulty)
+  Work {
+    product,
+    better_share: Ratio(examined.of(ours), better.count.examined),
+    worse_share: Ratio(examined.of(theirs), worse.count.examined),
+    rate: Ratio(faulty.of(ours) + faulty.of(theirs), examined.of(ours) + examined.of(theirs)),
+    raw_gap: Ratio(faulty.of(ours), better.count.examined)
+      .minus(Ratio(faulty.of(theirs), worse.count.examined)),
+  }
+}
+
+// The share of its work that the worse line had in excess of the better's, and the faults in that.
+pub spec fn excess(all: [Work]) -> (Ratio, Ratio) {
+  last = all.last() else return (Ratio(0, 1), Ratio(0, 1))
+  (share, faults) = excess(all[..all.size - 1])
+  if not last.better_share.is_below(last.worse_share) { return (share, faults) }
+  extra = last.worse_share.minus(last.better_share)
+  (share.plus(extra), faults.plus(extra.times(last.rate)))
+}
+
+// The fault rate of what the worse line had instead, or none if it had more of nothing.
+pub spec fn rate_instead(all: [Work]) -> Ratio? {
+  (share, faults) = excess(all)
+  if share.top > 0 { faults.over(share) } else { none }
+}
+
+// The better line had more of it, and it fails more often than what the other had instead.
+pub spec fn Work.is_harder_than(self, instead: Ratio) -> Bool {
+  @worse_share.is_below(@better_share) and instead.is_below(@rate)
+}
+
+// What having more of it added to the better line's raw rate.
+pub spec fn Work.cost(self, instead: Ratio) -> Ratio {
+  @better_share.minus(@worse_share).times(@rate.minus(instead))
+}
+
+pub spec fn Work.is_costliest_harder_work(self, all: [Work]) -> Bool {
+  rate_instead(all) is some(instead) and @is_harder_than(instead) and every other in all {
+    if other.is_harder_than(instead) { other.cost(instead).is_at_most(@cost(instead)) }
+  }
+}
+
+pub spec fn has_harder_work(all: [Work]) -> Bool {
+  rate_instead(all) is some(instead) and any work in all { work.is_harder_than(instead) }
+}
+
+pub spec fn Work.opens_widest_gap(self, all: [Work]) -> Bool {
+  @raw_gap.top > 0 and every other in all { other.raw_gap.is_at_most(@raw_gap) }
+}
