@@ -12,10 +12,33 @@ pub type EntryName = state.EntryName
 pub data Entry { key id: Text, name: EntryName, is_retired: Bool }
 pub data Catalog { lines: List<Entry>, products: List<Entry> }
 
+pub spec fn listed(db: State, kind: Kind, id: Str) -> Entry? {
+  saved = try db.catalog.row(id)
+  if saved.kind == kind {
+    Entry { id, name: saved.name, is_retired: saved.is_retired }
+  } else {
+    none
+  }
+}
+
+pub spec fn has_name(db: State, kind: Kind, name: Text) -> Bool {
+  any id: Text { listed(db, kind, id)?.name == name }
+}
+
 // Returns the lines or the products, in the order that a person would sort their names.
 pub fn entries(db: State, kind: Kind) -> List<Entry> {
+  claim every entry in result { listed(db, kind, entry.id) == entry }
+  claim every id: Text {
+    if listed(db, kind, id) is some(entry) { result.has(entry) }
+  }
+
   var found = List<Entry>()
   for row in db.catalog.all() {
+    invariant every entry in found { listed(db, kind, entry.id) == entry }
+    invariant every id: Text {
+      if listed(db, kind, id) is some(entry) { found.has(entry) or _rest.rows_left().has(id) }
+    }
+
     saved = row.value()
     if saved.kind == kind {
       found.push(Entry { id: row.key(), name: saved.name, is_retired: saved.is_retired })
@@ -26,8 +49,11 @@ pub fn entries(db: State, kind: Kind) -> List<Entry> {
   found
 }
 
-pub fn name_of(db: State, id: Str) -> Text {
-  db.catalog.get(id)?.name else panic("a tally's line and product stay listed")
+pub fn name_of(db: State, kind: Kind, id: Str) -> Text {
+  claim listed(db, kind, id)?.name == result
+
+  if db.catalog.get(id) is some(entry) and entry.kind == kind { return entry.name }
+  panic("a tally's line and product stay listed")
 }
 
 pub fn check_in_use(db: State, kind: Kind, id: Str) {

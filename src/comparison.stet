@@ -127,6 +127,8 @@ table line_status(has_tallies: Bool, is_set_aside: Bool) -> LineStatus {
 }
 
 fn product_names(db: State, pool: Pool) -> List<Text> {
+  claim if pooling.has_only_listed(pool, db) { pool.has_only(result) }
+
   catalog.entries(db, :product)
     .filter(product => not product.is_retired or pool.product_total(product.name) is not none)
     .map(product => product.name)

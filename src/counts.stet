@@ -49,6 +49,18 @@ pub fn Pool.add(edit self, line: Text, product: Text, count: Count) {
 
 pub fn Pool.get(self, line: Text, product: Text) -> Count? { @cells.get((line, product)) }
 
+pub spec fn Pool.has_line(self, line: Str) -> Bool {
+  any cell, _ in @cells { cell.0 == line }
+}
+
+pub spec fn Pool.has_product(self, product: Str) -> Bool {
+  any cell, _ in @cells { cell.1 == product }
+}
+
+pub spec fn Pool.has_only(self, products: [Text]) -> Bool {
+  every cell, _ in @cells { products.has(cell.1) }
+}
+
 pub spec fn Pool.is_line_total(self, line: Str, total: Count?) -> Bool {
   every measure: Measure {
     measure.of(total) == @sum_where(measure, (it, _) => it == line)
@@ -68,12 +80,14 @@ pub spec fn Pool.sum_where(self, measure: Measure, is_wanted: fn(Str, Str) -> Bo
 
 pub fn Pool.line_total(self, line: Str) -> Count? {
   claim @is_line_total(line, result)
+  claim (result is not none) == @has_line(line)
 
   @total_where((it, _) => it == line)
 }
 
 pub fn Pool.product_total(self, product: Str) -> Count? {
   claim @is_product_total(product, result)
+  claim (result is not none) == @has_product(product)
 
   @total_where((_, it) => it == product)
 }

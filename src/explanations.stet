@@ -19,6 +19,8 @@ pub data Reversal {
 
 // The pair with the widest fair gap comes first, since it's the most misjudged.
 pub fn all_reversals(pool: Pool, products: [Text], found: Comparison) -> List<Reversal> {
+  proved require pool.has_only(products), every it in found.standings { it.has_total_from(pool) }
+
   var pairs = reversals.reversed_pairs(found.standings).map(((better, worse)) => {
     explained(pool, products, found.mix, found.standings[better], found.standings[worse])
   })
@@ -34,6 +36,9 @@ fn explained(
   better: Standing,
   worse: Standing,
 ) -> Reversal {
+  proved require pool.has_only(products), better.has_total_from(pool), worse.has_total_from(pool)
+  proved require reversals.looks_worse(better.count, worse.count)
+
   reversals.Cause { culprit, easier_rate } = reversals.cause(pool, products, better, worse)
   better_side = side(better, culprit.better_share, pool.get(better.line, culprit.product))
   worse_side = side(worse, culprit.worse_share, pool.get(worse.line, culprit.product))

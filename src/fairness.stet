@@ -13,6 +13,8 @@ pub data Portion { product: Text, count: Count }
 // `fair` is none if the compared lines have no product in common.
 pub data Standing { line: Text, count: Count, fair: Fraction? }
 
+pub spec fn Standing.has_total_from(self, pool: Pool) -> Bool { pool.is_line_total(@line, @count) }
+
 pub data Comparison { standings: List<Standing>, mix: List<Portion>, left_out: List<Text> }
 
 spec fn all_have_made(pool: Pool, lines: [Text], product: Text) -> Bool {
@@ -30,7 +32,7 @@ pub fn compare(pool: Pool, lines: [Text], products: [Text]) -> Comparison {
 
   // A raw count includes the products that are left out, and a weight the lines that aren't
   // compared.
-  claim every it in result.standings { pool.is_line_total(it.line, it.count) }
+  claim every it in result.standings { it.has_total_from(pool) }
   claim every it in result.mix { pool.is_product_total(it.product, it.count) }
 
   var mix = List<Portion>(), left_out = List<Text>()

@@ -32,18 +32,25 @@ spec fn count_for(db: State, stored: Private<Tally>, cell: Cell) -> Count? {
   Count { examined: report.examined, faulty: report.faulty }
 }
 
+pub spec fn has_only_listed(pool: Pool, db: State) -> Bool {
+  every cell, _ in pool.cells { catalog.has_name(db, :product, cell.1) }
+}
+
 // The pool goes by name, since no two lines share one, and nor do two products.
 pub fn pool_of_weeks(db: State, user: User, covered: [Week]) -> Pool {
   proved require covered.all_distinct(week => week)
   claim is_pool_of(result, db, covered)
+  claim has_only_listed(result, db)
 
   var pool = Pool()
   spec var unread = db.tallies.contents()
   for at, week in covered {
+    invariant has_only_listed(pool, db)
     invariant lacks_only(pool, unread, db, covered)
     invariant every key: TallyKey { identical(unread.get(key), outside(db, covered[..at], key)) }
 
     for row in db.tallies_in(week) {
+      invariant has_only_listed(pool, db)
       invariant lacks_only(pool, unread, db, covered)
       invariant every key: TallyKey {
         left = if key.0 == week {
@@ -58,8 +65,8 @@ pub fn pool_of_weeks(db: State, user: User, covered: [Week]) -> Pool {
       spec before = pool
       tally = access.read_pooled(user, row.value())
       pool.add(
-        catalog.name_of(db, tally.line_id),
-        catalog.name_of(db, tally.product_id),
+        catalog.name_of(db, :line, tally.line_id),
+        catalog.name_of(db, :product, tally.product_id),
         tally.count,
       )
       proof reads_one(before, pool, unread, row.key(), db, covered)

@@ -1,4 +1,6 @@
 // Finds the pairs of lines whose order reverses, and the product that's to blame.
+part proofs/reversals
+
 import ./blame_rules { Work, all_work, has_harder_work, rate_instead }
 import ./counts { Count, Pool }
 import ./fairness { Standing }
@@ -35,7 +37,9 @@ spec fn is_reversed_at(standings: [Standing], i: Int, j: Int) -> Bool {
   0 <= i < standings.size and 0 <= j < standings.size and is_reversed(standings[i], standings[j])
 }
 
-spec fn looks_worse(a: Count, b: Count) -> Bool { a.faulty * b.examined > b.faulty * a.examined }
+pub spec fn looks_worse(a: Count, b: Count) -> Bool {
+  a.faulty * b.examined > b.faulty * a.examined
+}
 
 spec fn is_fairly_better(a: Standing, b: Standing) -> Bool {
   a.fair is some(x)
@@ -81,6 +85,8 @@ pub data Cause { culprit: Load, easier_rate: Fraction? }
 
 pub fn cause(pool: Pool, products: [Text], better: Standing, worse: Standing) -> Cause {
   spec all = all_work(pool, products, better, worse)
+  proved require pool.has_only(products), better.has_total_from(pool), worse.has_total_from(pool)
+  proved require looks_worse(better.count, worse.count)
   claim all.has(result.culprit.value())
   claim match result.easier_rate {
     some(rate) =>
@@ -91,6 +97,7 @@ pub fn cause(pool: Pool, products: [Text], better: Standing, worse: Standing) ->
   loads = products.filter_map(product => load_of(pool, product, better, worse))
   prove values_of(loads) == all
   if harder_work(loads) is some(found) { return found }
+  proof some_product_opens_the_gap(pool, products, better, worse)
   culprit = widest_gap(loads) else panic("some product opens the raw gap")
   Cause { culprit, easier_rate: none }
 }
@@ -168,10 +175,8 @@ fn displaced_rate(loads: [Load]) -> Fraction? {
 
 fn widest_gap(loads: [Load]) -> Load? {
   spec all = values_of(loads)
-  claim match result {
-    some(load) => all.has(load.value()) and load.value().opens_widest_gap(all)
-    none => every work in all { work.raw_gap.top <= 0 }
-  }
+  proved require any work in all { work.raw_gap.top > 0 }
+  claim result is some(load) and all.has(load.value()) and load.value().opens_widest_gap(all)
 
   loads[try fractions.find_greatest(loads.map(load => load.raw_gap))]
 }

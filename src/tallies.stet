@@ -46,8 +46,8 @@ fn visible_tallies(db: State, user: User, week: Week) -> List<ListedTally> {
     saved = access.read_tally(user, stored) else continue
     listed.push(ListedTally {
       tally: Tally { id: row.key().1, week, report: saved.report },
-      line: catalog.name_of(db, saved.report.line_id),
-      product: catalog.name_of(db, saved.report.product_id),
+      line: catalog.name_of(db, :line, saved.report.line_id),
+      product: catalog.name_of(db, :product, saved.report.product_id),
       rate: F64(saved.report.faulty) / F64(saved.report.examined),
       checker: account.name_of(db, stored.owner),
       reported_at: saved.reported_at,
@@ -61,7 +61,7 @@ fn visible_tallies(db: State, user: User, week: Week) -> List<ListedTally> {
 
 fn describe(db: State, report: Report) -> Text {
   counts = "{report.faulty.with_commas()} faulty of {report.examined.with_commas()}"
-  "{counts} {catalog.name_of(db, report.product_id)} on {catalog.name_of(db, report.line_id)}"
+  "{counts} {catalog.name_of(db, :product, report.product_id)} on {catalog.name_of(db, :line, report.line_id)}"
 }
 
 export mutation add(
