@@ -6,9 +6,9 @@ import ./access
 import ./catalog
 import ./counts { Count, Pool }
 import ./explanations { Reversal }
-import ./fairness { Portion, Standing }
-import ./fractions { Fraction }
+import ./fairness { Portion }
 import ./pooling
+import ./ranking { LineRates }
 import ./state { State }
 import ./weeks
 
@@ -19,10 +19,6 @@ pub data Period { first: Week, last: Week, this_week: Week, open_weeks: Int }
 
 pub type LineStatus = compared | set_aside | unchecked
 pub data LineChoice { key id: Text, name: Text, status: LineStatus }
-
-// The lowest rate has place 1, and lines that tie share a place.
-pub data Placed { rate: F64, place: Int }
-pub data LineRates { key name: Text, count: Count, raw: Placed, fair: Placed? }
 
 pub data LeftOut { key product: Text, unchecked_on: List<Text> }
 
@@ -66,7 +62,7 @@ export query overview(
   lines = choices.filter(it => it.status is :compared).map(it => it.name)
   products = product_names(db, pool)
   found = fairness.compare(pool, lines, products)
-  best_first = ranked(found.standings)
+  best_first = ranking.ranked(found.standings)
   Overview {
     period: period_of(db, covered, this_week),
     choices,
@@ -147,21 +143,4 @@ fn product_counts(pool: Pool, product: Text, lines: [LineRates], mix: [Portion])
     rate: total?.rate().to_float(),
     by_line: lines.map(line => pool.get(line.name, product)),
   }
-}
-
-fn ranked(standings: [Standing]) -> List<LineRates> {
-  raw_rates = standings.map(it => it.count.rate())
-  fair_rates = standings.filter_map(it => it.fair)
-  lines = standings.map(it => LineRates {
-    name: it.line,
-    count: it.count,
-    raw: placed(it.count.rate(), raw_rates),
-    fair: it.fair.map(rate => placed(rate, fair_rates)),
-  })
-
-  lines.sorted_by(line => (line.fair?.place else 0, line.raw.place))
-}
-
-fn placed(rate: Fraction, all_rates: [Fraction]) -> Placed {
-  Placed { rate: rate.to_float(), place: 1 + all_rates.count(other => other.is_below(rate)) }
 }

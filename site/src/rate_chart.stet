@@ -1,7 +1,7 @@
 // Each line's raw rate beside its fair rate, as bars on one scale that starts at zero.
 import icons { Icon }
 import locale
-import ../../src/comparison { LineRates, Placed }
+import ../../src/ranking { LineRates, Placed }
 import ../../src/explanations { Reversal }
 import ./wording { count_text, place_text, rate_text }
 

@@ -1,0 +1,65 @@
+// Gives each compared line its rates and its places, as the page shows them.
+part proofs/ranking
+
+import ./counts { Count }
+import ./fairness { Standing }
+import ./fractions { Fraction }
+import ./ratios { Ratio }
+
+// The lowest rate has place 1, and lines that tie share a place.
+pub data Placed { rate: F64, place: Int }
+pub data LineRates { key name: Text, count: Count, raw: Placed, fair: Placed? }
+
+// Says that each line comes once, with its own figures, and that the best comes first.
+pub spec fn is_ranking_of(lines: [LineRates], standings: [Standing]) -> Bool {
+  is_permutation(lines.map(it => it.name), standings.map(it => it.line))
+    and (every line in lines {
+      any it in standings { line.shows(it, standings) }
+    })
+    and every at in 1..lines.size { lines[at - 1].fair_place() <= lines[at].fair_place() }
+}
+
+pub spec fn LineRates.fair_place(self) -> Int { @fair?.place else 0 }
+
+pub spec fn LineRates.shows(self, standing: Standing, all: [Standing]) -> Bool {
+  @name == standing.line
+    and @count == standing.count
+    and standing.count.rate().rounds_to(@raw.rate)
+    and @raw.place == place_among(all.map(it => it.count.ratio()), standing.count.ratio())
+    and match standing.fair {
+      some(rate) => @fair is some(fair)
+        and rate.rounds_to(fair.rate)
+        and fair.place == place_among(all.filter_map(it => it.fair?.value()), rate.value())
+      none => @fair is none
+    }
+}
+
+spec fn place_among(rates: [Ratio], rate: Ratio) -> Int {
+  1 + rates.count(other => other.is_below(rate))
+}
+
+pub fn ranked(standings: [Standing]) -> List<LineRates> {
+  claim is_ranking_of(result, standings)
+
+  raw_rates = standings.map(it => it.count.rate())
+  fair_rates = standings.filter_map(it => it.fair)
+  prove raw_rates.map(it => it.value()) == standings.map(it => it.count.ratio())
+  prove fair_rates.map(it => it.value()) == standings.filter_map(it => it.fair?.value())
+  lines = standings.map(it => LineRates {
+    name: it.line,
+    count: it.count,
+    raw: placed(it.count.rate(), raw_rates),
+    fair: it.fair.map(rate => placed(rate, fair_rates)),
+  })
+
+  prove lines.map(it => it.name) == standings.map(it => it.line)
+  prove every at, line in lines { line.shows(standings[at], standings) }
+  lines.sorted_by(line => (line.fair?.place else 0, line.raw.place))
+}
+
+fn placed(rate: Fraction, all_rates: [Fraction]) -> Placed {
+  claim rate.rounds_to(result.rate)
+  claim result.place == place_among(all_rates.map(it => it.value()), rate.value())
+
+  Placed { rate: rate.to_float(), place: 1 + all_rates.count(other => other.is_below(rate)) }
+}
