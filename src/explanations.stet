@@ -1,8 +1,12 @@
 // Gathers what the page says about each pair of lines whose order reverses.
+part proofs/explanations
+
+import ./blame_rules { Work }
 import ./counts { Count, Pool }
 import ./fairness { Comparison, Portion, Standing }
-import ./fractions { Fraction }
-import ./reversals
+import ./fractions { Fraction, is_rounded_from }
+import ./ratios { Ratio }
+import ./reversals { reverses }
 
 // One line of a reversed pair. `share` and `count` are for the product that's to blame.
 pub data Side { line: Text, raw: F64, fair: F64, share: F64, count: Count? }
@@ -17,13 +21,94 @@ pub data Reversal {
   could_be_chance: Bool,
 }
 
+pub spec fn Reversal.lines(self) -> (Text, Text) { (@better.line, @worse.line) }
+
+// Says that every reversed pair is there, and no other, each with an explanation that's true of it.
+pub spec fn are_reversals_of(
+  sent: [Reversal],
+  pool: Pool,
+  products: [Text],
+  standings: [Standing],
+) -> Bool {
+  (every better in standings, worse in standings {
+    if reverses(better, worse) {
+      any it in sent { it.lines() == (better.line, worse.line) }
+    }
+  }) and every it in sent { it.is_true_of(pool, products, standings) }
+}
+
+spec fn Reversal.is_true_of(self, pool: Pool, products: [Text], standings: [Standing]) -> Bool {
+  opaque
+
+  any better in standings, worse in standings {
+    reverses(better, worse) and @explains(pool, products, better, worse)
+  }
+}
+
+spec fn Reversal.explains(
+  self,
+  pool: Pool,
+  products: [Text],
+  better: Standing,
+  worse: Standing,
+) -> Bool {
+  opaque
+
+  all = blame_rules.all_work(pool, products, better, worse)
+  any culprit in all {
+    @blames(culprit, all) and @shows(culprit, pool, better, worse)
+  }
+}
+
+spec fn Reversal.shows(self, culprit: Work, pool: Pool, better: Standing, worse: Standing) -> Bool {
+  @product == culprit.product
+    and is_rounded_from(@rate, culprit.rate)
+    and @better.shows(better, culprit.better_share, pool.cells.get((better.line, @product)))
+    and @worse.shows(worse, culprit.worse_share, pool.cells.get((worse.line, @product)))
+}
+
+spec fn Reversal.blames(self, culprit: Work, all: [Work]) -> Bool {
+  easier_rate =
+    @easier_rate else return not blame_rules.has_harder_work(all) and culprit.opens_widest_gap(all)
+  culprit.is_costliest_harder_work(all)
+    and blame_rules.rate_instead(all) is some(instead)
+    and is_rounded_from(easier_rate, instead)
+}
+
+spec fn Side.shows(self, standing: Standing, share: Ratio, count: Count?) -> Bool {
+  @line == standing.line
+    and is_rounded_from(@raw, standing.count.ratio())
+    and standing.fair is some(fair)
+    and is_rounded_from(@fair, fair.value())
+    and is_rounded_from(@share, share)
+    and @count == count
+}
+
 // The pair with the widest fair gap comes first, since it's the most misjudged.
 pub fn all_reversals(pool: Pool, products: [Text], found: Comparison) -> List<Reversal> {
   proved require pool.has_only(products), every it in found.standings { it.has_total_from(pool) }
+  claim are_reversals_of(result, pool, products, found.standings)
+  claim if found.standings.all_distinct(it => it.line) { result.all_distinct(it => it.lines()) }
 
-  var pairs = reversals.reversed_pairs(found.standings).map(((better, worse)) => {
+  positions = reversals.reversed_pairs(found.standings)
+  var pairs = positions.map(((better, worse)) => {
     explained(pool, products, found.mix, found.standings[better], found.standings[worse])
   })
+
+  proof repeats_no_pair(pairs, positions, found.standings)
+  prove every at, pair in positions {
+    pairs[at].explains(pool, products, found.standings[pair.0], found.standings[pair.1])
+  }
+
+  prove every at, it in pairs { it.is_true_of(pool, products, found.standings) } by {
+    is_true_at(it, pool, products, found.standings, positions[at].0, positions[at].1)
+  }
+
+  prove every i in 0..found.standings.size, j in 0..found.standings.size {
+    if reverses(found.standings[i], found.standings[j]) { positions.has((i, j)) }
+  }
+
+  prove are_reversals_of(pairs, pool, products, found.standings)
 
   pairs.sort_with((a, b) => a.worse.fair - a.better.fair > b.worse.fair - b.better.fair)
   pairs
@@ -37,13 +122,16 @@ fn explained(
   worse: Standing,
 ) -> Reversal {
   proved require pool.has_only(products), better.has_total_from(pool), worse.has_total_from(pool)
-  proved require reversals.looks_worse(better.count, worse.count)
+  proved require reverses(better, worse)
+  claim result.explains(pool, products, better, worse)
+  claim result.lines() == (better.line, worse.line)
 
   reversals.Cause { culprit, easier_rate } = reversals.cause(pool, products, better, worse)
+  spec blamed = culprit.value()
   better_side = side(better, culprit.better_share, pool.get(better.line, culprit.product))
   worse_side = side(worse, culprit.worse_share, pool.get(worse.line, culprit.product))
   chance_gap = fairness.chance_gap(pool, [better.line, worse.line], mix)
-  Reversal {
+  reversal = Reversal {
     better: better_side,
     worse: worse_side,
     product: culprit.product,
@@ -51,9 +139,14 @@ fn explained(
     easier_rate: easier_rate?.to_float(),
     could_be_chance: worse_side.fair - better_side.fair < chance_gap,
   }
+
+  proof is_explained_by(reversal, blamed, pool, products, better, worse)
+  reversal
 }
 
 fn side(standing: Standing, share: Fraction, count: Count?) -> Side {
+  claim result.shows(standing, share.value(), count)
+
   fair = standing.fair?.to_float() else panic("a line in a reversed pair has a fair rate")
   Side {
     line: standing.line,

@@ -58,12 +58,14 @@ pub fn Fraction.is_below(self, other: Fraction) -> Bool {
   @top.mul(other.bottom).compare(other.top.mul(@bottom)) < 0
 }
 
-pub spec fn Fraction.rounds_to(self, float: F64) -> Bool {
-  identical(@top.divide_to_float(@bottom), some(float))
+pub spec fn is_rounded_from(float: F64, exact: Ratio) -> Bool {
+  any it: Fraction {
+    it.value() == exact and identical(it.top.divide_to_float(it.bottom), some(float))
+  }
 }
 
 pub fn Fraction.to_float(self) -> F64 {
-  claim @rounds_to(result)
+  claim is_rounded_from(result, @value())
 
   @top.divide_to_float(@bottom) else panic("a rate fits in a float")
 }

@@ -3,7 +3,7 @@ part proofs/ranking
 
 import ./counts { Count }
 import ./fairness { Standing }
-import ./fractions { Fraction }
+import ./fractions { Fraction, is_rounded_from }
 import ./ratios { Ratio }
 
 // The lowest rate has place 1, and lines that tie share a place.
@@ -24,11 +24,11 @@ pub spec fn LineRates.fair_place(self) -> Int { @fair?.place else 0 }
 pub spec fn LineRates.shows(self, standing: Standing, all: [Standing]) -> Bool {
   @name == standing.line
     and @count == standing.count
-    and standing.count.rate().rounds_to(@raw.rate)
+    and is_rounded_from(@raw.rate, standing.count.ratio())
     and @raw.place == place_among(all.map(it => it.count.ratio()), standing.count.ratio())
     and match standing.fair {
       some(rate) => @fair is some(fair)
-        and rate.rounds_to(fair.rate)
+        and is_rounded_from(fair.rate, rate.value())
         and fair.place == place_among(all.filter_map(it => it.fair?.value()), rate.value())
       none => @fair is none
     }
@@ -58,7 +58,7 @@ pub fn ranked(standings: [Standing]) -> List<LineRates> {
 }
 
 fn placed(rate: Fraction, all_rates: [Fraction]) -> Placed {
-  claim rate.rounds_to(result.rate)
+  claim is_rounded_from(result.rate, rate.value())
   claim result.place == place_among(all_rates.map(it => it.value()), rate.value())
 
   Placed { rate: rate.to_float(), place: 1 + all_rates.count(other => other.is_below(rate)) }

@@ -9,14 +9,17 @@ import ./fractions { Fraction }
 // Returns the positions of each pair, with the line that's really better first.
 pub fn reversed_pairs(standings: [Standing]) -> List<(Int, Int)> {
   claim every i: Int, j: Int { result.has((i, j)) == is_reversed_at(standings, i, j) }
+  claim result.all_distinct(pair => pair)
 
   var pairs = List<(Int, Int)>()
   for i, better in standings {
+    invariant pairs.all_distinct(pair => pair)
     invariant every a: Int, b: Int {
       pairs.has((a, b)) == (a < i and is_reversed_at(standings, a, b))
     }
 
     for j, worse in standings {
+      invariant pairs.all_distinct(pair => pair)
       invariant every a: Int, b: Int {
         pairs.has((a, b)) == ((a < i or (a == i and b < j)) and is_reversed_at(standings, a, b))
       }
@@ -33,13 +36,15 @@ pub proof fn never_both_ways(a: Standing, b: Standing) {
   claim not (is_reversed(a, b) and is_reversed(b, a))
 }
 
-spec fn is_reversed_at(standings: [Standing], i: Int, j: Int) -> Bool {
-  0 <= i < standings.size and 0 <= j < standings.size and is_reversed(standings[i], standings[j])
+pub spec fn is_reversed_at(standings: [Standing], i: Int, j: Int) -> Bool {
+  0 <= i < standings.size and 0 <= j < standings.size and reverses(standings[i], standings[j])
 }
 
-pub spec fn looks_worse(a: Count, b: Count) -> Bool {
-  a.faulty * b.examined > b.faulty * a.examined
+pub spec fn reverses(better: Standing, worse: Standing) -> Bool {
+  looks_worse(better.count, worse.count) and is_fairly_better(better, worse)
 }
+
+spec fn looks_worse(a: Count, b: Count) -> Bool { a.faulty * b.examined > b.faulty * a.examined }
 
 spec fn is_fairly_better(a: Standing, b: Standing) -> Bool {
   a.fair is some(x)
@@ -48,7 +53,7 @@ spec fn is_fairly_better(a: Standing, b: Standing) -> Bool {
 }
 
 fn is_reversed(better: Standing, worse: Standing) -> Bool {
-  claim result == (looks_worse(better.count, worse.count) and is_fairly_better(better, worse))
+  claim result == reverses(better, worse)
 
   lower = better.fair else return false
   higher = worse.fair else return false
