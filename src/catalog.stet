@@ -25,8 +25,18 @@ pub spec fn has_name(db: State, kind: Kind, name: Text) -> Bool {
   any id: Text { listed(db, kind, id)?.name == name }
 }
 
+pub spec fn has_unique_names(db: State) -> Bool {
+  every kind: Kind, id: Text, other: Text {
+    if listed(db, kind, id) is some(entry) and other != id {
+      listed(db, kind, other)?.name != entry.name
+    }
+  }
+}
+
 // Returns the lines or the products, in the order that a person would sort their names.
 pub fn entries(db: State, kind: Kind) -> List<Entry> {
+  claim result.all_distinct(entry => entry.id)
+  claim if has_unique_names(db) { result.all_distinct(entry => entry.name) }
   claim every entry in result { listed(db, kind, entry.id) == entry }
   claim every id: Text {
     if listed(db, kind, id) is some(entry) { result.has(entry) }
@@ -34,7 +44,11 @@ pub fn entries(db: State, kind: Kind) -> List<Entry> {
 
   var found = List<Entry>()
   for row in db.catalog.all() {
-    invariant every entry in found { listed(db, kind, entry.id) == entry }
+    invariant found.all_distinct(entry => entry.id)
+    invariant every entry in found {
+      listed(db, kind, entry.id) == entry and not _rest.rows_left().has(entry.id)
+    }
+
     invariant every id: Text {
       if listed(db, kind, id) is some(entry) { found.has(entry) or _rest.rows_left().has(id) }
     }

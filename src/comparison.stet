@@ -1,4 +1,6 @@
 // Pools the tallies of some weeks, and compares the lines for the page.
+part comparison_rules
+
 import fields
 import server/backend { Now, ServerZone, User }
 import ../share/calendar { Week, days_between, weeks_after }
@@ -55,16 +57,38 @@ export query overview(
   week_count: WeekCount,
   set_aside: List<Text>,
 ) -> Overview {
+  spec chosen = weeks_ending(through else weeks.current(now, zone), week_count)
+  spec pooled = pooling.pool_of_weeks(db, user, chosen)
+  claim succeeds and every week: Week { result.period.has(week) == chosen.has(week) }
+  claim succeeds and are_line_choices(result.choices, db, pooled, set_aside)
+  claim succeeds and are_product_names(result.product_names(), db, pooled)
+  claim succeeds and result.has_comparison_of(pooled) and result.has_counts_of(pooled)
+  claim succeeds and if catalog.has_unique_names(db) { result.repeats_nothing() }
+
   this_week = weeks.current(now, zone)
   covered = weeks_ending(through else this_week, week_count)
   pool = pooling.pool_of_weeks(db, user, covered)
-  choices = line_choices(db, pool, set_aside)
+  period = period_of(db, covered, this_week)
+  overview_of(period, pool, line_choices(db, pool, set_aside), product_names(db, pool))
+}
+
+fn overview_of(period: Period, pool: Pool, choices: [LineChoice], products: [Text]) -> Overview {
+  proved require pool.has_only(products)
+  claim result.period == period and result.choices == choices and result.product_names() == products
+  claim result.has_comparison_of(pool)
+  claim result.has_counts_of(pool)
+  claim if choices.all_distinct(it => it.name) and products.all_distinct(it => it) {
+    result.repeats_nothing()
+  }
+
   lines = choices.filter(it => it.status is :compared).map(it => it.name)
-  products = product_names(db, pool)
   found = fairness.compare(pool, lines, products)
+  prove if choices.all_distinct(it => it.name) { lines.all_distinct(it => it) }
+  prove if lines.all_distinct(it => it) { found.standings.all_distinct(it => it.line) }
+
   best_first = ranking.ranked(found.standings)
-  Overview {
-    period: period_of(db, covered, this_week),
+  sent = Overview {
+    period,
     choices,
     lines: best_first,
     mix: found.mix,
@@ -72,11 +96,15 @@ export query overview(
     reversals: explanations.all_reversals(pool, products, found),
     products: products.map(product => product_counts(pool, product, best_first, found.mix)),
   }
+
+  prove sent.compared_lines() == lines and sent.product_names() == products
+  sent
 }
 
 // The latest comes first.
 fn weeks_ending(last: Week, count: WeekCount) -> List<Week> {
   claim result.all_distinct(week => week)
+  claim every at, week in result { days_between(week, last) == 7 * at }
   claim every week: Week {
     result.has(week) == (0 <= days_between(week, last) < 7 * count)
   }
@@ -102,6 +130,9 @@ fn period_of(db: State, covered: [Week], this_week: Week) -> Period {
 
 // A line with no tallies isn't compared, since it would leave the rest no product in common.
 fn line_choices(db: State, pool: Pool, set_aside: [Text]) -> List<LineChoice> {
+  claim are_line_choices(result, db, pool, set_aside)
+  claim if catalog.has_unique_names(db) { result.all_distinct(it => it.name) }
+
   var choices = List<LineChoice>()
   for line in catalog.entries(db, :line) {
     has_tallies = pool.line_total(line.name) is not none
@@ -123,6 +154,8 @@ table line_status(has_tallies: Bool, is_set_aside: Bool) -> LineStatus {
 }
 
 fn product_names(db: State, pool: Pool) -> List<Text> {
+  claim are_product_names(result, db, pool)
+  claim if catalog.has_unique_names(db) { result.all_distinct(it => it) }
   claim if pooling.has_only_listed(pool, db) { pool.has_only(result) }
 
   catalog.entries(db, :product)
@@ -135,6 +168,8 @@ fn left_out(pool: Pool, lines: [Text], product: Text) -> LeftOut {
 }
 
 fn product_counts(pool: Pool, product: Text, lines: [LineRates], mix: [Portion]) -> ProductCounts {
+  claim result.product == product and result.is_true_of(pool, lines, mix)
+
   total = pool.product_total(product)
   ProductCounts {
     product,

@@ -1,4 +1,7 @@
+// The places that the page shows never contradict the rates, or the pairs that it highlights.
 part of ranking
+
+import ../reversals { reverses }
 
 // A line is placed ahead of another exactly when its rate is lower, however little.
 pub proof fn places_follow_rates(rates: [Ratio], a: Ratio, b: Ratio) {
@@ -6,6 +9,24 @@ pub proof fn places_follow_rates(rates: [Ratio], a: Ratio, b: Ratio) {
   claim (place_among(rates, a) < place_among(rates, b)) == a.is_below(b)
 
   counts_follow_rates(rates, a, b)
+}
+
+// A pair is reversed exactly when its raw places and its fair places are in opposite orders.
+pub proof fn places_cross_when_reversed(
+  all: [Standing],
+  i: Int,
+  j: Int,
+  a: LineRates,
+  b: LineRates,
+) {
+  require 0 <= i < all.size, 0 <= j < all.size, a.shows(all[i], all), b.shows(all[j], all)
+  claim reverses(all[i], all[j])
+    == (a.raw.place > b.raw.place and 0 < a.fair_place() < b.fair_place())
+
+  places_follow_rates(all.map(it => it.count.ratio()), all[j].count.ratio(), all[i].count.ratio())
+  if all[i].fair is some(low) and all[j].fair is some(high) {
+    places_follow_rates(all.filter_map(it => it.fair?.value()), low.value(), high.value())
+  }
 }
 
 proof fn counts_follow_rates(rates: [Ratio], a: Ratio, b: Ratio) {

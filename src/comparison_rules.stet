@@ -1,0 +1,64 @@
+// What has to be true of the overview that the server sends. Only claims use this file.
+part of comparison
+
+spec fn Period.has(self, week: Week) -> Bool {
+  days_between(@first, week) >= 0 and days_between(week, @last) >= 0
+}
+
+// Says that every line is offered, unless it's retired and has no tallies, and which are compared.
+spec fn are_line_choices(choices: [LineChoice], db: State, pool: Pool, set_aside: [Text]) -> Bool {
+  (every it in choices {
+    catalog.listed(db, :line, it.id)?.name == it.name
+      and (it.status is :compared) == (pool.has_line(it.name) and not set_aside.has(it.id))
+  })
+    and every id: Text {
+      if catalog.listed(db, :line, id) is some(line) {
+        choices.any(it => it.id == id) == (not line.is_retired or pool.has_line(line.name))
+      }
+    }
+}
+
+// Says that every product is there, unless it's retired and has no tallies.
+spec fn are_product_names(names: [Text], db: State, pool: Pool) -> Bool {
+  every name: Text {
+    names.has(name) == any id: Text {
+      catalog.listed(db, :product, id) is some(it)
+        and it.name == name
+        and (not it.is_retired or pool.has_product(name))
+    }
+  }
+}
+
+spec fn Overview.compared_lines(self) -> [Text] {
+  @choices.filter(it => it.status is :compared).map(it => it.name)
+}
+
+spec fn Overview.product_names(self) -> [Text] { @products.map(it => it.product) }
+
+// The claims of `fairness.compare` say what the mix and the standings are.
+spec fn Overview.has_comparison_of(self, pool: Pool) -> Bool {
+  found = fairness.compare(pool, @compared_lines(), @product_names())
+  @mix == found.mix
+    and @left_out.map(it => it.product) == found.left_out
+    and ranking.is_ranking_of(@lines, found.standings)
+    and explanations.are_reversals_of(@reversals, pool, @product_names(), found.standings)
+}
+
+// What wasn't checked on a line is named, and is sent as none, so never as faultless.
+spec fn Overview.has_counts_of(self, pool: Pool) -> Bool {
+  (every row in @products { row.is_true_of(pool, @lines, @mix) }) and every it in @left_out {
+    it.unchecked_on == @compared_lines().filter(line => not pool.cells.has((line, it.product)))
+  }
+}
+
+spec fn ProductCounts.is_true_of(self, pool: Pool, lines: [LineRates], mix: [Portion]) -> Bool {
+  pool.is_product_total(@product, @total)
+    and @by_line == lines.map(line => pool.cells.get((line.name, @product)))
+    and @is_in_mix == any portion in mix { portion.product == @product }
+}
+
+spec fn Overview.repeats_nothing(self) -> Bool {
+  @compared_lines().all_distinct(it => it)
+    and @product_names().all_distinct(it => it)
+    and @reversals.all_distinct(it => it.lines())
+}
