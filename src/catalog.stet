@@ -70,7 +70,13 @@ pub fn name_of(db: State, kind: Kind, id: Str) -> Text {
   panic("a tally's line and product stay listed")
 }
 
+pub spec fn is_in_use(db: State, kind: Kind, id: Str) -> Bool {
+  listed(db, kind, id)?.is_retired == false
+}
+
 pub fn check_in_use(db: State, kind: Kind, id: Str) {
+  claim succeeds == is_in_use(db, kind, id)
+
   if db.catalog.get(id) is some(entry) and entry.kind == kind {
     if entry.is_retired { fail calls.invalid("{entry.name} has been retired.") }
   } else {

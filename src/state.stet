@@ -87,6 +87,19 @@ pub fn State.tallies_in(self, week: Week) -> store.Iter<TallyKey, Private<Tally>
   @tallies.all().under(week)
 }
 
+// Says that this is `was` with one tally saved or removed, and with nothing else changed.
+pub spec fn State.differs_only_at(self, was: State, key: TallyKey) -> Bool {
+  @tallies.differs_only_at(was.tallies, key) and identical(self, State { ..was, tallies: @tallies })
+}
+
+// The tally that has this key, if it's this checker's.
+pub spec fn State.own_tally(self, checker_id: Str, key: TallyKey) -> Tally? {
+  stored = try @tallies.row(key)
+  if stored.owner == checker_id { tally_inside(stored) } else { none }
+}
+
+pub spec fn State.is_open(self, week: Week) -> Bool { @closings.row(week) is none }
+
 pub const database = saved_state.Database<State>.new()
 
 // Users sign in with an email address that they've shown is theirs. Their session is in a cookie.

@@ -72,6 +72,19 @@ export mutation add(
   week: Week,
   report: Report,
 ) {
+  claim succeeds
+    == (week <= weeks.current(old tx.now, zone)
+      and (old db).is_open(week)
+      and catalog.is_in_use(old db, :line, report.line_id)
+      and catalog.is_in_use(old db, :product, report.product_id))
+  claim if succeeds {
+    any id: Text {
+      (old db).tallies.row((week, id)) is none
+        and db.own_tally(user.id, (week, id)) == state.Tally { report, reported_at: tx.now }
+        and db.differs_only_at(old db, (week, id))
+    }
+  }
+
   weeks.check_has_begun(week, tx.now, zone)
   access.check_may_report(db, week)
   catalog.check_in_use(db, :line, report.line_id)
@@ -79,6 +92,13 @@ export mutation add(
   tally = state.Tally { report, reported_at: tx.now }
   db.tallies.insert((week, tx.new_id()), Private(user.id, tally))
 }
+
+spec fn may_become(db: State, saved: Report, typed: Report) -> Bool {
+  (typed.line_id == saved.line_id or catalog.is_in_use(db, :line, typed.line_id))
+    and (typed.product_id == saved.product_id or catalog.is_in_use(db, :product, typed.product_id))
+}
+
+spec fn first_report(tally: state.Tally) -> Report { tally.amendment?.original else tally.report }
 
 export mutation amend(
   user: User,
@@ -88,6 +108,24 @@ export mutation amend(
   id: Text,
   change: Edit<Report>,
 ) -> Report {
+  spec own = (old db).own_tally(user.id, (week, id))
+  claim every shown: Report, typed: Report {
+    if identical(change, Edit.of(shown, typed)) {
+      succeeds
+          == (own?.report == shown and (old db).is_open(week) and may_become(old db, shown, typed))
+        and if succeeds { result == typed }
+    }
+  }
+
+  claim if succeeds {
+    own is some(before)
+      and db.own_tally(user.id, (week, id)) is some(after)
+      and after.report == result
+      and first_report(after) == first_report(before)
+      and after.reported_at == before.reported_at
+      and db.differs_only_at(old db, (week, id))
+  }
+
   saved = access.tally_to_change(db, user, week, id)
   report = change.over(saved.report)
   if report == saved.report { return report }
@@ -104,6 +142,13 @@ export mutation amend(
 }
 
 export mutation withdraw(user: User, edit db: State, seen: Seen<Tally>) {
+  spec key = (seen.value.week, seen.value.id)
+  claim succeeds
+    == ((old db).own_tally(user.id, key)?.report == seen.value.report and (old db).is_open(key.0))
+  claim if succeeds {
+    db.tallies.row(key) is none and db.differs_only_at(old db, key)
+  }
+
   Tally { id, week, .. } = seen.value
   saved = access.tally_to_change(db, user, week, id)
   seen.check_unchanged(Tally { id, week, report: saved.report })

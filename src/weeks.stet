@@ -6,6 +6,7 @@ import ../share/calendar { Week, week_name }
 import ./access
 import ./account
 import ./counts { Count }
+import ./roles { Role }
 import ./state { State }
 
 // What a lead sees of a week when they close it. With `last_change`, even an amendment that leaves
@@ -62,6 +63,18 @@ export query list(user: User, db: State, now: Now, zone: ServerZone) -> List<Sum
 
 // Closing can't be undone, so it's refused if the week isn't as the lead saw it.
 export mutation close(user: User, edit db: State, now: Now, zone: ServerZone, seen: Seen<Totals>) {
+  spec chosen = seen.value.week
+  claim succeeds
+    == (user.role >= Role.lead.rank()
+      and chosen <= current(now, zone)
+      and (old db).is_open(chosen)
+      and seen.value == totals_of(old db, user, chosen))
+  claim if succeeds {
+    db.closings.row(chosen) == state.Closing { lead_id: user.id, at: now }
+      and db.closings.differs_only_at(old db.closings, chosen)
+      and identical(db, State { ..old db, closings: db.closings })
+  }
+
   access.check_lead(user, "close a week")
   week = seen.value.week
   check_has_begun(week, now, zone)
