@@ -45,7 +45,8 @@ The brief leaves these open. Each has the answer that the app gives today.
   week that's still open, but not for one that hasn't begun.
 - A tally has at most 1,000,000 pieces. Several for the same product and line add up.
 - An amended tally shows what it first said. A withdrawn one is gone.
-- A week isn't closed if its tallies have changed since the lead's screen showed them.
+- A week isn't closed if its tallies have changed since the lead's screen showed them. A change to
+  just a note is known by its time, so it's missed if that hasn't moved since the tally last changed.
 - The product that's blamed for a reversal is one that the better line had a larger share of than
   the other, and that fails more often on those two lines than what the other had instead. Of
   several, it's the one that added most to the raw rate. If there's none, the app says so, and names

@@ -1,17 +1,19 @@
 // The workshop's weeks, and closing them.
 import calls { Seen }
 import fields
+import xxh
 import server/backend { Now, ServerZone, User }
 import ../share/calendar { Week, week_name }
-import ./access
+import ./access { PooledTally }
 import ./account
 import ./counts { Count }
 import ./roles { Role }
 import ./state { State }
 
-// What a lead sees of a week when they close it. With `last_change`, even an amendment that leaves
-// the sums alone makes them look again.
-pub data Totals { week: Week, tallies: Int = 0, count: Count? = none, last_change: Moment? = none }
+// What a lead sees of a week when they close it. With `fingerprint`, even an amendment that leaves
+// the sums alone makes them look again. The time of the last change wouldn't do, since a clock can
+// be set back. Checkers get the fingerprint too, so it leaves out each tally's note and checker.
+pub data Totals { week: Week, tallies: Int, count: Count?, fingerprint: Text }
 
 pub data Closing { lead: Text, at: Moment }
 pub data Summary { totals: Totals, closing: Closing?, is_over: Bool, may_close: Bool }
@@ -28,15 +30,20 @@ pub fn check_has_begun(week: Week, now: Moment, zone: ServerZone) {
 }
 
 fn totals_of(db: State, user: User, week: Week) -> Totals {
-  var totals = Totals { week }
+  var tallies = 0, count: Count? = none, hash = xxh.Xxh64()
   for row in db.tallies_in(week) {
     tally = access.read_pooled(user, row.value())
-    totals.tallies += 1
-    totals.count = tally.count.plus(totals.count)
-    totals.last_change = max(tally.changed_at, totals.last_change else tally.changed_at)
+    tallies += 1
+    count = tally.count.plus(count)
+    add_to_hash(edit hash, tally)
   }
 
-  totals
+  Totals { week, tallies, count, fingerprint: hash.digest().hex(16) }
+}
+
+fn add_to_hash(edit hash: xxh.Xxh64, tally: PooledTally) {
+  PooledTally { line_id, product_id, count, changed_at } = tally
+  hash.add("{line_id} {product_id} {count.examined} {count.faulty} {changed_at.ms()};")
 }
 
 fn summary_of(db: State, user: User, week: Week, this_week: Week) -> Summary {

@@ -115,6 +115,32 @@ test "nor over an amendment that leaves its sums alone" {
   })
 }
 
+test "nor over an amendment of just a note" {
+  play(() => {
+    lea = open_workshop()
+    add_tally(lea, "North", "Mugs", 100, 5)
+    (closing, tally) = (closing_call(lea), copy tallies_seen_by(lea)[0])
+    noted = calls.Edit.of(tally.report, state.Report { ..tally.report, note: "To be recounted" })
+    _ = lea.send(Server.tallies.amend(this_week, tally.id, noted))
+    expect lea.send(closing) fails e and e.code == "changed_elsewhere"
+  })
+}
+
+test "nor over a tally that's moved to another line after the server's clock is set back" {
+  // The store's time stands still through a short step back, and follows a longer one.
+  step = each(-30s, -1h)
+  play(() => {
+    lea = open_workshop()
+    add_tally(lea, "North", "Mugs", 100, 5)
+    add_tally(lea, "East", "Mugs", 100, 5)
+    (closing, tally) = (closing_call(lea), copy tallies_seen_by(lea)[1])
+    move_clock(step)
+    moved = calls.Edit.of(tally.report, report_of(lea, "South", "Mugs", 100, 5))
+    _ = lea.send(Server.tallies.amend(this_week, tally.id, moved))
+    expect lea.send(closing) fails e and e.code == "changed_elsewhere"
+  })
+}
+
 test "a checker who is amending when the week closes is told why it isn't saved" with test_tabs {
   play(() => {
     (lea, ann) = (open_workshop(), joined("ann"))
