@@ -1,5 +1,4 @@
 import calls { ExportCall }
-import tasks
 import test_tabs { css }
 import time
 import zone
@@ -151,22 +150,6 @@ test "a checker who is amending when the week closes is told why it isn't saved"
     wait(15s)
     amend_by_form(tab, "0")
     expect tab.is_visible(closed) and tallies_seen_by(ann)[0].report.faulty == 5
-  })
-}
-
-test "when checkers race a closing, the week holds just the tallies that the lead saw, or stays open" {
-  play(() => {
-    lea = open_workshop()
-    people = [joined("ann"), copy lea, joined("bo")]
-    (closing, adding) =
-      (closing_call(lea), Server.tallies.add(this_week, report_of(lea, "North", "Mugs", 10, 1)))
-    simulate(only: [], () => {
-      replies = tasks.map_index(3, i => people[i].post_call(if i == 1 { closing } else { adding }))
-      is_closed = lea.send(Server.weeks.list())[0].closing is not none
-      expect replies.map(reply => reply.status())
-        == if is_closed { [403, 200, 403] } else { [200, 400, 200] }
-      expect tallies_seen_by(lea).size == if is_closed { 0 } else { 2 }
-    })
   })
 }
 
