@@ -123,7 +123,8 @@ pub State is saved_state.Stored {
     is_lead = tx.role >= Role.lead.rank()
 
     only_own_name = names.all_changes(before.names, (user_id, _, _) => user_id == tx.user_id)
-    tx.guard_rule("only a lead can set someone else's name", only_own_name or is_lead)
+    kept_names = tx.keeps_rule("only a lead can set someone else's name", only_own_name or is_lead)
+    proved require kept_names
 
     listed_by_lead = catalog.all_changes(before.catalog, (_, _, _) => is_lead)
     kept_catalog = tx.keeps_rule("only a lead changes the products and lines", listed_by_lead)
@@ -155,13 +156,22 @@ pub State is saved_state.Stored {
   }
 
   fn invariants(before: State, after: State, edit checks: saved_state.Checks) {
-    is_listed = after.tallies.all_changes(before.tallies, (_, _, new_tally) => {
-      stored = new_tally else return true
-      stored.read(private_rows.read_as(stored.owner)) is some(tally)
-        and after.catalog.get(tally.report.line_id)?.kind == :line
-        and after.catalog.get(tally.report.product_id)?.kind == :product
-    })
+    on_listed_line = after.tallies.all_new_values(
+      before.tallies,
+      stored => stored.read(private_rows.read_as(stored.owner))?.report.line_id,
+      id => id is some(line_id) and after.catalog.get(line_id)?.kind == :line,
+    )
 
-    checks.guard_rule("a tally is for a listed product on a listed line", is_listed)
+    for_listed_product = after.tallies.all_new_values(
+      before.tallies,
+      stored => stored.read(private_rows.read_as(stored.owner))?.report.product_id,
+      id => id is some(product_id) and after.catalog.get(product_id)?.kind == :product,
+    )
+
+    kept_listed = checks.keeps_rule(
+      "a tally is for a listed product on a listed line",
+      on_listed_line and for_listed_product,
+    )
+    proved require kept_listed
   }
 }
