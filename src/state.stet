@@ -73,6 +73,7 @@ pub State is store.Tables
 pub fn State.tallies_in(self, week: Week) -> store.Iter<TallyKey, Private<Tally>> {
   from self
 
+  claim result.plan.is_exact and identical(result.plan.rows, result.rows_left())
   claim every key: TallyKey {
     identical(
       result.rows_left().get(key),

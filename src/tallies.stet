@@ -8,7 +8,8 @@ import ../share/calendar { Week }
 import ./access
 import ./account
 import ./catalog
-import ./state { State }
+import ./roles { Role }
+import ./state { State, TallyKey }
 import ./weeks
 
 pub type Report = state.Report
@@ -34,14 +35,45 @@ pub ListedTally is fields.Fields
 pub data Sheet { week: Week, this_week: Week, tallies: List<ListedTally> }
 
 export query sheet(user: User, db: State, now: Now, zone: ServerZone, week: Week?) -> Sheet {
+  claim succeeds and are_visible_tallies(result.tallies, db, user, result.week)
+
   this_week = weeks.current(now, zone)
   shown_week = week else this_week
   Sheet { week: shown_week, this_week, tallies: visible_tallies(db, user, shown_week) }
 }
 
+// Says that a checker gets all their own tallies as they're saved and no others, and a lead
+// everyone's.
+spec fn are_visible_tallies(listed: [ListedTally], db: State, user: User, week: Week) -> Bool {
+  (every it in listed {
+    visible_report(db, user, (week, it.tally.id)) == it.tally.report
+  })
+    and every id: Text {
+      visible_report(db, user, (week, id)) is none or any it in listed { it.tally.id == id }
+    }
+}
+
+spec fn visible_report(db: State, user: User, key: TallyKey) -> Report? {
+  stored = try db.tallies.row(key)
+  may_see = stored.owner == user.id or user.role >= Role.lead.rank()
+  if may_see { state.tally_inside(stored).report } else { none }
+}
+
 fn visible_tallies(db: State, user: User, week: Week) -> List<ListedTally> {
+  claim are_visible_tallies(result, db, user, week)
+
   var listed = List<ListedTally>()
   for row in db.tallies_in(week).reversed() {
+    invariant every it in listed {
+      visible_report(db, user, (week, it.tally.id)) == it.tally.report
+    }
+
+    invariant every id: Text {
+      visible_report(db, user, (week, id)) is none
+        or _rest.rows_left().has((week, id))
+        or any it in listed { it.tally.id == id }
+    }
+
     stored = row.value()
     saved = access.read_tally(user, stored) else continue
     listed.push(ListedTally {
