@@ -1,0 +1,106 @@
+// A proof says nothing of a call that panics, so this asks for the figures of generated workshops.
+// It also checks those that no claim covers against a plain list of tallies.
+import zone
+import server/backend
+import server/private_rows { Private }
+import ../share/calendar { Week, last_week, this_week, week_of }
+import ./comparison
+import ./counts { Count }
+import ./coverage
+import ./state { Closing, Entry, Kind, Report, State, Tally }
+import ./weeks
+
+// A line and a product have each of these names.
+type Name = a | b | c
+
+type Few = Int where 0 <= it <= 6
+type Age = Int where 0 <= it <= 2
+
+const recent_weeks = [this_week, last_week, week_of("2027-02-15")]
+
+data Batch { age: Age, line: Name, product: Name, good: Few, bad: Few } where good + bad > 0
+
+data Workshop { batches: List<Batch>, retired: List<(Kind, Name)>, closed: List<Age> }
+
+fn id_of(kind: Kind, name: Name) -> Text { "{kind.name} {name.name}" }
+
+fn Workshop.saved(self) -> State {
+  var db = State {}
+  for kind in Kind.all {
+    for name in Name.all {
+      is_retired = @retired.has((kind, name))
+      db.catalog.insert(id_of(kind, name), Entry { kind, name: name.name, is_retired })
+    }
+  }
+
+  for id, batch in @batches {
+    report = Report {
+      line_id: id_of(:line, batch.line),
+      product_id: id_of(:product, batch.product),
+      examined: batch.good + batch.bad,
+      faulty: batch.bad,
+    }
+
+    tally = Private("ann", Tally { report, reported_at: Moment.epoch() })
+    db.tallies.insert((recent_weeks[batch.age], "{id}"), tally)
+  }
+
+  for age in @closed {
+    db.closings.put(recent_weeks[age], Closing { lead_id: "lea", at: Moment.epoch() })
+  }
+
+  db
+}
+
+fn total_of(batches: [Batch]) -> Count? {
+  if batches.is_empty() { return none }
+  Count { examined: batches.sum(it => it.good + it.bad), faulty: batches.sum(it => it.bad) }
+}
+
+fn utc() -> zone.Zone { zone.parse_posix("UTC0") else never }
+
+test "any workshop has an overview, which agrees with its tallies" (
+  workshop: Workshop,
+  set_aside: Name?,
+) {
+  (bo, now) = (backend.fake_user("bo"), this_week.start_of_day())
+  ids = Name.all.filter(name => name == set_aside).map(name => id_of(:line, name))
+  found = comparison.overview(bo, workshop.saved(), now, utc(), none, 2, ids)
+  batches = workshop.batches.filter(it => it.age < 2)
+  for choice in found.choices {
+    total = total_of(batches.filter(it => it.line.name == choice.name))
+    expect (choice.status is :unchecked) == (total is none)
+    expect found.lines.first_where(it => it.name == choice.name)?.count
+      == if ids.has(choice.id) { none } else { total }
+  }
+
+  for row in found.products {
+    total = total_of(batches.filter(it => it.product.name == row.product))
+    expect row.rate == total.map(it => F64(it.faulty) / F64(it.examined))
+  }
+
+  expect found.period.open_weeks
+    == [0, 1].count(age => batches.any(it => it.age == age) and not workshop.closed.has(age))
+}
+
+test "any week's totals, and what's still to check in it, agree with its tallies" (
+  workshop: Workshop,
+  age: Age,
+) {
+  (bo, db, week) = (backend.fake_user("bo"), workshop.saved(), recent_weeks[age])
+  batches = workshop.batches.filter(it => it.age == age)
+  totals = weeks.summary(bo, db, this_week.start_of_day(), utc(), week).totals
+  expect totals.tallies == batches.size and totals.count == total_of(batches)
+
+  gaps = coverage.gaps(bo, db, week)
+  for line in Name.all {
+    for product in Name.all {
+      is_retired = workshop.retired.has((:line, line)) or workshop.retired.has((:product, product))
+      is_checked = batches.any(it => it.line == line and it.product == product)
+      is_listed = gaps.any(
+        gap => gap.line.name == line.name and gap.products.any(it => it.name == product.name)
+      )
+      expect is_listed == not (is_retired or is_checked)
+    }
+  }
+}
