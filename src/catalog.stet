@@ -25,6 +25,7 @@ pub spec fn has_name(db: State, kind: Kind, name: Text) -> Bool {
   any id: Text { listed(db, kind, id)?.name == name }
 }
 
+// The store's unique index checks this at every save, but a proof doesn't know that.
 pub spec fn has_unique_names(db: State) -> Bool {
   every kind: Kind, id: Text, other: Text {
     if listed(db, kind, id) is some(entry) and other != id {

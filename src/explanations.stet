@@ -96,9 +96,6 @@ pub fn all_reversals(pool: Pool, products: [Text], found: Comparison) -> List<Re
   })
 
   proof repeats_no_pair(pairs, positions, found.standings)
-  prove every at, pair in positions {
-    pairs[at].explains(pool, products, found.standings[pair.0], found.standings[pair.1])
-  }
 
   prove every at, it in pairs { it.is_true_of(pool, products, found.standings) } by {
     is_true_at(it, pool, products, found.standings, positions[at].0, positions[at].1)

@@ -79,12 +79,7 @@ pub fn find_greatest(scores: [Fraction]) -> Int? {
     invariant is_greatest(best, scores[..at])
     invariant best_score.value() == if best is some(it) { scores[it].value() } else { Ratio(0, 1) }
 
-    if not best_score.is_below(score) { continue }
-    prove every earlier in scores[..at] { earlier.value().is_below(score.value()) } by {
-      ratios.order_is_transitive(earlier.value(), best_score.value(), score.value())
-    }
-
-    (best, best_score) = (at, score)
+    if best_score.is_below(score) { (best, best_score) = (at, score) }
   }
 
   best

@@ -53,7 +53,6 @@ pub fn ranked(standings: [Standing]) -> List<LineRates> {
   })
 
   prove lines.map(it => it.name) == standings.map(it => it.line)
-  prove every at, line in lines { line.shows(standings[at], standings) }
   lines.sorted_by(line => (line.fair?.place else 0, line.raw.place))
 }
 

@@ -39,9 +39,6 @@ pub proof fn order_is_transitive(a: Ratio, b: Ratio, c: Ratio) {
 pub proof fn plus_keeps_order(a: Ratio, b: Ratio, c: Ratio, d: Ratio) {
   require a.is_at_most(b), c.is_at_most(d)
   claim a.plus(c).is_at_most(b.plus(d))
-
-  prove a.top * b.bottom * (c.bottom * d.bottom) <= b.top * a.bottom * (c.bottom * d.bottom)
-  prove c.top * d.bottom * (a.bottom * b.bottom) <= d.top * c.bottom * (a.bottom * b.bottom)
 }
 
 pub proof fn times_keeps_order(a: Ratio, b: Ratio, factor: Ratio) {

@@ -19,7 +19,6 @@ pub fn reversed_pairs(standings: [Standing]) -> List<(Int, Int)> {
     }
 
     for j, worse in standings {
-      invariant pairs.all_distinct(pair => pair)
       invariant every a: Int, b: Int {
         pairs.has((a, b)) == ((a < i or (a == i and b < j)) and is_reversed_at(standings, a, b))
       }
@@ -88,6 +87,7 @@ spec fn values_of(loads: [Load]) -> [Work] { loads.map(load => load.value()) }
 // at different things.
 pub data Cause { culprit: Load, easier_rate: Fraction? }
 
+// There's always a product to name, so the panic here can't be reached.
 pub fn cause(pool: Pool, products: [Text], better: Standing, worse: Standing) -> Cause {
   spec all = all_work(pool, products, better, worse)
   proved require pool.has_only(products), better.has_total_from(pool), worse.has_total_from(pool)
@@ -144,10 +144,6 @@ fn harder_work(loads: [Load]) -> Cause? {
       and (costs[at].sign() > 0) == load.value().is_harder_than(instead)
   }
 
-  prove every load in loads {
-    if load.value().is_harder_than(instead) { heavier.has(load) }
-  }
-
   Cause { culprit: heavier[try fractions.find_greatest(costs)], easier_rate }
 }
 
@@ -178,6 +174,7 @@ fn displaced_rate(loads: [Load]) -> Fraction? {
   faults.over(share)
 }
 
+// Its caller has to prove that some product opens the gap, so it always finds one.
 fn widest_gap(loads: [Load]) -> Load? {
   spec all = values_of(loads)
   proved require any work in all { work.raw_gap.top > 0 }

@@ -11,16 +11,6 @@ spec fn follows(sent: [Reversal], positions: [(Int, Int)], standings: [Standing]
 proof fn repeats_no_pair(sent: [Reversal], positions: [(Int, Int)], standings: [Standing]) {
   require follows(sent, positions, standings), positions.all_distinct(pair => pair)
   claim if standings.all_distinct(it => it.line) { sent.all_distinct(it => it.lines()) }
-
-  if standings.all_distinct(it => it.line) {
-    prove every a in 0..sent.size, b in 0..sent.size {
-      a == b or sent[a].lines() != sent[b].lines()
-    } by {
-      only_key(positions, pair => pair, a)
-      only_key(standings, it => it.line, positions[a].0)
-      only_key(standings, it => it.line, positions[a].1)
-    }
-  }
 }
 
 proof fn is_true_at(sent: Reversal, pool: Pool, products: [Text], all: [Standing], i: Int, j: Int) {

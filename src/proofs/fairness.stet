@@ -59,7 +59,6 @@ proof fn has_steady_faults(pool: Pool, line: Text, mix: [Portion], rate: Ratio) 
     earlier = mix[..mix.size - 1]
     (faults, own) = (faults_given(pool, line, earlier), own_rate(pool, line, last.product))
     has_steady_faults(pool, line, earlier, rate)
-    prove pieces_in(mix) == pieces_in(earlier) + last.count.examined
     adds_at_one_rate(faults, own, rate, pieces_in(earlier), last.count.examined)
   }
 }

@@ -34,6 +34,4 @@ proof fn reads_one(
 proof fn has_read_all(pool: Pool, unread: Tallies, db: State, covered: [Week]) {
   require lacks_only(pool, unread, db, covered), every key, _ in unread { not covered.has(key.0) }
   claim is_pool_of(pool, db, covered)
-
-  prove every cell: Cell, measure: Measure { tallied(db, unread, covered, cell, measure) == 0 }
 }

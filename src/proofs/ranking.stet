@@ -35,7 +35,9 @@ proof fn counts_follow_rates(rates: [Ratio], a: Ratio, b: Ratio) {
 
   if rates.size > 0 {
     counts_follow_rates(rates[1..], a, b)
+
+    // A rate that's below the lower of the two is below the other too.
     ratios.order_is_transitive(rates[0], a, b)
-    ratios.order_is_transitive(rates[0], b, a)
+    ratios.order_is_transitive(rates[0], b, a)  // Either may be the lower.
   }
 }

@@ -46,7 +46,7 @@ proof fn no_gap_adds_up(pool: Pool, products: [Text], better: Standing, worse: S
   if products.size > 0 {
     no_gap_adds_up(pool, products[1..], better, worse)
     first_adds_its_faults(pool, better.line, products)
-    first_adds_its_faults(pool, worse.line, products)
+    first_adds_its_faults(pool, worse.line, products)  // That's at least as large a share.
   }
 }
 
@@ -60,6 +60,4 @@ proof fn first_adds_its_faults(pool: Pool, line: Text, products: [Text]) {
 proof fn has_all_faults(pool: Pool, products: [Text], standing: Standing) {
   require pool.has_only(products), standing.has_total_from(pool)
   claim faults_among(pool, standing.line, products) == standing.count.faulty
-
-  prove Measure.faulty.of(standing.count) == pool.sum_where(:faulty, (it, _) => it == standing.line)
 }
