@@ -141,17 +141,16 @@ export mutation amend(
   change: Edit<Report>,
 ) -> Report {
   spec own = (old db).own_tally(user.id, (week, id))
-  claim every shown: Report, typed: Report {
-    if identical(change, Edit.of(shown, typed)) {
-      succeeds
-          == (own?.report == shown and (old db).is_open(week) and may_become(old db, shown, typed))
-        and if succeeds { result == typed }
-    }
-  }
+  claim succeeds
+    == (own is some(before)
+      and (old db).is_open(week)
+      and change.over(before.report) returns typed  // It fails if the checker's screen was stale.
+      and may_become(old db, before.report, typed))
 
   claim if succeeds {
     own is some(before)
       and db.own_tally(user.id, (week, id)) is some(after)
+      and after.report == change.over(before.report)
       and after.report == result
       and first_report(after) == first_report(before)
       and after.reported_at == before.reported_at
