@@ -17,26 +17,41 @@ It's written in Stet. Its tests and `stet run --watch` need Node 22.15 or later,
 Open http://127.0.0.1:8081 and sign in with those. List your lines and products under Workshop, and invite leads and checkers under People. `stet run` prints each invitation in place of mailing it. The server also starts with no settings, but nobody can sign in until it's been given an admin. Admins can demote or disable each other.
 
 ## What's proved, and what's only tested
-Run `stet prove --thorough`, and then `stet test --thorough --scripts`. The proofs take Stet's libraries on trust, and say nothing of a call that panics.
+Run `stet prove --thorough`, and then `stet test --thorough --scripts`. The proofs take Stet's libraries on trust, including the store and the rounding of an exact fraction to the float that's sent. They say nothing of a call that panics, and they stop at what a query or a mutation returns.
 
 **Proved for every change to the saved data** (src/state.stet):
 - Nobody adds, amends or withdraws a tally that isn't their own.
 - A closed week's tallies never change. Only a lead or an admin closes a week, and it stays closed.
 - Only a lead or an admin changes the products and lines, and none ever leaves the list.
+- A tally is for a listed product on a listed line.
+- Only a lead or an admin sets someone else's name.
 
-**Proved for the function that decides:**
+**Proved of tallies and closings:**
 
 | Proved | Only tested |
 |-|-|
-| A checker is always let at their own tally while its week is open (src/access.stet) | That their change is then saved |
-| A whole tally is given only to its checker, a lead or an admin (src/access.stet) | That no reply tells a checker who reported another's, or what its note says |
-| The mix has just the products that every compared line has a count for, the rest are left out, and every line gets that same mix (src/fairness.stet) | Adding tallies up into those counts, choosing the weeks, lines and products, and each product's weight |
-| There's no fair rate over a product that wasn't checked on the line, and one is zero only if the line had no fault in any product of the mix (src/fairness.stet) | The rate's exact value, against two separate models |
-| Given the rates, a pair is found exactly when its raw and fair orders are opposite, with no rounding (src/reversals.stet) | Which product is blamed, and the warning about chance |
+| A tally is accepted exactly when its week has begun and is open, and its line and product are in use (src/tallies.stet) | Working out the current week from the clock |
+| An amendment or a withdrawal is accepted exactly when the tally is the caller's own, is as they saw it, and is in an open week, provided that it isn't moved to a line or a product that's out of use (src/tallies.stet) | The time that an amendment is stamped with |
+| A closing is accepted exactly when a lead or an admin asks, the week has begun and is open, and its totals and fingerprint are those that they saw (src/weeks.stet) | Working out those totals, and that a change to a tally alters the fingerprint |
+| Each of these is saved as given, and leaves every other tally, closing, product, line and name alone. An amended tally keeps what it first said | That it outlasts a crash, and that a repeated request counts once |
+| A week's sheet has all of a checker's own tallies and no others, and a lead's has everyone's (src/tallies.stet) | That no reply tells a checker who reported another's tally, or what its note says |
 
-That a tally's counts are possible, and that its line and product are listed, is checked on every save.
+**Proved of the comparison that the server sends.** src/comparison.stet ties these to its reply.
 
-Nothing about the page or signing in is proved. Scenes read back the figures and drawings, and try stale screens, races, lost replies, crashes and callers without the page. test/large_workshop.py gives the built server 20 lines, 200 products and 8,000 tallies.
+| Proved | Only tested |
+|-|-|
+| Each tally of the chosen weeks is counted exactly once, under its line and product, and no other tally is (src/pooling.stet) | The number of those weeks that are still open |
+| The compared lines are those that have tallies and aren't set aside. The mix has just the products that they've all made. Every other product is listed as left out, unless it's retired and has no tallies (src/comparison_rules.stet, src/fairness.stet) | The reason that's given for a line that isn't compared |
+| A line's raw count is its total, and a product's weight is the whole workshop's, including the lines that are set aside (src/fairness.stet) | The rate that's shown beside a product's total |
+| A fair rate is exactly the line's own rates, averaged with those weights. A line that's at least as good at every product of the mix never gets the higher one, and a line with one rate for them all gets that rate (src/fairness.stet, src/proofs/fairness.stet) | |
+| There's no fair rate over a product that wasn't checked on the line, and what wasn't checked is never sent as a count (src/fairness.stet, src/comparison_rules.stet) | The checkers' list of what's still to check |
+| A line is placed ahead of another exactly when its rate is lower, with no rounding, and the lines come in the order of their fair places (src/ranking.stet) | |
+| A pair is sent exactly when its raw and fair orders are opposite, and just once (src/explanations.stet) | The order of the pairs, and the warning about chance |
+| A reversal always has a product to name. One that's blamed as harder work is one that the better line had a larger share of, and that fails more often than what the other had instead. Of several, it's the one that cost most. If there's none, the product that did most to open the raw gap is named (src/blame_rules.stet) | |
+
+**Checked at every save, and not proved:** that a tally's counts are possible, and that no two lines, or two products, share a name. The comparison goes by name, so the proof that no line, product or pair comes twice assumes that.
+
+Nothing about the page or signing in is proved. Scenes read back the figures and drawings, and try stale screens, lost replies, crashes and callers without the page. src/races.tests races a closing against a tally, an amendment and a withdrawal, starting them in all 24 orders, with a sample of the server's schedules for each. src/workshops.tests looks for panics in generated workshops. test/large_workshop.py gives the built server 20 lines, 200 products and 8,000 tallies.
 
 ## The page's parts
 It uses Stet's look, icons, avatar, data_table, dialog and toasts. The charts are drawn by hand, since Stet has no part for them. These might have fitted, and were left:
