@@ -40,6 +40,14 @@ test "nor is an easy one, however much more of it the better line had" {
   expect found?.culprit.product == "Teapots"
 }
 
+test "nor is one that the better line made without a fault, however badly the other did at it" {
+  found = cause_in([
+    ("North", "Mugs", 10, 0), ("North", "Teapots", 50, 0), ("North", "Vases", 40, 6),
+    ("South", "Mugs", 800, 8), ("South", "Teapots", 100, 30), ("South", "Vases", 100, 16),
+  ])
+  expect found?.culprit.product == "Vases"
+}
+
 test "a product that's left out of the fair comparison can be to blame" {
   found =
     cause_in([("North", "Mugs", 100, 1), ("North", "Vases", 100, 30), ("South", "Mugs", 100, 2)])
