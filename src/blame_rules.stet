@@ -1,5 +1,5 @@
 // Which product is to blame for a reversal, as NOTES.md gives the rule. Only claims use this file.
-import ./counts { Measure, Pool }
+import ./counts { Count, Measure, Pool }
 import ./fairness { Standing }
 import ./ratios { Ratio }
 
@@ -68,4 +68,12 @@ pub spec fn has_harder_work(all: [Work]) -> Bool {
 
 pub spec fn Work.opens_widest_gap(self, all: [Work]) -> Bool {
   @raw_gap.top > 0 and every other in all { other.raw_gap.is_at_most(@raw_gap) }
+}
+
+// Whatever the rule above, a product that went well on a line can't have made it look bad. It had
+// faults there, and more often than any work that's called easier.
+pub spec fn went_badly(own: Count?, easier_rate: Ratio?) -> Bool {
+  own is some(count)
+    and count.faulty > 0
+    and if easier_rate is some(rate) { rate.is_below(count.ratio()) }
 }

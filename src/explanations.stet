@@ -1,7 +1,7 @@
 // Gathers what the page says about each pair of lines whose order reverses.
 part proofs/explanations
 
-import ./blame_rules { Work }
+import ./blame_rules { Work, went_badly }
 import ./counts { Count, Pool }
 import ./fairness { Comparison, Portion, Standing }
 import ./fractions { Fraction, is_rounded_from }
@@ -68,11 +68,15 @@ spec fn Reversal.shows(self, culprit: Work, pool: Pool, better: Standing, worse:
 }
 
 spec fn Reversal.blames(self, culprit: Work, all: [Work]) -> Bool {
-  easier_rate =
-    @easier_rate else return not blame_rules.has_harder_work(all) and culprit.opens_widest_gap(all)
+  easier_rate = @easier_rate
+    else return not blame_rules.has_harder_work(all)
+      and culprit.opens_widest_gap(all)
+      and went_badly(@better.count, none)
+
   culprit.is_costliest_harder_work(all)
     and blame_rules.rate_instead(all) is some(instead)
     and is_rounded_from(easier_rate, instead)
+    and went_badly(@better.count, instead)
 }
 
 spec fn Side.shows(self, standing: Standing, share: Ratio, count: Count?) -> Bool {

@@ -1,7 +1,7 @@
 // Finds the pairs of lines whose order reverses, and the product that's to blame.
 part proofs/reversals
 
-import ./blame_rules { Work, all_work, has_harder_work, rate_instead }
+import ./blame_rules { Work, all_work, has_harder_work, rate_instead, went_badly }
 import ./counts { Count, Pool }
 import ./fairness { Standing }
 import ./fractions { Fraction }
@@ -98,6 +98,11 @@ pub fn cause(pool: Pool, products: [Text], better: Standing, worse: Standing) ->
       rate_instead(all) == rate.value() and result.culprit.value().is_costliest_harder_work(all)
     none => not has_harder_work(all) and result.culprit.value().opens_widest_gap(all)
   }
+
+  claim went_badly(
+    pool.cells.get((better.line, result.culprit.product)),
+    result.easier_rate?.value(),
+  )
 
   loads = products.filter_map(product => load_of(pool, product, better, worse))
   prove values_of(loads) == all
