@@ -48,7 +48,8 @@ The brief leaves these open. Each has the answer that the app gives today.
 - A week isn't closed if its tallies have changed since the lead's screen showed them. A change to
   just a note is known by its time, so it's missed if that hasn't moved since the tally last changed.
 - The product that's blamed for a reversal is one that the better line had a larger share of than
-  the other, and that fails more often on those two lines than what the other had instead. Of
+  the other, and that fails more often there than the products that the other had instead. Those go
+  by the better line's own rates too, or by the other's if they weren't checked there. Of
   several, it's the one that added most to the raw rate. If there's none, the app says so, and names
   the product whose faults did most to open the raw gap.
 - A line with no tallies in the chosen weeks isn't compared. One that's set aside still counts toward

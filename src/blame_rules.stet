@@ -19,13 +19,13 @@ pub spec fn all_work(pool: Pool, products: [Text], better: Standing, worse: Stan
 
 pub spec fn work_on(pool: Pool, product: Text, better: Standing, worse: Standing) -> Work? {
   (ours, theirs) = (pool.cells.get((better.line, product)), pool.cells.get((worse.line, product)))
-  if ours is none and theirs is none { return none }
+  checked = ours else try theirs
   (examined, faulty) = (Measure.examined, Measure.faulty)
   Work {
     product,
     better_share: Ratio(examined.of(ours), better.count.examined),
     worse_share: Ratio(examined.of(theirs), worse.count.examined),
-    rate: Ratio(faulty.of(ours) + faulty.of(theirs), examined.of(ours) + examined.of(theirs)),
+    rate: checked.ratio(),
     raw_gap: Ratio(faulty.of(ours), better.count.examined)
       .minus(Ratio(faulty.of(theirs), worse.count.examined)),
   }
@@ -33,6 +33,8 @@ pub spec fn work_on(pool: Pool, product: Text, better: Standing, worse: Standing
 
 // The share of its work that the worse line had in excess of the better's, and the faults in that.
 pub spec fn excess(all: [Work]) -> (Ratio, Ratio) {
+  claim if every work in all { work.rate.top >= 0 } { result.1.top >= 0 }
+
   last = all.last() else return (Ratio(0, 1), Ratio(0, 1))
   (share, faults) = excess(all[..all.size - 1])
   if not last.better_share.is_below(last.worse_share) { return (share, faults) }

@@ -103,10 +103,10 @@ test "the pair that reverses is highlighted, with the product to blame" {
     expect tab.texts(css("#rates .badge")) == ["Swaps with South", "Swaps with North"]
     expect tab.texts(css("#reversals h3")) == ["Teapots made North look worse than South"]
 
-    // Between them, the two lines had 108 faulty teapots and 18 faulty mugs, in 1,000 of each.
+    // Those are North's own rates for teapots and for mugs.
     expect tab.has_text(
       css(".why"),
-      "10.80% of it was faulty, against 1.80% of what South had instead.",
+      "10.00% of it was faulty, against 1.00% for the kind of work that South had instead.",
     )
     expect tab.texts(css("#reversals dt, #reversals .share"))
       == ["North", "80% of its work, 10.00% faulty", "South", "20% of its work, 14.00% faulty"]

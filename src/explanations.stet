@@ -11,7 +11,7 @@ import ./reversals { reverses }
 // One line of a reversed pair. `share` and `count` are for the product that's to blame.
 pub data Side { line: Text, raw: F64, fair: F64, share: F64, count: Count? }
 
-// `rate` is the product's on both lines together, and `easier_rate` is as in `reversals.Cause`.
+// `rate` is the product's on the better line, and `easier_rate` is as in `reversals.Cause`.
 pub data Reversal {
   better: Side,
   worse: Side,

@@ -60,7 +60,8 @@ fn is_reversed(better: Standing, worse: Standing) -> Bool {
 }
 
 // How one product figures in a pair's work. A share is the part of a line's pieces that were this
-// product, `rate` is for both lines together, and `raw_gap` is what its faults add to the better
+// product. `rate` is the better line's own, since only its own faults can make it look bad, or the
+// other's if it wasn't checked there. `raw_gap` is what the product's faults add to the better
 // line's raw rate, less what they add to the other's.
 pub data Load {
   product: Text,
@@ -116,13 +117,13 @@ fn load_of(pool: Pool, product: Text, better: Standing, worse: Standing) -> Load
   claim result?.value() == blame_rules.work_on(pool, product, better, worse)
 
   (ours, theirs) = (pool.get(better.line, product), pool.get(worse.line, product))
-  together = ours?.plus(theirs) else try theirs
+  checked = ours else try theirs
   (our_pieces, their_pieces) = (better.count.examined, worse.count.examined)
   Load {
     product,
     better_share: Fraction(ours?.examined else 0, our_pieces),
     worse_share: Fraction(theirs?.examined else 0, their_pieces),
-    rate: together.rate(),
+    rate: checked.rate(),
     raw_gap: Fraction(ours?.faulty else 0, our_pieces)
       .minus(Fraction(theirs?.faulty else 0, their_pieces)),
   }

@@ -20,8 +20,8 @@ test "a line that's better at everything looks worse for having more of the diff
     ("North", "Mugs", 87, 6), ("North", "Teapots", 263, 71),
     ("South", "Mugs", 270, 36), ("South", "Teapots", 80, 25),
   ]) else never
-  expect found.culprit.product == "Teapots" and is_exactly(found.culprit.rate, 96, 343)
-  expect is_exactly(found.culprit.better_share, 263, 350) and is_exactly(found.easier_rate, 42, 357)
+  expect found.culprit.product == "Teapots" and is_exactly(found.culprit.rate, 71, 263)
+  expect is_exactly(found.culprit.better_share, 263, 350) and is_exactly(found.easier_rate, 6, 87)
 }
 
 test "the hardest product isn't blamed if both lines had nearly as much of it" {
@@ -51,7 +51,13 @@ test "nor is one that the better line made without a fault, however badly the ot
 test "a product that's left out of the fair comparison can be to blame" {
   found =
     cause_in([("North", "Mugs", 100, 1), ("North", "Vases", 100, 30), ("South", "Mugs", 100, 2)])
-  expect found?.culprit.product == "Vases" and is_exactly(found?.easier_rate, 3, 200)
+  expect found?.culprit.product == "Vases" and is_exactly(found?.easier_rate, 1, 100)
+}
+
+test "work that the better line never had is taken at the other's rate, and not as faultless" {
+  found =
+    cause_in([("North", "Vases", 100, 10), ("South", "Vases", 100, 12), ("South", "Mugs", 100, 2)])
+  expect found?.culprit.product == "Vases" and is_exactly(found?.easier_rate, 2, 100)
 }
 
 test "lines that had the same mix aren't said to have had harder work" {

@@ -42,7 +42,7 @@ fn explanation(reversal: Reversal) -> Text {
   easier_rate = reversal.easier_rate
     else return "Harder work doesn't explain this one. This product did most to put {better} behind, but the workshop's mix favors what {better} does well."
 
-  "It's difficult work, and {better} had more of it. Across the two lines {rate_text(reversal.rate)} of it was faulty, against {rate_text(easier_rate)} of what {worse} had instead."
+  "It's difficult work, and {better} had more of it. There {rate_text(reversal.rate)} of it was faulty, against {rate_text(easier_rate)} for the kind of work that {worse} had instead."
 }
 
 view ShareBar(side: Side, product: Str) {
