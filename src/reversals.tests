@@ -69,6 +69,15 @@ test "lines that had the same mix aren't said to have had harder work" {
   expect found.culprit.product == "Teapots" and found.easier_rate is none
 }
 
+test "nor does one more piece of a harder product take the blame from the one that was made badly" {
+  found = cause_in([
+    ("North", "Mugs", 100, 1), ("North", "Teapots", 101, 2), ("North", "Vases", 100, 30),
+    ("South", "Mugs", 101, 3), ("South", "Teapots", 100, 4), ("South", "Vases", 100, 10),
+    ("East", "Mugs", 5000, 100),
+  ]) else never
+  expect found.culprit.product == "Vases" and found.easier_rate is none
+}
+
 test "a tie in either order isn't a reversal" {
   // The mix is half and half, so the fair rates tie, though 0.1 + 0.2 isn't 0.3 in floats.
   expect cause_in([
