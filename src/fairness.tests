@@ -81,7 +81,7 @@ pub fn pool_of_grid(grid: Grid) -> Pool {
 }
 
 // Every number of pieces from 1 to 12 divides this, so the model needs no fractions.
-const common_multiple = 27_720
+pub const common_multiple = 27_720
 
 // A plain model of the fair rate, as a numerator and a denominator. The denominator is the same for
 // every line, and is 0 if they share no product.

@@ -1,5 +1,6 @@
 import ./fairness {
-  Grid, busy_lines, compare, is_exactly, model_rate, names, pool_of, pool_of_grid,
+  Grid, Pieces, busy_lines, common_multiple, compare, is_exactly, model_rate, names, pool_of,
+  pool_of_grid,
 }
 
 const products: List<Text> = ["Bowls", "Mugs", "Teapots", "Vases"]
@@ -110,6 +111,47 @@ test "the pairs match a plain model, and each has a cause that's true of it" (gr
       } else {
         expect grid[a][product].bad * size_b > grid[b][product].bad * size_a
       }
+    }
+  }
+}
+
+// The faults that `maker` would have had in `work`, times `common_multiple`. Where it has no rate
+// of its own, it's taken to do just as well.
+fn faults_if_made_by(maker: [Pieces], work: [Pieces]) -> Int {
+  [0, 1, 2].sum(product => {
+    sample = if maker[product].size() > 0 { maker[product] } else { work[product] }
+    if sample.size() == 0 {
+      0
+    } else {
+      common_multiple / sample.size() * sample.bad * work[product].size()
+    }
+  })
+}
+
+test "harder work is the reason only if it would have cost the other line at least half the gap" (
+  grid: Grid,
+) {
+  (pool, lines) = (pool_of_grid(grid), busy_lines(grid))
+  standings = compare(pool, lines.map(line => names[line]), names).standings
+  for i, a in lines {
+    for j, b in lines {
+      // Each of these is a rate, times both lines' pieces and `common_multiple`.
+      (ours, theirs) = (standings[i].count, standings[j].count)
+      our_raw = ours.faulty * theirs.examined * common_multiple
+      their_raw = theirs.faulty * ours.examined * common_multiple
+      theirs_with_our_work = faults_if_made_by(grid[b], grid[a]) * theirs.examined
+      if our_raw <= their_raw { continue }
+
+      is_excused = cause(pool, names, standings[i], standings[j]).easier_rate is not none
+      if is_excused {
+        expect 2 * (theirs_with_our_work - their_raw) >= our_raw - their_raw
+      }
+
+      // Nothing but harder work can put a line behind if it's worse at no product.
+      is_worse_at_some = [0, 1, 2].any(
+        it => grid[a][it].bad * grid[b][it].size() > grid[b][it].bad * grid[a][it].size()
+      )
+      expect is_excused or is_worse_at_some
     }
   }
 }
