@@ -37,6 +37,7 @@ The brief leaves these open. Each has the answer that the app gives today.
 - Every compared line is given the same mix, which is the whole workshop's.
 - A pair of lines is highlighted exactly when its raw order and its fair order are opposite. A tie
   isn't an order, and rounding never decides one.
+- The product that's named for a reversal had faults on the better line.
 
 ## Other rules that a user would notice
 - Two lines, or two products, can't have names that differ only in case or in spaces at their ends.
@@ -47,11 +48,15 @@ The brief leaves these open. Each has the answer that the app gives today.
 - An amended tally shows what it first said. A withdrawn one is gone.
 - A week isn't closed if its tallies have changed since the lead's screen showed them. A change to
   just a note is known by its time, so it's missed if that hasn't moved since the tally last changed.
-- The product that's blamed for a reversal is one that the better line had a larger share of than
-  the other, and that fails more often there than the products that the other had instead. Those go
-  by the better line's own rates too, or by the other's if they weren't checked there. Of
-  several, it's the one that added most to the raw rate. If there's none, the app says so, and names
-  the product whose faults did most to open the raw gap.
+- The product that's named for a reversal comes from the first of these that fits.
+  1. Over half of the raw gap would go if the better line made each product as well as the other
+     did. The app says that harder work doesn't explain it, and names the product where doing worse
+     added most to the raw rate.
+  2. The better line had a larger share of a product that fails more often there than those that the
+     other had instead. Those go by the better line's own rates too, or by the other's if they
+     weren't checked there. The app blames the one that added most to the raw rate, as difficult work.
+  3. The app says that harder work doesn't explain it, and names the product whose faults did most
+     to open the raw gap.
 - A line with no tallies in the chosen weeks isn't compared. One that's set aside still counts toward
   the workshop's mix.
 - A product's rate is marked if it rests on fewer than 30 pieces. It still counts in full.

@@ -47,7 +47,7 @@ Run `stet prove --thorough`, and then `stet test --thorough --scripts`. The proo
 | There's no fair rate over a product that wasn't checked on the line, and what wasn't checked is never sent as a count (src/fairness.stet, src/comparison_rules.stet) | The checkers' list of what's still to check |
 | A line is placed ahead of another exactly when its rate is lower, with no rounding, and the lines come in the order of their fair places (src/ranking.stet) | |
 | A pair is sent exactly when its raw and fair orders are opposite, and just once (src/explanations.stet) | The order of the pairs, and the warning about chance |
-| A reversal always has a product to name. One that's blamed as harder work is one that the better line had a larger share of, and that fails more often than what the other had instead. Of several, it's the one that cost most. If there's none, the product that did most to open the raw gap is named (src/blame_rules.stet) | |
+| A reversal always has a product to name, and it's the one that the rule in NOTES.md picks. It had faults on the better line, and more often than any work that's called easier (src/blame_rules.stet) | That harder work is always the reason for a line that's worse at no product |
 
 **Checked at every save, and not proved:** that a tally's counts are possible, and that no two lines, or two products, share a name. The comparison goes by name, so the proof that no line, product or pair comes twice assumes that.
 

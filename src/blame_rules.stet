@@ -10,6 +10,7 @@ pub spec data Work {
   worse_share: Ratio,
   rate: Ratio,
   raw_gap: Ratio,
+  shortfall: Ratio,
 }
 
 // The work on each product that was checked on either line.
@@ -18,17 +19,54 @@ pub spec fn all_work(pool: Pool, products: [Text], better: Standing, worse: Stan
 }
 
 pub spec fn work_on(pool: Pool, product: Text, better: Standing, worse: Standing) -> Work? {
+  opaque
+
+  claim if result is some(work) {
+    work.agrees_with(pool.cells.get((better.line, work.product)))
+  }
+
   (ours, theirs) = (pool.cells.get((better.line, product)), pool.cells.get((worse.line, product)))
   checked = ours else try theirs
   (examined, faulty) = (Measure.examined, Measure.faulty)
+  better_share = Ratio(examined.of(ours), better.count.examined)
   Work {
     product,
-    better_share: Ratio(examined.of(ours), better.count.examined),
+    better_share,
     worse_share: Ratio(examined.of(theirs), worse.count.examined),
     rate: checked.ratio(),
     raw_gap: Ratio(faulty.of(ours), better.count.examined)
       .minus(Ratio(faulty.of(theirs), worse.count.examined)),
+    shortfall: better_share.times(checked.ratio().minus((theirs else checked).ratio())),
   }
+}
+
+// What a proof needs to know of a Work, given the better line's count of its product.
+pub spec fn Work.agrees_with(self, own: Count?) -> Bool {
+  @rate.top >= 0
+    and (if @worse_share.is_below(@better_share) { own?.ratio() == @rate })
+    and (if @raw_gap.top > 0 or @shortfall.top > 0 { went_badly(own, none) })
+}
+
+pub spec fn total_shortfall(all: [Work]) -> Ratio {
+  claim if result.top > 0 {
+    any work in all { work.shortfall.top > 0 }
+  }
+
+  last = all.last() else return Ratio(0, 1)
+  total_shortfall(all[..all.size - 1]).plus(last.shortfall)
+}
+
+// Over half of the raw gap comes from making the same products worse than the other line does.
+pub spec fn is_own_doing(all: [Work], better: Standing, worse: Standing) -> Bool {
+  half_gap(better, worse).is_below(total_shortfall(all))
+}
+
+pub spec fn half_gap(better: Standing, worse: Standing) -> Ratio {
+  better.count.ratio().minus(worse.count.ratio()).times(Ratio(1, 2))
+}
+
+pub spec fn Work.has_greatest_shortfall(self, all: [Work]) -> Bool {
+  @shortfall.top > 0 and every other in all { other.shortfall.is_at_most(@shortfall) }
 }
 
 // The share of its work that the worse line had in excess of the better's, and the faults in that.
@@ -70,6 +108,23 @@ pub spec fn has_harder_work(all: [Work]) -> Bool {
 
 pub spec fn Work.opens_widest_gap(self, all: [Work]) -> Bool {
   @raw_gap.top > 0 and every other in all { other.raw_gap.is_at_most(@raw_gap) }
+}
+
+// The whole rule. There's an easier rate only if harder work is the reason.
+pub spec fn Work.is_to_blame(
+  self,
+  easier_rate: Ratio?,
+  all: [Work],
+  better: Standing,
+  worse: Standing,
+) -> Bool {
+  if is_own_doing(all, better, worse) {
+    @has_greatest_shortfall(all) and easier_rate is none
+  } else if has_harder_work(all) {
+    @is_costliest_harder_work(all) and easier_rate == rate_instead(all)
+  } else {
+    @opens_widest_gap(all) and easier_rate is none
+  }
 }
 
 // Whatever the rule above, a product that went well on a line can't have made it look bad. It had

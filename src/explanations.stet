@@ -56,7 +56,7 @@ spec fn Reversal.explains(
 
   all = blame_rules.all_work(pool, products, better, worse)
   any culprit in all {
-    @blames(culprit, all) and @shows(culprit, pool, better, worse)
+    @blames(culprit, all, better, worse) and @shows(culprit, pool, better, worse)
   }
 }
 
@@ -67,15 +67,18 @@ spec fn Reversal.shows(self, culprit: Work, pool: Pool, better: Standing, worse:
     and @worse.shows(worse, culprit.worse_share, pool.cells.get((worse.line, @product)))
 }
 
-spec fn Reversal.blames(self, culprit: Work, all: [Work]) -> Bool {
+spec fn Reversal.blames(
+  self,
+  culprit: Work,
+  all: [Work],
+  better: Standing,
+  worse: Standing,
+) -> Bool {
   easier_rate = @easier_rate
-    else return not blame_rules.has_harder_work(all)
-      and culprit.opens_widest_gap(all)
-      and went_badly(@better.count, none)
-
-  culprit.is_costliest_harder_work(all)
-    and blame_rules.rate_instead(all) is some(instead)
+    else return culprit.is_to_blame(none, all, better, worse) and went_badly(@better.count, none)
+  blame_rules.rate_instead(all) is some(instead)
     and is_rounded_from(easier_rate, instead)
+    and culprit.is_to_blame(instead, all, better, worse)
     and went_badly(@better.count, instead)
 }
 

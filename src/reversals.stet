@@ -62,13 +62,15 @@ fn is_reversed(better: Standing, worse: Standing) -> Bool {
 // How one product figures in a pair's work. A share is the part of a line's pieces that were this
 // product. `rate` is the better line's own, since only its own faults can make it look bad, or the
 // other's if it wasn't checked there. `raw_gap` is what the product's faults add to the better
-// line's raw rate, less what they add to the other's.
+// line's raw rate, less what they add to the other's. `shortfall` is how much lower that raw rate
+// would be if it had made the product as well as the other did, or zero unless both have made it.
 pub data Load {
   product: Text,
   better_share: Fraction,
   worse_share: Fraction,
   rate: Fraction,
   raw_gap: Fraction,
+  shortfall: Fraction,
 }
 
 pub spec fn Load.value(self) -> Work {
@@ -78,6 +80,7 @@ pub spec fn Load.value(self) -> Work {
     worse_share: @worse_share.value(),
     rate: @rate.value(),
     raw_gap: @raw_gap.value(),
+    shortfall: @shortfall.value(),
   }
 }
 
@@ -94,23 +97,31 @@ pub fn cause(pool: Pool, products: [Text], better: Standing, worse: Standing) ->
   proved require pool.has_only(products), better.has_total_from(pool), worse.has_total_from(pool)
   proved require looks_worse(better.count, worse.count)
   claim all.has(result.culprit.value())
-  claim match result.easier_rate {
-    some(rate) =>
-      rate_instead(all) == rate.value() and result.culprit.value().is_costliest_harder_work(all)
-    none => not has_harder_work(all) and result.culprit.value().opens_widest_gap(all)
-  }
-
+  claim result.culprit.value().is_to_blame(result.easier_rate?.value(), all, better, worse)
   claim went_badly(
     pool.cells.get((better.line, result.culprit.product)),
     result.easier_rate?.value(),
   )
 
-  loads = products.filter_map(product => load_of(pool, product, better, worse))
-  prove values_of(loads) == all
+  loads = loads_of(pool, products, better, worse)
+  prove every work in all {
+    work.agrees_with(pool.cells.get((better.line, work.product)))
+  }
+
+  if badly_made(loads, better, worse) is some(culprit) {
+    return Cause { culprit, easier_rate: none }
+  }
+
   if harder_work(loads) is some(found) { return found }
   proof some_product_opens_the_gap(pool, products, better, worse)
   culprit = widest_gap(loads) else panic("some product opens the raw gap")
   Cause { culprit, easier_rate: none }
+}
+
+fn loads_of(pool: Pool, products: [Text], better: Standing, worse: Standing) -> List<Load> {
+  claim values_of(result) == all_work(pool, products, better, worse)
+
+  products.filter_map(product => load_of(pool, product, better, worse))
 }
 
 fn load_of(pool: Pool, product: Text, better: Standing, worse: Standing) -> Load? {
@@ -119,14 +130,39 @@ fn load_of(pool: Pool, product: Text, better: Standing, worse: Standing) -> Load
   (ours, theirs) = (pool.get(better.line, product), pool.get(worse.line, product))
   checked = ours else try theirs
   (our_pieces, their_pieces) = (better.count.examined, worse.count.examined)
+  better_share = Fraction(ours?.examined else 0, our_pieces)
   Load {
     product,
-    better_share: Fraction(ours?.examined else 0, our_pieces),
+    better_share,
     worse_share: Fraction(theirs?.examined else 0, their_pieces),
     rate: checked.rate(),
     raw_gap: Fraction(ours?.faulty else 0, our_pieces)
       .minus(Fraction(theirs?.faulty else 0, their_pieces)),
+    shortfall: better_share.times(checked.rate().minus((theirs else checked).rate())),
   }
+}
+
+// If over half of the raw gap comes from making products worse than the other line does, this finds
+// the one that added most. Two mixes are seldom just the same, so there's nearly always a little
+// harder work, which mustn't be taken for the reason.
+fn badly_made(loads: [Load], better: Standing, worse: Standing) -> Load? {
+  spec all = values_of(loads)
+  proved require looks_worse(better.count, worse.count)
+  claim (result is not none) == blame_rules.is_own_doing(all, better, worse)
+  claim if result is some(load) {
+    all.has(load.value()) and load.value().has_greatest_shortfall(all)
+  }
+
+  var total = Fraction(0, 1)
+  for at, load in loads {
+    invariant total.value() == blame_rules.total_shortfall(all[..at])
+
+    total = total.plus(load.shortfall)
+  }
+
+  half_gap = better.count.rate().minus(worse.count.rate()).times(Fraction(1, 2))
+  if not half_gap.is_below(total) { return none }
+  loads[try fractions.find_greatest(loads.map(load => load.shortfall))]
 }
 
 // Finds the product whose larger share cost the better line the most faults. Going by difficulty

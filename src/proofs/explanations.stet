@@ -28,7 +28,9 @@ proof fn is_explained_by(
 ) {
   spec all = blame_rules.all_work(pool, products, better, worse)
 
-  require all.has(culprit), sent.blames(culprit, all), sent.shows(culprit, pool, better, worse)
+  require all.has(culprit),
+    sent.blames(culprit, all, better, worse),
+    sent.shows(culprit, pool, better, worse)
 
   claim sent.explains(pool, products, better, worse)
 }
