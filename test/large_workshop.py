@@ -2,6 +2,7 @@
 """Gives the built server a large workshop's year, with tallies up to the largest allowed.
 
 Its comparison is then checked against one that's worked out here, with Python's fractions.
+For another size, pass the numbers of lines, of products, and of tallies of each product on a line.
 """
 import datetime
 import http.client
@@ -9,11 +10,11 @@ import json
 import os
 import random
 import subprocess
+import sys
 import time
 from concurrent.futures import ThreadPoolExecutor
 from fractions import Fraction
 
-LINES, PRODUCTS, TALLIES_EACH = 20, 200, 2
 ADMIN = {"email": "admin@example.com", "password": "a-long-password"}
 headers = {"content-type": "application/json", "origin": os.environ["URL"]}
 
@@ -39,9 +40,9 @@ def sign_in():
     raise SystemExit("the server didn't start")
 
 
-def report_a_year():
+def report_a_year(lines, products, tallies_each):
     """Returns the pieces that were examined and faulty, by line and then by product."""
-    for kind, count in ("line", LINES), ("product", PRODUCTS):
+    for kind, count in ("line", lines), ("product", products):
         for number in range(count):
             call("catalog/add", kind=kind, name=f"{kind} {number}")
     catalog = call("catalog/list")
@@ -50,7 +51,7 @@ def report_a_year():
     rng, tallies, counts = random.Random(1), [], {}
     for line in catalog["lines"]:
         cells = counts[line["name"]] = [[0, 0] for _ in catalog["products"]]
-        for cell, product in list(zip(cells, catalog["products"])) * TALLIES_EACH:
+        for cell, product in list(zip(cells, catalog["products"])) * tallies_each:
             examined = rng.choice([1_000_000, rng.randint(1, 1_000_000), rng.randint(1, 1000)])
             faulty = rng.randint(0, examined // 5)
             cell[:] = cell[0] + examined, cell[1] + faulty
@@ -64,7 +65,7 @@ def report_a_year():
 
 
 def check_comparison(counts):
-    mix = [sum(cells[product][0] for cells in counts.values()) for product in range(PRODUCTS)]
+    mix = [sum(seen for seen, _ in product) for product in zip(*counts.values())]
     raw, fair = {}, {}
     for line, cells in counts.items():
         raw[line] = Fraction(sum(bad for _, bad in cells), sum(seen for seen, _ in cells))
@@ -72,7 +73,9 @@ def check_comparison(counts):
 
     started = time.monotonic()
     found = call("comparison/overview", week_count=53, set_aside=[])
-    print(f"{len(found['reversals'])} reversals in {time.monotonic() - started:.2f} s")
+    seconds = time.monotonic() - started
+    print(f"{len(found['reversals'])} reversals in {seconds:.2f} s")
+    assert seconds < 10, "the comparison took too long"
 
     rates = {it["name"]: (it["raw"]["rate"], it["fair"]["rate"]) for it in found["lines"]}
     assert rates == {line: (float(raw[line]), float(fair[line])) for line in counts}
@@ -81,14 +84,18 @@ def check_comparison(counts):
     assert pairs, "the made-up counts should have some reversals"
 
 
-settings = dict(os.environ, ADMIN_EMAIL=ADMIN["email"], ADMIN_PASSWORD=ADMIN["password"])
-with open("server.log", "w") as log:
-    server = subprocess.Popen([os.environ["PROGRAM"]], env=settings, stderr=log)
-try:
-    sign_in()
-    check_comparison(report_a_year())
-    saved = sum(week["totals"]["tallies"] for week in call("weeks/list"))
-    assert saved == LINES * PRODUCTS * TALLIES_EACH
-finally:
-    server.terminate()
-    server.wait()
+def check_workshop(lines, products, tallies_each):
+    settings = dict(os.environ, ADMIN_EMAIL=ADMIN["email"], ADMIN_PASSWORD=ADMIN["password"])
+    with open("server.log", "w") as log:
+        server = subprocess.Popen([os.environ["PROGRAM"]], env=settings, stderr=log)
+    try:
+        sign_in()
+        check_comparison(report_a_year(lines, products, tallies_each))
+        saved = sum(week["totals"]["tallies"] for week in call("weeks/list"))
+        assert saved == lines * products * tallies_each
+    finally:
+        server.terminate()
+        server.wait()
+
+
+check_workshop(*map(int, sys.argv[1:] or (20, 200, 2)))
