@@ -70,8 +70,12 @@ pub fn Fraction.to_float(self) -> F64 {
   @top.divide_to_float(@bottom) else panic("a rate fits in a float")
 }
 
+// Each product of each reversed pair has a score, and comparing two multiplies by their
+// denominators. So those mustn't grow with the workshop. This has room for four Ints multiplied.
+pub type Score = Fraction where it.bottom.magnitude.bit_length() <= 256
+
 // Returns the position of the first of the highest scores, or none if no score is above zero.
-pub fn find_greatest(scores: [Fraction]) -> Int? {
+pub fn find_greatest(scores: [Score]) -> Int? {
   claim is_greatest(result, scores)
 
   var best: Int? = none, best_score = Fraction(0, 1)
@@ -85,7 +89,7 @@ pub fn find_greatest(scores: [Fraction]) -> Int? {
   best
 }
 
-spec fn is_greatest(found: Int?, scores: [Fraction]) -> Bool {
+spec fn is_greatest(found: Int?, scores: [Score]) -> Bool {
   at = found else return every score in scores { score.sign() <= 0 }
   scores.get(at) is some(best)
     and best.sign() > 0

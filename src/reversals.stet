@@ -4,7 +4,7 @@ part proofs/reversals
 import ./blame_rules { Work, all_work, has_harder_work, rate_instead, went_badly }
 import ./counts { Count, Pool }
 import ./fairness { Standing }
-import ./fractions { Fraction }
+import ./fractions { Fraction, Score }
 
 // Returns the positions of each pair, with the line that's really better first.
 pub fn reversed_pairs(standings: [Standing]) -> List<(Int, Int)> {
@@ -69,8 +69,8 @@ pub data Load {
   better_share: Fraction,
   worse_share: Fraction,
   rate: Fraction,
-  raw_gap: Fraction,
-  shortfall: Fraction,
+  raw_gap: Score,
+  shortfall: Score,
 }
 
 pub spec fn Load.value(self) -> Work {
@@ -189,7 +189,7 @@ fn harder_work(loads: [Load]) -> Cause? {
   Cause { culprit: heavier[try fractions.find_greatest(costs)], easier_rate }
 }
 
-fn cost_of(load: Load, easier_rate: Fraction) -> Fraction {
+fn cost_of(load: Load, easier_rate: Fraction) -> Score {
   spec work = load.value()
   claim result.value() == work.cost(easier_rate.value())
   claim if work.worse_share.is_below(work.better_share) {
