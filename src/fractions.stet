@@ -34,6 +34,13 @@ pub fn Fraction.minus(self, other: Fraction) -> Fraction {
   @plus(Fraction { top: other.top.neg(), bottom: other.bottom })
 }
 
+// The difference, times the denominator of `other`.
+pub fn Fraction.scaled_minus(self, other: Fraction) -> Fraction {
+  claim result.value() == Ratio(@value().minus(other.value()).top, @bottom.value())
+
+  Fraction { top: @top.mul(other.bottom).sub(other.top.mul(@bottom)), bottom: @bottom }
+}
+
 pub fn Fraction.times(self, other: Fraction) -> Fraction {
   claim if @sign() >= 0 and other.sign() >= 0 { result.sign() == min(@sign(), other.sign()) }
   claim result.value() == @value().times(other.value())

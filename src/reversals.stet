@@ -121,7 +121,14 @@ pub fn cause(pool: Pool, products: [Text], better: Standing, worse: Standing) ->
 fn loads_of(pool: Pool, products: [Text], better: Standing, worse: Standing) -> List<Load> {
   claim values_of(result) == all_work(pool, products, better, worse)
 
-  products.filter_map(product => load_of(pool, product, better, worse))
+  var loads = List<Load>()
+  for at, product in products {
+    invariant values_of(loads) == all_work(pool, products[..at], better, worse)
+
+    if load_of(pool, product, better, worse) is some(load) { loads.push(load) }
+  }
+
+  loads
 }
 
 fn load_of(pool: Pool, product: Text, better: Standing, worse: Standing) -> Load? {
@@ -179,24 +186,33 @@ fn harder_work(loads: [Load]) -> Cause? {
 
   easier_rate = try displaced_rate(loads)
   heavier = loads.filter(load => load.worse_share.is_below(load.better_share))
-  costs = heavier.map(load => cost_of(load, easier_rate))
+  costs = heavier.map(load => scaled_cost(load, easier_rate))
   spec instead = easier_rate.value()
   prove every at, load in heavier {
-    costs[at].value() == load.value().cost(instead)
+    is_scaled_cost(costs[at].value(), load.value(), instead)
       and (costs[at].sign() > 0) == load.value().is_harder_than(instead)
+  }
+
+  prove every i, a in heavier, j, b in heavier {
+    costs[i].value().is_below(costs[j].value())
+      == a.value().cost(instead).is_below(b.value().cost(instead))
+  } by {
+    scaled_costs_keep_order(costs[i].value(), costs[j].value(), a.value(), b.value(), instead)
   }
 
   Cause { culprit: heavier[try fractions.find_greatest(costs)], easier_rate }
 }
 
-fn cost_of(load: Load, easier_rate: Fraction) -> Score {
+// A product's cost, times the easier rate's denominator. That has digits from every product, so if
+// the costs kept it, comparing each two would take two long multiplications.
+fn scaled_cost(load: Load, easier_rate: Fraction) -> Score {
   spec work = load.value()
-  claim result.value() == work.cost(easier_rate.value())
+  claim is_scaled_cost(result.value(), work, easier_rate.value())
   claim if work.worse_share.is_below(work.better_share) {
     (result.sign() > 0) == work.is_harder_than(easier_rate.value())
   }
 
-  load.better_share.minus(load.worse_share).times(load.rate.minus(easier_rate))
+  load.better_share.minus(load.worse_share).times(load.rate.scaled_minus(easier_rate))
 }
 
 // The fault rate of the work that the worse line had more of, or none if their mixes are the same.
@@ -208,6 +224,8 @@ fn displaced_rate(loads: [Load]) -> Fraction? {
     invariant (share.value(), faults.value()) == blame_rules.excess(values_of(loads)[..at])
 
     extra = load.worse_share.minus(load.better_share)
+    prove extra.is_positive() == load.value().better_share.is_below(load.value().worse_share)
+    prove values_of(loads)[..at + 1].last() == load.value()
     if not extra.is_positive() { continue }
     share = share.plus(extra)
     faults = faults.plus(extra.times(load.rate))

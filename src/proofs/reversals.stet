@@ -3,6 +3,7 @@
 part of reversals
 
 import ../counts { Measure }
+import ../ratios { Ratio }
 
 proof fn some_product_opens_the_gap(
   pool: Pool,
@@ -60,4 +61,17 @@ proof fn first_adds_its_faults(pool: Pool, line: Text, products: [Text]) {
 proof fn has_all_faults(pool: Pool, products: [Text], standing: Standing) {
   require pool.has_only(products), standing.has_total_from(pool)
   claim faults_among(pool, standing.line, products) == standing.count.faulty
+}
+
+// ## Why costs can be compared with their common denominator left out
+
+spec fn is_scaled_cost(scaled: Ratio, work: Work, instead: Ratio) -> Bool {
+  scaled.times(Ratio(1, instead.bottom)) == work.cost(instead)
+}
+
+proof fn scaled_costs_keep_order(x: Ratio, y: Ratio, a: Work, b: Work, instead: Ratio) {
+  require is_scaled_cost(x, a, instead), is_scaled_cost(y, b, instead)
+  claim x.is_below(y) == a.cost(instead).is_below(b.cost(instead))
+
+  ratios.times_keeps_order(x, y, Ratio(1, instead.bottom))
 }
