@@ -140,6 +140,18 @@ test "nor over a tally that's moved to another line after the server's clock is 
   })
 }
 
+test "nor over a note that's amended while the server's clock stands still" {
+  play(() => {
+    lea = open_workshop()
+    add_tally(lea, "North", "Mugs", 100, 5)
+    move_clock(-30s)
+    (closing, tally) = (closing_call(lea), copy tallies_seen_by(lea)[0])
+    noted = calls.Edit.of(tally.report, state.Report { ..tally.report, note: "To be recounted" })
+    _ = lea.send(Server.tallies.amend(this_week, tally.id, noted))
+    expect lea.send(closing) fails e and e.code == "changed_elsewhere"
+  })
+}
+
 test "a checker who is amending when the week closes is told why it isn't saved" with test_tabs {
   play(() => {
     (lea, ann) = (open_workshop(), joined("ann"))
