@@ -152,6 +152,52 @@ test "nor over a note that's amended while the server's clock stands still" {
   })
 }
 
+// A checker who has no tally reports one instead.
+type Step = add | withdraw | line | product | examined | faulty | note
+type Checker = ann | bo
+type Steps = List<(Checker, Step)> where it.size <= 12
+
+fn take_step(checker: TestClient, step: Step) {
+  tally = tallies_seen_by(checker).first() else return add_tally(checker, "North", "Mugs", 100, 5)
+  elsewhere = report_of(checker, "South", "Vases", 100, 5)
+  var report = copy tally.report
+  match step {
+    :add => return add_tally(checker, "North", "Mugs", 100, 5)
+    :withdraw => return checker.send(Server.tallies.withdraw(Seen.of(tally)))
+    :line => report.line_id = elsewhere.line_id
+    :product => report.product_id = elsewhere.product_id
+    :examined => report.examined += 1
+    :faulty => report.faulty += 1
+    :note => report.note += "!"
+  }
+
+  _ = checker.send(Server.tallies.amend(this_week, tally.id, calls.Edit.of(tally.report, report)))
+}
+
+test "whatever checkers do, a closing works just if the lead's sheet is as it was" (steps: Steps) {
+  set_time_limit(3m)
+  play(() => {
+    (lea, checkers) = (open_workshop(), [joined("ann"), joined("bo")])
+    move_clock(-30s)  // so that every change has the same time
+    var looks: List<(tallies.Sheet, ExportCall<()>)> = [
+      (lea.send(Server.tallies.sheet(none)), closing_call(lea)),
+    ]
+    for (checker, step) in steps {
+      take_step(checkers[Int(checker)], step)
+      looks.push((lea.send(Server.tallies.sheet(none)), closing_call(lea)))
+    }
+
+    latest = lea.send(Server.tallies.sheet(none))
+    for (sheet, closing) in looks {
+      if sheet != latest {
+        expect lea.send(closing) fails e and e.code == "changed_elsewhere"
+      }
+    }
+
+    lea.send((looks.first_where(look => look.0 == latest) else never).1)
+  })
+}
+
 test "a checker who is amending when the week closes is told why it isn't saved" with test_tabs {
   play(() => {
     (lea, ann) = (open_workshop(), joined("ann"))
