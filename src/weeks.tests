@@ -198,6 +198,18 @@ test "whatever checkers do, a closing works just if the lead's sheet is as it wa
   })
 }
 
+test "a week's totals don't tell a checker when someone else was at work" {
+  play(() => {
+    (_, ann, bo) = (open_workshop(), joined("ann"), joined("bo"))
+    add_tally(ann, "North", "Mugs", 100, 30)
+    with_morning_tally = bo.send(Server.weeks.list())
+    ann.send(Server.tallies.withdraw(Seen.of(tallies_seen_by(ann)[0])))
+    wait(12h)
+    add_tally(ann, "North", "Mugs", 100, 30)
+    expect bo.send(Server.weeks.list()) == with_morning_tally
+  })
+}
+
 test "a checker who is amending when the week closes is told why it isn't saved" with test_tabs {
   play(() => {
     (lea, ann) = (open_workshop(), joined("ann"))
