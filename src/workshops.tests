@@ -7,7 +7,8 @@ import ../share/calendar { Week, last_week, this_week, week_of }
 import ./comparison
 import ./counts { Count }
 import ./coverage
-import ./state { Closing, Entry, Kind, Report, State, Tally }
+import ./state { Amendment, Closing, Entry, Kind, Report, State, Tally }
+import ./tallies
 import ./weeks
 
 // A line and a product have each of these names.
@@ -18,7 +19,11 @@ type Age = Int where 0 <= it <= 2
 
 const recent_weeks = [this_week, last_week, week_of("2027-02-15")]
 
-data Batch { age: Age, line: Name, product: Name, good: Few, bad: Few } where good + bad > 0
+// All that's saved of a tally besides what's pooled.
+data Secrets { checker: Name = :a, note: Name = :a, hour: Few = 0, amended_at_hour: Few? = none }
+
+data Batch { age: Age, line: Name, product: Name, good: Few, bad: Few, secrets: Secrets }
+  where good + bad > 0
 
 data Workshop { batches: List<Batch>, retired: List<(Kind, Name)>, closed: List<Age> }
 
@@ -34,14 +39,22 @@ fn Workshop.saved(self) -> State {
   }
 
   for id, batch in @batches {
+    Secrets { checker, note, hour, amended_at_hour } = batch.secrets
     report = Report {
       line_id: id_of(:line, batch.line),
       product_id: id_of(:product, batch.product),
       examined: batch.good + batch.bad,
       faulty: batch.bad,
+      note: note.name,
     }
 
-    tally = Private("ann", Tally { report, reported_at: Moment.epoch() })
+    amendment = amended_at_hour.map(it => Amendment {
+      original: Report { ..report, faulty: 0 },
+      at: Moment.epoch() + 1h * it,
+    })
+
+    tally =
+      Private(checker.name, Tally { report, reported_at: Moment.epoch() + 1h * hour, amendment })
     db.tallies.insert((recent_weeks[batch.age], "{id}"), tally)
   }
 
@@ -103,4 +116,25 @@ test "any week's totals, and what's still to check in it, agree with its tallies
       expect is_listed == not (is_retired or is_checked)
     }
   }
+}
+
+test "what a checker is sent depends on nothing about others' tallies but what's pooled" (
+  workshop: Workshop,
+) {
+  blanked = Workshop {
+    ..workshop,
+    batches: workshop.batches.map(it => Batch { ..it, secrets: Secrets {} }),
+  }
+
+  (bo, now) = (backend.fake_user("bo"), this_week.start_of_day())
+  replies = [workshop.saved(), blanked.saved()].map(
+    db => (
+      weeks.list(bo, db, now, utc()),
+      weeks.summary(bo, db, now, utc(), none),
+      tallies.sheet(bo, db, now, utc(), none),
+      coverage.gaps(bo, db, this_week),
+      comparison.overview(bo, db, now, utc(), none, 3, []),
+    )
+  )
+  expect replies[0] == replies[1]
 }
