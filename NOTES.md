@@ -17,7 +17,8 @@ The brief leaves these open. Each has the answer that the app gives today.
 ### Who may see and do what
 - A **visitor** can only sign in or choose a password. Nobody joins without an invitation.
 - A **checker** sees the products, the lines, the weeks and the pooled counts. They report tallies,
-  and see, amend and withdraw their own. They aren't told who reported any other, or what its note says.
+  and see, amend and withdraw their own. They aren't told who reported any other, when, or what its
+  note says.
 - A **quality lead** may do all that a checker may. They also list the products and lines, see every
   tally and its checker, close weeks, and invite and disable checkers.
 - An **admin** may do all that a lead may, and gives out roles.
@@ -46,8 +47,7 @@ The brief leaves these open. Each has the answer that the app gives today.
   week that's still open, but not for one that hasn't begun.
 - A tally has at most 1,000,000 pieces. Several for the same product and line add up.
 - An amended tally shows what it first said. A withdrawn one is gone.
-- A week isn't closed if its tallies have changed since the lead's screen showed them. A change to
-  just a note is known by its time, so it's missed if that hasn't moved since the tally last changed.
+- A week isn't closed if its tallies have changed since the lead's screen showed them.
 - The product that's named for a reversal comes from the first of these that fits.
   1. Over half of the raw gap would go if the better line made each product as well as the other
      did. The app says that harder work doesn't explain it, and names the product where doing worse

@@ -34,7 +34,7 @@ Run `stet prove --thorough`, and then `stet test --thorough --scripts`. The proo
 | An amendment or a withdrawal is accepted exactly when the tally is the caller's own, is as they saw it, and is in an open week, provided that it isn't moved to a line or a product that's out of use (src/tallies.stet) | The time that an amendment is stamped with |
 | A closing is accepted exactly when a lead or an admin asks, the week has begun and is open, and its totals and fingerprint are those that they saw (src/weeks.stet) | Working out those totals, and that a change to a tally alters the fingerprint |
 | Each of these is saved as given, and leaves every other tally, closing, product, line and name alone. An amended tally keeps what it first said | That it outlasts a crash, and that a repeated request counts once |
-| A week's sheet has all of a checker's own tallies and no others, and a lead's has everyone's (src/tallies.stet) | That no reply tells a checker who reported another's tally, or what its note says |
+| A week's sheet has all of a checker's own tallies and no others, and a lead's has everyone's (src/tallies.stet) | That no reply tells a checker who reported another's tally, when, or what its note says |
 
 **Proved of the comparison that the server sends.** src/comparison.stet ties these to its reply.
 

@@ -29,13 +29,12 @@ pub fn read_tally(user: User, stored: Private<Tally>) -> Tally? {
 }
 
 // The part of a tally that the whole workshop may see.
-pub data PooledTally { line_id: Text, product_id: Text, count: Count, changed_at: Moment }
+pub data PooledTally { line_id: Text, product_id: Text, count: Count }
 
 pub fn read_pooled(_user: User, stored: Private<Tally>) -> PooledTally {
   tally = stored.read(private_rows.read_as(stored.owner)) else panic("that's its owner")
   Report { line_id, product_id, examined, faulty, .. } = tally.report
-  changed_at = tally.amendment?.at else tally.reported_at
-  PooledTally { line_id, product_id, count: Count { examined, faulty }, changed_at }
+  PooledTally { line_id, product_id, count: Count { examined, faulty } }
 }
 
 fn week_refusal(db: State, week: Week) -> Text? {

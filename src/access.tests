@@ -8,6 +8,7 @@ import ./catalog
 import ./main { play }
 import ./people { invited }
 import ./tallies { Report, add_tally, amend_faulty, open_workshop, report_of, tallies_seen_by }
+import ./weeks { closing_call }
 
 // This fails if a checker can see or change what's another's, or use what's only for leads. It
 // finds each export by itself, so what the workshop is meant to share is listed here.
@@ -59,6 +60,7 @@ test "a checker can't tell who reported another's tally, or what its note says" 
 fn work_as_checker(checker: TestClient) {
   add_tally(checker, "South", "Mugs", 50, 1)
   amend_faulty(checker, tallies_seen_by(checker)[0], 2)
+  _ = checker.post_call(closing_call(checker))
   checker.send(Server.tallies.withdraw(Seen.of(tallies_seen_by(checker)[0])))
 }
 

@@ -4,15 +4,16 @@ import fields
 import xxh
 import server/backend { Now, ServerZone, User }
 import ../share/calendar { Week, week_name }
-import ./access { PooledTally }
+import ./access
 import ./account
 import ./counts { Count }
 import ./roles { Role }
-import ./state { State }
+import ./state { Report, State, Tally }
 
 // What a lead sees of a week when they close it. With `fingerprint`, even an amendment that leaves
 // the sums alone makes them look again. The time of the last change wouldn't do, since a clock can
-// be set back. Checkers get the fingerprint too, so it leaves out each tally's note and checker.
+// be set back. Checkers get the fingerprint too, and could try guesses against it, so it's of just
+// the tallies that the user may see.
 pub data Totals { week: Week, tallies: Int, count: Count?, fingerprint: Text }
 
 pub data Closing { lead: Text, at: Moment }
@@ -32,18 +33,20 @@ pub fn check_has_begun(week: Week, now: Moment, zone: ServerZone) {
 fn totals_of(db: State, user: User, week: Week) -> Totals {
   var tallies = 0, count: Count? = none, hash = xxh.Xxh64()
   for row in db.tallies_in(week) {
-    tally = access.read_pooled(user, row.value())
+    (id, stored) = (row.key().1, row.value())
     tallies += 1
-    count = tally.count.plus(count)
-    add_to_hash(edit hash, tally)
+    count = access.read_pooled(user, stored).count.plus(count)
+    if access.read_tally(user, stored) is some(tally) { add_to_hash(edit hash, id, tally) }
   }
 
   Totals { week, tallies, count, fingerprint: hash.digest().hex(16) }
 }
 
-fn add_to_hash(edit hash: xxh.Xxh64, tally: PooledTally) {
-  PooledTally { line_id, product_id, count, changed_at } = tally
-  hash.add("{line_id} {product_id} {count.examined} {count.faulty} {changed_at.ms()};")
+// The id stands for what never changes: the checker, the time of the report and what it first said.
+fn add_to_hash(edit hash: xxh.Xxh64, id: Str, tally: Tally) {
+  Report { line_id, product_id, examined, faulty, note } = tally.report
+  is_amended = tally.amendment is not none
+  hash.add("{id} {is_amended} {line_id} {product_id} {examined} {faulty} {note.size} {note}")
 }
 
 fn summary_of(db: State, user: User, week: Week, this_week: Week) -> Summary {
