@@ -248,6 +248,20 @@ test "a screen that's left open on Sunday night moves on to the new week" with t
   })
 }
 
+test "so does one on which a checker has looked at last week, and come back" with test_tabs {
+  play(() => {
+    _ = open_workshop()
+    move_clock(158h + 58m)
+    tab = signed_in("lea").open_tab("/tallies")
+    tab.click("A week earlier")
+    tab.click("A week later")
+    wait(4m)
+    fill_in(tab, "North", "Mugs", "10", "1")
+    tab.click("Add tally")
+    expect tab.is_visible("Your tally is in Week 10.")
+  })
+}
+
 test "the week turns at the workshop's midnight" {
   tokyo = zone.parse_posix("JST-9") else never
   expect current(time.parse("2027-02-28T14:59:59Z") else never, tokyo) == last_week
