@@ -45,6 +45,7 @@ The brief leaves these open. Each has the answer that the app gives today.
 - A line or a product is retired, and never deleted. Renaming one renames it in closed weeks too.
 - A week runs from Monday to Sunday, in the server's time zone. A tally can be reported late, for any
   week that's still open, but not for one that hasn't begun.
+- A screen that's showing the current week moves on when the week turns.
 - A tally has at most 1,000,000 pieces. Several for the same product and line add up.
 - An amended tally shows what it first said. A withdrawn one is gone.
 - A week isn't closed if its tallies have changed since the lead's screen showed them.

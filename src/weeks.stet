@@ -17,7 +17,7 @@ import ./state { Report, State, Tally }
 pub data Totals { week: Week, tallies: Int, count: Count?, fingerprint: Text }
 
 pub data Closing { lead: Text, at: Moment }
-pub data Summary { totals: Totals, closing: Closing?, is_over: Bool, may_close: Bool }
+pub data Summary { totals: Totals, closing: Closing?, this_week: Week, may_close: Bool }
 
 pub Summary is fields.Fields
 
@@ -53,7 +53,7 @@ fn summary_of(db: State, user: User, week: Week, this_week: Week) -> Summary {
   closing =
     db.closings.get(week).map(it => Closing { lead: account.name_of(db, it.lead_id), at: it.at })
   may_close = access.is_lead(user) and closing is none and week <= this_week
-  Summary { totals: totals_of(db, user, week), closing, is_over: week < this_week, may_close }
+  Summary { totals: totals_of(db, user, week), closing, this_week, may_close }
 }
 
 export query summary(user: User, db: State, now: Now, zone: ServerZone, week: Week?) -> Summary {

@@ -39,16 +39,19 @@ view WeeksScreen() at "/weeks" in Shell {
 view WeekCell(summary: Summary, field: Str) {
   Totals { week, tallies, count, .. } = summary.totals
 
+  // A link to the current week doesn't name it, so that its screen goes on following the calendar.
+  is_current = week == summary.this_week
+  tallies_link: Href = if is_current { "/tallies" } else { "/tallies?week={week}" }
+  compare_link: Href = if is_current { "/?weeks=1" } else { "/?through={week}&weeks=1" }
+
   match field {
-    "totals.week" => <a href="/tallies?week={week}">{week_name(week)}</a>
+    "totals.week" => <a href={tallies_link}>{week_name(week)}</a>
     "dates" => "{dates_text(week, week)}"
     "totals.tallies" => "{tallies.with_commas()}"
     "totals.count.examined" => "{count?.examined.with_commas() else "–"}"
     "totals.count.faulty" => "{count?.faulty.with_commas() else "–"}"
     "rate" => if count is some(checked) {
-      <a href="/?through={week}&weeks=1" title="Compare the lines in this week">
-        {count_rate_text(checked)}
-      </a>
+      <a href={compare_link} title="Compare the lines in this week">{count_rate_text(checked)}</a>
     } else {
       "–"
     }
@@ -88,6 +91,6 @@ pub view CloseButton(summary: Summary, ...button) {
 
 fn closing_warning(summary: Summary) -> Text {
   Totals { week, tallies, .. } = summary.totals
-  opening = if summary.is_over { "" } else { "This week isn't over yet. " }
+  opening = if week < summary.this_week { "" } else { "This week isn't over yet. " }
   "{opening}It has {tallies.with_noun("tally", "tallies")}. Nobody will be able to add, amend or withdraw one for {dates_text(week, week)}, and a week can't be reopened."
 }
