@@ -146,6 +146,20 @@ test "a checker amends a tally twice, the lead sees what it first said, and it's
   })
 }
 
+test "a lead sees what an amended tally's note first said" {
+  play(() => {
+    (lea, tab) = (open_workshop(), joined("ann").open_tab("/tallies"))
+    fill_in(tab, "North", "Mugs", "100", "5")
+    tab.type("Note (optional)", "Kiln too hot")
+    tab.click("Add tally")
+    tab.click("Amend Mugs on North")
+    tab.type(css("dialog .fields + div input"), "All fine")
+    tab.click("Save")
+    expect lea.open_tab("/tallies").texts(css(".amended"))
+      == ["Amended from 5 faulty of 100 Mugs on North, with the note “Kiln too hot”"]
+  })
+}
+
 test "a checker picks something that nobody has checked this week, and it leaves the list" {
   play(() => {
     lea = open_workshop()
