@@ -156,3 +156,22 @@ test "a tally of a retired product can be corrected, but not moved to another th
     }
   })
 }
+
+test "whichever parts of a tally are amended, a lead can read what each first said" {
+  (line, product) = (each("North", "South"), each("Mugs", "Vases"))
+  (examined, faulty) = (each(123, 678), each(45, 9))
+  (first_note, note) = (each("", "Too hot"), each("", "Too hot"))
+  play(() => {
+    lea = open_workshop()
+    first = Report { ..report_of(lea, "North", "Mugs", 123, 45), note: first_note }
+    amended = Report { ..report_of(lea, line, product, examined, faulty), note }
+    lea.send(Server.tallies.add(this_week, first))
+    id = copy tallies_seen_by(lea)[0].id
+    _ = lea.send(Server.tallies.amend(this_week, id, Edit.of(first, amended)))
+
+    shown = lea.send(Server.tallies.sheet(none)).tallies[0].first_reported_as else ""
+    expect shown.starts_with("45 faulty of 123 Mugs on North") == (amended != first)
+    expect shown.contains(if first_note == "" { "no note" } else { first_note })
+      == (note != first_note)
+  })
+}
