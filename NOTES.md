@@ -47,7 +47,7 @@ The brief leaves these open. Each has the answer that the app gives today.
   week that's still open, but not for one that hasn't begun.
 - A screen that's showing the current week moves on when the week turns.
 - A tally has at most 1,000,000 pieces. Several for the same product and line add up.
-- An amended tally shows what it first said. A withdrawn one is gone.
+- An amended tally shows what it first said, including its note. A withdrawn one is gone.
 - A week isn't closed if its tallies have changed since the lead's screen showed them.
 - The product that's named for a reversal comes from the first of these that fits.
   1. Over half of the raw gap would go if the better line made each product as well as the other

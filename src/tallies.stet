@@ -83,7 +83,9 @@ fn visible_tallies(db: State, user: User, week: Week) -> List<ListedTally> {
       rate: F64(saved.report.faulty) / F64(saved.report.examined),
       checker: account.name_of(db, stored.owner),
       reported_at: saved.reported_at,
-      first_reported_as: saved.amendment.map(it => describe(db, it.original)),
+      first_reported_as: saved.amendment.map(
+        it => describe_original(db, it.original, saved.report)
+      ),
       may_change: access.change_refusal(db, user, week, stored) is none,
     })
   }
@@ -91,9 +93,13 @@ fn visible_tallies(db: State, user: User, week: Week) -> List<ListedTally> {
   listed
 }
 
-fn describe(db: State, report: Report) -> Text {
-  counts = "{report.faulty.with_commas()} faulty of {report.examined.with_commas()}"
-  "{counts} {catalog.name_of(db, :product, report.product_id)} on {catalog.name_of(db, :line, report.line_id)}"
+// A note can be long, so it's only repeated if it has changed.
+fn describe_original(db: State, original: Report, latest: Report) -> Text {
+  Report { line_id, product_id, examined, faulty, note } = original
+  subject = "{catalog.name_of(db, :product, product_id)} on {catalog.name_of(db, :line, line_id)}"
+  counts = "{faulty.with_commas()} faulty of {examined.with_commas()} {subject}"
+  if note == latest.note { return counts }
+  if note.is_empty() { "{counts}, with no note" } else { "{counts}, with the note “{note}”" }
 }
 
 export mutation add(
