@@ -6,6 +6,7 @@ import ./comparison { busy_workshop }
 import ./main { play }
 import ./reporting { table_rows }
 import ./tallies { add_tally, open_workshop }
+import ./catalog
 
 with scenarios, test_tabs
 
@@ -175,5 +176,17 @@ test "the table has the hardest product first, and gives no rate for what wasn't
     tab.click("North")
     expect tab.texts(css("#products thead th"))[2..] == ["South", "East"]
     expect tab.texts(css("#products td:last-child b")) == ["13.00%", "15.00%", "5.00%"]
+  })
+}
+
+test "the lines that keep a product out of the fair rates can all be read" {
+  play(() => {
+    lea = busy_workshop()
+    lea.send(Server.catalog.add(:line, "Hand finishing"))
+    add_tally(lea, "Hand finishing", "Mugs", 100, 1)
+    tab = lea.open_tab("/")
+    tab.resize(1100, 800)
+    expect tab.is_visible("Not checked on Hand finishing, North, or South")
+    expect not tab.overflows_horizontally(css("#left-out small"))
   })
 }
