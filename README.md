@@ -10,7 +10,7 @@ A workshop's checkers pool their inspection counts, and this app compares its pr
 North is better at both, and only looks worse because it got the teapots. The app charts both rates, highlights each such pair, names the product to blame, and warns when the gap could be chance. Checkers see what's still to check, and can amend their own tallies until a quality lead closes the week. NOTES.md has the rules, and the questions that the brief left open.
 
 ## Starting it
-It's written in Stet. Its tests and `stet run --watch` need Node 22.15 or later, and one script needs Python 3.
+It's written in Stet. Its tests and `stet run --watch` need Node 22.15 or later. Its scripts need Python 3, and two tests need Chromium, unless you pass `--skip-without-chromium`.
 
     ADMIN_EMAIL=you@example.com ADMIN_PASSWORD=a-long-password stet run --watch
 

@@ -7,6 +7,10 @@
 .short-form { max-width: 30rem }
 .emblem { width: 2.5rem; height: 2.5rem; color: var(--primary-text) }
 .list > li { column-gap: .5rem }
+.list small { white-space: normal }
+
+/* A name may be one long word. */
+main :is(p, h3, dt, label, figcaption, .list) { overflow-wrap: anywhere }
 
 /* A tablet has no room for the names beside the menu. */
 @media (40rem < width < 64rem) {

@@ -12,7 +12,7 @@ section { --name-width: 10rem; --figure-width: 5.5rem }
 ol { margin-bottom: 0; padding: 0; list-style: none }
 li { display: grid; grid-template-columns: var(--name-width) 1fr; margin: 0 }
 .name { display: grid; align-content: start; padding: 1rem .75rem 0 0; overflow-wrap: anywhere }
-.badge { justify-self: start; height: auto; margin-left: .3rem; white-space: normal }
+.badge { justify-self: start; height: auto; margin-left: .3rem; white-space: normal; overflow-wrap: anywhere }
 
 .plot {
   display: grid;
