@@ -79,6 +79,14 @@ test "nor does one more piece of a harder product take the blame from the one th
   expect found.culprit.product == "Vases" and found.easier_rate is none
 }
 
+test "the product that was made worst is named, even if the better line had little of it" {
+  found = cause_in([
+    ("North", "Mugs", 3, 2), ("North", "Teapots", 10, 5), ("North", "Vases", 1, 0),
+    ("South", "Mugs", 10, 5), ("South", "Teapots", 11, 5), ("South", "Vases", 6, 3),
+  ]) else never
+  expect found.culprit.product == "Mugs" and found.easier_rate is none
+}
+
 test "a tie in either order isn't a reversal" {
   // The mix is half and half, so the fair rates tie, though 0.1 + 0.2 isn't 0.3 in floats.
   expect cause_in([
@@ -105,11 +113,14 @@ test "the pairs match a plain model, and each has a cause that's true of it" (gr
 
       Cause { culprit, easier_rate } = cause(pool, names, standings[i], standings[j])
       product = names.find(culprit.product) else never
-      if easier_rate is some(rate) {
-        expect grid[a][product].size() * size_b > grid[b][product].size() * size_a
+      (ours, theirs) = (grid[a][product], grid[b][product])
+      if not is_mostly_the_work(grid[a], grid[b]) {
+        expect ours.bad * theirs.size() > theirs.bad * ours.size()
+      } else if easier_rate is some(rate) {
+        expect ours.size() * size_b > theirs.size() * size_a
         expect rate.is_below(culprit.rate)
       } else {
-        expect grid[a][product].bad * size_b > grid[b][product].bad * size_a
+        expect ours.bad * size_b > theirs.bad * size_a
       }
     }
   }
@@ -128,6 +139,15 @@ fn faults_if_made_by(maker: [Pieces], work: [Pieces]) -> Int {
   })
 }
 
+// Whether the other line would have lost at least half of its raw lead, had it been given our work.
+fn is_mostly_the_work(ours: [Pieces], theirs: [Pieces]) -> Bool {
+  // Each of these is a rate, times both lines' pieces and `common_multiple`.
+  our_raw = faults_if_made_by(ours, ours) * theirs.sum(it => it.size())
+  their_raw = faults_if_made_by(theirs, theirs) * ours.sum(it => it.size())
+  theirs_with_our_work = faults_if_made_by(theirs, ours) * theirs.sum(it => it.size())
+  2 * (theirs_with_our_work - their_raw) >= our_raw - their_raw
+}
+
 test "harder work is the reason only if it would have cost the other line at least half the gap" (
   grid: Grid,
 ) {
@@ -135,17 +155,11 @@ test "harder work is the reason only if it would have cost the other line at lea
   standings = compare(pool, lines.map(line => names[line]), names).standings
   for i, a in lines {
     for j, b in lines {
-      // Each of these is a rate, times both lines' pieces and `common_multiple`.
       (ours, theirs) = (standings[i].count, standings[j].count)
-      our_raw = ours.faulty * theirs.examined * common_multiple
-      their_raw = theirs.faulty * ours.examined * common_multiple
-      theirs_with_our_work = faults_if_made_by(grid[b], grid[a]) * theirs.examined
-      if our_raw <= their_raw { continue }
+      if ours.faulty * theirs.examined <= theirs.faulty * ours.examined { continue }
 
       is_excused = cause(pool, names, standings[i], standings[j]).easier_rate is not none
-      if is_excused {
-        expect 2 * (theirs_with_our_work - their_raw) >= our_raw - their_raw
-      }
+      if is_excused { expect is_mostly_the_work(grid[a], grid[b]) }
 
       // Nothing but harder work can put a line behind if it's worse at no product.
       is_worse_at_some = [0, 1, 2].any(
