@@ -14,6 +14,8 @@ pub fn reversed_pairs(standings: [Standing]) -> List<(Int, Int)> {
   var pairs = List<(Int, Int)>()
   for i, better in standings {
     invariant pairs.all_distinct(pair => pair)
+
+    // It has just the reversed pairs whose better line comes before this one.
     invariant every a: Int, b: Int {
       pairs.has((a, b)) == (a < i and is_reversed_at(standings, a, b))
     }
