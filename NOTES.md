@@ -8,9 +8,26 @@ The brief leaves these open. Each has the answer that the app gives today.
   there. If checkers sample some products more heavily than others, those count for more.
 - **May a closed week be reopened?** No. Closing is final, even for an admin, and even if the week
   isn't over. The lead is warned first.
-- **May a lead correct a checker's tally?** No, not even if that checker has left.
+- **May a lead correct a checker's tally?** No, not even if that checker has left. So a leaver's typo
+  counts for good, and so would a flood of tallies from one account, which has no quota of its own.
+  A lead could instead be allowed to strike a tally out.
 - **Does a raw rate include the products that the fair comparison leaves out?** Yes. It's the figure
   that the workshop would have had without this app, so such a product can be why a pair reverses.
+  A line that's far worse at it is then said to do better, and one mug checked on a third line is
+  enough to leave everything else out. The verdict could say how much of the work it covers.
+- **Should a few pieces count in full?** They do. One good teapot makes a line faultless at teapots,
+  however much of the mix they are. The product table marks that, but the chart doesn't. There could
+  be a least number of pieces.
+- **When is harder work the reason for a reversal?** When it accounts for at least half of the raw
+  gap. The whole rule is below.
+- **Does closing a week close those before it?** No. An earlier week with no tallies isn't listed or
+  counted as open, but a checker can still report in it, and so change a period that looked final.
+- **May a lead rename what a closed week refers to?** Yes, and no record is kept, so swapping two
+  lines' names swaps their history.
+- **Should names that only look alike be refused?** They aren't, if they differ in an inner space or
+  an invisible character, and their tallies are counted apart. Two people can share a name too.
+- **Should checkers see an open week's counts as they come?** They do, so one who is watching can
+  guess who has just reported. Showing them only closed weeks would stop that.
 
 ## Rules that always hold
 

@@ -34,13 +34,13 @@ Run `stet prove --thorough`, and then `stet test --thorough --scripts`. The proo
 | An amendment or a withdrawal is accepted exactly when the tally is the caller's own, is as they saw it, and is in an open week, provided that it isn't moved to a line or a product that's out of use (src/tallies.stet) | The time that an amendment is stamped with |
 | A closing is accepted exactly when a lead or an admin asks, the week has begun and is open, and its totals and fingerprint are those that they saw (src/weeks.stet) | Working out those totals, and that a change to a tally alters the fingerprint |
 | Each of these is saved as given, and leaves every other tally, closing, product, line and name alone. An amended tally keeps what it first said | That it outlasts a crash, and that a repeated request counts once |
-| A week's sheet has all of a checker's own tallies and no others, and a lead's has everyone's (src/tallies.stet) | That no reply tells a checker who reported another's tally, when, or what its note says |
+| A week's sheet has all of a checker's own tallies and no others, and a lead's has everyone's (src/tallies.stet) | The names, the rate and the first report that are shown with each. That no reply tells a checker who reported another's tally, when, or what its note says |
 
 **Proved of the comparison that the server sends.** src/comparison.stet ties these to its reply.
 
 | Proved | Only tested |
 |-|-|
-| Each tally of the chosen weeks is counted exactly once, under its line and product, and no other tally is (src/pooling.stet) | The number of those weeks that are still open |
+| Each tally of the chosen weeks is counted exactly once, under its line and product, and no other tally is (src/pooling.stet) | The number of those weeks that have tallies and are still open |
 | The compared lines are those that have tallies and aren't set aside. The mix has just the products that they've all made. Every other product is listed as left out, unless it's retired and has no tallies (src/comparison_rules.stet, src/fairness.stet) | The reason that's given for a line that isn't compared |
 | A line's raw count is its total, and a product's weight is the whole workshop's, including the lines that are set aside (src/fairness.stet) | The rate that's shown beside a product's total |
 | A fair rate is exactly the line's own rates, averaged with those weights. A line that's at least as good at every product of the mix never gets the higher one, and a line with one rate for them all gets that rate (src/fairness.stet, src/proofs/fairness.stet) | |
@@ -51,7 +51,7 @@ Run `stet prove --thorough`, and then `stet test --thorough --scripts`. The proo
 
 **Checked at every save, and not proved:** that a tally's counts are possible, and that no two lines, or two products, share a name. The comparison goes by name, so the proof that no line, product or pair comes twice assumes that.
 
-Nothing about the page or signing in is proved. Scenes read back the figures and drawings, and try stale screens, lost replies, crashes and callers without the page. src/races.tests races a closing against a tally, an amendment and a withdrawal, starting them in all 24 orders, with a sample of the server's schedules for each. src/workshops.tests looks for panics in generated workshops. test/large_workshop.py gives the built server 20 lines, 200 products and 8,000 tallies.
+Nothing about the page or signing in is proved. Scenes read back the figures and drawings, measure whether long names fit, and try stale screens, lost replies, crashes and callers without the page. src/races.tests races a closing against a tally, an amendment and a withdrawal, starting them in all 24 orders, with a sample of the server's schedules for each. src/workshops.tests looks for panics in generated workshops. test/large_workshop.py gives the built server 20 lines, 200 products and 8,000 tallies. slow/largest_workshops.sh, which the gate leaves out, tries 40 lines that each make 1,000 products, whose comparison takes about 2 s, and 100 lines that each make 200.
 
 ## The page's parts
 It uses Stet's look, icons, avatar, data_table, dialog and toasts. The charts are drawn by hand, since Stet has no part for them. These might have fitted, and were left:
