@@ -11,7 +11,7 @@ import ./catalog
 with scenarios, test_tabs
 
 // Each line's name, raw rate and fair rate.
-fn charted(tab: BrowserTab) -> List<Text> {
+pub fn charted(tab: BrowserTab) -> List<Text> {
   tab.texts(css("#rates strong, #rates .figure, #rates .missing"))
     .chunks(3)
     .map(it => it.join(" | "))
