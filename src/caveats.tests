@@ -1,5 +1,5 @@
 // Scenes that read back what the Compare screen says about how much a comparison rests on.
-import test_tabs { css }
+import test_tabs { BrowserTab, css }
 import server/scenarios { TestClient }
 import ./charts { charted }
 import ./main { play }
@@ -40,5 +40,92 @@ test "a line that's better at a tenth of its work is said to do better only at t
     expect charted(tab) == ["South | 2.10% 1st | 2.10% 1st", "North | 27.10% 2nd | 27.10% 2nd"]
     expect tab.texts(css("#rates .coverage b")) == ["100%", "100%"]
     expect tab.count(css("#reversals, #rates .badge")) == 0
+  })
+}
+
+// ## Generated workshops
+
+// These often add up to just half of a line's work, or to a piece more or less.
+const sizes = [1000, 1001, 1, 29, 30, 31]
+
+type SizeIndex = Int where 0 <= it < 6
+type Tenths = Int where 0 <= it <= 10
+data Batch { size: SizeIndex, faulty: Tenths }
+
+// Three lines, each with three products, and the line that's unticked.
+type LineIndex = Int where 0 <= it < 3
+data Workshop { batches: [[Batch?; 3]; 3], unticked: LineIndex? }
+
+const lines: [Str] = ["East", "North", "South"]
+const products: [Str] = ["Mugs", "Teapots", "Vases"]
+
+fn Workshop.pieces(self, line: Int, product: Int) -> Int {
+  @batches[line][product].map(it => sizes[it.size]) else 0
+}
+
+fn Workshop.line_pieces(self, line: Int) -> Int { [0, 1, 2].sum(product => @pieces(line, product)) }
+
+fn Workshop.compared(self) -> List<Int> {
+  [0, 1, 2].filter(line => @line_pieces(line) > 0 and line != @unticked)
+}
+
+fn Workshop.mix(self) -> List<Int> {
+  [0, 1, 2].filter(product => @compared().all(line => @pieces(line, product) > 0))
+}
+
+fn Workshop.covered(self, line: Int) -> Int { @mix().sum(product => @pieces(line, product)) }
+
+fn Workshop.open_compare(self) -> BrowserTab {
+  lea = open_workshop()
+  for line, row in @batches {
+    for product, cell in row {
+      batch = cell else continue
+      examined = sizes[batch.size]
+      add_tally(lea, lines[line], products[product], examined, examined * batch.faulty / 10)
+    }
+  }
+
+  tab = lea.open_tab("/")
+  if @unticked is some(line) and @line_pieces(line) > 0 { tab.click(lines[line]) }
+  tab
+}
+
+// The texts that a selector finds in one line's part of the chart.
+fn charted_for(tab: BrowserTab, line: Int, selector: Str) -> List<Text> {
+  at = tab.texts(css("#rates strong")).find(lines[line]) else panic("the line isn't charted")
+  tab.texts(css("#rates li:nth-child({at + 1}) {selector}"))
+}
+
+// Says that the text's only number is this share, in percent, to within a point.
+fn gives_share(text: Str, part: Int, whole: Int) -> Bool {
+  percent = text.bytes.filter(it => it.is_digit()).utf8_lossy().to_int() else return false
+  (percent * whole - 100 * part).abs() < whole
+}
+
+test "in any workshop, a line is said to do better outright just if the mix covers half of both" (
+  workshop: Workshop,
+) {
+  set_time_limit(3m)
+  play(() => {
+    tab = workshop.open_compare()
+    for line in workshop.compared() {
+      shown = charted_for(tab, line, ".coverage b")
+      expect shown.size == Int(not workshop.mix().is_empty())
+      expect shown.all(it => gives_share(it, workshop.covered(line), workshop.line_pieces(line)))
+    }
+
+    for at, names in tab.texts(css("#reversals figcaption span")).chunks(2) {
+      pair = names.map(name => lines.find(name) else panic("not a line"))
+      is_under_half = pair.any(line => 2 * workshop.covered(line) < workshop.line_pieces(line))
+      card = "#reversals article:nth-of-type({at + 1})"
+      for said in tab.texts(css(if at == 0 { "#verdict, {card}" } else { card })) {
+        expect said.contains(only_on_shared) == is_under_half
+        if not is_under_half { continue }
+        expect not said.replace(only_on_shared, "").contains("better")
+        for line in pair {
+          expect said.contains(" {charted_for(tab, line, ".coverage b")[0]} of {lines[line]}'s")
+        }
+      }
+    }
   })
 }
