@@ -13,8 +13,6 @@ The brief leaves these open. Each has the answer that the app gives today.
   A lead could instead be allowed to strike a tally out.
 - **Does a raw rate include the products that the fair comparison leaves out?** Yes. It's the figure
   that the workshop would have had without this app, so such a product can be why a pair reverses.
-  A line that's far worse at it is then said to do better, and one mug checked on a third line is
-  enough to leave everything else out. The verdict could say how much of the work it covers.
 - **Should a few pieces count in full?** They do. One good teapot makes a line faultless at teapots,
   however much of the mix they are. The product table marks that, but the chart doesn't. There could
   be a least number of pieces.
@@ -56,6 +54,10 @@ The brief leaves these open. Each has the answer that the app gives today.
 - A pair of lines is highlighted exactly when its raw order and its fair order are opposite. A tie
   isn't an order, and rounding never decides one.
 - The product that's named for a reversal had faults on the better line.
+- A line's coverage is the share of its examined pieces that are of products in the mix. If either
+  of two lines has under half, one is never said to do better than the other, except "only on the
+  products that all the compared lines share", with both coverages. Exactly half isn't under half,
+  and rounding never decides.
 
 ## Other rules that a user would notice
 - Two lines, or two products, can't have names that differ only in case or in spaces at their ends.
@@ -77,6 +79,8 @@ The brief leaves these open. Each has the answer that the app gives today.
      to open the raw gap.
 - A line with no tallies in the chosen weeks isn't compared. One that's set aside still counts toward
   the workshop's mix.
+- The chart gives the coverage of each line that has a fair rate. One that would round up to half
+  reads "just under 50%".
 - A product's rate is marked if it rests on fewer than 30 pieces. It still counts in full.
 - A reversal is shown however small it is, with a warning if its fair gap is inside a 95% margin of
   error. That margin takes each piece for an independent sample.

@@ -1,6 +1,6 @@
 // Scenes that read back what the Compare screen says about how much a comparison rests on.
 import test_tabs { BrowserTab, css }
-import server/scenarios { TestClient }
+import server/scenarios { TestClient, wait }
 import ./charts { charted }
 import ./main { play }
 import ./tallies { add_tally, open_workshop }
@@ -40,6 +40,42 @@ test "a line that's better at a tenth of its work is said to do better only at t
     expect charted(tab) == ["South | 2.10% 1st | 2.10% 1st", "North | 27.10% 2nd | 27.10% 2nd"]
     expect tab.texts(css("#rates .coverage b")) == ["100%", "100%"]
     expect tab.count(css("#reversals, #rates .badge")) == 0
+  })
+}
+
+test "exactly half of a line's pieces needs no caveat, and a piece less does" {
+  play(() => {
+    lea = open_workshop()
+    add_tally(lea, "North", "Mugs", 1000, 10)
+    add_tally(lea, "North", "Vases", 1000, 300)
+    add_tally(lea, "South", "Mugs", 1000, 30)
+    tab = lea.open_tab("/")
+    expect tab.texts(css("#rates .coverage b")) == ["50%", "100%"]
+    expect tab.texts(css("#verdict"))
+      == ["North looks worse than South, but does better with the same mix. See why"]
+    expect tab.count(css(".caveat")) == 0
+
+    add_tally(lea, "North", "Vases", 1, 0)
+    wait(15s)
+    expect tab.texts(css("#rates .coverage b")) == ["just under 50%", "100%"]
+    caveat =
+      "{only_on_shared} Those cover just under 50% of North's examined pieces and 100% of South's."
+    expect tab.has_text(css("#verdict"), caveat) and tab.has_text(css(".caveat"), caveat)
+  })
+}
+
+test "the worse line's coverage brings the caveat too, and just for its own pair" {
+  play(() => {
+    lea = open_workshop()
+    add_tally(lea, "North", "Mugs", 1000, 10)
+    add_tally(lea, "North", "Vases", 250, 100)
+    add_tally(lea, "South", "Mugs", 1000, 40)
+    add_tally(lea, "East", "Mugs", 1000, 30)
+    add_tally(lea, "East", "Teapots", 3000, 90)
+    tab = lea.open_tab("/")
+    expect tab.has_text(css("#verdict"), "than South, but does better with the same mix. 1 more")
+    expect tab.texts(css(".caveat"))
+      == ["North {only_on_shared} Those cover 80% of North's examined pieces and 25% of East's."]
   })
 }
 

@@ -63,6 +63,7 @@ export query overview(
   claim succeeds and are_line_choices(result.choices, db, pooled, set_aside)
   claim succeeds and are_product_names(result.product_names(), db, pooled)
   claim succeeds and result.has_comparison_of(pooled) and result.has_counts_of(pooled)
+  claim succeeds and result.overstates_nothing(pooled)
   claim succeeds and if catalog.has_unique_names(db) { result.repeats_nothing() }
 
   this_week = weeks.current(now, zone)
@@ -77,6 +78,7 @@ fn overview_of(period: Period, pool: Pool, choices: [LineChoice], products: [Tex
   claim result.period == period and result.choices == choices and result.product_names() == products
   claim result.has_comparison_of(pool)
   claim result.has_counts_of(pool)
+  claim result.overstates_nothing(pool)
   claim if choices.all_distinct(it => it.name) and products.all_distinct(it => it) {
     result.repeats_nothing()
   }

@@ -57,6 +57,20 @@ spec fn ProductCounts.is_true_of(self, pool: Pool, lines: [LineRates], mix: [Por
     and @is_in_mix == any portion in mix { portion.product == @product }
 }
 
+// No pair is sent without its caveat if most of either line's pieces were left out of the mix.
+spec fn Overview.overstates_nothing(self, pool: Pool) -> Bool {
+  every it in @reversals {
+    it.covers_under_half
+      or not (is_mostly_left_out(pool, it.better.line, @mix)
+        or is_mostly_left_out(pool, it.worse.line, @mix))
+  }
+}
+
+spec fn is_mostly_left_out(pool: Pool, line: Text, mix: [Portion]) -> Bool {
+  kept = fairness.own_pieces(pool, line, mix)
+  pool.sum_where(:examined, (it, _) => it == line) - kept > kept
+}
+
 spec fn Overview.repeats_nothing(self) -> Bool {
   @compared_lines().all_distinct(it => it)
     and @product_names().all_distinct(it => it)

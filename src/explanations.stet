@@ -9,9 +9,10 @@ import ./ratios { Ratio }
 import ./reversals { reverses }
 
 // One line of a reversed pair. `share` and `count` are for the product that's to blame.
-pub data Side { line: Text, raw: F64, fair: F64, share: F64, count: Count? }
+pub data Side { line: Text, raw: F64, fair: F64, coverage: F64, share: F64, count: Count? }
 
 // `rate` is the product's on the better line, and `easier_rate` is as in `reversals.Cause`.
+// `covers_under_half` says that the mix covers under half of one line's pieces, or of both.
 pub data Reversal {
   better: Side,
   worse: Side,
@@ -19,6 +20,7 @@ pub data Reversal {
   rate: F64,
   easier_rate: F64?,
   could_be_chance: Bool,
+  covers_under_half: Bool,
 }
 
 pub spec fn Reversal.lines(self) -> (Text, Text) { (@better.line, @worse.line) }
@@ -65,7 +67,11 @@ spec fn Reversal.shows(self, culprit: Work, pool: Pool, better: Standing, worse:
     and is_rounded_from(@rate, culprit.rate)
     and @better.shows(better, culprit.better_share, pool.cells.get((better.line, @product)))
     and @worse.shows(worse, culprit.worse_share, pool.cells.get((worse.line, @product)))
+    and @covers_under_half
+      == (is_under_half(better.coverage.value()) or is_under_half(worse.coverage.value()))
 }
+
+spec fn is_under_half(share: Ratio) -> Bool { 2 * share.top < share.bottom }
 
 spec fn Reversal.blames(
   self,
@@ -87,6 +93,7 @@ spec fn Side.shows(self, standing: Standing, share: Ratio, count: Count?) -> Boo
     and is_rounded_from(@raw, standing.count.ratio())
     and standing.fair is some(fair)
     and is_rounded_from(@fair, fair.value())
+    and is_rounded_from(@coverage, standing.coverage.value())
     and is_rounded_from(@share, share)
     and @count == count
 }
@@ -135,6 +142,7 @@ fn explained(
   better_side = side(better, culprit.better_share, pool.get(better.line, culprit.product))
   worse_side = side(worse, culprit.worse_share, pool.get(worse.line, culprit.product))
   chance_gap = fairness.chance_gap(pool, [better.line, worse.line], mix)
+  half = Fraction(1, 2)
   reversal = Reversal {
     better: better_side,
     worse: worse_side,
@@ -142,6 +150,7 @@ fn explained(
     rate: culprit.rate.to_float(),
     easier_rate: easier_rate?.to_float(),
     could_be_chance: worse_side.fair - better_side.fair < chance_gap,
+    covers_under_half: better.coverage.is_below(half) or worse.coverage.is_below(half),
   }
 
   proof is_explained_by(reversal, blamed, pool, products, better, worse)
@@ -156,6 +165,7 @@ fn side(standing: Standing, share: Fraction, count: Count?) -> Side {
     line: standing.line,
     raw: standing.count.rate().to_float(),
     fair,
+    coverage: standing.coverage.to_float(),
     share: share.to_float(),
     count,
   }

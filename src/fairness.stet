@@ -2,7 +2,7 @@
 // Statisticians call this direct standardization.
 part proofs/fairness
 
-import ./counts { Count, Pool }
+import ./counts { Count, Measure, Pool }
 import ./fractions { Fraction }
 import ./ratios { Ratio }
 
@@ -10,8 +10,9 @@ import ./ratios { Ratio }
 // being compared.
 pub data Portion { product: Text, count: Count }
 
-// `fair` is none if the compared lines have no product in common.
-pub data Standing { line: Text, count: Count, fair: Fraction? }
+// `fair` is none if the compared lines have no product in common. `coverage` is the share of the
+// line's examined pieces that are of products in the mix.
+pub data Standing { line: Text, count: Count, fair: Fraction?, coverage: Fraction }
 
 pub spec fn Standing.has_total_from(self, pool: Pool) -> Bool { pool.is_line_total(@line, @count) }
 
@@ -34,6 +35,9 @@ pub fn compare(pool: Pool, lines: [Text], products: [Text]) -> Comparison {
   // compared.
   claim every it in result.standings { it.has_total_from(pool) }
   claim every it in result.mix { pool.is_product_total(it.product, it.count) }
+  claim every it in result.standings {
+    it.coverage.value() == Ratio(own_pieces(pool, it.line, result.mix), it.count.examined)
+  }
 
   var mix = List<Portion>(), left_out = List<Text>()
   for product in products {
@@ -48,10 +52,20 @@ pub fn compare(pool: Pool, lines: [Text], products: [Text]) -> Comparison {
   var standings = List<Standing>()
   for line in lines {
     count = pool.line_total(line) else panic("a line with no tallies can't be compared")
-    standings.push(Standing { line, count, fair: fair_rate(pool, line, mix) })
+    covered = mix.sum(portion => own_count(pool, line, portion).examined)
+    coverage = Fraction(covered, count.examined)
+    standings.push(Standing { line, count, fair: fair_rate(pool, line, mix), coverage })
   }
 
   Comparison { standings, mix, left_out }
+}
+
+fn own_count(pool: Pool, line: Text, portion: Portion) -> Count {
+  pool.get(line, portion.product) else panic("a compared line has made all of the mix")
+}
+
+pub spec fn own_pieces(pool: Pool, line: Text, mix: [Portion]) -> Int {
+  mix.sum(portion => Measure.examined.of(pool.cells.get((line, portion.product))))
 }
 
 pub spec fn has_made_all(pool: Pool, line: Text, mix: [Portion]) -> Bool {
@@ -114,9 +128,8 @@ pub fn chance_gap(pool: Pool, lines: [Text; 2], mix: [Portion]) -> F64 {
   var variance = 0.0
   for line in lines {
     for portion in mix {
-      own = pool.get(line, portion.product) else panic("a compared line has made all of the mix")
       weight = F64(portion.count.examined) / pieces
-      variance += weight * weight * variance_of(own)
+      variance += weight * weight * variance_of(own_count(pool, line, portion))
     }
   }
 

@@ -8,7 +8,7 @@ import ./ratios { Ratio }
 
 // The lowest rate has place 1, and lines that tie share a place.
 pub data Placed { rate: F64, place: Int }
-pub data LineRates { key name: Text, count: Count, raw: Placed, fair: Placed? }
+pub data LineRates { key name: Text, count: Count, raw: Placed, fair: Placed?, coverage: F64 }
 
 // Says that each line comes once, with its own figures, and that the best comes first.
 pub spec fn is_ranking_of(lines: [LineRates], standings: [Standing]) -> Bool {
@@ -24,6 +24,7 @@ pub spec fn LineRates.fair_place(self) -> Int { @fair?.place else 0 }
 pub spec fn LineRates.shows(self, standing: Standing, all: [Standing]) -> Bool {
   @name == standing.line
     and @count == standing.count
+    and is_rounded_from(@coverage, standing.coverage.value())
     and is_rounded_from(@raw.rate, standing.count.ratio())
     and @raw.place == place_among(all.map(it => it.count.ratio()), standing.count.ratio())
     and match standing.fair {
@@ -50,6 +51,7 @@ pub fn ranked(standings: [Standing]) -> List<LineRates> {
     count: it.count,
     raw: placed(it.count.rate(), raw_rates),
     fair: it.fair.map(rate => placed(rate, fair_rates)),
+    coverage: it.coverage.to_float(),
   })
 
   prove lines.map(it => it.name) == standings.map(it => it.line)

@@ -7,7 +7,7 @@ import ./layout { Shell }
 import ./mix_lists { MixLists }
 import ./product_table { ProductTable }
 import ./rate_chart { RateChart }
-import ./reversal_cards { ReversalCards }
+import ./reversal_cards { ReversalCards, caveat }
 import ./week_stepper { WeekStepper }
 import ./wording { dates_text }
 
@@ -111,7 +111,12 @@ view Verdict(found: Overview) {
       <Icon name={icons.arrow_up_down}/>
       <span>
         <strong>
-          "{first.better.line} looks worse than {first.worse.line}, but does better with the same mix. "
+          "{first.better.line} looks worse than {first.worse.line}, "
+          if first.covers_under_half {
+            "and {caveat(first)} "
+          } else {
+            "but does better with the same mix. "
+          }
         </strong>
         if first.could_be_chance { "That could still be chance. " }
         if others > 0 {

@@ -27,7 +27,7 @@ li { display: grid; grid-template-columns: var(--name-width) 1fr; margin: 0 }
 
 .bar { position: relative; height: 1.35rem; border-radius: 0 3px 3px 0 }
 .figure { position: absolute; left: calc(100% + 2px); padding-inline: .3rem; background: var(--background); white-space: nowrap }
-.missing { padding-left: .4rem }
+.plot > small { justify-self: start; margin-left: 1px; padding-inline: .4rem; background: var(--background) }
 
 .axis { display: flex; justify-content: space-between; margin: .25rem var(--figure-width) 0 var(--name-width) }
 .axis span { display: flex; justify-content: center; width: 0; color: var(--muted-foreground); font-size: .75rem; white-space: nowrap }

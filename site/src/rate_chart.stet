@@ -3,7 +3,7 @@ import icons { Icon }
 import locale
 import ../../src/ranking { LineRates, Placed }
 import ../../src/explanations { Reversal }
-import ./wording { count_text, place_text, rate_text }
+import ./wording { count_text, coverage_text, place_text, rate_text }
 
 const divisions = 5
 
@@ -51,6 +51,11 @@ view LineBars(line: LineRates, top: F64, rivals: List<Text>) {
       <Bar kind="raw" placed={line.raw} top={top}/>
       if line.fair is some(fair) {
         <Bar kind="fair" placed={fair} top={top}/>
+        <small class="muted coverage">
+          "Coverage: "
+          <b>{coverage_text(line.coverage)}</b>
+          " of its pieces are of products in the mix"
+        </small>
       } else {
         <small class="muted missing">"No fair rate"</small>
       }

@@ -1,6 +1,6 @@
 // A card for each pair of lines whose order reverses, which names the product to blame.
 import ../../src/explanations { Reversal, Side }
-import ./wording { count_rate_text, rate_text, share_text }
+import ./wording { count_rate_text, coverage_text, rate_text, share_text }
 
 pub view ReversalCards(reversals: [Reversal]) {
   <section id="reversals">
@@ -23,6 +23,9 @@ view ReversalCard(reversal: Reversal) {
     </figure>
     <div class="stack">
       <h3><mark>{product}</mark>" made {better.line} look worse than {worse.line}"</h3>
+      if reversal.covers_under_half {
+        <p class="caveat"><strong>"{better.line} {caveat(reversal)}"</strong></p>
+      }
       <p class="why">{explanation(reversal)}</p>
       <dl>
         <ShareBar side={better} product={product}/>
@@ -35,6 +38,12 @@ view ReversalCard(reversal: Reversal) {
       }
     </div>
   </article>
+}
+
+// Finishes a sentence about the better line, if the mix covers under half of either's pieces.
+pub fn caveat(reversal: Reversal) -> Text {
+  Reversal { better, worse, .. } = reversal
+  "does better only on the products that all the compared lines share. Those cover {coverage_text(better.coverage)} of {better.line}'s examined pieces and {coverage_text(worse.coverage)} of {worse.line}'s."
 }
 
 fn explanation(reversal: Reversal) -> Text {

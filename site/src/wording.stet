@@ -24,6 +24,12 @@ pub fn share_text(share: F64) -> Text {
   locale.percent(share)
 }
 
+// Nor does rounding make a coverage that's under half look like half.
+pub fn coverage_text(coverage: F64) -> Text {
+  text = share_text(coverage)
+  if coverage < 0.5 and text == share_text(0.5) { "just under {text}" } else { text }
+}
+
 pub fn place_text(place: Int) -> Text { "{place}{ordinal_suffix(place / 10 % 10, place % 10)}" }
 
 table ordinal_suffix(tens: Int, ones: Int) -> Str {
