@@ -9,6 +9,12 @@ with scenarios, test_tabs
 
 const only_on_shared = "does better only on the products that all the compared lines share."
 
+// The texts that a selector finds in one line's part of the chart.
+fn charted_for(tab: BrowserTab, line: Str, selector: Str) -> List<Text> {
+  at = tab.texts(css("#rates strong")).find(line) else panic("the line isn't charted")
+  tab.texts(css("#rates li:nth-child({at + 1}) {selector}"))
+}
+
 // North is far worse at vases, which are most of the work, but East's one mug leaves them out.
 fn one_mug_workshop() -> TestClient {
   lea = open_workshop()
@@ -79,6 +85,38 @@ test "the worse line's coverage brings the caveat too, and just for its own pair
   })
 }
 
+test "a fair rate that rests on one good teapot is marked, until there are 30" {
+  play(() => {
+    lea = open_workshop()
+    add_tally(lea, "North", "Mugs", 1000, 80)
+    add_tally(lea, "North", "Teapots", 1, 0)
+    add_tally(lea, "South", "Mugs", 1000, 20)
+    add_tally(lea, "South", "Teapots", 1999, 200)
+    tab = lea.open_tab("/")
+    expect charted(tab) == ["North | 7.99% 2nd | 4.00% 1st", "South | 7.34% 1st | 6.00% 2nd"]
+    mark = "50% of the mix rests on fewer than 30 pieces per product"
+    expect charted_for(tab, "North", ".few-pieces") == [mark]
+    expect charted_for(tab, "South", ".few-pieces") == []
+
+    add_tally(lea, "North", "Teapots", 28, 0)
+    wait(15s)
+    expect charted_for(tab, "North", ".few-pieces") == [mark]
+    add_tally(lea, "North", "Teapots", 1, 0)
+    wait(15s)
+    expect tab.count(css(".few-pieces")) == 0
+  })
+}
+
+test "one mug marks its own line's fair rate, and no other" {
+  play(() => {
+    tab = one_mug_workshop().open_tab("/")
+    expect charted_for(tab, "East", ".few-pieces b") == ["100%"]
+    expect tab.count(css(".few-pieces")) == 1
+    tab.click("East")
+    expect tab.count(css(".few-pieces")) == 0
+  })
+}
+
 // ## Generated workshops
 
 // These often add up to just half of a line's work, or to a piece more or less.
@@ -126,12 +164,6 @@ fn Workshop.open_compare(self) -> BrowserTab {
   tab
 }
 
-// The texts that a selector finds in one line's part of the chart.
-fn charted_for(tab: BrowserTab, line: Int, selector: Str) -> List<Text> {
-  at = tab.texts(css("#rates strong")).find(lines[line]) else panic("the line isn't charted")
-  tab.texts(css("#rates li:nth-child({at + 1}) {selector}"))
-}
-
 // Says that the text's only number is this share, in percent, to within a point.
 fn gives_share(text: Str, part: Int, whole: Int) -> Bool {
   percent = text.bytes.filter(it => it.is_digit()).utf8_lossy().to_int() else return false
@@ -145,7 +177,7 @@ test "in any workshop, a line is said to do better outright just if the mix cove
   play(() => {
     tab = workshop.open_compare()
     for line in workshop.compared() {
-      shown = charted_for(tab, line, ".coverage b")
+      shown = charted_for(tab, lines[line], ".coverage b")
       expect shown.size == Int(not workshop.mix().is_empty())
       expect shown.all(it => gives_share(it, workshop.covered(line), workshop.line_pieces(line)))
     }
@@ -159,7 +191,9 @@ test "in any workshop, a line is said to do better outright just if the mix cove
         if not is_under_half { continue }
         expect not said.replace(only_on_shared, "").contains("better")
         for line in pair {
-          expect said.contains(" {charted_for(tab, line, ".coverage b")[0]} of {lines[line]}'s")
+          expect said.contains(
+            " {charted_for(tab, lines[line], ".coverage b")[0]} of {lines[line]}'s"
+          )
         }
       }
     }
