@@ -119,7 +119,7 @@ test "one mug marks its own line's fair rate, and no other" {
 
 // ## Generated workshops
 
-// These often add up to just half of a line's work, or to a piece more or less.
+// These are on both sides of 30, and often make up just half of a line's work, or a piece less.
 const sizes = [1000, 1001, 1, 29, 30, 31]
 
 type SizeIndex = Int where 0 <= it < 6
@@ -148,6 +148,11 @@ fn Workshop.mix(self) -> List<Int> {
 }
 
 fn Workshop.covered(self, line: Int) -> Int { @mix().sum(product => @pieces(line, product)) }
+
+// The whole workshop's pieces of these products, including an unticked line's.
+fn Workshop.weight(self, chosen: [Int]) -> Int {
+  chosen.sum(product => [0, 1, 2].sum(line => @pieces(line, product)))
+}
 
 fn Workshop.open_compare(self) -> BrowserTab {
   lea = open_workshop()
@@ -196,6 +201,21 @@ test "in any workshop, a line is said to do better outright just if the mix cove
           )
         }
       }
+    }
+  })
+}
+
+test "in any workshop, a fair rate is marked with the share of the mix that has few of its pieces" (
+  workshop: Workshop,
+) {
+  set_time_limit(3m)
+  play(() => {
+    (tab, mix) = (workshop.open_compare(), workshop.mix())
+    for line in workshop.compared() {
+      scarce = mix.filter(product => workshop.pieces(line, product) < 30)
+      shown = charted_for(tab, lines[line], ".few-pieces b")
+      expect shown.size == Int(not scarce.is_empty())
+      expect shown.all(it => gives_share(it, workshop.weight(scarce), workshop.weight(mix)))
     }
   })
 }
