@@ -13,9 +13,6 @@ The brief leaves these open. Each has the answer that the app gives today.
   A lead could instead be allowed to strike a tally out.
 - **Does a raw rate include the products that the fair comparison leaves out?** Yes. It's the figure
   that the workshop would have had without this app, so such a product can be why a pair reverses.
-- **Should a few pieces count in full?** They do. One good teapot makes a line faultless at teapots,
-  however much of the mix they are. The product table marks that, but the chart doesn't. There could
-  be a least number of pieces.
 - **When is harder work the reason for a reversal?** When it accounts for at least half of the raw
   gap. The whole rule is below.
 - **Does closing a week close those before it?** No. An earlier week with no tallies isn't listed or
@@ -82,5 +79,7 @@ The brief leaves these open. Each has the answer that the app gives today.
 - The chart gives the coverage of each line that has a fair rate. One that would round up to half
   reads "just under 50%".
 - A product's rate is marked if it rests on fewer than 30 pieces. It still counts in full.
+- A fair rate is marked on the chart if any product of the mix has fewer than 30 pieces on that line,
+  with the share of the mix that those products make up together. They still count in full.
 - A reversal is shown however small it is, with a warning if its fair gap is inside a 95% margin of
   error. That margin takes each piece for an independent sample.

@@ -7,7 +7,7 @@ A workshop's checkers pool their inspection counts, and this app compares its pr
 | North | 2 of 200 (1%) | 80 of 800 (10%) | 8.2% | **5.5%** |
 | South | 16 of 800 (2%) | 28 of 200 (14%) | **4.4%** | 8.0% |
 
-North is better at both, and only looks worse because it got the teapots. The app charts both rates, highlights each such pair, names the product to blame, and warns when the gap could be chance, or the shared products cover under half of either line's work. Checkers see what's still to check, and can amend their own tallies until a quality lead closes the week. NOTES.md has the rules, and the questions that the brief left open.
+North is better at both, and only looks worse because it got the teapots. The app charts both rates, highlights each such pair, names the product to blame, and warns when the gap could be chance, or the shared products cover under half of either line's work. It also marks a fair rate that rests on few pieces. Checkers see what's still to check, and can amend their own tallies until a quality lead closes the week. NOTES.md has the rules, and the questions that the brief left open.
 
 ## Starting it
 It's written in Stet. Its tests and `stet run --watch` need Node 22.15 or later. Its scripts need Python 3, and two tests need Chromium, unless you pass `--skip-without-chromium`.
@@ -48,6 +48,7 @@ Run `stet prove --thorough`, and then `stet test --thorough --scripts`. The proo
 | A line is placed ahead of another exactly when its rate is lower, with no rounding, and the lines come in the order of their fair places (src/ranking.stet) | |
 | A pair is sent exactly when its raw and fair orders are opposite, and just once (src/explanations.stet) | The order of the pairs, and the warning about chance |
 | A line's coverage is its pieces of the mix's products, over all of its pieces. A reversed pair is flagged exactly when either line's is under half, with no rounding (src/fairness.stet, src/explanations.stet, src/comparison_rules.stet) | That the verdict and the card then say so |
+| A line is flagged for few pieces exactly when some product of the mix has fewer than 30 there (src/fairness.stet) | The share of the mix that's given with the flag, and that the chart shows it |
 | A reversal always has a product to name, and it's the one that the rule in NOTES.md picks. It had faults on the better line, and more often than any work that's called easier (src/blame_rules.stet) | That harder work is always the reason for a line that's worse at no product |
 
 **Checked at every save, and not proved:** that a tally's counts are possible, and that no two lines, or two products, share a name. The comparison goes by name, so the proof that no line, product or pair comes twice assumes that.

@@ -117,6 +117,26 @@ test "one mug marks its own line's fair rate, and no other" {
   })
 }
 
+test "the mark adds up the scarce products of the mix, by the whole workshop's pieces" {
+  play(() => {
+    lea = open_workshop()
+    for (product, north, south) in [("Mugs", 30, 570), ("Teapots", 29, 271), ("Vases", 5, 95)] {
+      add_tally(lea, "North", product, north, 1)
+      add_tally(lea, "South", product, south, 1)
+    }
+
+    tab = lea.open_tab("/")
+    tab.click("South")
+    expect tab.texts(css(".few-pieces b")) == ["40%"]
+
+    // This leaves vases out, and teapots are 400 of the other 1,200.
+    add_tally(lea, "East", "Mugs", 200, 1)
+    add_tally(lea, "East", "Teapots", 100, 1)
+    wait(15s)
+    expect tab.texts(css(".few-pieces b")) == ["33%"]
+  })
+}
+
 // ## Generated workshops
 
 // These are on both sides of 30, and often make up just half of a line's work, or a piece less.

@@ -2,6 +2,7 @@
 // Statisticians call this direct standardization.
 part proofs/fairness
 
+import ../share/sampling { few_pieces }
 import ./counts { Count, Measure, Pool }
 import ./fractions { Fraction }
 import ./ratios { Ratio }
@@ -12,7 +13,13 @@ pub data Portion { product: Text, count: Count }
 
 // `fair` is none if the compared lines have no product in common. `coverage` is the share of the
 // line's examined pieces that are of products in the mix.
-pub data Standing { line: Text, count: Count, fair: Fraction?, coverage: Fraction }
+pub data Standing {
+  line: Text,
+  count: Count,
+  fair: Fraction?,
+  coverage: Fraction,
+  scarce_share: Fraction?,
+}
 
 pub spec fn Standing.has_total_from(self, pool: Pool) -> Bool { pool.is_line_total(@line, @count) }
 
@@ -29,6 +36,7 @@ pub fn compare(pool: Pool, lines: [Text], products: [Text]) -> Comparison {
   claim result.standings.map(it => it.line) == lines
   claim every standing in result.standings {
     identical(standing.fair, fair_rate(pool, standing.line, result.mix))
+      and identical(standing.scarce_share, scarce_share(pool, standing.line, result.mix))
   }
 
   // A raw count includes the products that are left out, and a weight the lines that aren't
@@ -53,8 +61,13 @@ pub fn compare(pool: Pool, lines: [Text], products: [Text]) -> Comparison {
   for line in lines {
     count = pool.line_total(line) else panic("a line with no tallies can't be compared")
     covered = mix.sum(portion => own_count(pool, line, portion).examined)
-    coverage = Fraction(covered, count.examined)
-    standings.push(Standing { line, count, fair: fair_rate(pool, line, mix), coverage })
+    standings.push(Standing {
+      line,
+      count,
+      fair: fair_rate(pool, line, mix),
+      coverage: Fraction(covered, count.examined),
+      scarce_share: scarce_share(pool, line, mix),
+    })
   }
 
   Comparison { standings, mix, left_out }
@@ -119,6 +132,16 @@ pub fn fair_rate(pool: Pool, line: Text, mix: [Portion]) -> Fraction? {
   }
 
   expected_faults.times(Fraction(1, mix.sum(portion => portion.count.examined)))
+}
+
+// The share of the mix whose products have few pieces on this line, or none if no product has.
+pub fn scarce_share(pool: Pool, line: Text, mix: [Portion]) -> Fraction? {
+  claim (result is not none)
+    == any it in mix { Measure.examined.of(pool.cells.get((line, it.product))) < 30 }
+
+  scarce = mix.filter(portion => own_count(pool, line, portion).examined < few_pieces)
+  if scarce.is_empty() { return none }
+  Fraction(scarce.sum(it => it.count.examined), mix.sum(it => it.count.examined))
 }
 
 // Estimates how far apart the fair rates of two equally good lines could be, 19 times out of 20,

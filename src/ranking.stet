@@ -8,7 +8,16 @@ import ./ratios { Ratio }
 
 // The lowest rate has place 1, and lines that tie share a place.
 pub data Placed { rate: F64, place: Int }
-pub data LineRates { key name: Text, count: Count, raw: Placed, fair: Placed?, coverage: F64 }
+
+// `coverage` and `scarce_share` are as in `fairness.Standing`.
+pub data LineRates {
+  key name: Text,
+  count: Count,
+  raw: Placed,
+  fair: Placed?,
+  coverage: F64,
+  scarce_share: F64?,
+}
 
 // Says that each line comes once, with its own figures, and that the best comes first.
 pub spec fn is_ranking_of(lines: [LineRates], standings: [Standing]) -> Bool {
@@ -33,6 +42,10 @@ pub spec fn LineRates.shows(self, standing: Standing, all: [Standing]) -> Bool {
         and fair.place == place_among(all.filter_map(it => it.fair?.value()), rate.value())
       none => @fair is none
     }
+    and match standing.scarce_share {
+      some(share) => @scarce_share is some(sent) and is_rounded_from(sent, share.value())
+      none => @scarce_share is none
+    }
 }
 
 spec fn place_among(rates: [Ratio], rate: Ratio) -> Int {
@@ -52,6 +65,7 @@ pub fn ranked(standings: [Standing]) -> List<LineRates> {
     raw: placed(it.count.rate(), raw_rates),
     fair: it.fair.map(rate => placed(rate, fair_rates)),
     coverage: it.coverage.to_float(),
+    scarce_share: it.scarce_share?.to_float(),
   })
 
   prove lines.map(it => it.name) == standings.map(it => it.line)

@@ -1,11 +1,9 @@
 // The counts behind the chart, with a row for each product and a column for each line.
 import extra/data_table { column }
+import ../../share/sampling { few_pieces }
 import ../../src/comparison { ProductCounts }
 import ../../src/counts { Count }
 import ./wording { count_rate_text, count_text }
-
-// Below this many pieces, one fault moves a rate by over three points.
-const few_pieces = 30
 
 pub view ProductTable(products: List<ProductCounts>, lines: List<Text>) {
   live columns = [column("product", "Product"), column("rate", "Whole workshop")]

@@ -1,9 +1,10 @@
 // Each line's raw rate beside its fair rate, as bars on one scale that starts at zero.
 import icons { Icon }
 import locale
+import ../../share/sampling { few_pieces }
 import ../../src/ranking { LineRates, Placed }
 import ../../src/explanations { Reversal }
-import ./wording { count_text, coverage_text, place_text, rate_text }
+import ./wording { count_text, coverage_text, place_text, rate_text, share_text }
 
 const divisions = 5
 
@@ -56,6 +57,12 @@ view LineBars(line: LineRates, top: F64, rivals: List<Text>) {
           <b>{coverage_text(line.coverage)}</b>
           " of its pieces are of products in the mix"
         </small>
+        if line.scarce_share is some(share) {
+          <small class="warning few-pieces">
+            <b>{share_text(share)}</b>
+            " of the mix rests on fewer than {few_pieces} pieces per product"
+          </small>
+        }
       } else {
         <small class="muted missing">"No fair rate"</small>
       }

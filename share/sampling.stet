@@ -1,0 +1,2 @@
+// Below this many pieces, one fault moves a rate by over three points.
+pub const few_pieces = 30
