@@ -3,7 +3,7 @@ import test_tabs { css }
 import time
 import zone
 import server/scenarios { TestClient, kill, move_clock, start, wait }
-import ../share/calendar { last_week, next_week, this_week }
+import ../share/calendar { last_week, next_week, this_week, week_of }
 import ./account { joined, signed_in }
 import ./main { play }
 import ./reporting { amend_by_form, fill_in, table_rows }
@@ -84,6 +84,30 @@ test "a week that has ended stays open until it's closed" {
     lea = signed_in("lea")
     expect lea.send(Server.weeks.list()).map(it => it.totals.week) == [next_week, this_week]
     amend_faulty(lea, tallies_seen_by(lea)[0], 6)
+  })
+}
+
+test "a week with no tallies keeps its period open, until the lead closes it" with test_tabs {
+  play(() => {
+    lea = open_workshop()
+    add_tally(lea, "North", "Mugs", 100, 5, week: week_of("2027-02-01"))
+    for week in [week_of("2027-02-01"), week_of("2027-02-15"), last_week] {
+      lea.send(closing_call(lea, week: week))
+    }
+
+    tab = lea.open_tab("/?through={last_week}")
+    expect tab.texts(css("hgroup p")) == ["Feb 1 – Feb 28, 2027 · 1 week is still open"]
+    tab.click("Weeks")
+    expect table_rows(tab, 1) == ["Week 9", "Week 8", "Week 7", "Week 6", "Week 5"]
+    expect tab.texts(css("tbody button")) == ["Close Week 9", "Close Week 6"]
+    tab.click("Close Week 6")
+    tab.click("Close it for good")
+    expect tab.texts(css("tbody button")) == ["Close Week 9"]
+
+    tab.visit("/?through={last_week}")
+    expect tab.texts(css("hgroup p")) == ["Feb 1 – Feb 28, 2027"]
+    tab.visit("/?through={next_week}")
+    expect tab.texts(css("hgroup p")) == ["Feb 15 – Mar 14, 2027 · 1 week is still open"]
   })
 }
 
