@@ -60,6 +60,13 @@ export query overview(
   spec chosen = weeks_ending(through else weeks.current(now, zone), week_count)
   spec pooled = pooling.pool_of_weeks(db, user, chosen)
   claim succeeds and every week: Week { result.period.has(week) == chosen.has(week) }
+
+  // A period that looks final is: each week that has begun is closed, so its tallies can't change.
+  claim succeeds
+    and if result.period.open_weeks == 0 {
+      every week in chosen { week > weeks.current(now, zone) or not db.is_open(week) }
+    }
+
   claim succeeds and are_line_choices(result.choices, db, pooled, set_aside)
   claim succeeds and are_product_names(result.product_names(), db, pooled)
   claim succeeds and result.has_comparison_of(pooled) and result.has_counts_of(pooled)

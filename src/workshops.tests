@@ -91,9 +91,22 @@ test "any workshop has an overview, which agrees with its tallies" (
     total = total_of(batches.filter(it => it.product.name == row.product))
     expect row.rate == total.map(it => F64(it.faulty) / F64(it.examined))
   }
+}
 
-  expect found.period.open_weeks
-    == [0, 1].count(age => batches.any(it => it.age == age) and not workshop.closed.has(age))
+// Unless `today` is 0, the clock has been set back, and a later week may have tallies or be closed.
+test "Compare counts each week whose tallies can change, and Weeks skips none" (
+  workshop: Workshop,
+  today: Age,
+) {
+  (bo, db, now) = (backend.fake_user("bo"), workshop.saved(), recent_weeks[today].start_of_day())
+  tallied = workshop.batches.map(it => it.age)
+  expect comparison.overview(bo, db, now, utc(), this_week, 3, []).period.open_weeks
+    == [0, 1, 2].count(age => (age >= today or tallied.has(age)) and not workshop.closed.has(age))
+
+  used = tallied + workshop.closed + [today]
+  listed = [0, 1, 2].filter(age => used.has(age) or used.any(older => today < age < older))
+  expect weeks.list(bo, db, now, utc()).map(it => it.totals.week)
+    == listed.map(age => recent_weeks[age])
 }
 
 test "any week's totals, and what's still to check in it, agree with its tallies" (
