@@ -15,8 +15,10 @@ The brief leaves these open. Each has the answer that the app gives today.
   that the workshop would have had without this app, so such a product can be why a pair reverses.
 - **When is harder work the reason for a reversal?** When it accounts for at least half of the raw
   gap. The whole rule is below.
-- **Does closing a week close those before it?** No. An earlier week with no tallies isn't listed or
-  counted as open, but a checker can still report in it, and so change a period that looked final.
+- **Should Weeks list the weeks before the first that has a tally or is closed?** It doesn't, though
+  Compare counts them as open, since a checker can still report in them. So a new workshop reads
+  "4 weeks are still open", and Weeks lists one. A lead can step back to the others on Tallies, and
+  close them there.
 - **May a lead rename what a closed week refers to?** Yes, and no record is kept, so swapping two
   lines' names swaps their history.
 - **Should names that only look alike be refused?** They aren't, if they differ in an inner space or
@@ -39,7 +41,9 @@ The brief leaves these open. Each has the answer that the app gives today.
 - Only a lead changes the list of products and lines.
 - Nobody reports a tally in someone else's name, or amends or withdraws someone else's.
 - Once a week is closed, no tally in it is added, amended or withdrawn.
-- Only a lead closes a week, and a closed week stays closed.
+- Only a lead closes a week, and a closed week stays closed. Closing one closes no other.
+- If Compare mentions no open week for a period whose weeks have all begun, that period's tallies can
+  never change.
 - A tally has at least one piece, and never more faulty pieces than examined ones.
 - A tally is for a listed product on a listed line, and neither ever leaves the list.
 
@@ -61,6 +65,9 @@ The brief leaves these open. Each has the answer that the app gives today.
 - A line or a product is retired, and never deleted. Renaming one renames it in closed weeks too.
 - A week runs from Monday to Sunday, in the server's time zone. A tally can be reported late, for any
   week that's still open, but not for one that hasn't begun.
+- Compare counts every week of its period that has begun and isn't closed, with tallies or without.
+- Weeks lists every week from the earliest that has a tally or is closed, up to the current one.
+- If the server's clock is set back, a later week that has tallies is still listed and counted.
 - A screen that's showing the current week moves on when the week turns.
 - A tally has at most 1,000,000 pieces. Several for the same product and line add up.
 - An amended tally shows what it first said, including its note. A withdrawn one is gone.

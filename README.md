@@ -40,7 +40,8 @@ Run `stet prove --thorough`, and then `stet test --thorough --scripts`. The proo
 
 | Proved | Only tested |
 |-|-|
-| Each tally of the chosen weeks is counted exactly once, under its line and product, and no other tally is (src/pooling.stet) | The number of those weeks that have tallies and are still open |
+| Each tally of the chosen weeks is counted exactly once, under its line and product, and no other tally is (src/pooling.stet) | |
+| If no week of the period is counted as open, every one that has begun is closed, so its tallies never change (src/comparison.stet) | The exact number of open weeks, and which weeks the Weeks screen lists |
 | The compared lines are those that have tallies and aren't set aside. The mix has just the products that they've all made. Every other product is listed as left out, unless it's retired and has no tallies (src/comparison_rules.stet, src/fairness.stet) | The reason that's given for a line that isn't compared |
 | A line's raw count is its total, and a product's weight is the whole workshop's, including the lines that are set aside (src/fairness.stet) | The rate that's shown beside a product's total |
 | A fair rate is exactly the line's own rates, averaged with those weights. A line that's at least as good at every product of the mix never gets the higher one, and a line with one rate for them all gets that rate (src/fairness.stet, src/proofs/fairness.stet) | |

@@ -21,7 +21,7 @@ test "a checker sees everyone's counts pooled, with each raw rate beside the fai
   play(() => {
     _ = busy_workshop()
     tab = signed_in("ann").open_tab("/")
-    expect tab.is_visible("Feb 8 – Mar 7, 2027 · 1 week is still open")
+    expect tab.is_visible("Feb 8 – Mar 7, 2027 · 4 weeks are still open")
     expect charted(tab) == [
       "North | 8.20% 2nd | 4.60% 1st",
       "South | 4.40% 1st | 6.80% 2nd",
@@ -88,7 +88,7 @@ test "an empty workshop or period says what to do next" {
     tab = busy_workshop().open_tab("/")
     tab.click("13 weeks")
     tab.click("A week earlier")
-    expect tab.is_visible("Nov 30, 2026 – Feb 28, 2027")
+    expect tab.is_visible("Nov 30, 2026 – Feb 28, 2027 · 13 weeks are still open")
     expect tab.is_visible("Nothing was checked in this period.")
     tab.click("Back to this week")
     expect charted(tab).size == 3

@@ -16,7 +16,7 @@ import ./weeks
 
 pub type WeekCount = Int where 1 <= it <= 53, "Compare from 1 to 53 weeks."
 
-// `open_weeks` counts those that have tallies which could still change.
+// `open_weeks` counts those in which a tally could now be added, amended or withdrawn.
 pub data Period { first: Week, last: Week, this_week: Week, open_weeks: Int }
 
 pub type LineStatus = compared | set_aside | unchecked
@@ -133,7 +133,10 @@ fn weeks_ending(last: Week, count: WeekCount) -> List<Week> {
 }
 
 fn period_of(db: State, covered: [Week], this_week: Week) -> Period {
-  open_weeks = covered.count(week => db.tallies.count_under(week) > 0 and not db.closings.has(week))
+  // If the clock has been set back, a later week may have tallies, which can still be amended.
+  open_weeks = covered.count(
+    week => (week <= this_week or db.tallies.count_under(week) > 0) and not db.closings.has(week)
+  )
   Period { first: covered[covered.size - 1], last: covered[0], this_week, open_weeks }
 }
 

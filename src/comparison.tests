@@ -44,7 +44,7 @@ test "a period has just its own weeks, and counts those that are still open" {
     found = lea.send(Server.comparison.overview(last_week, 3, []))
     expect found.lines[0].count.examined == 110
     expect found.period
-      == Period { first: week_of("2027-02-08"), last: last_week, this_week, open_weeks: 1 }
+      == Period { first: week_of("2027-02-08"), last: last_week, this_week, open_weeks: 2 }
     expect lea.send(Server.comparison.overview(none, 1, [])).lines[0].count.examined == 1
     for edge in ["2000-01-03", "9999-12-27"] {
       expect lea.send(Server.comparison.overview(week_of(edge), 53, [])).lines.is_empty()

@@ -3,7 +3,7 @@ import calls { Seen }
 import fields
 import xxh
 import server/backend { Now, ServerZone, User }
-import ../share/calendar { Week, week_name }
+import ../share/calendar { Week, week_name, weeks_after }
 import ./access
 import ./account
 import ./counts { Count }
@@ -61,12 +61,20 @@ export query summary(user: User, db: State, now: Now, zone: ServerZone, week: We
   summary_of(db, user, week else this_week, this_week)
 }
 
-// Gives the current week and each that has tallies or is closed, with the latest first.
+// Gives each week that has tallies or is closed, and all from the earliest of those through the
+// current one, with the latest first.
 export query list(user: User, db: State, now: Now, zone: ServerZone) -> List<Summary> {
   this_week = current(now, zone)
   var listed = Set.of(db.closings.all().keys())
   listed.add(this_week)
   for row in db.tallies.all() { listed.add(row.key().0) }
+
+  earliest = listed.into_list().min() else panic("the current week is listed")
+  var back = 1
+  while weeks_after(this_week, -back) is some(week) and week > earliest {
+    listed.add(week)
+    back += 1
+  }
 
   listed.into_list().sorted().reversed().map(week => summary_of(db, user, week, this_week))
 }

@@ -111,6 +111,14 @@ test "a week with no tallies keeps its period open, until the lead closes it" wi
   })
 }
 
+test "one tally in the calendar's first week has every week since then listed" {
+  play(() => {
+    lea = open_workshop()
+    add_tally(lea, "North", "Mugs", 100, 5, week: week_of("2000-01-03"))
+    expect lea.send(Server.weeks.list()).size == 1418
+  })
+}
+
 test "a week isn't closed over a tally that came while the lead was being asked" with test_tabs {
   // The server refuses, unless the page has had time to hear of the tally and stops the press
   // itself.
