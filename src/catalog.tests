@@ -39,6 +39,24 @@ test "two lines can't share a name, but a line and a product can" with test_tabs
   })
 }
 
+test "a name that differs from another's only in its spaces is refused" {
+  play(() => {
+    lead = signed_in("admin")
+    lead.send(Server.catalog.add(:line, "Line 1"))
+    lead.send(Server.catalog.add(:line, "Line1"))
+    twins: List<EntryName> = ["line  1", "line\t1", "line\n1", "line\u{a0}1", "l\u{200b}ine 1"]
+    refusal = "There's already a line called Line 1."
+    for twin in twins {
+      expect lead.send(Server.catalog.add(:line, twin)) fails e and e.message == refusal
+      renaming = Server.catalog.rename(entry_id(lead, "Line1"), Edit.of("Line1", twin))
+      expect lead.send(renaming) fails e and e.message == refusal
+    }
+
+    lead.send(Server.catalog.add(:product, "Line  1"))
+    expect lead.send(Server.catalog.list()).products.map(it => it.name) == ["Line 1"]
+  })
+}
+
 test "a lead renames a line, retires it and restores it" with test_tabs {
   play(() => {
     lead = signed_in("admin")
