@@ -102,3 +102,70 @@ test "signing out clears every tab" with test_tabs {
     expect tab.is_visible("Sign in") and not tab.is_visible("North")
   })
 }
+
+// ## Generated names
+
+table Space       | text: Str {
+  plain           | " "
+  tab             | "\t"
+  line_break      | "\r\n"
+  line_separator  | "\u{2028}"
+  no_break        | "\u{a0}"
+  narrow_no_break | "\u{202f}"
+  ideographic     | "\u{3000}"
+}
+
+table ZeroWidth | text: Str {
+  space         | "\u{200b}"
+  word_joiner   | "\u{2060}"
+  no_break      | "\u{feff}"
+}
+
+type Stroke = letter(is_capital: Bool) | space(Space) | zero_width(ZeroWidth)
+type Strokes = List<Stroke> where it.size <= 6
+
+fn typed_text(strokes: [Stroke]) -> Text {
+  strokes
+    .map(stroke => Text(match stroke {
+      :letter(is_capital) => if is_capital { "A" } else { "a" }
+      :space(it) => it.text
+      :zero_width(it) => it.text
+    }))
+    .join("")
+}
+
+// What a reader sees: the letters, with a gap wherever some space came between two of them.
+fn seen_text(strokes: [Stroke]) -> Text {
+  var seen = "", has_gap = false
+  for stroke in strokes {
+    if stroke is :space(_) { has_gap = not seen.is_empty() }
+    if stroke is not :letter(_) { continue }
+    if has_gap { seen += " " }
+    seen += typed_text([stroke])
+    has_gap = false
+  }
+
+  seen
+}
+
+test "a name is saved as it's seen, and refused just if another of its kind is seen the same" (
+  kind: Kind,
+  strokes: Strokes,
+  other_kind: Kind,
+  other_strokes: Strokes,
+) {
+  name = EntryName.of(typed_text(strokes)) else return
+  other = EntryName.of(typed_text(other_strokes)) else return
+
+  // An earlier release saved names as they were typed.
+  var db = State {}
+  db.catalog.insert("other", state.Entry { kind: other_kind, name: other })
+  if kind == other_kind and seen_text(strokes).equals_no_case_ascii(seen_text(other_strokes)) {
+    expect free_name(db, "own", kind, name) fails e and e.message.starts_with("There's already")
+  } else {
+    expect free_name(db, "own", kind, name) == seen_text(strokes)
+  }
+
+  // An entry's own name never stands in its way.
+  expect free_name(db, "other", other_kind, name) == seen_text(strokes)
+}
