@@ -21,8 +21,7 @@ The brief leaves these open. Each has the answer that the app gives today.
   close them there.
 - **May a lead rename what a closed week refers to?** Yes, and no record is kept, so swapping two
   lines' names swaps their history.
-- **Should names that only look alike be refused?** They aren't, if they differ in an inner space or
-  an invisible character, and their tallies are counted apart. Two people can share a name too.
+- **May two people share a name?** They may.
 - **Should checkers see an open week's counts as they come?** They do, so one who is watching can
   guess who has just reported. Showing them only closed weeks would stop that.
 
@@ -61,7 +60,11 @@ The brief leaves these open. Each has the answer that the app gives today.
   and rounding never decides.
 
 ## Other rules that a user would notice
-- Two lines, or two products, can't have names that differ only in case or in spaces at their ends.
+- When a line or a product is added or renamed, its name is trimmed, each run of white space is saved
+  as one plain space, and zero-width spaces (U+200B, U+2060 and U+FEFF) are dropped. It's then refused
+  if it matches another of its kind, read in the same way and ignoring case.
+- Two saved names that already match in that way are counted apart, and either can be renamed,
+  retired or restored.
 - A line or a product is retired, and never deleted. Renaming one renames it in closed weeks too.
 - A week runs from Monday to Sunday, in the server's time zone. A tally can be reported late, for any
   week that's still open, but not for one that hasn't begun.

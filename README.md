@@ -16,6 +16,8 @@ It's written in Stet. Its tests and `stet run --watch` need Node 22.15 or later.
 
 Open http://127.0.0.1:8081 and sign in with those. List your lines and products under Workshop, and invite leads and checkers under People. `stet run` prints each invitation in place of mailing it. The server also starts with no settings, but nobody can sign in until it's been given an admin. Admins can demote or disable each other.
 
+A line's or a product's name is refused if it differs from another of its kind only in case, in the length or kind of its white space, or in zero-width spaces. Other look-alikes aren't caught, such as a Cyrillic "о" for a Latin "o" or a soft hyphen, and their tallies are counted apart.
+
 ## What's proved, and what's only tested
 Run `stet prove --thorough`, and then `stet test --thorough --scripts`. The proofs take Stet's libraries on trust, including the store and the rounding of an exact fraction to the float that's sent. They say nothing of a call that panics, and they stop at what a query or a mutation returns.
 
@@ -52,7 +54,7 @@ Run `stet prove --thorough`, and then `stet test --thorough --scripts`. The proo
 | A line is flagged for few pieces exactly when some product of the mix has fewer than 30 there (src/fairness.stet) | The share of the mix that's given with the flag, and that the chart shows it |
 | A reversal always has a product to name, and it's the one that the rule in NOTES.md picks. It had faults on the better line, and more often than any work that's called easier (src/blame_rules.stet) | That harder work is always the reason for a line that's worse at no product |
 
-**Checked at every save, and not proved:** that a tally's counts are possible, and that no two lines, or two products, share a name. The comparison goes by name, so the proof that no line, product or pair comes twice assumes that.
+**Checked at every save, and not proved:** that a tally's counts are possible, and that no two lines, or two products, share a name. The comparison goes by name, so the proof that no line, product or pair comes twice assumes that. Tidying a name's spaces, and refusing one that then matches another, are only tested.
 
 Nothing about the page or signing in is proved. Scenes read back the figures and drawings, measure whether long names fit, and try stale screens, lost replies, crashes and callers without the page. src/races.tests races a closing against a tally, an amendment and a withdrawal, starting them in all 24 orders, with a sample of the server's schedules for each. src/workshops.tests looks for panics in generated workshops. test/large_workshop.py gives the built server 20 lines, 200 products and 8,000 tallies. slow/largest_workshops.sh, which the gate leaves out, tries 40 lines that each make 1,000 products, whose comparison takes about 2 s, and 100 lines that each make 200.
 

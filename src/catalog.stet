@@ -107,12 +107,25 @@ export mutation set_retired(user: User, edit db: State, id: Text, is_retired: Bo
   db.catalog.put(id, state.Entry { ..entry, is_retired })
 }
 
-// Trims a name for the entry `id`, and refuses it if another entry of that kind has it.
+// Tidies a name for the entry `id`, and refuses it if another entry of that kind has it. The
+// store's unique index can't go by tidied names, since saved data may have two that differ only in
+// spaces.
 fn free_name(db: State, id: Str, kind: Kind, typed: EntryName) -> EntryName {
-  holder = db.catalog.find(it => it.name, state.name_key(kind, typed))
-  if holder is some((other_id, other)) and other_id != id {
-    fail calls.invalid("There's already a {kind.name} called {other.name}.", field: "name")
+  name = EntryName.of(tidied(typed)) else fail calls.invalid("Enter a name.", field: "name")
+  key = unicode.name_key(name)
+  for row in db.catalog.all() {
+    other = row.value()
+    if other.kind == kind and unicode.name_key(tidied(other.name)) == key and row.key() != id {
+      fail calls.invalid("There's already a {kind.name} called {other.name}.", field: "name")
+    }
   }
 
-  EntryName.of(unicode.trim(typed)) else fail calls.invalid("Enter a name.", field: "name")
+  name
+}
+
+// Drops zero-width spaces, and leaves one plain space between words. The zero-width joiner and
+// non-joiner stay, since they change how some scripts and emoji are drawn.
+fn tidied(name: Str) -> Text {
+  visible = unicode.split_where(name, it => it is '\u{200b}' | '\u{2060}' | '\u{feff}').join("")
+  unicode.words(visible).join(" ")
 }

@@ -1,7 +1,15 @@
 import test_tabs { css, open_tab }
+import server/members
+import server/private_rows { Private }
+import server/saved_state
 import server/scenarios { TestClient, anonymous }
+import ../share/calendar { this_week }
 import ./account { join_by_form, joined, signed_in }
-import ./main { play }
+import ./charts { charted }
+import ./main { play, scene_settings }
+import ./roles { Role }
+import ./state { database }
+import ./comparison
 
 with scenarios
 
@@ -100,6 +108,61 @@ test "signing out clears every tab" with test_tabs {
     expect tab.is_visible("North")
     open_tab("/workshop").click("Sign out")
     expect tab.is_visible("Sign in") and not tab.is_visible("North")
+  })
+}
+
+// Saves two lines as an earlier release could, each with a tally.
+fn save_twins() {
+  with saved_state.Store = database.open(state.store_options) {
+    members.add_admin_from_env_with(
+      "ADMIN_EMAIL",
+      "ADMIN_PASSWORD",
+      database,
+      Role.admin.rank(),
+      (draft, admin) => {
+        edit db = draft.state
+        db.names.insert(admin.id, "Admin")
+        db.catalog.insert("mugs", state.Entry { kind: :product, name: "Mugs" })
+        db.catalog.insert("1", state.Entry { kind: :line, name: "Line 1" })
+        db.catalog.insert("2", state.Entry { kind: :line, name: "Line  1" })
+        for line in 1..=2 {
+          report = state.Report {
+            line_id: "{line}",
+            product_id: "mugs",
+            examined: 100,
+            faulty: line,
+          }
+
+          tally = state.Tally { report, reported_at: Moment.epoch() }
+          db.tallies.insert((this_week, "{line}"), Private(admin.id, tally))
+        }
+      },
+    )
+    database.close()
+  }
+}
+
+fn start_with_twins() -> u8 {
+  save_twins() catch e { panic("{e}") }
+  main.main()
+}
+
+test "two saved names that differ only in spaces are counted apart, and either can be mended"
+    with test_tabs {
+  (id, name) = each(("1", "Line 1"), ("2", "Line  1"))
+  scenarios.run(start_with_twins, settings: scene_settings(), () => {
+    lead = signed_in("admin")
+    tab = lead.open_tab("/")
+    expect charted(tab) == ["Line 1 | 1.00% 1st | 1.00% 1st", "Line 1 | 2.00% 2nd | 2.00% 2nd"]
+
+    for is_retired in [true, false] {
+      lead.send(Server.catalog.set_retired(id, is_retired))
+      expect lead.send(Server.catalog.list()).lines.has(Entry { id, name, is_retired })
+    }
+
+    expect lead.send(Server.catalog.rename(id, Edit.of(name, "Line 2"))) == "Line 2"
+    expect lead.send(Server.comparison.overview(none, 1, [])).lines.map(it => it.name)
+      == if id == "1" { ["Line 2", "Line  1"] } else { ["Line 1", "Line 2"] }
   })
 }
 
