@@ -1,29 +1,10 @@
 # Notes
 
 ## Open questions
-The brief leaves these open. Each has the answer that the app gives today.
-
-- **Is the product mix what was made, or what was examined?** The app only knows what was examined,
-  so it takes that for the mix, and a line has "made" a product once a piece of it was examined
-  there. If checkers sample some products more heavily than others, those count for more.
-- **May a closed week be reopened?** No. Closing is final, even for an admin, and even if the week
-  isn't over. The lead is warned first.
-- **May a lead correct a checker's tally?** No, not even if that checker has left. So a leaver's typo
-  counts for good, and so would a flood of tallies from one account, which has no quota of its own.
-  A lead could instead be allowed to strike a tally out.
-- **Does a raw rate include the products that the fair comparison leaves out?** Yes. It's the figure
-  that the workshop would have had without this app, so such a product can be why a pair reverses.
-- **When is harder work the reason for a reversal?** When it accounts for at least half of the raw
-  gap. The whole rule is below.
 - **Should Weeks list the weeks before the first that has a tally or is closed?** It doesn't, though
   Compare counts them as open, since a checker can still report in them. So a new workshop reads
   "4 weeks are still open", and Weeks lists one. A lead can step back to the others on Tallies, and
   close them there.
-- **May a lead rename what a closed week refers to?** Yes, and no record is kept, so swapping two
-  lines' names swaps their history.
-- **May two people share a name?** They may.
-- **Should checkers see an open week's counts as they come?** They do, so one who is watching can
-  guess who has just reported. Showing them only closed weeks would stop that.
 
 ## Rules that always hold
 
@@ -38,9 +19,11 @@ The brief leaves these open. Each has the answer that the app gives today.
 
 ### Tallies
 - Only a lead changes the list of products and lines.
-- Nobody reports a tally in someone else's name, or amends or withdraws someone else's.
+- Nobody reports a tally in someone else's name, or amends or withdraws someone else's. Nor does a
+  lead, even if that checker has left.
 - Once a week is closed, no tally in it is added, amended or withdrawn.
-- Only a lead closes a week, and a closed week stays closed. Closing one closes no other.
+- Only a lead closes a week, and that closes no other. Closing is final, even for an admin, and even
+  if the week isn't over.
 - If Compare mentions no open week for a period whose weeks have all begun, that period's tallies can
   never change.
 - A tally has at least one piece, and never more faulty pieces than examined ones.
@@ -50,7 +33,9 @@ The brief leaves these open. Each has the answer that the app gives today.
 - The fair comparison uses just the products that every compared line has made.
 - Every other product is listed as left out, unless it's retired and has no tallies in those weeks.
 - A product that wasn't checked on a line is never counted or shown as faultless there.
-- Every compared line is given the same mix, which is the whole workshop's.
+- Every compared line is given the same mix, which is the whole workshop's. It goes by pieces
+  examined, and a line has "made" a product once a piece of it was examined there.
+- A raw rate includes the products that are left out, so one of those can be why a pair reverses.
 - A pair of lines is highlighted exactly when its raw order and its fair order are opposite. A tie
   isn't an order, and rounding never decides one.
 - The product that's named for a reversal had faults on the better line.
@@ -65,7 +50,10 @@ The brief leaves these open. Each has the answer that the app gives today.
   if it matches another of its kind, read in the same way and ignoring case.
 - Two saved names that already match in that way are counted apart, and either can be renamed,
   retired or restored.
-- A line or a product is retired, and never deleted. Renaming one renames it in closed weeks too.
+- A line or a product is retired, and never deleted. Renaming one renames it in closed weeks too, and
+  no record is kept.
+- Two people may share a name.
+- Checkers see an open week's pooled counts as they come.
 - A week runs from Monday to Sunday, in the server's time zone. A tally can be reported late, for any
   week that's still open, but not for one that hasn't begun.
 - Compare counts every week of its period that has begun and isn't closed, with tallies or without.
@@ -74,6 +62,7 @@ The brief leaves these open. Each has the answer that the app gives today.
 - A screen that's showing the current week moves on when the week turns.
 - A tally has at most 1,000,000 pieces. Several for the same product and line add up.
 - An amended tally shows what it first said, including its note. A withdrawn one is gone.
+- A lead is warned before closing a week.
 - A week isn't closed if its tallies have changed since the lead's screen showed them.
 - The product that's named for a reversal comes from the first of these that fits.
   1. Over half of the raw gap would go if the better line made each product as well as the other
