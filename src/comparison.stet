@@ -61,7 +61,7 @@ export query overview(
   spec pooled = pooling.pool_of_weeks(db, user, chosen)
   claim succeeds and every week: Week { result.period.has(week) == chosen.has(week) }
 
-  // A period that looks final is: each week that has begun is closed, so its tallies can't change.
+  // If the period looks final, each week that has begun is closed, so its tallies can't change.
   claim succeeds
     and if result.period.open_weeks == 0 {
       every week in chosen { week > weeks.current(now, zone) or not db.is_open(week) }

@@ -31,6 +31,8 @@ pub spec fn is_ranking_of(lines: [LineRates], standings: [Standing]) -> Bool {
 pub spec fn LineRates.fair_place(self) -> Int { @fair?.place else 0 }
 
 pub spec fn LineRates.shows(self, standing: Standing, all: [Standing]) -> Bool {
+  opaque
+
   @name == standing.line
     and @count == standing.count
     and is_rounded_from(@coverage, standing.coverage.value())
@@ -69,6 +71,7 @@ pub fn ranked(standings: [Standing]) -> List<LineRates> {
   })
 
   prove lines.map(it => it.name) == standings.map(it => it.line)
+  prove every at, line in lines { line.shows(standings[at], standings) }
   lines.sorted_by(line => (line.fair?.place else 0, line.raw.place))
 }
 
