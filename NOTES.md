@@ -1,20 +1,17 @@
 # Notes
 
 ## Open questions
-- **Should Weeks list the weeks before the first that has a tally or is closed?** It doesn't, though
-  Compare counts them as open, since a checker can still report in them. So a new workshop reads
-  "4 weeks are still open", and Weeks lists one. A lead can step back to the others on Tallies, and
-  close them there.
+None.
 
 ## Rules that always hold
 
 ### Who may see and do what
 - A **visitor** can only sign in or choose a password. Nobody joins without an invitation.
-- A **checker** sees the products, the lines, the weeks and the pooled counts. They report tallies,
-  and see, amend and withdraw their own. They aren't told who reported any other, when, or what its
-  note says.
+- A **checker** sees the products, the lines, the weeks, the pooled counts and the figures. They
+  report tallies, and see, amend and withdraw their own. They aren't told who reported any other,
+  when, or what its note says.
 - A **quality lead** may do all that a checker may. They also list the products and lines, see every
-  tally and its checker, close weeks, and invite and disable checkers.
+  tally and its checker, enter figures, close weeks, and invite and disable checkers.
 - An **admin** may do all that a lead may, and gives out roles.
 
 ### Tallies
@@ -24,24 +21,44 @@
 - Once a week is closed, no tally in it is added, amended or withdrawn.
 - Only a lead closes a week, and that closes no other. Closing is final, even for an admin, and even
   if the week isn't over.
-- If Compare mentions no open week for a period whose weeks have all begun, that period's tallies can
-  never change.
+- If Compare mentions no open week for a period whose weeks have all begun, that period's tallies and
+  figures can never change.
 - A tally has at least one piece, and never more faulty pieces than examined ones.
 - A tally is for a listed product on a listed line, and neither ever leaves the list.
 
+### Figures
+- A *figure* is how many pieces of a listed product a listed line made in a week: a whole number from
+  0 to 100,000,000, with one at most for each. Zero means "not made", which isn't having no figure.
+- Only a lead or an admin enters, changes or clears one, and only in an open week that has begun. A
+  closed week's figures never change.
+- A save is all or nothing. It's refused if someone else has meanwhile changed a figure that it changes.
+- A retired line or product takes no new figure, except to go with a tally of that week. Its old ones
+  can be changed or cleared.
+- A figure never causes a tally to be refused.
+- A week is *complete* when every tally in it has a figure for its line and product.
+
 ### The comparison
+- By pieces examined, which is the default, figures play no part. A line's *output* of a product is
+  then the pieces examined.
+- By pieces made, only complete weeks count, for tallies and figures alike. The others are listed, with
+  their missing figures. An output is the sum of the figures, or the pieces examined if that's more.
+- If the figures are just the pieces examined, both ways give the same rates, pairs and named products.
+- A line's rate for a product is its pooled faulty over examined. Its raw rate averages those rates
+  by its own output, over the products that were checked on it.
 - The fair comparison uses just the products that every compared line has made.
-- Every other product is listed as left out, unless it's retired and has no tallies in those weeks.
-- A product that wasn't checked on a line is never counted or shown as faultless there.
-- Every compared line is given the same mix, which is the whole workshop's. It goes by pieces
-  examined, and a line has "made" a product once a piece of it was examined there.
+- Every other product is listed as left out, unless it's retired and has no output in those weeks.
+- A product that wasn't checked on a line is never counted or shown as faultless there, however much
+  of it was made.
+- Every compared line is given the same mix, which is the whole workshop's. A product's weight is the
+  output of every line, checked or not. In choosing the mix's products, a line has "made" one only once
+  a piece of it was examined there.
 - A raw rate includes the products that are left out, so one of those can be why a pair reverses.
 - A pair of lines is highlighted exactly when its raw order and its fair order are opposite. A tie
   isn't an order, and rounding never decides one.
 - The product that's named for a reversal had faults on the better line.
-- A line's coverage is the share of its examined pieces that are of products in the mix. If either
-  of two lines has under half, one is never said to do better than the other, except "only on the
-  products that all the compared lines share", with both coverages. Exactly half isn't under half,
+- A line's coverage is the share of all its output, checked or not, that is of products in the mix. If
+  either of two lines has under half, one is never said to do better than the other, except "only on
+  the products that all the compared lines share", with both coverages. Exactly half isn't under half,
   and rounding never decides.
 
 ## Other rules that a user would notice
@@ -57,14 +74,20 @@
 - A week runs from Monday to Sunday, in the server's time zone. A tally can be reported late, for any
   week that's still open, but not for one that hasn't begun.
 - Compare counts every week of its period that has begun and isn't closed, with tallies or without.
-- Weeks lists every week from the earliest that has a tally or is closed, up to the current one.
-- If the server's clock is set back, a later week that has tallies is still listed and counted.
+- Weeks lists every week from the earliest that has a tally or a figure or is closed, up to the current
+  one, and shows which aren't complete.
+- If the server's clock is set back, a later week that has tallies is still listed and counted. One
+  that has only figures is listed, and they count by pieces made.
 - A screen that's showing the current week moves on when the week turns.
 - A tally has at most 1,000,000 pieces. Several for the same product and line add up.
 - An amended tally shows what it first said, including its note. A withdrawn one is gone.
-- A lead is warned before closing a week.
-- A week isn't closed if its tallies have changed since the lead's screen showed them.
-- The product that's named for a reversal comes from the first of these that fits.
+- A figure that was changed and then changed back counts as unchanged, for a save and for a closing.
+- Still to check leaves out whatever has a figure of zero that week, and shows the others' figures.
+- A lead is warned before closing a week. An incomplete one can be closed, and the warning says how many
+  figures it lacks, and that it will never count by pieces made.
+- A week isn't closed if its tallies or its figures have changed since the lead's screen showed them.
+- The product that's named for a reversal comes from the first of these that fits. A share is of the
+  line's output of the products that were checked on it.
   1. Over half of the raw gap would go if the better line made each product as well as the other
      did. The app says that harder work doesn't explain it, and names the product where doing worse
      added most to the raw rate.
@@ -73,12 +96,18 @@
      weren't checked there. The app blames the one that added most to the raw rate, as difficult work.
   3. The app says that harder work doesn't explain it, and names the product whose faults did most
      to open the raw gap.
-- A line with no tallies in the chosen weeks isn't compared. One that's set aside still counts toward
-  the workshop's mix.
+- A line with no tallies in the chosen weeks isn't compared. Its output still counts toward the
+  workshop's mix, as does that of a line that's set aside or retired.
+- A week with no tallies is complete, so its figures count by pieces made.
+- An output is marked "More examined than made" by the period's sums, and not week by week.
+- Output with no tally reads "Made but not checked", and the left-out list names every line that has
+  some, compared or not. With no tally, figures that add up to zero read "Not made", and no figure
+  reads "Not checked".
+- The whole workshop's rate for a product is its pooled faulty over examined, either way.
 - The chart gives the coverage of each line that has a fair rate. One that would round up to half
   reads "just under 50%".
-- A product's rate is marked if it rests on fewer than 30 pieces. It still counts in full.
-- A fair rate is marked on the chart if any product of the mix has fewer than 30 pieces on that line,
-  with the share of the mix that those products make up together. They still count in full.
+- A product's rate is marked if it rests on fewer than 30 examined pieces. It still counts in full.
+- A fair rate is marked on the chart if any product of the mix has fewer than 30 examined pieces on that
+  line, with the share of the mix that those products make up together. They still count in full.
 - A reversal is shown however small it is, with a warning if its fair gap is inside a 95% margin of
-  error. That margin takes each piece for an independent sample.
+  error. That margin takes each examined piece for an independent sample.
