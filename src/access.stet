@@ -49,6 +49,13 @@ pub fn check_may_report(db: State, week: Week) {
   if week_refusal(db, week) is some(reason) { fail calls.forbidden(reason) }
 }
 
+pub fn check_may_enter_figures(db: State, user: User, week: Week) {
+  check_lead(user, "change the figures")
+  if db.closings.has(week) {
+    fail calls.forbidden("{week_name(week)} is closed, so its figures are final.")
+  }
+}
+
 // Returns why the user may not amend or withdraw this tally, or none if they may. The list asks
 // this too, so the page offers only what the server would allow.
 pub fn change_refusal(db: State, user: User, week: Week, stored: Private<Tally>) -> Text? {

@@ -5,6 +5,7 @@ import server/two_worlds
 import ../share/calendar { this_week }
 import ./account { joined, signed_in }
 import ./catalog
+import ./figures { set_figure }
 import ./main { play }
 import ./people { invited }
 import ./tallies { Report, add_tally, amend_faulty, open_workshop, report_of, tallies_seen_by }
@@ -20,6 +21,7 @@ test "each route keeps users apart" with scenarios {
     :shared("/_calls/catalog/list"),
     :shared("/_calls/comparison/overview"),
     :shared("/_calls/coverage/gaps"),
+    :shared("/_calls/figures/of_line"),
     :shared("/_calls/weeks/list"),
     :shared("/_calls/weeks/summary"),
   ])
@@ -83,12 +85,17 @@ fn set_up_users(name: Str) -> Customer {
   admin.send(Server.catalog.add(:line, "Line {number}"))
   admin.send(Server.catalog.add(:product, "Product {number}"))
   add_tally(user, "Line {number}", "Product {number}", 100, 3)
+  for figure in [1000, 2000] {
+    set_figure(admin, "Line {number}", "Product {number}", figure)
+  }
+
   Customer {
     people: [user],
     staff: [copy admin, copy clerk],  // They may see every user's data.
     staff_only: [
       "/_calls/people/*",
       "/_calls/catalog/* except /_calls/catalog/list",
+      "/_calls/figures/save",
       "/_calls/weeks/close",
     ],
     refused: [(signed_out, "/_calls/account/my_name"), (clerk, only_for_admins)],

@@ -6,6 +6,7 @@ import ./account_mail
 import ./catalog
 import ./comparison
 import ./coverage
+import ./figures
 import ./people
 import ./reset
 import ./state { database }
@@ -25,6 +26,7 @@ pub fn add(edit router: backend.Router) {
   catalog.add_routes(edit router)
   comparison.add_routes(edit router)
   coverage.add_routes(edit router)
+  figures.add_routes(edit router)
   people.add_routes(edit router)
   reset.add_routes(edit router)
   tallies.add_routes(edit router)

@@ -57,6 +57,12 @@ pub spec fn tally_inside(stored: Private<Tally>) -> Tally {
 
 pub data Closing { lead_id: Text, at: Moment }
 
+// How many pieces of a product a line made in a week. Zero means that it made none.
+pub type Figure = Int where 0 <= it <= 100_000_000, "Enter a whole number from 0 to 100,000,000."
+
+// The week, and the ids of the line and the product.
+pub type FigureKey = (Week, Text, Text)
+
 pub type State {
   // By user id. Show these to others, and not email addresses.
   pub names: store.Table<Text, UserName> = store.Table(),
@@ -66,6 +72,7 @@ pub type State {
   // found.
   pub tallies: store.Table<(Week, Text), Private<Tally>> = store.Table(),
   pub closings: store.Table<Week, Closing> = store.Table(),
+  pub figures: store.Table<(Week, Text, Text), Figure> = store.Table(),
 }
 
 pub State is store.Tables
@@ -120,7 +127,7 @@ pub State is saved_state.Stored {
 
   // This runs after every change. If a rule is broken, nothing is saved.
   fn rules(before: State, after: State, edit tx: saved_state.Tx) {
-    State { names, catalog, tallies, closings } = after
+    State { names, catalog, tallies, closings, figures } = after
     is_lead = tx.role >= Role.lead.rank()
 
     only_own_name = names.all_changes(before.names, (user_id, _, _) => user_id == tx.user_id)
@@ -154,6 +161,22 @@ pub State is saved_state.Stored {
     kept_closings =
       tx.keeps_rule("only a lead closes a week, and it stays closed", only_new_closings)
     proved require kept_closings
+
+    entered_by_lead = figures.all_changes(before.figures, (_, _, _) => is_lead)
+    kept_figures = tx.keeps_rule("only a lead changes a figure", entered_by_lead)
+    proved require kept_figures
+
+    only_open_figures =
+      figures.all_changes(before.figures, (key, _, _) => not before.closings.has(key.0))
+    kept_final = tx.keeps_rule("a closed week's figures never change", only_open_figures)
+    proved require kept_final
+
+    are_listed = figures.all_changes(before.figures, (key, _, _) => {
+      catalog.get(key.1)?.kind == :line and catalog.get(key.2)?.kind == :product
+    })
+
+    kept_listed = tx.keeps_rule("a figure is for a listed product on a listed line", are_listed)
+    proved require kept_listed
   }
 
   fn invariants(before: State, after: State, edit checks: saved_state.Checks) {

@@ -2,13 +2,15 @@
 // rule were weakened or removed.
 import ../share/calendar { last_week, this_week }
 
-// Ann has a tally in this week, and one in last week, which is closed.
+// Ann has a tally in this week, and one in last week, which is closed. Each has a figure.
 fn sample_state() -> State {
   var sample = State {}
   sample.catalog.insert("north", Entry { kind: :line, name: "North" })
   sample.catalog.insert("mugs", Entry { kind: :product, name: "Mugs" })
+  sample.catalog.insert("vases", Entry { kind: :product, name: "Vases" })
   sample.tallies.insert((this_week, "1"), tally_by("ann", faulty: 1))
   sample.tallies.insert((last_week, "1"), tally_by("ann", faulty: 1))
+  for week in [this_week, last_week] { sample.figures.insert((week, "north", "mugs"), 500) }
   sample.closings.insert(last_week, closed_by("lea"))
   sample
 }
@@ -87,4 +89,28 @@ test "only a lead closes a week, and it stays closed" {
   expect not is_allowed("ann", :checker, db => db.closings.put(this_week, closed_by("ann")))
   expect not is_allowed("max", :admin, db => db.closings.put(last_week, closed_by("max")))
   expect not is_allowed("lea", :admin, db => db.closings.remove(last_week))
+}
+
+test "only a lead changes a figure" {
+  mugs: FigureKey = (this_week, "north", "mugs")
+  vases: FigureKey = (this_week, "north", "vases")
+  for role in Role.all {
+    expect is_allowed("ann", role, db => db.figures.put(vases, 0)) == (role != :checker)
+    expect is_allowed("ann", role, db => db.figures.put(mugs, 501)) == (role != :checker)
+    expect is_allowed("ann", role, db => db.figures.remove(mugs)) == (role != :checker)
+  }
+}
+
+test "a closed week's figures never change" {
+  for role in Role.all {
+    expect not is_allowed("lea", role, db => db.figures.put((last_week, "north", "vases"), 0))
+    expect not is_allowed("lea", role, db => db.figures.put((last_week, "north", "mugs"), 501))
+    expect not is_allowed("lea", role, db => db.figures.remove((last_week, "north", "mugs")))
+  }
+}
+
+test "a figure is for a listed product on a listed line" {
+  (line_id, product_id) =
+    each(("west", "mugs"), ("north", "jugs"), ("mugs", "mugs"), ("north", "north"))
+  expect not is_allowed("lea", :lead, db => db.figures.put((this_week, line_id, product_id), 1))
 }

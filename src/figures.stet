@@ -1,0 +1,130 @@
+// What leads record: how many pieces of a product a line made in a week.
+import calls
+import server/backend { Now, ServerZone, User }
+import ../share/calendar { Week }
+import ./access
+import ./catalog
+import ./roles { Role }
+import ./state { FigureKey, State }
+import ./weeks
+
+pub type Figure = state.Figure
+
+pub spec fn has_tally(db: State, week: Week, line_id: Text, product_id: Text) -> Bool {
+  any id: Text {
+    db.tallies.row((week, id)) is some(stored)
+      and state.tally_inside(stored).report.line_id == line_id
+      and state.tally_inside(stored).report.product_id == product_id
+  }
+}
+
+// The ids of each line and product that have a tally in this week.
+fn tallied(db: State, user: User, week: Week) -> Set<(Text, Text)> {
+  claim every line_id: Text, product_id: Text {
+    result.has((line_id, product_id)) == has_tally(db, week, line_id, product_id)
+  }
+
+  var found = Set<(Text, Text)>()
+  for row in db.tallies_in(week) {
+    tally = access.read_pooled(user, row.value())
+    found.add((tally.line_id, tally.product_id))
+  }
+
+  found
+}
+
+// A product that has a figure on a line, or may be given one.
+pub data Slot { key product_id: Text, product: Text, figure: Figure?, has_tally: Bool }
+
+export query of_line(user: User, db: State, week: Week, line_id: Text) -> List<Slot> {
+  checked = tallied(db, user, week)
+  line = db.catalog.get(line_id)
+  is_line_in_use = line?.kind == :line and line?.is_retired == false
+  var slots = List<Slot>()
+  for product in catalog.entries(db, :product) {
+    figure = db.figures.get((week, line_id, product.id))
+    has_tally = checked.has((line_id, product.id))
+    if figure is not none or has_tally or (is_line_in_use and not product.is_retired) {
+      slots.push(Slot { product_id: product.id, product: product.name, figure, has_tally })
+    }
+  }
+
+  slots
+}
+
+// A figure as the lead saw it, and what they made of it. A `calls.Edit` of the whole line wouldn't
+// do, since it would be refused over a figure that this save leaves alone.
+pub data Change { seen: Figure?, typed: Figure? }
+
+spec fn Change.is_allowed(self, db: State, key: FigureKey) -> Bool {
+  (week, line_id, product_id) = key
+  is_in_use = catalog.is_in_use(db, :line, line_id) and catalog.is_in_use(db, :product, product_id)
+  catalog.listed(db, :line, line_id) is not none
+    and catalog.listed(db, :product, product_id) is not none
+    and db.figures.row(key) == @seen
+    and (@seen is not none or is_in_use or has_tally(db, week, line_id, product_id))
+}
+
+// Enters, changes and clears some of a line's figures. `changes` goes by the products' ids.
+export mutation save(
+  user: User,
+  edit db: State,
+  now: Now,
+  zone: ServerZone,
+  week: Week,
+  line_id: Text,
+  changes: Map<Text, Change>,
+) {
+  claim succeeds
+    == (user.role >= Role.lead.rank()
+      and week <= weeks.current(now, zone)
+      and (old db).is_open(week)
+      and every product_id, it in changes {
+        it.typed == it.seen or it.is_allowed(old db, (week, line_id, product_id))
+      })
+
+  claim if succeeds {
+    identical(db, State { ..old db, figures: db.figures }) and every key: FigureKey {
+      if (key.0, key.1) == (week, line_id)
+          and changes.get(key.2) is some(it)
+          and it.typed != it.seen {
+        db.figures.row(key) == it.typed
+      } else {
+        db.figures.row(key) == (old db).figures.row(key)
+      }
+    }
+  }
+
+  access.check_may_enter_figures(db, user, week)
+  weeks.check_has_begun(week, now, zone)
+  checked = tallied(db, user, week)
+  for product_id, change in changes {
+    if change.typed == change.seen { continue }
+    check_change(db, (week, line_id, product_id), change, checked.has((line_id, product_id)))
+  }
+
+  for product_id, change in changes {
+    if change.typed == change.seen { continue }
+    key = (week, line_id, product_id)
+    if change.typed is some(figure) { db.figures.put(key, figure) } else { db.figures.remove(key) }
+  }
+}
+
+fn check_change(db: State, key: FigureKey, change: Change, is_tallied: Bool) {
+  (_, line_id, product_id) = key
+  if db.catalog.get(line_id)?.kind != :line or db.catalog.get(product_id)?.kind != :product {
+    fail calls.not_found("That isn't one of the workshop's products or lines.")
+  }
+
+  if db.figures.get(key) != change.seen {
+    product = catalog.name_of(db, :product, product_id)
+    fail calls.invalid(
+      "Someone else has just changed the figure for {product}, so nothing was saved."
+    )
+  }
+
+  if change.seen is none and not is_tallied {
+    catalog.check_in_use(db, :line, line_id)
+    catalog.check_in_use(db, :product, product_id)
+  }
+}
