@@ -54,18 +54,26 @@ export query of_line(user: User, db: State, week: Week, line_id: Text) -> List<S
 
 // A figure as the lead saw it, and what they made of it. A `calls.Edit` of the whole line wouldn't
 // do, since it would be refused over a figure that this save leaves alone.
-pub data Change { seen: Figure?, typed: Figure? }
+pub data Change { product_id: Text, seen: Figure?, typed: Figure? }
 
-spec fn Change.is_allowed(self, db: State, key: FigureKey) -> Bool {
-  (week, line_id, product_id) = key
-  is_in_use = catalog.is_in_use(db, :line, line_id) and catalog.is_in_use(db, :product, product_id)
+spec fn Change.is_allowed(self, db: State, week: Week, line_id: Text) -> Bool {
+  is_in_use = catalog.is_in_use(db, :line, line_id) and catalog.is_in_use(db, :product, @product_id)
   catalog.listed(db, :line, line_id) is not none
-    and catalog.listed(db, :product, product_id) is not none
-    and db.figures.row(key) == @seen
-    and (@seen is not none or is_in_use or has_tally(db, week, line_id, product_id))
+    and catalog.listed(db, :product, @product_id) is not none
+    and db.figures.row((week, line_id, @product_id)) == @seen
+    and (@seen is not none or is_in_use or has_tally(db, week, line_id, @product_id))
 }
 
-// Enters, changes and clears some of a line's figures. `changes` goes by the products' ids.
+// Says that these changes are saved, and that every other figure is as it was.
+spec fn are_saved(changes: [Change], db: State, was: State, week: Week, line_id: Text) -> Bool {
+  (every it in changes { db.figures.row((week, line_id, it.product_id)) == it.typed })
+    and every key: FigureKey {
+      db.figures.row(key) == was.figures.row(key)
+        or any it in changes { key == (week, line_id, it.product_id) }
+    }
+}
+
+// Enters, changes and clears some of a line's figures.
 export mutation save(
   user: User,
   edit db: State,
@@ -73,57 +81,52 @@ export mutation save(
   zone: ServerZone,
   week: Week,
   line_id: Text,
-  changes: Map<Text, Change>,
+  changes: List<Change>,
 ) {
+  spec wanted = changes.filter(it => it.typed != it.seen)
   claim succeeds
     == (user.role >= Role.lead.rank()
       and week <= weeks.current(now, zone)
       and (old db).is_open(week)
-      and every product_id, it in changes {
-        it.typed == it.seen or it.is_allowed(old db, (week, line_id, product_id))
-      })
-
+      and wanted.all_distinct(it => it.product_id)
+      and every it in wanted { it.is_allowed(old db, week, line_id) })
   claim if succeeds {
-    identical(db, State { ..old db, figures: db.figures }) and every key: FigureKey {
-      if (key.0, key.1) == (week, line_id)
-          and changes.get(key.2) is some(it)
-          and it.typed != it.seen {
-        db.figures.row(key) == it.typed
-      } else {
-        db.figures.row(key) == (old db).figures.row(key)
-      }
-    }
+    are_saved(wanted, db, old db, week, line_id)
+      and identical(db, State { ..old db, figures: db.figures })
   }
 
   access.check_may_enter_figures(db, user, week)
   weeks.check_has_begun(week, now, zone)
-  checked = tallied(db, user, week)
-  for product_id, change in changes {
-    if change.typed == change.seen { continue }
-    check_change(db, (week, line_id, product_id), change, checked.has((line_id, product_id)))
+  changed = changes.filter(it => it.typed != it.seen)
+  if Set.of(changed.map(it => it.product_id)).size < changed.size {
+    fail calls.invalid("A product has one figure at most.")
   }
 
-  for product_id, change in changes {
-    if change.typed == change.seen { continue }
-    key = (week, line_id, product_id)
+  checked = tallied(db, user, week)
+  for change in changed {
+    check_change(db, week, line_id, change, checked.has((line_id, change.product_id)))
+  }
+
+  for change in changed {
+    key: FigureKey = (week, line_id, change.product_id)
     if change.typed is some(figure) { db.figures.put(key, figure) } else { db.figures.remove(key) }
   }
 }
 
-fn check_change(db: State, key: FigureKey, change: Change, is_tallied: Bool) {
-  (_, line_id, product_id) = key
+fn check_change(db: State, week: Week, line_id: Text, change: Change, is_tallied: Bool) {
+  Change { product_id, seen, .. } = change
   if db.catalog.get(line_id)?.kind != :line or db.catalog.get(product_id)?.kind != :product {
     fail calls.not_found("That isn't one of the workshop's products or lines.")
   }
 
-  if db.figures.get(key) != change.seen {
+  if db.figures.get((week, line_id, product_id)) != seen {
     product = catalog.name_of(db, :product, product_id)
     fail calls.invalid(
       "Someone else has just changed the figure for {product}, so nothing was saved."
     )
   }
 
-  if change.seen is none and not is_tallied {
+  if seen is none and not is_tallied {
     catalog.check_in_use(db, :line, line_id)
     catalog.check_in_use(db, :product, product_id)
   }

@@ -19,9 +19,9 @@ pub fn saving_call(
   week: Week = last_week,
 ) -> ExportCall<()> {
   slots = client.send(Server.figures.of_line(week, entry_id(client, line)))
-  changes = Map.of(typed, ((product, figure)) => {
+  changes = typed.map(((product, figure)) => {
     seen = slots.first_where(it => it.product == product)?.figure
-    (entry_id(client, product), Change { seen, typed: figure })
+    Change { product_id: entry_id(client, product), seen, typed: figure }
   })
 
   Server.figures.save(week, entry_id(client, line), changes)
@@ -92,6 +92,8 @@ test "a checker can't save a figure, and nobody can for next week or for what is
       and e.message == "Week 10 hasn't begun yet."
     expect set_figure(lea, "Mugs", "Mugs", 3000) fails e and e.kind is :not_found
     expect set_figure(lea, "North", "South", 3000) fails e and e.kind is :not_found
+    expect lea.send(saving_call(lea, "North", [("Mugs", 1), ("Mugs", 2)])) fails e
+      and e.message == "A product has one figure at most."
     expect figures_of(lea, "North") == norths_figures
     expect figures_of(lea, "North", week: next_week) == []
   })
@@ -101,7 +103,7 @@ test "a save with one impossible figure saves none" {
   (teapots, status) = each(("-1", 400), ("1.5", 400), ("100000001", 400), ("100000000", 200))
   play(() => {
     lea = sampled_workshop()
-    body = `{"week":"2027-02-22","line_id":"NORTH","changes":{"MUGS":{"seen":2000,"typed":3000},"TEAPOTS":{"seen":8000,"typed":TYPED}}}`
+    body = `{"week":"2027-02-22","line_id":"NORTH","changes":[{"product_id":"MUGS","seen":2000,"typed":3000},{"product_id":"TEAPOTS","seen":8000,"typed":TYPED}]}`
       .replace("NORTH", entry_id(lea, "North"))
       .replace("MUGS", entry_id(lea, "Mugs"))
       .replace("TEAPOTS", entry_id(lea, "Teapots"))
