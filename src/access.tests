@@ -22,6 +22,7 @@ test "each route keeps users apart" with scenarios {
     :shared("/_calls/comparison/overview"),
     :shared("/_calls/coverage/gaps"),
     :shared("/_calls/figures/of_line"),
+    :shared("/_calls/figures/sheet"),
     :shared("/_calls/weeks/list"),
     :shared("/_calls/weeks/summary"),
   ])

@@ -1,9 +1,10 @@
 // What leads record: how many pieces of a product a line made in a week.
 import calls
+import fields
 import server/backend { Now, ServerZone, User }
 import ../share/calendar { Week }
 import ./access
-import ./catalog
+import ./catalog { Entry }
 import ./roles { Role }
 import ./state { FigureKey, State }
 import ./weeks
@@ -31,6 +32,45 @@ fn tallied(db: State, user: User, week: Week) -> Set<(Text, Text)> {
   }
 
   found
+}
+
+pub spec fn is_missing(db: State, week: Week, line_id: Text, product_id: Text) -> Bool {
+  has_tally(db, week, line_id, product_id) and db.figures.row((week, line_id, product_id)) is none
+}
+
+// The ids of each line and product that have a tally in this week, and no figure.
+pub fn missing(db: State, user: User, week: Week) -> List<(Text, Text)> {
+  claim result.all_distinct(ids => ids)
+  claim every line_id: Text, product_id: Text {
+    result.has((line_id, product_id)) == is_missing(db, week, line_id, product_id)
+  }
+
+  tallied(db, user, week).into_list().filter(ids => not db.figures.has((week, ids.0, ids.1)))
+}
+
+// `figure` is none if it's missing.
+pub data Row { id: Text, line: Text, product: Text, figure: Figure? }
+
+pub Row is fields.Fields
+
+// One week's figures. `open_lines` has the lines whose figures the user may change.
+pub data Sheet { week: Week, this_week: Week, rows: List<Row>, open_lines: List<Entry> }
+
+export query sheet(user: User, db: State, now: Now, zone: ServerZone, week: Week?) -> Sheet {
+  this_week = weeks.current(now, zone)
+  shown = week else this_week
+  entered = db.figures.all().under(shown).map(row => (row.key().1, row.key().2))
+  rows = (missing(db, user, shown) + entered).map(((line_id, product_id)) => Row {
+    id: "{line_id} {product_id}",
+    line: catalog.name_of(db, :line, line_id),
+    product: catalog.name_of(db, :product, product_id),
+    figure: db.figures.get((shown, line_id, product_id)),
+  })
+
+  may_change = access.is_lead(user) and shown <= this_week and not db.closings.has(shown)
+  open_lines = catalog.entries(db, :line)
+    .filter(line => may_change and (not line.is_retired or rows.any(it => it.line == line.name)))
+  Sheet { week: shown, this_week, rows, open_lines }
 }
 
 // A product that has a figure on a line, or may be given one.

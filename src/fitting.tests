@@ -24,7 +24,7 @@ test "with the longest names, no screen has text that's cut off or spills out" {
 
     tab = lea.open_tab("/")
     var misfits = List<Text>()
-    for address in ["/", "/tallies", "/weeks", "/workshop", "/people"] {
+    for address in ["/", "/tallies", "/made", "/weeks", "/workshop", "/people"] {
       tab.visit(address)
       for width in [360, 800, 1100] {
         tab.resize(width, 800)

@@ -47,6 +47,9 @@ pub view Shell(children: view()) in Layout {
         <a href="/tallies" aria-current={if is_at("tallies") { "page" }}>
           <Icon name={icons.clipboard_list}/>"Tallies"
         </a>
+        <a href="/made" aria-current={if is_at("made") { "page" }}>
+          <Icon name={icons.boxes}/>"Made"
+        </a>
         <a href="/weeks" aria-current={if is_at("weeks") { "page" }}>
           <Icon name={icons.calendar_check}/>"Weeks"
         </a>

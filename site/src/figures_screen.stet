@@ -1,0 +1,86 @@
+// One week's figures of pieces made, which everyone sees and a lead enters.
+import extra/data_table { column }
+import icons { Icon }
+import ../../share/calendar { Week, week_name }
+import ../../src/catalog { Entry }
+import ../../src/figures { Row }
+import ../../src/weeks
+import ./figure_form { FigureDialog }
+import ./layout { Shell }
+import ./week_stepper { WeekStepper }
+import ./weeks_screen { CloseButton, closing_text }
+import ./wording { dates_text }
+
+view FiguresScreen(edit week: Week? = none) at "/made" in Shell {
+  live sheet = await Server.figures.sheet(@week)
+  live summary = await Server.weeks.summary(@week)
+
+  // This holds the week too, so that what's typed on Sunday night isn't saved in the next one.
+  var entering: (Week, Entry)? = none
+
+  <title>"Pieces made"</title>
+  <header>
+    <hgroup>
+      <h1>"Pieces made in {week_name(@sheet.week)}"</h1>
+      <p>{dates_text(@sheet.week, @sheet.week)}</p>
+    </hgroup>
+    if @summary.may_close { <CloseButton key={@sheet.week} summary={@summary}/> }
+    <WeekStepper week={@sheet.week} this_week={@sheet.this_week} on.step={@week = value}/>
+  </header>
+
+  if @summary.closing is some(closing) {
+    <p class="alert">
+      <Icon name={icons.lock}/>"{closing_text(closing)}. This week's figures are final."
+    </p>
+  } else if @sheet.week > @sheet.this_week {
+    <p class="empty">"This week hasn't begun yet."</p>
+  } else if not @sheet.open_lines.is_empty() {
+    <section id="open-lines">
+      <h2>"Enter a line's figures"</h2>
+      <div class="row">
+        for line in @sheet.open_lines {
+          <button
+            aria-label="Enter figures for {line.name}"
+            on.click={@entering = (@sheet.week, line)}
+          >
+            <Icon name={icons.pencil}/>{line.name}
+          </button>
+        }
+      </div>
+    </section>
+  }
+
+  <FigureTable rows={@sheet.rows}/>
+  if @entering is some((entered_week, line)) {
+    <FigureDialog week={entered_week} line={line} on.close={@entering = none}/>
+  }
+}
+
+view FigureTable(rows: List<Row>) {
+  live columns = [
+    column("line", "Line", filter: true),
+    column("product", "Product", filter: true),
+    column("figure", "Pieces made"),
+  ]
+  live table = data_table.table(rows, row => row.id, @columns, default_sort: "line,product")
+
+  <section>
+    <h2>"Figures"</h2>
+    <p class="muted">
+      "A week only counts by pieces made if every tally in it has a figure for its line and product."
+    </p>
+    if rows.size > 10 { <data_table.Toolbar table={@table}/> }
+    <data_table.Table table={@table} label="Figures" empty="No figures in this week." cards={false}>
+      view cell(row, field) {
+        if field != "figure" {
+          "{@table.cell_text(row, field)}"
+        } else if row.figure is some(figure) {
+          if figure == 0 { <span class="muted">"Not made"</span> } else { "{figure.with_commas()}" }
+        } else {
+          <span class="badge warning">"Missing"</span>
+        }
+      }
+    </data_table.Table>
+    if rows.size > 10 { <data_table.Footer table={@table}/> }
+  </section>
+}
