@@ -4,7 +4,8 @@ import calls { Edit, Seen }
 import tasks
 import server/scenarios { Call, TestClient, power_loss, set_disk_fault, start, wait }
 import ../share/calendar { this_week }
-import ./account { joined }
+import ./account { joined, signed_in }
+import ./figures { figures_of, saving_call }
 import ./main { play }
 import ./tallies { Report, add_tally, open_workshop, report_of, tallies_seen_by }
 import ./weeks { closing_call }
@@ -87,5 +88,25 @@ test "the first to arrive wins, even before its change has reached the disk" {
     start([])
     expect race.is_closed() == (order[0] is :close)
     race.check_ending(replies)
+  })
+}
+
+test "when a save races a closing, the week has just the figures that the lead saw, or stays open" {
+  set_time_limit(3m)
+  first = each(0, 1)
+  play(() => {
+    (lea, admin) = (open_workshop(), signed_in("admin"))
+    racers = [
+      lea.new_call(closing_call(lea)),
+      admin.new_call(saving_call(admin, "North", [("Mugs", 7)], week: this_week)),
+    ]
+
+    statuses = simulate(only: [], () => {
+      tasks.map_index(2, at => racers[(first + at) % 2].send().status())
+    })
+
+    is_closed = lea.send(Server.weeks.summary(this_week)).closing is not none
+    expect (statuses[first], statuses[1 - first]) == if is_closed { (200, 403) } else { (400, 200) }
+    expect figures_of(lea, "North", week: this_week).is_empty() == is_closed
   })
 }

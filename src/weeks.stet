@@ -7,6 +7,7 @@ import ../share/calendar { Week, week_name, weeks_after }
 import ./access
 import ./account
 import ./counts { Count }
+import ./figures
 import ./roles { Role }
 import ./state { Report, State, Tally }
 
@@ -14,7 +15,16 @@ import ./state { Report, State, Tally }
 // the sums alone makes them look again. The time of the last change wouldn't do, since a clock can
 // be set back. Checkers get the fingerprint too, and could try guesses against it, so it's of just
 // the tallies that the user may see.
-pub data Totals { week: Week, tallies: Int, count: Count?, fingerprint: Text }
+pub data Totals {
+  week: Week,
+  tallies: Int,
+  count: Count?,
+  fingerprint: Text,
+  figures: FigureTotals,
+}
+
+// The week is complete if none is `missing`.
+pub data FigureTotals { entered: Int, missing: Int, fingerprint: Text }
 
 pub data Closing { lead: Text, at: Moment }
 pub data Summary { totals: Totals, closing: Closing?, this_week: Week, may_close: Bool }
@@ -39,7 +49,20 @@ fn totals_of(db: State, user: User, week: Week) -> Totals {
     if access.read_tally(user, stored) is some(tally) { add_to_hash(edit hash, id, tally) }
   }
 
-  Totals { week, tallies, count, fingerprint: hash.digest().hex(16) }
+  fingerprint = hash.digest().hex(16)
+  Totals { week, tallies, count, fingerprint, figures: figure_totals_of(db, user, week) }
+}
+
+fn figure_totals_of(db: State, user: User, week: Week) -> FigureTotals {
+  var entered = 0, hash = xxh.Xxh64()
+  for row in db.figures.all().under(week) {
+    (_, line_id, product_id) = row.key()
+    entered += 1
+    hash.add("{line_id} {product_id} {row.value()};")
+  }
+
+  missing = figures.missing(db, user, week).size
+  FigureTotals { entered, missing, fingerprint: hash.digest().hex(16) }
 }
 
 // The id stands for what never changes: the checker, the time of the report and what it first said.
@@ -61,13 +84,14 @@ export query summary(user: User, db: State, now: Now, zone: ServerZone, week: We
   summary_of(db, user, week else this_week, this_week)
 }
 
-// Gives each week that has tallies or is closed, and all from the earliest of those through the
-// current one, with the latest first.
+// Gives each week that has tallies or figures or is closed, and all from the earliest of those
+// through the current one, with the latest first.
 export query list(user: User, db: State, now: Now, zone: ServerZone) -> List<Summary> {
   this_week = current(now, zone)
   var listed = Set.of(db.closings.all().keys())
   listed.add(this_week)
   for row in db.tallies.all() { listed.add(row.key().0) }
+  for row in db.figures.all() { listed.add(row.key().0) }
 
   earliest = listed.into_list().min() else panic("the current week is listed")
   var back = 1
@@ -100,9 +124,12 @@ export mutation close(user: User, edit db: State, now: Now, zone: ServerZone, se
     fail calls.invalid("{week_name(week)} has already been closed.")
   }
 
+  totals = totals_of(db, user, week)
+  has_same_figures = totals.figures.fingerprint == seen.value.figures.fingerprint
+  changed = if has_same_figures { "tallies" } else { "figures" }
   seen.check_unchanged(
-    totals_of(db, user, week),
-    message: "The week's tallies have just changed. Look them over, and then close it.",
+    totals,
+    message: "The week's {changed} have just changed. Look them over, and then close it.",
   )
 
   db.closings.insert(week, state.Closing { lead_id: user.id, at: now })

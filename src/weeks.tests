@@ -5,6 +5,7 @@ import zone
 import server/scenarios { TestClient, kill, move_clock, start, wait }
 import ../share/calendar { last_week, next_week, this_week, week_of }
 import ./account { joined, signed_in }
+import ./figures { sampled_workshop, saving_call, set_figure }
 import ./main { play }
 import ./reporting { amend_by_form, fill_in, table_rows }
 import ./tallies { add_tally, amend_faulty, open_workshop, report_of, tallies_seen_by }
@@ -227,6 +228,62 @@ test "whatever checkers do, a closing works just if the lead's sheet is as it wa
     }
 
     lea.send((looks.first_where(look => look.0 == latest) else never).1)
+  })
+}
+
+test "a week isn't closed over figures that the lead hasn't seen, even if their sum is the same"
+    with test_tabs {
+  (delay, refusal) =
+    each((0s, "The week's figures have just changed."), (15s, "has changed since you opened it."))
+  address = each("/weeks", "/tallies?week={last_week}", "/made?week={last_week}")
+  play(() => {
+    (tab, admin) = (sampled_workshop().open_tab(address), signed_in("admin"))
+    tab.click("Close Week 8")
+    expect not tab.has_text(css("dialog"), "missing")
+    admin.send(saving_call(admin, "North", [("Mugs", 8000), ("Teapots", 2000)]))
+    wait(delay)
+    tab.click("Close it for good")
+    expect tab.has_text(css("body"), refusal)
+    expect admin.send(Server.weeks.summary(last_week)).closing is none
+
+    tab.click("Close Week 8")
+    tab.click("Close it for good")
+    expect admin.send(Server.weeks.summary(last_week)).closing is not none
+  })
+}
+
+test "nor over a figure that's moved to another line or product, though another week's may change" {
+  (line, product) = each(("East", "Mugs"), ("North", "Vases"))
+  play(() => {
+    lea = open_workshop()
+    set_figure(lea, "North", "Mugs", 0)
+    (closing, other) = (closing_call(lea, week: last_week), closing_call(lea))
+    set_figure(lea, "North", "Mugs", none)
+    set_figure(lea, line, product, 0)
+    expect lea.send(closing) fails e and e.code == "changed_elsewhere"
+    lea.send(other)
+  })
+}
+
+test "Weeks shows which weeks lack figures, and so does the warning on closing one" with test_tabs {
+  play(() => {
+    lea = sampled_workshop()
+    for _ in 0..2 { add_tally(lea, "North", "Mugs", 50, 14) }
+    set_figure(lea, "South", "Mugs", 8000, week: this_week)
+    set_figure(lea, "East", "Vases", 0, week: week_of("2027-02-08"))
+    tab = lea.open_tab("/weeks")
+    expect table_rows(tab, 1) == ["Week 9", "Week 8", "Week 7", "Week 6"]
+    expect tab.texts(css("tbody td:nth-child(8)")) == ["1 missing", "Complete", "–", "Complete"]
+
+    tab.click("Close Week 9")
+    expect tab.has_text(
+      css("dialog"),
+      "1 figure is missing, so it will never count by pieces made.",
+    )
+    tab.click("Close it for good")
+    tab.click("1 missing")
+    expect tab.has_text(css(".alert"), "This week's figures are final.")
+    expect table_rows(tab, 3) == ["North | Mugs | Missing", "South | Mugs | 8,000"]
   })
 }
 

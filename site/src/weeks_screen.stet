@@ -19,6 +19,7 @@ view WeeksScreen() at "/weeks" in Shell {
     column("totals.count.faulty", "Faulty", hidden: layout.is_tablet),
     column("rate", "Raw rate", numeric: true, has_data: false),
     column("status", "Status", has_data: false),
+    column("figures", "Figures", has_data: false),
     data_table.actions_column("Closing", width: 150),
   ]
   live table = data_table.table(@summaries, summary => "{summary.totals.week}", @columns)
@@ -27,7 +28,7 @@ view WeeksScreen() at "/weeks" in Shell {
   <header>
     <hgroup>
       <h1>"Weeks"</h1>
-      <p>"Once a quality lead closes a week, its tallies are final."</p>
+      <p>"Once a quality lead closes a week, its tallies and figures are final."</p>
     </hgroup>
   </header>
   <data_table.Table table={@table} label="Weeks">
@@ -37,11 +38,12 @@ view WeeksScreen() at "/weeks" in Shell {
 }
 
 view WeekCell(summary: Summary, field: Str) {
-  Totals { week, tallies, count, .. } = summary.totals
+  Totals { week, tallies, count, figures, .. } = summary.totals
 
   // A link to the current week doesn't name it, so that its screen goes on following the calendar.
   is_current = week == summary.this_week
   tallies_link: Href = if is_current { "/tallies" } else { "/tallies?week={week}" }
+  figures_link: Href = if is_current { "/made" } else { "/made?week={week}" }
   compare_link: Href = if is_current { "/?weeks=1" } else { "/?through={week}&weeks=1" }
 
   match field {
@@ -59,6 +61,13 @@ view WeekCell(summary: Summary, field: Str) {
       <span class="status">{closing_text(closing)}</span>
     } else {
       <span class="status success">"Open"</span>
+    }
+    "figures" => if figures.missing > 0 {
+      <a class="warning" href={figures_link}>"{figures.missing.with_commas()} missing"</a>
+    } else if figures.entered > 0 {
+      <a href={figures_link}>"Complete"</a>
+    } else {
+      "–"
     }
     else => if summary.may_close { <CloseButton summary={summary} class="small"/> }
   }
@@ -90,7 +99,13 @@ pub view CloseButton(summary: Summary, ...button) {
 }
 
 fn closing_warning(summary: Summary) -> Text {
-  Totals { week, tallies, .. } = summary.totals
+  Totals { week, tallies, figures, .. } = summary.totals
   opening = if week < summary.this_week { "" } else { "This week isn't over yet. " }
-  "{opening}It has {tallies.with_noun("tally", "tallies")}. Nobody will be able to add, amend or withdraw one for {dates_text(week, week)}, and a week can't be reopened."
+  lack = if figures.missing == 0 {
+    ""
+  } else {
+    " {figures.missing.with_noun("figure is", "figures are")} missing, so it will never count by pieces made."
+  }
+
+  "{opening}It has {tallies.with_noun("tally", "tallies")}. Nobody will be able to add, amend or withdraw one for {dates_text(week, week)}, or change its figures, and a week can't be reopened.{lack}"
 }
