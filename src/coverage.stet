@@ -3,9 +3,12 @@ import server/backend { User }
 import ../share/calendar { Week }
 import ./catalog { Entry }
 import ./pooling
-import ./state { State }
+import ./state { Figure, State }
 
-pub data Gap { line: Entry, products: List<Entry> }
+pub data Unchecked { product: Entry, figure: Figure? }
+
+// It leaves out the products whose figure says that they weren't made.
+pub data Gap { line: Entry, products: List<Unchecked> }
 
 export query gaps(user: User, db: State, week: Week) -> List<Gap> {
   pool = pooling.pool_of_weeks(db, user, [week])
@@ -13,7 +16,9 @@ export query gaps(user: User, db: State, week: Week) -> List<Gap> {
   in_use(db, :line)
     .map(line => Gap {
       line,
-      products: products.filter(it => pool.get(line.name, it.name) is none),
+      products: products.filter(it => pool.get(line.name, it.name) is none)
+        .map(product => Unchecked { product, figure: db.figures.get((week, line.id, product.id)) })
+        .filter(it => it.figure != 0),
     })
     .filter(gap => not gap.products.is_empty())
 }

@@ -4,6 +4,7 @@ import server/scenarios { wait }
 import ../share/calendar { last_week }
 import ./account { joined }
 import ./catalog { entry_id }
+import ./figures { sampled_workshop, set_figure }
 import ./main { play }
 import ./tallies { add_tally, open_workshop, tallies_seen_by }
 
@@ -179,5 +180,20 @@ test "a checker picks something that nobody has checked this week, and it leaves
     tab.type("Faulty pieces", "2")
     tab.click("Add tally")
     expect tab.texts(gaps) == ["South", "Mugs", "Teapots"]
+  })
+}
+
+test "what's still to check has that week's figures, and leaves out what wasn't made" {
+  play(() => {
+    lea = sampled_workshop()
+    lea.send(Server.catalog.set_retired(entry_id(lea, "East"), true))
+    set_figure(lea, "North", "Vases", 10_000)
+    set_figure(lea, "South", "Vases", 0)
+    tab = joined("ann").open_tab("/tallies")
+    gaps = css("#gaps strong, #gaps button")
+    expect tab.texts(gaps)
+      == ["North", "Mugs", "Teapots", "Vases", "South", "Mugs", "Teapots", "Vases"]
+    tab.click("A week earlier")
+    expect tab.texts(gaps) == ["North", "Vases (10,000 made)"]
   })
 }

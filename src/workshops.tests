@@ -7,6 +7,7 @@ import ../share/calendar { Week, last_week, this_week, week_of }
 import ./comparison
 import ./counts { Count }
 import ./coverage
+import ./figures
 import ./state { Amendment, Closing, Entry, Kind, Report, State, Tally }
 import ./tallies
 import ./weeks
@@ -25,7 +26,27 @@ data Secrets { checker: Name = :a, note: Name = :a, hour: Few = 0, amended_at_ho
 data Batch { age: Age, line: Name, product: Name, good: Few, bad: Few, secrets: Secrets }
   where good + bad > 0
 
-data Workshop { batches: List<Batch>, retired: List<(Kind, Name)>, closed: List<Age> }
+// A later one takes the place of an earlier one for the same week, line and product.
+data Made { age: Age, line: Name, product: Name, dozens: Few }
+
+data Workshop {
+  batches: List<Batch>,
+  made: List<Made>,
+  retired: List<(Kind, Name)>,
+  closed: List<Age>,
+}
+
+fn Workshop.figure(self, age: Int, line: Name, product: Name) -> Int? {
+  @made
+    .last_where(it => (it.age, it.line, it.product) == (age, line, product))
+    .map(it => 12 * it.dozens)
+}
+
+// Each line and product that has a tally in that week, and no figure.
+fn Workshop.missing(self, age: Int) -> List<(Name, Name)> {
+  tallied = @batches.filter(it => it.age == age).map(it => (it.line, it.product))
+  Set.of(tallied).into_list().filter(((line, product)) => @figure(age, line, product) is none)
+}
 
 fn id_of(kind: Kind, name: Name) -> Text { "{kind.name} {name.name}" }
 
@@ -56,6 +77,11 @@ fn Workshop.saved(self) -> State {
     tally =
       Private(checker.name, Tally { report, reported_at: Moment.epoch() + 1h * hour, amendment })
     db.tallies.insert((recent_weeks[batch.age], "{id}"), tally)
+  }
+
+  for it in @made {
+    key = (recent_weeks[it.age], id_of(:line, it.line), id_of(:product, it.product))
+    db.figures.put(key, 12 * it.dozens)
   }
 
   for age in @closed {
@@ -103,7 +129,7 @@ test "Compare counts each week whose tallies can change, and Weeks skips none" (
   expect comparison.overview(bo, db, now, utc(), this_week, 3, []).period.open_weeks
     == [0, 1, 2].count(age => (age >= today or tallied.has(age)) and not workshop.closed.has(age))
 
-  used = tallied + workshop.closed + [today]
+  used = tallied + workshop.made.map(it => it.age) + workshop.closed + [today]
   listed = [0, 1, 2].filter(age => used.has(age) or used.any(older => today < age < older))
   expect weeks.list(bo, db, now, utc()).map(it => it.totals.week)
     == listed.map(age => recent_weeks[age])
@@ -117,16 +143,19 @@ test "any week's totals, and what's still to check in it, agree with its tallies
   batches = workshop.batches.filter(it => it.age == age)
   totals = weeks.summary(bo, db, this_week.start_of_day(), utc(), week).totals
   expect totals.tallies == batches.size and totals.count == total_of(batches)
+  expect totals.figures.missing == workshop.missing(age).size
 
   gaps = coverage.gaps(bo, db, week)
   for line in Name.all {
     for product in Name.all {
       is_retired = workshop.retired.has((:line, line)) or workshop.retired.has((:product, product))
       is_checked = batches.any(it => it.line == line and it.product == product)
-      is_listed = gaps.any(
-        gap => gap.line.name == line.name and gap.products.any(it => it.name == product.name)
-      )
-      expect is_listed == not (is_retired or is_checked)
+      figure = workshop.figure(age, line, product)
+      listed = gaps
+        .filter(gap => gap.line.name == line.name)
+        .flat_map(gap => gap.products.filter(it => it.product.name == product.name))
+      expect listed.size == Int(not (is_retired or is_checked or figure == 0))
+      expect listed.all(it => it.figure == figure)
     }
   }
 }
@@ -146,6 +175,7 @@ test "what a checker is sent depends on nothing about others' tallies but what's
       weeks.summary(bo, db, now, utc(), none),
       tallies.sheet(bo, db, now, utc(), none),
       coverage.gaps(bo, db, this_week),
+      figures.sheet(bo, db, now, utc(), none),
       comparison.overview(bo, db, now, utc(), none, 3, []),
     )
   )

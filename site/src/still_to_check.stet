@@ -7,7 +7,7 @@ pub view StillToCheck(gaps: [Gap], on.pick: (Entry, Entry)) {
     <h2>"Still to check"</h2>
     <p class="muted">
       if gaps.is_empty() {
-        "Nothing. Every product has been checked on every line."
+        "Nothing. Every product has been checked on every line, or wasn't made there."
       } else {
         "A product only counts in the fair rates once it's been checked on every compared line."
       }
@@ -17,13 +17,15 @@ pub view StillToCheck(gaps: [Gap], on.pick: (Entry, Entry)) {
         <li>
           <strong>{gap.line.name}</strong>
           <div class="row">
-            for product in gap.products {
+            for it in gap.products key it.product.id {
+              product = it.product
+              made = it.figure.map(figure => " ({figure.with_commas()} made)") else ""
               <button
                 class="small"
-                aria-label="Check {product.name} on {gap.line.name}"
+                aria-label="Check {product.name} on {gap.line.name}{made}"
                 on.click={on.pick((gap.line, product))}
               >
-                {product.name}
+                "{product.name}{made}"
               </button>
             }
           </div>
