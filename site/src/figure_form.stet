@@ -13,6 +13,7 @@ pub view FigureDialog(week: Week, line: Entry, on.close) {
 
   <dialog.AlertDialog aria-label="Figures for {line.name}" on.close={on.close()}>
     // Typing that came back after a reload would have lost the figure that it was meant to replace.
+    // allow(unchecked-edit): each field is sent with the figure that was seen, which the server checks
     <form
       data-never-store=""
       on.submit={
@@ -56,7 +57,9 @@ view FigureField(at: Int, slot: Slot, seen: Figure?, on.input, on.overrule) {
     <label>
       <span>
         {slot.product}
-        if slot.has_tally and slot.figure is none { " " <span class="badge warning">"Missing"</span> }
+        if slot.has_tally and slot.figure is none {
+          " " <span class="badge warning">"Missing"</span>
+        }
       </span>
       <input
         name="changes[{at}].typed"

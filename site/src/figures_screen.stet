@@ -1,6 +1,6 @@
 // One week's figures of pieces made, which everyone sees and a lead enters.
-import extra/data_table { column }
 import icons { Icon }
+import extra/data_table { column }
 import ../../share/calendar { Week, week_name }
 import ../../src/catalog { Entry }
 import ../../src/figures { Row }
