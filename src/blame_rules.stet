@@ -1,5 +1,5 @@
 // Which product is to blame for a reversal, as NOTES.md gives the rule. Only claims use this file.
-import ./counts { Count, Measure, Pool }
+import ./counts { Count, Pool }
 import ./fairness { Standing }
 import ./ratios { Ratio }
 
@@ -27,15 +27,15 @@ pub spec fn work_on(pool: Pool, product: Text, better: Standing, worse: Standing
 
   (ours, theirs) = (pool.cells.get((better.line, product)), pool.cells.get((worse.line, product)))
   checked = ours else try theirs
-  (examined, faulty) = (Measure.examined, Measure.faulty)
-  better_share = Ratio(examined.of(ours), better.count.examined)
+  better_share = Ratio(pool.checked_output_of((better.line, product)), better.checked_output)
   Work {
     product,
     better_share,
-    worse_share: Ratio(examined.of(theirs), worse.count.examined),
+    worse_share: Ratio(pool.checked_output_of((worse.line, product)), worse.checked_output),
     rate: checked.ratio(),
-    raw_gap: Ratio(faulty.of(ours), better.count.examined)
-      .minus(Ratio(faulty.of(theirs), worse.count.examined)),
+    raw_gap: pool.faults_of((better.line, product))
+      .per(better.checked_output)
+      .minus(pool.faults_of((worse.line, product)).per(worse.checked_output)),
     shortfall: better_share.times(checked.ratio().minus((theirs else checked).ratio())),
   }
 }
@@ -62,7 +62,7 @@ pub spec fn is_own_doing(all: [Work], better: Standing, worse: Standing) -> Bool
 }
 
 pub spec fn half_gap(better: Standing, worse: Standing) -> Ratio {
-  better.count.ratio().minus(worse.count.ratio()).times(Ratio(1, 2))
+  better.raw.value().minus(worse.raw.value()).times(Ratio(1, 2))
 }
 
 pub spec fn Work.has_greatest_shortfall(self, all: [Work]) -> Bool {

@@ -57,7 +57,7 @@ spec fn ProductCounts.is_true_of(self, pool: Pool, lines: [LineRates], mix: [Por
     and @is_in_mix == any portion in mix { portion.product == @product }
 }
 
-// No pair is sent without its caveat if most of either line's pieces were left out of the mix.
+// No pair is sent without its caveat if most of either line's output was left out of the mix.
 spec fn Overview.overstates_nothing(self, pool: Pool) -> Bool {
   every it in @reversals {
     it.covers_under_half
@@ -68,7 +68,7 @@ spec fn Overview.overstates_nothing(self, pool: Pool) -> Bool {
 
 spec fn is_mostly_left_out(pool: Pool, line: Text, mix: [Portion]) -> Bool {
   kept = fairness.own_pieces(pool, line, mix)
-  pool.sum_where(:examined, (it, _) => it == line) - kept > kept
+  pool.output_where((it, _) => it == line) - kept > kept
 }
 
 spec fn Overview.repeats_nothing(self) -> Bool {

@@ -1,4 +1,4 @@
-// Counts of examined and faulty pieces.
+// Counts of pieces that were made, examined and faulty.
 import ./fractions { Fraction }
 import ./ratios { Ratio }
 
@@ -33,8 +33,12 @@ pub fn Count.rate(self) -> Fraction {
 // The names of a line and a product.
 pub type Cell = (Text, Text)
 
-// Everyone's counts, added up for each line and product.
-pub type Pool { pub readonly cells: Map<Cell, Count> = Map() }
+// Everyone's counts, and the figures, added up for each line and product. To compare by pieces
+// examined, leave the figures out, and each output is then the pieces that were examined.
+pub type Pool {
+  pub readonly cells: Map<Cell, Count> = Map(),
+  pub readonly made: Map<Cell, Int> = Map(),
+}
 
 pub fn Pool.new() -> Pool { Pool {} }
 
@@ -45,6 +49,14 @@ pub fn Pool.add(edit self, line: Text, product: Text, count: Count) {
   }
 
   @cells[(line, product)] = count.plus(@get(line, product))
+}
+
+pub fn Pool.add_made(edit self, line: Text, product: Text, pieces: Int) {
+  claim every key: Cell {
+    @made_of(key) == (old self).made_of(key) + if key == (line, product) { pieces } else { 0 }
+  }
+
+  @made.get_or_insert((line, product), 0) += pieces
 }
 
 pub fn Pool.get(self, line: Text, product: Text) -> Count? { @cells.get((line, product)) }
@@ -96,6 +108,70 @@ fn Pool.total_where(self, is_wanted: fn(Str, Str) -> Bool) -> Count? {
   var total: Count? = none
   for key, count in @cells {
     if is_wanted(key.0, key.1) { total = count.plus(total) }
+  }
+
+  total
+}
+
+// ## Output
+
+pub type Output = Int where it >= 1
+
+pub spec fn Pool.made_of(self, cell: Cell) -> Int { @made.get(cell) else 0 }
+pub spec fn Pool.examined_of(self, cell: Cell) -> Int { Measure.examined.of(@cells.get(cell)) }
+pub spec fn Pool.output_of(self, cell: Cell) -> Int { max(@made_of(cell), @examined_of(cell)) }
+
+pub spec fn Pool.checked_output_of(self, cell: Cell) -> Int {
+  if @cells.has(cell) { @output_of(cell) } else { 0 }
+}
+
+// The faults in a checked output, at the rate that was found in it. There's no rate for one that
+// wasn't checked, so that adds neither faults nor, in `checked_output_of`, pieces.
+pub spec fn Pool.faults_of(self, cell: Cell) -> Ratio {
+  claim if @cells.get(cell) is some(count) {
+    result.equals(count.ratio().times(Ratio(@output_of(cell), 1)))
+  }
+
+  count = @cells.get(cell) else return Ratio(0, 1)
+  if @output_of(cell) == count.examined { return Ratio(count.faulty, 1) }
+  Ratio(count.faulty * @output_of(cell), count.examined)
+}
+
+// A total of outputs, checked or not, is the pieces that were examined and those that weren't.
+pub spec fn Pool.output_where(self, is_wanted: fn(Str, Str) -> Bool) -> Int {
+  @sum_where(:examined, is_wanted) + @made.entry_list().sum(it => {
+    if is_wanted(it.key.0, it.key.1) { max(it.value - @examined_of(it.key), 0) } else { 0 }
+  })
+}
+
+// A line's output of a product that was checked on it.
+pub data Checked { count: Count, output: Output }
+
+pub fn Pool.checked(self, line: Text, product: Text) -> Checked? {
+  claim result?.count == @cells.get((line, product))
+  claim (result?.output else 0) == @checked_output_of((line, product))
+
+  cell = (line, product)
+  count = try @cells.get(cell)
+  Checked { count, output: max(@made.get(cell) else 0, count.examined) }
+}
+
+pub fn Checked.faults(self) -> Fraction {
+  // A whole number keeps the sum of many short, which makes comparing by pieces examined quicker.
+  if @output == @count.examined { return Fraction(@count.faulty, 1) }
+  @count.rate().times(Fraction(@output, 1))
+}
+
+pub fn Pool.unexamined_on_line(self, line: Str) -> Int { @unexamined_where((it, _) => it == line) }
+
+pub fn Pool.unexamined_of_product(self, product: Str) -> Int {
+  @unexamined_where((_, it) => it == product)
+}
+
+fn Pool.unexamined_where(self, is_wanted: fn(Str, Str) -> Bool) -> Int {
+  var total = 0
+  for cell, made in @made {
+    if is_wanted(cell.0, cell.1) { total += max(made - (@cells.get(cell)?.examined else 0), 0) }
   }
 
   total

@@ -16,7 +16,8 @@ export query gaps(user: User, db: State, week: Week) -> List<Gap> {
   in_use(db, :line)
     .map(line => Gap {
       line,
-      products: products.filter(it => pool.get(line.name, it.name) is none)
+      products: products
+        .filter(it => pool.get(line.name, it.name) is none)
         .map(product => Unchecked { product, figure: db.figures.get((week, line.id, product.id)) })
         .filter(it => it.figure != 0),
     })

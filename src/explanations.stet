@@ -12,7 +12,7 @@ import ./reversals { reverses }
 pub data Side { line: Text, raw: F64, fair: F64, coverage: F64, share: F64, count: Count? }
 
 // `rate` is the product's on the better line, and `easier_rate` is as in `reversals.Cause`.
-// `covers_under_half` says that the mix covers under half of one line's pieces, or of both.
+// `covers_under_half` says that the mix covers under half of one line's output, or of both.
 pub data Reversal {
   better: Side,
   worse: Side,
@@ -90,7 +90,7 @@ spec fn Reversal.blames(
 
 spec fn Side.shows(self, standing: Standing, share: Ratio, count: Count?) -> Bool {
   @line == standing.line
-    and is_rounded_from(@raw, standing.count.ratio())
+    and is_rounded_from(@raw, standing.raw.value())
     and standing.fair is some(fair)
     and is_rounded_from(@fair, fair.value())
     and is_rounded_from(@coverage, standing.coverage.value())
@@ -100,7 +100,7 @@ spec fn Side.shows(self, standing: Standing, share: Ratio, count: Count?) -> Boo
 
 // The pair with the widest fair gap comes first, since it's the most misjudged.
 pub fn all_reversals(pool: Pool, products: [Text], found: Comparison) -> List<Reversal> {
-  proved require pool.has_only(products), every it in found.standings { it.has_total_from(pool) }
+  proved require every it in found.standings { it.has_raw_from(pool, products) }
   claim are_reversals_of(result, pool, products, found.standings)
   claim if found.standings.all_distinct(it => it.line) { result.all_distinct(it => it.lines()) }
 
@@ -132,7 +132,7 @@ fn explained(
   better: Standing,
   worse: Standing,
 ) -> Reversal {
-  proved require pool.has_only(products), better.has_total_from(pool), worse.has_total_from(pool)
+  proved require better.has_raw_from(pool, products), worse.has_raw_from(pool, products)
   proved require reverses(better, worse)
   claim result.explains(pool, products, better, worse)
   claim result.lines() == (better.line, worse.line)
@@ -163,7 +163,7 @@ fn side(standing: Standing, share: Fraction, count: Count?) -> Side {
   fair = standing.fair?.to_float() else panic("a line in a reversed pair has a fair rate")
   Side {
     line: standing.line,
-    raw: standing.count.rate().to_float(),
+    raw: standing.raw.to_float(),
     fair,
     coverage: standing.coverage.to_float(),
     share: share.to_float(),

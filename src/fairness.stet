@@ -3,19 +3,22 @@
 part proofs/fairness
 
 import ../share/sampling { few_pieces }
-import ./counts { Count, Measure, Pool }
+import ./counts { Checked, Count, Measure, Output, Pool }
 import ./fractions { Fraction }
 import ./ratios { Ratio }
 
-// One product's part of the mix. `count` is for the whole workshop, including any lines that aren't
-// being compared.
-pub data Portion { product: Text, count: Count }
+// One product's part of the mix. `count` and `output` are for the whole workshop, including any
+// lines that aren't being compared. The output is its weight.
+pub data Portion { product: Text, count: Count, output: Output }
 
-// `fair` is none if the compared lines have no product in common. `coverage` is the share of the
-// line's examined pieces that are of products in the mix.
+// `raw` is over `checked_output`, which is the line's output of the products that were checked on
+// it. `fair` is none if the compared lines have no product in common. `coverage` is the share of
+// all of the line's output that is of products in the mix.
 pub data Standing {
   line: Text,
   count: Count,
+  checked_output: Output,
+  raw: Fraction,
   fair: Fraction?,
   coverage: Fraction,
   scarce_share: Fraction?,
@@ -23,13 +26,27 @@ pub data Standing {
 
 pub spec fn Standing.has_total_from(self, pool: Pool) -> Bool { pool.is_line_total(@line, @count) }
 
+pub spec fn Standing.has_raw_from(self, pool: Pool, products: [Text]) -> Bool {
+  @checked_output == checked_output_of(pool, @line, products)
+    and @raw.value() == own_faults(pool, @line, products).per(@checked_output)
+}
+
+pub spec fn checked_output_of(pool: Pool, line: Text, products: [Text]) -> Int {
+  products.sum(product => pool.checked_output_of((line, product)))
+}
+
+pub spec fn own_faults(pool: Pool, line: Text, products: [Text]) -> Ratio {
+  last = products.last() else return Ratio(0, 1)
+  own_faults(pool, line, products[..products.size - 1]).plus(pool.faults_of((line, last)))
+}
+
 pub data Comparison { standings: List<Standing>, mix: List<Portion>, left_out: List<Text> }
 
 spec fn all_have_made(pool: Pool, lines: [Text], product: Text) -> Bool {
   lines.size > 0 and every line in lines { pool.cells.has((line, product)) }
 }
 
-// Compares `lines`, each of which has some count in the pool.
+// Compares `lines`, each of which has some count of `products` in the pool.
 pub fn compare(pool: Pool, lines: [Text], products: [Text]) -> Comparison {
   claim result.mix.map(it => it.product) == products.filter(it => all_have_made(pool, lines, it))
   claim result.left_out == products.filter(it => not all_have_made(pool, lines, it))
@@ -42,16 +59,23 @@ pub fn compare(pool: Pool, lines: [Text], products: [Text]) -> Comparison {
   // A raw count includes the products that are left out, and a weight the lines that aren't
   // compared.
   claim every it in result.standings { it.has_total_from(pool) }
+  claim every it in result.standings { it.has_raw_from(pool, products) }
   claim every it in result.mix { pool.is_product_total(it.product, it.count) }
+  claim every it in result.mix {
+    it.output == pool.output_where((_, name) => name == it.product)
+  }
+
   claim every it in result.standings {
-    it.coverage.value() == Ratio(own_pieces(pool, it.line, result.mix), it.count.examined)
+    whole = pool.output_where((name, _) => name == it.line)
+    it.coverage.value() == Ratio(own_pieces(pool, it.line, result.mix), whole)
   }
 
   var mix = List<Portion>(), left_out = List<Text>()
   for product in products {
     if not lines.is_empty() and lines.all(line => pool.get(line, product) is not none) {
       count = pool.product_total(product) else panic("a line has made it")
-      mix.push(Portion { product, count })
+      output = count.examined + pool.unexamined_of_product(product)
+      mix.push(Portion { product, count, output })
     } else {
       left_out.push(product)
     }
@@ -60,12 +84,15 @@ pub fn compare(pool: Pool, lines: [Text], products: [Text]) -> Comparison {
   var standings = List<Standing>()
   for line in lines {
     count = pool.line_total(line) else panic("a line with no tallies can't be compared")
-    covered = mix.sum(portion => own_count(pool, line, portion).examined)
+    covered = mix.sum(portion => own_work(pool, line, portion).output)
+    (faults, checked_output) = checked_work(pool, line, products)
     standings.push(Standing {
       line,
       count,
+      checked_output,
+      raw: faults.per(checked_output),
       fair: fair_rate(pool, line, mix),
-      coverage: Fraction(covered, count.examined),
+      coverage: Fraction(covered, count.examined + pool.unexamined_on_line(line)),
       scarce_share: scarce_share(pool, line, mix),
     })
   }
@@ -73,12 +100,32 @@ pub fn compare(pool: Pool, lines: [Text], products: [Text]) -> Comparison {
   Comparison { standings, mix, left_out }
 }
 
+// The faults in a line's output of the products that were checked on it, and the size of that
+// output.
+fn checked_work(pool: Pool, line: Text, products: [Text]) -> (Fraction, Int) {
+  claim result.0.value() == own_faults(pool, line, products)
+  claim result.1 == checked_output_of(pool, line, products)
+
+  var faults = Fraction(0, 1), output = 0
+  for product in products {
+    checked = pool.checked(line, product) else continue
+    faults = faults.plus(checked.faults())
+    output += checked.output
+  }
+
+  (faults, output)
+}
+
+fn own_work(pool: Pool, line: Text, portion: Portion) -> Checked {
+  pool.checked(line, portion.product) else panic("a compared line has made all of the mix")
+}
+
 fn own_count(pool: Pool, line: Text, portion: Portion) -> Count {
   pool.get(line, portion.product) else panic("a compared line has made all of the mix")
 }
 
 pub spec fn own_pieces(pool: Pool, line: Text, mix: [Portion]) -> Int {
-  mix.sum(portion => Measure.examined.of(pool.cells.get((line, portion.product))))
+  mix.sum(portion => pool.output_of((line, portion.product)))
 }
 
 pub spec fn has_made_all(pool: Pool, line: Text, mix: [Portion]) -> Bool {
@@ -91,7 +138,7 @@ pub spec fn own_rate(pool: Pool, line: Text, product: Text) -> Ratio {
   pool.cells[(line, product)].ratio()
 }
 
-pub spec fn pieces_in(mix: [Portion]) -> Int { mix.sum(portion => portion.count.examined) }
+pub spec fn pieces_in(mix: [Portion]) -> Int { mix.sum(portion => portion.output) }
 
 // The faults that a line would have had if it had made every piece of the mix, at its own rates.
 pub spec fn faults_given(pool: Pool, line: Text, mix: [Portion]) -> Ratio {
@@ -99,7 +146,7 @@ pub spec fn faults_given(pool: Pool, line: Text, mix: [Portion]) -> Ratio {
 
   last = mix.last() else return Ratio(0, 1)
   faults_given(pool, line, mix[..mix.size - 1])
-    .plus(own_rate(pool, line, last.product).times(Ratio(last.count.examined, 1)))
+    .plus(own_rate(pool, line, last.product).times(Ratio(last.output, 1)))
 }
 
 // Averages a line's own rates, with each product weighted by its part of the mix.
@@ -128,10 +175,10 @@ pub fn fair_rate(pool: Pool, line: Text, mix: [Portion]) -> Fraction? {
     }
 
     own = try pool.get(line, portion.product)
-    expected_faults = expected_faults.plus(own.rate().times(Fraction(portion.count.examined, 1)))
+    expected_faults = expected_faults.plus(own.rate().times(Fraction(portion.output, 1)))
   }
 
-  expected_faults.times(Fraction(1, mix.sum(portion => portion.count.examined)))
+  expected_faults.times(Fraction(1, mix.sum(portion => portion.output)))
 }
 
 // The share of the mix whose products have few pieces on this line, or none if no product has.
@@ -141,17 +188,17 @@ pub fn scarce_share(pool: Pool, line: Text, mix: [Portion]) -> Fraction? {
 
   scarce = mix.filter(portion => own_count(pool, line, portion).examined < few_pieces)
   if scarce.is_empty() { return none }
-  Fraction(scarce.sum(it => it.count.examined), mix.sum(it => it.count.examined))
+  Fraction(scarce.sum(it => it.output), mix.sum(it => it.output))
 }
 
 // Estimates how far apart the fair rates of two equally good lines could be, 19 times out of 20,
 // from nothing but the luck of which pieces were examined.
 pub fn chance_gap(pool: Pool, lines: [Text; 2], mix: [Portion]) -> F64 {
-  pieces = F64(mix.sum(portion => portion.count.examined))
+  pieces = F64(mix.sum(portion => portion.output))
   var variance = 0.0
   for line in lines {
     for portion in mix {
-      weight = F64(portion.count.examined) / pieces
+      weight = F64(portion.output) / pieces
       variance += weight * weight * variance_of(own_count(pool, line, portion))
     }
   }

@@ -112,3 +112,79 @@ test "raw and fair rates match a plain model" (grid: Grid, is_first_compared: Bo
     expect if pieces == 0 { fair is none } else { is_exactly(fair, faults, pieces) }
   }
 }
+
+// ## By pieces made
+
+// Each row has a line, a product, and the pieces that were made.
+pub fn with_figures(take pool: Pool, rows: [(Str, Str, Int)]) -> Pool {
+  var whole = pool
+  for (line, product, made) in rows { whole.add_made(line, product, made) }
+  whole
+}
+
+test "chance goes by the pieces examined, with the weights of those that were made" {
+  counted = pool_of([
+    ("North", "Mugs", 98, 0), ("North", "Vases", 8, 0),
+    ("South", "Mugs", 98, 19), ("South", "Vases", 48, 24),
+  ])
+  pool = with_figures(counted, [("North", "Mugs", 902), ("South", "Vases", 2992)])
+  mix = compare(pool, ["North", "South"], ["Mugs", "Vases"]).mix
+
+  // That's 1.96 × √((1/4)² × (0.000099 + 0.0016) + (3/4)² × (0.009 + 0.005)).
+  expect chance_gap(pool, ["North", "South"], mix).to_fixed(4) == "0.1751"
+}
+
+// The figures that go with a Grid. They're often more than was examined, and sometimes fewer.
+type Made = Int where 0 <= it <= 30
+pub type Figures = [[Made; 3]; 3]
+
+pub fn pool_with_figures(grid: Grid, figures: Figures) -> Pool {
+  var pool = pool_of_grid(grid)
+  for line, row in figures {
+    for product, made in row { pool.add_made("{line}", "{product}", made) }
+  }
+
+  pool
+}
+
+// A plain model of a line's rates, weighted by `weights` and with the unchecked ones skipped, as a
+// numerator and a denominator.
+pub fn model_average(rates: [Pieces], weights: [Int]) -> (Int, Int) {
+  checked = [0, 1, 2].filter(product => rates[product].size() > 0)
+  (
+    checked.sum(it => common_multiple / rates[it].size() * rates[it].bad * weights[it]),
+    checked.sum(it => common_multiple * weights[it]),
+  )
+}
+
+pub fn model_outputs(grid: Grid, figures: Figures, line: Int) -> List<Int> {
+  [0, 1, 2].map(product => max(Int(figures[line][product]), grid[line][product].size()))
+}
+
+test "by pieces made, the rates, weights and coverages match a plain model" (
+  grid: Grid,
+  figures: Figures,
+  is_first_compared: Bool,
+) {
+  lines = busy_lines(grid).filter(line => line > 0 or is_first_compared)
+  found = compare(pool_with_figures(grid, figures), lines.map(line => names[line]), names)
+  mix = [0, 1, 2].filter(it => lines.size > 0 and lines.all(line => grid[line][it].size() > 0))
+  weights = [0, 1, 2].map(product => {
+    if mix.has(product) {
+      [0, 1, 2].sum(it => model_outputs(grid, figures, it)[product])
+    } else {
+      0
+    }
+  })
+
+  expect found.mix.map(it => Int(it.output)) == mix.map(product => weights[product])
+  for at, line in lines {
+    Standing { raw, fair, coverage, .. } = found.standings[at]
+    outputs = model_outputs(grid, figures, line)
+    (raw_faults, raw_pieces) = model_average(grid[line], outputs)
+    expect is_exactly(raw, raw_faults, raw_pieces)
+    (faults, pieces) = model_average(grid[line], weights)
+    expect if mix.is_empty() { fair is none } else { is_exactly(fair, faults, pieces) }
+    expect is_exactly(coverage, mix.sum(product => outputs[product]), outputs.sum())
+  }
+}

@@ -48,6 +48,13 @@ pub fn Fraction.times(self, other: Fraction) -> Fraction {
   Fraction { top: @top.mul(other.top), bottom: @bottom.mul(other.bottom) }
 }
 
+pub fn Fraction.per(self, pieces: Int) -> Fraction {
+  require pieces > 0
+  claim result.value() == @value().per(pieces)
+
+  Fraction { top: @top, bottom: @bottom.mul_int(pieces) }
+}
+
 // Returns none unless the divisor is above zero.
 pub fn Fraction.over(self, divisor: Fraction) -> Fraction? {
   claim (result is none) == (divisor.sign() <= 0)

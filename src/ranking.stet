@@ -36,8 +36,8 @@ pub spec fn LineRates.shows(self, standing: Standing, all: [Standing]) -> Bool {
   @name == standing.line
     and @count == standing.count
     and is_rounded_from(@coverage, standing.coverage.value())
-    and is_rounded_from(@raw.rate, standing.count.ratio())
-    and @raw.place == place_among(all.map(it => it.count.ratio()), standing.count.ratio())
+    and is_rounded_from(@raw.rate, standing.raw.value())
+    and @raw.place == place_among(all.map(it => it.raw.value()), standing.raw.value())
     and match standing.fair {
       some(rate) => @fair is some(fair)
         and is_rounded_from(fair.rate, rate.value())
@@ -57,14 +57,14 @@ spec fn place_among(rates: [Ratio], rate: Ratio) -> Int {
 pub fn ranked(standings: [Standing]) -> List<LineRates> {
   claim is_ranking_of(result, standings)
 
-  raw_rates = standings.map(it => it.count.rate())
+  raw_rates = standings.map(it => it.raw)
   fair_rates = standings.filter_map(it => it.fair)
-  prove raw_rates.map(it => it.value()) == standings.map(it => it.count.ratio())
+  prove raw_rates.map(it => it.value()) == standings.map(it => it.raw.value())
   prove fair_rates.map(it => it.value()) == standings.filter_map(it => it.fair?.value())
   lines = standings.map(it => LineRates {
     name: it.line,
     count: it.count,
-    raw: placed(it.count.rate(), raw_rates),
+    raw: placed(it.raw, raw_rates),
     fair: it.fair.map(rate => placed(rate, fair_rates)),
     coverage: it.coverage.to_float(),
     scarce_share: it.scarce_share?.to_float(),

@@ -25,6 +25,12 @@ pub spec fn Ratio.times(self, other: Ratio) -> Ratio {
   Ratio(@top * other.top, @bottom * other.bottom)
 }
 
+pub spec fn Ratio.per(self, pieces: Int) -> Ratio {
+  require pieces > 0
+
+  Ratio(@top, @bottom * pieces)
+}
+
 pub spec fn Ratio.over(self, divisor: Ratio) -> Ratio {
   require divisor.top > 0
 

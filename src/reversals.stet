@@ -2,7 +2,7 @@
 part proofs/reversals
 
 import ./blame_rules { Work, all_work, has_harder_work, rate_instead, went_badly }
-import ./counts { Count, Pool }
+import ./counts { Checked, Pool }
 import ./fairness { Standing }
 import ./fractions { Fraction, Score }
 
@@ -42,10 +42,10 @@ pub spec fn is_reversed_at(standings: [Standing], i: Int, j: Int) -> Bool {
 }
 
 pub spec fn reverses(better: Standing, worse: Standing) -> Bool {
-  looks_worse(better.count, worse.count) and is_fairly_better(better, worse)
+  looks_worse(better, worse) and is_fairly_better(better, worse)
 }
 
-spec fn looks_worse(a: Count, b: Count) -> Bool { a.faulty * b.examined > b.faulty * a.examined }
+spec fn looks_worse(a: Standing, b: Standing) -> Bool { b.raw.value().is_below(a.raw.value()) }
 
 spec fn is_fairly_better(a: Standing, b: Standing) -> Bool {
   a.fair is some(x)
@@ -58,12 +58,12 @@ fn is_reversed(better: Standing, worse: Standing) -> Bool {
 
   lower = better.fair else return false
   higher = worse.fair else return false
-  worse.count.rate().is_below(better.count.rate()) and lower.is_below(higher)
+  worse.raw.is_below(better.raw) and lower.is_below(higher)
 }
 
-// How one product figures in a pair's work. A share is the part of a line's pieces that were this
-// product. `rate` is the better line's own, since only its own faults can make it look bad, or the
-// other's if it wasn't checked there. `raw_gap` is what the product's faults add to the better
+// How one product figures in a pair's work. A share is the part of a line's checked output that was
+// this product. `rate` is the better line's own, since only its own faults can make it look bad, or
+// the other's if it wasn't checked there. `raw_gap` is what the product's faults add to the better
 // line's raw rate, less what they add to the other's. `shortfall` is how much lower that raw rate
 // would be if it had made the product as well as the other did, or zero unless both have made it.
 pub data Load {
@@ -96,8 +96,8 @@ pub data Cause { culprit: Load, easier_rate: Fraction? }
 // There's always a product to name, so the panic here can't be reached.
 pub fn cause(pool: Pool, products: [Text], better: Standing, worse: Standing) -> Cause {
   spec all = all_work(pool, products, better, worse)
-  proved require pool.has_only(products), better.has_total_from(pool), worse.has_total_from(pool)
-  proved require looks_worse(better.count, worse.count)
+  proved require better.has_raw_from(pool, products), worse.has_raw_from(pool, products)
+  proved require looks_worse(better, worse)
   claim all.has(result.culprit.value())
   claim result.culprit.value().is_to_blame(result.easier_rate?.value(), all, better, worse)
   claim went_badly(
@@ -136,19 +136,22 @@ fn loads_of(pool: Pool, products: [Text], better: Standing, worse: Standing) -> 
 fn load_of(pool: Pool, product: Text, better: Standing, worse: Standing) -> Load? {
   claim result?.value() == blame_rules.work_on(pool, product, better, worse)
 
-  (ours, theirs) = (pool.get(better.line, product), pool.get(worse.line, product))
+  (ours, theirs) = (pool.checked(better.line, product), pool.checked(worse.line, product))
   checked = ours else try theirs
-  (our_pieces, their_pieces) = (better.count.examined, worse.count.examined)
-  better_share = Fraction(ours?.examined else 0, our_pieces)
+  rate = checked.count.rate()
+  better_share = Fraction(ours?.output else 0, better.checked_output)
   Load {
     product,
     better_share,
-    worse_share: Fraction(theirs?.examined else 0, their_pieces),
-    rate: checked.rate(),
-    raw_gap: Fraction(ours?.faulty else 0, our_pieces)
-      .minus(Fraction(theirs?.faulty else 0, their_pieces)),
-    shortfall: better_share.times(checked.rate().minus((theirs else checked).rate())),
+    worse_share: Fraction(theirs?.output else 0, worse.checked_output),
+    rate,
+    raw_gap: part_of_raw_rate(ours, better).minus(part_of_raw_rate(theirs, worse)),
+    shortfall: better_share.times(rate.minus((theirs else checked).count.rate())),
   }
+}
+
+fn part_of_raw_rate(own: Checked?, standing: Standing) -> Fraction {
+  (own?.faults() else Fraction(0, 1)).per(standing.checked_output)
 }
 
 // If over half of the raw gap comes from making products worse than the other line does, this finds
@@ -156,7 +159,7 @@ fn load_of(pool: Pool, product: Text, better: Standing, worse: Standing) -> Load
 // harder work, which mustn't be taken for the reason.
 fn badly_made(loads: [Load], better: Standing, worse: Standing) -> Load? {
   spec all = values_of(loads)
-  proved require looks_worse(better.count, worse.count)
+  proved require looks_worse(better, worse)
   claim (result is not none) == blame_rules.is_own_doing(all, better, worse)
   claim if result is some(load) {
     all.has(load.value()) and load.value().has_greatest_shortfall(all)
@@ -169,7 +172,7 @@ fn badly_made(loads: [Load], better: Standing, worse: Standing) -> Load? {
     total = total.plus(load.shortfall)
   }
 
-  half_gap = better.count.rate().minus(worse.count.rate()).times(Fraction(1, 2))
+  half_gap = better.raw.minus(worse.raw).times(Fraction(1, 2))
   if not half_gap.is_below(total) { return none }
   loads[try fractions.find_greatest(loads.map(load => load.shortfall))]
 }

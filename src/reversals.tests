@@ -1,6 +1,7 @@
+import ./counts { Count }
 import ./fairness {
-  Grid, Pieces, busy_lines, common_multiple, compare, is_exactly, model_rate, names, pool_of,
-  pool_of_grid,
+  Figures, Grid, Pieces, busy_lines, common_multiple, compare, is_exactly, model_outputs,
+  model_rate, names, pool_of, pool_of_grid, pool_with_figures,
 }
 
 const products: List<Text> = ["Bowls", "Mugs", "Teapots", "Vases"]
@@ -166,6 +167,39 @@ test "harder work is the reason only if it would have cost the other line at lea
         it => grid[a][it].bad * grid[b][it].size() > grid[b][it].bad * grid[a][it].size()
       )
       expect is_excused or is_worse_at_some
+    }
+  }
+}
+
+// If a line had examined all of its output, and found the same rates, that would be its raw rate,
+// its shares and its faults by pieces examined.
+test "by pieces made, the product to blame is as if every checked output had been examined whole" (
+  grid: Grid,
+  figures: Figures,
+) {
+  (pool, lines) = (pool_with_figures(grid, figures), busy_lines(grid))
+  var whole = Pool()
+  for line in lines {
+    for product, output in model_outputs(grid, figures, line) {
+      sample = grid[line][product]
+      if sample.size() == 0 { continue }
+      examined = output * common_multiple
+      faulty = examined / sample.size() * sample.bad
+      whole.add(names[line], names[product], Count { examined, faulty })
+    }
+  }
+
+  by_made = compare(pool, lines.map(line => names[line]), names).standings
+  by_whole = compare(whole, lines.map(line => names[line]), names).standings
+  for i in 0..lines.size {
+    for j in 0..lines.size {
+      if not by_whole[j].raw.is_below(by_whole[i].raw) { continue }
+      found = cause(pool, names, by_made[i], by_made[j])
+      expected = cause(whole, names, by_whole[i], by_whole[j])
+      expect found.culprit.product == expected.culprit.product
+      expect found.culprit.better_share.to_float() == expected.culprit.better_share.to_float()
+      expect found.culprit.worse_share.to_float() == expected.culprit.worse_share.to_float()
+      expect found.easier_rate?.to_float() == expected.easier_rate?.to_float()
     }
   }
 }

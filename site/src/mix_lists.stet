@@ -4,7 +4,7 @@ import ../../src/comparison { LeftOut, Overview }
 import ./wording { share_text }
 
 pub view MixLists(found: Overview) {
-  live pieces = found.mix.sum(portion => portion.count.examined)
+  live pieces = found.mix.sum(portion => portion.output)
 
   <section>
     <h2>"The workshop's mix"</h2>
@@ -19,7 +19,7 @@ pub view MixLists(found: Overview) {
       for portion in found.mix key portion.product {
         <li>
           <div>{portion.product}</div>
-          <span class="number">{share_text(F64(portion.count.examined) / F64(@pieces))}</span>
+          <span class="number">{share_text(F64(portion.output) / F64(@pieces))}</span>
         </li>
       }
     </ul>

@@ -42,7 +42,7 @@ proof fn has_no_more_faults(pool: Pool, good: Text, bad: Text, mix: [Portion]) {
   claim faults_given(pool, good, mix).is_at_most(faults_given(pool, bad, mix))
 
   if mix.last() is some(last) {
-    (earlier, pieces) = (mix[..mix.size - 1], Ratio(last.count.examined, 1))
+    (earlier, pieces) = (mix[..mix.size - 1], Ratio(last.output, 1))
     (low, high) = (own_rate(pool, good, last.product), own_rate(pool, bad, last.product))
     (fewer, more) = (faults_given(pool, good, earlier), faults_given(pool, bad, earlier))
     has_no_more_faults(pool, good, bad, earlier)
@@ -59,7 +59,7 @@ proof fn has_steady_faults(pool: Pool, line: Text, mix: [Portion], rate: Ratio) 
     earlier = mix[..mix.size - 1]
     (faults, own) = (faults_given(pool, line, earlier), own_rate(pool, line, last.product))
     has_steady_faults(pool, line, earlier, rate)
-    adds_at_one_rate(faults, own, rate, pieces_in(earlier), last.count.examined)
+    adds_at_one_rate(faults, own, rate, pieces_in(earlier), last.output)
   }
 }
 

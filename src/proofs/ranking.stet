@@ -23,7 +23,7 @@ pub proof fn places_cross_when_reversed(
   claim reverses(all[i], all[j])
     == (a.raw.place > b.raw.place and 0 < a.fair_place() < b.fair_place())
 
-  places_follow_rates(all.map(it => it.count.ratio()), all[j].count.ratio(), all[i].count.ratio())
+  places_follow_rates(all.map(it => it.raw.value()), all[j].raw.value(), all[i].raw.value())
   if all[i].fair is some(low) and all[j].fair is some(high) {
     places_follow_rates(all.filter_map(it => it.fair?.value()), low.value(), high.value())
   }

@@ -1,8 +1,8 @@
-// Why there's always a product to name: a line's total is the sum of its products, so if no product
-// added more to its raw rate than to the other's, that rate couldn't be the higher one.
+// Why there's always a product to name: a line's raw rate is the sum of what its products add, so
+// if no product added more to it than to the other's, that rate couldn't be the higher one.
 part of reversals
 
-import ../counts { Measure }
+import ../fairness { own_faults }
 import ../ratios { Ratio }
 
 proof fn some_product_opens_the_gap(
@@ -11,8 +11,8 @@ proof fn some_product_opens_the_gap(
   better: Standing,
   worse: Standing,
 ) {
-  require pool.has_only(products), better.has_total_from(pool), worse.has_total_from(pool)
-  require looks_worse(better.count, worse.count)
+  require better.has_raw_from(pool, products), worse.has_raw_from(pool, products)
+  require looks_worse(better, worse)
   claim any work in all_work(pool, products, better, worse) { work.raw_gap.top > 0 }
 
   if products.first_where(it => opens_gap(pool, it, better, worse)) is some(product) {
@@ -20,47 +20,39 @@ proof fn some_product_opens_the_gap(
     prove work.raw_gap.top > 0 and all_work(pool, products, better, worse).has(work)
   } else {
     no_gap_adds_up(pool, products, better, worse)
-    has_all_faults(pool, products, better)
-    has_all_faults(pool, products, worse)
   }
 }
 
-spec fn faults_of(pool: Pool, line: Text, product: Text) -> Int {
-  Measure.faulty.of(pool.cells.get((line, product)))
-}
-
-spec fn faults_among(pool: Pool, line: Text, products: [Text]) -> Int {
-  pool.cells.entry_list()
-    .sum(it => if it.key.0 == line and products.has(it.key.1) { it.value.faulty } else { 0 })
-}
-
 spec fn opens_gap(pool: Pool, product: Text, better: Standing, worse: Standing) -> Bool {
-  faults_of(pool, better.line, product) * worse.count.examined
-    > faults_of(pool, worse.line, product) * better.count.examined
+  pool.faults_of((worse.line, product))
+    .per(worse.checked_output)
+    .is_below(pool.faults_of((better.line, product)).per(better.checked_output))
 }
 
 proof fn no_gap_adds_up(pool: Pool, products: [Text], better: Standing, worse: Standing) {
   require every product in products { not opens_gap(pool, product, better, worse) }
-  claim faults_among(pool, better.line, products) * worse.count.examined
-    <= faults_among(pool, worse.line, products) * better.count.examined
+  claim own_faults(pool, better.line, products)
+    .per(better.checked_output)
+    .is_at_most(own_faults(pool, worse.line, products).per(worse.checked_output))
 
-  if products.size > 0 {
-    no_gap_adds_up(pool, products[1..], better, worse)
-    first_adds_its_faults(pool, better.line, products)
-    first_adds_its_faults(pool, worse.line, products)  // That's at least as large a share.
+  if products.last() is some(last) {
+    earlier = products[..products.size - 1]
+    no_gap_adds_up(pool, earlier, better, worse)
+    parts_add_up(
+      own_faults(pool, better.line, earlier),
+      pool.faults_of((better.line, last)),
+      better.checked_output,
+      own_faults(pool, worse.line, earlier),
+      pool.faults_of((worse.line, last)),
+      worse.checked_output,
+    )
   }
 }
 
-proof fn first_adds_its_faults(pool: Pool, line: Text, products: [Text]) {
-  require products.size > 0
-
-  spec added = if products[1..].has(products[0]) { 0 } else { faults_of(pool, line, products[0]) }
-  claim faults_among(pool, line, products) == faults_among(pool, line, products[1..]) + added
-}
-
-proof fn has_all_faults(pool: Pool, products: [Text], standing: Standing) {
-  require pool.has_only(products), standing.has_total_from(pool)
-  claim faults_among(pool, standing.line, products) == standing.count.faulty
+proof fn parts_add_up(a: Ratio, b: Ratio, ours: Int, c: Ratio, d: Ratio, theirs: Int) {
+  require ours > 0, theirs > 0
+  require a.per(ours).is_at_most(c.per(theirs)), b.per(ours).is_at_most(d.per(theirs))
+  claim a.plus(b).per(ours).is_at_most(c.plus(d).per(theirs))
 }
 
 // ## Why costs can be compared with their common denominator left out
