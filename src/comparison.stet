@@ -1,14 +1,16 @@
-// Pools the tallies of some weeks, and compares the lines for the page.
+// Pools the tallies and the figures of some weeks, and compares the lines for the page.
 part comparison_rules
 
 import fields
+import extra/text_order
 import server/backend { Now, ServerZone, User }
 import ../share/calendar { Week, days_between, weeks_after }
 import ./access
 import ./catalog
-import ./counts { Count, Pool }
+import ./counts { Cell, Count, Pool }
 import ./explanations { Reversal }
 import ./fairness { Portion }
+import ./figures
 import ./pooling
 import ./ranking { LineRates }
 import ./state { State }
@@ -19,18 +21,37 @@ pub type WeekCount = Int where 1 <= it <= 53, "Compare from 1 to 53 weeks."
 // `open_weeks` counts those in which a tally could now be added, amended or withdrawn.
 pub data Period { first: Week, last: Week, this_week: Week, open_weeks: Int }
 
+// Which kind of pieces a comparison goes by.
+pub type Basis = examined | made
+
+// A week that doesn't count by pieces made. `missing` has the line and the product of each figure
+// that it lacks.
+pub data IncompleteWeek { key week: Week, missing: List<Cell> }
+
 pub type LineStatus = compared | set_aside | unchecked
 pub data LineChoice { key id: Text, name: Text, status: LineStatus }
 
-pub data LeftOut { key product: Text, unchecked_on: List<Text> }
+// `unchecked_on` has the compared lines with no tally of it, and `not_made_on` those of them whose
+// figures say that they made none. `made_unchecked_on` has any line that has output and no tally.
+pub data LeftOut {
+  key product: Text,
+  unchecked_on: List<Text>,
+  not_made_on: List<Text>,
+  made_unchecked_on: List<Text>,
+}
 
-// `total` and its `rate` are for the whole workshop, and `by_line` follows the overview's `lines`.
+pub data LineOutput { pieces: Int, is_more_examined_than_made: Bool }
+
+// `total`, its `rate` and `output` are for the whole workshop. `by_line` and `outputs` follow the
+// overview's `lines`, and a line's output is none if it has no figure that counts.
 pub data ProductCounts {
   product: Text,
   is_in_mix: Bool,
   total: Count?,
   rate: F64?,
+  output: Int,
   by_line: List<Count?>,
+  outputs: List<LineOutput?>,
 }
 
 pub ProductCounts is fields.Fields
@@ -38,6 +59,8 @@ pub ProductCounts is fields.Fields
 // `lines` has those that are compared, with the best first.
 pub data Overview {
   period: Period,
+  basis: Basis,
+  incomplete: List<IncompleteWeek>,
   choices: List<LineChoice>,
   lines: List<LineRates>,
   mix: List<Portion>,
@@ -56,9 +79,10 @@ export query overview(
   through: Week?,
   week_count: WeekCount,
   set_aside: List<Text>,
+  basis: Basis = :examined,
 ) -> Overview {
   spec chosen = weeks_ending(through else weeks.current(now, zone), week_count)
-  spec pooled = pooling.pool_of_weeks(db, user, chosen)
+  spec pooled = pool_by(basis, db, user, counted_weeks(basis, db, user, chosen))
   claim succeeds and every week: Week { result.period.has(week) == chosen.has(week) }
 
   // If the period looks final, each week that has begun is closed, so its tallies can't change.
@@ -67,6 +91,7 @@ export query overview(
       every week in chosen { week > weeks.current(now, zone) or not db.is_open(week) }
     }
 
+  claim succeeds and result.basis == basis and are_left_out(result.incomplete, basis, db, chosen)
   claim succeeds and are_line_choices(result.choices, db, pooled, set_aside)
   claim succeeds and are_product_names(result.product_names(), db, pooled)
   claim succeeds and result.has_comparison_of(pooled) and result.has_counts_of(pooled)
@@ -75,13 +100,61 @@ export query overview(
 
   this_week = weeks.current(now, zone)
   covered = weeks_ending(through else this_week, week_count)
-  pool = pooling.pool_of_weeks(db, user, covered)
-  period = period_of(db, covered, this_week)
-  overview_of(period, pool, line_choices(db, pool, set_aside), product_names(db, pool))
+  counted = counted_weeks(basis, db, user, covered)
+  pool = pool_by(basis, db, user, counted)
+  overview_of(
+    period_of(db, covered, this_week),
+    basis,
+    covered.filter(week => not counted.has(week)).map(week => incomplete_week(db, user, week)),
+    pool,
+    line_choices(db, pool, set_aside),
+    product_names(db, pool),
+  )
 }
 
-fn overview_of(period: Period, pool: Pool, choices: [LineChoice], products: [Text]) -> Overview {
+fn counted_weeks(basis: Basis, db: State, user: User, covered: [Week]) -> List<Week> {
+  claim if covered.all_distinct(week => week) { result.all_distinct(week => week) }
+  claim every week: Week {
+    result.has(week) == (covered.has(week) and counts_by(basis, db, week))
+  }
+
+  covered.filter(week => basis is :examined or figures.missing(db, user, week).is_empty())
+}
+
+fn pool_by(basis: Basis, db: State, user: User, counted: [Week]) -> Pool {
+  proved require counted.all_distinct(week => week)
+  claim pooling.is_pool_of(result, db, counted) and pooling.has_only_listed(result, db)
+  claim if basis is :made {
+    pooling.has_figures_of(result, db, counted)
+  } else {
+    result.made.is_empty()
+  }
+
+  var pool = pooling.pool_of_weeks(db, user, counted)
+  if basis is :made { pooling.add_figures(edit pool, db, counted) }
+  pool
+}
+
+fn incomplete_week(db: State, user: User, week: Week) -> IncompleteWeek {
+  claim result.week == week
+
+  missing = figures.missing(db, user, week).map(((line_id, product_id)) => {
+    (catalog.name_of(db, :line, line_id), catalog.name_of(db, :product, product_id))
+  })
+
+  IncompleteWeek { week, missing: missing.sorted() }
+}
+
+fn overview_of(
+  period: Period,
+  basis: Basis,
+  incomplete: [IncompleteWeek],
+  pool: Pool,
+  choices: [LineChoice],
+  products: [Text],
+) -> Overview {
   proved require pool.has_only(products)
+  claim result.basis == basis and result.incomplete == incomplete
   claim result.period == period and result.choices == choices and result.product_names() == products
   claim result.has_comparison_of(pool)
   claim result.has_counts_of(pool)
@@ -98,6 +171,8 @@ fn overview_of(period: Period, pool: Pool, choices: [LineChoice], products: [Tex
   best_first = ranking.ranked(found.standings)
   sent = Overview {
     period,
+    basis,
+    incomplete,
     choices,
     lines: best_first,
     mix: found.mix,
@@ -171,12 +246,28 @@ fn product_names(db: State, pool: Pool) -> List<Text> {
   claim if pooling.has_only_listed(pool, db) { pool.has_only(result) }
 
   catalog.entries(db, :product)
-    .filter(product => not product.is_retired or pool.product_total(product.name) is not none)
+    .filter(
+      it => not it.is_retired
+        or pool.product_total(it.name) is not none
+        or pool.has_figure_above_zero(it.name)
+    )
     .map(product => product.name)
 }
 
 fn left_out(pool: Pool, lines: [Text], product: Text) -> LeftOut {
-  LeftOut { product, unchecked_on: lines.filter(line => pool.get(line, product) is none) }
+  unchecked_on = lines.filter(line => pool.get(line, product) is none)
+  not_made_on = unchecked_on.filter(line => pool.made.get((line, product)) == 0)
+  LeftOut { product, unchecked_on, not_made_on, made_unchecked_on: unchecked_makers(pool, product) }
+}
+
+fn unchecked_makers(pool: Pool, product: Text) -> List<Text> {
+  var lines = List<Text>()
+  for cell, made in pool.made {
+    if cell.1 == product and made > 0 and not pool.cells.has(cell) { lines.push(cell.0) }
+  }
+
+  text_order.sort_by(edit lines, line => line)
+  lines
 }
 
 fn product_counts(pool: Pool, product: Text, lines: [LineRates], mix: [Portion]) -> ProductCounts {
@@ -188,6 +279,16 @@ fn product_counts(pool: Pool, product: Text, lines: [LineRates], mix: [Portion])
     is_in_mix: mix.any(portion => portion.product == product),
     total,
     rate: total?.rate().to_float(),
+    output: (total?.examined else 0) + pool.unexamined_of_product(product),
     by_line: lines.map(line => pool.get(line.name, product)),
+    outputs: lines.map(line => line_output(pool, (line.name, product))),
   }
+}
+
+fn line_output(pool: Pool, cell: Cell) -> LineOutput? {
+  claim is_output_of(result, pool, cell)
+
+  made = try pool.made.get(cell)
+  examined = pool.cells.get(cell)?.examined else 0
+  LineOutput { pieces: max(made, examined), is_more_examined_than_made: examined > made }
 }

@@ -5,6 +5,17 @@ spec fn Period.has(self, week: Week) -> Bool {
   days_between(@first, week) >= 0 and days_between(week, @last) >= 0
 }
 
+spec fn counts_by(basis: Basis, db: State, week: Week) -> Bool {
+  basis is :examined or figures.is_complete(db, week)
+}
+
+// Says that just the period's weeks that don't count are listed.
+spec fn are_left_out(listed: [IncompleteWeek], basis: Basis, db: State, period: [Week]) -> Bool {
+  every week: Week {
+    listed.any(it => it.week == week) == (period.has(week) and not counts_by(basis, db, week))
+  }
+}
+
 // Says that every line is offered, unless it's retired and has no tallies, and which are compared.
 spec fn are_line_choices(choices: [LineChoice], db: State, pool: Pool, set_aside: [Text]) -> Bool {
   (every it in choices {
@@ -18,15 +29,19 @@ spec fn are_line_choices(choices: [LineChoice], db: State, pool: Pool, set_aside
     }
 }
 
-// Says that every product is there, unless it's retired and has no tallies.
+// Says that every product is there, unless it's retired and has no output.
 spec fn are_product_names(names: [Text], db: State, pool: Pool) -> Bool {
   every name: Text {
     names.has(name) == any id: Text {
       catalog.listed(db, :product, id) is some(it)
         and it.name == name
-        and (not it.is_retired or pool.has_product(name))
+        and (not it.is_retired or pool.has_product(name) or has_been_made(pool, name))
     }
   }
+}
+
+spec fn has_been_made(pool: Pool, product: Text) -> Bool {
+  any cell, made in pool.made { cell.1 == product and made > 0 }
 }
 
 spec fn Overview.compared_lines(self) -> [Text] {
@@ -55,6 +70,16 @@ spec fn ProductCounts.is_true_of(self, pool: Pool, lines: [LineRates], mix: [Por
   pool.is_product_total(@product, @total)
     and @by_line == lines.map(line => pool.cells.get((line.name, @product)))
     and @is_in_mix == any portion in mix { portion.product == @product }
+    and @output == pool.output_where((_, it) => it == @product)
+    and @outputs.size == lines.size
+    and every at, line in lines { is_output_of(@outputs[at], pool, (line.name, @product)) }
+}
+
+spec fn is_output_of(sent: LineOutput?, pool: Pool, cell: Cell) -> Bool {
+  output = sent else return not pool.made.has(cell)
+  pool.made.has(cell)
+    and output.pieces == pool.output_of(cell)
+    and output.is_more_examined_than_made == (pool.examined_of(cell) > pool.made_of(cell))
 }
 
 // No pair is sent without its caveat if most of either line's output was left out of the mix.

@@ -162,6 +162,10 @@ pub fn Checked.faults(self) -> Fraction {
   @count.rate().times(Fraction(@output, 1))
 }
 
+pub fn Pool.has_figure_above_zero(self, product: Str) -> Bool {
+  @made.any((cell, made) => cell.1 == product and made > 0)
+}
+
 pub fn Pool.unexamined_on_line(self, line: Str) -> Int { @unexamined_where((it, _) => it == line) }
 
 pub fn Pool.unexamined_of_product(self, product: Str) -> Int {

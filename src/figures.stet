@@ -38,8 +38,13 @@ pub spec fn is_missing(db: State, week: Week, line_id: Text, product_id: Text) -
   has_tally(db, week, line_id, product_id) and db.figures.row((week, line_id, product_id)) is none
 }
 
+pub spec fn is_complete(db: State, week: Week) -> Bool {
+  every line_id: Text, product_id: Text { not is_missing(db, week, line_id, product_id) }
+}
+
 // The ids of each line and product that have a tally in this week, and no figure.
 pub fn missing(db: State, user: User, week: Week) -> List<(Text, Text)> {
+  claim result.is_empty() == is_complete(db, week)
   claim result.all_distinct(ids => ids)
   claim every line_id: Text, product_id: Text {
     result.has((line_id, product_id)) == is_missing(db, week, line_id, product_id)
@@ -59,7 +64,7 @@ pub data Sheet { week: Week, this_week: Week, rows: List<Row>, open_lines: List<
 export query sheet(user: User, db: State, now: Now, zone: ServerZone, week: Week?) -> Sheet {
   this_week = weeks.current(now, zone)
   shown = week else this_week
-  entered = db.figures.all().under(shown).map(row => (row.key().1, row.key().2))
+  entered = db.figures_in(shown).map(row => (row.key().1, row.key().2))
   rows = (missing(db, user, shown) + entered).map(((line_id, product_id)) => Row {
     id: "{line_id} {product_id}",
     line: catalog.name_of(db, :line, line_id),

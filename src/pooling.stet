@@ -1,4 +1,4 @@
-// Adds up everyone's tallies for some weeks.
+// Adds up everyone's tallies, and the figures, for some weeks.
 part proofs/pooling
 
 import server/backend { User }
@@ -7,9 +7,10 @@ import ../share/calendar { Week }
 import ./access
 import ./catalog
 import ./counts { Cell, Count, Measure, Pool }
-import ./state { State, Tally, TallyKey }
+import ./state { Figure, FigureKey, State, Tally, TallyKey }
 
 type Tallies = SpecMap<TallyKey, Private<Tally>>
+type Figures = SpecMap<FigureKey, Figure>
 
 // Says that the pool has each tally of these weeks exactly once, under its own line and product,
 // and has nothing else.
@@ -40,17 +41,17 @@ pub spec fn has_only_listed(pool: Pool, db: State) -> Bool {
 pub fn pool_of_weeks(db: State, user: User, covered: [Week]) -> Pool {
   proved require covered.all_distinct(week => week)
   claim is_pool_of(result, db, covered)
-  claim has_only_listed(result, db)
+  claim has_only_listed(result, db) and result.made.is_empty()
 
   var pool = Pool()
   spec var unread = db.tallies.contents()
   for at, week in covered {
-    invariant has_only_listed(pool, db)
+    invariant has_only_listed(pool, db) and pool.made.is_empty()
     invariant lacks_only(pool, unread, db, covered)
     invariant every key: TallyKey { identical(unread.get(key), outside(db, covered[..at], key)) }
 
     for row in db.tallies_in(week) {
-      invariant has_only_listed(pool, db)
+      invariant has_only_listed(pool, db) and pool.made.is_empty()
       invariant lacks_only(pool, unread, db, covered)
       invariant every key: TallyKey {
         left = if key.0 == week {
@@ -76,4 +77,37 @@ pub fn pool_of_weeks(db: State, user: User, covered: [Week]) -> Pool {
 
   proof has_read_all(pool, unread, db, covered)
   pool
+}
+
+// Says that the pool has each figure of these weeks exactly once, under its own line and product,
+// and has no other.
+pub spec fn has_figures_of(pool: Pool, db: State, covered: [Week]) -> Bool {
+  every cell: Cell {
+    pool.made_of(cell) == recorded(db, db.figures.contents(), covered, cell)
+  }
+}
+
+spec fn recorded(db: State, figures: Figures, covered: [Week], cell: Cell) -> Int {
+  figures.entry_list()
+    .sum(it => if covered.has(it.key.0) and is_for(db, it.key, cell) { Int(it.value) } else { 0 })
+}
+
+spec fn is_for(db: State, key: FigureKey, cell: Cell) -> Bool {
+  db.catalog.row(key.1)?.name == cell.0 and db.catalog.row(key.2)?.name == cell.1
+}
+
+pub fn add_figures(edit pool: Pool, db: State, covered: [Week]) {
+  proved require covered.all_distinct(week => week), pool.made.is_empty()
+  claim has_figures_of(pool, db, covered) and identical(pool.cells, (old pool).cells)
+
+  for week in covered {
+    for row in db.figures_in(week) {
+      (_, line_id, product_id) = row.key()
+      pool.add_made(
+        catalog.name_of(db, :line, line_id),
+        catalog.name_of(db, :product, product_id),
+        row.value(),
+      )
+    }
+  }
 }

@@ -95,6 +95,23 @@ pub fn State.tallies_in(self, week: Week) -> store.Iter<TallyKey, Private<Tally>
   @tallies.all().under(week)
 }
 
+pub fn State.figures_in(self, week: Week) -> store.Iter<FigureKey, Figure> {
+  from self
+
+  claim result.plan.is_exact and identical(result.plan.rows, result.rows_left())
+  claim every key: FigureKey {
+    identical(
+      result.rows_left().get(key),
+      if key.0 == week { @figures.contents().get(key) } else { none },
+    )
+  } by {
+    time.epoch_day_round_trip(week)
+    time.epoch_day_round_trip(key.0)
+  }
+
+  @figures.all().under(week)
+}
+
 // Says that this is `was` with one tally saved or removed, and with nothing else changed.
 pub spec fn State.differs_only_at(self, was: State, key: TallyKey) -> Bool {
   @tallies.differs_only_at(was.tallies, key) and identical(self, State { ..was, tallies: @tallies })

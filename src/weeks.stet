@@ -55,7 +55,7 @@ fn totals_of(db: State, user: User, week: Week) -> Totals {
 
 fn figure_totals_of(db: State, user: User, week: Week) -> FigureTotals {
   var entered = 0, hash = xxh.Xxh64()
-  for row in db.figures.all().under(week) {
+  for row in db.figures_in(week) {
     (_, line_id, product_id) = row.key()
     entered += 1
     hash.add("{line_id} {product_id} {row.value()};")

@@ -4,7 +4,7 @@ import zone
 import server/backend
 import server/private_rows { Private }
 import ../share/calendar { Week, last_week, this_week, week_of }
-import ./comparison
+import ./comparison { Basis, Overview }
 import ./counts { Count }
 import ./coverage
 import ./figures
@@ -176,8 +176,80 @@ test "what a checker is sent depends on nothing about others' tallies but what's
       tallies.sheet(bo, db, now, utc(), none),
       coverage.gaps(bo, db, this_week),
       figures.sheet(bo, db, now, utc(), none),
-      comparison.overview(bo, db, now, utc(), none, 3, []),
+      Basis.all.map(basis => comparison.overview(bo, db, now, utc(), none, 3, [], basis: basis)),
     )
   )
   expect replies[0] == replies[1]
+}
+
+// ## By pieces made
+
+fn Workshop.overview(self, basis: Basis, set_aside: Name? = none) -> Overview {
+  (bo, now) = (backend.fake_user("bo"), this_week.start_of_day())
+  ids = Name.all.filter(name => name == set_aside).map(name => id_of(:line, name))
+  comparison.overview(bo, @saved(), now, utc(), none, 2, ids, basis: basis)
+}
+
+fn name_of(text: Str) -> Name { Name.from_name(text) else panic("not a name") }
+
+test "by pieces made, any workshop's complete weeks are counted, and the others are listed" (
+  generated: Workshop,
+  filled: List<Age>,
+  set_aside: Name?,
+) {
+  // Few weeks would be complete by chance.
+  fillers = generated.batches
+    .filter(it => filled.has(it.age))
+    .map(it => Made { age: it.age, line: it.line, product: it.product, dozens: it.good })
+  workshop = Workshop { ..generated, made: fillers + generated.made }
+  found = workshop.overview(:made, set_aside: set_aside)
+  complete = [0, 1].filter(age => workshop.missing(age).is_empty())
+  expect found.incomplete.map(it => (it.week, it.missing))
+    == [0, 1].filter(age => not complete.has(age)).map(age => {
+      cells = workshop.missing(age).map(it => (Text(it.0.name), Text(it.1.name)))
+      (recent_weeks[age], cells.sorted())
+    })
+
+  for product in Name.all {
+    batches = workshop.batches.filter(it => complete.has(it.age) and it.product == product)
+    counts = Name.all.map(line => total_of(batches.filter(it => it.line == line)))
+    made = Name.all.map(line => complete.sum(age => workshop.figure(age, line, product) else 0))
+    outputs = [0, 1, 2].map(line => max(made[line], counts[line]?.examined else 0))
+    listed = found.products.first_where(it => it.product == product.name)
+    expect (listed is none) == (workshop.retired.has((:product, product)) and outputs.sum() == 0)
+
+    row = listed else continue
+    expect row.output == outputs.sum()
+    for at, rates in found.lines {
+      line = Int(name_of(rates.name))
+      expect row.by_line[at] == counts[line]
+      expect (row.outputs[at]?.pieces else 0) == outputs[line]
+      expect (row.outputs[at]?.is_more_examined_than_made else false)
+        == (outputs[line] > made[line])
+    }
+
+    if found.left_out.first_where(it => it.product == product.name) is some(left) {
+      expect left.made_unchecked_on.map(it => name_of(it))
+        == Name.all.filter(line => made[Int(line)] > 0 and counts[Int(line)] is none)
+    }
+  }
+}
+
+test "by pieces examined, no figure changes anything" (workshop: Workshop, set_aside: Name?) {
+  expect workshop.overview(:examined, set_aside: set_aside)
+    == Workshop { ..workshop, made: [] }.overview(:examined, set_aside: set_aside)
+}
+
+test "if the figures are just the pieces examined, both ways agree" (workshop: Workshop) {
+  var db = Workshop { ..workshop, made: [] }.saved()
+  for it in workshop.batches {
+    key = (recent_weeks[it.age], id_of(:line, it.line), id_of(:product, it.product))
+    db.figures.put(key, (db.figures.get(key) else 0) + it.good + it.bad)
+  }
+
+  (bo, now) = (backend.fake_user("bo"), this_week.start_of_day())
+  made = comparison.overview(bo, db, now, utc(), none, 3, [], basis: :made)
+  examined = comparison.overview(bo, db, now, utc(), none, 3, [])
+  expect (made.lines, made.mix, made.left_out, made.reversals)
+    == (examined.lines, examined.mix, examined.left_out, examined.reversals)
 }
