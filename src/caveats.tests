@@ -39,8 +39,9 @@ test "a line that's better at a tenth of its work is said to do better only at t
     caveat = "{only_on_shared} Those cover 10% of North's examined pieces and 10% of South's."
     expect tab.texts(css("#verdict")) == ["North looks worse than South, and {caveat} See why"]
     expect tab.texts(css("#reversals .caveat")) == ["North {caveat}"]
-    expect tab.texts(css("#rates .coverage"))
-      == ["100%", "10%", "10%"].map(it => "Coverage: {it} of its pieces are of products in the mix")
+    expect tab.texts(css("#rates .coverage")) == ["100%", "10%", "10%"].map(
+      it => "Coverage: {it} of its examined pieces are of products in the mix"
+    )
 
     tab.click("East")
     expect charted(tab) == ["South | 2.10% 1st | 2.10% 1st", "North | 27.10% 2nd | 27.10% 2nd"]
@@ -94,7 +95,7 @@ test "a fair rate that rests on one good teapot is marked, until there are 30" {
     add_tally(lea, "South", "Teapots", 1999, 200)
     tab = lea.open_tab("/")
     expect charted(tab) == ["North | 7.99% 2nd | 4.00% 1st", "South | 7.34% 1st | 6.00% 2nd"]
-    mark = "50% of the mix rests on fewer than 30 pieces per product"
+    mark = "50% of the mix rests on fewer than 30 examined pieces per product"
     expect charted_for(tab, "North", ".few-pieces") == [mark]
     expect charted_for(tab, "South", ".few-pieces") == []
 

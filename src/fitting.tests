@@ -2,13 +2,18 @@
 import calls { Edit }
 import test_tabs { css }
 import server/scenarios
+import ../share/calendar { last_week, this_week }
 import ./catalog { EntryName, entry_id }
 import ./comparison { busy_workshop }
+import ./figures { saving_call }
 import ./main { play }
+import ./tallies { add_tally }
 
 with scenarios, test_tabs
 
 const names: List<EntryName> = ["East", "North", "South", "Mugs", "Teapots", "Vases"]
+
+const most = 100_000_000
 
 // A table isn't among these, since it may scroll.
 const text_holders = "html, main :is(p, small, h3, dl, dt, li, figure, .picker)"
@@ -17,6 +22,13 @@ test "with the longest names, no screen has text that's cut off or spills out" {
   set_time_limit(3m)
   play(() => {
     lea = busy_workshop()
+    for line in names[..3] {
+      lea.send(
+        saving_call(lea, line, [("Mugs", 0), ("Teapots", most), ("Vases", most)], week: this_week)
+      )
+    }
+
+    add_tally(lea, "North", "Mugs", 10, 1, week: last_week)
     for name in names {
       longest = EntryName.of(name.pad_end(40, fill: 'o')) else never
       _ = lea.send(Server.catalog.rename(entry_id(lea, name), Edit.of(name, longest)))
@@ -24,7 +36,7 @@ test "with the longest names, no screen has text that's cut off or spills out" {
 
     tab = lea.open_tab("/")
     var misfits = List<Text>()
-    for address in ["/", "/tallies", "/made", "/weeks", "/workshop", "/people"] {
+    for address in ["/", "/?pieces=made", "/tallies", "/made", "/weeks", "/workshop", "/people"] {
       tab.visit(address)
       for width in [360, 800, 1100] {
         tab.resize(width, 800)
@@ -32,6 +44,10 @@ test "with the longest names, no screen has text that's cut off or spills out" {
       }
     }
 
+    tab.visit("/made")
+    tab.resize(360, 800)
+    tab.click(css("#open-lines button:first-child"))
+    expect not tab.overflows_horizontally(css("dialog, dialog :is(h2, label)"))
     expect misfits == []
   })
 }

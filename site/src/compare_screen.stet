@@ -2,7 +2,8 @@
 // shows a colleague the same comparison.
 import icons { Icon }
 import ../../share/calendar { Week }
-import ../../src/comparison { LineChoice, Overview, Period, WeekCount }
+import ../../src/comparison { Basis, LineChoice, Overview, Period, WeekCount }
+import ./incomplete_weeks { IncompleteWeeks }
 import ./layout { Shell }
 import ./mix_lists { MixLists }
 import ./product_table { ProductTable }
@@ -16,8 +17,9 @@ view CompareScreen(
   edit through: Week? = none,
   edit weeks: WeekCount = 4,
   edit without: Text = "",
+  edit pieces: Basis = :examined,
 ) at "/" in Shell {
-  live found = await Server.comparison.overview(@through, @weeks, ids_in(@without))
+  live found = await Server.comparison.overview(@through, @weeks, ids_in(@without), basis: @pieces)
 
   <title>"Compare lines"</title>
   <header>
@@ -35,13 +37,27 @@ view CompareScreen(
       on.step={@through = value}
     />
   </header>
-  if @found.choices.is_empty() {
+  <div class="row">
+    <div class="segmented" role="group" aria-label="Kind of pieces">
+      for basis in Basis.all {
+        <button aria-pressed={@pieces == basis} on.click={@pieces = basis}>
+          "By pieces {basis.name}"
+        </button>
+      }
+    </div>
+  </div>
+  if @found.choices.is_empty() and @found.incomplete.is_empty() {
     <div class="empty">
       <p>"A quality lead begins by listing the workshop's lines and products."</p>
       <a class="button" href="/workshop">"Open the workshop"</a>
     </div>
   } else {
-    <LinePicker choices={@found.choices} without={edit @without}/>
+    <LinePicker
+      choices={@found.choices}
+      skips_weeks={not @found.incomplete.is_empty()}
+      without={edit @without}
+    />
+    if not @found.incomplete.is_empty() { <IncompleteWeeks weeks={@found.incomplete}/> }
     <Results found={@found}/>
   }
 }
@@ -58,7 +74,7 @@ fn period_text(period: Period) -> Text {
   "{dates} · {period.open_weeks.with_noun("week is", "weeks are")} still open"
 }
 
-view LinePicker(choices: [LineChoice], edit without: Text) {
+view LinePicker(choices: [LineChoice], skips_weeks: Bool, edit without: Text) {
   fn set_compared(id: Text, is_compared: Bool) {
     var ids = ids_in(@without).filter(other => other != id)
     if not is_compared { ids.push(id) }
@@ -77,6 +93,8 @@ view LinePicker(choices: [LineChoice], edit without: Text) {
         />
         if has_tallies {
           "{line.name}"
+        } else if skips_weeks {
+          <span class="muted">"{line.name} (no tallies in complete weeks)"</span>
         } else {
           <span class="muted">"{line.name} (no tallies)"</span>
         }
@@ -86,7 +104,13 @@ view LinePicker(choices: [LineChoice], edit without: Text) {
 }
 
 view Results(found: Overview) {
-  if found.choices.all(line => line.status is :unchecked) {
+  has_no_tallies = found.choices.all(line => line.status is :unchecked)
+
+  if has_no_tallies and not found.incomplete.is_empty() {
+    <p class="empty">
+      "There are no rates by pieces made, since each week that has tallies in this period lacks a figure."
+    </p>
+  } else if has_no_tallies {
     <div class="empty">
       <p>"Nothing was checked in this period."</p>
       <a class="button" href="/tallies">"Report a tally"</a>
@@ -96,11 +120,17 @@ view Results(found: Overview) {
   } else {
     <Verdict found={found}/>
     <div class="columns">
-      <RateChart lines={found.lines} reversals={found.reversals}/>
+      <RateChart lines={found.lines} reversals={found.reversals} basis={found.basis}/>
       <MixLists found={found}/>
     </div>
-    if not found.reversals.is_empty() { <ReversalCards reversals={found.reversals}/> }
-    <ProductTable products={found.products} lines={found.lines.map(line => line.name)}/>
+    if not found.reversals.is_empty() {
+      <ReversalCards reversals={found.reversals} basis={found.basis}/>
+    }
+    <ProductTable
+      products={found.products}
+      lines={found.lines.map(line => line.name)}
+      basis={found.basis}
+    />
   }
 }
 
@@ -113,7 +143,7 @@ view Verdict(found: Overview) {
         <strong>
           "{first.better.line} looks worse than {first.worse.line}, "
           if first.covers_under_half {
-            "and {caveat(first)} "
+            "and {caveat(first, found.basis)} "
           } else {
             "but does better with the same mix. "
           }

@@ -11,6 +11,8 @@ pub view MixLists(found: Overview) {
     <p class="muted">
       if found.mix.is_empty() {
         "No product was checked on all of these lines."
+      } else if found.basis is :made {
+        "The products that were checked on every compared line, by the pieces made in the whole workshop."
       } else {
         "The products that every compared line has made, by the pieces examined in the whole workshop."
       }
@@ -35,6 +37,19 @@ pub view MixLists(found: Overview) {
 }
 
 fn reason(left_out: LeftOut, line_count: Int) -> Text {
-  if 1 < line_count <= left_out.unchecked_on.size { return "Not checked on any of these lines" }
-  "Not checked on {locale.list(left_out.unchecked_on, :disjunction)}"
+  LeftOut { unchecked_on, not_made_on, made_unchecked_on, .. } = left_out
+  unknown =
+    unchecked_on.filter(line => not not_made_on.has(line) and not made_unchecked_on.has(line))
+  var parts = List<Text>()
+  if not made_unchecked_on.is_empty() {
+    parts.push("Made but not checked on {locale.list(made_unchecked_on)}")
+  }
+
+  if not not_made_on.is_empty() { parts.push("Not made on {none_of(not_made_on, line_count)}") }
+  if not unknown.is_empty() { parts.push("Not checked on {none_of(unknown, line_count)}") }
+  parts.join(" · ")
+}
+
+fn none_of(lines: [Text], line_count: Int) -> Text {
+  if 1 < line_count <= lines.size { "any of these lines" } else { locale.list(lines, :disjunction) }
 }

@@ -1,26 +1,35 @@
 // The counts behind the chart, with a row for each product and a column for each line.
 import extra/data_table { column }
 import ../../share/sampling { few_pieces }
-import ../../src/comparison { ProductCounts }
+import ../../src/comparison { Basis, LineOutput, ProductCounts }
 import ../../src/counts { Count }
 import ./wording { count_rate_text, count_text }
 
-pub view ProductTable(products: List<ProductCounts>, lines: List<Text>) {
+pub view ProductTable(products: List<ProductCounts>, lines: List<Text>, basis: Basis) {
   live columns = [column("product", "Product"), column("rate", "Whole workshop")]
     + List.filled_by(lines.size, at => column("{at}", lines[at], numeric: true, has_data: false))
   live table = data_table.table(products, row => row.product, @columns, default_sort: "-rate")
 
   <section id="products">
     <h2>"Product by product"</h2>
+    if basis is :made {
+      <p class="muted">
+        "Each rate is of the pieces examined. An output is the pieces made, or those examined if that's more."
+      </p>
+    }
     <data_table.Table table={@table} label="Fault rates by product and line" class="pin-first">
       view cell(row, field) {
         if field == "product" {
           "{row.product} "
           if not row.is_in_mix { <span class="badge left-out">"Left out"</span> }
         } else if field.to_int() is some(at) {
-          <CountCell count={row.by_line.get(at) else none}/>
+          <CountCell
+            count={row.by_line.get(at) else none}
+            output={row.outputs.get(at) else none}
+            basis={basis}
+          />
         } else {
-          <CountCell count={row.total}/>
+          <CountCell count={row.total} output={whole_output(row, basis)} basis={basis}/>
         }
       }
     </data_table.Table>
@@ -28,15 +37,32 @@ pub view ProductTable(products: List<ProductCounts>, lines: List<Text>) {
   </section>
 }
 
-view CountCell(count: Count?) {
+fn whole_output(row: ProductCounts, basis: Basis) -> LineOutput? {
+  if basis is :examined or row.output == 0 { return none }
+  LineOutput { pieces: row.output, is_more_examined_than_made: false }
+}
+
+view CountCell(count: Count?, output: LineOutput?, basis: Basis) {
   if count is some(checked) {
     <div>
       if checked.examined < few_pieces { <span class="badge warning">"Few pieces"</span> " " }
       <b>{count_rate_text(checked)}</b>
       " "
-      <small class="muted">{count_text(checked)}</small>
+      <small class="muted">{count_text(checked, basis)}</small>
+      if output is some(made) { " " <OutputText output={made}/> }
     </div>
+  } else if output is some(made) and made.pieces > 0 {
+    <div>"Made but not checked " <OutputText output={made}/></div>
+  } else if output is not none {
+    <span class="muted">"Not made"</span>
   } else {
     <span class="muted">"Not checked"</span>
+  }
+}
+
+view OutputText(output: LineOutput) {
+  <small class="muted">"Output: {output.pieces.with_commas()}"</small>
+  if output.is_more_examined_than_made {
+    " " <span class="badge warning">"More examined than made"</span>
   }
 }

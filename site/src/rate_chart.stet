@@ -2,24 +2,25 @@
 import icons { Icon }
 import locale
 import ../../share/sampling { few_pieces }
+import ../../src/comparison { Basis }
 import ../../src/ranking { LineRates, Placed }
 import ../../src/explanations { Reversal }
-import ./wording { count_text, coverage_text, place_text, rate_text, share_text }
+import ./wording { count_text, coverage_text, pieces_text, place_text, rate_text, share_text }
 
 const divisions = 5
 
-pub view RateChart(lines: [LineRates], reversals: [Reversal]) {
+pub view RateChart(lines: [LineRates], reversals: [Reversal], basis: Basis) {
   live top = scale_top(lines.flat_map(line => [line.raw.rate, line.fair?.rate else line.raw.rate]))
 
   <section class="wide" id="rates">
-    <h2>"Fault rates"</h2>
+    <h2>"Fault rates by pieces {basis.name}"</h2>
     <p class="row legend">
       <span><i class="raw"></i><b>"Raw"</b>", with the work it was given"</span>
       <span><i class="fair"></i><b>"Fair"</b>", with the workshop's mix"</span>
     </p>
     <ol>
       for line in lines {
-        <LineBars line={line} top={@top} rivals={rivals_of(line.name, reversals)}/>
+        <LineBars line={line} top={@top} rivals={rivals_of(line.name, reversals)} basis={basis}/>
       }
     </ol>
     <div class="axis" aria-hidden="true">
@@ -42,11 +43,11 @@ fn rivals_of(line: Str, reversals: [Reversal]) -> List<Text> {
   beaten + reversals.filter(it => it.worse.line == line).map(it => it.better.line)
 }
 
-view LineBars(line: LineRates, top: F64, rivals: List<Text>) {
+view LineBars(line: LineRates, top: F64, rivals: List<Text>, basis: Basis) {
   <li>
     <div class="name">
       <strong>{line.name}</strong>
-      <small class="muted">{count_text(line.count)}</small>
+      <small class="muted">{count_text(line.count, basis)}</small>
     </div>
     <div class="plot">
       <Bar kind="raw" placed={line.raw} top={top}/>
@@ -55,12 +56,12 @@ view LineBars(line: LineRates, top: F64, rivals: List<Text>) {
         <small class="muted coverage">
           "Coverage: "
           <b>{coverage_text(line.coverage)}</b>
-          " of its pieces are of products in the mix"
+          " of its {pieces_text(basis)} are of products in the mix"
         </small>
         if line.scarce_share is some(share) {
           <small class="warning few-pieces">
             <b>{share_text(share)}</b>
-            " of the mix rests on fewer than {few_pieces} pieces per product"
+            " of the mix rests on fewer than {few_pieces} examined pieces per product"
           </small>
         }
       } else {

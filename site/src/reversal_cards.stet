@@ -1,17 +1,24 @@
 // A card for each pair of lines whose order reverses, which names the product to blame.
+import ../../src/comparison { Basis }
 import ../../src/explanations { Reversal, Side }
-import ./wording { count_rate_text, coverage_text, rate_text, share_text }
+import ./wording { count_rate_text, coverage_text, pieces_text, rate_text, share_text }
 
-pub view ReversalCards(reversals: [Reversal]) {
+pub view ReversalCards(reversals: [Reversal], basis: Basis) {
   <section id="reversals">
     <h2>"Why the order reverses"</h2>
+    <p class="muted work">
+      match basis {
+        :examined => "A line's work is the pieces that were examined on it."
+        :made => "A line's work is the pieces that it made, of the products that were checked on it."
+      }
+    </p>
     for reversal in reversals key (reversal.better.line, reversal.worse.line) {
-      <ReversalCard reversal={reversal}/>
+      <ReversalCard reversal={reversal} basis={basis}/>
     }
   </section>
 }
 
-view ReversalCard(reversal: Reversal) {
+view ReversalCard(reversal: Reversal, basis: Basis) {
   Reversal { better, worse, product, .. } = reversal
 
   <article class="card">
@@ -24,7 +31,7 @@ view ReversalCard(reversal: Reversal) {
     <div class="stack">
       <h3><mark>{product}</mark>" made {better.line} look worse than {worse.line}"</h3>
       if reversal.covers_under_half {
-        <p class="caveat"><strong>"{better.line} {caveat(reversal)}"</strong></p>
+        <p class="caveat"><strong>"{better.line} {caveat(reversal, basis)}"</strong></p>
       }
       <p class="why">{explanation(reversal)}</p>
       <dl>
@@ -41,9 +48,9 @@ view ReversalCard(reversal: Reversal) {
 }
 
 // Finishes a sentence about the better line, if the mix covers under half of either's pieces.
-pub fn caveat(reversal: Reversal) -> Text {
+pub fn caveat(reversal: Reversal, basis: Basis) -> Text {
   Reversal { better, worse, .. } = reversal
-  "does better only on the products that all the compared lines share. Those cover {coverage_text(better.coverage)} of {better.line}'s examined pieces and {coverage_text(worse.coverage)} of {worse.line}'s."
+  "does better only on the products that all the compared lines share. Those cover {coverage_text(better.coverage)} of {better.line}'s {pieces_text(basis)} and {coverage_text(worse.coverage)} of {worse.line}'s."
 }
 
 fn explanation(reversal: Reversal) -> Text {

@@ -2,6 +2,7 @@
 import locale
 import messages { DateStyle }
 import ../../share/calendar { Week }
+import ../../src/comparison { Basis }
 import ../../src/counts { Count }
 
 // Only a count with no faults at all is shown as zero.
@@ -11,8 +12,15 @@ pub fn rate_text(rate: F64) -> Text {
 
 pub fn count_rate_text(count: Count) -> Text { rate_text(F64(count.faulty) / F64(count.examined)) }
 
-pub fn count_text(count: Count) -> Text {
-  "{count.faulty.with_commas()} faulty of {count.examined.with_commas()}"
+// Beside pieces that were made, a count has to say that its own were examined.
+pub fn count_text(count: Count, basis: Basis) -> Text {
+  text = "{count.faulty.with_commas()} faulty of {count.examined.with_commas()}"
+  if basis is :made { "{text} examined" } else { text }
+}
+
+pub table pieces_text(basis: Basis) -> Str {
+  :examined => "examined pieces"
+  :made     => "pieces made"
 }
 
 fn percent(rate: F64) -> Text { locale.percent(rate, decimals: 2) }

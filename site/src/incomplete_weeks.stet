@@ -1,0 +1,26 @@
+// The weeks that a comparison by pieces made leaves out, with the figures that each lacks.
+import ../../share/calendar { week_name }
+import ../../src/comparison { IncompleteWeek }
+import ./wording { dates_text }
+
+pub view IncompleteWeeks(weeks: [IncompleteWeek]) {
+  <section id="incomplete">
+    <h2>"{weeks.size.with_noun("week is", "weeks are")} left out"</h2>
+    <p class="muted">
+      "A week only counts by pieces made if every tally in it has a figure for its line and product."
+    </p>
+    <ul class="list">
+      for it in weeks {
+        <li>
+          <div>
+            <span>
+              <a href="/made?week={it.week}">{week_name(it.week)}</a>
+              " ({dates_text(it.week, it.week)}): {it.missing.size.with_noun("figure", "figures")} missing"
+            </span>
+            <small>{it.missing.map(((line, product)) => "{line}'s {product}").join(", ")}</small>
+          </div>
+        </li>
+      }
+    </ul>
+  </section>
+}
