@@ -1,7 +1,7 @@
 #!/usr/bin/env python3
-"""Gives the built server a large workshop's year, with tallies up to the largest allowed.
+"""Gives the built server a large workshop's year, with tallies and figures up to the largest allowed.
 
-Its comparison is then checked against one that's worked out here, with Python's fractions.
+Its comparisons are then checked against those that are worked out here, with Python's fractions.
 For another size, pass the numbers of lines, of products, and of tallies of each product on a line.
 """
 import datetime
@@ -12,6 +12,7 @@ import random
 import subprocess
 import sys
 import time
+from collections import Counter, defaultdict
 from concurrent.futures import ThreadPoolExecutor
 from fractions import Fraction
 
@@ -41,44 +42,72 @@ def sign_in():
 
 
 def report_a_year(lines, products, tallies_each):
-    """Returns the pieces that were examined and faulty, by line and then by product."""
+    """Returns the catalog, and each tally's week and report."""
     for kind, count in ("line", lines), ("product", products):
         for number in range(count):
             call("catalog/add", kind=kind, name=f"{kind} {number}")
     catalog = call("catalog/list")
     this_week = datetime.date.fromisoformat(call("tallies/sheet")["week"])
 
-    rng, tallies, counts = random.Random(1), [], {}
+    rng, tallies = random.Random(1), []
     for line in catalog["lines"]:
-        cells = counts[line["name"]] = [[0, 0] for _ in catalog["products"]]
-        for cell, product in list(zip(cells, catalog["products"])) * tallies_each:
+        for product in catalog["products"] * tallies_each:
             examined = rng.choice([1_000_000, rng.randint(1, 1_000_000), rng.randint(1, 1000)])
             faulty = rng.randint(0, examined // 5)
-            cell[:] = cell[0] + examined, cell[1] + faulty
             week = this_week - datetime.timedelta(weeks=rng.randrange(52))
             report = dict(line_id=line["id"], product_id=product["id"], note="")
             tallies.append((str(week), dict(report, examined=examined, faulty=faulty)))
 
     with ThreadPoolExecutor(8) as checkers:
         list(checkers.map(lambda it: call("tallies/add", week=it[0], report=it[1]), tallies))
-    return counts
+    return catalog, tallies
 
 
-def check_comparison(counts):
-    mix = [sum(seen for seen, _ in product) for product in zip(*counts.values())]
-    raw, fair = {}, {}
-    for line, cells in counts.items():
-        raw[line] = Fraction(sum(bad for _, bad in cells), sum(seen for seen, _ in cells))
-        fair[line] = sum(Fraction(bad, seen) * n for (seen, bad), n in zip(cells, mix)) / sum(mix)
+def enter_figures(catalog, tallies):
+    """Gives each tally a figure, and all else one in the first tally's week. Returns their sums."""
+    rng, saves, made = random.Random(2), defaultdict(set), Counter()
+    for week, report in tallies:
+        saves[week, report["line_id"]].add(report["product_id"])
+    for line in catalog["lines"]:
+        saves[tallies[0][0], line["id"]].update(product["id"] for product in catalog["products"])
+
+    for (week, line_id), product_ids in saves.items():
+        changes = []
+        for product_id in sorted(product_ids):
+            figure = rng.choice([0, 100_000_000, rng.randint(1, 100_000_000)])
+            made[line_id, product_id] += figure
+            changes.append(dict(product_id=product_id, seen=None, typed=figure))
+        call("figures/save", week=week, line_id=line_id, changes=changes)
+    return made
+
+
+def average(rates, weights):
+    return sum(rate * weight for rate, weight in zip(rates, weights)) / sum(weights)
+
+
+def check_comparison(basis, catalog, tallies, made):
+    examined, faulty = Counter(), Counter()
+    for _, report in tallies:
+        examined[report["line_id"], report["product_id"]] += report["examined"]
+        faulty[report["line_id"], report["product_id"]] += report["faulty"]
+
+    own_rates, outputs = {}, {}
+    for line in catalog["lines"]:
+        cells = [(line["id"], product["id"]) for product in catalog["products"]]
+        own_rates[line["name"]] = [Fraction(faulty[cell], examined[cell]) for cell in cells]
+        outputs[line["name"]] = [max(made[cell], examined[cell]) for cell in cells]
+    mix = [sum(product) for product in zip(*outputs.values())]
+    raw = {line: average(own_rates[line], outputs[line]) for line in outputs}
+    fair = {line: average(own_rates[line], mix) for line in outputs}
 
     started = time.monotonic()
-    found = call("comparison/overview", week_count=53, set_aside=[])
+    found = call("comparison/overview", week_count=53, set_aside=[], basis=basis)
     seconds = time.monotonic() - started
-    print(f"{len(found['reversals'])} reversals in {seconds:.2f} s")
+    print(f"by pieces {basis}, {len(found['reversals'])} reversals in {seconds:.2f} s")
     assert seconds < 10, "the comparison took too long"
 
     rates = {it["name"]: (it["raw"]["rate"], it["fair"]["rate"]) for it in found["lines"]}
-    assert rates == {line: (float(raw[line]), float(fair[line])) for line in counts}
+    assert rates == {line: (float(raw[line]), float(fair[line])) for line in raw}
     pairs = {(it["better"]["line"], it["worse"]["line"]) for it in found["reversals"]}
     assert pairs == {(a, b) for a in raw for b in raw if raw[a] > raw[b] and fair[a] < fair[b]}
     assert pairs, "the made-up counts should have some reversals"
@@ -90,7 +119,10 @@ def check_workshop(lines, products, tallies_each):
         server = subprocess.Popen([os.environ["PROGRAM"]], env=settings, stderr=log)
     try:
         sign_in()
-        check_comparison(report_a_year(lines, products, tallies_each))
+        catalog, tallies = report_a_year(lines, products, tallies_each)
+        made = enter_figures(catalog, tallies)
+        check_comparison("examined", catalog, tallies, Counter())
+        check_comparison("made", catalog, tallies, made)
         saved = sum(week["totals"]["tallies"] for week in call("weeks/list"))
         assert saved == lines * products * tallies_each
     finally:
