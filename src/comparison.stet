@@ -11,6 +11,7 @@ import ./counts { Cell, Count, Pool }
 import ./explanations { Reversal }
 import ./fairness { Portion }
 import ./figures
+import ./fractions
 import ./pooling
 import ./ranking { LineRates }
 import ./state { State }
@@ -97,6 +98,11 @@ export query overview(
   claim succeeds and result.has_comparison_of(pooled) and result.has_counts_of(pooled)
   claim succeeds and result.overstates_nothing(pooled)
   claim succeeds and if catalog.has_unique_names(db) { result.repeats_nothing() }
+  claim succeeds and if basis is :examined { pooled.outputs_are_examined() }
+  claim succeeds
+    and if catalog.has_unique_names(db) and pooled.outputs_are_examined() {
+      result.goes_by_counts()
+    }
 
   this_week = weeks.current(now, zone)
   covered = weeks_ending(through else this_week, week_count)
@@ -163,10 +169,29 @@ fn overview_of(
     result.repeats_nothing()
   }
 
+  claim if products.all_distinct(it => it) and pool.outputs_are_examined() {
+    result.goes_by_counts()
+  }
+
   lines = choices.filter(it => it.status is :compared).map(it => it.name)
   found = fairness.compare(pool, lines, products)
   prove if choices.all_distinct(it => it.name) { lines.all_distinct(it => it) }
   prove if lines.all_distinct(it => it) { found.standings.all_distinct(it => it.line) }
+
+  prove if products.all_distinct(it => it) and pool.outputs_are_examined() {
+    every it in found.standings { it.raw.value() == it.count.ratio() }
+  } by {
+    fairness.raw_rates_are_counted(pool, products, found.standings)
+  }
+
+  prove if pool.outputs_are_examined() {
+    every it in found.mix { pool.rest_where((_, name) => name == it.product) == 0 }
+  }
+
+  prove every it in found.standings {
+    is_mostly_left_out(pool, it.line, found.mix)
+      == (2 * it.coverage.value().top < it.coverage.value().bottom)
+  }
 
   best_first = ranking.ranked(found.standings)
   sent = Overview {
@@ -255,14 +280,23 @@ fn product_names(db: State, pool: Pool) -> List<Text> {
 }
 
 fn left_out(pool: Pool, lines: [Text], product: Text) -> LeftOut {
+  claim result.product == product and result.is_true_of(pool, lines)
+
   unchecked_on = lines.filter(line => pool.get(line, product) is none)
   not_made_on = unchecked_on.filter(line => pool.made.get((line, product)) == 0)
   LeftOut { product, unchecked_on, not_made_on, made_unchecked_on: unchecked_makers(pool, product) }
 }
 
 fn unchecked_makers(pool: Pool, product: Text) -> List<Text> {
+  claim every line: Text { result.has(line) == is_made_unchecked(pool, (line, product)) }
+
   var lines = List<Text>()
   for cell, made in pool.made {
+    invariant every line: Text {
+      lines.has(line)
+        == (is_made_unchecked(pool, (line, product)) and not _rest.has((line, product)))
+    }
+
     if cell.1 == product and made > 0 and not pool.cells.has(cell) { lines.push(cell.0) }
   }
 

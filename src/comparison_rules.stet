@@ -61,9 +61,25 @@ spec fn Overview.has_comparison_of(self, pool: Pool) -> Bool {
 
 // What wasn't checked on a line is named, and is sent as none, so never as faultless.
 spec fn Overview.has_counts_of(self, pool: Pool) -> Bool {
-  (every row in @products { row.is_true_of(pool, @lines, @mix) }) and every it in @left_out {
-    it.unchecked_on == @compared_lines().filter(line => not pool.cells.has((line, it.product)))
+  (every row in @products { row.is_true_of(pool, @lines, @mix) })
+    and every it in @left_out { it.is_true_of(pool, @compared_lines()) }
+}
+
+spec fn LeftOut.is_true_of(self, pool: Pool, lines: [Text]) -> Bool {
+  @unchecked_on == lines.filter(line => not pool.cells.has((line, @product))) and every line: Text {
+    @made_unchecked_on.has(line) == is_made_unchecked(pool, (line, @product))
   }
+}
+
+spec fn is_made_unchecked(pool: Pool, cell: Cell) -> Bool {
+  pool.output_of(cell) > 0 and not pool.cells.has(cell)
+}
+
+// Each raw rate is the line's faulty pieces over its examined ones, and each weight is the pieces
+// examined.
+spec fn Overview.goes_by_counts(self) -> Bool {
+  (every it in @lines { fractions.is_rounded_from(it.raw.rate, it.count.ratio()) })
+    and every it in @mix { it.output == it.count.examined }
 }
 
 spec fn ProductCounts.is_true_of(self, pool: Pool, lines: [LineRates], mix: [Portion]) -> Bool {

@@ -139,9 +139,18 @@ pub spec fn Pool.faults_of(self, cell: Cell) -> Ratio {
 
 // A total of outputs, checked or not, is the pieces that were examined and those that weren't.
 pub spec fn Pool.output_where(self, is_wanted: fn(Str, Str) -> Bool) -> Int {
-  @sum_where(:examined, is_wanted) + @made.entry_list().sum(it => {
+  @sum_where(:examined, is_wanted) + @rest_where(is_wanted)
+}
+
+pub spec fn Pool.rest_where(self, is_wanted: fn(Str, Str) -> Bool) -> Int {
+  @made.entry_list().sum(it => {
     if is_wanted(it.key.0, it.key.1) { max(it.value - @examined_of(it.key), 0) } else { 0 }
   })
+}
+
+// So it is if there are no figures, or if they're just the pieces examined.
+pub spec fn Pool.outputs_are_examined(self) -> Bool {
+  every cell: Cell { @output_of(cell) == @examined_of(cell) }
 }
 
 // A line's output of a product that was checked on it.
@@ -166,9 +175,15 @@ pub fn Pool.has_figure_above_zero(self, product: Str) -> Bool {
   @made.any((cell, made) => cell.1 == product and made > 0)
 }
 
-pub fn Pool.unexamined_on_line(self, line: Str) -> Int { @unexamined_where((it, _) => it == line) }
+pub fn Pool.unexamined_on_line(self, line: Str) -> Int {
+  claim result == @rest_where((it, _) => it == line)
+
+  @unexamined_where((it, _) => it == line)
+}
 
 pub fn Pool.unexamined_of_product(self, product: Str) -> Int {
+  claim result == @rest_where((_, it) => it == product)
+
   @unexamined_where((_, it) => it == product)
 }
 

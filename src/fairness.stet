@@ -3,7 +3,7 @@
 part proofs/fairness
 
 import ../share/sampling { few_pieces }
-import ./counts { Checked, Count, Measure, Output, Pool }
+import ./counts { Count, Measure, Output, Pool }
 import ./fractions { Fraction }
 import ./ratios { Ratio }
 
@@ -29,6 +29,11 @@ pub spec fn Standing.has_total_from(self, pool: Pool) -> Bool { pool.is_line_tot
 pub spec fn Standing.has_raw_from(self, pool: Pool, products: [Text]) -> Bool {
   @checked_output == checked_output_of(pool, @line, products)
     and @raw.value() == own_faults(pool, @line, products).per(@checked_output)
+}
+
+pub spec fn Standing.has_coverage_of(self, pool: Pool, mix: [Portion]) -> Bool {
+  whole = pool.output_where((name, _) => name == @line)
+  whole > 0 and @coverage.value() == Ratio(own_pieces(pool, @line, mix), whole)
 }
 
 pub spec fn checked_output_of(pool: Pool, line: Text, products: [Text]) -> Int {
@@ -65,10 +70,7 @@ pub fn compare(pool: Pool, lines: [Text], products: [Text]) -> Comparison {
     it.output == pool.output_where((_, name) => name == it.product)
   }
 
-  claim every it in result.standings {
-    whole = pool.output_where((name, _) => name == it.line)
-    it.coverage.value() == Ratio(own_pieces(pool, it.line, result.mix), whole)
-  }
+  claim every it in result.standings { it.has_coverage_of(pool, result.mix) }
 
   var mix = List<Portion>(), left_out = List<Text>()
   for product in products {
@@ -84,7 +86,6 @@ pub fn compare(pool: Pool, lines: [Text], products: [Text]) -> Comparison {
   var standings = List<Standing>()
   for line in lines {
     count = pool.line_total(line) else panic("a line with no tallies can't be compared")
-    covered = mix.sum(portion => own_work(pool, line, portion).output)
     (faults, checked_output) = checked_work(pool, line, products)
     standings.push(Standing {
       line,
@@ -92,7 +93,10 @@ pub fn compare(pool: Pool, lines: [Text], products: [Text]) -> Comparison {
       checked_output,
       raw: faults.per(checked_output),
       fair: fair_rate(pool, line, mix),
-      coverage: Fraction(covered, count.examined + pool.unexamined_on_line(line)),
+      coverage: Fraction(
+        covered_output(pool, line, mix),
+        count.examined + pool.unexamined_on_line(line),
+      ),
       scarce_share: scarce_share(pool, line, mix),
     })
   }
@@ -107,7 +111,10 @@ fn checked_work(pool: Pool, line: Text, products: [Text]) -> (Fraction, Int) {
   claim result.1 == checked_output_of(pool, line, products)
 
   var faults = Fraction(0, 1), output = 0
-  for product in products {
+  for at, product in products {
+    invariant faults.value() == own_faults(pool, line, products[..at])
+    invariant output == checked_output_of(pool, line, products[..at])
+
     checked = pool.checked(line, product) else continue
     faults = faults.plus(checked.faults())
     output += checked.output
@@ -116,8 +123,16 @@ fn checked_work(pool: Pool, line: Text, products: [Text]) -> (Fraction, Int) {
   (faults, output)
 }
 
-fn own_work(pool: Pool, line: Text, portion: Portion) -> Checked {
-  pool.checked(line, portion.product) else panic("a compared line has made all of the mix")
+fn covered_output(pool: Pool, line: Text, mix: [Portion]) -> Int {
+  claim result == own_pieces(pool, line, mix)
+
+  var covered = 0
+  for portion in mix {
+    own = pool.checked(line, portion.product) else panic("a compared line has made all of the mix")
+    covered += own.output
+  }
+
+  covered
 }
 
 fn own_count(pool: Pool, line: Text, portion: Portion) -> Count {

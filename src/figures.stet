@@ -12,11 +12,12 @@ import ./weeks
 pub type Figure = state.Figure
 
 pub spec fn has_tally(db: State, week: Week, line_id: Text, product_id: Text) -> Bool {
-  any id: Text {
-    db.tallies.row((week, id)) is some(stored)
-      and state.tally_inside(stored).report.line_id == line_id
-      and state.tally_inside(stored).report.product_id == product_id
-  }
+  any id: Text { ids_of_tally(db, week, id) == (line_id, product_id) }
+}
+
+spec fn ids_of_tally(db: State, week: Week, id: Text) -> (Text, Text)? {
+  report = state.tally_inside(try db.tallies.row((week, id))).report
+  (report.line_id, report.product_id)
 }
 
 // The ids of each line and product that have a tally in this week.
@@ -27,10 +28,17 @@ fn tallied(db: State, user: User, week: Week) -> Set<(Text, Text)> {
 
   var found = Set<(Text, Text)>()
   for row in db.tallies_in(week) {
+    invariant every ids in found { has_tally(db, week, ids.0, ids.1) }
+    invariant every id: Text, ids: (Text, Text) {
+      ids_of_tally(db, week, id) != ids or found.has(ids) or _rest.rows_left().has((week, id))
+    }
+
     tally = access.read_pooled(user, row.value())
+    prove ids_of_tally(db, week, row.key().1) == (tally.line_id, tally.product_id)
     found.add((tally.line_id, tally.product_id))
   }
 
+  prove every id: Text, ids: (Text, Text) { ids_of_tally(db, week, id) != ids or found.has(ids) }
   found
 }
 
@@ -148,17 +156,24 @@ export mutation save(
   }
 
   checked = tallied(db, user, week)
-  for change in changed {
+  for at, change in changed {
+    invariant every it in changed[..at] { it.is_allowed(db, week, line_id) }
+
     check_change(db, week, line_id, change, checked.has((line_id, change.product_id)))
   }
 
-  for change in changed {
+  for at, change in changed {
+    invariant are_saved(changed[..at], db, old db, week, line_id)
+
     key: FigureKey = (week, line_id, change.product_id)
     if change.typed is some(figure) { db.figures.put(key, figure) } else { db.figures.remove(key) }
   }
 }
 
 fn check_change(db: State, week: Week, line_id: Text, change: Change, is_tallied: Bool) {
+  proved require is_tallied == has_tally(db, week, line_id, change.product_id)
+  claim succeeds == change.is_allowed(db, week, line_id)
+
   Change { product_id, seen, .. } = change
   if db.catalog.get(line_id)?.kind != :line or db.catalog.get(product_id)?.kind != :product {
     fail calls.not_found("That isn't one of the workshop's products or lines.")

@@ -100,14 +100,44 @@ pub fn add_figures(edit pool: Pool, db: State, covered: [Week]) {
   proved require covered.all_distinct(week => week), pool.made.is_empty()
   claim has_figures_of(pool, db, covered) and identical(pool.cells, (old pool).cells)
 
-  for week in covered {
+  spec var unread = db.figures.contents()
+  for at, week in covered {
+    invariant lacks_only_figures(pool, unread, db, covered)
+    invariant every key: FigureKey {
+      identical(unread.get(key), figure_outside(db, covered[..at], key))
+    }
+
     for row in db.figures_in(week) {
+      invariant lacks_only_figures(pool, unread, db, covered)
+      invariant every key: FigureKey {
+        left = if key.0 == week {
+          _rest.rows_left().get(key)
+        } else {
+          figure_outside(db, covered[..at], key)
+        }
+
+        identical(unread.get(key), left)
+      }
+
+      spec before = pool
       (_, line_id, product_id) = row.key()
       pool.add_made(
         catalog.name_of(db, :line, line_id),
         catalog.name_of(db, :product, product_id),
         row.value(),
       )
+      proof reads_one_figure(before, pool, unread, row.key(), db, covered)
+      spec unread = unread.without(row.key())
+    }
+
+    prove every key: FigureKey {
+      if key.0 == week { not unread.has(key) }
+    }
+
+    prove every other: Week {
+      covered[..at + 1].has(other) == (covered[..at].has(other) or other == week)
     }
   }
+
+  proof has_read_all_figures(pool, unread, db, covered)
 }

@@ -80,7 +80,9 @@ pub State is store.Tables
 pub fn State.tallies_in(self, week: Week) -> store.Iter<TallyKey, Private<Tally>> {
   from self
 
-  claim result.plan.is_exact and identical(result.plan.rows, result.rows_left())
+  claim result.plan.is_exact
+    and not result.plan.is_limited
+    and identical(result.plan.rows, result.rows_left())
   claim every key: TallyKey {
     identical(
       result.rows_left().get(key),
@@ -98,7 +100,9 @@ pub fn State.tallies_in(self, week: Week) -> store.Iter<TallyKey, Private<Tally>
 pub fn State.figures_in(self, week: Week) -> store.Iter<FigureKey, Figure> {
   from self
 
-  claim result.plan.is_exact and identical(result.plan.rows, result.rows_left())
+  claim result.plan.is_exact
+    and not result.plan.is_limited
+    and identical(result.plan.rows, result.rows_left())
   claim every key: FigureKey {
     identical(
       result.rows_left().get(key),

@@ -67,3 +67,89 @@ proof fn adds_at_one_rate(faults: Ratio, own: Ratio, rate: Ratio, pieces: Int, m
   require faults.equals(rate.times(Ratio(pieces, 1))), own.equals(rate)
   claim faults.plus(own.times(Ratio(more, 1))).equals(rate.times(Ratio(pieces + more, 1)))
 }
+
+// ## Raw rates
+
+// What a line made but nobody checked can't dilute its raw rate. If every product that was checked
+// on it has one rate, that's its raw rate, whatever the figures are.
+pub proof fn unchecked_output_is_never_faultless(
+  pool: Pool,
+  products: [Text],
+  standing: Standing,
+  rate: Ratio,
+) {
+  require standing.has_raw_from(pool, products),
+    is_steady_where_checked(pool, standing.line, products, rate)
+  claim standing.raw.value().equals(rate)
+
+  has_steady_own_faults(pool, standing.line, products, rate)
+}
+
+spec fn is_steady_where_checked(pool: Pool, line: Text, products: [Text], rate: Ratio) -> Bool {
+  every product in products {
+    if pool.cells.get((line, product)) is some(count) { count.ratio().equals(rate) }
+  }
+}
+
+proof fn has_steady_own_faults(pool: Pool, line: Text, products: [Text], rate: Ratio) {
+  require is_steady_where_checked(pool, line, products, rate)
+  claim own_faults(pool, line, products)
+    .equals(rate.times(Ratio(checked_output_of(pool, line, products), 1)))
+
+  if products.last() is some(last) {
+    earlier = products[..products.size - 1]
+    (faults, pieces) = (own_faults(pool, line, earlier), checked_output_of(pool, line, earlier))
+    has_steady_own_faults(pool, line, earlier, rate)
+    if pool.cells.get((line, last)) is some(count) {
+      adds_at_one_rate(faults, count.ratio(), rate, pieces, pool.output_of((line, last)))
+    }
+  }
+}
+
+// If each output is just what was examined, a raw rate is the line's faulty over its examined.
+pub proof fn raw_rates_are_counted(pool: Pool, products: [Text], standings: [Standing]) {
+  require pool.has_only(products)
+  require every it in standings { it.has_total_from(pool) and it.has_raw_from(pool, products) }
+  claim if products.all_distinct(it => it) and pool.outputs_are_examined() {
+    every it in standings { it.raw.value() == it.count.ratio() }
+  }
+
+  if products.all_distinct(it => it) and pool.outputs_are_examined() {
+    prove every it in standings { it.raw.value() == it.count.ratio() } by {
+      adds_up_the_counts(pool, it.line, products)
+      has_all_counts(pool, it.line, products, it.count)
+    }
+  }
+}
+
+spec fn counted_among(pool: Pool, line: Text, products: [Text], measure: Measure) -> Int {
+  pool.cells.entry_list()
+    .sum(it => if it.key.0 == line and products.has(it.key.1) { measure.of(it.value) } else { 0 })
+}
+
+proof fn adds_up_the_counts(pool: Pool, line: Text, products: [Text]) {
+  require products.all_distinct(it => it), pool.outputs_are_examined()
+  claim own_faults(pool, line, products) == Ratio(counted_among(pool, line, products, :faulty), 1)
+  claim checked_output_of(pool, line, products) == counted_among(pool, line, products, :examined)
+
+  if products.size > 0 {
+    adds_up_the_counts(pool, line, products[..products.size - 1])
+    last_adds_its_count(pool, line, products, :faulty)
+    last_adds_its_count(pool, line, products, :examined)
+  }
+}
+
+proof fn last_adds_its_count(pool: Pool, line: Text, products: [Text], measure: Measure) {
+  require products.size > 0, products.all_distinct(it => it)
+
+  spec last = products.size - 1
+  claim counted_among(pool, line, products, measure)
+    == counted_among(pool, line, products[..last], measure)
+      + measure.of(pool.cells.get((line, products[last])))
+}
+
+proof fn has_all_counts(pool: Pool, line: Text, products: [Text], total: Count) {
+  require pool.has_only(products), pool.is_line_total(line, total)
+  claim counted_among(pool, line, products, :faulty) == total.faulty
+  claim counted_among(pool, line, products, :examined) == total.examined
+}
