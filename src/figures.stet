@@ -38,7 +38,6 @@ fn tallied(db: State, user: User, week: Week) -> Set<(Text, Text)> {
     found.add((tally.line_id, tally.product_id))
   }
 
-  prove every id: Text, ids: (Text, Text) { ids_of_tally(db, week, id) != ids or found.has(ids) }
   found
 }
 

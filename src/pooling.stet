@@ -47,7 +47,7 @@ pub fn pool_of_weeks(db: State, user: User, covered: [Week]) -> Pool {
   spec var unread = db.tallies.contents()
   for at, week in covered {
     invariant has_only_listed(pool, db) and pool.made.is_empty()
-    invariant lacks_only(pool, unread, db, covered)
+    invariant lacks_only(pool, unread, db, covered)  // Each tally is in the pool, or still unread.
     invariant every key: TallyKey { identical(unread.get(key), outside(db, covered[..at], key)) }
 
     for row in db.tallies_in(week) {
@@ -102,6 +102,7 @@ pub fn add_figures(edit pool: Pool, db: State, covered: [Week]) {
 
   spec var unread = db.figures.contents()
   for at, week in covered {
+    // Each is in the pool, or still unread.
     invariant lacks_only_figures(pool, unread, db, covered)
     invariant every key: FigureKey {
       identical(unread.get(key), figure_outside(db, covered[..at], key))
@@ -128,14 +129,6 @@ pub fn add_figures(edit pool: Pool, db: State, covered: [Week]) {
       )
       proof reads_one_figure(before, pool, unread, row.key(), db, covered)
       spec unread = unread.without(row.key())
-    }
-
-    prove every key: FigureKey {
-      if key.0 == week { not unread.has(key) }
-    }
-
-    prove every other: Week {
-      covered[..at + 1].has(other) == (covered[..at].has(other) or other == week)
     }
   }
 

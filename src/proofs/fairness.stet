@@ -135,7 +135,7 @@ proof fn adds_up_the_counts(pool: Pool, line: Text, products: [Text]) {
   if products.size > 0 {
     adds_up_the_counts(pool, line, products[..products.size - 1])
     last_adds_its_count(pool, line, products, :faulty)
-    last_adds_its_count(pool, line, products, :examined)
+    last_adds_its_count(pool, line, products, :examined)  // One for each claim.
   }
 }
 

@@ -57,8 +57,6 @@ proof fn parts_add_up(a: Ratio, b: Ratio, ours: Int, c: Ratio, d: Ratio, theirs:
   (low, high) = (a.per(ours).plus(b.per(ours)), c.per(theirs).plus(d.per(theirs)))
   ratios.plus_keeps_order(a.per(ours), c.per(theirs), b.per(ours), d.per(theirs))
   prove a.plus(b).per(ours).equals(low) and c.plus(d).per(theirs).equals(high)
-  ratios.order_is_transitive(high, c.plus(d).per(theirs), a.plus(b).per(ours))
-  ratios.order_is_transitive(high, a.plus(b).per(ours), low)
 }
 
 // ## Why costs can be compared with their common denominator left out
