@@ -104,6 +104,7 @@ test "a week that lacks a figure is left out whole, until it has it" {
     left_out: List<Text> = ["Week 9 (Mar 1 – Mar 7, 2027): 1 figure missing", "North's Mugs"]
     expect charted(tab) == by_made and mix_of(tab) == "Mugs 65% Teapots 35%"
     expect weeks_left_out(tab) == left_out
+    expect tab.attribute(css("#incomplete a"), "href") == "/made"
 
     tab.click("1 week")
     expect charted(tab) == [] and tab.is_visible(no_rates) and weeks_left_out(tab) == left_out
@@ -135,6 +136,7 @@ test "an output is never less than was examined, and a figure of zero isn't a mi
     set_figure(lea, "North", "Mugs", none)
     wait(15s)
     expect tab.is_visible(no_rates)
+    expect tab.attribute(css("#incomplete a"), "href") == "/made?week=2027-02-22"
     expect weeks_left_out(tab)
       == ["Week 8 (Feb 22 – Feb 28, 2027): 1 figure missing", "North's Mugs"]
   })

@@ -57,7 +57,9 @@ view CompareScreen(
       skips_weeks={not @found.incomplete.is_empty()}
       without={edit @without}
     />
-    if not @found.incomplete.is_empty() { <IncompleteWeeks weeks={@found.incomplete}/> }
+    if not @found.incomplete.is_empty() {
+      <IncompleteWeeks weeks={@found.incomplete} this_week={@found.period.this_week}/>
+    }
     <Results found={@found}/>
   }
 }

@@ -56,6 +56,11 @@ view FiguresScreen(edit week: Week? = none) at "/made" in Shell {
   }
 }
 
+// A link to the current week doesn't name it, so that the screen goes on following the calendar.
+pub fn figures_link(week: Week, this_week: Week) -> Href {
+  if week == this_week { "/made" } else { "/made?week={week}" }
+}
+
 view FigureTable(rows: List<Row>) {
   live columns = [
     column("line", "Line", filter: true),

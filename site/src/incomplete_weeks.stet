@@ -1,9 +1,10 @@
 // The weeks that a comparison by pieces made leaves out, with the figures that each lacks.
-import ../../share/calendar { week_name }
+import ../../share/calendar { Week, week_name }
 import ../../src/comparison { IncompleteWeek }
+import ./figures_screen { figures_link }
 import ./wording { dates_text }
 
-pub view IncompleteWeeks(weeks: [IncompleteWeek]) {
+pub view IncompleteWeeks(weeks: [IncompleteWeek], this_week: Week) {
   <section id="incomplete">
     <h2>"{weeks.size.with_noun("week is", "weeks are")} left out"</h2>
     <p class="muted">
@@ -14,7 +15,7 @@ pub view IncompleteWeeks(weeks: [IncompleteWeek]) {
         <li>
           <div>
             <span>
-              <a href="/made?week={it.week}">{week_name(it.week)}</a>
+              <a href={figures_link(it.week, this_week)}>{week_name(it.week)}</a>
               " ({dates_text(it.week, it.week)}): {it.missing.size.with_noun("figure", "figures")} missing"
             </span>
             <small>{it.missing.map(((line, product)) => "{line}'s {product}").join(", ")}</small>

@@ -6,6 +6,7 @@ import extra/data_table { column }
 import widgets/dialog
 import ../../share/calendar { week_name }
 import ../../src/weeks { Closing, Summary, Totals }
+import ./figures_screen { figures_link }
 import ./layout { Shell }
 import ./wording { count_rate_text, dates_text }
 
@@ -43,7 +44,7 @@ view WeekCell(summary: Summary, field: Str) {
   // A link to the current week doesn't name it, so that its screen goes on following the calendar.
   is_current = week == summary.this_week
   tallies_link: Href = if is_current { "/tallies" } else { "/tallies?week={week}" }
-  figures_link: Href = if is_current { "/made" } else { "/made?week={week}" }
+  made_link = figures_link(week, summary.this_week)
   compare_link: Href = if is_current { "/?weeks=1" } else { "/?through={week}&weeks=1" }
 
   match field {
@@ -63,9 +64,9 @@ view WeekCell(summary: Summary, field: Str) {
       <span class="status success">"Open"</span>
     }
     "figures" => if figures.missing > 0 {
-      <a class="warning" href={figures_link}>"{figures.missing.with_commas()} missing"</a>
+      <a class="warning" href={made_link}>"{figures.missing.with_commas()} missing"</a>
     } else if figures.entered > 0 {
-      <a href={figures_link}>"Complete"</a>
+      <a href={made_link}>"Complete"</a>
     } else {
       "–"
     }
