@@ -82,6 +82,8 @@ None.
 - A tally has at most 1,000,000 pieces. Several for the same product and line add up.
 - An amended tally shows what it first said, including its note. A withdrawn one is gone.
 - A figure that was changed and then changed back counts as unchanged, for a save and for a closing.
+- A lead whose figure is overtaken while they type is shown the other one, and has to choose "Keep mine"
+  before a save can replace it. A figure that's being typed doesn't outlast a reload.
 - Still to check leaves out whatever has a figure of zero that week, and shows the others' figures.
 - A lead is warned before closing a week. An incomplete one can be closed, and the warning says how many
   figures it lacks, and that it will never count by pieces made.

@@ -7,7 +7,9 @@ A workshop's checkers pool their inspection counts, and this app compares its pr
 | North | 2 of 200 (1%) | 80 of 800 (10%) | 8.2% | **5.5%** |
 | South | 16 of 800 (2%) | 28 of 200 (14%) | **4.4%** | 8.0% |
 
-North is better at both, and only looks worse because it got the teapots. The app charts both rates, highlights each such pair, names the product to blame, and warns when the gap could be chance, or the shared products cover under half of either line's work. It also marks a fair rate that rests on few pieces. Checkers see what's still to check, and can amend their own tallies until a quality lead closes the week. NOTES.md has the rules, and the questions that the brief left open.
+North is better at both, and only looks worse because it got the teapots. The app charts both rates, highlights each such pair, names the product to blame, and warns when the gap could be chance, or the shared products cover under half of either line's work. It also marks a fair rate that rests on few pieces. Checkers see what's still to check, and can amend their own tallies until a quality lead closes the week.
+
+Samples of one size hide who got the difficult work. So under Made, a lead records each week's *figures*: how many pieces of each product a line made. Compare can then go "By pieces made", over the weeks in which every tally has a figure. A week that's closed without them only ever counts "By pieces examined". NOTES.md has the rules.
 
 ## Starting it
 It's written in Stet. Its tests and `stet run --watch` need Node 22.15 or later. Its scripts need Python 3, and two tests need Chromium, unless you pass `--skip-without-chromium`.
@@ -23,47 +25,53 @@ Run `stet prove --thorough`, and then `stet test --thorough --scripts`. The proo
 
 **Proved for every change to the saved data** (src/state.stet):
 - Nobody adds, amends or withdraws a tally that isn't their own.
-- A closed week's tallies never change. Only a lead or an admin closes a week, and it stays closed.
+- Only a lead or an admin enters, changes or clears a figure.
+- A closed week's tallies and figures never change. Only a lead or an admin closes a week, and it stays closed.
 - Only a lead or an admin changes the products and lines, and none ever leaves the list.
-- A tally is for a listed product on a listed line.
+- A tally or a figure is for a listed product on a listed line.
 - Only a lead or an admin sets someone else's name.
 
-**Proved of tallies and closings:**
+**Proved of tallies, figures and closings:**
 
 | Proved | Only tested |
 |-|-|
 | A tally is accepted exactly when its week has begun and is open, and its line and product are in use (src/tallies.stet) | Working out the current week from the clock |
 | An amendment or a withdrawal is accepted exactly when the tally is the caller's own, is as they saw it, and is in an open week, provided that it isn't moved to a line or a product that's out of use (src/tallies.stet) | The time that an amendment is stamped with |
-| A closing is accepted exactly when a lead or an admin asks, the week has begun and is open, and its totals and fingerprint are those that they saw (src/weeks.stet) | Working out those totals, and that a change to a tally alters the fingerprint |
-| Each of these is saved as given, and leaves every other tally, closing, product, line and name alone. An amended tally keeps what it first said | That it outlasts a crash, and that a repeated request counts once |
+| A closing is accepted exactly when a lead or an admin asks, the week has begun and is open, and its totals and fingerprints are those that they saw (src/weeks.stet) | Working out those totals, and that a change to a tally or a figure alters a fingerprint |
+| Each of these is saved as given, and leaves every other tally, figure, closing, product, line and name alone. An amended tally keeps what it first said | That it outlasts a crash, and that a repeated request counts once |
+| A save of figures is accepted exactly when a lead or an admin asks, the week has begun and is open, and each figure that it changes comes once, is as they saw it, and is for a listed line and product. A new one also needs both to be in use, or a tally of that week. Its changes are all saved, and nothing else is touched (src/figures.stet) | That a refused save leaves nothing behind, and that the form sends the figures that the lead saw |
+| A week's missing figures are just those that its tallies lack (src/figures.stet) | That Made, Weeks, Compare and the warning on closing name or count them |
 | A week's sheet has all of a checker's own tallies and no others, and a lead's has everyone's (src/tallies.stet) | The names, the rate and the first report that are shown with each. That no reply tells a checker who reported another's tally, when, or what its note says |
 
-**Proved of the comparison that the server sends.** src/comparison.stet ties these to its reply.
+**Proved of the comparison that the server sends.** src/comparison.stet ties these to its reply. A line's *output* of a product is the sum of the figures that count, or the pieces examined if that's more.
 
 | Proved | Only tested |
 |-|-|
-| Each tally of the chosen weeks is counted exactly once, under its line and product, and no other tally is (src/pooling.stet) | |
-| If no week of the period is counted as open, every one that has begun is closed, so its tallies never change (src/comparison.stet) | The exact number of open weeks, and which weeks the Weeks screen lists |
-| The compared lines are those that have tallies and aren't set aside. The mix has just the products that they've all made. Every other product is listed as left out, unless it's retired and has no tallies (src/comparison_rules.stet, src/fairness.stet) | The reason that's given for a line that isn't compared |
-| A line's raw count is its total, and a product's weight is the whole workshop's, including the lines that are set aside (src/fairness.stet) | The rate that's shown beside a product's total |
+| By pieces examined, all of the chosen weeks count, and no figure does. By pieces made, just the complete ones count, and the others are listed (src/comparison.stet) | That both ways give the same rates, pairs and named products if the figures are just the pieces examined |
+| Each tally of the weeks that count is counted exactly once, under its line and product, and no other tally is. By pieces made, so is each figure (src/pooling.stet) | |
+| If no week of the period is counted as open, every one that has begun is closed, so its tallies and figures never change (src/comparison.stet) | The exact number of open weeks, and which weeks the Weeks screen lists |
+| The compared lines are those that have tallies and aren't set aside. The mix has just the products that were checked on them all. Every other product is listed as left out, unless it's retired and has no output (src/comparison_rules.stet, src/fairness.stet) | The reason that's given for a line that isn't compared |
+| A line's raw count is its total, and a product's weight is the whole workshop's output, checked or not, including the lines that aren't compared (src/fairness.stet) | The rate that's shown beside a product's total |
+| A raw rate is exactly the line's own rates, averaged by its output of the products that were checked on it. So a line with one rate for all of those gets that rate, whatever else it made. By pieces examined, it's the line's faulty over its examined (src/fairness.stet, src/proofs/fairness.stet) | |
+| Each output in the product table is right, and is flagged exactly when more was examined than made. A left-out product names just the lines that have output of it and no tally (src/comparison_rules.stet) | The lines that it names as not having made it, and the page's words for all of these |
 | A fair rate is exactly the line's own rates, averaged with those weights. A line that's at least as good at every product of the mix never gets the higher one, and a line with one rate for them all gets that rate (src/fairness.stet, src/proofs/fairness.stet) | |
 | There's no fair rate over a product that wasn't checked on the line, and what wasn't checked is never sent as a count (src/fairness.stet, src/comparison_rules.stet) | The checkers' list of what's still to check |
 | A line is placed ahead of another exactly when its rate is lower, with no rounding, and the lines come in the order of their fair places (src/ranking.stet) | |
 | A pair is sent exactly when its raw and fair orders are opposite, and just once (src/explanations.stet) | The order of the pairs, and the warning about chance |
-| A line's coverage is its pieces of the mix's products, over all of its pieces. A reversed pair is flagged exactly when either line's is under half, with no rounding (src/fairness.stet, src/explanations.stet, src/comparison_rules.stet) | That the verdict and the card then say so |
-| A line is flagged for few pieces exactly when some product of the mix has fewer than 30 there (src/fairness.stet) | The share of the mix that's given with the flag, and that the chart shows it |
+| A line's coverage is its output of the mix's products, over all of its output. A reversed pair is flagged exactly when either line's is under half, with no rounding (src/fairness.stet, src/explanations.stet, src/comparison_rules.stet) | That the verdict and the card then say so |
+| A line is flagged for few pieces exactly when some product of the mix has fewer than 30 examined there (src/fairness.stet) | The share of the mix that's given with the flag, and that the chart shows it |
 | A reversal always has a product to name, and it's the one that the rule in NOTES.md picks. It had faults on the better line, and more often than any work that's called easier (src/blame_rules.stet) | That harder work is always the reason for a line that's worse at no product |
 
-**Checked at every save, and not proved:** that a tally's counts are possible, and that no two lines, or two products, share a name. The comparison goes by name, so the proof that no line, product or pair comes twice assumes that. Tidying a name's spaces, and refusing one that then matches another, are only tested.
+**Checked at every save, and not proved:** that a tally's counts are possible, that a figure is from 0 to 100,000,000, and that no two lines, or two products, share a name. The comparison goes by name, so two proofs assume that: that no line, product or pair comes twice, and that a raw rate by pieces examined is the line's faulty over its examined. Tidying a name's spaces, and refusing one that then matches another, are only tested.
 
-Nothing about the page or signing in is proved. Scenes read back the figures and drawings, measure whether long names fit, and try stale screens, lost replies, crashes and callers without the page. src/races.tests races a closing against a tally, an amendment and a withdrawal, starting them in all 24 orders, with a sample of the server's schedules for each. src/workshops.tests looks for panics in generated workshops. test/large_workshop.py gives the built server 20 lines, 200 products and 8,000 tallies. slow/largest_workshops.sh, which the gate leaves out, tries 40 lines that each make 1,000 products, whose comparison takes about 2 s, and 100 lines that each make 200.
+Nothing about the page or signing in is proved. Scenes read back the figures and drawings, measure whether long names fit, and try stale screens, lost replies, crashes and callers without the page. src/races.tests races a closing against a tally, an amendment and a withdrawal, starting them in all 24 orders, with a sample of the server's schedules for each. It also races a closing against a save of figures. src/workshops.tests looks for panics in generated workshops. test/large_workshop.py gives the built server 20 lines, 200 products and 8,000 tallies with their figures, and checks its rates and pairs both ways. slow/largest_workshops.sh, which the gate leaves out, tries 40 lines that each make 1,000 products, whose comparison takes about 2.5 s by pieces examined and 4 s by pieces made, and 100 lines that each make 200.
 
 ## The page's parts
 It uses Stet's look, icons, avatar, data_table, dialog and toasts. The charts are drawn by hand, since Stet has no part for them. These might have fitted, and were left:
 - combobox and its MultiSelect. A phone's own select needs no typing, and checkboxes show which lines are left out as well as which are in.
-- tabs, since the period's buttons are one filter among several, and don't switch between panels.
+- tabs, since the buttons for the period and the kind of pieces are filters, and don't switch between panels.
 - menus and tooltips. A row's few buttons fit beside it, and every figure is printed on its chart.
-- data_table's grid. A tally's two counts have to be amended together, which a form does better.
+- data_table's grid. A tally's two counts have to be amended together, which a form does better. So do a line's figures, which are saved all or none, on a phone too.
 
 ## Putting it online
 Stet's pages are experimental.

@@ -1,6 +1,6 @@
 #!/bin/sh
 # Runs test/large_workshop.py with many products, and then with many lines. Reporting their tallies
-# takes about a minute, so the gate leaves this out. Run `stet build` first.
+# takes about two minutes, so the gate leaves this out. Run `stet build` first.
 set -e
 project=$(cd "$(dirname "$0")/.." && pwd)
 export PROGRAM="$project/tmp/main" PORT="${PORT:-8085}"
