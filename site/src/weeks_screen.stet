@@ -14,12 +14,12 @@ view WeeksScreen() at "/weeks" in Shell {
   live summaries = await Server.weeks.list()
   live columns = [
     column("totals.week", "Week"),
-    column("dates", "Dates", has_data: false),
+    column("dates", "Dates", cell_class: "may-wrap", has_data: false),
     column("totals.tallies", "Tallies", hidden: layout.is_tablet),
     column("totals.count.examined", "Examined", hidden: layout.is_tablet),
     column("totals.count.faulty", "Faulty", hidden: layout.is_tablet),
     column("rate", "Raw rate", numeric: true, has_data: false),
-    column("status", "Status", has_data: false),
+    column("status", "Status", cell_class: "may-wrap", has_data: false),
     column("figures", "Figures", has_data: false),
     data_table.actions_column("Closing", width: 150),
   ]
