@@ -1,7 +1,10 @@
 # Notes
 
 ## Open questions
-None.
+- **May a checker see other people's tallies in the list behind a count?** The ticket has each tally show
+  its checker, time and note, whoever looks. But only a lead sees every tally, and a checker isn't told
+  who reported another's, when, or what its note says. That rule is kept: a checker's list has their own
+  tallies in full, and everyone else's added up for each week and line, which Compare already tells them.
 
 ## Rules that always hold
 
@@ -61,6 +64,13 @@ None.
   the products that all the compared lines share", with both coverages. Exactly half isn't under half,
   and rounding never decides.
 
+### The tallies behind a count
+- A count in the product table opens a list, whose total is always that count, with each tally counted once.
+- It has just the weeks that the table counts. The whole workshop's includes lines that are set aside or retired.
+- A lead's list has each tally. A checker's has each of their own, and of the others only the pooled
+  count for each week and line.
+- Nothing can be changed from it.
+
 ## Other rules that a user would notice
 - When a line or a product is added or renamed, its name is trimmed, each run of white space is saved
   as one plain space, and zero-width spaces (U+200B, U+2060 and U+FEFF) are dropped. It's then refused
@@ -113,3 +123,9 @@ None.
   line, with the share of the mix that those products make up together. They still count in full.
 - A reversal is shown however small it is, with a warning if its fair gap is inside a 95% margin of
   error. That margin takes each examined piece for an independent sample.
+- A list of tallies has the latest week first, and within a week the latest report. Amending a tally
+  doesn't move it. In a checker's list, each week ends with "Other checkers", in the order of the lines' names.
+- A cell with no tally opens nothing. An open list follows changes, renaming included, and stays open to
+  say so if its last tally goes.
+- An open list is in Compare's address, so a link or a reload shows it. Close, Escape and Back all give
+  Compare back as it was.
