@@ -62,7 +62,7 @@ Run `stet prove --thorough`, and then `stet test --thorough --scripts`. The proo
 | A line is flagged for few pieces exactly when some product of the mix has fewer than 30 examined there (src/fairness.stet) | The share of the mix that's given with the flag, and that the chart shows it |
 | A reversal always has a product to name, and it's the one that the rule in NOTES.md picks. It had faults on the better line, and more often than any work that's called easier (src/blame_rules.stet) | That harder work is always the reason for a line that's worse at no product |
 
-**Checked at every save, and not proved:** that a tally's counts are possible, that a figure is from 0 to 100,000,000, and that no two lines, or two products, share a name. The comparison goes by name, so two proofs assume that: that no line, product or pair comes twice, and that a raw rate by pieces examined is the line's faulty over its examined. Tidying a name's spaces, and refusing one that then matches another, are only tested.
+**Checked at every save, and not proved:** that a tally's counts are possible, that a figure is from 0 to 100,000,000, and that no two lines, or two products, share a name. The comparison goes by name, so one proof assumes that: that no line, product or pair comes twice. Tidying a name's spaces, and refusing one that then matches another, are only tested.
 
 Nothing about the page or signing in is proved. Scenes read back the figures and drawings, measure whether long names fit, and try stale screens, lost replies, crashes and callers without the page. src/races.tests races a closing against a tally, an amendment and a withdrawal, starting them in all 24 orders, with a sample of the server's schedules for each. It also races a closing against a save of figures. src/workshops.tests looks for panics in generated workshops. test/large_workshop.py gives the built server 20 lines, 200 products and 8,000 tallies with their figures, and checks its rates and pairs both ways. slow/largest_workshops.sh, which the gate leaves out, tries 40 lines that each make 1,000 products, whose comparison takes about 2.5 s by pieces examined and 4 s by pieces made, and 100 lines that each make 200.
 

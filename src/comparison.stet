@@ -47,6 +47,7 @@ pub data LineOutput { pieces: Int, is_more_examined_than_made: Bool }
 // overview's `lines`, and a line's output is none if it has no figure that counts.
 pub data ProductCounts {
   product: Text,
+  product_id: Text,
   is_in_mix: Bool,
   total: Count?,
   rate: F64?,
@@ -95,14 +96,15 @@ export query overview(
   claim succeeds and result.basis == basis and are_left_out(result.incomplete, basis, db, chosen)
   claim succeeds and are_line_choices(result.choices, db, pooled, set_aside)
   claim succeeds and are_product_names(result.product_names(), db, pooled)
+  claim succeeds and every row in result.products {
+    catalog.listed(db, :product, row.product_id)?.name == row.product
+  }
+
   claim succeeds and result.has_comparison_of(pooled) and result.has_counts_of(pooled)
   claim succeeds and result.overstates_nothing(pooled)
   claim succeeds and if catalog.has_unique_names(db) { result.repeats_nothing() }
   claim succeeds and if basis is :examined { pooled.outputs_are_examined() }
-  claim succeeds
-    and if catalog.has_unique_names(db) and pooled.outputs_are_examined() {
-      result.goes_by_counts()
-    }
+  claim succeeds and if pooled.outputs_are_examined() { result.goes_by_counts() }
 
   this_week = weeks.current(now, zone)
   covered = weeks_ending(through else this_week, week_count)
@@ -114,7 +116,7 @@ export query overview(
     covered.filter(week => not counted.has(week)).map(week => incomplete_week(db, user, week)),
     pool,
     line_choices(db, pool, set_aside),
-    product_names(db, pool),
+    product_ids(db, pool),
   )
 }
 
@@ -157,28 +159,27 @@ fn overview_of(
   incomplete: [IncompleteWeek],
   pool: Pool,
   choices: [LineChoice],
-  products: [Text],
+  ids: Map<Text, Text>,
 ) -> Overview {
-  proved require pool.has_only(products)
+  proved require pool.has_only(ids.keys())
   claim result.basis == basis and result.incomplete == incomplete
-  claim result.period == period and result.choices == choices and result.product_names() == products
+  claim result.period == period and result.choices == choices
+  claim result.product_names() == ids.keys()
+  claim every row in result.products { ids.get(row.product) == row.product_id }
   claim result.has_comparison_of(pool)
   claim result.has_counts_of(pool)
   claim result.overstates_nothing(pool)
-  claim if choices.all_distinct(it => it.name) and products.all_distinct(it => it) {
-    result.repeats_nothing()
-  }
-
-  claim if products.all_distinct(it => it) and pool.outputs_are_examined() {
-    result.goes_by_counts()
-  }
+  claim if choices.all_distinct(it => it.name) { result.repeats_nothing() }
+  claim if pool.outputs_are_examined() { result.goes_by_counts() }
 
   lines = choices.filter(it => it.status is :compared).map(it => it.name)
+  products = ids.keys()
+  prove products.all_distinct(it => it)
   found = fairness.compare(pool, lines, products)
   prove if choices.all_distinct(it => it.name) { lines.all_distinct(it => it) }
   prove if lines.all_distinct(it => it) { found.standings.all_distinct(it => it.line) }
 
-  prove if products.all_distinct(it => it) and pool.outputs_are_examined() {
+  prove if pool.outputs_are_examined() {
     every it in found.standings { it.raw.value() == it.count.ratio() }
   } by {
     fairness.raw_rates_are_counted(pool, products, found.standings)
@@ -203,7 +204,9 @@ fn overview_of(
     mix: found.mix,
     left_out: found.left_out.map(product => left_out(pool, lines, product)),
     reversals: explanations.all_reversals(pool, products, found),
-    products: products.map(product => product_counts(pool, product, best_first, found.mix)),
+    products: products.map(
+      product => product_counts(pool, product, ids[product], best_first, found.mix)
+    ),
   }
 
   prove sent.compared_lines() == lines and sent.product_names() == products
@@ -265,18 +268,25 @@ table line_status(has_tallies: Bool, is_set_aside: Bool) -> LineStatus {
   true  | false => :compared
 }
 
-fn product_names(db: State, pool: Pool) -> List<Text> {
-  claim are_product_names(result, db, pool)
-  claim if catalog.has_unique_names(db) { result.all_distinct(it => it) }
-  claim if pooling.has_only_listed(pool, db) { pool.has_only(result) }
+// The table's products, by name. A raw rate adds up the pool's counts name by name, so it relies on
+// each coming once, as a map's keys do.
+fn product_ids(db: State, pool: Pool) -> Map<Text, Text> {
+  claim are_product_names(result.keys(), db, pool)
+  claim every name, id in result { catalog.listed(db, :product, id)?.name == name }
+  claim if pooling.has_only_listed(pool, db) { pool.has_only(result.keys()) }
 
-  catalog.entries(db, :product)
-    .filter(
-      it => not it.is_retired
-        or pool.product_total(it.name) is not none
-        or pool.has_figure_above_zero(it.name)
-    )
-    .map(product => product.name)
+  shown = catalog.entries(db, :product).filter(
+    it => not it.is_retired
+      or pool.product_total(it.name) is not none
+      or pool.has_figure_above_zero(it.name)
+  )
+  prove are_product_names(shown.map(it => Text(it.name)), db, pool)
+  ids = Map.of(shown, it => (Text(it.name), it.id))
+  prove every name: Text {
+    ids.keys().has(name) == shown.map(it => Text(it.name)).has(name)
+  }
+
+  ids
 }
 
 fn left_out(pool: Pool, lines: [Text], product: Text) -> LeftOut {
@@ -304,12 +314,20 @@ fn unchecked_makers(pool: Pool, product: Text) -> List<Text> {
   lines
 }
 
-fn product_counts(pool: Pool, product: Text, lines: [LineRates], mix: [Portion]) -> ProductCounts {
-  claim result.product == product and result.is_true_of(pool, lines, mix)
+fn product_counts(
+  pool: Pool,
+  product: Text,
+  product_id: Text,
+  lines: [LineRates],
+  mix: [Portion],
+) -> ProductCounts {
+  claim result.product == product and result.product_id == product_id
+  claim result.is_true_of(pool, lines, mix)
 
   total = pool.product_total(product)
   ProductCounts {
     product,
+    product_id,
     is_in_mix: mix.any(portion => portion.product == product),
     total,
     rate: total?.rate().to_float(),
