@@ -4,12 +4,13 @@ import server/scenarios { TestClient, anonymous }
 import server/two_worlds
 import ../share/calendar { this_week }
 import ./account { joined, signed_in }
-import ./catalog
+import ./catalog { entry_id }
 import ./figures { set_figure }
 import ./main { play }
 import ./people { invited }
 import ./tallies { Report, add_tally, amend_faulty, open_workshop, report_of, tallies_seen_by }
 import ./weeks { closing_call }
+import ./breakdown
 
 // This fails if a checker can see or change what's another's, or use what's only for leads. It
 // finds each export by itself, so what the workshop is meant to share is listed here.
@@ -18,6 +19,7 @@ test "each route keeps users apart" with scenarios {
   access_test.run(play, set_up_users, [
     :shared("/_calls/account/join"),
     :shared("/_calls/reset/*"),
+    :shared("/_calls/breakdown/list"),
     :shared("/_calls/catalog/list"),
     :shared("/_calls/comparison/overview"),
     :shared("/_calls/coverage/gaps"),
@@ -63,6 +65,7 @@ test "a checker can't tell who reported another's tally, or what its note says" 
 fn work_as_checker(checker: TestClient) {
   add_tally(checker, "South", "Mugs", 50, 1)
   amend_faulty(checker, tallies_seen_by(checker)[0], 2)
+  _ = checker.send(Server.breakdown.list(none, 4, :examined, entry_id(checker, "Mugs"), none))
   _ = checker.post_call(closing_call(checker))
   checker.send(Server.tallies.withdraw(Seen.of(tallies_seen_by(checker)[0])))
 }

@@ -120,7 +120,7 @@ export query overview(
   )
 }
 
-fn counted_weeks(basis: Basis, db: State, user: User, covered: [Week]) -> List<Week> {
+pub fn counted_weeks(basis: Basis, db: State, user: User, covered: [Week]) -> List<Week> {
   claim if covered.all_distinct(week => week) { result.all_distinct(week => week) }
   claim every week: Week {
     result.has(week) == (covered.has(week) and counts_by(basis, db, week))
@@ -214,7 +214,7 @@ fn overview_of(
 }
 
 // The latest comes first.
-fn weeks_ending(last: Week, count: WeekCount) -> List<Week> {
+pub fn weeks_ending(last: Week, count: WeekCount) -> List<Week> {
   claim result.all_distinct(week => week)
   claim every at, week in result { days_between(week, last) == 7 * at }
   claim every week: Week {

@@ -94,7 +94,7 @@ fn visible_tallies(db: State, user: User, week: Week) -> List<ListedTally> {
 }
 
 // A note can be long, so it's only repeated if it has changed.
-fn describe_original(db: State, original: Report, latest: Report) -> Text {
+pub fn describe_original(db: State, original: Report, latest: Report) -> Text {
   Report { line_id, product_id, examined, faulty, note } = original
   subject = "{catalog.name_of(db, :product, product_id)} on {catalog.name_of(db, :line, line_id)}"
   counts = "{faulty.with_commas()} faulty of {examined.with_commas()} {subject}"

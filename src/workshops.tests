@@ -4,6 +4,7 @@ import zone
 import server/backend
 import server/private_rows { Private }
 import ../share/calendar { Week, last_week, this_week, week_of }
+import ./breakdown { Breakdown }
 import ./comparison { Basis, Overview }
 import ./counts { Count }
 import ./coverage
@@ -76,7 +77,7 @@ fn Workshop.saved(self) -> State {
 
     tally =
       Private(checker.name, Tally { report, reported_at: Moment.epoch() + 1h * hour, amendment })
-    db.tallies.insert((recent_weeks[batch.age], "{id}"), tally)
+    db.tallies.insert((recent_weeks[batch.age], id.zero_pad(6)), tally)
   }
 
   for it in @made {
@@ -190,6 +191,14 @@ fn Workshop.overview(self, basis: Basis, set_aside: Name? = none) -> Overview {
   comparison.overview(bo, @saved(), now, utc(), none, 2, ids, basis: basis)
 }
 
+// Few weeks would be complete by chance.
+fn Workshop.completed(self, ages: [Age]) -> Workshop {
+  fillers = @batches
+    .filter(it => ages.has(it.age))
+    .map(it => Made { age: it.age, line: it.line, product: it.product, dozens: it.good })
+  Workshop { ..self, made: fillers + @made }
+}
+
 fn name_of(text: Str) -> Name { Name.from_name(text) else panic("not a name") }
 
 test "by pieces made, any workshop's complete weeks are counted, and the others are listed" (
@@ -197,11 +206,7 @@ test "by pieces made, any workshop's complete weeks are counted, and the others 
   filled: List<Age>,
   set_aside: Name?,
 ) {
-  // Few weeks would be complete by chance.
-  fillers = generated.batches
-    .filter(it => filled.has(it.age))
-    .map(it => Made { age: it.age, line: it.line, product: it.product, dozens: it.good })
-  workshop = Workshop { ..generated, made: fillers + generated.made }
+  workshop = generated.completed(filled)
   found = workshop.overview(:made, set_aside: set_aside)
   complete = [0, 1].filter(age => workshop.missing(age).is_empty())
   expect found.incomplete.map(it => (it.week, it.missing))
@@ -252,4 +257,71 @@ test "if the figures are just the pieces examined, both ways agree" (workshop: W
   examined = comparison.overview(bo, db, now, utc(), none, 3, [])
   expect (made.lines, made.mix, made.left_out, made.reversals)
     == (examined.lines, examined.mix, examined.left_out, examined.reversals)
+}
+
+// ## The tallies behind a count
+
+// As the checker `a` gets it.
+fn Workshop.breakdown(self, basis: Basis, product: Name, line: Name?) -> Breakdown {
+  (user, now) = (backend.fake_user("a"), this_week.start_of_day())
+  (product_id, line_id) = (id_of(:product, product), line.map(it => id_of(:line, it)))
+  breakdown.list(user, @saved(), now, utc(), none, 2, basis, product_id, line_id)
+}
+
+test "any count's list has just its tallies, the latest first, and adds up to that count" (
+  generated: Workshop,
+  filled: List<Age>,
+  basis: Basis,
+  product: Name,
+  line: Name?,
+  set_aside: Name?,
+) {
+  workshop = generated.completed(filled)
+  behind = [0, 1]
+    .filter(age => basis is :examined or workshop.missing(age).is_empty())
+    .flat_map(age => workshop.batches.reversed().filter(it => it.age == age))
+    .filter(it => it.product == product and (line is none or it.line == line))
+
+  found = workshop.breakdown(basis, product, line)
+  expect found.total == total_of(behind)
+  shown = found.rows.filter_map(row => {
+    it = try row.details
+    (row.week, name_of(row.line), some(row.count), name_of(it.note), it.reported_at)
+  })
+
+  expect shown == behind.filter(it => it.secrets.checker is :a).map(it => {
+    reported_at = Moment.epoch() + 1h * it.secrets.hour
+    (recent_weeks[it.age], it.line, total_of([it]), it.secrets.note, reported_at)
+  })
+
+  table = workshop.overview(basis, set_aside: set_aside)
+  row = table.products.first_where(it => it.product_id == id_of(:product, product)) else return
+  if line is none { expect row.total == total_of(behind) }
+  for at, rates in table.lines {
+    if name_of(rates.name) == line { expect row.by_line[at] == total_of(behind) }
+  }
+}
+
+test "a checker's list is the same however the others' counts were split up, ordered and signed" (
+  workshop: Workshop,
+  basis: Basis,
+  product: Name,
+  line: Name?,
+) {
+  own = workshop.batches.filter(it => it.secrets.checker is :a)
+  var pieces = List<Batch>()
+  for it in reverse workshop.batches {
+    if it.secrets.checker is :a { continue }
+    piece = Batch { ..it, secrets: Secrets { checker: :b } }
+    pieces += List.filled(it.good, Batch { ..piece, good: 1, bad: 0 })
+    pieces += List.filled(it.bad, Batch { ..piece, good: 0, bad: 1 })
+  }
+
+  // Their own come first in both, so that they keep their ids.
+  others = workshop.batches.filter(it => it.secrets.checker is not :a)
+  lists = [others, pieces].map(rest => {
+    Workshop { ..workshop, batches: own + rest }.breakdown(basis, product, line)
+  })
+
+  expect lists[0] == lists[1]
 }
