@@ -7,7 +7,7 @@ import ./catalog { EntryName, entry_id }
 import ./comparison { busy_workshop }
 import ./figures { saving_call }
 import ./main { play }
-import ./tallies { add_tally }
+import ./tallies { Report, add_tally, report_of }
 
 with scenarios, test_tabs
 
@@ -29,6 +29,8 @@ test "with the longest names, no screen has text that's cut off or spills out" {
     }
 
     add_tally(lea, "North", "Mugs", 10, 1, week: last_week)
+    wordy = Report { ..report_of(lea, "North", "Teapots", 10, 1), note: "o".repeat(200) }
+    lea.send(Server.tallies.add(this_week, wordy))
     for name in names {
       longest = EntryName.of(name.pad_end(40, fill: 'o')) else never
       _ = lea.send(Server.catalog.rename(entry_id(lea, name), Edit.of(name, longest)))
@@ -41,6 +43,15 @@ test "with the longest names, no screen has text that's cut off or spills out" {
       for width in [360, 800, 1100] {
         tab.resize(width, 800)
         if tab.overflows_horizontally(css(text_holders)) { misfits.push("{address} at {width}") }
+      }
+    }
+
+    tab.visit("/")
+    tab.click(css(`#products [aria-label*="of Teapots"][aria-label*="on North"]`))
+    for width in [360, 800, 1100] {
+      tab.resize(width, 800)
+      if tab.overflows_horizontally(css("dialog, dialog :is(h2, p)")) {
+        misfits.push("a count's tallies at {width}")
       }
     }
 

@@ -1,8 +1,10 @@
 // The first screen, which compares the lines. Its choices are kept in the address, so that a link
 // shows a colleague the same comparison.
 import icons { Icon }
+import router
 import ../../share/calendar { Week }
 import ../../src/comparison { Basis, LineChoice, Overview, Period, WeekCount }
+import ./breakdown_dialog { BreakdownDialog }
 import ./incomplete_weeks { IncompleteWeeks }
 import ./layout { Shell }
 import ./mix_lists { MixLists }
@@ -12,12 +14,15 @@ import ./reversal_cards { ReversalCards, caveat }
 import ./week_stepper { WeekStepper }
 import ./wording { dates_text }
 
-// `without` has the ids of the lines that are set aside, with spaces between them.
+// `without` has the ids of the lines that are set aside, with spaces between them. `product` and
+// `line` have those of the count whose tallies are open.
 view CompareScreen(
   edit through: Week? = none,
   edit weeks: WeekCount = 4,
   edit without: Text = "",
   edit pieces: Basis = :examined,
+  product: Text? = none,
+  line: Text? = none,
 ) at "/" in Shell {
   live found = await Server.comparison.overview(@through, @weeks, ids_in(@without), basis: @pieces)
 
@@ -62,12 +67,32 @@ view CompareScreen(
     }
     <Results found={@found}/>
   }
+
+  // It's outside the results, since it stays open if the period's last tally goes.
+  if product is some(product_id) {
+    <BreakdownDialog
+      product_id={product_id}
+      line_id={line}
+      through={@through}
+      week_count={@weeks}
+      basis={@pieces}
+      period={@found.period}
+      on.close={router.return_to(without_count(router.url))}
+    />
+  }
 }
 
 const week_counts: List<WeekCount> = [1, 4, 13, 52]
 
 fn ids_in(text: Str) -> List<Text> {
   text.split(' ').list().filter(id => not id.is_empty()).map(id => Text(id))
+}
+
+// Compare's address from before a count was opened. It has to be just that for closing to go Back.
+fn without_count(address: Str) -> Href {
+  query = address.cut('#').0.cut('?').1 else ""
+  kept = query.split('&').list().filter(it => it.cut('=').0 is not "product" | "line")
+  Href.on_this_site(if kept.is_empty() { "/" } else { "/?{kept.join("&")}" }) else "/"
 }
 
 fn period_text(period: Period) -> Text {
@@ -130,10 +155,14 @@ view Results(found: Overview) {
     }
     <ProductTable
       products={found.products}
-      lines={found.lines.map(line => line.name)}
+      lines={found.lines.map(line => choice_named(found, line.name))}
       basis={found.basis}
     />
   }
+}
+
+fn choice_named(found: Overview, name: Str) -> LineChoice {
+  found.choices.first_where(it => it.name == name) else panic("a compared line is a choice")
 }
 
 view Verdict(found: Overview) {

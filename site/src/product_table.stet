@@ -1,13 +1,14 @@
 // The counts behind the chart, with a row for each product and a column for each line.
+import router
 import extra/data_table { column }
 import ../../share/sampling { few_pieces }
-import ../../src/comparison { Basis, LineOutput, ProductCounts }
+import ../../src/comparison { Basis, LineChoice, LineOutput, ProductCounts }
 import ../../src/counts { Count }
 import ./wording { count_rate_text, count_text }
 
-pub view ProductTable(products: List<ProductCounts>, lines: List<Text>, basis: Basis) {
+pub view ProductTable(products: List<ProductCounts>, lines: List<LineChoice>, basis: Basis) {
   live columns = [column("product", "Product"), column("rate", "Whole workshop")]
-    + List.filled_by(lines.size, at => column("{at}", lines[at], numeric: true, has_data: false))
+    + List.filled_by(lines.size, at => column("{at}", lines[at].name, numeric: true, has_data: false))
   live table = data_table.table(products, row => row.product, @columns, default_sort: "-rate")
 
   <section id="products">
@@ -23,13 +24,16 @@ pub view ProductTable(products: List<ProductCounts>, lines: List<Text>, basis: B
           "{row.product} "
           if not row.is_in_mix { <span class="badge left-out">"Left out"</span> }
         } else if field.to_int() is some(at) {
+          line = lines.get(at) else return
           <CountCell
+            subject="{row.product} on {line.name}"
+            address="/?product={row.product_id}&line={line.id}"
             count={row.by_line.get(at) else none}
             output={row.outputs.get(at) else none}
             basis={basis}
           />
         } else {
-          <CountCell count={row.total} output={whole_output(row, basis)} basis={basis}/>
+          <CountCell subject="{row.product} in the whole workshop" address="/?product={row.product_id}" count={row.total} output={whole_output(row, basis)} basis={basis}/>
         }
       }
     </data_table.Table>
@@ -42,13 +46,19 @@ fn whole_output(row: ProductCounts, basis: Basis) -> LineOutput? {
   LineOutput { pieces: row.output, is_more_examined_than_made: false }
 }
 
-view CountCell(count: Count?, output: LineOutput?, basis: Basis) {
+view CountCell(subject: Str, address: Href, count: Count?, output: LineOutput?, basis: Basis) {
   if count is some(checked) {
     <div>
       if checked.examined < few_pieces { <span class="badge warning">"Few pieces"</span> " " }
-      <b>{count_rate_text(checked)}</b>
-      " "
-      <small class="muted">{count_text(checked, basis)}</small>
+      (rate, counts) = (count_rate_text(checked), count_text(checked, basis))
+      <button
+        class="plain count"
+        aria-label="{rate} {counts}: the tallies of {subject}"
+        aria-haspopup="dialog"
+        on.click={router.step(router.with_current_query(address))}
+      >
+        <b>{rate}</b> " " <small class="muted">{counts}</small>
+      </button>
       if output is some(made) { " " <OutputText output={made}/> }
     </div>
   } else if output is some(made) and made.pieces > 0 {
