@@ -26,7 +26,7 @@ spec fn tallied(db: State, tallies: Tallies, covered: [Week], cell: Cell, measur
 }
 
 // A tally's count, if it's for the line and the product that have these names.
-spec fn count_for(db: State, stored: Private<Tally>, cell: Cell) -> Count? {
+pub spec fn count_for(db: State, stored: Private<Tally>, cell: Cell) -> Count? {
   report = state.tally_inside(stored).report
   if db.catalog.row(report.line_id)?.name != cell.0 { return none }
   if db.catalog.row(report.product_id)?.name != cell.1 { return none }

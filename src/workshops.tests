@@ -294,6 +294,15 @@ test "any count's list has just its tallies, the latest first, and adds up to th
     (recent_weeks[it.age], it.line, total_of([it]), it.secrets.note, reported_at)
   })
 
+  others = behind.filter(it => it.secrets.checker is not :a)
+  expect found.rows
+      .filter(it => it.details is none)
+      .map(it => (it.week, name_of(it.line), it.count))
+    == [0, 1].flat_map(age => Name.all.filter_map(name => {
+      count = try total_of(others.filter(it => it.age == age and it.line == name))
+      (recent_weeks[age], name, count)
+    }))
+
   table = workshop.overview(basis, set_aside: set_aside)
   row = table.products.first_where(it => it.product_id == id_of(:product, product)) else return
   if line is none { expect row.total == total_of(behind) }

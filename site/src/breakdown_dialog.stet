@@ -31,11 +31,15 @@ pub view BreakdownDialog(
       }
       <button on.click={on.close()}>"Close"</button>
     </header>
-    if basis is :made { <p class="muted">"By pieces made, only complete weeks count."</p> }
+    if basis is :made {
+      <p class="muted">"By pieces made, only complete weeks count."</p>
+    }
     if @latest is some(found) {
       if found.total is some(total) {
         <RowTable rows={found.rows}/>
-        <p class="total" role="status">"Total: {count_text(total, basis)} ({count_rate_text(total)})"</p>
+        <p class="total" role="status">
+          "Total: {count_text(total, basis)} ({count_rate_text(total)})"
+        </p>
       } else {
         <p class="empty" role="status">"There are no tallies behind this count."</p>
       }
@@ -73,7 +77,9 @@ view RowTable(rows: List<Row>) {
       }
     }
   </data_table.Table>
-  if rows.size > 10 { <data_table.Footer table={@table} label="Pages of tallies"/> }
+  if rows.size > 10 {
+    <data_table.Footer table={@table} label="Pages of tallies"/>
+  }
 }
 
 view DetailCell(row: Row, field: Str) {

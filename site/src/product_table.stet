@@ -7,8 +7,10 @@ import ../../src/counts { Count }
 import ./wording { count_rate_text, count_text }
 
 pub view ProductTable(products: List<ProductCounts>, lines: List<LineChoice>, basis: Basis) {
-  live columns = [column("product", "Product"), column("rate", "Whole workshop")]
-    + List.filled_by(lines.size, at => column("{at}", lines[at].name, numeric: true, has_data: false))
+  live columns = [column("product", "Product"), column("rate", "Whole workshop")] + List.filled_by(
+    lines.size,
+    at => column("{at}", lines[at].name, numeric: true, has_data: false),
+  )
   live table = data_table.table(products, row => row.product, @columns, default_sort: "-rate")
 
   <section id="products">
@@ -33,7 +35,13 @@ pub view ProductTable(products: List<ProductCounts>, lines: List<LineChoice>, ba
             basis={basis}
           />
         } else {
-          <CountCell subject="{row.product} in the whole workshop" address="/?product={row.product_id}" count={row.total} output={whole_output(row, basis)} basis={basis}/>
+          <CountCell
+            subject="{row.product} in the whole workshop"
+            address="/?product={row.product_id}"
+            count={row.total}
+            output={whole_output(row, basis)}
+            basis={basis}
+          />
         }
       }
     </data_table.Table>
