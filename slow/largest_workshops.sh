@@ -1,6 +1,6 @@
 #!/bin/sh
-# Runs test/large_workshop.py with many products, and then with many lines. Reporting their tallies
-# takes about two minutes, so the gate leaves this out. Run `stet build` first.
+# Runs test/large_workshop.py with many products, many lines, and many tallies of each product.
+# Reporting those takes about three minutes, so the gate leaves this out. Run `stet build` first.
 set -e
 project=$(cd "$(dirname "$0")/.." && pwd)
 export PROGRAM="$project/tmp/main" PORT="${PORT:-8085}"
@@ -11,3 +11,4 @@ cd "$folder"
 
 DATA=many-products "$project/test/large_workshop.py" 40 1000 1
 DATA=many-lines "$project/test/large_workshop.py" 100 200 1
+DATA=many-tallies "$project/test/large_workshop.py" 20 2 1000

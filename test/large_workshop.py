@@ -1,7 +1,8 @@
 #!/usr/bin/env python3
 """Gives the built server a large workshop's year, with tallies and figures up to the largest allowed.
 
-Its comparisons are then checked against those that are worked out here, with Python's fractions.
+Its comparisons are then checked against those that are worked out here, with Python's fractions,
+and so are the tallies behind two of the counts.
 For another size, pass the numbers of lines, of products, and of tallies of each product on a line.
 """
 import datetime
@@ -111,6 +112,29 @@ def check_comparison(basis, catalog, tallies, made):
     pairs = {(it["better"]["line"], it["worse"]["line"]) for it in found["reversals"]}
     assert pairs == {(a, b) for a in raw for b in raw if raw[a] > raw[b] and fair[a] < fair[b]}
     assert pairs, "the made-up counts should have some reversals"
+
+    row = found["products"][0]
+    first_line = next(it for it in catalog["lines"] if it["name"] == found["lines"][0]["name"])
+    check_breakdown(basis, tallies, row["product_id"], None, row["total"])
+    check_breakdown(basis, tallies, row["product_id"], first_line["id"], row["by_line"][0])
+
+
+def check_breakdown(basis, tallies, product_id, line_id, count):
+    started = time.monotonic()
+    found = call(
+        "breakdown/list", week_count=53, basis=basis, product_id=product_id, line_id=line_id
+    )
+    seconds = time.monotonic() - started
+    print(f"  the {len(found['rows'])} tallies behind a count in {seconds:.2f} s")
+    assert seconds < 10, "the list took too long"
+
+    assert found["total"] == count
+    listed = [(it["week"], it["count"]["examined"], it["count"]["faulty"]) for it in found["rows"]]
+    assert sorted(listed) == sorted(
+        (week, report["examined"], report["faulty"])
+        for week, report in tallies
+        if report["product_id"] == product_id and line_id in (None, report["line_id"])
+    )
 
 
 def check_workshop(lines, products, tallies_each):
