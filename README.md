@@ -9,10 +9,12 @@ A workshop's checkers pool their inspection counts, and this app compares its pr
 
 North is better at both, and only looks worse because it got the teapots. The app charts both rates, highlights each such pair, names the product to blame, and warns when the gap could be chance, or the shared products cover under half of either line's work. It also marks a fair rate that rests on few pieces. Checkers see what's still to check, and can amend their own tallies until a quality lead closes the week.
 
-Samples of one size hide who got the difficult work. So under Made, a lead records each week's *figures*: how many pieces of each product a line made. Compare can then go "By pieces made", over the weeks in which every tally has a figure. A week that's closed without them only ever counts "By pieces examined". NOTES.md has the rules.
+Samples of one size hide who got the difficult work. So under Made, a lead records each week's *figures*: how many pieces of each product a line made. Compare can then go "By pieces made", over the weeks in which every tally has a figure. A week that's closed without them only ever counts "By pieces examined".
+
+Was it one bad batch, or every week? Pressing a count in Compare's product table lists the tallies behind it. A lead sees each one. A checker sees their own, and everyone else's added up for each week and line. NOTES.md has the rules.
 
 ## Starting it
-It's written in Stet. Its tests and `stet run --watch` need Node 22.15 or later. Its scripts need Python 3, and two tests need Chromium, unless you pass `--skip-without-chromium`.
+It's written in Stet. Its tests and `stet run --watch` need Node 22.15 or later. Its scripts need Python 3, and some tests need Chromium, unless you pass `--skip-without-chromium`.
 
     ADMIN_EMAIL=you@example.com ADMIN_PASSWORD=a-long-password stet run --watch
 
@@ -62,9 +64,17 @@ Run `stet prove --thorough`, and then `stet test --thorough --scripts`. The proo
 | A line is flagged for few pieces exactly when some product of the mix has fewer than 30 examined there (src/fairness.stet) | The share of the mix that's given with the flag, and that the chart shows it |
 | A reversal always has a product to name, and it's the one that the rule in NOTES.md picks. It had faults on the better line, and more often than any work that's called easier (src/blame_rules.stet) | That harder work is always the reason for a line that's worse at no product |
 
+**Proved of the tallies behind a count** (src/breakdown.stet, src/breakdown_rules.stet):
+
+| Proved | Only tested |
+|-|-|
+| A list's total is the table's count, for a line or the whole workshop and by either kind of pieces, when both are asked for at the same moment. Its rows add up to that total (src/proofs/breakdown.stet) | That the page asks for the count that was pressed, and keeps both up to date |
+| A lead's list has each tally behind the count exactly once, and nothing else. A checker's has each of their own exactly once. Each has its week, line, counts, time and note as they're saved | Their order, their rates, the checker's name, and what an amended one first said |
+| In a checker's list, no other row has a checker, a time or a note | That those rows pool the others' tallies for each week and line, and tell nothing more about them |
+
 **Checked at every save, and not proved:** that a tally's counts are possible, that a figure is from 0 to 100,000,000, and that no two lines, or two products, share a name. The comparison goes by name, so one proof assumes that: that no line, product or pair comes twice. Tidying a name's spaces, and refusing one that then matches another, are only tested.
 
-Nothing about the page or signing in is proved. Scenes read back the figures and drawings, measure whether long names fit, and try stale screens, lost replies, crashes and callers without the page. src/races.tests races a closing against a tally, an amendment and a withdrawal, starting them in all 24 orders, with a sample of the server's schedules for each. It also races a closing against a save of figures. src/workshops.tests looks for panics in generated workshops. test/large_workshop.py gives the built server 20 lines, 200 products and 8,000 tallies with their figures, and checks its rates and pairs both ways. slow/largest_workshops.sh, which the gate leaves out, tries 40 lines that each make 1,000 products, whose comparison takes about 2.5 s by pieces examined and 4 s by pieces made, and 100 lines that each make 200.
+Nothing about the page or signing in is proved. Scenes read back the figures and drawings, measure whether long names fit, and try stale screens, lost replies, crashes and callers without the page. src/races.tests races a closing against a tally, an amendment and a withdrawal, starting them in all 24 orders, with a sample of the server's schedules for each. It also races a closing against a save of figures. src/workshops.tests looks for panics in generated workshops. test/large_workshop.py gives the built server 20 lines, 200 products and 8,000 tallies with their figures, and checks its rates, its pairs and two lists of tallies both ways. slow/largest_workshops.sh, which the gate leaves out, tries 40 lines that each make 1,000 products, whose comparison takes about 2.5 s by pieces examined and 4 s by pieces made, 100 lines that each make 200, and 20,000 tallies behind one count, which are sent in about 0.2 s.
 
 ## The page's parts
 It uses Stet's look, icons, avatar, data_table, dialog and toasts. The charts are drawn by hand, since Stet has no part for them. These might have fitted, and were left:
