@@ -57,14 +57,15 @@ fn whole_output(row: ProductCounts, basis: Basis) -> LineOutput? {
 view CountCell(subject: Str, address: Href, count: Count?, output: LineOutput?, basis: Basis) {
   if count is some(checked) {
     <div>
-      if checked.examined < few_pieces { <span class="badge warning">"Few pieces"</span> " " }
+      is_few = checked.examined < few_pieces
       (rate, counts) = (count_rate_text(checked), count_text(checked, basis))
       <button
         class="plain count"
-        aria-label="{rate} {counts}: the tallies of {subject}"
+        aria-label="{if is_few { "Few pieces " } else { "" }}{rate} {counts}: the tallies of {subject}"
         aria-haspopup="dialog"
         on.click={router.step(router.with_current_query(address))}
       >
+        if is_few { <span class="badge warning">"Few pieces"</span> " " }
         <b>{rate}</b> " " <small class="muted">{counts}</small>
       </button>
       if output is some(made) { " " <OutputText output={made}/> }
