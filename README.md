@@ -23,58 +23,68 @@ Open http://127.0.0.1:8081 and sign in with those. List your lines and products 
 A line's or a product's name is refused if it differs from another of its kind only in case, in the length or kind of its white space, or in zero-width spaces. Other look-alikes aren't caught, such as a Cyrillic "о" for a Latin "o" or a soft hyphen, and their tallies are counted apart.
 
 ## What's proved, and what's only tested
-Run `stet prove --thorough`, and then `stet test --thorough --scripts`. The proofs take Stet's libraries on trust, including the store and the rounding of an exact fraction to the float that's sent. They say nothing of a call that panics, and they stop at what a query or a mutation returns.
+Run `stet prove --thorough`, and then `stet test --thorough --scripts`. These limits apply to every proof below:
+- The proofs cover what the server saves and sends. The page, signing in and giving out roles are only tested, and so is working out the current week from the clock.
+- They take Stet's libraries on trust, including the store and the rounding of an exact fraction to the number that's sent. They say nothing of a call that panics.
 
 **Proved for every change to the saved data** (src/state.stet):
 - Nobody adds, amends or withdraws a tally that isn't their own.
 - Only a lead or an admin enters, changes or clears a figure.
-- A closed week's tallies and figures never change. Only a lead or an admin closes a week, and it stays closed.
+- Only a lead or an admin closes a week, and it stays closed.
+- A closed week's tallies and figures never change, though their lines and products can still be renamed.
 - Only a lead or an admin changes the products and lines, and none ever leaves the list.
 - A tally or a figure is for a listed product on a listed line.
 - Only a lead or an admin sets someone else's name.
 
-**Proved of tallies, figures and closings:**
+**Proved of tallies, figures and closings** (src/tallies.stet, src/figures.stet, src/weeks.stet):
 
 | Proved | Only tested |
 |-|-|
-| A tally is accepted exactly when its week has begun and is open, and its line and product are in use (src/tallies.stet) | Working out the current week from the clock |
-| An amendment or a withdrawal is accepted exactly when the tally is the caller's own, is as they saw it, and is in an open week, provided that it isn't moved to a line or a product that's out of use (src/tallies.stet) | The time that an amendment is stamped with |
-| A closing is accepted exactly when a lead or an admin asks, the week has begun and is open, and its totals and fingerprints are those that they saw (src/weeks.stet) | Working out those totals, and that a change to a tally or a figure alters a fingerprint |
-| Each of these is saved as given, and leaves every other tally, figure, closing, product, line and name alone. An amended tally keeps what it first said | That it outlasts a crash, and that a repeated request counts once |
-| A save of figures is accepted exactly when a lead or an admin asks, the week has begun and is open, and each figure that it changes comes once, is as they saw it, and is for a listed line and product. A new one also needs both to be in use, or a tally of that week. Its changes are all saved, and nothing else is touched (src/figures.stet) | That a refused save leaves nothing behind, and that the form sends the figures that the lead saw |
-| A week's missing figures are just those that its tallies lack (src/figures.stet) | That Made, Weeks, Compare and the warning on closing name or count them |
-| A week's sheet has all of a checker's own tallies and no others, and a lead's has everyone's (src/tallies.stet) | The names, the rate and the first report that are shown with each. That no reply tells a checker who reported another's tally, when, or what its note says |
+| A tally is accepted exactly when its week has begun and is open, and its line and product are listed and not retired | |
+| A checker can amend or withdraw a tally exactly when it's their own, its week is open, and it hasn't changed since they saw it. They can't move it to a retired line or product | The time that an amendment is stamped with |
+| A lead or an admin can close a week exactly when it has begun and is open, and the summary of it that they were sent is still current | That the summary's totals are right, and that any change to a tally or a figure makes it out of date |
+| A lead or an admin can save figures exactly when the week has begun and is open, and each figure that they change is for a listed line and product, comes once, and is still what they saw. A new figure for a retired line or product also needs a tally of that week | That a refused save leaves nothing behind |
+| Whatever is accepted is saved in full, as given, and changes nothing else. An amended tally keeps what it first said | That it outlasts a crash, and that a repeated request counts once |
+| A figure is missing exactly when the week has a tally for that line and product, and no figure | That Made, Weeks, Compare and the warning on closing name or count the missing ones |
+| A checker's list for a week has all of their own tallies and no others. A lead's has everyone's | The names, the rate and the first report that come with each. That no reply of any kind tells a checker who reported another's tally, when, or what its note says |
 
-**Proved of the comparison that the server sends.** src/comparison.stet ties these to its reply. A line's *output* of a product is the sum of the figures that count, or the pieces examined if that's more.
+**Proved of the comparison** (src/comparison.stet, src/comparison_rules.stet). It uses three terms:
+- A week is *complete* if none of its figures is missing.
+- A line's *output* of a product is the pieces examined. By pieces made, it's the sum of the figures, or the pieces examined if that's more.
+- The *mix* is the products that the fair rates use, each with a weight.
 
 | Proved | Only tested |
 |-|-|
-| By pieces examined, all of the chosen weeks count, and no figure does. By pieces made, just the complete ones count, and the others are listed (src/comparison.stet) | That both ways give the same rates, pairs and named products if the figures are just the pieces examined |
-| Each tally of the weeks that count is counted exactly once, under its line and product, and no other tally is. By pieces made, so is each figure (src/pooling.stet) | |
-| If no week of the period is counted as open, every one that has begun is closed, so its tallies and figures never change (src/comparison.stet) | The exact number of open weeks, and which weeks the Weeks screen lists |
-| The compared lines are those that have tallies and aren't set aside. The mix has just the products that were checked on them all. Every other product is listed as left out, unless it's retired and has no output (src/comparison_rules.stet, src/fairness.stet) | The reason that's given for a line that isn't compared |
-| A line's raw count is its total, and a product's weight is the whole workshop's output, checked or not, including the lines that aren't compared (src/fairness.stet) | The rate that's shown beside a product's total |
-| A raw rate is exactly the line's own rates, averaged by its output of the products that were checked on it. So a line with one rate for all of those gets that rate, whatever else it made. By pieces examined, it's the line's faulty over its examined (src/fairness.stet, src/proofs/fairness.stet) | |
-| Each output in the product table is right, and is flagged exactly when more was examined than made. A left-out product names just the lines that have output of it and no tally (src/comparison_rules.stet) | The lines that it names as not having made it, and the page's words for all of these |
-| A fair rate is exactly the line's own rates, averaged with those weights. A line that's at least as good at every product of the mix never gets the higher one, and a line with one rate for them all gets that rate (src/fairness.stet, src/proofs/fairness.stet) | |
-| There's no fair rate over a product that wasn't checked on the line, and what wasn't checked is never sent as a count (src/fairness.stet, src/comparison_rules.stet) | The checkers' list of what's still to check |
-| A line is placed ahead of another exactly when its rate is lower, with no rounding, and the lines come in the order of their fair places (src/ranking.stet) | |
-| A pair is sent exactly when its raw and fair orders are opposite, and just once (src/explanations.stet) | The order of the pairs, and the warning about chance |
-| A line's coverage is its output of the mix's products, over all of its output. A reversed pair is flagged exactly when either line's is under half, with no rounding (src/fairness.stet, src/explanations.stet, src/comparison_rules.stet) | That the verdict and the card then say so |
-| A line is flagged for few pieces exactly when some product of the mix has fewer than 30 examined there (src/fairness.stet) | The share of the mix that's given with the flag, and that the chart shows it |
-| A reversal always has a product to name, and it's the one that the rule in NOTES.md picks. It had faults on the better line, and more often than any work that's called easier (src/blame_rules.stet) | That harder work is always the reason for a line that's worse at no product |
+| By pieces examined, all of the chosen weeks count, and no figure does. By pieces made, just the complete weeks count, and the others are listed | That both ways give the same rates, pairs and named products if the figures are just the pieces examined |
+| Each tally of the weeks that count is counted exactly once, under its line and product, and no other tally is. By pieces made, so is each figure (src/pooling.stet) | That a figure of zero is told apart from no figure. "Not made" relies on that, and so does "More examined than made" where the figures are zero |
+| If Compare counts no week of the period as open, every one that has begun is closed | The exact number of open weeks, and which weeks the Weeks screen lists |
+| The compared lines are those that have tallies and aren't set aside | The reason that's given for a line that isn't compared |
+| The mix has just the products that were checked on every compared line. Every other product is listed as left out, unless it's retired and has no output (src/fairness.stet) | |
+| A left-out product is called "Made but not checked" on just the lines that have output of it and no tally | The lines that it's called "Not made" on |
+| A product's weight is the whole workshop's output of it, checked or not, including the lines that aren't compared (src/fairness.stet) | |
+| The counts and outputs in the product table are right, and so is each line's total count. A line's output is marked exactly when more was examined than made over the period. The whole workshop's is never marked | The rate beside each count |
+| What wasn't checked on a line is never sent as a count, and is never part of a fair rate (src/fairness.stet) | The checkers' list of what's still to check |
+| By pieces examined, a raw rate is the line's faulty over its examined. By pieces made, it's the line's rates for the products that were checked on it, averaged by its output of each. So what wasn't checked can't lower it (src/fairness.stet) | |
+| A fair rate is the line's own rates, averaged with the mix's weights. A line that's at least as good as another at every product of the mix never gets the higher fair rate. A line with one rate for them all gets that rate (src/fairness.stet) | |
+| A line is placed ahead of another exactly when its rate is lower, with no rounding. The lines come in the order of their fair places (src/ranking.stet) | |
+| A pair is called reversed exactly when its raw and fair orders are opposite (src/explanations.stet) | The order of the pairs, and the warning about chance |
+| A line's coverage is the share of its output that is of products in the mix. A reversed pair gets a warning exactly when either line's coverage is under half, with no rounding (src/explanations.stet) | |
+| A line is marked for few pieces exactly when some product of the mix has fewer than 30 examined there (src/fairness.stet) | The share of the mix that's given with the mark |
+| Each reversal names the product that the rule in NOTES.md picks, which had faults on the better line. If it's called difficult, its rate there is above the average for the work that the other line had instead (src/blame_rules.stet) | That harder work is always given as the reason for a line that's worse at no product |
 
 **Proved of the tallies behind a count** (src/breakdown.stet, src/breakdown_rules.stet):
 
 | Proved | Only tested |
 |-|-|
-| A list's total is the table's count, for a line or the whole workshop and by either kind of pieces, when both are asked for at the same moment. Its rows add up to that total (src/proofs/breakdown.stet) | That the page asks for the count that was pressed, and keeps both up to date |
+| A list's rows add up to its total, and that's the table's count if both are asked for at the same moment. This holds for a line or the whole workshop, and by either kind of pieces (src/proofs/breakdown.stet) | That the page asks for the count that was pressed, and keeps both up to date |
 | A lead's list has each tally behind the count exactly once, and nothing else. A checker's has each of their own exactly once. Each has its week, line, counts, time and note as they're saved | Their order, their rates, the checker's name, and what an amended one first said |
-| In a checker's list, no other row has a checker, a time or a note | That those rows pool the others' tallies for each week and line, and tell nothing more about them |
+| In a checker's list, no other row has a checker, a time or a note | That those rows add up the others' tallies for each week and line, and tell nothing more about them |
 
-**Checked at every save, and not proved:** that a tally's counts are possible, that a figure is from 0 to 100,000,000, and that no two lines, or two products, share a name. The comparison goes by name, so one proof assumes that: that no line, product or pair comes twice. Tidying a name's spaces, and refusing one that then matches another, are only tested.
+**Checked at every save, and not proved:**
+- A tally's counts are possible, and a figure is from 0 to 100,000,000.
+- No two lines, or two products, share a name. The comparison and its lists go by name, so they rely on this to keep two lines or products apart, and to show each line and pair just once. Tidying a name's spaces, and refusing one that then matches another, are only tested.
 
-Nothing about the page or signing in is proved. Scenes read back the figures and drawings, measure whether long names fit, and try stale screens, lost replies, crashes and callers without the page. src/races.tests races a closing against a tally, an amendment and a withdrawal, starting them in all 24 orders, with a sample of the server's schedules for each. It also races a closing against a save of figures. src/workshops.tests looks for panics in generated workshops. test/large_workshop.py gives the built server 20 lines, 200 products and 8,000 tallies with their figures, and checks its rates, its pairs and two lists of tallies both ways. slow/largest_workshops.sh, which the gate leaves out, tries 40 lines that each make 1,000 products, whose comparison takes about 2.5 s by pieces examined and 4 s by pieces made, 100 lines that each make 200, and 20,000 tallies behind one count, which are sent in about 0.2 s.
+**The tests.** Scenes read back the figures and drawings, measure whether long names fit, and try stale screens, lost replies, crashes and callers without the page. src/races.tests races a closing against a tally, an amendment and a withdrawal, starting them in all 24 orders, with a sample of the server's schedules for each. It also races a closing against a save of figures. src/workshops.tests looks for panics in generated workshops. test/large_workshop.py gives the built server 20 lines, 200 products and 8,000 tallies with their figures, and checks its rates, its pairs and two lists of tallies both ways. slow/largest_workshops.sh, which the gate leaves out, tries 40 lines that each make 1,000 products, whose comparison takes about 2.5 s by pieces examined and 4 s by pieces made, 100 lines that each make 200, and 20,000 tallies behind one count, which are sent in about 0.2 s.
 
 ## The page's parts
 It uses Stet's look, icons, avatar, data_table, dialog and toasts. The charts are drawn by hand, since Stet has no part for them. These might have fitted, and were left:
