@@ -57,3 +57,69 @@ Each is as NOTES.md or README.md says, and each was tried.
   things, and with 1,100 products; numbers typed in English and German; a lost reply and a second press.
   Also an open list on a phone, with two lines unticked, after a double press, offline, across a restart,
   and while its lead is demoted or disabled.
+
+## 2027-01-08, a second look, at f686064
+This looked where the review above didn't: the product to blame, accounts, mail, upgrades, and the page in a
+large workshop. Two small bugs, both in the search on Tallies. No saved data was lost, and no rate or pair
+was wrong. The code hasn't changed, so the three bugs above are still open. Counts are faulty of examined.
+
+### Bugs, worst first
+**1. The search on Tallies matches text that isn't shown, and misses text that is.**
+- Input: on Mar 1 at 9:00 AM, Line 1's Mugs are reported as 5 of 100. Line 2's are reported as 4 of 400, and
+  amended to 8. A lead searches for "Line 2", then for "5.00%", and then for "Amended".
+- Right: just Line 2's tally, with "1 tally: 400 examined, 8 faulty", since Line 1's row has no 2 in it.
+  Then Line 1's, which shows "5.00%". Then Line 2's, which shows "Amended from 4 faulty of 400".
+- Seen: "Line 2" lists both, with "2 tallies: 500 examined, 13 faulty". "5.00%" and "Amended" find nothing.
+  "2027" and "0.05", which no row shows, do find tallies. On the built server, the rate and the year go the
+  same way.
+
+**2. A lead who is made a checker loses sight of their own tallies, behind a search that's no longer shown.**
+- Input: a lead has reported North's Mugs and South's Mugs, and searches Tallies for "North". An admin then
+  makes them a checker, while that screen is open.
+- Right: both tallies, or a search that can be seen and cleared. NOTES.md has a checker see, amend and
+  withdraw their own.
+- Seen: just North's, and no search box. It's rare, but it's like bug 1 of the review above, on another screen.
+
+### Known gaps that could hurt a user, for the owner to decide
+Each was tried, and none breaks a rule in NOTES.md. The first two matter most, since SPEC.md asks which
+difficult product made the better line look bad.
+- **The product to blame can be the one that helped the line** (the rule's third case). North has Mugs 20 of
+  200 and Teapots 50 of 1,000. South has Mugs 50 of 2,000 and Teapots 25 of 100. The card says "Teapots made
+  North look worse than South", and "This product did most to put North behind". But North spoils 5% of its
+  Teapots to South's 25%, and they lower its raw rate. With them the raw rates are 5.83% and 3.57%, and
+  without them 10% and 2.5%. Mugs, the only product that North is worse at, aren't mentioned.
+- **One piece can take the blame for a whole reversal** (its second case). Add North's Vases, 1 of 1, to those
+  tallies. The card now says "Vases made North look worse than South. It's difficult work, and North had more
+  of it." That piece is 0.08 of a gap of 2.34 points, and the pair reversed without it. The card gives
+  "<1% of its work" and "100.00% faulty", but doesn't say that this is one piece.
+- **One bad batch removes the warning about chance.** In README.md's example with South's Teapots at 20 of 200,
+  the verdict says "That could still be chance". After one more tally of those, 50 of 50, it doesn't.
+- **A lead can report under a checker's name.** A lead invited a second address of their own as "ann", and
+  reported 90 of 100 from it. An admin's Tallies shows that as ann's, and the filter by checker has one "ann"
+  with both accounts' tallies. Two real namesakes would be merged too, and nobody's name can be changed once
+  they've joined. Each admin who's added by ADMIN_EMAIL is called "Admin".
+- **A checker can correct a tally and leave no trace.** Withdrawing 30 of 50 and reporting 3 of 50 shows a
+  lead nothing of the first, though amending it would have.
+- **A reload loses a line's typed figures with no message.** A typed tally comes back after one.
+- **An invitation that can't work still reads "invited".** So it does once the mail relay has refused the
+  address, which only the log tells, once a week has passed, and after Disable and then Enable.
+
+### Tried, and found right
+- On the built server, 3,860 reversals in 1,300 random weeks, both ways, against a model written from NOTES.md:
+  the product to blame in each of the rule's three cases, the easier rate, the order of the pairs, and the
+  warning about chance, whose formula came from the code.
+- Data saved by b124364, from before there were figures, with a closed week, a session and an open invitation,
+  and then upgraded. A log that's cut short, has one bit changed or is missing stops the server, as does
+  DATA_THERE with no data.
+- Accounts: two admins demoting each other at once, 30 times; a lead inviting an admin's address or an
+  invited lead's; ADMIN_EMAIL set to a checker's address, a disabled admin's and a new one. Also a mail that's
+  deferred and then outlasts a kill, and an invitation's link under `stet run --watch`.
+- In scenes: a second checker signing in on a shared tablet; a tally whose reply is lost or late, followed by a
+  reload, another screen, another week or a changed count; a tally that arrives while Withdraw is asking;
+  an amendment and a renaming that are overtaken; and addresses that don't parse.
+- In Chromium on the built server: closing a list after "See why", columns that change order while Compare is
+  open, Week 53, and five screens on a phone. With 40 lines and 1,000 products, or 100 and 200, each screen
+  that lists them opens in under 6 s.
+
+Not tried: the Dockerfile and out/backup. `stet release` passed, but its `--verify` and `stet deploy docker`
+need extra tools that weren't installed.
