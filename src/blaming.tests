@@ -1,0 +1,44 @@
+// Scenes that read back which product a card blames.
+import test_tabs { css }
+import server/scenarios
+import ../share/calendar { this_week }
+import ./figures { Figure, set_figure }
+import ./main { play }
+import ./tallies { add_tally, open_workshop }
+
+with scenarios, test_tabs
+
+// A line, a product, and the pieces that were examined and faulty.
+type Sample = (Str, Str, Int, Int)
+
+// North is worse at mugs, and five times better at teapots.
+const uneven_skills: List<Sample> = [
+  ("North", "Mugs", 200, 20), ("North", "Teapots", 1000, 50),
+  ("South", "Mugs", 2000, 50), ("South", "Teapots", 100, 25),
+]
+
+const not_harder = "Harder work doesn't explain this one."
+
+// Each figure is the pieces examined, so both kinds of pieces have to give this card.
+fn expect_card(samples: [Sample], product: Str, reason: Str, rates: List<Text>? = none) {
+  lea = open_workshop()
+  for (line, name, examined, faulty) in samples {
+    add_tally(lea, line, name, examined, faulty)
+    set_figure(lea, line, name, Figure.of(examined), week: this_week)
+  }
+
+  for address in ["/", "/?pieces=made"] {
+    tab = lea.open_tab(address)
+    expect tab.texts(css("#reversals h3")) == ["{product} made North look worse than South"]
+    expect tab.has_text(css(".why"), reason)
+    if rates is some(shown) {
+      expect tab.texts(css("g.better text")) + tab.texts(css("g.worse text")) == shown
+    }
+  }
+}
+
+test "a product that helped the better line isn't blamed, though it had the most faults" {
+  play(() => {
+    expect_card(uneven_skills, "Mugs", not_harder, rates: ["5.83%", "8.33%", "3.57%", "10.00%"])
+  })
+}
