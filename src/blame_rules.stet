@@ -21,9 +21,7 @@ pub spec fn all_work(pool: Pool, products: [Text], better: Standing, worse: Stan
 pub spec fn work_on(pool: Pool, product: Text, better: Standing, worse: Standing) -> Work? {
   opaque
 
-  claim if result is some(work) {
-    work.agrees_with(pool.cells.get((better.line, work.product)))
-  }
+  claim if result is some(work) { work.agrees_with(pool, better, worse) }
 
   (ours, theirs) = (pool.cells.get((better.line, product)), pool.cells.get((worse.line, product)))
   checked = ours else try theirs
@@ -40,11 +38,12 @@ pub spec fn work_on(pool: Pool, product: Text, better: Standing, worse: Standing
   }
 }
 
-// What a proof needs to know of a Work, given the better line's count of its product.
-pub spec fn Work.agrees_with(self, own: Count?) -> Bool {
+// What a proof needs to know of a Work, given the two lines' counts of its product.
+pub spec fn Work.agrees_with(self, pool: Pool, better: Standing, worse: Standing) -> Bool {
+  (ours, theirs) = (pool.cells.get((better.line, @product)), pool.cells.get((worse.line, @product)))
   @rate.top >= 0
-    and (if @worse_share.is_below(@better_share) { own?.ratio() == @rate })
-    and (if @raw_gap.top > 0 or @shortfall.top > 0 { went_badly(own, none) })
+    and (if @worse_share.is_below(@better_share) { ours?.ratio() == @rate })
+    and (if @shortfall.top > 0 { went_badly(ours, theirs, none) })
 }
 
 pub spec fn total_shortfall(all: [Work]) -> Ratio {
@@ -128,9 +127,11 @@ pub spec fn Work.is_to_blame(
 }
 
 // Whatever the rule above, a product that went well on a line can't have made it look bad. It had
-// faults there, and more often than any work that's called easier.
-pub spec fn went_badly(own: Count?, easier_rate: Ratio?) -> Bool {
-  own is some(count)
+// faults there, and more often than the work that's called easier. If none is, it had them more
+// often than on the other line.
+pub spec fn went_badly(ours: Count?, theirs: Count?, easier_rate: Ratio?) -> Bool {
+  ours is some(count)
     and count.faulty > 0
-    and if easier_rate is some(rate) { rate.is_below(count.ratio()) }
+    and (easier_rate else theirs?.ratio()) is some(lower)
+    and lower.is_below(count.ratio())
 }

@@ -81,11 +81,12 @@ spec fn Reversal.blames(
   worse: Standing,
 ) -> Bool {
   easier_rate = @easier_rate
-    else return culprit.is_to_blame(none, all, better, worse) and went_badly(@better.count, none)
+    else return culprit.is_to_blame(none, all, better, worse)
+      and went_badly(@better.count, @worse.count, none)
   blame_rules.rate_instead(all) is some(instead)
     and is_rounded_from(easier_rate, instead)
     and culprit.is_to_blame(instead, all, better, worse)
-    and went_badly(@better.count, instead)
+    and went_badly(@better.count, @worse.count, instead)
 }
 
 spec fn Side.shows(self, standing: Standing, share: Ratio, count: Count?) -> Bool {

@@ -102,13 +102,12 @@ pub fn cause(pool: Pool, products: [Text], better: Standing, worse: Standing) ->
   claim result.culprit.value().is_to_blame(result.easier_rate?.value(), all, better, worse)
   claim went_badly(
     pool.cells.get((better.line, result.culprit.product)),
+    pool.cells.get((worse.line, result.culprit.product)),
     result.easier_rate?.value(),
   )
 
   loads = loads_of(pool, products, better, worse)
-  prove every work in all {
-    work.agrees_with(pool.cells.get((better.line, work.product)))
-  }
+  prove every work in all { work.agrees_with(pool, better, worse) }
 
   if badly_made(loads, better, worse) is some(culprit) {
     return Cause { culprit, easier_rate: none }
