@@ -58,7 +58,8 @@
 - A raw rate includes the products that are left out, so one of those can be why a pair reverses.
 - A pair of lines is highlighted exactly when its raw order and its fair order are opposite. A tie
   isn't an order, and rounding never decides one.
-- The product that's named for a reversal had faults on the better line.
+- The product that's named for a reversal had faults on the better line. Unless it's called difficult
+  work, that line also made it worse than the other did.
 - A line's coverage is the share of all its output, checked or not, that is of products in the mix. If
   either of two lines has under half, one is never said to do better than the other, except "only on
   the products that all the compared lines share", with both coverages. Exactly half isn't under half,
@@ -106,8 +107,7 @@
   2. The better line had a larger share of a product that fails more often there than those that the
      other had instead. Those go by the better line's own rates too, or by the other's if they
      weren't checked there. The app blames the one that added most to the raw rate, as difficult work.
-  3. The app says that harder work doesn't explain it, and names the product whose faults did most
-     to open the raw gap.
+  3. The app says that harder work doesn't explain it, and chooses the product as in the first case.
 - A line with no tallies in the chosen weeks isn't compared. Its output still counts toward the
   workshop's mix, as does that of a line that's set aside or retired.
 - A week with no tallies is complete, so its figures count by pieces made.

@@ -9,7 +9,6 @@ pub spec data Work {
   better_share: Ratio,
   worse_share: Ratio,
   rate: Ratio,
-  raw_gap: Ratio,
   shortfall: Ratio,
 }
 
@@ -31,9 +30,6 @@ pub spec fn work_on(pool: Pool, product: Text, better: Standing, worse: Standing
     better_share,
     worse_share: Ratio(pool.checked_output_of((worse.line, product)), worse.checked_output),
     rate: checked.ratio(),
-    raw_gap: pool.faults_of((better.line, product))
-      .per(better.checked_output)
-      .minus(pool.faults_of((worse.line, product)).per(worse.checked_output)),
     shortfall: better_share.times(checked.ratio().minus((theirs else checked).ratio())),
   }
 }
@@ -105,10 +101,6 @@ pub spec fn has_harder_work(all: [Work]) -> Bool {
   rate_instead(all) is some(instead) and any work in all { work.is_harder_than(instead) }
 }
 
-pub spec fn Work.opens_widest_gap(self, all: [Work]) -> Bool {
-  @raw_gap.top > 0 and every other in all { other.raw_gap.is_at_most(@raw_gap) }
-}
-
 // The whole rule. There's an easier rate only if harder work is the reason.
 pub spec fn Work.is_to_blame(
   self,
@@ -117,12 +109,10 @@ pub spec fn Work.is_to_blame(
   better: Standing,
   worse: Standing,
 ) -> Bool {
-  if is_own_doing(all, better, worse) {
-    @has_greatest_shortfall(all) and easier_rate is none
-  } else if has_harder_work(all) {
+  if not is_own_doing(all, better, worse) and has_harder_work(all) {
     @is_costliest_harder_work(all) and easier_rate == rate_instead(all)
   } else {
-    @opens_widest_gap(all) and easier_rate is none
+    @has_greatest_shortfall(all) and easier_rate is none
   }
 }
 

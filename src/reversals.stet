@@ -2,7 +2,7 @@
 part proofs/reversals
 
 import ./blame_rules { Work, all_work, has_harder_work, rate_instead, went_badly }
-import ./counts { Checked, Pool }
+import ./counts { Pool }
 import ./fairness { Standing }
 import ./fractions { Fraction, Score }
 
@@ -63,15 +63,13 @@ fn is_reversed(better: Standing, worse: Standing) -> Bool {
 
 // How one product figures in a pair's work. A share is the part of a line's checked output that was
 // this product. `rate` is the better line's own, since only its own faults can make it look bad, or
-// the other's if it wasn't checked there. `raw_gap` is what the product's faults add to the better
-// line's raw rate, less what they add to the other's. `shortfall` is how much lower that raw rate
+// the other's if it wasn't checked there. `shortfall` is how much lower the better line's raw rate
 // would be if it had made the product as well as the other did, or zero unless both have made it.
 pub data Load {
   product: Text,
   better_share: Fraction,
   worse_share: Fraction,
   rate: Fraction,
-  raw_gap: Score,
   shortfall: Score,
 }
 
@@ -81,7 +79,6 @@ pub spec fn Load.value(self) -> Work {
     better_share: @better_share.value(),
     worse_share: @worse_share.value(),
     rate: @rate.value(),
-    raw_gap: @raw_gap.value(),
     shortfall: @shortfall.value(),
   }
 }
@@ -109,13 +106,8 @@ pub fn cause(pool: Pool, products: [Text], better: Standing, worse: Standing) ->
   loads = loads_of(pool, products, better, worse)
   prove every work in all { work.agrees_with(pool, better, worse) }
 
-  if badly_made(loads, better, worse) is some(culprit) {
-    return Cause { culprit, easier_rate: none }
-  }
-
-  if harder_work(loads) is some(found) { return found }
-  proof some_product_opens_the_gap(pool, products, better, worse)
-  culprit = widest_gap(loads) else panic("some product opens the raw gap")
+  if not is_own_doing(loads, better, worse) and harder_work(loads) is some(found) { return found }
+  culprit = worst_made(loads) else panic("some product was made worse")
   Cause { culprit, easier_rate: none }
 }
 
@@ -144,25 +136,16 @@ fn load_of(pool: Pool, product: Text, better: Standing, worse: Standing) -> Load
     better_share,
     worse_share: Fraction(theirs?.output else 0, worse.checked_output),
     rate,
-    raw_gap: part_of_raw_rate(ours, better).minus(part_of_raw_rate(theirs, worse)),
     shortfall: better_share.times(rate.minus((theirs else checked).count.rate())),
   }
 }
 
-fn part_of_raw_rate(own: Checked?, standing: Standing) -> Fraction {
-  (own?.faults() else Fraction(0, 1)).per(standing.checked_output)
-}
-
-// If over half of the raw gap comes from making products worse than the other line does, this finds
-// the one that added most. Two mixes are seldom just the same, so there's nearly always a little
-// harder work, which mustn't be taken for the reason.
-fn badly_made(loads: [Load], better: Standing, worse: Standing) -> Load? {
+// Whether over half of the raw gap comes from making products worse than the other line does. Two
+// mixes are seldom just the same, so there's nearly always a little harder work, which mustn't be
+// taken for the reason.
+fn is_own_doing(loads: [Load], better: Standing, worse: Standing) -> Bool {
   spec all = values_of(loads)
-  proved require looks_worse(better, worse)
-  claim (result is not none) == blame_rules.is_own_doing(all, better, worse)
-  claim if result is some(load) {
-    all.has(load.value()) and load.value().has_greatest_shortfall(all)
-  }
+  claim result == blame_rules.is_own_doing(all, better, worse)
 
   var total = Fraction(0, 1)
   for at, load in loads {
@@ -171,9 +154,7 @@ fn badly_made(loads: [Load], better: Standing, worse: Standing) -> Load? {
     total = total.plus(load.shortfall)
   }
 
-  half_gap = better.raw.minus(worse.raw).times(Fraction(1, 2))
-  if not half_gap.is_below(total) { return none }
-  loads[try fractions.find_greatest(loads.map(load => load.shortfall))]
+  better.raw.minus(worse.raw).times(Fraction(1, 2)).is_below(total)
 }
 
 // Finds the product whose larger share cost the better line the most faults. Going by difficulty
@@ -238,11 +219,12 @@ fn displaced_rate(loads: [Load]) -> Fraction? {
   faults.over(share)
 }
 
-// Its caller has to prove that some product opens the gap, so it always finds one.
-fn widest_gap(loads: [Load]) -> Load? {
+// Finds the product where doing worse than the other line added most to the raw rate. Its caller
+// has to prove that there is one.
+fn worst_made(loads: [Load]) -> Load? {
   spec all = values_of(loads)
-  proved require any work in all { work.raw_gap.top > 0 }
-  claim result is some(load) and all.has(load.value()) and load.value().opens_widest_gap(all)
+  proved require any work in all { work.shortfall.top > 0 }
+  claim result is some(load) and all.has(load.value()) and load.value().has_greatest_shortfall(all)
 
-  loads[try fractions.find_greatest(loads.map(load => load.raw_gap))]
+  loads[try fractions.find_greatest(loads.map(load => load.shortfall))]
 }

@@ -115,13 +115,12 @@ test "the pairs match a plain model, and each has a cause that's true of it" (gr
       Cause { culprit, easier_rate } = cause(pool, names, standings[i], standings[j])
       product = names.find(culprit.product) else never
       (ours, theirs) = (grid[a][product], grid[b][product])
-      if not is_mostly_the_work(grid[a], grid[b]) {
-        expect ours.bad * theirs.size() > theirs.bad * ours.size()
-      } else if easier_rate is some(rate) {
+      if easier_rate is some(rate) {
+        expect is_mostly_the_work(grid[a], grid[b])
         expect ours.size() * size_b > theirs.size() * size_a
         expect rate.is_below(culprit.rate)
       } else {
-        expect ours.bad * size_b > theirs.bad * size_a
+        expect ours.bad * theirs.size() > theirs.bad * ours.size()
       }
     }
   }
