@@ -2,6 +2,7 @@
 import test_tabs { css }
 import server/scenarios
 import ../share/calendar { this_week }
+import ./catalog
 import ./figures { Figure, set_figure }
 import ./main { play }
 import ./tallies { add_tally, open_workshop }
@@ -17,11 +18,13 @@ const uneven_skills: List<Sample> = [
   ("South", "Mugs", 2000, 50), ("South", "Teapots", 100, 25),
 ]
 
+const harder = "It's difficult work, and North had more of it."
 const not_harder = "Harder work doesn't explain this one."
 
 // Each figure is the pieces examined, so both kinds of pieces have to give this card.
 fn expect_card(samples: [Sample], product: Str, reason: Str, rates: List<Text>? = none) {
   lea = open_workshop()
+  lea.send(Server.catalog.add(:product, "Bowls"))
   for (line, name, examined, faulty) in samples {
     add_tally(lea, line, name, examined, faulty)
     set_figure(lea, line, name, Figure.of(examined), week: this_week)
@@ -41,4 +44,22 @@ test "a product that helped the better line isn't blamed, though it had the most
   play(() => {
     expect_card(uneven_skills, "Mugs", not_harder, rates: ["5.83%", "8.33%", "3.57%", "10.00%"])
   })
+}
+
+// Without the vases, the raw gap is 2.26 points. With 37 of 60 it's 62/1260, and they add 31/1260.
+test "a harder product is blamed only if it added at least half of the raw gap" {
+  (examined, faulty, product, reason) =
+    each((1, 1, "Mugs", not_harder), (60, 36, "Mugs", not_harder), (60, 37, "Vases", harder))
+  play(() => expect_card(uneven_skills + [("North", "Vases", examined, faulty)], product, reason))
+}
+
+// Of a raw gap of 5 points, the bowls add 1.8, the teapots 2.2 and the vases 2.0.
+test "harder products are the reason if they added half of the gap together, though none did alone" {
+  samples: List<Sample> = [
+    ("North", "Mugs", 100, 1), ("North", "Bowls", 300, 30),
+    ("North", "Teapots", 300, 36), ("North", "Vases", 300, 33),
+    ("South", "Mugs", 700, 14), ("South", "Bowls", 100, 11),
+    ("South", "Teapots", 100, 13), ("South", "Vases", 100, 12),
+  ]
+  play(() => expect_card(samples, "Teapots", harder))
 }
