@@ -97,8 +97,20 @@ pub spec fn Work.is_costliest_harder_work(self, all: [Work]) -> Bool {
   }
 }
 
-pub spec fn has_harder_work(all: [Work]) -> Bool {
-  rate_instead(all) is some(instead) and any work in all { work.is_harder_than(instead) }
+// What the harder products together added to the better line's raw rate.
+pub spec fn total_cost(all: [Work], instead: Ratio) -> Ratio {
+  claim if result.top > 0 {
+    any work in all { work.is_harder_than(instead) }
+  }
+
+  last = all.last() else return Ratio(0, 1)
+  earlier = total_cost(all[..all.size - 1], instead)
+  if last.is_harder_than(instead) { earlier.plus(last.cost(instead)) } else { earlier }
+}
+
+pub spec fn harder_work_added_half(all: [Work], better: Standing, worse: Standing) -> Bool {
+  rate_instead(all) is some(instead)
+    and half_gap(better, worse).is_at_most(total_cost(all, instead))
 }
 
 // The whole rule. There's an easier rate only if harder work is the reason.
@@ -109,7 +121,7 @@ pub spec fn Work.is_to_blame(
   better: Standing,
   worse: Standing,
 ) -> Bool {
-  if not is_own_doing(all, better, worse) and has_harder_work(all) {
+  if not is_own_doing(all, better, worse) and harder_work_added_half(all, better, worse) {
     @is_costliest_harder_work(all) and easier_rate == rate_instead(all)
   } else {
     @has_greatest_shortfall(all) and easier_rate is none

@@ -1,7 +1,7 @@
 // Finds the pairs of lines whose order reverses, and the product that's to blame.
 part proofs/reversals
 
-import ./blame_rules { Work, all_work, has_harder_work, rate_instead, went_badly }
+import ./blame_rules { Work, all_work, rate_instead, went_badly }
 import ./counts { Pool }
 import ./fairness { Standing }
 import ./fractions { Fraction, Score }
@@ -106,7 +106,10 @@ pub fn cause(pool: Pool, products: [Text], better: Standing, worse: Standing) ->
   loads = loads_of(pool, products, better, worse)
   prove every work in all { work.agrees_with(pool, better, worse) }
 
-  if not is_own_doing(loads, better, worse) and harder_work(loads) is some(found) { return found }
+  if not is_own_doing(loads, better, worse) and harder_work(loads, better, worse) is some(found) {
+    return found
+  }
+
   culprit = worst_made(loads) else panic("some product was made worse")
   Cause { culprit, easier_rate: none }
 }
@@ -160,9 +163,10 @@ fn is_own_doing(loads: [Load], better: Standing, worse: Standing) -> Bool {
 // Finds the product whose larger share cost the better line the most faults. Going by difficulty
 // alone would blame one that both lines had alike, and going by share alone would blame an easy
 // one.
-fn harder_work(loads: [Load]) -> Cause? {
+fn harder_work(loads: [Load], better: Standing, worse: Standing) -> Cause? {
   spec all = values_of(loads)
-  claim if result is none { not has_harder_work(all) }
+  proved require looks_worse(better, worse)
+  claim (result is not none) == blame_rules.harder_work_added_half(all, better, worse)
   claim if result is some(found) {
     all.has(found.culprit.value())
       and found.culprit.value().is_costliest_harder_work(all)

@@ -170,6 +170,48 @@ test "harder work is the reason only if it would have cost the other line at lea
   }
 }
 
+// What each harder product added to our raw rate, and then the raw gap, all on one scale.
+fn costs_and_gap(ours: [Pieces], theirs: [Pieces]) -> (List<Int>, Int) {
+  (our_size, their_size) = (ours.sum(it => it.size()), theirs.sum(it => it.size()))
+  extra = [0, 1, 2].map(it => ours[it].size() * their_size - theirs[it].size() * our_size)
+  rates = [0, 1, 2].map(it => {
+    sample = if ours[it].size() > 0 { ours[it] } else { theirs[it] }
+    if sample.size() == 0 { 0 } else { common_multiple / sample.size() * sample.bad }
+  })
+
+  instead = [0, 1, 2].filter(it => extra[it] < 0)
+  (share, faults) = (instead.sum(it => -extra[it]), instead.sum(it => -extra[it] * rates[it]))
+  costs = [0, 1, 2].map(it => max(extra[it], 0) * max(rates[it] * share - faults, 0))
+  gap = ours.sum(it => it.bad) * their_size - theirs.sum(it => it.bad) * our_size
+  (costs, gap * common_multiple * max(share, 1))
+}
+
+// What doing worse at each product added to our raw rate, all on one scale.
+fn shortfalls(ours: [Pieces], theirs: [Pieces]) -> List<Int> {
+  [0, 1, 2].map(it => {
+    if theirs[it].size() == 0 { return 0 }
+    common_multiple * ours[it].bad
+      - common_multiple / theirs[it].size() * theirs[it].bad * ours[it].size()
+  })
+}
+
+test "the reason and the product match a plain model, which weighs the harder work" (grid: Grid) {
+  (pool, lines) = (pool_of_grid(grid), busy_lines(grid))
+  standings = compare(pool, lines.map(line => names[line]), names).standings
+  for i, a in lines {
+    for j, b in lines {
+      (costs, gap) = costs_and_gap(grid[a], grid[b])
+      if gap <= 0 { continue }
+
+      is_harder = is_mostly_the_work(grid[a], grid[b]) and 2 * costs.sum() >= gap
+      added = if is_harder { costs } else { shortfalls(grid[a], grid[b]) }
+      found = cause(pool, names, standings[i], standings[j])
+      expect (found.easier_rate is not none) == is_harder
+      expect names.find(found.culprit.product) == added.find_where(it => it == added.max())
+    }
+  }
+}
+
 // If a line had examined all of its output, and found the same rates, that would be its raw rate,
 // its shares and its faults by pieces examined.
 test "by pieces made, the product to blame is as if every checked output had been examined whole" (
