@@ -104,9 +104,11 @@
   1. Over half of the raw gap would go if the better line made each product as well as the other
      did. The app says that harder work doesn't explain it, and names the product where doing worse
      added most to the raw rate.
-  2. The better line had a larger share of a product that fails more often there than those that the
-     other had instead. Those go by the better line's own rates too, or by the other's if they
-     weren't checked there. The app blames the one that added most to the raw rate, as difficult work.
+  2. The harder products together added at least half of the raw gap. Exactly half is enough, and
+     rounding never decides. A product is *harder* if the better line had a larger share of it, and it
+     fails more often there than those that the other had instead. Those go by the better line's own
+     rates too, or by the other's if they weren't checked there. What it added is the extra share times
+     the extra rate. The app blames the one that added most, as difficult work.
   3. The app says that harder work doesn't explain it, and chooses the product as in the first case.
 - A line with no tallies in the chosen weeks isn't compared. Its output still counts toward the
   workshop's mix, as does that of a line that's set aside or retired.

@@ -97,20 +97,19 @@ pub spec fn Work.is_costliest_harder_work(self, all: [Work]) -> Bool {
   }
 }
 
-// What the harder products together added to the better line's raw rate.
-pub spec fn total_cost(all: [Work], instead: Ratio) -> Ratio {
-  claim if result.top > 0 {
-    any work in all { work.is_harder_than(instead) }
-  }
-
-  last = all.last() else return Ratio(0, 1)
-  earlier = total_cost(all[..all.size - 1], instead)
-  if last.is_harder_than(instead) { earlier.plus(last.cost(instead)) } else { earlier }
+pub spec fn harder_among(all: [Work], instead: Ratio) -> [Work] {
+  all.filter(work => work.is_harder_than(instead))
 }
 
+pub spec fn total_cost(works: [Work], instead: Ratio) -> Ratio {
+  last = works.last() else return Ratio(0, 1)
+  total_cost(works[..works.size - 1], instead).plus(last.cost(instead))
+}
+
+// The harder products together added at least half of the raw gap.
 pub spec fn harder_work_added_half(all: [Work], better: Standing, worse: Standing) -> Bool {
   rate_instead(all) is some(instead)
-    and half_gap(better, worse).is_at_most(total_cost(all, instead))
+    and half_gap(better, worse).is_at_most(total_cost(harder_among(all, instead), instead))
 }
 
 // The whole rule. There's an easier rate only if harder work is the reason.

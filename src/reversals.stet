@@ -143,9 +143,7 @@ fn load_of(pool: Pool, product: Text, better: Standing, worse: Standing) -> Load
   }
 }
 
-// Whether over half of the raw gap comes from making products worse than the other line does. Two
-// mixes are seldom just the same, so there's nearly always a little harder work, which mustn't be
-// taken for the reason.
+// Whether over half of the raw gap comes from making products worse than the other line does.
 fn is_own_doing(loads: [Load], better: Standing, worse: Standing) -> Bool {
   spec all = values_of(loads)
   claim result == blame_rules.is_own_doing(all, better, worse)
@@ -157,12 +155,19 @@ fn is_own_doing(loads: [Load], better: Standing, worse: Standing) -> Bool {
     total = total.plus(load.shortfall)
   }
 
-  better.raw.minus(worse.raw).times(Fraction(1, 2)).is_below(total)
+  half_gap(better, worse).is_below(total)
 }
 
-// Finds the product whose larger share cost the better line the most faults. Going by difficulty
-// alone would blame one that both lines had alike, and going by share alone would blame an easy
-// one.
+fn half_gap(better: Standing, worse: Standing) -> Fraction {
+  claim result.value() == blame_rules.half_gap(better, worse)
+
+  better.raw.minus(worse.raw).times(Fraction(1, 2))
+}
+
+// If the harder products together added at least half of the raw gap, this finds the one whose
+// larger share cost the most faults. Two mixes are seldom just the same, so there's nearly always a
+// little harder work, which mustn't be taken for the reason. Going by difficulty alone would blame
+// a product that both lines had alike, and going by share alone would blame an easy one.
 fn harder_work(loads: [Load], better: Standing, worse: Standing) -> Cause? {
   spec all = values_of(loads)
   proved require looks_worse(better, worse)
@@ -174,22 +179,39 @@ fn harder_work(loads: [Load], better: Standing, worse: Standing) -> Cause? {
   }
 
   easier_rate = try displaced_rate(loads)
-  heavier = loads.filter(load => load.worse_share.is_below(load.better_share))
-  costs = heavier.map(load => scaled_cost(load, easier_rate))
   spec instead = easier_rate.value()
-  prove every at, load in heavier {
-    is_scaled_cost(costs[at].value(), load.value(), instead)
-      and (costs[at].sign() > 0) == load.value().is_harder_than(instead)
+  harder = loads.filter(
+    load => load.worse_share.is_below(load.better_share) and easier_rate.is_below(load.rate)
+  )
+  if total_cost(harder, easier_rate).is_below(half_gap(better, worse)) { return none }
+
+  costs = harder.map(load => scaled_cost(load, easier_rate))
+  prove every at, load in harder {
+    is_scaled_cost(costs[at].value(), load.value(), instead) and costs[at].sign() > 0
   }
 
-  prove every i, a in heavier, j, b in heavier {
+  prove every i, a in harder, j, b in harder {
     costs[i].value().is_below(costs[j].value())
       == a.value().cost(instead).is_below(b.value().cost(instead))
   } by {
     scaled_costs_keep_order(costs[i].value(), costs[j].value(), a.value(), b.value(), instead)
   }
 
-  Cause { culprit: heavier[try fractions.find_greatest(costs)], easier_rate }
+  Cause { culprit: harder[try fractions.find_greatest(costs)], easier_rate }
+}
+
+// The easier rate has digits from every product, so it's only multiplied in once, at the end.
+fn total_cost(loads: [Load], easier_rate: Fraction) -> Fraction {
+  claim result.value().equals(blame_rules.total_cost(values_of(loads), easier_rate.value()))
+
+  var share = Fraction(0, 1), faults = Fraction(0, 1)
+  for load in loads {
+    extra = load.better_share.minus(load.worse_share)
+    share = share.plus(extra)
+    faults = faults.plus(extra.times(load.rate))
+  }
+
+  faults.minus(share.times(easier_rate))
 }
 
 // A product's cost, times the easier rate's denominator. That has digits from every product, so if
