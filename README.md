@@ -70,7 +70,7 @@ Run `stet prove --thorough`, and then `stet test --thorough --scripts`. These li
 | A pair is called reversed exactly when its raw and fair orders are opposite (src/explanations.stet) | The order of the pairs, and the warning about chance |
 | A line's coverage is the share of its output that is of products in the mix. A reversed pair gets a warning exactly when either line's coverage is under half, with no rounding (src/explanations.stet) | |
 | A line is marked for few pieces exactly when some product of the mix has fewer than 30 examined there (src/fairness.stet) | The share of the mix that's given with the mark |
-| Each reversal names the product that the rule in NOTES.md picks, which had faults on the better line. If it's called difficult, its rate there is above the average for the work that the other line had instead (src/blame_rules.stet) | That harder work is always given as the reason for a line that's worse at no product |
+| Each reversal names the product that the rule in NOTES.md picks, which had faults on the better line. If it's called difficult, its rate there is above the average for the work that the other line had instead, and the harder products together added at least half of the raw gap, with no rounding. If it isn't, its rate there is above the other line's (src/blame_rules.stet). There's always such a product (src/proofs/blame.stet) | Which of two products that tie is named |
 
 **Proved of the tallies behind a count** (src/breakdown.stet, src/breakdown_rules.stet):
 

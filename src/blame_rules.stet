@@ -37,7 +37,7 @@ pub spec fn work_on(pool: Pool, product: Text, better: Standing, worse: Standing
 // What a proof needs to know of a Work, given the two lines' counts of its product.
 pub spec fn Work.agrees_with(self, pool: Pool, better: Standing, worse: Standing) -> Bool {
   (ours, theirs) = (pool.cells.get((better.line, @product)), pool.cells.get((worse.line, @product)))
-  @rate.top >= 0
+  0 <= @rate.top <= @rate.bottom
     and (if @worse_share.is_below(@better_share) { ours?.ratio() == @rate })
     and (if @shortfall.top > 0 { went_badly(ours, theirs, none) })
 }
@@ -67,6 +67,7 @@ pub spec fn Work.has_greatest_shortfall(self, all: [Work]) -> Bool {
 // The share of its work that the worse line had in excess of the better's, and the faults in that.
 pub spec fn excess(all: [Work]) -> (Ratio, Ratio) {
   claim if every work in all { work.rate.top >= 0 } { result.1.top >= 0 }
+  claim result.0.top > 0 or (result.0.top == 0 and result.1.top == 0)
 
   last = all.last() else return (Ratio(0, 1), Ratio(0, 1))
   (share, faults) = excess(all[..all.size - 1])

@@ -42,9 +42,29 @@ pub proof fn order_is_transitive(a: Ratio, b: Ratio, c: Ratio) {
   claim if a.is_below(b) and b.is_at_most(c) { a.is_below(c) }
 }
 
+pub proof fn at_most_carries(a: Ratio, b: Ratio, c: Ratio) {
+  require a.is_at_most(b), b.is_at_most(c)
+  claim a.is_at_most(c)
+
+  order_is_transitive(b, c, a)
+}
+
 pub proof fn plus_keeps_order(a: Ratio, b: Ratio, c: Ratio, d: Ratio) {
   require a.is_at_most(b), c.is_at_most(d)
   claim a.plus(c).is_at_most(b.plus(d))
+}
+
+pub proof fn minus_keeps_order(a: Ratio, b: Ratio, c: Ratio, d: Ratio) {
+  require a.is_at_most(b), d.is_at_most(c)
+  claim a.minus(c).is_at_most(b.minus(d))
+
+  plus_keeps_order(a, b, Ratio(-c.top, c.bottom), Ratio(-d.top, d.bottom))
+}
+
+// This is easier to check than `equals`, which multiplies two long expressions together.
+pub proof fn same_when_scaled(a: Ratio, m: Int, b: Ratio, n: Int) {
+  require m > 0, a.top * m == b.top * n, a.bottom * m == b.bottom * n
+  claim a.equals(b)
 }
 
 pub proof fn times_keeps_order(a: Ratio, b: Ratio, factor: Ratio) {

@@ -1,10 +1,12 @@
 // Finds the pairs of lines whose order reverses, and the product that's to blame.
+part proofs/blame
 part proofs/reversals
 
 import ./blame_rules { Work, all_work, rate_instead, went_badly }
 import ./counts { Pool }
 import ./fairness { Standing }
 import ./fractions { Fraction, Score }
+import ./ratios
 
 // Returns the positions of each pair, with the line that's really better first.
 pub fn reversed_pairs(standings: [Standing]) -> List<(Int, Int)> {
@@ -110,6 +112,7 @@ pub fn cause(pool: Pool, products: [Text], better: Standing, worse: Standing) ->
     return found
   }
 
+  proof harder_work_or_shortfall(pool, products, better, worse)
   culprit = worst_made(loads) else panic("some product was made worse")
   Cause { culprit, easier_rate: none }
 }
@@ -183,7 +186,17 @@ fn harder_work(loads: [Load], better: Standing, worse: Standing) -> Cause? {
   harder = loads.filter(
     load => load.worse_share.is_below(load.better_share) and easier_rate.is_below(load.rate)
   )
-  if total_cost(harder, easier_rate).is_below(half_gap(better, worse)) { return none }
+  proof keeps_the_harder(loads, instead)
+  prove values_of(harder) == blame_rules.harder_among(all, instead)
+  (total, half) = (total_cost(harder, easier_rate), half_gap(better, worse))
+  spec exact = blame_rules.total_cost(values_of(harder), instead)
+  prove total.value().is_below(half.value()) == exact.is_below(half.value()) by {
+    ratios.order_is_transitive(total.value(), exact, half.value())
+    ratios.order_is_transitive(exact, total.value(), half.value())
+  }
+
+  if total.is_below(half) { return none }
+  prove harder.size > 0
 
   costs = harder.map(load => scaled_cost(load, easier_rate))
   prove every at, load in harder {
@@ -202,11 +215,26 @@ fn harder_work(loads: [Load], better: Standing, worse: Standing) -> Cause? {
 
 // The easier rate has digits from every product, so it's only multiplied in once, at the end.
 fn total_cost(loads: [Load], easier_rate: Fraction) -> Fraction {
-  claim result.value().equals(blame_rules.total_cost(values_of(loads), easier_rate.value()))
+  spec all = values_of(loads)
+  spec instead = easier_rate.value()
+  claim result.value().equals(blame_rules.total_cost(all, instead))
 
   var share = Fraction(0, 1), faults = Fraction(0, 1)
-  for load in loads {
+  for at, load in loads {
+    spec so_far = blame_rules.total_cost(all[..at], instead)
+
+    invariant faults.value().minus(share.value().times(instead)).equals(so_far)
+
     extra = load.better_share.minus(load.worse_share)
+    prove all[..at + 1].last() == load.value()
+    proof adds_a_cost(
+      so_far,
+      share.value(),
+      faults.value(),
+      extra.value(),
+      load.rate.value(),
+      instead,
+    )
     share = share.plus(extra)
     faults = faults.plus(extra.times(load.rate))
   }
