@@ -1,0 +1,107 @@
+// Scenes in which the week turns while a checker is typing.
+import test_tabs { BrowserTab, css, role }
+import server/scenarios { TestClient, move_clock, wait }
+import ../share/calendar { Week, next_week, this_week }
+import ./account { joined, signed_in }
+import ./main { play }
+import ./reporting { amend_by_form, fill_in }
+import ./tallies { add_tally, open_workshop, tallies_seen_by }
+import ./weeks { closing_call }
+
+with scenarios, test_tabs
+
+const closed = "Week 9 is closed, so its tallies are final."
+
+// Returns a lead and a checker, at 23:59 on the Sunday of Week 9.
+fn sunday_night() -> (TestClient, TestClient) {
+  _ = open_workshop()
+  move_clock(158h + 59m)
+  (signed_in("lea"), joined("ann"))
+}
+
+fn saved_in(lead: TestClient, week: Week) -> List<Text> {
+  tallies_seen_by(lead, week: week)
+    .map(it => "{it.report.faulty} of {it.report.examined} {it.report.note}".trim())
+}
+
+fn begin_tally(checker: TestClient) -> BrowserTab {
+  tab = checker.open_tab("/tallies")
+  fill_in(tab, "North", "Teapots", "200", "7")
+  tab.type("Note (optional)", "night shift")
+  tab
+}
+
+const fields: List<Text> = ["Pieces examined", "Faulty pieces", "Note (optional)"]
+
+fn expect_form(tab: BrowserTab, week: Str, typed: List<Text>) {
+  expect fields.map(it => tab.value(it)) == typed
+  expect tab.texts(css("form.card h2")) == ["Report a tally for {week}"]
+}
+
+test "a tally that's begun on Sunday night stays, and goes in that week" {
+  play(() => {
+    (lea, ann) = sunday_night()
+    tab = begin_tally(ann)
+    wait(6m)
+    expect_form(tab, "Week 9", ["200", "7", "night shift"])
+    tab.click("Add tally")
+    expect tab.is_visible("Your tally is in Week 9.")
+    expect saved_in(lea, this_week) == ["7 of 200 night shift"] and saved_in(lea, next_week) == []
+    expect tab.is_visible("Week 10 tallies")
+    expect_form(tab, "Week 10", ["", "", ""])
+
+    tab.click("A week earlier")
+    expect tab.is_visible("Amend Teapots on North")
+  })
+}
+
+test "if that week is closed meanwhile, the checker is told, and neither week gets the tally" {
+  play(() => {
+    (lea, ann) = sunday_night()
+    tab = begin_tally(ann)
+    wait(4m)
+    lea.send(closing_call(lea))
+    wait(2m)
+    expect_form(tab, "Week 9", ["200", "7", "night shift"])
+    expect tab.has_text(css("form.card"), "Week 9 is closed")
+    tab.click("Add tally")
+    expect tab.is_visible(closed)
+    expect saved_in(lea, this_week) == [] and saved_in(lea, next_week) == []
+  })
+}
+
+const amended_faulty = css("dialog .fields > :last-child input")
+
+test "an open amendment stays until it's saved or cancelled, and doesn't open again unasked" {
+  (button, saved) = each(("Save", "8 of 100"), ("Cancel", "1 of 100"))
+  play(() => {
+    (lea, ann) = sunday_night()
+    add_tally(ann, "North", "Mugs", 100, 1)
+    tab = ann.open_tab("/tallies")
+    tab.click("Amend Mugs on North")
+    tab.type(amended_faulty, "8")
+    wait(6m)
+    expect tab.count(css("dialog form")) == 1 and tab.value(amended_faulty) == "8"
+    expect tab.texts(css("dialog h2")) == ["Amend your tally for Week 9"]
+    tab.click(button)
+    expect saved_in(lea, this_week) == [saved] and saved_in(lea, next_week) == []
+    expect tab.is_visible("Week 10 tallies") and tab.count(css("dialog form")) == 0
+    tab.click("A week earlier")
+    expect tab.count(css("dialog form")) == 0
+  })
+}
+
+test "nor is an amendment saved if its week is closed after midnight" {
+  play(() => {
+    (lea, ann) = sunday_night()
+    add_tally(ann, "North", "Mugs", 100, 1)
+    tab = ann.open_tab("/tallies")
+    tab.click("Amend Mugs on North")
+    wait(4m)
+    lea.send(closing_call(lea))
+    wait(2m)
+    amend_by_form(tab, "8")
+    expect tab.is_visible(closed)
+    expect saved_in(lea, this_week) == ["1 of 100"] and saved_in(lea, next_week) == []
+  })
+}
