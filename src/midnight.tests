@@ -105,3 +105,92 @@ test "nor is an amendment saved if its week is closed after midnight" {
     expect saved_in(lea, this_week) == ["1 of 100"] and saved_in(lea, next_week) == []
   })
 }
+
+// ## Generated nights
+
+type Part = examined | faulty | note
+type Step = fill(Part) | empty(Part) | send | close_old_week | close_new_week
+type Steps = List<Step> where it.size <= 4
+
+const entries: List<Text> = ["200", "7", "night shift"]
+
+// A plain model. Weeks go by number, and `begun` only counts while something is typed.
+data Night {
+  current: Int = 9,
+  begun: Int = 9,
+  typed: List<Text> = ["", "", ""],
+  closed: List<Int> = [],
+  saved: List<Int> = [],
+}
+
+fn Night.form_week(self) -> Int {
+  if @typed == ["", "", ""] { @current } else { @begun }
+}
+
+fn Night.has_form(self) -> Bool { @form_week() != @current or not @closed.has(@current) }
+
+fn Night.close(edit self, lead: TestClient, number: Int, week: Week) {
+  if number > @current or @closed.has(number) { return }
+  lead.send(closing_call(lead, week: week))
+  wait(11s)
+  if number == @form_week() == @current { @typed = ["", "", ""] }
+  @closed.push(number)
+}
+
+fn Night.enter(edit self, tab: BrowserTab, part: Part, text: Str) {
+  if not @has_form() { return }
+  tab.type(fields[Int(part)], text)
+  @begun = @form_week()
+  @typed[Int(part)] = text
+}
+
+fn Night.send(edit self, tab: BrowserTab) {
+  if not @has_form() { return }
+  tab.type(role(:field, "Line"), "North")
+  tab.type(role(:field, "Product"), "Mugs")
+  tab.click("Add tally")
+  if @typed[..2].has("") or @closed.has(@form_week()) { return }
+  @saved.push(@form_week())
+  @typed = ["", "", ""]
+}
+
+fn Night.play_out(edit self, steps: [Step], tab: BrowserTab, lead: TestClient) {
+  @expect_shown(tab, lead)
+  for step in steps {
+    match step {
+      :fill(part) => @enter(tab, part, entries[Int(part)])
+      :empty(part) => @enter(tab, part, "")
+      :send => @send(tab)
+      :close_old_week => @close(lead, 9, this_week)
+      :close_new_week => @close(lead, 10, next_week)
+    }
+
+    @expect_shown(tab, lead)
+  }
+}
+
+fn Night.expect_shown(self, tab: BrowserTab, lead: TestClient) {
+  expect tab.is_visible("Week {@current} tallies")
+  expect (tab.count(css("form.card")) == 1) == @has_form()
+  if @has_form() { expect_form(tab, "Week {@form_week()}", @typed) }
+  expect saved_in(lead, this_week).size == @saved.count(it => it == 9)
+  expect saved_in(lead, next_week).size == @saved.count(it => it == 10)
+}
+
+test "whatever is typed around midnight stays, and is only saved in the week that its form names" (
+  has_counts: Bool,
+  before: Steps,
+  after: Steps,
+) {
+  set_time_limit(3m)
+  play(() => {
+    (lea, ann) = sunday_night()
+    tab = ann.open_tab("/tallies")
+    var night = Night {}
+    if has_counts { night.play_out([:fill(:examined), :fill(:faulty)], tab, lea) }
+    night.play_out(before, tab, lea)
+    wait(90s)
+    night.current = 10
+    night.play_out(after, tab, lea)
+  })
+}
