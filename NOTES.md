@@ -28,6 +28,8 @@
   figures can never change.
 - A tally has at least one piece, and never more faulty pieces than examined ones.
 - A tally is for a listed product on a listed line, and neither ever leaves the list.
+- The week's turning never drops what's being typed, or saves it in a week other than the one that its
+  form names.
 
 ### Figures
 - A *figure* is how many pieces of a listed product a listed line made in a week: a whole number from
@@ -90,6 +92,11 @@
 - If the server's clock is set back, a later week that has tallies is still listed and counted. One
   that has only figures is listed, and they count by pieces made.
 - A screen that's showing the current week moves on when the week turns.
+- But once a count or a note is typed, the tally's form stays on the week in which it was begun, even
+  through a reload. When it's sent, or its counts and note are emptied, the form is the new week's, with
+  no line or product chosen. Spaces alone aren't a note. Still to check moves on with the screen.
+- An open amendment stays until it's saved or cancelled, even if its tally is withdrawn elsewhere. If
+  the week of either form has been closed since it turned, the checker is told, and nothing is saved.
 - A tally has at most 1,000,000 pieces. Several for the same product and line add up.
 - An amended tally shows what it first said, including its note. A withdrawn one is gone.
 - A figure that was changed and then changed back counts as unchanged, for a save and for a closing.

@@ -1,11 +1,12 @@
 // Scenes in which the week turns while a checker is typing.
-import test_tabs { BrowserTab, css, role }
+import calls { Seen }
+import test_tabs { BrowserTab, becomes_true, css, role }
 import server/scenarios { TestClient, move_clock, wait }
 import ../share/calendar { Week, next_week, this_week }
 import ./account { joined, signed_in }
 import ./main { play }
 import ./reporting { amend_by_form, fill_in }
-import ./tallies { add_tally, open_workshop, tallies_seen_by }
+import ./tallies { add_tally, amend_faulty, open_workshop, tallies_seen_by }
 import ./weeks { closing_call }
 
 with scenarios, test_tabs
@@ -70,6 +71,83 @@ test "if that week is closed meanwhile, the checker is told, and neither week ge
   })
 }
 
+test "what's still to check beside it is the new week's" {
+  play(() => {
+    ann = sunday_night().1
+    add_tally(ann, "North", "Mugs", 100, 1)
+    tab = begin_tally(ann)
+    expect not tab.is_visible("Check Mugs on North")
+    wait(6m)
+    expect tab.is_visible("Check Mugs on North")
+  })
+}
+
+test "the tally stays even if the browser can store nothing" {
+  play(() => {
+    tab = sunday_night().1.open_tab("/tallies")
+    tab.set_storage_full(true)
+    tab.type("Pieces examined", "200")
+    wait(6m)
+    expect_form(tab, "Week 9", ["200", "", ""])
+  })
+}
+
+test "it's kept while the checker looks at its week, and when they come back" {
+  play(() => {
+    tab = begin_tally(sunday_night().1)
+    wait(6m)
+    for button in ["A week earlier", "A week later", "Tallies"] {
+      tab.click(button)
+      expect_form(tab, "Week 9", ["200", "7", "night shift"])
+    }
+  })
+}
+
+test "a reload or Back brings it back in its own week, on either side of midnight" {
+  (before, away) = each((0s, 0s), (0s, 6m), (6m, 0s))
+  is_reloaded = each(true, false)
+  play(() => {
+    tab = begin_tally(sunday_night().1)
+    wait(before)
+    if is_reloaded {
+      wait(away)
+      tab.reload()
+    } else {
+      tab.click("Made")
+      wait(away)
+      tab.back()
+    }
+
+    expect_form(tab, "Week 9", ["200", "7", "night shift"])
+  })
+}
+
+test "if the typing doesn't come back, the form is the new week's" {
+  play(() => {
+    tab = begin_tally(sunday_night().1)
+    tab.visit("/made")
+    wait(25h)
+    tab.visit("/tallies")
+    wait(2s)
+    expect_form(tab, "Week 10", ["", "", ""])
+  })
+}
+
+test "a tally that's on its way at midnight is saved once, in its own week" {
+  play(() => {
+    (lea, ann) = sunday_night()
+    tab = begin_tally(ann)
+    wait(50s)
+    tab.set_network(:offline)
+    tab.click("Add tally")
+    wait(15s)
+    tab.set_network(:ok)
+    expect becomes_true(30s, () => tab.is_visible("Your tally is in Week 9."))
+    expect saved_in(lea, this_week) == ["7 of 200 night shift"] and saved_in(lea, next_week) == []
+    expect_form(tab, "Week 10", ["", "", ""])
+  })
+}
+
 const amended_faulty = css("dialog .fields > :last-child input")
 
 test "an open amendment stays until it's saved or cancelled, and doesn't open again unasked" {
@@ -103,6 +181,23 @@ test "nor is an amendment saved if its week is closed after midnight" {
     amend_by_form(tab, "8")
     expect tab.is_visible(closed)
     expect saved_in(lea, this_week) == ["1 of 100"] and saved_in(lea, next_week) == []
+  })
+}
+
+test "an open amendment follows what the checker does to that tally elsewhere, after midnight too" {
+  play(() => {
+    (_, ann) = sunday_night()
+    add_tally(ann, "North", "Mugs", 100, 1)
+    tab = ann.open_tab("/tallies")
+    tab.click("Amend Mugs on North")
+    wait(6m)
+    amend_faulty(ann, tallies_seen_by(ann)[0], 3)
+    wait(15s)
+    expect tab.value(amended_faulty) == "3"
+    ann.send(Server.tallies.withdraw(Seen.of(tallies_seen_by(ann)[0])))
+    wait(15s)
+    amend_by_form(tab, "8")
+    expect tab.is_visible("That tally has been withdrawn.")
   })
 }
 

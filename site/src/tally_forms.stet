@@ -6,12 +6,30 @@ import ../../share/calendar { Week, week_name }
 import ../../src/catalog { Catalog, Entry }
 import ../../src/coverage
 import ../../src/tallies { Report, Tally }
+import ../../src/weeks
 import ./layout { Field }
 import ./still_to_check { StillToCheck }
 
-pub view NewTallyForm(week: Week, listed: Catalog) {
+// The tally goes in `week`, which is the screen's unless that has turned since it was begun.
+// `on.typing` is told whether the form has a count or a note.
+pub view NewTallyForm(week: Week, screen_week: Week, listed: Catalog, on.typing: Bool) {
   var draft = Draft<Report>.blank()
-  live gaps = Server.coverage.gaps(week)
+  live gaps = Server.coverage.gaps(screen_week)
+  live is_typed = [@draft.examined.text(), @draft.faulty.text(), @draft.note.text()]
+    .any(text => not text.is_blank())
+  var has_just_appeared = true
+
+  task tell_of_typing {
+    restart on @is_typed
+
+    // After a reload or Back, the form is empty for a moment, until the page puts the typing back.
+    if @has_just_appeared {
+      @has_just_appeared = false
+      await sleep(1s)
+    }
+
+    on.typing(@is_typed)
+  }
 
   fn begin_with(line: Entry, product: Entry) {
     @draft.line_id.set(line.id)
@@ -38,7 +56,8 @@ pub view NewTallyForm(week: Week, listed: Catalog) {
         toasts.show("Your tally is in {week_name(week)}.", kind: :success)
       }
     >
-      <h2>"Report a tally"</h2>
+      <h2>"Report a tally for {week_name(week)}"</h2>
+      if week != screen_week { <HeldOverNotice week={week}/> }
       <ReportFields report={edit @draft} listed={listed} examined_id="new-examined"/>
       <div class="row">
         <button class="primary">"Add tally"</button>
@@ -53,19 +72,36 @@ pub view NewTallyForm(week: Week, listed: Catalog) {
   }
 }
 
-pub view AmendDialog(tally: Tally, listed: Catalog, on.close) {
-  var draft = Draft.of(tally.report)
+// The next shift may find this form, under the new week's heading.
+view HeldOverNotice(week: Week) {
+  live summary = Server.weeks.summary(week)
+
+  <p class="alert warning" role="status">
+    if @summary?.closing is none {
+      "This tally was begun in {week_name(week)}, and goes in that week. "
+    } else {
+      "{week_name(week)} is closed, so this tally can't be added. "
+    }
+    "To report for the new week, empty its counts and note."
+  </p>
+}
+
+// This follows the tally in its own week, which the screen leaves at midnight on Sunday.
+pub view AmendDialog(opened: Tally, listed: Catalog, on.close) {
+  live sheet = Server.tallies.sheet(opened.week)
+  live tally = @sheet?.tallies.first_where(row => row.tally.id == opened.id)?.tally else opened
+  var draft = Draft.of(@tally.report)
 
   <dialog.AlertDialog aria-label="Amend your tally" on.close={on.close()}>
     <form
       edits={edit @draft}
-      key={tally.id}
+      key={opened.id}
       on.submit={
-        await Server.tallies.amend(tally.week, tally.id, form)
+        await Server.tallies.amend(opened.week, opened.id, form)
         on.close()
       }
     >
-      <h2>"Amend your tally"</h2>
+      <h2>"Amend your tally for {week_name(opened.week)}"</h2>
       <ReportFields report={edit @draft} listed={listed}/>
       <footer>
         <button type="button" on.click={on.close()}>"Cancel"</button>

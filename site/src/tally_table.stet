@@ -3,11 +3,11 @@ import calls
 import locale
 import extra/data_table { column }
 import widgets/dialog
-import ../../src/tallies { ListedTally }
+import ../../src/tallies { ListedTally, Tally }
 import ./layout
 import ./wording { rate_text }
 
-pub view TallyTable(tallies: List<ListedTally>, shows_checkers: Bool, on.amend: Text) {
+pub view TallyTable(tallies: List<ListedTally>, shows_checkers: Bool, on.amend: Tally) {
   live columns = [
     column("product", "Product", filter: true),
     column("line", "Line", filter: true),
@@ -37,7 +37,7 @@ pub view TallyTable(tallies: List<ListedTally>, shows_checkers: Bool, on.amend: 
           }
         }
         "actions" => if row.may_change {
-          <TallyButtons row={row} on.amend={on.amend(row.tally.id)}/>
+          <TallyButtons row={row} on.amend={on.amend(row.tally)}/>
         }
         else => "{@table.cell_text(row, field)}"
       }
