@@ -126,7 +126,7 @@ test "if the typing doesn't come back, the form is the new week's" {
   play(() => {
     tab = begin_tally(sunday_night().1)
     tab.visit("/made")
-    wait(25h)
+    move_clock(25h)
     tab.visit("/tallies")
     wait(2s)
     expect_form(tab, "Week 10", ["", "", ""])
