@@ -1,0 +1,77 @@
+// Scenes in which someone searches or filters the tables on Made and Tallies.
+import test_tabs { BrowserTab, css, role }
+import server/scenarios { TestClient, wait }
+import ../share/calendar { last_week, this_week }
+import ./account { signed_in }
+import ./catalog
+import ./figures { saving_call, set_figure }
+import ./main { play }
+import ./people { invited }
+import ./reporting { table_rows }
+import ./tallies { add_tally, open_workshop }
+
+with scenarios, test_tabs
+
+// Last week has twelve figures, and this week has `few_rows`.
+fn uneven_weeks() -> TestClient {
+  lea = open_workshop()
+  lea.send(Server.catalog.add(:product, "Bowls"))
+  for line in ["East", "North", "South"] {
+    lea.send(saving_call(lea, line, [("Bowls", 0), ("Mugs", 2000), ("Teapots", 30), ("Vases", 4)]))
+  }
+
+  set_figure(lea, "East", "Mugs", 800, week: this_week)
+  set_figure(lea, "North", "Mugs", 900, week: this_week)
+  add_tally(lea, "South", "Teapots", 10, 1)
+  lea
+}
+
+const few_rows: List<Text> = [
+  "East | Mugs | 800",
+  "North | Mugs | 900",
+  "South | Teapots | Missing",
+]
+
+// Ticks or unticks a box in one of the toolbar's menus.
+fn toggle(tab: BrowserTab, menu: Str, choice: Str) {
+  tab.click(css("button[aria-haspopup], button[popovertarget]", text: menu))
+  tab.click(role(:checkbox, choice))
+  tab.press("escape")
+}
+
+test "a search or a filter stays in view in a week with few figures, and can be cleared" {
+  is_search = each(true, false)
+  play(() => {
+    tab = uneven_weeks().open_tab("/made?week={last_week}")
+    if is_search { tab.type("Search", "North") } else { toggle(tab, "Line", "North") }
+    tab.click("A week later")
+    expect table_rows(tab, 3) == ["North | Mugs | 900"]
+    if is_search {
+      expect tab.is_visible("Search") and tab.value("Search") == "North"
+      tab.type("Search", "")
+      expect tab.is_focused("Search")
+    } else {
+      expect tab.is_visible("Filter by Line (1)")
+      tab.click("Reset")
+    }
+
+    expect table_rows(tab, 3) == few_rows
+  })
+}
+
+test "a lead who is made a checker can still see and clear their search" {
+  play(() => {
+    _ = open_workshop()
+    (max, id) = invited("max", :lead)
+    add_tally(max, "North", "Mugs", 100, 1)
+    add_tally(max, "South", "Mugs", 100, 1)
+    tab = max.open_tab("/tallies")
+    tab.type("Search", "North")
+    signed_in("admin").send(Server.people.set_role(id, :checker))
+    wait(15s)
+    expect tab.is_visible("Your tallies") and table_rows(tab, 2) == ["Mugs | North"]
+    expect tab.is_visible("Search")
+    tab.click("Reset")
+    expect table_rows(tab, 2) == ["Mugs | South", "Mugs | North"]
+  })
+}
