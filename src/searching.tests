@@ -75,3 +75,60 @@ test "a lead who is made a checker can still see and clear their search" {
     expect table_rows(tab, 2) == ["Mugs | South", "Mugs | North"]
   })
 }
+
+// ## Generated visits
+
+type Screen = made | tallies
+type Choice = search | line | checker | hide_column
+type Change = earlier | later | fewer_figures | demotion
+type Choices = List<Choice> where it.size <= 2
+type Changes = List<Change> where 1 <= it.size <= 3
+
+fn choose(tab: BrowserTab, screen: Screen, choice: Choice) {
+  match choice {
+    :search => tab.type("Search", "North")
+    :line => toggle(tab, "Line", "South")
+    :checker => if screen is :tallies { toggle(tab, "Checker", "lea") }
+    :hide_column => toggle(tab, "Columns", if screen is :made { "Pieces made" } else { "Faulty" })
+  }
+}
+
+test "whatever changes under a table, all that's hidden in it can be brought back" (
+  screen: Screen,
+  choices: Choices,
+  changes: Changes,
+) {
+  set_time_limit(3m)
+  play(() => {
+    (lea, (max, id)) = (uneven_weeks(), invited("max", :lead))
+    for week in [last_week, this_week] {
+      for line in ["North", "South"] { add_tally(max, line, "Mugs", 100, 1, week: week) }
+    }
+
+    add_tally(lea, "East", "Mugs", 100, 1, week: last_week)
+    tab = max.open_tab("/{screen.name}?week={last_week}")
+    for choice in choices { choose(tab, screen, choice) }
+    for change in changes {
+      match change {
+        :earlier => tab.click("A week earlier")
+        :later => if tab.is_enabled("A week later") { tab.click("A week later") }
+        :fewer_figures => lea.send(saving_call(lea, "East", [("Bowls", none), ("Vases", none)]))
+        :demotion => signed_in("admin").send(Server.people.set_role(id, :checker))
+      }
+
+      wait(15s)
+    }
+
+    untouched = max.open_tab(tab.address())
+    (headers, cells) = (css("thead th"), css("tbody td"))
+    if tab.texts(headers) != untouched.texts(headers) { choose(tab, screen, :hide_column) }
+    if tab.texts(cells) != untouched.texts(cells) {
+      expect tab.is_visible("Search")
+      expect tab.value("Search") != ""
+        or tab.count(css(`[aria-label^="Filter by"][aria-label$=")"]`)) > 0
+      tab.click("Reset")
+    }
+
+    expect tab.texts(cells) == untouched.texts(cells)
+  })
+}
