@@ -74,6 +74,9 @@
   count for each week and line.
 - Nothing can be changed from it.
 
+### Searches and filters
+- No row is hidden by a search or a filter that can't be seen and cleared.
+
 ## Other rules that a user would notice
 - When a line or a product is added or renamed, its name is trimmed, each run of white space is saved
   as one plain space, and zero-width spaces (U+200B, U+2060 and U+FEFF) are dropped. It's then refused
@@ -138,3 +141,5 @@
   say so if its last tally goes.
 - An open list is in Compare's address, so a link or a reload shows it. Close, Escape and Back all give
   Compare back as it was.
+- The search, the filters and the choice of columns appear on Made in a week with over ten rows, and on
+  Tallies for a lead in a week with any. They then stay, with what's chosen, until that screen is left.

@@ -34,7 +34,7 @@ const few_rows: List<Text> = [
 
 // Ticks or unticks a box in one of the toolbar's menus.
 fn toggle(tab: BrowserTab, menu: Str, choice: Str) {
-  tab.click(css("button[aria-haspopup], button[popovertarget]", text: menu))
+  tab.click(css("button[aria-haspopup], button[popovertarget]", showing: menu))
   tab.click(role(:checkbox, choice))
   tab.press("escape")
 }

@@ -7,6 +7,7 @@ import ../../src/figures { Row }
 import ../../src/weeks
 import ./figure_form { FigureDialog }
 import ./layout { Shell }
+import ./table_toolbar { TableToolbar }
 import ./week_stepper { WeekStepper }
 import ./weeks_screen { CloseButton, closing_text }
 import ./wording { dates_text }
@@ -74,7 +75,7 @@ view FigureTable(rows: List<Row>) {
     <p class="muted">
       "A week only counts by pieces made if every tally in it has a figure for its line and product."
     </p>
-    if rows.size > 10 { <data_table.Toolbar table={@table}/> }
+    <TableToolbar table={@table} is_needed={rows.size > 10}/>
     <data_table.Table table={@table} label="Figures" empty="No figures in this week." cards={false}>
       view cell(row, field) {
         if field != "figure" {

@@ -5,6 +5,7 @@ import extra/data_table { column }
 import widgets/dialog
 import ../../src/tallies { ListedTally, Tally }
 import ./layout
+import ./table_toolbar { TableToolbar }
 import ./wording { rate_text }
 
 pub view TallyTable(tallies: List<ListedTally>, shows_checkers: Bool, on.amend: Tally) {
@@ -22,7 +23,7 @@ pub view TallyTable(tallies: List<ListedTally>, shows_checkers: Bool, on.amend: 
   live table = data_table.table(tallies, row => row.tally.id, @columns)
   live matching = @table.matching_rows()
 
-  if shows_checkers and not tallies.is_empty() { <data_table.Toolbar table={@table}/> }
+  <TableToolbar table={@table} is_needed={shows_checkers and not tallies.is_empty()}/>
   <data_table.Table table={@table} label="Tallies" empty="No tallies in this week.">
     view cell(row, field) {
       match field {
