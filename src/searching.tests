@@ -8,7 +8,7 @@ import ./figures { saving_call, set_figure }
 import ./main { play }
 import ./people { invited }
 import ./reporting { table_rows }
-import ./tallies { add_tally, open_workshop }
+import ./tallies { add_tally, amend_faulty, open_workshop, tallies_seen_by }
 
 with scenarios, test_tabs
 
@@ -73,6 +73,56 @@ test "a lead who is made a checker can still see and clear their search" {
     expect tab.is_visible("Search")
     tab.click("Reset")
     expect table_rows(tab, 2) == ["Mugs | South", "Mugs | North"]
+  })
+}
+
+// Line 1's mugs are 5 of 200. Line 2's were 4 of 400, and have been amended to 8.
+fn numbered_lines() -> TestClient {
+  lea = open_workshop()
+  for line in ["Line 1", "Line 2"] { lea.send(Server.catalog.add(:line, line)) }
+  add_tally(lea, "Line 1", "Mugs", 200, 5)
+  add_tally(lea, "Line 2", "Mugs", 400, 4)
+  amend_faulty(lea, tallies_seen_by(lea)[0], 8)
+  lea
+}
+
+fn found_by(tab: BrowserTab, search: Str) -> List<Text> {
+  tab.type("Search", search)
+  tab.texts(css("tbody td:nth-child(2)"))
+}
+
+test "a search of Tallies goes by what its cells show, even where a tablet leaves some out" {
+  width = each(1280, 800)
+  play(() => {
+    tab = numbered_lines().open_tab("/tallies")
+    tab.resize(width, 800)
+    for search in ["line 2", "Amended", "  LINE 2 "] {
+      expect found_by(tab, search) == ["Line 2"]
+      expect tab.is_visible("1 tally: 400 examined, 8 faulty")
+    }
+
+    expect found_by(tab, "2.50%") == ["Line 1"]
+    for search in ["Mar 1, 9:00 AM", " "] { expect found_by(tab, search) == ["Line 2", "Line 1"] }
+    for search in ["2027", "0.025", "Withdraw", "Mugs Line 1", "2 line", "Líne"] {
+      expect found_by(tab, search) == [] and tab.is_visible("No results")
+    }
+
+    tab.click("Clear filters")
+    expect tab.value("Search") == "" and tab.is_visible("2 tallies: 600 examined, 13 faulty")
+  })
+}
+
+test "so does a search of Made, and the filters narrow it further" {
+  play(() => {
+    lea = uneven_weeks()
+    tab = lea.open_tab("/made?week={last_week}")
+    expect found_by(tab, "2,000") == ["Mugs", "Mugs", "Mugs"]
+    expect found_by(tab, "2000") == [] and found_by(tab, "North Mugs") == []
+    expect found_by(tab, "not made") == ["Bowls", "Bowls", "Bowls"]
+    toggle(tab, "Line", "South")
+    expect table_rows(tab, 3) == ["South | Bowls | Not made"]
+    tab.click("A week later")
+    expect found_by(tab, "missing") == ["Teapots"]
   })
 }
 
