@@ -1,5 +1,6 @@
 // Scenes in which someone searches or filters the tables on Made and Tallies.
 import test_tabs { BrowserTab, css, role }
+import unicode
 import server/scenarios { TestClient, wait }
 import ../share/calendar { last_week, this_week }
 import ./account { signed_in }
@@ -8,7 +9,7 @@ import ./figures { saving_call, set_figure }
 import ./main { play }
 import ./people { invited }
 import ./reporting { table_rows }
-import ./tallies { add_tally, amend_faulty, open_workshop, tallies_seen_by }
+import ./tallies { Report, add_tally, amend_faulty, open_workshop, report_of, tallies_seen_by }
 
 with scenarios, test_tabs
 
@@ -180,5 +181,47 @@ test "whatever changes under a table, all that's hidden in it can be brought bac
     }
 
     expect tab.texts(cells) == untouched.texts(cells)
+  })
+}
+
+// A search is cut from the text of a row, so that it may be part of a cell, or span two.
+type Small = Int where 0 <= it <= 120
+data Cut { row: Small, start: Small, size: Small, is_upper: Bool }
+
+// The text of each row's cells, without the last on Tallies, which has the buttons.
+fn shown_cells(tab: BrowserTab, screen: Screen) -> List<List<Text>> {
+  width = if screen is :made { 3 } else { 8 }
+  tab.texts(css("tbody tr > :nth-child(-n+{width}):not([colspan])"))
+    .chunks(width)
+    .map(cells => cells.map(cell => unicode.words(cell).join(" ")))
+}
+
+test "a search keeps just the rows that show all of it in one cell" (
+  screen: Screen,
+  cuts: [Cut; 8],
+) {
+  set_time_limit(3m)
+  play(() => {
+    lea = uneven_weeks()
+    for (line, examined, note) in [("North", 1200, "Kiln  2 was HOT"), ("East", 50_000, "Émail")] {
+      lea.send(Server.tallies.add(last_week, Report {
+        ..report_of(lea, line, "Mugs", examined, 1),
+        note,
+      }))
+    }
+
+    amend_faulty(lea, tallies_seen_by(lea, week: last_week)[1], 12)
+    add_tally(lea, "South", "Vases", 20, 0, week: last_week)
+    tab = lea.open_tab("/{screen.name}?week={last_week}")
+    rows = shown_cells(tab, screen)
+    for cut in cuts {
+      chars = rows[cut.row % rows.size].join(" ").chars.list()
+      start = cut.start % chars.size
+      part = chars[start..min(start + 1 + cut.size % 12, chars.size)].map(it => "{it}").join("")
+      tab.type("Search", if cut.is_upper { unicode.upper(part) } else { part })
+      wanted = unicode.lower(part.trim())
+      expect shown_cells(tab, screen)
+        == rows.filter(cells => cells.any(cell => unicode.lower(cell).contains(wanted)))
+    }
   })
 }

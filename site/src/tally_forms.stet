@@ -15,8 +15,9 @@ import ./still_to_check { StillToCheck }
 pub view NewTallyForm(week: Week, screen_week: Week, listed: Catalog, on.typing: Bool) {
   var draft = Draft<Report>.blank()
   live gaps = Server.coverage.gaps(screen_week)
-  live is_typed = [@draft.examined.text(), @draft.faulty.text(), @draft.note.text()]
-    .any(text => not text.is_blank())
+  live is_typed = [@draft.examined.text(), @draft.faulty.text(), @draft.note.text()].any(
+    text => not text.is_blank()
+  )
   var has_just_appeared = true
 
   task tell_of_typing {
