@@ -143,3 +143,5 @@
   Compare back as it was.
 - The search, the filters and the choice of columns appear on Made in a week with over ten rows, and on
   Tallies for a lead in a week with any. They then stay, with what's chosen, until that screen is left.
+- A search also reads the columns that a tablet or the Columns button hides. Accents count. Any kind of
+  space matches any other, and a run of them in a cell counts as the one that's shown.

@@ -13,6 +13,8 @@ Samples of one size hide who got the difficult work. So under Made, a lead recor
 
 Was it one bad batch, or every week? Pressing a count in Compare's product table lists the tallies behind it. A lead sees each one. A checker sees their own, and everyone else's added up for each week and line. NOTES.md has the rules.
 
+On Tallies and on Made, a search keeps a row exactly when the whole of what's typed, trimmed and ignoring case, is within the text of one of its cells, as a wide screen shows them. Buttons don't count. Words aren't matched one by one, so use the filters to combine a line with a product.
+
 ## Starting it
 It's written in Stet. Its tests and `stet run --watch` need Node 22.15 or later. Its scripts need Python 3, and some tests need Chromium, unless you pass `--skip-without-chromium`.
 
@@ -91,6 +93,7 @@ It uses Stet's look, icons, avatar, data_table, dialog and toasts. The charts ar
 - combobox and its MultiSelect. A phone's own select needs no typing, and checkboxes show which lines are left out as well as which are in.
 - tabs, since the buttons for the period and the kind of pieces are filters, and don't switch between panels.
 - menus and tooltips. A row's few buttons fit beside it, and every figure is printed on its chart.
+- data_table's Search, and so the Toolbar that holds it. It matches word by word, in the saved values and not in what the cells show. The filters and the choice of columns are still data_table's.
 - data_table's grid. A tally's two counts have to be amended together, which a form does better. So do a line's figures, which are saved all or none, on a phone too.
 
 ## Putting it online

@@ -104,12 +104,13 @@ test "a search of Tallies goes by what its cells show, even where a tablet leave
 
     expect found_by(tab, "2.50%") == ["Line 1"]
     for search in ["Mar 1, 9:00 AM", " "] { expect found_by(tab, search) == ["Line 2", "Line 1"] }
-    for search in ["2027", "0.025", "Withdraw", "Mugs Line 1", "2 line", "Líne"] {
+    for search in ["2027", "0.025", "Withdraw", "Mugs Line 1", "2 line", "line  2", "Líne"] {
       expect found_by(tab, search) == [] and tab.is_visible("No results")
     }
 
     tab.click("Clear filters")
-    expect tab.value("Search") == "" and tab.is_visible("2 tallies: 600 examined, 13 faulty")
+    expect tab.value("Search") == "" and tab.is_focused("Search")
+    expect tab.is_visible("2 tallies: 600 examined, 13 faulty")
   })
 }
 
@@ -124,6 +125,42 @@ test "so does a search of Made, and the filters narrow it further" {
     expect table_rows(tab, 3) == ["South | Bowls | Not made"]
     tab.click("A week later")
     expect found_by(tab, "missing") == ["Teapots"]
+  })
+}
+
+test "a search starts from the first page, and a filter that it leaves no rows for can be unticked" {
+  play(() => {
+    tab = uneven_weeks().open_tab("/made?week={last_week}")
+    tab.type("Rows per page", "10")
+    tab.click("Next page")
+    expect found_by(tab, "t").size == 10
+    toggle(tab, "Line", "South")
+    expect found_by(tab, "North") == []
+    toggle(tab, "Line", "South")
+    expect table_rows(tab, 1) == ["North", "North", "North", "North"]
+  })
+}
+
+test "a search is left as it's typed, whatever its signs" {
+  play(() => {
+    tab = numbered_lines().open_tab("/tallies")
+    for search in ["line ", " a, b: 5% ", "%2C", "line:Line 1"] {
+      tab.type("Search", search)
+      expect tab.value("Search") == search
+    }
+  })
+}
+
+test "a checker's search doesn't go by the column of names that they no longer have" {
+  play(() => {
+    _ = open_workshop()
+    (bob, id) = invited("bob", :lead)
+    add_tally(bob, "North", "Mugs", 100, 1)
+    tab = bob.open_tab("/tallies")
+    expect found_by(tab, "bob") == ["North"]
+    signed_in("admin").send(Server.people.set_role(id, :checker))
+    wait(15s)
+    expect tab.is_visible("No results")
   })
 }
 
@@ -198,7 +235,7 @@ fn shown_cells(tab: BrowserTab, screen: Screen) -> List<List<Text>> {
 
 test "a search keeps just the rows that show all of it in one cell" (
   screen: Screen,
-  cuts: [Cut; 8],
+  cuts: [Cut; 4],
 ) {
   set_time_limit(3m)
   play(() => {

@@ -7,7 +7,7 @@ import ../../src/figures { Row }
 import ../../src/weeks
 import ./figure_form { FigureDialog }
 import ./layout { Shell }
-import ./table_toolbar { TableToolbar }
+import ./table_toolbar { TableToolbar, searched_table }
 import ./week_stepper { WeekStepper }
 import ./weeks_screen { CloseButton, closing_text }
 import ./wording { dates_text }
@@ -68,25 +68,41 @@ view FigureTable(rows: List<Row>) {
     column("product", "Product", filter: true),
     column("figure", "Pieces made"),
   ]
-  live table = data_table.table(rows, row => row.id, @columns, default_sort: "line,product")
+  live searched =
+    searched_table(rows, row => row.id, @columns, cell_text, default_sort: "line,product")
 
   <section>
     <h2>"Figures"</h2>
     <p class="muted">
       "A week only counts by pieces made if every tally in it has a figure for its line and product."
     </p>
-    <TableToolbar table={@table} is_needed={rows.size > 10}/>
-    <data_table.Table table={@table} label="Figures" empty="No figures in this week." cards={false}>
+    <TableToolbar table={@searched.table} is_needed={rows.size > 10}/>
+    <data_table.Table
+      table={@searched.table}
+      label="Figures"
+      empty="No figures in this week."
+      cards={false}
+    >
       view cell(row, field) {
-        if field != "figure" {
-          "{@table.cell_text(row, field)}"
-        } else if row.figure is some(figure) {
-          if figure == 0 { <span class="muted">"Not made"</span> } else { "{figure.with_commas()}" }
-        } else {
-          <span class="badge warning">"Missing"</span>
+        text = cell_text(row, field)
+        match (field, row.figure) {
+          ("figure", none) => <span class="badge warning">{text}</span>
+          ("figure", some(0)) => <span class="muted">{text}</span>
+          else => "{text}"
         }
       }
     </data_table.Table>
-    if rows.size > 10 { <data_table.Footer table={@table}/> }
+    if rows.size > 10 { <data_table.Footer table={@searched.table}/> }
   </section>
+}
+
+// The cells and the search both use this, so that a search goes by what's shown.
+fn cell_text(row: Row, field: Str) -> Text {
+  match (field, row.figure) {
+    ("line", _) => row.line
+    ("product", _) => row.product
+    (_, none) => "Missing"
+    (_, some(0)) => "Not made"
+    (_, some(figure)) => figure.with_commas()
+  }
 }

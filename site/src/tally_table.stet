@@ -5,7 +5,7 @@ import extra/data_table { column }
 import widgets/dialog
 import ../../src/tallies { ListedTally, Tally }
 import ./layout
-import ./table_toolbar { TableToolbar }
+import ./table_toolbar { TableToolbar, searched_table }
 import ./wording { rate_text }
 
 pub view TallyTable(tallies: List<ListedTally>, shows_checkers: Bool, on.amend: Tally) {
@@ -20,27 +20,21 @@ pub view TallyTable(tallies: List<ListedTally>, shows_checkers: Bool, on.amend: 
     column("tally.report.note", "Note", sortable: false, cell_class: "wrap"),
     data_table.actions_column("Changes", width: 170),
   ].filter(it => shows_checkers or it.field != "checker")
-  live table = data_table.table(tallies, row => row.tally.id, @columns)
-  live matching = @table.matching_rows()
+  live searched = searched_table(tallies, row => row.tally.id, @columns, cell_text)
+  live matching = @searched.table.matching_rows()
 
-  <TableToolbar table={@table} is_needed={shows_checkers and not tallies.is_empty()}/>
-  <data_table.Table table={@table} label="Tallies" empty="No tallies in this week.">
+  <TableToolbar table={@searched.table} is_needed={shows_checkers and not tallies.is_empty()}/>
+  <data_table.Table table={@searched.table} label="Tallies" empty="No tallies in this week.">
     view cell(row, field) {
       match field {
-        "tally.report.examined" => "{row.tally.report.examined.with_commas()}"
-        "tally.report.faulty" => "{row.tally.report.faulty.with_commas()}"
-        "rate" => "{rate_text(row.rate)}"
-        "reported_at" => "{locale.date_time(row.reported_at, :month_and_day)}"
         "tally.report.note" => {
           "{row.tally.report.note}"
-          if row.first_reported_as is some(original) {
-            <small class="muted amended">"Amended from {original}"</small>
-          }
+          if amended_text(row) is some(text) { <small class="muted amended">{text}</small> }
         }
         "actions" => if row.may_change {
           <TallyButtons row={row} on.amend={on.amend(row.tally)}/>
         }
-        else => "{@table.cell_text(row, field)}"
+        else => "{cell_text(row, field)}"
       }
     }
   </data_table.Table>
@@ -51,8 +45,25 @@ pub view TallyTable(tallies: List<ListedTally>, shows_checkers: Bool, on.amend: 
       "{@matching.size.with_noun("tally", "tallies")}: {examined} examined, {faulty} faulty"
     </p>
   }
-  if tallies.size > 10 { <data_table.Footer table={@table}/> }
+  if tallies.size > 10 { <data_table.Footer table={@searched.table}/> }
 }
+
+// The cells and the search both use this, so that a search goes by what's shown.
+fn cell_text(row: ListedTally, field: Str) -> Text {
+  match field {
+    "product" => row.product
+    "line" => row.line
+    "tally.report.examined" => row.tally.report.examined.with_commas()
+    "tally.report.faulty" => row.tally.report.faulty.with_commas()
+    "rate" => rate_text(row.rate)
+    "checker" => row.checker
+    "reported_at" => locale.date_time(row.reported_at, :month_and_day)
+    "tally.report.note" => "{row.tally.report.note} {amended_text(row) else ""}"
+    else => ""  // Buttons don't count.
+  }
+}
+
+fn amended_text(row: ListedTally) -> Text? { row.first_reported_as.map(it => "Amended from {it}") }
 
 view TallyButtons(row: ListedTally, on.amend) {
   live decision = calls.deciding_on(row.tally)
