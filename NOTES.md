@@ -1,11 +1,5 @@
 # Notes
 
-## Open questions
-- **May a checker see other people's tallies in the list behind a count?** The ticket has each tally show
-  its checker, time and note, whoever looks. But only a lead sees every tally, and a checker isn't told
-  who reported another's, when, or what its note says. That rule is kept: a checker's list has their own
-  tallies in full, and everyone else's added up for each week and line, which Compare already tells them.
-
 ## Rules that always hold
 
 ### Who may see and do what
@@ -70,8 +64,8 @@
 ### The tallies behind a count
 - A count in the product table opens a list, whose total is always that count, with each tally counted once.
 - It has just the weeks that the table counts. The whole workshop's includes lines that are set aside or retired.
-- A lead's list has each tally. A checker's has each of their own, and of the others only the pooled
-  count for each week and line.
+- A lead's list has each tally. A checker's has each of their own, and pools everyone else's: it has only
+  their total for each week and line, with no checker, time or note.
 - Nothing can be changed from it.
 
 ### Searches and filters
