@@ -204,7 +204,7 @@ test "whatever changes under a table, all that's hidden in it can be brought bac
         :demotion => signed_in("admin").send(Server.people.set_role(id, :checker))
       }
 
-      wait(15s)
+      if change is :fewer_figures | :demotion { wait(15s) }
     }
 
     untouched = max.open_tab(tab.address())
