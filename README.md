@@ -86,7 +86,7 @@ Run `stet prove --thorough`, and then `stet test --thorough --scripts`. These li
 - A tally's counts are possible, and a figure is from 0 to 100,000,000.
 - No two lines, or two products, share a name. The comparison and its lists go by name, so they rely on this to keep two lines or products apart, and to show each line and pair just once. Tidying a name's spaces, and refusing one that then matches another, are only tested.
 
-**The tests.** Scenes read back the figures and drawings, measure whether long names fit, and try stale screens, lost replies, crashes and callers without the page. src/races.tests races a closing against a tally, an amendment and a withdrawal, starting them in all 24 orders, with a sample of the server's schedules for each. It also races a closing against a save of figures. src/workshops.tests looks for panics in generated workshops. test/large_workshop.py gives the built server 20 lines, 200 products and 8,000 tallies with their figures, and checks its rates, its pairs and two lists of tallies both ways. slow/largest_workshops.sh, which the gate leaves out, tries 40 lines that each make 1,000 products, whose comparison takes about 2.5 s by pieces examined and 4 s by pieces made, 100 lines that each make 200, and 20,000 tallies behind one count, which are sent in about 0.2 s.
+**The tests.** Scenes read back the figures and drawings, measure whether long names fit, and try stale screens, lost replies, crashes and callers without the page. src/races.tests races a closing against a tally, an amendment and a withdrawal, starting them in all 24 orders, with a sample of the server's schedules for each. It also races a closing against a save of figures. src/midnight.tests checks generated typing, sending and closing around midnight on Sunday against a model. src/searching.tests checks generated searches against the text that's drawn, and that whatever a toolbar hides can be brought back. src/workshops.tests looks for panics in generated workshops. test/large_workshop.py gives the built server 20 lines, 200 products and 8,000 tallies with their figures, and checks its rates, its pairs and two lists of tallies both ways. slow/largest_workshops.sh, which the gate leaves out, tries 40 lines that each make 1,000 products, whose comparison takes about 2.5 s by pieces examined and 4 s by pieces made, 100 lines that each make 200, and 20,000 tallies behind one count, which are sent in about 0.2 s.
 
 ## The page's parts
 It uses Stet's look, icons, avatar, data_table, dialog and toasts. The charts are drawn by hand, since Stet has no part for them. These might have fitted, and were left:

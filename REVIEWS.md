@@ -1,4 +1,6 @@
 # Reviews
+The bugs below have since been fixed, apart from the first review's third, where the whole workshop's cell
+reads "Not checked". So have the second review's first two gaps, in the rule for blame.
 
 ## 2027-01-08, at e3de435
 Three bugs, all in the page. No saved data was lost, and no rate, pair or total was wrong.

@@ -30,8 +30,10 @@ pub helper searched_table<T: fields.Fields + Owned + Copy>(
 
   live found = if @is_searching { rows_with(@wanted, rows, @row_keys) } else { rows }
 
-  // A filter goes on offering the values of rows that the search leaves out.
+  // This leaves out the search, so that a keystroke doesn't make the options again.
   live filters = @query.with_filter_value(search_filter, "").filter
+
+  // A filter goes on offering the values of rows that the search leaves out.
   live offered = columns.map(column => {
     if not (column.filter and @is_searching) { return column }
     ticked = Query { filter: @filters }.filter_values(column.field)
