@@ -5,6 +5,7 @@ pub fn week_of(monday: Str) -> Week {
 // Every scene starts in this week.
 pub const this_week = week_of("2027-03-01")
 pub const last_week = week_of("2027-02-22")
+pub const week_before = week_of("2027-02-15")
 pub const next_week = week_of("2027-03-08")
 
 expect weeks_after(week_of("2027-01-04"), -1) == week_of("2026-12-28")

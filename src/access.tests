@@ -3,14 +3,16 @@ import server/access_test { Customer }
 import server/scenarios { TestClient, anonymous }
 import server/two_worlds
 import ../share/calendar { this_week }
-import ./account { joined, signed_in }
-import ./catalog { entry_id }
-import ./figures { set_figure }
-import ./main { play }
-import ./people { invited }
-import ./tallies { Report, add_tally, amend_faulty, open_workshop, report_of, tallies_seen_by }
-import ./weeks { closing_call }
 import ./breakdown
+import ./catalog
+import ./helpers/accounts { invited, joined, signed_in }
+import ./helpers/workshop {
+  add_tally, amend_faulty, closing_call, entry_id, open_workshop, report_of, set_figure,
+  tallies_seen_by,
+}
+import ./main { play }
+import ./people
+import ./tallies
 
 // This fails if a checker can see or change what's another's, or use what's only for leads. It
 // finds each export by itself, so what the workshop is meant to share is listed here.

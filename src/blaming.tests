@@ -3,9 +3,9 @@ import test_tabs { css }
 import server/scenarios
 import ../share/calendar { this_week }
 import ./catalog
-import ./figures { Figure, set_figure }
+import ./figures { Figure }
+import ./helpers/workshop { add_tally, open_workshop, set_figure }
 import ./main { play }
-import ./tallies { add_tally, open_workshop }
 
 with scenarios, test_tabs
 

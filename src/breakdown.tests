@@ -1,30 +1,11 @@
 import server/scenarios { TestClient, anonymous }
-import ../share/calendar { last_week, week_name, week_of }
-import ./account { joined }
-import ./catalog { entry_id }
+import ../share/calendar { week_name }
+import ./helpers/accounts { joined }
+import ./helpers/samples { hot_kiln }
+import ./helpers/workshop { entry_id, open_workshop }
 import ./main { play }
-import ./tallies { Report, add_tally, open_workshop, report_of }
 
 with scenarios
-
-pub const week_before = week_of("2027-02-15")
-
-// Reports these in this order, and returns the lead, Ann and Bo. Each count is faulty / examined.
-//
-//   Week 8   Ann   North's Teapots 6/50, and its Mugs 2/200
-//            Bo    North's Teapots 30/50, with a note, South's Teapots 28/200, and its Mugs 4/200
-//   Week 7   Ann   North's Teapots 4/100
-pub fn hot_kiln() -> (TestClient, TestClient, TestClient) {
-  (lea, ann, bo) = (open_workshop(), joined("ann"), joined("bo"))
-  add_tally(ann, "North", "Teapots", 50, 6, week: last_week)
-  add_tally(ann, "North", "Mugs", 200, 2, week: last_week)
-  bad_batch = Report { ..report_of(bo, "North", "Teapots", 50, 30), note: "kiln ran hot" }
-  bo.send(Server.tallies.add(last_week, bad_batch))
-  add_tally(bo, "South", "Teapots", 200, 28, week: last_week)
-  add_tally(bo, "South", "Mugs", 200, 4, week: last_week)
-  add_tally(ann, "North", "Teapots", 100, 4, week: week_before)
-  (lea, ann, bo)
-}
 
 fn teapots_seen_by(client: TestClient) -> List<Text> {
   found = client.send(Server.breakdown.list(none, 4, :examined, entry_id(client, "Teapots"), none))

@@ -2,21 +2,17 @@ import test_tabs { css, open_tab }
 import server/members
 import server/private_rows { Private }
 import server/saved_state
-import server/scenarios { TestClient, anonymous }
+import server/scenarios { anonymous }
 import ../share/calendar { this_week }
-import ./account { join_by_form, joined, signed_in }
-import ./charts { charted }
+import ./comparison
+import ./helpers/accounts { join_by_form, joined, signed_in }
+import ./helpers/tabs { charted }
+import ./helpers/workshop { entry_id }
 import ./main { play, scene_settings }
 import ./roles { Role }
 import ./state { database }
-import ./comparison
 
 with scenarios
-
-pub fn entry_id(client: TestClient, name: Str) -> Text {
-  Catalog { lines, products } = client.send(Server.catalog.list())
-  copy ((lines + products).first_where(entry => entry.name == name) else panic("not listed")).id
-}
 
 test "a lead lists lines and products, which are sorted as people would" with test_tabs {
   play(() => {

@@ -1,21 +1,14 @@
 // Scenes that read back the Compare screen. Their figures are worked out above `busy_workshop`.
-import test_tabs { BrowserTab, css }
+import test_tabs { css }
 import server/scenarios { wait }
-import ./account { signed_in }
-import ./comparison { busy_workshop }
-import ./main { play }
-import ./reporting { table_rows }
-import ./tallies { add_tally, open_workshop }
 import ./catalog
+import ./helpers/accounts { signed_in }
+import ./helpers/samples { busy_workshop }
+import ./helpers/tabs { charted, table_rows }
+import ./helpers/workshop { add_tally, open_workshop }
+import ./main { play }
 
 with scenarios, test_tabs
-
-// Each line's name, raw rate and fair rate.
-pub fn charted(tab: BrowserTab) -> List<Text> {
-  tab.texts(css("#rates strong, #rates .figure, #rates .missing"))
-    .chunks(3)
-    .map(it => it.join(" | "))
-}
 
 test "a checker sees everyone's counts pooled, with each raw rate beside the fair one" {
   play(() => {

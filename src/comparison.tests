@@ -1,36 +1,13 @@
-import server/scenarios { TestClient, anonymous }
+import server/scenarios { anonymous }
 import ../share/calendar { last_week, this_week, week_of }
-import ./account { joined }
-import ./catalog { entry_id }
 import ./coverage
+import ./helpers/accounts { invited }
+import ./helpers/samples { busy_workshop }
+import ./helpers/workshop { add_tally, closing_call, open_workshop, retire }
 import ./main { play }
 import ./people
-import ./people { invited }
-import ./tallies { add_tally, open_workshop }
-import ./weeks { closing_call }
 
 with scenarios
-
-// Has two checkers report this week's counts, and returns the lead. Each cell is faulty / examined.
-//
-//            Mugs      Teapots   Vases     Raw     Fair
-//   North    2/200     80/800              8.2%    4.6%
-//   South    16/800    28/200              4.4%    6.8%
-//   East     40/800    30/200    130/1000  10%     9%
-//
-// Vases are left out, so the mix is 1,800 mugs to 1,200 teapots, or 60% to 40%.
-pub fn busy_workshop() -> TestClient {
-  (lea, ann, bo) = (open_workshop(), joined("ann"), joined("bo"))
-  add_tally(ann, "North", "Mugs", 200, 2)
-  add_tally(ann, "North", "Teapots", 700, 50)
-  add_tally(bo, "North", "Teapots", 100, 30)
-  add_tally(bo, "South", "Mugs", 800, 16)
-  add_tally(bo, "South", "Teapots", 200, 28)
-  add_tally(ann, "East", "Mugs", 800, 40)
-  add_tally(ann, "East", "Teapots", 200, 30)
-  add_tally(bo, "East", "Vases", 1000, 130)
-  lea
-}
 
 test "a period has just its own weeks, and counts those that are still open" {
   play(() => {
@@ -68,9 +45,7 @@ test "what's retired still counts in the weeks when it was checked, and isn't li
   play(() => {
     lea = busy_workshop()
     before = lea.send(Server.comparison.overview(none, 1, []))
-    for name in ["East", "Teapots"] {
-      lea.send(Server.catalog.set_retired(entry_id(lea, name), true))
-    }
+    for name in ["East", "Teapots"] { retire(lea, name) }
 
     expect lea.send(Server.comparison.overview(none, 1, [])) == before
 

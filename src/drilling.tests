@@ -2,14 +2,16 @@
 import calls { Edit, Seen }
 import test_tabs { BrowserTab, css, open_blank_tab }
 import server/scenarios { wait }
-import ../share/calendar { last_week }
-import ./account { joined, sign_in_by_form }
-import ./breakdown { hot_kiln, week_before }
-import ./catalog { entry_id }
-import ./figures { retire, saving_call, set_figure }
+import ../share/calendar { last_week, week_before }
+import ./catalog
+import ./helpers/accounts { joined, sign_in_by_form }
+import ./helpers/samples { hot_kiln }
+import ./helpers/workshop {
+  add_tally, amend_faulty, closing_call, entry_id, report_of, retire, saving_call, set_figure,
+  tallies_seen_by,
+}
 import ./main { play }
-import ./tallies { Report, add_tally, amend_faulty, report_of, tallies_seen_by }
-import ./weeks { closing_call }
+import ./tallies { Report }
 
 with scenarios, test_tabs
 
@@ -20,7 +22,7 @@ const norths_teapots: List<Text> = [
   "Total: 40 faulty of 200 (20.00%)",
 ]
 
-pub fn count_of(subject: Str) -> Text { css(`#products [aria-label$="of ` + subject + `"]`) }
+fn count_of(subject: Str) -> Text { css(`#products [aria-label$="of ` + subject + `"]`) }
 
 // Each row without its time, and then the total.
 fn listed(tab: BrowserTab) -> List<Text> {

@@ -1,70 +1,14 @@
-import calls { ExportCall }
 import tasks
-import server/scenarios { TestClient, anonymous, kill, start }
-import ../share/calendar { last_week, next_week, this_week, week_of }
-import ./account { joined, signed_in }
-import ./catalog { entry_id }
+import server/scenarios { anonymous, kill, start }
+import ../share/calendar { last_week, next_week, this_week, week_before }
+import ./helpers/accounts { invited, joined, signed_in }
+import ./helpers/samples { norths_figures, sampled_workshop }
+import ./helpers/workshop {
+  add_tally, closing_call, entry_id, figures_of, retire, saving_call, set_figure,
+}
 import ./main { play }
-import ./people { invited }
-import ./tallies { add_tally, open_workshop }
-import ./weeks { closing_call }
 
 with scenarios
-
-// The call that would give a line's products these figures, from those that this client sees now.
-pub fn saving_call(
-  client: TestClient,
-  line: Str,
-  typed: [(Str, Figure?)],
-  week: Week = last_week,
-) -> ExportCall<()> {
-  slots = client.send(Server.figures.of_line(week, entry_id(client, line)))
-  changes = typed.map(((product, figure)) => {
-    seen = slots.first_where(it => it.product == product)?.figure
-    Change { product_id: entry_id(client, product), seen, typed: figure }
-  })
-
-  Server.figures.save(week, entry_id(client, line), changes)
-}
-
-pub fn set_figure(
-  lead: TestClient,
-  line: Str,
-  product: Str,
-  figure: Figure?,
-  week: Week = last_week,
-) {
-  lead.send(saving_call(lead, line, [(product, figure)], week: week))
-}
-
-pub fn figures_of(client: TestClient, line: Str, week: Week = last_week) -> List<Text> {
-  client.send(Server.figures.of_line(week, entry_id(client, line)))
-    .filter_map(it => it.figure.map(figure => "{it.product} {figure}"))
-}
-
-pub fn retire(lead: TestClient, name: Str) {
-  lead.send(Server.catalog.set_retired(entry_id(lead, name), true))
-}
-
-// Reports last week's samples, which are all of one size, and returns the lead. Each cell is
-// faulty / examined, and then the pieces made.
-//
-//            Mugs            Teapots
-//   North    2/200, 2,000    20/200, 8,000
-//   South    4/200, 24,000   28/200, 6,000
-pub fn sampled_workshop() -> TestClient {
-  lea = open_workshop()
-  for (line, mugs, teapots) in [("North", 2, 20), ("South", 4, 28)] {
-    add_tally(lea, line, "Mugs", 200, mugs, week: last_week)
-    add_tally(lea, line, "Teapots", 200, teapots, week: last_week)
-  }
-
-  lea.send(saving_call(lea, "North", [("Mugs", 2000), ("Teapots", 8000)]))
-  lea.send(saving_call(lea, "South", [("Mugs", 24_000), ("Teapots", 6000)]))
-  lea
-}
-
-pub const norths_figures: List<Text> = ["Mugs 2000", "Teapots 8000"]
 
 test "one save enters, changes and clears a line's figures, and they outlast a crash" {
   play(() => {
@@ -119,8 +63,7 @@ test "what's retired takes a new figure only to go with a tally of that week, an
     lea = sampled_workshop()
     add_tally(lea, "North", "Vases", 10, 0)
     add_tally(lea, "South", "Vases", 10, 0, week: last_week)
-    earlier = week_of("2027-02-15")
-    set_figure(lea, "North", "Vases", 5, week: earlier)
+    set_figure(lea, "North", "Vases", 5, week: week_before)
     retire(lea, retired)
     expect lea.send(saving_call(lea, "North", [("Mugs", 3000), ("Vases", 0)])) fails e
       and e.message == "{retired} has been retired."
@@ -128,10 +71,10 @@ test "what's retired takes a new figure only to go with a tally of that week, an
 
     set_figure(lea, "North", "Vases", 70, week: this_week)
     expect figures_of(lea, "North", week: this_week) == ["Vases 70"]
-    set_figure(lea, "North", "Vases", 6, week: earlier)
-    expect figures_of(lea, "North", week: earlier) == ["Vases 6"]
-    set_figure(lea, "North", "Vases", none, week: earlier)
-    expect set_figure(lea, "North", "Vases", 6, week: earlier) fails e
+    set_figure(lea, "North", "Vases", 6, week: week_before)
+    expect figures_of(lea, "North", week: week_before) == ["Vases 6"]
+    set_figure(lea, "North", "Vases", none, week: week_before)
+    expect set_figure(lea, "North", "Vases", 6, week: week_before) fails e
       and e.message == "{retired} has been retired."
   })
 }

@@ -3,15 +3,15 @@ import calls { Seen }
 import test_tabs { BrowserTab, becomes_true, css, role }
 import server/scenarios { TestClient, move_clock, wait }
 import ../share/calendar { Week, next_week, this_week }
-import ./account { joined, signed_in }
+import ./helpers/accounts { joined, signed_in }
+import ./helpers/tabs { amend_by_form, fill_in }
+import ./helpers/workshop {
+  add_tally, amend_faulty, closed_refusal, closing_call, open_workshop, tallies_seen_by,
+}
 import ./main { play }
-import ./reporting { amend_by_form, fill_in }
-import ./tallies { add_tally, amend_faulty, open_workshop, tallies_seen_by }
-import ./weeks { closing_call }
+import ./tallies
 
 with scenarios, test_tabs
-
-const closed = "Week 9 is closed, so its tallies are final."
 
 // Returns a lead and a checker, at 23:59 on the Sunday of Week 9.
 fn sunday_night() -> (TestClient, TestClient) {
@@ -66,7 +66,7 @@ test "if that week is closed meanwhile, the checker is told, and neither week ge
     expect_form(tab, "Week 9", ["200", "7", "night shift"])
     expect tab.has_text(css("form.card"), "Week 9 is closed")
     tab.click("Add tally")
-    expect tab.is_visible(closed)
+    expect tab.is_visible(closed_refusal)
     expect saved_in(lea, this_week) == [] and saved_in(lea, next_week) == []
   })
 }
@@ -179,7 +179,7 @@ test "nor is an amendment saved if its week is closed after midnight" {
     lea.send(closing_call(lea))
     wait(2m)
     amend_by_form(tab, "8")
-    expect tab.is_visible(closed)
+    expect tab.is_visible(closed_refusal)
     expect saved_in(lea, this_week) == ["1 of 100"] and saved_in(lea, next_week) == []
   })
 }

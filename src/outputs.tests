@@ -4,13 +4,14 @@ import calls { Edit }
 import test_tabs { BrowserTab, css }
 import server/scenarios { TestClient, wait }
 import ../share/calendar { last_week, this_week }
-import ./account { joined }
-import ./charts { charted }
-import ./figures { retire, sampled_workshop, set_figure }
+import ./helpers/accounts { joined }
+import ./helpers/samples { sampled_workshop }
+import ./helpers/tabs { charted, table_rows }
+import ./helpers/workshop {
+  add_tally, closing_call, open_workshop, retire, set_figure, tallies_seen_by,
+}
 import ./main { play }
-import ./reporting { table_rows }
-import ./tallies { Report, add_tally, open_workshop, tallies_seen_by }
-import ./weeks { closing_call }
+import ./tallies { Report }
 
 with scenarios, test_tabs
 

@@ -4,11 +4,13 @@ import calls { Edit, Seen }
 import tasks
 import server/scenarios { Call, TestClient, power_loss, set_disk_fault, start, wait }
 import ../share/calendar { this_week }
-import ./account { joined, signed_in }
-import ./figures { figures_of, saving_call }
+import ./helpers/accounts { joined, signed_in }
+import ./helpers/workshop {
+  add_tally, closing_call, figures_of, open_workshop, report_of, saving_call, tallies_seen_by,
+}
 import ./main { play }
-import ./tallies { Report, add_tally, open_workshop, report_of, tallies_seen_by }
-import ./weeks { closing_call }
+import ./tallies { Report }
+import ./weeks
 
 with scenarios
 

@@ -2,14 +2,12 @@
 import test_tabs { BrowserTab, css }
 import server/scenarios { TestClient, move_clock, wait }
 import ../share/calendar { last_week, next_week, this_week }
-import ./account { joined, signed_in }
-import ./figures { figures_of, norths_figures, retire, sampled_workshop, set_figure }
-import ./main { play }
-import ./people { invited }
-import ./reporting { table_rows }
-import ./tallies { add_tally, open_workshop }
-import ./weeks { closing_call }
 import ./catalog
+import ./helpers/accounts { invited, joined, signed_in }
+import ./helpers/samples { norths_figures, sampled_workshop }
+import ./helpers/tabs { table_rows }
+import ./helpers/workshop { add_tally, closing_call, figures_of, open_workshop, retire, set_figure }
+import ./main { play }
 
 with scenarios, test_tabs
 

@@ -1,26 +1,14 @@
 // Scenes in which checkers and leads use the Tallies screen.
-import test_tabs { BrowserTab, css, role }
+import test_tabs { css }
 import server/scenarios { wait }
 import ../share/calendar { last_week }
-import ./account { joined }
-import ./catalog { entry_id }
-import ./figures { sampled_workshop, set_figure }
+import ./helpers/accounts { joined }
+import ./helpers/samples { sampled_workshop }
+import ./helpers/tabs { amend_by_form, fill_in, table_rows }
+import ./helpers/workshop { add_tally, open_workshop, retire, set_figure, tallies_seen_by }
 import ./main { play }
-import ./tallies { add_tally, open_workshop, tallies_seen_by }
 
 with scenarios, test_tabs
-
-pub fn fill_in(tab: BrowserTab, line: Str, product: Str, examined: Str, faulty: Str) {
-  tab.type(role(:field, "Line"), line)
-  tab.type(role(:field, "Product"), product)
-  tab.type("Pieces examined", examined)
-  tab.type("Faulty pieces", faulty)
-}
-
-// The first `width` cells of each row of a table.
-pub fn table_rows(tab: BrowserTab, width: Int) -> List<Text> {
-  tab.texts(css("tbody tr > :nth-child(-n+{width})")).chunks(width).map(cells => cells.join(" | "))
-}
 
 test "a checker reports tallies, and reads them back with their rates and totals" {
   play(() => {
@@ -91,9 +79,7 @@ test "a checker is told if their product was retired while they typed" {
   play(() => {
     (lea, tab) = (open_workshop(), joined("ann").open_tab("/tallies"))
     fill_in(tab, "North", "Mugs", "10", "1")
-    for name in ["Mugs", "Vases"] {
-      lea.send(Server.catalog.set_retired(entry_id(lea, name), true))
-    }
+    for name in ["Mugs", "Vases"] { retire(lea, name) }
 
     wait(15s)
     expect tab.count(css("option", text: "Vases")) == 0
@@ -113,11 +99,6 @@ test "a lead's open screen gains each checker's tallies, with their names" {
     tab.type("Search", "ann")
     expect tab.is_visible("1 tally: 40 examined, 1 faulty")
   })
-}
-
-pub fn amend_by_form(tab: BrowserTab, faulty: Str) {
-  tab.type(css("dialog .fields > :last-child input"), faulty)
-  tab.click("Save")
 }
 
 test "a checker amends a tally twice, the lead sees what it first said, and it's withdrawn" {
@@ -164,9 +145,7 @@ test "a lead sees what an amended tally's note first said" {
 test "a checker picks something that nobody has checked this week, and it leaves the list" {
   play(() => {
     lea = open_workshop()
-    for name in ["East", "Vases"] {
-      lea.send(Server.catalog.set_retired(entry_id(lea, name), true))
-    }
+    for name in ["East", "Vases"] { retire(lea, name) }
 
     add_tally(lea, "North", "Mugs", 10, 0)
     add_tally(lea, "South", "Mugs", 10, 0, week: last_week)
@@ -186,7 +165,7 @@ test "a checker picks something that nobody has checked this week, and it leaves
 test "what's still to check has that week's figures, and leaves out what wasn't made" {
   play(() => {
     lea = sampled_workshop()
-    lea.send(Server.catalog.set_retired(entry_id(lea, "East"), true))
+    retire(lea, "East")
     set_figure(lea, "North", "Vases", 10_000)
     set_figure(lea, "South", "Vases", 0)
     tab = joined("ann").open_tab("/tallies")

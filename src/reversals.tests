@@ -1,7 +1,8 @@
 import ./counts { Count }
-import ./fairness {
-  Figures, Grid, Pieces, busy_lines, common_multiple, compare, is_exactly, model_outputs,
-  model_rate, names, pool_of, pool_of_grid, pool_with_figures,
+import ./fairness { compare }
+import ./helpers/pools {
+  Figures, Grid, Pieces, busy_lines, common_multiple, is_exactly, model_outputs, model_rate, names,
+  pool_of, pool_of_grid, pool_with_figures,
 }
 
 const products: List<Text> = ["Bowls", "Mugs", "Teapots", "Vases"]

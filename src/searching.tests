@@ -3,13 +3,15 @@ import test_tabs { BrowserTab, css, role }
 import unicode
 import server/scenarios { TestClient, wait }
 import ../share/calendar { last_week, this_week }
-import ./account { signed_in }
 import ./catalog
-import ./figures { saving_call, set_figure }
+import ./helpers/accounts { invited, signed_in }
+import ./helpers/tabs { table_rows }
+import ./helpers/workshop {
+  add_tally, amend_faulty, open_workshop, report_of, saving_call, set_figure, tallies_seen_by,
+}
 import ./main { play }
-import ./people { invited }
-import ./reporting { table_rows }
-import ./tallies { Report, add_tally, amend_faulty, open_workshop, report_of, tallies_seen_by }
+import ./people
+import ./tallies { Report }
 
 with scenarios, test_tabs
 

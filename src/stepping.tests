@@ -2,9 +2,9 @@
 import test_tabs { BrowserTab, css }
 import server/scenarios { move_clock, wait }
 import ../share/calendar { last_week }
-import ./account { signed_in }
+import ./helpers/accounts { signed_in }
+import ./helpers/workshop { add_tally, open_workshop }
 import ./main { play }
-import ./tallies { add_tally, open_workshop }
 
 with scenarios, test_tabs
 

@@ -1,55 +1,12 @@
-import calls { CallError }
-import server/scenarios { TestClient, anonymous, kill, start }
+import server/scenarios { anonymous, kill, start }
 import ../share/calendar { last_week, next_week, this_week }
-import ./account { joined, signed_in }
-import ./catalog { entry_id }
+import ./helpers/accounts { joined, signed_in }
+import ./helpers/workshop {
+  add_tally, amend_faulty, open_workshop, report_of, retire, tallies_seen_by,
+}
 import ./main { play }
-import ./people { invited }
 
 with scenarios
-
-// Lists three lines and three products, and returns the lead who did.
-pub fn open_workshop() -> TestClient {
-  (lea, _) = invited("lea", :lead)
-  for name in ["East", "North", "South"] { lea.send(Server.catalog.add(:line, name)) }
-  for name in ["Mugs", "Teapots", "Vases"] { lea.send(Server.catalog.add(:product, name)) }
-  lea
-}
-
-pub fn report_of(
-  client: TestClient,
-  line: Str,
-  product: Str,
-  examined: Int,
-  faulty: Int,
-) -> Report {
-  Report {
-    line_id: entry_id(client, line),
-    product_id: entry_id(client, product),
-    examined,
-    faulty,
-  }
-}
-
-pub fn add_tally(
-  checker: TestClient,
-  line: Str,
-  product: Str,
-  examined: Int,
-  faulty: Int,
-  week: Week = this_week,
-) {
-  checker.send(Server.tallies.add(week, report_of(checker, line, product, examined, faulty)))
-}
-
-pub fn tallies_seen_by(client: TestClient, week: Week = this_week) -> List<Tally> {
-  client.send(Server.tallies.sheet(week)).tallies.map(listed => listed.tally)
-}
-
-pub fn amend_faulty(checker: TestClient, tally: Tally, faulty: Int) {
-  change = Edit.of(tally.report, Report { ..tally.report, faulty })
-  _ = checker.send(Server.tallies.amend(tally.week, tally.id, change))
-}
 
 test "a checker sees their own tallies, a lead sees everyone's, and a visitor sees none" {
   play(() => {
@@ -67,7 +24,7 @@ test "a checker sees their own tallies, a lead sees everyone's, and a visitor se
 test "a tally needs a line and a product that are in use, and a week that has begun" {
   play(() => {
     (lea, ann) = (open_workshop(), joined("ann"))
-    lea.send(Server.catalog.set_retired(entry_id(lea, "Vases"), true))
+    retire(lea, "Vases")
     expect add_tally(ann, "North", "Vases", 10, 1) fails e
       and e.message == "Vases has been retired."
     expect add_tally(ann, "Mugs", "Mugs", 10, 1) fails e and e.message == "Choose a line."
@@ -142,9 +99,7 @@ test "a tally of a retired product can be corrected, but not moved to another th
   play(() => {
     lea = open_workshop()
     add_tally(lea, "North", "Mugs", 100, 5)
-    for name in ["North", "East", "Mugs", "Vases"] {
-      lea.send(Server.catalog.set_retired(entry_id(lea, name), true))
-    }
+    for name in ["North", "East", "Mugs", "Vases"] { retire(lea, name) }
 
     amend_faulty(lea, tallies_seen_by(lea)[0], 6)
 

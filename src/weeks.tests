@@ -3,21 +3,18 @@ import test_tabs { css }
 import time
 import zone
 import server/scenarios { TestClient, kill, move_clock, start, wait }
-import ../share/calendar { last_week, next_week, this_week, week_of }
-import ./account { joined, signed_in }
-import ./figures { sampled_workshop, saving_call, set_figure }
+import ../share/calendar { last_week, next_week, this_week, week_before, week_of }
+import ./helpers/accounts { joined, signed_in }
+import ./helpers/samples { sampled_workshop }
+import ./helpers/tabs { amend_by_form, fill_in, table_rows }
+import ./helpers/workshop {
+  add_tally, amend_faulty, closed_refusal, closing_call, open_workshop, report_of, saving_call,
+  set_figure, tallies_seen_by,
+}
 import ./main { play }
-import ./reporting { amend_by_form, fill_in, table_rows }
-import ./tallies { add_tally, amend_faulty, open_workshop, report_of, tallies_seen_by }
+import ./tallies
 
 with scenarios
-
-const closed = "Week 9 is closed, so its tallies are final."
-
-// The call that would close a week, as this client sees it now.
-pub fn closing_call(client: TestClient, week: Week = this_week) -> ExportCall<()> {
-  Server.weeks.close(Seen.of(client.send(Server.weeks.summary(week)).totals))
-}
 
 test "a lead reads each week's totals, and closes one" with test_tabs {
   play(() => {
@@ -58,9 +55,10 @@ test "a closed week's tallies are final for everyone, even after a restart, but 
     start([])
 
     tally = copy tallies_seen_by(checker)[0]
-    expect add_tally(checker, "North", "Mugs", 1, 0) fails e and e.message == closed
-    expect amend_faulty(checker, tally, 0) fails e and e.message == closed
-    expect checker.send(Server.tallies.withdraw(Seen.of(tally))) fails e and e.message == closed
+    expect add_tally(checker, "North", "Mugs", 1, 0) fails e and e.message == closed_refusal
+    expect amend_faulty(checker, tally, 0) fails e and e.message == closed_refusal
+    expect checker.send(Server.tallies.withdraw(Seen.of(tally))) fails e
+      and e.message == closed_refusal
     add_tally(checker, "North", "Mugs", 1, 0, week: last_week)
   })
 }
@@ -92,7 +90,7 @@ test "a week with no tallies keeps its period open, until the lead closes it" wi
   play(() => {
     lea = open_workshop()
     add_tally(lea, "North", "Mugs", 100, 5, week: week_of("2027-02-01"))
-    for week in [week_of("2027-02-01"), week_of("2027-02-15"), last_week] {
+    for week in [week_of("2027-02-01"), week_before, last_week] {
       lea.send(closing_call(lea, week: week))
     }
 
@@ -308,7 +306,7 @@ test "a checker who is amending when the week closes is told why it isn't saved"
     lea.send(closing_call(lea))
     wait(15s)
     amend_by_form(tab, "0")
-    expect tab.is_visible(closed) and tallies_seen_by(ann)[0].report.faulty == 5
+    expect tab.is_visible(closed_refusal) and tallies_seen_by(ann)[0].report.faulty == 5
   })
 }
 
@@ -321,7 +319,7 @@ test "a checker whose new tally is overtaken by the closing is told that it wasn
     tab.click("Add tally")
     lea.send(closing_call(lea))
     wait(5s)
-    expect tab.has_text(css("body"), closed) and tallies_seen_by(lea).is_empty()
+    expect tab.has_text(css("body"), closed_refusal) and tallies_seen_by(lea).is_empty()
   })
 }
 

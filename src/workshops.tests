@@ -3,7 +3,7 @@
 import zone
 import server/backend
 import server/private_rows { Private }
-import ../share/calendar { Week, last_week, this_week, week_of }
+import ../share/calendar { last_week, this_week, week_before }
 import ./breakdown { Breakdown }
 import ./comparison { Basis, Overview }
 import ./counts { Count }
@@ -19,7 +19,7 @@ type Name = a | b | c
 type Few = Int where 0 <= it <= 6
 type Age = Int where 0 <= it <= 2
 
-const recent_weeks = [this_week, last_week, week_of("2027-02-15")]
+const recent_weeks = [this_week, last_week, week_before]
 
 // All that's saved of a tally besides what's pooled.
 data Secrets { checker: Name = :a, note: Name = :a, hour: Few = 0, amended_at_hour: Few? = none }
