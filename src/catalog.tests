@@ -1,11 +1,11 @@
-import test_tabs { css, open_tab }
+import test_tabs
 import server/members
 import server/private_rows { Private }
 import server/saved_state
-import server/scenarios { anonymous }
+import server/scenarios
 import ../share/calendar { this_week }
 import ./comparison
-import ./helpers/accounts { join_by_form, joined, signed_in }
+import ./helpers/accounts { signed_in }
 import ./helpers/tabs { charted }
 import ./helpers/workshop { entry_id }
 import ./main { play, scene_settings }
@@ -13,35 +13,6 @@ import ./roles { Role }
 import ./state { database }
 
 with scenarios
-
-test "a lead lists lines and products, which are sorted as people would" with test_tabs {
-  play(() => {
-    tab = signed_in("admin").open_tab("/workshop")
-    expect tab.is_visible("No lines yet.") and tab.is_visible("No products yet.")
-    for name in ["Line 10", " Line 2 ", "annex"] {
-      tab.type("New line", name)
-      tab.click("Add line")
-    }
-
-    tab.type("New product", "Mugs")
-    tab.click("Add product")
-    expect tab.texts(css("#all-lines .name")) == ["annex", "Line 2", "Line 10"]
-    expect tab.texts(css("#all-products .name")) == ["Mugs"]
-  })
-}
-
-test "two lines can't share a name, but a line and a product can" with test_tabs {
-  play(() => {
-    lead = signed_in("admin")
-    lead.send(Server.catalog.add(:line, "Tiles"))
-    lead.send(Server.catalog.add(:product, "Tiles"))
-    tab = lead.open_tab("/workshop")
-    tab.type("New line", " TILES")
-    tab.click("Add line")
-    expect tab.is_visible("There's already a line called Tiles.")
-    expect tab.texts(css("#all-lines .name")) == ["Tiles"]
-  })
-}
 
 test "a name that differs from another's only in its spaces is refused" {
   play(() => {
@@ -58,52 +29,6 @@ test "a name that differs from another's only in its spaces is refused" {
 
     lead.send(Server.catalog.add(:product, "Line  1"))
     expect lead.send(Server.catalog.list()).products.map(it => it.name) == ["Line 1"]
-  })
-}
-
-test "a lead renames a line, retires it and restores it" with test_tabs {
-  play(() => {
-    lead = signed_in("admin")
-    lead.send(Server.catalog.add(:line, "north"))
-    lead.send(Server.catalog.add(:line, "South"))
-    tab = lead.open_tab("/workshop")
-    tab.click("Rename north")
-    tab.type("Name", "south")
-    tab.click("Save")
-    expect tab.has_text(css("main"), "There's already a line called South.")
-    tab.type("Name", "North")
-    tab.click("Save")
-
-    tab.click("Retire North")
-    expect tab.texts(css("li.retired .name")) == ["North"]
-    tab.click("Restore North")
-    expect tab.count(css("li.retired")) == 0
-  })
-}
-
-test "a checker can read the list but not change it, and a visitor can do neither" with test_tabs {
-  play(() => {
-    signed_in("admin").send(Server.catalog.add(:line, "North"))
-    ann = joined("ann")
-    north = entry_id(ann, "North")
-    expect ann.open_tab("/workshop").count(css("main button")) == 0
-    expect ann.send(Server.catalog.set_retired(north, true)) fails e and e.kind is :forbidden
-    expect ann.send(Server.catalog.rename(north, Edit.of("North", "Mine"))) fails e
-      and e.kind is :forbidden
-    expect ann.send(Server.catalog.add(:line, "South")) fails e
-      and e.message == "Only a quality lead can change the products and lines."
-    expect anonymous().send(Server.catalog.list()) fails e and e.kind is :signed_out
-  })
-}
-
-test "signing out clears every tab" with test_tabs {
-  play(() => {
-    signed_in("admin").send(Server.catalog.add(:line, "North"))
-    tab = open_tab("/workshop")
-    join_by_form(tab, "ann")
-    expect tab.is_visible("North")
-    open_tab("/workshop").click("Sign out")
-    expect tab.is_visible("Sign in") and not tab.is_visible("North")
   })
 }
 

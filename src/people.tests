@@ -1,28 +1,6 @@
-import test_tabs
-import server/scenarios { anonymous, checkpoint }
-import ./helpers/accounts { account_id, invited, mailed_code, signed_in }
+import server/scenarios
+import ./helpers/accounts { account_id, invited, signed_in }
 import ./main { play }
-import ./people
-import ./reset
-
-test "an admin invites a lead, demotes them, and disables them" with scenarios, test_tabs {
-  play(() => {
-    (office, since) = (signed_in("admin").open_tab("/account"), checkpoint())
-    office.click("People")
-    office.type("Their name", "ann")
-    office.type("Their email", "ann@example.com")
-    office.type("Their role", "Quality lead")
-    office.click("Invite")
-    anonymous().send(Server.reset.set_password(mailed_code("ann", since), "a-password"))
-
-    ann = signed_in("ann")
-    expect ann.send(Server.people.list()).size == 2
-    office.click("Make ann@example.com checker")
-    expect ann.send(Server.people.list()) fails e and e.kind is :forbidden
-    office.click("Disable ann@example.com")
-    expect ann.send(Server.people.list()) fails e and e.kind is :signed_out
-  })
-}
 
 test "a lead can't give a role, or change their equals or an admin" with scenarios {
   play(() => {

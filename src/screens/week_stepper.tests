@@ -1,10 +1,10 @@
 // Scenes in which someone moves from week to week, and then the week turns.
 import test_tabs { BrowserTab, css }
 import server/scenarios { move_clock, wait }
-import ../share/calendar { last_week }
-import ./helpers/accounts { signed_in }
-import ./helpers/workshop { add_tally, open_workshop }
-import ./main { play }
+import ../../share/calendar { last_week }
+import ../helpers/accounts { signed_in }
+import ../helpers/workshop { add_tally, open_workshop }
+import ../main { play }
 
 with scenarios, test_tabs
 

@@ -2,16 +2,16 @@
 import test_tabs { BrowserTab, css, role }
 import unicode
 import server/scenarios { TestClient, wait }
-import ../share/calendar { last_week, this_week }
-import ./catalog
-import ./helpers/accounts { invited, signed_in }
-import ./helpers/tabs { table_rows }
-import ./helpers/workshop {
+import ../../share/calendar { last_week, this_week }
+import ../catalog
+import ../helpers/accounts { invited, signed_in }
+import ../helpers/tabs { table_rows }
+import ../helpers/workshop {
   add_tally, amend_faulty, open_workshop, report_of, saving_call, set_figure, tallies_seen_by,
 }
-import ./main { play }
-import ./people
-import ./tallies { Report }
+import ../main { play }
+import ../people
+import ../tallies { Report }
 
 with scenarios, test_tabs
 

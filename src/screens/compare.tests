@@ -1,12 +1,12 @@
-// Scenes that read back the Compare screen. Their figures are worked out above `busy_workshop`.
+// Scenes that read back the Compare screen. Their rates are worked out above `busy_workshop`.
 import test_tabs { css }
 import server/scenarios { wait }
-import ./catalog
-import ./helpers/accounts { signed_in }
-import ./helpers/samples { busy_workshop }
-import ./helpers/tabs { charted, table_rows }
-import ./helpers/workshop { add_tally, open_workshop }
-import ./main { play }
+import ../catalog
+import ../helpers/accounts { signed_in }
+import ../helpers/samples { busy_workshop }
+import ../helpers/tabs { charted, table_rows }
+import ../helpers/workshop { add_tally, open_workshop }
+import ../main { play }
 
 with scenarios, test_tabs
 

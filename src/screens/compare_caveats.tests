@@ -1,9 +1,9 @@
 // Scenes that read back what the Compare screen says about how much a comparison rests on.
 import test_tabs { BrowserTab, css }
 import server/scenarios { TestClient, wait }
-import ./helpers/tabs { charted }
-import ./helpers/workshop { add_tally, open_workshop }
-import ./main { play }
+import ../helpers/tabs { charted }
+import ../helpers/workshop { add_tally, open_workshop }
+import ../main { play }
 
 with scenarios, test_tabs
 

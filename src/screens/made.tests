@@ -1,13 +1,15 @@
 // Scenes in which leads and checkers use the Made screen.
 import test_tabs { BrowserTab, css }
 import server/scenarios { TestClient, move_clock, wait }
-import ../share/calendar { last_week, next_week, this_week }
-import ./catalog
-import ./helpers/accounts { invited, joined, signed_in }
-import ./helpers/samples { norths_figures, sampled_workshop }
-import ./helpers/tabs { table_rows }
-import ./helpers/workshop { add_tally, closing_call, figures_of, open_workshop, retire, set_figure }
-import ./main { play }
+import ../../share/calendar { last_week, next_week, this_week }
+import ../catalog
+import ../helpers/accounts { invited, joined, signed_in }
+import ../helpers/samples { norths_figures, sampled_workshop }
+import ../helpers/tabs { table_rows }
+import ../helpers/workshop {
+  add_tally, closing_call, figures_of, open_workshop, retire, set_figure,
+}
+import ../main { play }
 
 with scenarios, test_tabs
 

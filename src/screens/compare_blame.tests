@@ -1,11 +1,11 @@
-// Scenes that read back which product a card blames.
+// Scenes that read back which product a card on Compare blames.
 import test_tabs { css }
 import server/scenarios
-import ../share/calendar { this_week }
-import ./catalog
-import ./figures { Figure }
-import ./helpers/workshop { add_tally, open_workshop, set_figure }
-import ./main { play }
+import ../../share/calendar { this_week }
+import ../catalog
+import ../figures { Figure }
+import ../helpers/workshop { add_tally, open_workshop, set_figure }
+import ../main { play }
 
 with scenarios, test_tabs
 

@@ -1,17 +1,17 @@
-// Scenes that open the tallies behind a count. Their counts are given above `hot_kiln`.
+// Scenes that open the tallies behind a count on Compare. Their counts are given above `hot_kiln`.
 import calls { Edit, Seen }
 import test_tabs { BrowserTab, css, open_blank_tab }
 import server/scenarios { wait }
-import ../share/calendar { last_week, week_before }
-import ./catalog
-import ./helpers/accounts { joined, sign_in_by_form }
-import ./helpers/samples { hot_kiln }
-import ./helpers/workshop {
+import ../../share/calendar { last_week, week_before }
+import ../catalog
+import ../helpers/accounts { joined, sign_in_by_form }
+import ../helpers/samples { hot_kiln }
+import ../helpers/workshop {
   add_tally, amend_faulty, closing_call, entry_id, report_of, retire, saving_call, set_figure,
   tallies_seen_by,
 }
-import ./main { play }
-import ./tallies { Report }
+import ../main { play }
+import ../tallies { Report }
 
 with scenarios, test_tabs
 

@@ -2,12 +2,12 @@
 import calls { Edit }
 import test_tabs { css }
 import server/scenarios
-import ../share/calendar { last_week, this_week }
-import ./catalog { EntryName }
-import ./helpers/samples { busy_workshop }
-import ./helpers/workshop { add_tally, entry_id, report_of, saving_call }
-import ./main { play }
-import ./tallies { Report }
+import ../../share/calendar { last_week, this_week }
+import ../catalog { EntryName }
+import ../helpers/samples { busy_workshop }
+import ../helpers/workshop { add_tally, entry_id, report_of, saving_call }
+import ../main { play }
+import ../tallies { Report }
 
 with scenarios, test_tabs
 

@@ -2,14 +2,14 @@
 import calls { Seen }
 import test_tabs { BrowserTab, becomes_true, css, role }
 import server/scenarios { TestClient, move_clock, wait }
-import ../share/calendar { Week, next_week, this_week }
-import ./helpers/accounts { joined, signed_in }
-import ./helpers/tabs { amend_by_form, fill_in }
-import ./helpers/workshop {
+import ../../share/calendar { Week, next_week, this_week }
+import ../helpers/accounts { joined, signed_in }
+import ../helpers/tabs { amend_by_form, fill_in }
+import ../helpers/workshop {
   add_tally, amend_faulty, closed_refusal, closing_call, open_workshop, tallies_seen_by,
 }
-import ./main { play }
-import ./tallies
+import ../main { play }
+import ../tallies { Report }
 
 with scenarios, test_tabs
 

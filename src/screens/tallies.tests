@@ -1,12 +1,14 @@
 // Scenes in which checkers and leads use the Tallies screen.
 import test_tabs { css }
 import server/scenarios { wait }
-import ../share/calendar { last_week }
-import ./helpers/accounts { joined }
-import ./helpers/samples { sampled_workshop }
-import ./helpers/tabs { amend_by_form, fill_in, table_rows }
-import ./helpers/workshop { add_tally, open_workshop, retire, set_figure, tallies_seen_by }
-import ./main { play }
+import ../../share/calendar { last_week }
+import ../helpers/accounts { joined }
+import ../helpers/samples { sampled_workshop }
+import ../helpers/tabs { amend_by_form, fill_in, table_rows }
+import ../helpers/workshop {
+  add_tally, closed_refusal, closing_call, open_workshop, retire, set_figure, tallies_seen_by,
+}
+import ../main { play }
 
 with scenarios, test_tabs
 
@@ -174,5 +176,30 @@ test "what's still to check has that week's figures, and leaves out what wasn't 
       == ["North", "Mugs", "Teapots", "Vases", "South", "Mugs", "Teapots", "Vases"]
     tab.click("A week earlier")
     expect tab.texts(gaps) == ["North", "Vases (10,000 made)"]
+  })
+}
+
+test "a checker who is amending when the week closes is told why it isn't saved" {
+  play(() => {
+    (lea, ann) = (open_workshop(), joined("ann"))
+    add_tally(ann, "North", "Mugs", 100, 5)
+    tab = ann.open_tab("/tallies")
+    tab.click("Amend Mugs on North")
+    lea.send(closing_call(lea))
+    wait(15s)
+    amend_by_form(tab, "0")
+    expect tab.is_visible(closed_refusal) and tallies_seen_by(ann)[0].report.faulty == 5
+  })
+}
+
+test "a checker whose new tally is overtaken by the closing is told that it wasn't saved" {
+  play(() => {
+    (lea, tab) = (open_workshop(), joined("ann").open_tab("/tallies"))
+    fill_in(tab, "North", "Mugs", "10", "1")
+    tab.set_network(:late_request(3s), only: "/_calls/tallies/add")
+    tab.click("Add tally")
+    lea.send(closing_call(lea))
+    wait(5s)
+    expect tab.has_text(css("body"), closed_refusal) and tallies_seen_by(lea).is_empty()
   })
 }

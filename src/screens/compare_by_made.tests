@@ -3,15 +3,15 @@
 import calls { Edit }
 import test_tabs { BrowserTab, css }
 import server/scenarios { TestClient, wait }
-import ../share/calendar { last_week, this_week }
-import ./helpers/accounts { joined }
-import ./helpers/samples { sampled_workshop }
-import ./helpers/tabs { charted, table_rows }
-import ./helpers/workshop {
+import ../../share/calendar { last_week, this_week }
+import ../helpers/accounts { joined }
+import ../helpers/samples { sampled_workshop }
+import ../helpers/tabs { charted, table_rows }
+import ../helpers/workshop {
   add_tally, closing_call, open_workshop, retire, set_figure, tallies_seen_by,
 }
-import ./main { play }
-import ./tallies { Report }
+import ../main { play }
+import ../tallies { Report }
 
 with scenarios, test_tabs
 
