@@ -1,11 +1,9 @@
 import calls { ExportCall }
-import test_tabs
 import time
 import zone
 import server/scenarios { TestClient, kill, move_clock, start, wait }
 import ../share/calendar { last_week, next_week, this_week, week_of }
 import ./helpers/accounts { joined, signed_in }
-import ./helpers/tabs { fill_in }
 import ./helpers/workshop {
   add_tally, amend_faulty, closed_refusal, closing_call, open_workshop, report_of, set_figure,
   tallies_seen_by,
@@ -181,32 +179,6 @@ test "a week's totals don't tell a checker when someone else was at work" {
     wait(12h)
     add_tally(ann, "North", "Mugs", 100, 30)
     expect bo.send(Server.weeks.list()) == with_morning_tally
-  })
-}
-
-test "a screen that's left open on Sunday night moves on to the new week" with test_tabs {
-  play(() => {
-    _ = open_workshop()
-    move_clock(158h + 30m)
-    tab = signed_in("lea").open_tab("/tallies")
-    wait(28m)
-    expect tab.is_visible("Week 9 tallies")
-    wait(4m)
-    expect tab.is_visible("Week 10 tallies")
-  })
-}
-
-test "so does one on which a checker has looked at last week, and come back" with test_tabs {
-  play(() => {
-    _ = open_workshop()
-    move_clock(158h + 58m)
-    tab = signed_in("lea").open_tab("/tallies")
-    tab.click("A week earlier")
-    tab.click("A week later")
-    wait(4m)
-    fill_in(tab, "North", "Mugs", "10", "1")
-    tab.click("Add tally")
-    expect tab.is_visible("Your tally is in Week 10.")
   })
 }
 

@@ -20,7 +20,10 @@ pub fn fill_in(tab: BrowserTab, line: Str, product: Str, examined: Str, faulty: 
   tab.type("Faulty pieces", faulty)
 }
 
+// The field for faulty pieces in the dialog that Amend opens.
+pub const amended_faulty = css("dialog .fields > :last-child input")
+
 pub fn amend_by_form(tab: BrowserTab, faulty: Str) {
-  tab.type(css("dialog .fields > :last-child input"), faulty)
+  tab.type(amended_faulty, faulty)
   tab.click("Save")
 }

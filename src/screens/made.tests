@@ -1,9 +1,9 @@
 // Scenes in which leads and checkers use the Made screen.
 import test_tabs { BrowserTab, css }
-import server/scenarios { TestClient, move_clock, wait }
-import ../../share/calendar { last_week, next_week, this_week }
+import server/scenarios { TestClient, wait }
+import ../../share/calendar { last_week }
 import ../catalog
-import ../helpers/accounts { invited, joined, signed_in }
+import ../helpers/accounts { invited, joined }
 import ../helpers/samples { norths_figures, sampled_workshop }
 import ../helpers/tabs { table_rows }
 import ../helpers/workshop {
@@ -142,21 +142,5 @@ test "what's retired is offered only where it has a figure or a tally" {
     tab.click("Cancel")
     tab.click("Enter figures for South")
     expect tab.texts(css("dialog label")) == ["Teapots", "Vases"]
-  })
-}
-
-test "figures that are begun on Sunday night go in that week" {
-  play(() => {
-    _ = open_workshop()
-    move_clock(158h + 58m)
-    lea = signed_in("lea")
-    tab = lea.open_tab("/made")
-    tab.click("Enter figures for North")
-    tab.type("Mugs", "3000")
-    wait(4m)
-    tab.click("Save")
-    expect tab.is_visible("Pieces made in Week 10")
-    expect figures_of(lea, "North", week: this_week) == ["Mugs 3000"]
-    expect figures_of(lea, "North", week: next_week) == []
   })
 }

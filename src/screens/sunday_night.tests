@@ -1,24 +1,117 @@
-// Scenes in which the week turns while a checker is typing.
+// Scenes in which the week turns while a screen is open.
 import calls { Seen }
 import test_tabs { BrowserTab, becomes_true, css, role }
 import server/scenarios { TestClient, move_clock, wait }
-import ../../share/calendar { Week, next_week, this_week }
+import ../../share/calendar { Week, last_week, next_week, this_week }
 import ../helpers/accounts { joined, signed_in }
-import ../helpers/tabs { amend_by_form, fill_in }
+import ../helpers/tabs { amend_by_form, amended_faulty, fill_in }
 import ../helpers/workshop {
-  add_tally, amend_faulty, closed_refusal, closing_call, open_workshop, tallies_seen_by,
+  add_tally, amend_faulty, closed_refusal, closing_call, figures_of, open_workshop, tallies_seen_by,
 }
 import ../main { play }
 import ../tallies { Report }
 
 with scenarios, test_tabs
 
+// A scene starts on the Monday of Week 9, just after 09:00.
+const time_to_week_10 = 24h * 7 - 9h
+
+// Moves the clock to this long before the week turns, and returns the lead, signed in afresh.
+fn skip_to_sunday_night(time_left: Duration = 1m) -> TestClient {
+  move_clock(time_to_week_10 - time_left)
+  signed_in("lea")
+}
+
 // Returns a lead and a checker, at 23:59 on the Sunday of Week 9.
 fn sunday_night() -> (TestClient, TestClient) {
   _ = open_workshop()
-  move_clock(158h + 59m)
-  (signed_in("lea"), joined("ann"))
+  (skip_to_sunday_night(), joined("ann"))
 }
+
+// ## The screen's week
+
+test "a screen that's left open on Sunday night moves on to the new week" {
+  play(() => {
+    _ = open_workshop()
+    tab = skip_to_sunday_night(time_left: 30m).open_tab("/tallies")
+    wait(28m)
+    expect tab.is_visible("Week 9 tallies")
+    wait(4m)
+    expect tab.is_visible("Week 10 tallies")
+  })
+}
+
+test "so does one on which a checker has looked at last week, and come back" {
+  play(() => {
+    _ = open_workshop()
+    tab = skip_to_sunday_night(time_left: 2m).open_tab("/tallies")
+    tab.click("A week earlier")
+    tab.click("A week later")
+    wait(4m)
+    fill_in(tab, "North", "Mugs", "10", "1")
+    tab.click("Add tally")
+    expect tab.is_visible("Your tally is in Week 10.")
+  })
+}
+
+// The Weeks screen has a link to each screen for each week.
+table Screen | address: Str | link_to_latest: Str | link_to_earlier: Str {
+  tallies    | "/tallies"   | "Week 9"            | "Week 8"
+  compare    | "/?weeks=1"  | "9.00%"             | "8.00%"
+}
+
+type Move = earlier | later | back | link_to_latest | link_to_earlier | reload
+type Moves = List<Move> where it.size <= 5
+
+// Returns how many weeks ago the screen should then be.
+fn make_move(tab: BrowserTab, screen: Screen, move: Move, weeks_ago: Int) -> Int {
+  match move {
+    :earlier => tab.click("A week earlier")
+    :later => if weeks_ago > 0 { tab.click("A week later") }
+    :back => if weeks_ago > 0 { tab.click("Back to this week") }
+    :link_to_latest => follow_link(tab, screen.link_to_latest)
+    :link_to_earlier => follow_link(tab, screen.link_to_earlier)
+    :reload => tab.reload()
+  }
+
+  match move {
+    :earlier => weeks_ago + 1
+    :later => max(weeks_ago - 1, 0)
+    :back | :link_to_latest => 0
+    :link_to_earlier => 1
+    :reload => weeks_ago
+  }
+}
+
+fn follow_link(tab: BrowserTab, link: Str) {
+  tab.click("Weeks")
+  tab.click(link)
+}
+
+const mondays: [Str] = ["Mar 1", "Feb 22", "Feb 15", "Feb 8", "Feb 1", "Jan 25"]
+
+fn shown_monday(tab: BrowserTab) -> Text { Text(tab.texts(css("hgroup p"))[0].cut_text(" – ").0) }
+
+test "however a screen came to a week, it moves on with the calendar just if that's the current one" (
+  screen: Screen,
+  moves: Moves,
+) {
+  set_time_limit(3m)
+  play(() => {
+    lea = open_workshop()
+    add_tally(lea, "North", "Mugs", 100, 9)
+    add_tally(lea, "North", "Mugs", 100, 8, week: last_week)
+    tab = skip_to_sunday_night().open_tab(screen.address)
+    var weeks_ago = 0
+    for move in moves { weeks_ago = make_move(tab, screen, move, weeks_ago) }
+
+    expect shown_monday(tab) == mondays[weeks_ago]
+    wait(90s)
+    expect shown_monday(tab) == if weeks_ago == 0 { "Mar 8" } else { mondays[weeks_ago] }
+  })
+}
+
+// ## A tally that's being typed
 
 fn saved_in(lead: TestClient, week: Week) -> List<Text> {
   tallies_seen_by(lead, week: week)
@@ -148,7 +241,7 @@ test "a tally that's on its way at midnight is saved once, in its own week" {
   })
 }
 
-const amended_faulty = css("dialog .fields > :last-child input")
+// ## An open amendment
 
 test "an open amendment stays until it's saved or cancelled, and doesn't open again unasked" {
   (button, saved) = each(("Save", "8 of 100"), ("Cancel", "1 of 100"))
@@ -198,6 +291,23 @@ test "an open amendment follows what the checker does to that tally elsewhere, a
     wait(15s)
     amend_by_form(tab, "8")
     expect tab.is_visible("That tally has been withdrawn.")
+  })
+}
+
+// ## Figures that are being typed
+
+test "figures that are begun on Sunday night go in that week" {
+  play(() => {
+    _ = open_workshop()
+    lea = skip_to_sunday_night(time_left: 2m)
+    tab = lea.open_tab("/made")
+    tab.click("Enter figures for North")
+    tab.type("Mugs", "3000")
+    wait(4m)
+    tab.click("Save")
+    expect tab.is_visible("Pieces made in Week 10")
+    expect figures_of(lea, "North", week: this_week) == ["Mugs 3000"]
+    expect figures_of(lea, "North", week: next_week) == []
   })
 }
 
