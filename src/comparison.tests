@@ -55,7 +55,7 @@ test "what's retired still counts in the weeks when it was checked, and isn't li
   })
 }
 
-test "a visitor gets no figures" {
+test "a visitor gets no comparison, no weeks and no list of what's still to check" {
   play(() => {
     expect anonymous().send(Server.comparison.overview(none, 1, [])) fails e
       and e.kind is :signed_out
@@ -65,7 +65,7 @@ test "a visitor gets no figures" {
   })
 }
 
-test "a checker who has left gets no figures, but their tallies still count" {
+test "a checker who has left gets no comparison, but their tallies still count" {
   play(() => {
     (lea, (ann, ann_id)) = (open_workshop(), invited("ann"))
     add_tally(ann, "North", "Mugs", 10, 1)

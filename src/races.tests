@@ -78,7 +78,7 @@ test "when checkers race a closing, the week holds just the tallies that the lea
   })
 }
 
-test "the first to arrive wins, even before its change has reached the disk" {
+test "in a race with a closing, the first to arrive wins, even before it has reached the disk" {
   set_time_limit(5m)
   order = each_order()
   play(() => {

@@ -35,7 +35,7 @@ test "the hardest product isn't blamed if both lines had nearly as much of it" {
   expect found?.culprit.product == "Teapots"
 }
 
-test "nor is an easy one, however much more of it the better line had" {
+test "an easy product isn't blamed, however much more of it the better line had" {
   found = cause_in([
     ("North", "Bowls", 700, 35), ("North", "Mugs", 100, 5), ("North", "Teapots", 200, 40),
     ("South", "Bowls", 100, 6), ("South", "Mugs", 800, 44), ("South", "Teapots", 100, 22),
@@ -43,7 +43,7 @@ test "nor is an easy one, however much more of it the better line had" {
   expect found?.culprit.product == "Teapots"
 }
 
-test "nor is one that the better line made without a fault, however badly the other did at it" {
+test "a product that the better line made without a fault isn't blamed, however the other did" {
   found = cause_in([
     ("North", "Mugs", 10, 0), ("North", "Teapots", 50, 0), ("North", "Vases", 40, 6),
     ("South", "Mugs", 800, 8), ("South", "Teapots", 100, 30), ("South", "Vases", 100, 16),
@@ -72,7 +72,7 @@ test "lines that had the same mix aren't said to have had harder work" {
   expect found.culprit.product == "Teapots" and found.easier_rate is none
 }
 
-test "nor does one more piece of a harder product take the blame from the one that was made badly" {
+test "one more piece of a harder product doesn't take the blame from one that was made badly" {
   found = cause_in([
     ("North", "Mugs", 100, 1), ("North", "Teapots", 101, 2), ("North", "Vases", 100, 30),
     ("South", "Mugs", 101, 3), ("South", "Teapots", 100, 4), ("South", "Vases", 100, 10),

@@ -62,7 +62,7 @@ test "one tally in the calendar's first week has every week since then listed" {
   })
 }
 
-test "nor over an amendment that leaves its sums alone" {
+test "a week isn't closed over an amendment that leaves its sums alone" {
   play(() => {
     lea = open_workshop()
     add_tally(lea, "North", "Mugs", 100, 5)
@@ -73,7 +73,7 @@ test "nor over an amendment that leaves its sums alone" {
   })
 }
 
-test "nor over an amendment of just a note" {
+test "a week isn't closed over an amendment of just a note" {
   play(() => {
     lea = open_workshop()
     add_tally(lea, "North", "Mugs", 100, 5)
@@ -84,7 +84,7 @@ test "nor over an amendment of just a note" {
   })
 }
 
-test "nor over a tally that's moved to another line after the server's clock is set back" {
+test "a week isn't closed over a tally that's moved to another line after the clock is set back" {
   // The store's time stands still through a short step back, and follows a longer one.
   step = each(-30s, -1h)
   play(() => {
@@ -99,7 +99,7 @@ test "nor over a tally that's moved to another line after the server's clock is 
   })
 }
 
-test "nor over a note that's amended while the server's clock stands still" {
+test "a week isn't closed over a note that's amended while the server's clock stands still" {
   play(() => {
     lea = open_workshop()
     add_tally(lea, "North", "Mugs", 100, 5)
@@ -157,7 +157,7 @@ test "whatever checkers do, a closing works just if the lead's sheet is as it wa
   })
 }
 
-test "nor over a figure that's moved to another line or product, though another week's may change" {
+test "a week isn't closed over a figure that's moved within it, though another week can be" {
   (line, product) = each(("East", "Mugs"), ("North", "Vases"))
   play(() => {
     lea = open_workshop()

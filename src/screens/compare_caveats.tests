@@ -118,7 +118,7 @@ test "one mug marks its own line's fair rate, and no other" {
   })
 }
 
-test "the mark adds up the scarce products of the mix, by the whole workshop's pieces" {
+test "the mark for few pieces adds up the mix's scarce products, by the whole workshop's pieces" {
   play(() => {
     lea = open_workshop()
     for (product, north, south) in [("Mugs", 30, 570), ("Teapots", 29, 271), ("Vases", 5, 95)] {

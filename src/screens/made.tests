@@ -95,7 +95,7 @@ test "two leads who change different figures of a line are both saved" {
   })
 }
 
-test "a save goes through once, whatever the network does" {
+test "a save of figures goes through once, whatever the network does" {
   play(() => {
     lea = sampled_workshop()
     tab = open_norths_form(lea)

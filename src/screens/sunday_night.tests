@@ -41,7 +41,7 @@ test "a screen that's left open on Sunday night moves on to the new week" {
   })
 }
 
-test "so does one on which a checker has looked at last week, and come back" {
+test "a screen that has been to last week and back still moves on at midnight" {
   play(() => {
     _ = open_workshop()
     tab = skip_to_sunday_night(time_left: 2m).open_tab("/tallies")
@@ -149,7 +149,7 @@ test "a tally that's begun on Sunday night stays, and goes in that week" {
   })
 }
 
-test "if that week is closed meanwhile, the checker is told, and neither week gets the tally" {
+test "if Sunday night's week is closed before its tally is sent, neither week gets the tally" {
   play(() => {
     (lea, ann) = sunday_night()
     tab = begin_tally(ann)
@@ -164,7 +164,7 @@ test "if that week is closed meanwhile, the checker is told, and neither week ge
   })
 }
 
-test "what's still to check beside it is the new week's" {
+test "Still to check moves on to the new week, beside a tally that's held over from Sunday night" {
   play(() => {
     ann = sunday_night().1
     add_tally(ann, "North", "Mugs", 100, 1)
@@ -175,7 +175,7 @@ test "what's still to check beside it is the new week's" {
   })
 }
 
-test "the tally stays even if the browser can store nothing" {
+test "a tally that's begun on Sunday night stays, even if the browser can store nothing" {
   play(() => {
     tab = sunday_night().1.open_tab("/tallies")
     tab.set_storage_full(true)
@@ -185,7 +185,7 @@ test "the tally stays even if the browser can store nothing" {
   })
 }
 
-test "it's kept while the checker looks at its week, and when they come back" {
+test "a tally from Sunday night is kept while the checker looks at its week, and comes back" {
   play(() => {
     tab = begin_tally(sunday_night().1)
     wait(6m)
@@ -196,7 +196,7 @@ test "it's kept while the checker looks at its week, and when they come back" {
   })
 }
 
-test "a reload or Back brings it back in its own week, on either side of midnight" {
+test "a reload or Back brings a typed tally back in its own week, on either side of midnight" {
   (before, away) = each((0s, 0s), (0s, 6m), (6m, 0s))
   is_reloaded = each(true, false)
   play(() => {
@@ -215,7 +215,7 @@ test "a reload or Back brings it back in its own week, on either side of midnigh
   })
 }
 
-test "if the typing doesn't come back, the form is the new week's" {
+test "if Sunday night's typing doesn't come back with the page, the form is the new week's" {
   play(() => {
     tab = begin_tally(sunday_night().1)
     tab.visit("/made")
@@ -262,7 +262,7 @@ test "an open amendment stays until it's saved or cancelled, and doesn't open ag
   })
 }
 
-test "nor is an amendment saved if its week is closed after midnight" {
+test "an open amendment isn't saved if its week is closed after midnight" {
   play(() => {
     (lea, ann) = sunday_night()
     add_tally(ann, "North", "Mugs", 100, 1)

@@ -116,7 +116,7 @@ test "a search of Tallies goes by what its cells show, even where a tablet leave
   })
 }
 
-test "so does a search of Made, and the filters narrow it further" {
+test "a search of Made goes by what its cells show, and the filters narrow it further" {
   play(() => {
     lea = uneven_weeks()
     tab = lea.open_tab("/made?week={last_week}")

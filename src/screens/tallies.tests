@@ -30,7 +30,7 @@ test "a checker reports tallies, and reads them back with their rates and totals
   })
 }
 
-test "a mistake is explained, and what was typed stays" {
+test "a mistake in a tally is explained, and what was typed stays" {
   (examined, faulty, message) = each(
     ("10", "11", "There can't be more faulty pieces than were examined."),
     ("0", "0", "Enter a number from 1 to 1,000,000."),
