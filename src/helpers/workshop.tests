@@ -2,7 +2,7 @@
 import calls { Edit, ExportCall, Seen }
 import server/scenarios { TestClient }
 import ../../share/calendar { Week, last_week, this_week }
-import ../catalog { Catalog }
+import ../catalog { Catalog, EntryName }
 import ../figures { Change, Figure }
 import ../tallies { Report, Tally }
 import ../weeks
@@ -21,6 +21,10 @@ pub fn open_workshop() -> TestClient {
 pub fn entry_id(client: TestClient, name: Str) -> Text {
   Catalog { lines, products } = client.send(Server.catalog.list())
   copy ((lines + products).first_where(entry => entry.name == name) else panic("not listed")).id
+}
+
+pub fn rename(lead: TestClient, name: EntryName, new_name: EntryName) {
+  _ = lead.send(Server.catalog.rename(entry_id(lead, name), Edit.of(name, new_name)))
 }
 
 pub fn retire(lead: TestClient, name: Str) {

@@ -75,6 +75,18 @@ test "lines with nothing in common get no fair rate, and one with no tallies isn
   })
 }
 
+test "a single line has its rates and its mix, and is told that a comparison takes two" {
+  play(() => {
+    lea = open_workshop()
+    add_tally(lea, "North", "Mugs", 100, 1)
+    add_tally(lea, "North", "Teapots", 300, 30)
+    tab = lea.open_tab("/")
+    expect tab.texts(css("#verdict")) == ["It takes two lines to make a comparison."]
+    expect charted(tab) == ["North | 7.75% 1st | 7.75% 1st"]
+    expect tab.texts(css("#mix li > *")) == ["Mugs", "25%", "Teapots", "75%"]
+  })
+}
+
 test "an empty workshop or period says what to do next" {
   play(() => {
     expect signed_in("admin").open_tab("/").is_visible("Open the workshop")

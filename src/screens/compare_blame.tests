@@ -1,10 +1,10 @@
 // Scenes that read back which product a card on Compare blames.
 import test_tabs { css }
-import server/scenarios
+import server/scenarios { wait }
 import ../../share/calendar { this_week }
 import ../catalog
 import ../figures { Figure }
-import ../helpers/workshop { add_tally, open_workshop, set_figure }
+import ../helpers/workshop { add_tally, open_workshop, rename, set_figure }
 import ../main { play }
 
 with scenarios, test_tabs
@@ -62,4 +62,24 @@ test "harder products are the reason if they added half of the gap together, tho
     ("South", "Teapots", 100, 13), ("South", "Vases", 100, 12),
   ]
   play(() => expect_card(samples, "Teapots", harder))
+}
+
+test "of two products that tie, the first by name is blamed, and an open card follows a renaming" {
+  play(() => {
+    lea = open_workshop()
+    add_tally(lea, "North", "Mugs", 200, 2)
+    add_tally(lea, "South", "Mugs", 800, 16)
+    for product in ["Vases", "Teapots"] {
+      add_tally(lea, "North", product, 400, 40)
+      add_tally(lea, "South", product, 100, 14)
+    }
+
+    tab = lea.open_tab("/")
+    expect tab.texts(css("#reversals h3")) == ["Teapots made North look worse than South"]
+    expect tab.has_text(css(".why"), "{harder} There 10.00% of it was faulty, against 1.00% for")
+
+    rename(lea, "Teapots", "Wine jugs")
+    wait(15s)
+    expect tab.texts(css("#reversals h3")) == ["Vases made North look worse than South"]
+  })
 }

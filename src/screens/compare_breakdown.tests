@@ -1,13 +1,12 @@
 // Scenes that open the tallies behind a count on Compare. Their counts are given above `hot_kiln`.
-import calls { Edit, Seen }
+import calls { Seen }
 import test_tabs { BrowserTab, css, open_blank_tab }
 import server/scenarios { wait }
 import ../../share/calendar { last_week, week_before }
-import ../catalog
 import ../helpers/accounts { joined, sign_in_by_form }
 import ../helpers/samples { hot_kiln }
 import ../helpers/workshop {
-  add_tally, amend_faulty, closing_call, entry_id, report_of, retire, saving_call, set_figure,
+  add_tally, amend_faulty, closing_call, rename, report_of, retire, saving_call, set_figure,
   tallies_seen_by,
 }
 import ../main { play }
@@ -191,7 +190,7 @@ test "closed weeks' tallies open under a product's new name, which an open list 
     for week in [last_week, week_before] { lea.send(closing_call(lea, week: week)) }
     (tab, is_open) = (lea.open_tab("/"), each(false, true))
     if is_open { tab.click(count_of("Teapots on North")) }
-    _ = lea.send(Server.catalog.rename(entry_id(lea, "Teapots"), Edit.of("Teapots", "Pots")))
+    rename(lea, "Teapots", "Pots")
     wait(15s)
     if not is_open { tab.click(count_of("Pots on North")) }
     expect heading(tab) == "Pots on North, Feb 8 – Mar 7, 2027" and listed(tab) == norths_teapots

@@ -8,7 +8,7 @@ import ../helpers/accounts { joined }
 import ../helpers/samples { sampled_workshop }
 import ../helpers/tabs { charted, table_rows }
 import ../helpers/workshop {
-  add_tally, closing_call, open_workshop, retire, set_figure, tallies_seen_by,
+  add_tally, closing_call, open_workshop, retire, saving_call, set_figure, tallies_seen_by,
 }
 import ../main { play }
 import ../tallies { Report }
@@ -77,6 +77,22 @@ test "what was made but not checked changes no rate, and counts against the line
     wait(15s)
     caveat = "Those cover just under 50% of North's pieces made and 100% of South's."
     expect tab.has_text(css("#verdict"), caveat) and tab.has_text(css(".caveat"), caveat)
+  })
+}
+
+test "a product that no line made is Not made on each, and Not checked in the whole workshop" {
+  play(() => {
+    lea = open_workshop()
+    for line in ["North", "South"] {
+      add_tally(lea, line, "Mugs", 100, 1)
+      lea.send(saving_call(lea, line, [("Mugs", 1000), ("Vases", 0)], week: this_week))
+    }
+
+    retire(lea, "Teapots")
+    tab = open_by_made(lea)
+    expect tab.texts(css("#products thead th")) == ["Product", "Whole workshop", "North", "South"]
+    expect table_rows(tab, 4)[1] == "Vases Left out | Not checked | Not made | Not made"
+    expect tab.texts(css("#left-out div > *")) == ["Vases", "Not made on any of these lines"]
   })
 }
 

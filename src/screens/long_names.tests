@@ -1,11 +1,10 @@
 // This measures each screen, so it runs in Chromium.
-import calls { Edit }
 import test_tabs { css }
 import server/scenarios
 import ../../share/calendar { last_week, this_week }
 import ../catalog { EntryName }
 import ../helpers/samples { busy_workshop }
-import ../helpers/workshop { add_tally, entry_id, report_of, saving_call }
+import ../helpers/workshop { add_tally, rename, report_of, saving_call }
 import ../main { play }
 import ../tallies { Report }
 
@@ -32,8 +31,7 @@ test "with the longest names, no screen has text that's cut off or spills out" {
     wordy = Report { ..report_of(lea, "North", "Teapots", 10, 1), note: "o".repeat(200) }
     lea.send(Server.tallies.add(this_week, wordy))
     for name in names {
-      longest = EntryName.of(name.pad_end(40, fill: 'o')) else never
-      _ = lea.send(Server.catalog.rename(entry_id(lea, name), Edit.of(name, longest)))
+      rename(lea, name, EntryName.of(name.pad_end(40, fill: 'o')) else never)
     }
 
     tab = lea.open_tab("/")

@@ -80,6 +80,24 @@ test "a lead who is overtaken is refused, until they've seen the other figure an
   })
 }
 
+test "a lead whose figure is cleared while they type is refused, until they keep their own" {
+  play(() => {
+    (lea, (max, _)) = (sampled_workshop(), invited("max", :lead))
+    tab = open_norths_form(max)
+    tab.type("Mugs", "3000")
+    set_figure(lea, "North", "Mugs", none)
+    wait(15s)
+    expect tab.is_visible("Someone else has cleared this.")
+    tab.click("Save")
+    expect tab.has_text(css("dialog"), "Someone else has just changed the figure for Mugs")
+    expect figures_of(lea, "North") == ["Teapots 8000"]
+
+    tab.click("Keep mine for Mugs")
+    tab.click("Save")
+    expect figures_of(lea, "North") == ["Mugs 3000", "Teapots 8000"]
+  })
+}
+
 test "two leads who change different figures of a line are both saved" {
   delay = each(0s, 15s)
   play(() => {

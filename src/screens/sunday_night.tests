@@ -4,7 +4,7 @@ import test_tabs { BrowserTab, becomes_true, css, role }
 import server/scenarios { TestClient, move_clock, wait }
 import ../../share/calendar { Week, last_week, next_week, this_week }
 import ../helpers/accounts { joined, signed_in }
-import ../helpers/tabs { amend_by_form, amended_faulty, fill_in }
+import ../helpers/tabs { amend_by_form, amended_faulty, fill_in, table_rows }
 import ../helpers/workshop {
   add_tally, amend_faulty, closed_refusal, closing_call, figures_of, open_workshop, tallies_seen_by,
 }
@@ -241,7 +241,36 @@ test "a tally that's on its way at midnight is saved once, in its own week" {
   })
 }
 
-// ## An open amendment
+test "a late tally for last week that's typed on Sunday night stays, and goes in last week" {
+  play(() => {
+    (lea, ann) = sunday_night()
+    tab = ann.open_tab("/tallies")
+    tab.click("A week earlier")
+    fill_in(tab, "North", "Teapots", "200", "7")
+    wait(6m)
+    expect_form(tab, "Week 8", ["200", "7", ""])
+    tab.click("Add tally")
+    expect table_rows(tab, 4) == ["Teapots | North | 200 | 7"]
+    expect [last_week, this_week, next_week].map(week => saved_in(lea, week).join(""))
+      == ["7 of 200", "", ""]
+  })
+}
+
+test "Still to check fills in a tally that's held over, which keeps its week" {
+  play(() => {
+    (lea, ann) = sunday_night()
+    tab = begin_tally(ann)
+    wait(6m)
+    tab.click("Check Vases on South")
+    expect tab.has_text(css("form.card"), "This tally was begun in Week 9, and goes in that week.")
+    tab.click("Add tally")
+    expect lea.send(Server.tallies.sheet(this_week)).tallies.map(it => "{it.line} {it.product}")
+      == ["South Vases"]
+    expect ["Line", "Product"].map(it => tab.value(role(:field, it))) == ["", ""]
+  })
+}
+
+// ## Amending and withdrawing
 
 test "an open amendment stays until it's saved or cancelled, and doesn't open again unasked" {
   (button, saved) = each(("Save", "8 of 100"), ("Cancel", "1 of 100"))
@@ -291,6 +320,21 @@ test "an open amendment follows what the checker does to that tally elsewhere, a
     wait(15s)
     amend_by_form(tab, "8")
     expect tab.is_visible("That tally has been withdrawn.")
+  })
+}
+
+test "a question about withdrawing is dropped at midnight, with a notice, and the tally stays" {
+  play(() => {
+    (lea, ann) = sunday_night()
+    add_tally(ann, "North", "Mugs", 100, 1)
+    tab = ann.open_tab("/tallies")
+    tab.click("Withdraw Mugs on North")
+    question = "Withdraw your tally of Mugs on North?"
+    expect tab.has_text(css("dialog"), question)
+    expect becomes_true(90s, () => tab.is_visible("Week 10 tallies"))
+    expect tab.count(css("dialog .danger")) == 0
+    expect tab.is_visible("This page changed before you could answer “{question}”")
+    expect saved_in(lea, this_week) == ["1 of 100"]
   })
 }
 

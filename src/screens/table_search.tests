@@ -62,6 +62,24 @@ test "a search or a filter stays in view in a week with few figures, and can be 
   })
 }
 
+test "an eleventh figure brings Made a search, which stays, and Rows per page, which goes with it" {
+  play(() => {
+    lea = uneven_weeks()
+    lea.send(saving_call(lea, "East", [("Bowls", none), ("Vases", none)]))
+    tab = lea.open_tab("/made?week={last_week}")
+    expect table_rows(tab, 1).size == 10
+    expect not tab.is_visible("Search") and not tab.is_visible("Rows per page")
+
+    set_figure(lea, "East", "Vases", 4)
+    wait(15s)
+    expect tab.is_visible("Search") and tab.is_visible("Rows per page")
+
+    set_figure(lea, "East", "Vases", none)
+    wait(15s)
+    expect tab.is_visible("Search") and not tab.is_visible("Rows per page")
+  })
+}
+
 test "a lead who is made a checker can still see and clear their search" {
   play(() => {
     _ = open_workshop()

@@ -123,3 +123,15 @@ test "a week isn't closed over figures that the lead hasn't seen, even if their 
     expect admin.send(Server.weeks.summary(last_week)).closing is not none
   })
 }
+
+test "a week that hasn't begun offers a lead nothing on Tallies or Made but the way back" {
+  (screen, heading) = each(("tallies", "Week 9 tallies"), ("made", "Pieces made in Week 9"))
+  play(() => {
+    tab = open_workshop().open_tab("/{screen}?week={next_week}")
+    expect tab.is_visible("This week hasn't begun yet.")
+    expect tab.count(css("main form, #open-lines")) == 0 and not tab.is_visible("Close Week 10")
+    tab.click("Back to this week")
+    expect tab.is_visible(heading) and tab.is_visible("Close Week 9")
+    expect tab.count(css("main form, #open-lines")) == 1
+  })
+}
