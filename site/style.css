@@ -24,7 +24,6 @@ main :is(p, h3, dt, label, figcaption, .list) { overflow-wrap: anywhere }
 .sign-in-again[open] { display: grid; gap: 1rem }
 .sign-in-again > .row { order: -1 }
 .sign-in-again::backdrop { background: var(--background) }
-fieldset[name=code] { display: contents }
 
 /* A table's cell that gives way on a tablet, so that its row's button stays in view. */
 .may-wrap, .may-wrap .status { white-space: normal }

@@ -1,14 +1,12 @@
-import server/scenarios { anonymous, checkpoint }
-import ./helpers/accounts { mailed_code, post_join }
+import server/scenarios { anonymous }
 import ./main { play }
 
-test "nobody joins without the code that was mailed to their address" with scenarios {
+test "a call to join is refused, with a code or without, and adds no account" with scenarios {
+  code = each("null", `""`, `"123456"`)
   play(() => {
-    since = checkpoint()
-    _ = post_join("ann", none)
-    code = if anyone_may_join { mailed_code("ann", since) } else { "" }
-    refusal = if anyone_may_join { "That code is wrong" } else { "You need an invitation" }
-    expect post_join("bo", code).contains(refusal)
+    body = `{"name":"bo","email":"bo@example.com","password":"a-password","code":` + code + `}`
+    reply = anonymous().post("/_calls/account/join", body)
+    expect reply.status() == 403 and reply.contains("You need an invitation to join.")
     expect anonymous().send(Server.account.sign_in("bo@example.com", "a-password")) fails _
   })
 }

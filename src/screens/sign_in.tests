@@ -3,7 +3,7 @@ import test_tabs { open_tab }
 import server/scenarios { anonymous, checkpoint }
 import ../account
 import ../catalog
-import ../helpers/accounts { join_by_form, joined, mailed_code, sign_in_by_form, signed_in }
+import ../helpers/accounts { joined, mailed_code, sign_in_by_form, signed_in }
 import ../main { play }
 import ../reset
 
@@ -46,7 +46,8 @@ test "signing out clears every tab" {
   play(() => {
     signed_in("admin").send(Server.catalog.add(:line, "North"))
     tab = open_tab("/workshop")
-    join_by_form(tab, "ann")
+    _ = joined("ann")
+    sign_in_by_form(tab, "ann", "a-password")
     expect tab.is_visible("North")
     open_tab("/workshop").click("Sign out")
     expect tab.is_visible("Sign in") and not tab.is_visible("North")
