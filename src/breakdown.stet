@@ -100,8 +100,8 @@ fn listed_name(db: State, kind: Kind, id: Str) -> Text {
   claim succeeds == (catalog.listed(db, kind, id) is not none)
   claim if succeeds { catalog.listed(db, kind, id)?.name == result }
 
-  if db.catalog.get(id) is some(entry) and entry.kind == kind { return entry.name }
-  fail calls.not_found("That isn't one of the workshop's {kind.name}s.")
+  catalog.find(db, kind, id)?.name
+    else fail calls.not_found("That isn't one of the workshop's {kind.name}s.")
 }
 
 fn rows_of(db: State, user: User, counted: [Week], subject: Subject) -> List<Row> {

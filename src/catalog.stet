@@ -64,11 +64,20 @@ pub fn entries(db: State, kind: Kind) -> List<Entry> {
   found
 }
 
+// Returns none unless this is the id of an entry of that kind.
+pub fn find(db: State, kind: Kind, id: Str) -> state.Entry? {
+  claim result?.name == listed(db, kind, id)?.name
+  claim result?.is_retired == listed(db, kind, id)?.is_retired
+
+  entry = try db.catalog.get(id)
+  if entry.kind == kind { entry } else { none }
+}
+
 pub fn name_of(db: State, kind: Kind, id: Str) -> Text {
   claim listed(db, kind, id)?.name == result
 
-  if db.catalog.get(id) is some(entry) and entry.kind == kind { return entry.name }
-  panic("a tally's line and product stay listed")
+  entry = find(db, kind, id) else panic("a tally's line and product stay listed")
+  entry.name
 }
 
 pub spec fn is_in_use(db: State, kind: Kind, id: Str) -> Bool {
@@ -78,11 +87,8 @@ pub spec fn is_in_use(db: State, kind: Kind, id: Str) -> Bool {
 pub fn check_in_use(db: State, kind: Kind, id: Str) {
   claim succeeds == is_in_use(db, kind, id)
 
-  if db.catalog.get(id) is some(entry) and entry.kind == kind {
-    if entry.is_retired { fail calls.invalid("{entry.name} has been retired.") }
-  } else {
-    fail calls.invalid("Choose a {kind.name}.")
-  }
+  entry = find(db, kind, id) else fail calls.invalid("Choose a {kind.name}.")
+  if entry.is_retired { fail calls.invalid("{entry.name} has been retired.") }
 }
 
 export query list(_user: User, db: State) -> Catalog {

@@ -90,8 +90,7 @@ pub data Slot { key product_id: Text, product: Text, figure: Figure?, has_tally:
 
 export query of_line(user: User, db: State, week: Week, line_id: Text) -> List<Slot> {
   checked = tallied(db, user, week)
-  line = db.catalog.get(line_id)
-  is_line_in_use = line?.kind == :line and line?.is_retired == false
+  is_line_in_use = catalog.find(db, :line, line_id)?.is_retired == false
   var slots = List<Slot>()
   for product in catalog.entries(db, :product) {
     figure = db.figures.get((week, line_id, product.id))
@@ -174,7 +173,7 @@ fn check_change(db: State, week: Week, line_id: Text, change: Change, is_tallied
   claim succeeds == change.is_allowed(db, week, line_id)
 
   Change { product_id, seen, .. } = change
-  if db.catalog.get(line_id)?.kind != :line or db.catalog.get(product_id)?.kind != :product {
+  if catalog.find(db, :line, line_id) is none or catalog.find(db, :product, product_id) is none {
     fail calls.not_found("That isn't one of the workshop's products or lines.")
   }
 
