@@ -24,9 +24,9 @@ test "each route keeps users apart" with scenarios {
     :shared("/_calls/breakdown/list"),
     :shared("/_calls/catalog/list"),
     :shared("/_calls/comparison/overview"),
-    :shared("/_calls/coverage/gaps"),
     :shared("/_calls/figures/of_line"),
     :shared("/_calls/figures/sheet"),
+    :shared("/_calls/still_to_check/gaps"),
     :shared("/_calls/weeks/list"),
     :shared("/_calls/weeks/summary"),
   ])

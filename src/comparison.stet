@@ -186,7 +186,9 @@ fn overview_of(
   }
 
   prove if pool.outputs_are_examined() {
-    every it in found.mix { pool.rest_where((_, name) => name == it.product) == 0 }
+    every it in found.mix {
+      pool.unexamined_sum_where((_, name) => name == it.product) == 0
+    }
   }
 
   prove every it in found.standings {

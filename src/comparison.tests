@@ -1,11 +1,11 @@
 import server/scenarios { anonymous }
 import ../share/calendar { last_week, this_week, week_of }
-import ./coverage
 import ./helpers/accounts { invited }
 import ./helpers/samples { busy_workshop }
 import ./helpers/workshop { add_tally, closing_call, open_workshop, retire }
 import ./main { play }
 import ./people
+import ./still_to_check
 
 with scenarios
 
@@ -59,7 +59,7 @@ test "a visitor gets no comparison, no weeks and no list of what's still to chec
   play(() => {
     expect anonymous().send(Server.comparison.overview(none, 1, [])) fails e
       and e.kind is :signed_out
-    expect anonymous().send(Server.coverage.gaps(this_week)) fails e and e.kind is :signed_out
+    expect anonymous().send(Server.still_to_check.gaps(this_week)) fails e and e.kind is :signed_out
     expect anonymous().send(Server.weeks.list()) fails e and e.kind is :signed_out
     expect anonymous().send(Server.weeks.summary(none)) fails e and e.kind is :signed_out
   })

@@ -108,7 +108,7 @@ spec fn Overview.overstates_nothing(self, pool: Pool) -> Bool {
 }
 
 spec fn is_mostly_left_out(pool: Pool, line: Text, mix: [Portion]) -> Bool {
-  kept = fairness.own_pieces(pool, line, mix)
+  kept = fairness.own_output(pool, line, mix)
   pool.output_where((it, _) => it == line) - kept > kept
 }
 

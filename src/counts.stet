@@ -139,10 +139,10 @@ pub spec fn Pool.faults_of(self, cell: Cell) -> Ratio {
 
 // A total of outputs, checked or not, is the pieces that were examined and those that weren't.
 pub spec fn Pool.output_where(self, is_wanted: fn(Str, Str) -> Bool) -> Int {
-  @sum_where(:examined, is_wanted) + @rest_where(is_wanted)
+  @sum_where(:examined, is_wanted) + @unexamined_sum_where(is_wanted)
 }
 
-pub spec fn Pool.rest_where(self, is_wanted: fn(Str, Str) -> Bool) -> Int {
+pub spec fn Pool.unexamined_sum_where(self, is_wanted: fn(Str, Str) -> Bool) -> Int {
   @made.entry_list().sum(it => {
     if is_wanted(it.key.0, it.key.1) { max(it.value - @examined_of(it.key), 0) } else { 0 }
   })
@@ -176,18 +176,18 @@ pub fn Pool.has_figure_above_zero(self, product: Str) -> Bool {
 }
 
 pub fn Pool.unexamined_on_line(self, line: Str) -> Int {
-  claim result == @rest_where((it, _) => it == line)
+  claim result == @unexamined_sum_where((it, _) => it == line)
 
-  @unexamined_where((it, _) => it == line)
+  @unexamined_total_where((it, _) => it == line)
 }
 
 pub fn Pool.unexamined_of_product(self, product: Str) -> Int {
-  claim result == @rest_where((_, it) => it == product)
+  claim result == @unexamined_sum_where((_, it) => it == product)
 
-  @unexamined_where((_, it) => it == product)
+  @unexamined_total_where((_, it) => it == product)
 }
 
-fn Pool.unexamined_where(self, is_wanted: fn(Str, Str) -> Bool) -> Int {
+fn Pool.unexamined_total_where(self, is_wanted: fn(Str, Str) -> Bool) -> Int {
   var total = 0
   for cell, made in @made {
     if is_wanted(cell.0, cell.1) { total += max(made - (@cells.get(cell)?.examined else 0), 0) }

@@ -33,7 +33,7 @@ pub spec fn Standing.has_raw_from(self, pool: Pool, products: [Text]) -> Bool {
 
 pub spec fn Standing.has_coverage_of(self, pool: Pool, mix: [Portion]) -> Bool {
   whole = pool.output_where((name, _) => name == @line)
-  whole > 0 and @coverage.value() == Ratio(own_pieces(pool, @line, mix), whole)
+  whole > 0 and @coverage.value() == Ratio(own_output(pool, @line, mix), whole)
 }
 
 pub spec fn checked_output_of(pool: Pool, line: Text, products: [Text]) -> Int {
@@ -47,14 +47,15 @@ pub spec fn own_faults(pool: Pool, line: Text, products: [Text]) -> Ratio {
 
 pub data Comparison { standings: List<Standing>, mix: List<Portion>, left_out: List<Text> }
 
-spec fn all_have_made(pool: Pool, lines: [Text], product: Text) -> Bool {
+spec fn is_checked_on_all(pool: Pool, lines: [Text], product: Text) -> Bool {
   lines.size > 0 and every line in lines { pool.cells.has((line, product)) }
 }
 
 // Compares `lines`, each of which has some count of `products` in the pool.
 pub fn compare(pool: Pool, lines: [Text], products: [Text]) -> Comparison {
-  claim result.mix.map(it => it.product) == products.filter(it => all_have_made(pool, lines, it))
-  claim result.left_out == products.filter(it => not all_have_made(pool, lines, it))
+  claim result.mix.map(it => it.product)
+    == products.filter(it => is_checked_on_all(pool, lines, it))
+  claim result.left_out == products.filter(it => not is_checked_on_all(pool, lines, it))
   claim result.standings.map(it => it.line) == lines
   claim every standing in result.standings {
     identical(standing.fair, fair_rate(pool, standing.line, result.mix))
@@ -75,7 +76,7 @@ pub fn compare(pool: Pool, lines: [Text], products: [Text]) -> Comparison {
   var mix = List<Portion>(), left_out = List<Text>()
   for product in products {
     if not lines.is_empty() and lines.all(line => pool.get(line, product) is not none) {
-      count = pool.product_total(product) else panic("a line has made it")
+      count = pool.product_total(product) else panic("it was checked on every compared line")
       output = count.examined + pool.unexamined_of_product(product)
       mix.push(Portion { product, count, output })
     } else {
@@ -124,11 +125,11 @@ fn checked_work(pool: Pool, line: Text, products: [Text]) -> (Fraction, Int) {
 }
 
 fn covered_output(pool: Pool, line: Text, mix: [Portion]) -> Int {
-  claim result == own_pieces(pool, line, mix)
+  claim result == own_output(pool, line, mix)
 
   var covered = 0
   for portion in mix {
-    own = pool.checked(line, portion.product) else panic("a compared line has made all of the mix")
+    own = pool.checked(line, portion.product) else panic("all of the mix was checked on this line")
     covered += own.output
   }
 
@@ -136,14 +137,14 @@ fn covered_output(pool: Pool, line: Text, mix: [Portion]) -> Int {
 }
 
 fn own_count(pool: Pool, line: Text, portion: Portion) -> Count {
-  pool.get(line, portion.product) else panic("a compared line has made all of the mix")
+  pool.get(line, portion.product) else panic("all of the mix was checked on this line")
 }
 
-pub spec fn own_pieces(pool: Pool, line: Text, mix: [Portion]) -> Int {
+pub spec fn own_output(pool: Pool, line: Text, mix: [Portion]) -> Int {
   mix.sum(portion => pool.output_of((line, portion.product)))
 }
 
-pub spec fn has_made_all(pool: Pool, line: Text, mix: [Portion]) -> Bool {
+pub spec fn has_checked_all(pool: Pool, line: Text, mix: [Portion]) -> Bool {
   every portion in mix { pool.cells.has((line, portion.product)) }
 }
 
@@ -153,11 +154,11 @@ pub spec fn own_rate(pool: Pool, line: Text, product: Text) -> Ratio {
   pool.cells[(line, product)].ratio()
 }
 
-pub spec fn pieces_in(mix: [Portion]) -> Int { mix.sum(portion => portion.output) }
+pub spec fn output_of_mix(mix: [Portion]) -> Int { mix.sum(portion => portion.output) }
 
 // The faults that a line would have had if it had made every piece of the mix, at its own rates.
 pub spec fn faults_given(pool: Pool, line: Text, mix: [Portion]) -> Ratio {
-  require has_made_all(pool, line, mix)
+  require has_checked_all(pool, line, mix)
 
   last = mix.last() else return Ratio(0, 1)
   faults_given(pool, line, mix[..mix.size - 1])
@@ -170,7 +171,7 @@ pub fn fair_rate(pool: Pool, line: Text, mix: [Portion]) -> Fraction? {
     == (mix.is_empty() or any portion in mix { not pool.cells.has((line, portion.product)) })
 
   claim if result is some(rate) {
-    rate.value() == faults_given(pool, line, mix).times(Ratio(1, pieces_in(mix)))
+    rate.value() == faults_given(pool, line, mix).times(Ratio(1, output_of_mix(mix)))
   }
 
   // A line only looks faultless if every product in the mix was checked on it, and none had a
@@ -182,7 +183,7 @@ pub fn fair_rate(pool: Pool, line: Text, mix: [Portion]) -> Fraction? {
   if mix.is_empty() { return none }
   var expected_faults = Fraction(0, 1)
   for at, portion in mix {
-    invariant has_made_all(pool, line, mix[..at])
+    invariant has_checked_all(pool, line, mix[..at])
     invariant expected_faults.value() == faults_given(pool, line, mix[..at])
     invariant expected_faults.sign() >= 0
     invariant if expected_faults.sign() == 0 {

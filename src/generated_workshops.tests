@@ -7,9 +7,9 @@ import ../share/calendar { last_week, this_week, week_before }
 import ./breakdown { Breakdown }
 import ./comparison { Basis, Overview }
 import ./counts { Count }
-import ./coverage
 import ./figures
 import ./state { Amendment, Closing, Entry, Kind, Report, State, Tally }
+import ./still_to_check
 import ./tallies
 import ./weeks
 
@@ -146,7 +146,7 @@ test "any week's totals, and what's still to check in it, agree with its tallies
   expect totals.tallies == batches.size and totals.count == total_of(batches)
   expect totals.figures.missing == workshop.missing(age).size
 
-  gaps = coverage.gaps(bo, db, week)
+  gaps = still_to_check.gaps(bo, db, week)
   for line in Name.all {
     for product in Name.all {
       is_retired = workshop.retired.has((:line, line)) or workshop.retired.has((:product, product))
@@ -175,7 +175,7 @@ test "what a checker is sent depends on nothing about others' tallies but what's
       weeks.list(bo, db, now, utc()),
       weeks.summary(bo, db, now, utc(), none),
       tallies.sheet(bo, db, now, utc(), none),
-      coverage.gaps(bo, db, this_week),
+      still_to_check.gaps(bo, db, this_week),
       figures.sheet(bo, db, now, utc(), none),
       Basis.all.map(basis => comparison.overview(bo, db, now, utc(), none, 3, [], basis: basis)),
     )

@@ -6,11 +6,11 @@ import ./account_mail
 import ./breakdown
 import ./catalog
 import ./comparison
-import ./coverage
 import ./figures
 import ./people
 import ./reset
 import ./state { database }
+import ./still_to_check
 import ./tallies
 import ./weeks
 
@@ -27,10 +27,10 @@ pub fn add(edit router: backend.Router) {
   breakdown.add_routes(edit router)
   catalog.add_routes(edit router)
   comparison.add_routes(edit router)
-  coverage.add_routes(edit router)
   figures.add_routes(edit router)
   people.add_routes(edit router)
   reset.add_routes(edit router)
+  still_to_check.add_routes(edit router)
   tallies.add_routes(edit router)
   weeks.add_routes(edit router)
   backend.add_sign_out(edit router, database)

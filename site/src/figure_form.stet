@@ -25,7 +25,7 @@ pub view FigureDialog(week: Week, line: Entry, on.close) {
       <h2>"Pieces made on {line.name} in {week_name(week)}"</h2>
       <p class="muted">"Enter 0 for a product that wasn't made. A blank has no figure."</p>
       if @latest is some(slots) {
-        for at, slot in slots + withdrawn(@begun, slots) {
+        for at, slot in slots + retired_meanwhile(@begun, slots) {
           <FigureField
             at={at}
             slot={slot}
@@ -45,7 +45,7 @@ pub view FigureDialog(week: Week, line: Entry, on.close) {
 
 // A product that's retired while its figure is being typed stays in the form, so that the save is
 // refused, and doesn't go through without it.
-fn withdrawn(begun: Map<Text, Slot>, slots: [Slot]) -> List<Slot> {
+fn retired_meanwhile(begun: Map<Text, Slot>, slots: [Slot]) -> List<Slot> {
   offered = Set.of(slots.map(it => it.product_id))
   begun.values().filter(it => not offered.has(it.product_id)).map(it => Slot { ..it, figure: none })
 }

@@ -1,6 +1,6 @@
 // What nobody has checked yet in a week. Each gap keeps a product out of that week's fair rates.
 import ../../src/catalog { Entry }
-import ../../src/coverage { Gap }
+import ../../src/still_to_check { Gap }
 
 pub view StillToCheck(gaps: [Gap], on.pick: (Entry, Entry)) {
   <section id="gaps">

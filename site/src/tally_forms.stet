@@ -4,7 +4,7 @@ import widgets/dialog
 import widgets/toasts
 import ../../share/calendar { Week, week_name }
 import ../../src/catalog { Catalog, Entry }
-import ../../src/coverage
+import ../../src/still_to_check as coverage
 import ../../src/tallies { Report, Tally }
 import ../../src/weeks
 import ./layout { Field }

@@ -75,9 +75,9 @@ pub fn model_rate(grid: Grid, compared: [Int], line: Int) -> (Int, Int) {
   var faults = 0, pieces = 0
   for product in 0..3 {
     if compared.any(other => grid[other][product].size() == 0) { continue }
-    made = grid.sum(row => row[product].size()) * common_multiple
-    faults += made / grid[line][product].size() * grid[line][product].bad
-    pieces += made
+    weight = grid.sum(row => row[product].size()) * common_multiple
+    faults += weight / grid[line][product].size() * grid[line][product].bad
+    pieces += weight
   }
 
   (faults, pieces)

@@ -13,7 +13,7 @@ pub proof fn never_favors_the_worse_line(pool: Pool, good: Text, bad: Text, mix:
 
   has_no_more_faults(pool, good, bad, mix)
   if mix.size > 0 {
-    per_piece = Ratio(1, pieces_in(mix))
+    per_piece = Ratio(1, output_of_mix(mix))
     ratios.times_keeps_order(faults_given(pool, bad, mix), faults_given(pool, good, mix), per_piece)
   }
 }
@@ -27,13 +27,13 @@ pub proof fn leaves_a_steady_line_alone(pool: Pool, line: Text, mix: [Portion], 
 }
 
 spec fn is_as_good_at_all(pool: Pool, good: Text, bad: Text, mix: [Portion]) -> Bool {
-  has_made_all(pool, good, mix) and has_made_all(pool, bad, mix) and every it in mix {
+  has_checked_all(pool, good, mix) and has_checked_all(pool, bad, mix) and every it in mix {
     own_rate(pool, good, it.product).is_at_most(own_rate(pool, bad, it.product))
   }
 }
 
 spec fn is_steady(pool: Pool, line: Text, mix: [Portion], rate: Ratio) -> Bool {
-  has_made_all(pool, line, mix)
+  has_checked_all(pool, line, mix)
     and every it in mix { own_rate(pool, line, it.product).equals(rate) }
 }
 
@@ -53,13 +53,13 @@ proof fn has_no_more_faults(pool: Pool, good: Text, bad: Text, mix: [Portion]) {
 
 proof fn has_steady_faults(pool: Pool, line: Text, mix: [Portion], rate: Ratio) {
   require is_steady(pool, line, mix, rate)
-  claim faults_given(pool, line, mix).equals(rate.times(Ratio(pieces_in(mix), 1)))
+  claim faults_given(pool, line, mix).equals(rate.times(Ratio(output_of_mix(mix), 1)))
 
   if mix.last() is some(last) {
     earlier = mix[..mix.size - 1]
     (faults, own) = (faults_given(pool, line, earlier), own_rate(pool, line, last.product))
     has_steady_faults(pool, line, earlier, rate)
-    adds_at_one_rate(faults, own, rate, pieces_in(earlier), last.output)
+    adds_at_one_rate(faults, own, rate, output_of_mix(earlier), last.output)
   }
 }
 

@@ -1,4 +1,4 @@
-// Which products nobody has checked on each line.
+// The list Still to check: which products nobody has checked on each line in a week.
 import server/backend { User }
 import ../share/calendar { Week }
 import ./catalog { Entry }
