@@ -11,8 +11,8 @@ import ../share/calendar { Week }
 import ./access
 import ./account
 import ./catalog { Kind }
-import ./comparison { Basis, WeekCount }
 import ./counts { Cell, Count, Measure, Pool }
+import ./periods { Basis, WeekCount }
 import ./pooling
 import ./roles { Role }
 import ./state { Report, State, Tally, TallyKey }
@@ -51,8 +51,8 @@ export query list(
   product_id: Text,
   line_id: Text?,
 ) -> Breakdown {
-  spec chosen = comparison.weeks_ending(through else weeks.current(now, zone), week_count)
-  spec shown = comparison.counted_weeks(basis, db, user, chosen)
+  spec chosen = periods.weeks_ending(through else weeks.current(now, zone), week_count)
+  spec shown = periods.counted_weeks(basis, db, user, chosen)
   claim succeeds
     == (catalog.listed(db, :product, product_id) is not none
       and if line_id is some(id) { catalog.listed(db, :line, id) is not none })
@@ -81,8 +81,8 @@ export query list(
     line: if line_id is some(id) { listed_name(db, :line, id) } else { none },
   }
 
-  covered = comparison.weeks_ending(through else weeks.current(now, zone), week_count)
-  counted = comparison.counted_weeks(basis, db, user, covered)
+  covered = periods.weeks_ending(through else weeks.current(now, zone), week_count)
+  counted = periods.counted_weeks(basis, db, user, covered)
   rows = rows_of(db, user, counted, subject)
   total = total_of(rows)
   prove every pool: Pool {

@@ -4,7 +4,7 @@ part comparison_rules
 import fields
 import extra/text_order
 import server/backend { Now, ServerZone, User }
-import ../share/calendar { Week, days_between, weeks_after }
+import ../share/calendar { Week }
 import ./access
 import ./catalog
 import ./counts { Cell, Count, Pool }
@@ -12,22 +12,11 @@ import ./explanations { Reversal }
 import ./fairness { Portion }
 import ./figures
 import ./fractions
+import ./periods { Basis, IncompleteWeek, Period, WeekCount }
 import ./pooling
 import ./ranking { LineRates }
 import ./state { State }
 import ./weeks
-
-pub type WeekCount = Int where 1 <= it <= 53, "Compare from 1 to 53 weeks."
-
-// `open_weeks` counts those in which a tally could now be added, amended or withdrawn.
-pub data Period { first: Week, last: Week, this_week: Week, open_weeks: Int }
-
-// Which kind of pieces a comparison goes by.
-pub type Basis = examined | made
-
-// A week that doesn't count by pieces made. `missing` has the line and the product of each figure
-// that it lacks.
-pub data IncompleteWeek { key week: Week, missing: List<Cell> }
 
 pub type LineStatus = compared | set_aside | unchecked
 pub data LineChoice { key id: Text, name: Text, status: LineStatus }
@@ -83,8 +72,8 @@ export query overview(
   set_aside: List<Text>,
   basis: Basis = :examined,
 ) -> Overview {
-  spec chosen = weeks_ending(through else weeks.current(now, zone), week_count)
-  spec pooled = pool_by(basis, db, user, counted_weeks(basis, db, user, chosen))
+  spec chosen = periods.weeks_ending(through else weeks.current(now, zone), week_count)
+  spec pooled = pool_by(basis, db, user, periods.counted_weeks(basis, db, user, chosen))
   claim succeeds and every week: Week { result.period.has(week) == chosen.has(week) }
 
   // If the period looks final, each week that has begun is closed, so its tallies can't change.
@@ -93,7 +82,9 @@ export query overview(
       every week in chosen { week > weeks.current(now, zone) or not db.is_open(week) }
     }
 
-  claim succeeds and result.basis == basis and are_left_out(result.incomplete, basis, db, chosen)
+  claim succeeds
+    and result.basis == basis
+    and periods.are_incomplete_weeks(result.incomplete, basis, db, chosen)
   claim succeeds and are_line_choices(result.choices, db, pooled, set_aside)
   claim succeeds and are_product_names(result.product_names(), db, pooled)
   claim succeeds and every row in result.products {
@@ -107,26 +98,19 @@ export query overview(
   claim succeeds and if pooled.outputs_are_examined() { result.goes_by_counts() }
 
   this_week = weeks.current(now, zone)
-  covered = weeks_ending(through else this_week, week_count)
-  counted = counted_weeks(basis, db, user, covered)
+  covered = periods.weeks_ending(through else this_week, week_count)
+  counted = periods.counted_weeks(basis, db, user, covered)
   pool = pool_by(basis, db, user, counted)
   overview_of(
-    period_of(db, covered, this_week),
+    periods.period_of(db, covered, this_week),
     basis,
-    covered.filter(week => not counted.has(week)).map(week => incomplete_week(db, user, week)),
+    covered
+      .filter(week => not counted.has(week))
+      .map(week => periods.incomplete_week(db, user, week)),
     pool,
     line_choices(db, pool, set_aside),
     product_ids(db, pool),
   )
-}
-
-pub fn counted_weeks(basis: Basis, db: State, user: User, covered: [Week]) -> List<Week> {
-  claim if covered.all_distinct(week => week) { result.all_distinct(week => week) }
-  claim every week: Week {
-    result.has(week) == (covered.has(week) and counts_by(basis, db, week))
-  }
-
-  covered.filter(week => basis is :examined or figures.missing(db, user, week).is_empty())
 }
 
 fn pool_by(basis: Basis, db: State, user: User, counted: [Week]) -> Pool {
@@ -141,16 +125,6 @@ fn pool_by(basis: Basis, db: State, user: User, counted: [Week]) -> Pool {
   var pool = pooling.pool_of_weeks(db, user, counted)
   if basis is :made { pooling.add_figures(edit pool, db, counted) }
   pool
-}
-
-fn incomplete_week(db: State, user: User, week: Week) -> IncompleteWeek {
-  claim result.week == week
-
-  missing = figures.missing(db, user, week).map(((line_id, product_id)) => {
-    (catalog.name_of(db, :line, line_id), catalog.name_of(db, :product, product_id))
-  })
-
-  IncompleteWeek { week, missing: missing.sorted() }
 }
 
 fn overview_of(
@@ -213,36 +187,6 @@ fn overview_of(
 
   prove sent.compared_lines() == lines and sent.product_names() == products
   sent
-}
-
-// The latest comes first.
-pub fn weeks_ending(last: Week, count: WeekCount) -> List<Week> {
-  claim result.all_distinct(week => week)
-  claim every at, week in result { days_between(week, last) == 7 * at }
-  claim every week: Week {
-    result.has(week) == (0 <= days_between(week, last) < 7 * count)
-  }
-
-  var covered = List<Week>()
-  for back in 0..count {
-    invariant covered.size == back
-      and every at, week in covered { days_between(week, last) == 7 * at }
-    invariant every week: Week {
-      covered.has(week) == (0 <= days_between(week, last) < 7 * back)
-    }
-
-    covered.push(weeks_after(last, -back) else break)
-  }
-
-  covered
-}
-
-fn period_of(db: State, covered: [Week], this_week: Week) -> Period {
-  // If the clock has been set back, a later week may have tallies, which can still be amended.
-  open_weeks = covered.count(
-    week => (week <= this_week or db.tallies.count_under(week) > 0) and not db.closings.has(week)
-  )
-  Period { first: covered[covered.size - 1], last: covered[0], this_week, open_weeks }
 }
 
 // A line with no tallies isn't compared, since it would leave the rest no product in common.

@@ -1,21 +1,6 @@
 // What has to be true of the overview that the server sends. Only claims use this file.
 part of comparison
 
-spec fn Period.has(self, week: Week) -> Bool {
-  days_between(@first, week) >= 0 and days_between(week, @last) >= 0
-}
-
-spec fn counts_by(basis: Basis, db: State, week: Week) -> Bool {
-  basis is :examined or figures.is_complete(db, week)
-}
-
-// Says that just the period's weeks that don't count are listed.
-spec fn are_left_out(listed: [IncompleteWeek], basis: Basis, db: State, period: [Week]) -> Bool {
-  every week: Week {
-    listed.any(it => it.week == week) == (period.has(week) and not counts_by(basis, db, week))
-  }
-}
-
 // Says that every line is offered, unless it's retired and has no tallies, and which are compared.
 spec fn are_line_choices(choices: [LineChoice], db: State, pool: Pool, set_aside: [Text]) -> Bool {
   (every it in choices {

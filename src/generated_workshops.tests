@@ -5,9 +5,10 @@ import server/backend
 import server/private_rows { Private }
 import ../share/calendar { last_week, this_week, week_before }
 import ./breakdown { Breakdown }
-import ./comparison { Basis, Overview }
+import ./comparison { Overview }
 import ./counts { Count }
 import ./figures
+import ./periods { Basis }
 import ./state { Amendment, Closing, Entry, Kind, Report, State, Tally }
 import ./still_to_check
 import ./tallies

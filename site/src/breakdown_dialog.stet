@@ -4,7 +4,7 @@ import extra/data_table { column }
 import widgets/dialog
 import ../../share/calendar { Week, week_name }
 import ../../src/breakdown { Row }
-import ../../src/comparison { Basis, Period, WeekCount }
+import ../../src/periods { Basis, Period, WeekCount }
 import ./wording { count_rate_text, count_text, dates_text }
 
 // `line_id` is none for the whole workshop.

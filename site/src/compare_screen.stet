@@ -3,7 +3,8 @@
 import icons { Icon }
 import router
 import ../../share/calendar { Week }
-import ../../src/comparison { Basis, LineChoice, Overview, Period, WeekCount }
+import ../../src/comparison { LineChoice, Overview }
+import ../../src/periods { Basis, Period, WeekCount }
 import ./breakdown_dialog { BreakdownDialog }
 import ./incomplete_weeks { IncompleteWeeks }
 import ./layout { Shell }

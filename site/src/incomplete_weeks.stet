@@ -1,6 +1,6 @@
 // The weeks that a comparison by pieces made leaves out, with the figures that each lacks.
 import ../../share/calendar { Week, week_name }
-import ../../src/comparison { IncompleteWeek }
+import ../../src/periods { IncompleteWeek }
 import ./figures_screen { figures_link }
 import ./wording { dates_text }
 

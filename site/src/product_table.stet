@@ -2,8 +2,9 @@
 import router
 import extra/data_table { column }
 import ../../share/sampling { few_pieces }
-import ../../src/comparison { Basis, LineChoice, LineOutput, ProductCounts }
+import ../../src/comparison { LineChoice, LineOutput, ProductCounts }
 import ../../src/counts { Count }
+import ../../src/periods { Basis }
 import ./wording { count_rate_text, count_text }
 
 pub view ProductTable(products: List<ProductCounts>, lines: List<LineChoice>, basis: Basis) {

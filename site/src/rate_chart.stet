@@ -2,9 +2,9 @@
 import icons { Icon }
 import locale
 import ../../share/sampling { few_pieces }
-import ../../src/comparison { Basis }
 import ../../src/ranking { LineRates, Placed }
 import ../../src/explanations { Reversal }
+import ../../src/periods { Basis }
 import ./wording { count_text, coverage_text, pieces_text, place_text, rate_text, share_text }
 
 const divisions = 5

@@ -1,6 +1,6 @@
 // A card for each pair of lines whose order reverses, which names the product to blame.
-import ../../src/comparison { Basis }
 import ../../src/explanations { Reversal, Side }
+import ../../src/periods { Basis }
 import ./wording { count_rate_text, coverage_text, pieces_text, rate_text, share_text }
 
 pub view ReversalCards(reversals: [Reversal], basis: Basis) {

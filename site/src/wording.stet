@@ -2,8 +2,8 @@
 import locale
 import messages { DateStyle }
 import ../../share/calendar { Week }
-import ../../src/comparison { Basis }
 import ../../src/counts { Count }
+import ../../src/periods { Basis }
 
 // Only a count with no faults at all is shown as zero.
 pub fn rate_text(rate: F64) -> Text {

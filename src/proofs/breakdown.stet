@@ -1,6 +1,8 @@
 // The list adds up tallies and the table adds up a pool, so these show that the two agree.
 part of breakdown
 
+import ../comparison
+
 // Whichever count is pressed in the table, the list that it opens has that count as its total.
 pub proof fn opens_to_its_count(
   user: User,
