@@ -1,5 +1,6 @@
 import server/scenarios { anonymous }
 import ../share/calendar { last_week, this_week, week_of }
+import ./counts { Count }
 import ./helpers/accounts { invited }
 import ./helpers/samples { busy_workshop }
 import ./helpers/workshop { add_tally, closing_call, open_workshop, retire }

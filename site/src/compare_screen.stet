@@ -3,7 +3,8 @@
 import icons { Icon }
 import router
 import ../../share/calendar { Week }
-import ../../src/comparison { LineChoice, Overview }
+import ../../src/comparison { Overview }
+import ../../src/line_choices { LineChoice }
 import ../../src/periods { Basis, Period, WeekCount }
 import ./breakdown_dialog { BreakdownDialog }
 import ./incomplete_weeks { IncompleteWeeks }

@@ -1,6 +1,7 @@
 // Which products the fair rates use, and which they leave out.
 import locale
-import ../../src/comparison { LeftOut, Overview }
+import ../../src/comparison { Overview }
+import ../../src/left_out { LeftOut }
 import ./wording { share_text }
 
 pub view MixLists(found: Overview) {

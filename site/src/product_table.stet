@@ -2,9 +2,10 @@
 import router
 import extra/data_table { column }
 import ../../share/sampling { few_pieces }
-import ../../src/comparison { LineChoice, LineOutput, ProductCounts }
 import ../../src/counts { Count }
+import ../../src/line_choices { LineChoice }
 import ../../src/periods { Basis }
+import ../../src/product_rows { LineOutput, ProductCounts }
 import ./wording { count_rate_text, count_text }
 
 pub view ProductTable(products: List<ProductCounts>, lines: List<LineChoice>, basis: Basis) {
