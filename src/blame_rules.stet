@@ -3,7 +3,7 @@ import ./counts { Count, Pool }
 import ./fairness { Standing }
 import ./ratios { Ratio }
 
-// What `reversals.Load` has to hold.
+// What `blame.Load` has to hold.
 pub spec data Work {
   product: Text,
   better_share: Ratio,

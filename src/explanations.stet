@@ -1,6 +1,7 @@
 // Gathers what the page says about each pair of lines whose order reverses.
 part proofs/explanations
 
+import ./blame
 import ./blame_rules { Work, went_badly }
 import ./counts { Count, Pool }
 import ./fairness { Comparison, Portion, Standing }
@@ -11,7 +12,7 @@ import ./reversals { reverses }
 // One line of a reversed pair. `share` and `count` are for the product that's to blame.
 pub data Side { line: Text, raw: F64, fair: F64, coverage: F64, share: F64, count: Count? }
 
-// `rate` is the product's on the better line, and `easier_rate` is as in `reversals.Cause`.
+// `rate` is the product's on the better line, and `easier_rate` is as in `blame.Cause`.
 // `covers_under_half` says that the mix covers under half of one line's output, or of both.
 pub data Reversal {
   better: Side,
@@ -138,7 +139,7 @@ fn explained(
   claim result.explains(pool, products, better, worse)
   claim result.lines() == (better.line, worse.line)
 
-  reversals.Cause { culprit, easier_rate } = reversals.cause(pool, products, better, worse)
+  blame.Cause { culprit, easier_rate } = blame.cause(pool, products, better, worse)
   spec blamed = culprit.value()
   better_side = side(better, culprit.better_share, pool.get(better.line, culprit.product))
   worse_side = side(worse, culprit.worse_share, pool.get(worse.line, culprit.product))

@@ -1,7 +1,7 @@
 // Why there's always a product to name: if a line made no product worse than the other did, the
 // harder products added the whole of the raw gap, or more. That's because all the products' costs
 // then cover the gap, and those of the products that aren't harder come to zero or less.
-part of reversals
+part of blame
 
 import ../blame_rules { excess, harder_among }
 import ../fairness { checked_output_of, own_faults }

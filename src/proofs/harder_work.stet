@@ -1,5 +1,5 @@
 // Why costs can be added and compared with the easier rate's denominator left until last.
-part of reversals
+part of blame
 
 import ../blame_rules { harder_among }
 import ../ratios { Ratio, at_most_carries, same_when_scaled }
