@@ -1,8 +1,7 @@
 // Finds the product that's to blame for a reversal.
-part proofs/blame
 part proofs/harder_work
 
-import ./blame_rules { Work, all_work, rate_instead, went_badly }
+import ./blame_rules { Work, all_work, went_badly }
 import ./counts { Pool }
 import ./fairness { Standing }
 import ./fractions { Fraction, Score }
@@ -58,7 +57,7 @@ pub fn cause(pool: Pool, products: [Text], better: Standing, worse: Standing) ->
     return found
   }
 
-  proof harder_work_or_shortfall(pool, products, better, worse)
+  proof blame_rules.harder_work_or_shortfall(pool, products, better, worse)
   culprit = worst_made(loads) else panic("some product was made worse")
   Cause { culprit, easier_rate: none }
 }
@@ -124,18 +123,17 @@ fn harder_work(loads: [Load], better: Standing, worse: Standing) -> Cause? {
   claim if result is some(found) {
     all.has(found.culprit.value())
       and found.culprit.value().is_costliest_harder_work(all)
-      and found.easier_rate?.value() == rate_instead(all)
+      and found.easier_rate?.value() == blame_rules.easier_rate_of(all)
   }
 
-  easier_rate = try displaced_rate(loads)
-  spec instead = easier_rate.value()
+  easier_rate = try easier_rate_of(loads)
   harder = loads.filter(
     load => load.worse_share.is_below(load.better_share) and easier_rate.is_below(load.rate)
   )
-  proof keeps_the_harder(loads, instead)
-  prove values_of(harder) == blame_rules.harder_among(all, instead)
+  proof keeps_the_harder(loads, easier_rate.value())
+  prove values_of(harder) == blame_rules.harder_among(all, easier_rate.value())
   (total, half) = (total_cost(harder, easier_rate), half_gap(better, worse))
-  spec exact = blame_rules.total_cost(values_of(harder), instead)
+  spec exact = blame_rules.total_cost(values_of(harder), easier_rate.value())
   prove total.value().is_below(half.value()) == exact.is_below(half.value()) by {
     ratios.order_is_transitive(total.value(), exact, half.value())
     ratios.order_is_transitive(exact, total.value(), half.value())
@@ -146,14 +144,20 @@ fn harder_work(loads: [Load], better: Standing, worse: Standing) -> Cause? {
 
   costs = harder.map(load => scaled_cost(load, easier_rate))
   prove every at, load in harder {
-    is_scaled_cost(costs[at].value(), load.value(), instead) and costs[at].sign() > 0
+    is_scaled_cost(costs[at].value(), load.value(), easier_rate.value()) and costs[at].sign() > 0
   }
 
   prove every i, a in harder, j, b in harder {
     costs[i].value().is_below(costs[j].value())
-      == a.value().cost(instead).is_below(b.value().cost(instead))
+      == a.value().cost(easier_rate.value()).is_below(b.value().cost(easier_rate.value()))
   } by {
-    scaled_costs_keep_order(costs[i].value(), costs[j].value(), a.value(), b.value(), instead)
+    scaled_costs_keep_order(
+      costs[i].value(),
+      costs[j].value(),
+      a.value(),
+      b.value(),
+      easier_rate.value(),
+    )
   }
 
   Cause { culprit: harder[try fractions.find_greatest(costs)], easier_rate }
@@ -162,24 +166,23 @@ fn harder_work(loads: [Load], better: Standing, worse: Standing) -> Cause? {
 // The easier rate has digits from every product, so it's only multiplied in once, at the end.
 fn total_cost(loads: [Load], easier_rate: Fraction) -> Fraction {
   spec all = values_of(loads)
-  spec instead = easier_rate.value()
-  claim result.value().equals(blame_rules.total_cost(all, instead))
+  claim result.value().equals(blame_rules.total_cost(all, easier_rate.value()))
 
   var share = Fraction(0, 1), faults = Fraction(0, 1)
   for at, load in loads {
-    spec so_far = blame_rules.total_cost(all[..at], instead)
+    spec so_far = blame_rules.total_cost(all[..at], easier_rate.value())
 
-    invariant faults.value().minus(share.value().times(instead)).equals(so_far)
+    invariant faults.value().minus(share.value().times(easier_rate.value())).equals(so_far)
 
     extra = load.better_share.minus(load.worse_share)
     prove all[..at + 1].last() == load.value()
-    proof adds_a_cost(
+    proof blame_rules.adds_a_cost(
       so_far,
       share.value(),
       faults.value(),
       extra.value(),
       load.rate.value(),
-      instead,
+      easier_rate.value(),
     )
     share = share.plus(extra)
     faults = faults.plus(extra.times(load.rate))
@@ -201,8 +204,8 @@ fn scaled_cost(load: Load, easier_rate: Fraction) -> Score {
 }
 
 // The fault rate of the work that the worse line had more of, or none if their mixes are the same.
-fn displaced_rate(loads: [Load]) -> Fraction? {
-  claim result?.value() == rate_instead(values_of(loads))
+fn easier_rate_of(loads: [Load]) -> Fraction? {
+  claim result?.value() == blame_rules.easier_rate_of(values_of(loads))
 
   var share = Fraction(0, 1), faults = Fraction(0, 1)
   for at, load in loads {

@@ -164,8 +164,8 @@ fn costs_and_gap(ours: [Pieces], theirs: [Pieces]) -> (List<Int>, Int) {
     if sample.size() == 0 { 0 } else { common_multiple / sample.size() * sample.bad }
   })
 
-  instead = [0, 1, 2].filter(it => extra[it] < 0)
-  (share, faults) = (instead.sum(it => -extra[it]), instead.sum(it => -extra[it] * rates[it]))
+  easier = [0, 1, 2].filter(it => extra[it] < 0)
+  (share, faults) = (easier.sum(it => -extra[it]), easier.sum(it => -extra[it] * rates[it]))
   costs = [0, 1, 2].map(it => max(extra[it], 0) * max(rates[it] * share - faults, 0))
   gap = ours.sum(it => it.bad) * their_size - theirs.sum(it => it.bad) * our_size
   (costs, gap * common_multiple * max(share, 1))

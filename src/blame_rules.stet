@@ -1,4 +1,6 @@
 // Which product is to blame for a reversal, as NOTES.md gives the rule. Only claims use this file.
+part proofs/blame
+
 import ./counts { Count, Pool }
 import ./fairness { Standing }
 import ./ratios { Ratio }
@@ -77,40 +79,40 @@ pub spec fn excess(all: [Work]) -> (Ratio, Ratio) {
 }
 
 // The fault rate of what the worse line had instead, or none if it had more of nothing.
-pub spec fn rate_instead(all: [Work]) -> Ratio? {
+pub spec fn easier_rate_of(all: [Work]) -> Ratio? {
   (share, faults) = excess(all)
   if share.top > 0 { faults.over(share) } else { none }
 }
 
 // The better line had more of it, and it fails more often than what the other had instead.
-pub spec fn Work.is_harder_than(self, instead: Ratio) -> Bool {
-  @worse_share.is_below(@better_share) and instead.is_below(@rate)
+pub spec fn Work.is_harder_than(self, easier_rate: Ratio) -> Bool {
+  @worse_share.is_below(@better_share) and easier_rate.is_below(@rate)
 }
 
 // What having more of it added to the better line's raw rate.
-pub spec fn Work.cost(self, instead: Ratio) -> Ratio {
-  @better_share.minus(@worse_share).times(@rate.minus(instead))
+pub spec fn Work.cost(self, easier_rate: Ratio) -> Ratio {
+  @better_share.minus(@worse_share).times(@rate.minus(easier_rate))
 }
 
 pub spec fn Work.is_costliest_harder_work(self, all: [Work]) -> Bool {
-  rate_instead(all) is some(instead) and @is_harder_than(instead) and every other in all {
-    if other.is_harder_than(instead) { other.cost(instead).is_at_most(@cost(instead)) }
+  easier_rate_of(all) is some(easier_rate) and @is_harder_than(easier_rate) and every other in all {
+    if other.is_harder_than(easier_rate) { other.cost(easier_rate).is_at_most(@cost(easier_rate)) }
   }
 }
 
-pub spec fn harder_among(all: [Work], instead: Ratio) -> [Work] {
-  all.filter(work => work.is_harder_than(instead))
+pub spec fn harder_among(all: [Work], easier_rate: Ratio) -> [Work] {
+  all.filter(work => work.is_harder_than(easier_rate))
 }
 
-pub spec fn total_cost(works: [Work], instead: Ratio) -> Ratio {
+pub spec fn total_cost(works: [Work], easier_rate: Ratio) -> Ratio {
   last = works.last() else return Ratio(0, 1)
-  total_cost(works[..works.size - 1], instead).plus(last.cost(instead))
+  total_cost(works[..works.size - 1], easier_rate).plus(last.cost(easier_rate))
 }
 
 // The harder products together added at least half of the raw gap.
 pub spec fn harder_work_added_half(all: [Work], better: Standing, worse: Standing) -> Bool {
-  rate_instead(all) is some(instead)
-    and half_gap(better, worse).is_at_most(total_cost(harder_among(all, instead), instead))
+  easier_rate_of(all) is some(easier_rate)
+    and half_gap(better, worse).is_at_most(total_cost(harder_among(all, easier_rate), easier_rate))
 }
 
 // The whole rule. There's an easier rate only if harder work is the reason.
@@ -122,7 +124,7 @@ pub spec fn Work.is_to_blame(
   worse: Standing,
 ) -> Bool {
   if not is_own_doing(all, better, worse) and harder_work_added_half(all, better, worse) {
-    @is_costliest_harder_work(all) and easier_rate == rate_instead(all)
+    @is_costliest_harder_work(all) and easier_rate == easier_rate_of(all)
   } else {
     @has_greatest_shortfall(all) and easier_rate is none
   }

@@ -81,13 +81,14 @@ spec fn Reversal.blames(
   better: Standing,
   worse: Standing,
 ) -> Bool {
-  easier_rate = @easier_rate
-    else return culprit.is_to_blame(none, all, better, worse)
-      and went_badly(@better.count, @worse.count, none)
-  blame_rules.rate_instead(all) is some(instead)
-    and is_rounded_from(easier_rate, instead)
-    and culprit.is_to_blame(instead, all, better, worse)
-    and went_badly(@better.count, @worse.count, instead)
+  if @easier_rate is some(rounded) {
+    blame_rules.easier_rate_of(all) is some(easier_rate)
+      and is_rounded_from(rounded, easier_rate)
+      and culprit.is_to_blame(easier_rate, all, better, worse)
+      and went_badly(@better.count, @worse.count, easier_rate)
+  } else {
+    culprit.is_to_blame(none, all, better, worse) and went_badly(@better.count, @worse.count, none)
+  }
 }
 
 spec fn Side.shows(self, standing: Standing, share: Ratio, count: Count?) -> Bool {
