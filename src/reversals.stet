@@ -1,6 +1,9 @@
 // Finds the pairs of lines whose order reverses.
 import ./fairness { Standing }
 
+// The lines of a reversed pair. The better one has the lower fair rate, and the higher raw rate.
+pub type PairedLine = better | worse
+
 // Returns the positions of each pair, with the line that's really better first.
 pub fn reversed_pairs(standings: [Standing]) -> List<(Int, Int)> {
   claim every i: Int, j: Int { result.has((i, j)) == is_reversed_at(standings, i, j) }

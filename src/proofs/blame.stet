@@ -37,8 +37,7 @@ pub proof fn harder_work_or_shortfall(
     )
     at_most_carries(gap, surplus_gap(pool, products, better, worse, easier_rate), cost)
     only_harder_work_costs(all, easier_rate)
-    prove excess_cost(all, easier_rate).top == 0
-    prove cost.is_at_most(harder_cost)
+    zero_adds_nothing(cost, excess_cost(all, easier_rate), harder_cost)
     at_most_carries(gap, cost, harder_cost)
     prove gap.top > 0 and harder_cost.top > 0
     if easier_rate_of(all) is none {
@@ -47,6 +46,14 @@ pub proof fn harder_work_or_shortfall(
       at_most_carries(half_gap(better, worse), gap, harder_cost)
     }
   }
+}
+
+proof fn zero_adds_nothing(a: Ratio, zero: Ratio, b: Ratio) {
+  require zero.top == 0, a.plus(zero).is_at_most(b)
+  claim a.is_at_most(b)
+
+  same_when_scaled(a, zero.bottom, a.plus(zero), 1)
+  at_most_carries(a, a.plus(zero), b)
 }
 
 // ## All the products' costs cover the gap
@@ -265,7 +272,7 @@ proof fn lower_rate_adds_less(share: Ratio, low: Ratio, high: Ratio, easier_rate
 
 // The work that the other line had more of fails at the easier rate, so this is then zero.
 spec fn excess_cost(all: [Work], easier_rate: Ratio) -> Ratio {
-  (share, faults) = excess(all)
+  (share, faults) = excess(all, :worse)
   faults.minus(share.times(easier_rate))
 }
 
@@ -292,9 +299,9 @@ proof fn only_harder_work_costs(all: [Work], easier_rate: Ratio) {
     } else {
       prove harder_among(all, easier_rate) == harder_among(earlier, easier_rate)
       if last.better_share.is_below(last.worse_share) {
-        (share, faults) = excess(earlier)
+        (share, faults) = excess(earlier, :worse)
         extra = last.worse_share.minus(last.better_share)
-        prove excess(all) == (share.plus(extra), faults.plus(extra.times(last.rate)))
+        prove excess(all, :worse) == (share.plus(extra), faults.plus(extra.times(last.rate)))
         prove own == Ratio(-extra.top, extra.bottom).times(last.rate.minus(easier_rate))
         adds_a_cost(offset, share, faults, extra, last.rate, easier_rate)
         prove offset.minus(own) == offset.plus(extra.times(last.rate.minus(easier_rate)))

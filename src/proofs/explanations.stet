@@ -33,4 +33,8 @@ proof fn is_explained_by(
     sent.shows(culprit, pool, better, worse)
 
   claim sent.explains(pool, products, better, worse)
+
+  at = all.find(culprit) else never
+  prove identical(all[at], culprit)
+  prove sent.blames(all[at], all, better, worse) and sent.shows(all[at], pool, better, worse)
 }
