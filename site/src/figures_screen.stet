@@ -8,9 +8,7 @@ import ../../src/weeks
 import ./figure_form { FigureDialog }
 import ./layout { Shell }
 import ./table_toolbar { TableToolbar, searched_table }
-import ./week_stepper { WeekStepper }
-import ./weeks_screen { CloseButton, closing_text }
-import ./wording { dates_text }
+import ./week_header { WeekHeader }
 
 view FiguresScreen(edit week: Week? = none) at "/made" in Shell {
   live sheet = await Server.figures.sheet(@week)
@@ -20,22 +18,15 @@ view FiguresScreen(edit week: Week? = none) at "/made" in Shell {
   var entering: (Week, Entry)? = none
 
   <title>"Pieces made"</title>
-  <header>
-    <hgroup>
-      <h1>"Pieces made in {week_name(@sheet.week)}"</h1>
-      <p>{dates_text(@sheet.week, @sheet.week)}</p>
-    </hgroup>
-    if @summary.may_close { <CloseButton key={@sheet.week} summary={@summary}/> }
-    <WeekStepper week={@sheet.week} this_week={@sheet.this_week} on.step={@week = value}/>
-  </header>
-
-  if @summary.closing is some(closing) {
-    <p class="alert">
-      <Icon name={icons.lock}/>"{closing_text(closing)}. This week's figures are final."
-    </p>
-  } else if @sheet.week > @sheet.this_week {
-    <p class="empty">"This week hasn't begun yet."</p>
-  } else if not @sheet.open_lines.is_empty() {
+  <WeekHeader
+    title="Pieces made in {week_name(@sheet.week)}"
+    contents="figures"
+    week={@sheet.week}
+    this_week={@sheet.this_week}
+    summary={@summary}
+    on.step={@week = value}
+  />
+  if @summary.closing is none and not @sheet.open_lines.is_empty() {
     <section id="open-lines">
       <h2>"Enter a line's figures"</h2>
       <div class="row">
@@ -55,11 +46,6 @@ view FiguresScreen(edit week: Week? = none) at "/made" in Shell {
   if @entering is some((entered_week, line)) {
     <FigureDialog week={entered_week} line={line} on.close={@entering = none}/>
   }
-}
-
-// A link to the current week doesn't name it, so that the screen goes on following the calendar.
-pub fn figures_link(week: Week, this_week: Week) -> Href {
-  if week == this_week { "/made" } else { "/made?week={week}" }
 }
 
 view FigureTable(rows: List<Row>) {

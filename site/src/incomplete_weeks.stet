@@ -1,7 +1,7 @@
 // The weeks that a comparison by pieces made leaves out, with the figures that each lacks.
 import ../../share/calendar { Week, week_name }
 import ../../src/periods { IncompleteWeek }
-import ./figures_screen { figures_link }
+import ./week_links { week_link }
 import ./wording { dates_text }
 
 pub view IncompleteWeeks(weeks: [IncompleteWeek], this_week: Week) {
@@ -15,7 +15,7 @@ pub view IncompleteWeeks(weeks: [IncompleteWeek], this_week: Week) {
         <li>
           <div>
             <span>
-              <a href={figures_link(it.week, this_week)}>{week_name(it.week)}</a>
+              <a href={week_link(:made, it.week, this_week)}>{week_name(it.week)}</a>
               " ({dates_text(it.week, it.week)}): {it.missing.size.with_noun("figure", "figures")} missing"
             </span>
             <small>{it.missing.map(((line, product)) => "{line}'s {product}").join(", ")}</small>

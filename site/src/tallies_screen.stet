@@ -1,5 +1,4 @@
 // One week's tallies, and the form for reporting another.
-import icons { Icon }
 import storage
 import ../../share/calendar { Week, week_name }
 import ../../src/account
@@ -9,9 +8,7 @@ import ../../src/weeks
 import ./layout { Shell }
 import ./tally_forms { AmendDialog, NewTallyForm }
 import ./tally_table { TallyTable }
-import ./week_stepper { WeekStepper }
-import ./weeks_screen { CloseButton, closing_text }
-import ./wording { dates_text }
+import ./week_header { WeekHeader }
 
 view TalliesScreen(edit week: Week? = none) at "/tallies" in Shell {
   live sheet = await Server.tallies.sheet(@week)
@@ -30,24 +27,14 @@ view TalliesScreen(edit week: Week? = none) at "/tallies" in Shell {
   live is_open = @summary.closing is none and @sheet.week <= @sheet.this_week
 
   <title>"Tallies"</title>
-  <header>
-    <hgroup>
-      <h1>"{week_name(@sheet.week)} tallies"</h1>
-      <p>{dates_text(@sheet.week, @sheet.week)}</p>
-    </hgroup>
-    if @summary.may_close {
-      <CloseButton key={@sheet.week} summary={@summary}/>
-    }
-    <WeekStepper week={@sheet.week} this_week={@sheet.this_week} on.step={@week = value}/>
-  </header>
-
-  if @summary.closing is some(closing) {
-    <p class="alert">
-      <Icon name={icons.lock}/>"{closing_text(closing)}. This week's tallies are final."
-    </p>
-  } else if @sheet.week > @sheet.this_week {
-    <p class="empty">"This week hasn't begun yet."</p>
-  }
+  <WeekHeader
+    title="{week_name(@sheet.week)} tallies"
+    contents="tallies"
+    week={@sheet.week}
+    this_week={@sheet.this_week}
+    summary={@summary}
+    on.step={@week = value}
+  />
   if @is_open or @form_week != @sheet.week {
     <div class="columns">
       <NewTallyForm

@@ -1,13 +1,10 @@
 // Every week's totals, and whether it's closed.
-import calls
-import icons { Icon }
-import locale
 import extra/data_table { column }
-import widgets/dialog
 import ../../share/calendar { week_name }
-import ../../src/weeks { Closing, Summary, Totals }
-import ./figures_screen { figures_link }
+import ../../src/weeks { Summary, Totals }
+import ./closing { CloseButton, closing_text }
 import ./layout { Shell }
+import ./week_links { week_link }
 import ./wording { count_rate_text, dates_text }
 
 view WeeksScreen() at "/weeks" in Shell {
@@ -40,12 +37,9 @@ view WeeksScreen() at "/weeks" in Shell {
 
 view WeekCell(summary: Summary, field: Str) {
   Totals { week, tallies, count, figures, .. } = summary.totals
-
-  // A link to the current week doesn't name it, so that its screen goes on following the calendar.
-  is_current = week == summary.this_week
-  tallies_link: Href = if is_current { "/tallies" } else { "/tallies?week={week}" }
-  made_link = figures_link(week, summary.this_week)
-  compare_link: Href = if is_current { "/?weeks=1" } else { "/?through={week}&weeks=1" }
+  tallies_link = week_link(:tallies, week, summary.this_week)
+  made_link = week_link(:made, week, summary.this_week)
+  compare_link = week_link(:compare, week, summary.this_week)
 
   match field {
     "totals.week" => <a href={tallies_link}>{week_name(week)}</a>
@@ -72,41 +66,4 @@ view WeekCell(summary: Summary, field: Str) {
     }
     else => if summary.may_close { <CloseButton summary={summary} class="small"/> }
   }
-}
-
-pub fn closing_text(closing: Closing) -> Text {
-  "Closed by {closing.lead} on {locale.moment_date(closing.at, :month_and_day)}"
-}
-
-pub view CloseButton(summary: Summary, ...button) {
-  live decision = calls.deciding_on(summary.totals)
-  live name = week_name(summary.totals.week)
-
-  <button
-    on.click={
-      if await dialog.confirm(
-        "Close {@name}?",
-        detail: closing_warning(summary),
-        accept: "Close it for good",
-        is_destructive: true,
-      ) {
-        await Server.weeks.close(@decision.seen)
-      }
-    }
-    ...
-  >
-    <Icon name={icons.lock}/>"Close {@name}"
-  </button>
-}
-
-fn closing_warning(summary: Summary) -> Text {
-  Totals { week, tallies, figures, .. } = summary.totals
-  opening = if week < summary.this_week { "" } else { "This week isn't over yet. " }
-  lack = if figures.missing == 0 {
-    ""
-  } else {
-    " {figures.missing.with_noun("figure is", "figures are")} missing, so it will never count by pieces made."
-  }
-
-  "{opening}It has {tallies.with_noun("tally", "tallies")}. Nobody will be able to add, amend or withdraw one for {dates_text(week, week)}, or change its figures, and a week can't be reopened.{lack}"
 }
