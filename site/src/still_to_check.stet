@@ -1,8 +1,13 @@
 // What nobody has checked yet in a week. Each gap keeps a product out of that week's fair rates.
+import ../../share/calendar { Week }
 import ../../src/catalog { Entry }
-import ../../src/still_to_check { Gap }
+import ../../src/still_to_check
 
-pub view StillToCheck(gaps: [Gap], on.pick: (Entry, Entry)) {
+pub view StillToCheck(week: Week, on.pick: (Entry, Entry)) {
+  live latest = Server.still_to_check.gaps(week)
+
+  gaps = @latest else return
+
   <section id="gaps">
     <h2>"Still to check"</h2>
     <p class="muted">

@@ -1,13 +1,14 @@
 // One week's tallies, and the form for reporting another.
-import storage
 import ../../share/calendar { Week, week_name }
 import ../../src/account
 import ../../src/catalog
 import ../../src/tallies { Tally }
 import ../../src/weeks
 import ./layout { Shell }
+import ./still_to_check { StillToCheck }
 import ./tally_forms { AmendDialog, NewTallyForm }
 import ./tally_table { TallyTable }
+import ./tally_week { tally_week }
 import ./week_header { WeekHeader }
 
 view TalliesScreen(edit week: Week? = none) at "/tallies" in Shell {
@@ -16,14 +17,7 @@ view TalliesScreen(edit week: Week? = none) at "/tallies" in Shell {
   live listed = await Server.catalog.list()
   live is_lead = await Server.account.is_lead()
   var amending: Tally? = none
-
-  // The week that was current when the tally in the form was begun. The form stays on that when the
-  // screen moves on, so that what's typed on Sunday night isn't lost, or saved in the next week.
-  // The page brings typing back after a reload, so the tab keeps its week too.
-  live kept = storage.slot<Week?>("begun-week", none, area: :session, shows_notice: false)
-  var begun = @kept.value
-  live is_current = @sheet.week == @sheet.this_week
-  live form_week = if @is_current { @begun else @sheet.week } else { @sheet.week }
+  live form_week = tally_week(@sheet.week, @sheet.this_week)
   live is_open = @summary.closing is none and @sheet.week <= @sheet.this_week
 
   <title>"Tallies"</title>
@@ -35,18 +29,13 @@ view TalliesScreen(edit week: Week? = none) at "/tallies" in Shell {
     summary={@summary}
     on.step={@week = value}
   />
-  if @is_open or @form_week != @sheet.week {
+  if @is_open or @form_week.is_held_over {
     <div class="columns">
-      <NewTallyForm
-        key={@form_week}
-        week={@form_week}
-        screen_week={@sheet.week}
-        listed={@listed}
-        on.typing={
-          @begun = if value and @is_current { @form_week } else { none }
-          @kept.set(@begun)
+      <NewTallyForm key={@form_week.week} form_week={@form_week} listed={@listed}>
+        view beside(picker) {
+          <StillToCheck week={@sheet.week} on.pick={picker.pick(value.0, value.1)}/>
         }
-      />
+      </NewTallyForm>
     </div>
   }
 

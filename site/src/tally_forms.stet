@@ -4,33 +4,14 @@ import widgets/dialog
 import widgets/toasts
 import ../../share/calendar { Week, week_name }
 import ../../src/catalog { Catalog, Entry }
-import ../../src/still_to_check as coverage
 import ../../src/tallies { Report, Tally }
-import ../../src/weeks
 import ./layout { Field }
-import ./still_to_check { StillToCheck }
+import ./tally_week { HeldOverNotice, HoldWhileTyped, tally_week }
 
-// The tally goes in `week`, which is the screen's unless that has turned since it was begun.
-// `on.typing` is told whether the form has a count or a note.
-pub view NewTallyForm(week: Week, screen_week: Week, listed: Catalog, on.typing: Bool) {
+// `beside` is drawn next to the form, and can fill in its line and product.
+pub view NewTallyForm(form_week: tally_week, listed: Catalog, beside: view(entry_picker)) {
   var draft = Draft<Report>.blank()
-  live gaps = Server.coverage.gaps(screen_week)
-  live is_typed = [@draft.examined.text(), @draft.faulty.text(), @draft.note.text()].any(
-    text => not text.is_blank()
-  )
-  var has_just_appeared = true
-
-  task tell_of_typing {
-    restart on @is_typed
-
-    // After a reload or Back, the form is empty for a moment, until the page puts the typing back.
-    if @has_just_appeared {
-      @has_just_appeared = false
-      await sleep(1s)
-    }
-
-    on.typing(@is_typed)
-  }
+  live picker = entry_picker(on.pick: begin_with(value.0, value.1))
 
   fn begin_with(line: Entry, product: Entry) {
     @draft.line_id.set(line.id)
@@ -38,6 +19,7 @@ pub view NewTallyForm(week: Week, screen_week: Week, listed: Catalog, on.typing:
     Window.focus("new-examined")
   }
 
+  <HoldWhileTyped form_week={form_week} draft={@draft}/>
   if listed.lines.all(line => line.is_retired)
       or listed.products.all(product => product.is_retired) {
     <p class="empty">
@@ -47,6 +29,7 @@ pub view NewTallyForm(week: Week, screen_week: Week, listed: Catalog, on.typing:
       </span>
     </p>
   } else {
+    week = form_week.week
     <form
       class="card"
       edits={edit @draft}
@@ -58,7 +41,7 @@ pub view NewTallyForm(week: Week, screen_week: Week, listed: Catalog, on.typing:
       }
     >
       <h2>"Report a tally for {week_name(week)}"</h2>
-      if week != screen_week { <HeldOverNotice week={week}/> }
+      if form_week.is_held_over { <HeldOverNotice week={week}/> }
       <ReportFields report={edit @draft} listed={listed} examined_id="new-examined"/>
       <div class="row">
         <button class="primary">"Add tally"</button>
@@ -67,24 +50,13 @@ pub view NewTallyForm(week: Week, screen_week: Week, listed: Catalog, on.typing:
         </small>
       </div>
     </form>
-    if @gaps is some(gaps) {
-      <StillToCheck gaps={gaps} on.pick={begin_with(value.0, value.1)}/>
-    }
+    beside(@picker)
   }
 }
 
-// The next shift may find this form, under the new week's heading.
-view HeldOverNotice(week: Week) {
-  live summary = Server.weeks.summary(week)
-
-  <p class="alert warning" role="status">
-    if @summary?.closing is none {
-      "This tally was begun in {week_name(week)}, and goes in that week. "
-    } else {
-      "{week_name(week)} is closed, so this tally can't be added. "
-    }
-    "To report for the new week, empty its counts and note."
-  </p>
+// A form's draft has to be a var of its own view, so other views fill it in through this.
+pub helper entry_picker(on.pick: (Entry, Entry)) {
+  pub fn pick(line: Entry, product: Entry) { on.pick((line, product)) }
 }
 
 // This follows the tally in its own week, which the screen leaves at midnight on Sunday.
