@@ -5,7 +5,8 @@ import widgets/dialog
 import ../../share/calendar { Week, week_name }
 import ../../src/breakdown { Row }
 import ../../src/periods { Basis, Period, WeekCount }
-import ./wording { count_rate_text, count_text, dates_text }
+import ./layout { is_long_table }
+import ./wording { amended_text, count_rate_text, count_text, dates_text }
 
 // `line_id` is none for the whole workshop.
 pub view BreakdownDialog(
@@ -77,7 +78,7 @@ view RowTable(rows: List<Row>) {
       }
     }
   </data_table.Table>
-  if rows.size > 10 {
+  if is_long_table(rows.size) {
     <data_table.Footer table={@table} label="Pages of tallies"/>
   }
 }
@@ -90,7 +91,7 @@ view DetailCell(row: Row, field: Str) {
       else => <div class="note">
         "{details.note}"
         if details.first_reported_as is some(original) {
-          " " <small class="muted amended">"Amended from {original}"</small>
+          " " <small class="muted amended">{amended_text(original)}</small>
         }
       </div>
     }

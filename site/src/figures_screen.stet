@@ -6,9 +6,10 @@ import ../../src/catalog { Entry }
 import ../../src/figures { Row }
 import ../../src/weeks
 import ./figure_form { FigureDialog }
-import ./layout { Shell }
+import ./layout { Shell, is_long_table }
 import ./table_toolbar { TableToolbar, searched_table }
 import ./week_header { WeekHeader }
+import ./wording { complete_weeks_text }
 
 view FiguresScreen(edit week: Week? = none) at "/made" in Shell {
   live sheet = await Server.figures.sheet(@week)
@@ -59,10 +60,8 @@ view FigureTable(rows: List<Row>) {
 
   <section>
     <h2>"Figures"</h2>
-    <p class="muted">
-      "A week only counts by pieces made if every tally in it has a figure for its line and product."
-    </p>
-    <TableToolbar table={@searched.table} is_needed={rows.size > 10}/>
+    <p class="muted">{complete_weeks_text}</p>
+    <TableToolbar table={@searched.table} is_needed={is_long_table(rows.size)}/>
     <data_table.Table
       table={@searched.table}
       label="Figures"
@@ -78,7 +77,7 @@ view FigureTable(rows: List<Row>) {
         }
       }
     </data_table.Table>
-    if rows.size > 10 { <data_table.Footer table={@searched.table}/> }
+    if is_long_table(rows.size) { <data_table.Footer table={@searched.table}/> }
   </section>
 }
 

@@ -2,14 +2,12 @@
 import ../../share/calendar { Week, week_name }
 import ../../src/periods { IncompleteWeek }
 import ./week_links { week_link }
-import ./wording { dates_text }
+import ./wording { complete_weeks_text, dates_text }
 
 pub view IncompleteWeeks(weeks: [IncompleteWeek], this_week: Week) {
   <section id="incomplete">
     <h2>"{weeks.size.with_noun("week is", "weeks are")} left out"</h2>
-    <p class="muted">
-      "A week only counts by pieces made if every tally in it has a figure for its line and product."
-    </p>
+    <p class="muted">{complete_weeks_text}</p>
     <ul class="list">
       for it in weeks {
         <li>

@@ -10,6 +10,11 @@ import ./sign_in { SignInAgain }
 // On a tablet a table's rows aren't cards yet, so it has to do without its lesser columns.
 pub var is_tablet = Window.matches_media("(min-width: 641px) and (max-width: 1023px)")
 
+// A table this short fits on the smallest page, and can be read without a search.
+const short_table_rows = 10
+
+pub fn is_long_table(row_count: Int) -> Bool { row_count > short_table_rows }
+
 // Goes around every screen.
 pub view Layout(children: view()) {
   <title>"Fair Defect Tallies"</title>

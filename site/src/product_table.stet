@@ -6,6 +6,7 @@ import ../../src/counts { Count }
 import ../../src/line_choices { LineChoice }
 import ../../src/periods { Basis }
 import ../../src/product_rows { LineOutput, ProductCounts }
+import ./layout { is_long_table }
 import ./wording { count_rate_text, count_text }
 
 pub view ProductTable(products: List<ProductCounts>, lines: List<LineChoice>, basis: Basis) {
@@ -47,7 +48,7 @@ pub view ProductTable(products: List<ProductCounts>, lines: List<LineChoice>, ba
         }
       }
     </data_table.Table>
-    if products.size > 10 { <data_table.Footer table={@table}/> }
+    if is_long_table(products.size) { <data_table.Footer table={@table}/> }
   </section>
 }
 

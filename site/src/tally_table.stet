@@ -4,9 +4,9 @@ import locale
 import extra/data_table { column }
 import widgets/dialog
 import ../../src/tallies { ListedTally, Tally }
-import ./layout
+import ./layout { is_long_table }
 import ./table_toolbar { TableToolbar, searched_table }
-import ./wording { rate_text }
+import ./wording { amended_text, rate_text }
 
 pub view TallyTable(tallies: List<ListedTally>, shows_checkers: Bool, on.amend: Tally) {
   live columns = [
@@ -29,7 +29,9 @@ pub view TallyTable(tallies: List<ListedTally>, shows_checkers: Bool, on.amend: 
       match field {
         "tally.report.note" => {
           "{row.tally.report.note}"
-          if amended_text(row) is some(text) { <small class="muted amended">{text}</small> }
+          if row.first_reported_as is some(original) {
+            <small class="muted amended">{amended_text(original)}</small>
+          }
         }
         "actions" => if row.may_change {
           <TallyButtons row={row} on.amend={on.amend(row.tally)}/>
@@ -45,7 +47,7 @@ pub view TallyTable(tallies: List<ListedTally>, shows_checkers: Bool, on.amend: 
       "{@matching.size.with_noun("tally", "tallies")}: {examined} examined, {faulty} faulty"
     </p>
   }
-  if tallies.size > 10 { <data_table.Footer table={@searched.table}/> }
+  if is_long_table(tallies.size) { <data_table.Footer table={@searched.table}/> }
 }
 
 // The cells and the search both use this, so that a search goes by what's shown.
@@ -58,12 +60,11 @@ fn cell_text(row: ListedTally, field: Str) -> Text {
     "rate" => rate_text(row.rate)
     "checker" => row.checker
     "reported_at" => locale.date_time(row.reported_at, :month_and_day)
-    "tally.report.note" => "{row.tally.report.note} {amended_text(row) else ""}"
+    "tally.report.note" =>
+      "{row.tally.report.note} {row.first_reported_as.map(amended_text) else ""}"
     else => ""  // Buttons don't count.
   }
 }
-
-fn amended_text(row: ListedTally) -> Text? { row.first_reported_as.map(it => "Amended from {it}") }
 
 view TallyButtons(row: ListedTally, on.amend) {
   live decision = calls.deciding_on(row.tally)

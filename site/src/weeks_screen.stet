@@ -3,7 +3,7 @@ import extra/data_table { column }
 import ../../share/calendar { week_name }
 import ../../src/weeks { Summary, Totals }
 import ./closing { CloseButton, closing_text }
-import ./layout { Shell }
+import ./layout { Shell, is_long_table }
 import ./week_links { week_link }
 import ./wording { count_rate_text, dates_text }
 
@@ -32,7 +32,7 @@ view WeeksScreen() at "/weeks" in Shell {
   <data_table.Table table={@table} label="Weeks">
     view cell(summary, field) { <WeekCell summary={summary} field={field}/> }
   </data_table.Table>
-  if @summaries.size > 10 { <data_table.Footer table={@table}/> }
+  if is_long_table(@summaries.size) { <data_table.Footer table={@table}/> }
 }
 
 view WeekCell(summary: Summary, field: Str) {

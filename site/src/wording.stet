@@ -1,4 +1,4 @@
-// How figures and dates are written, so that every screen agrees.
+// How numbers, dates and some sentences are written, so that every screen agrees.
 import locale
 import messages { DateStyle }
 import ../../share/calendar { Week }
@@ -54,3 +54,8 @@ pub fn dates_text(first: Week, last: Week) -> Text {
   style = if first.year == sunday.year { DateStyle.month_and_day } else { :medium }
   "{locale.date(first, style)} – {locale.date(sunday)}"
 }
+
+pub fn amended_text(first_reported_as: Str) -> Text { "Amended from {first_reported_as}" }
+
+pub const complete_weeks_text =
+  "A week only counts by pieces made if every tally in it has a figure for its line and product."
