@@ -5,14 +5,14 @@ import ../../share/sampling { few_pieces }
 import ../../src/counts { Count }
 import ../../src/line_choices { LineChoice }
 import ../../src/periods { Basis }
-import ../../src/product_rows { LineOutput, ProductCounts }
+import ../../src/product_rows { ProductCounts }
 import ./layout { is_long_table }
 import ./wording { count_rate_text, count_text }
 
 pub view ProductTable(products: List<ProductCounts>, lines: List<LineChoice>, basis: Basis) {
   live columns = [column("product", "Product"), column("rate", "Whole workshop")] + List.filled_by(
     lines.size,
-    at => column("{at}", lines[at].name, numeric: true, has_data: false),
+    at => column(line_field(at), lines[at].name, numeric: true, has_data: false),
   )
   live table = data_table.table(products, row => row.product, @columns, default_sort: "-rate")
 
@@ -28,13 +28,15 @@ pub view ProductTable(products: List<ProductCounts>, lines: List<LineChoice>, ba
         if field == "product" {
           "{row.product} "
           if not row.is_in_mix { <span class="badge left-out">"Left out"</span> }
-        } else if field.to_int() is some(at) {
+        } else if line_position(field) is some(at) {
           line = lines.get(at) else return
+          output = row.outputs.get(at) else none
           <CountCell
             subject="{row.product} on {line.name}"
             address="/?product={row.product_id}&line={line.id}"
             count={row.by_line.get(at) else none}
-            output={row.outputs.get(at) else none}
+            output={output?.pieces}
+            is_more_examined_than_made={output?.is_more_examined_than_made else false}
             basis={basis}
           />
         } else {
@@ -42,7 +44,7 @@ pub view ProductTable(products: List<ProductCounts>, lines: List<LineChoice>, ba
             subject="{row.product} in the whole workshop"
             address="/?product={row.product_id}"
             count={row.total}
-            output={whole_output(row, basis)}
+            output={workshop_output(row, basis)}
             basis={basis}
           />
         }
@@ -52,12 +54,24 @@ pub view ProductTable(products: List<ProductCounts>, lines: List<LineChoice>, ba
   </section>
 }
 
-fn whole_output(row: ProductCounts, basis: Basis) -> LineOutput? {
-  if basis is :examined or row.output == 0 { return none }
-  LineOutput { pieces: row.output, is_more_examined_than_made: false }
+// data_table knows a column only by a text, its field. A row's counts and outputs are lists in the
+// order of the lines, so a line's column has its position for that, which no named field can match.
+fn line_field(position: Int) -> Text { "{position}" }
+fn line_position(field: Str) -> Int? { field.to_int() }
+
+// The server sends 0 both for figures of zero and for none, so this cell never reads "Not made".
+fn workshop_output(row: ProductCounts, basis: Basis) -> Int? {
+  if basis is :made and row.output > 0 { row.output } else { none }
 }
 
-view CountCell(subject: Str, address: Href, count: Count?, output: LineOutput?, basis: Basis) {
+view CountCell(
+  subject: Str,
+  address: Href,
+  count: Count?,
+  output: Int?,
+  basis: Basis,
+  is_more_examined_than_made: Bool = false,
+) {
   if count is some(checked) {
     <div>
       is_few = checked.examined < few_pieces
@@ -71,10 +85,13 @@ view CountCell(subject: Str, address: Href, count: Count?, output: LineOutput?, 
         if is_few { <span class="badge warning">"Few pieces"</span> " " }
         <b>{rate}</b> " " <small class="muted">{counts}</small>
       </button>
-      if output is some(made) { " " <OutputText output={made}/> }
+      if output is some(pieces) { " " <OutputText pieces={pieces}/> }
+      if is_more_examined_than_made {
+        " " <span class="badge warning">"More examined than made"</span>
+      }
     </div>
-  } else if output is some(made) and made.pieces > 0 {
-    <div>"Made but not checked " <OutputText output={made}/></div>
+  } else if output is some(pieces) and pieces > 0 {
+    <div>"Made but not checked " <OutputText pieces={pieces}/></div>
   } else if output is not none {
     <span class="muted">"Not made"</span>
   } else {
@@ -82,9 +99,6 @@ view CountCell(subject: Str, address: Href, count: Count?, output: LineOutput?, 
   }
 }
 
-view OutputText(output: LineOutput) {
-  <small class="muted">"Output: {output.pieces.with_commas()}"</small>
-  if output.is_more_examined_than_made {
-    " " <span class="badge warning">"More examined than made"</span>
-  }
+view OutputText(pieces: Int) {
+  <small class="muted">"Output: {pieces.with_commas()}"</small>
 }
