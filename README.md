@@ -1,100 +1,96 @@
 # Fair Defect Tallies
 
-A workshop's checkers pool their inspection counts, and this app compares its production lines as if each had been given the same mix of easy and difficult products. That can turn the order around:
+This is a web app for a workshop that wants to know which of its production lines does the best work. Checkers report how many pieces they examined and how many were faulty. The app pools those tallies, and compares the lines as if each had been given the same mix of easy and difficult products. That can turn the order around:
 
 | | Faulty mugs | Faulty teapots | Raw rate | Fair rate |
 |-|-|-|-|-|
 | North | 2 of 200 (1%) | 80 of 800 (10%) | 8.2% | **5.5%** |
 | South | 16 of 800 (2%) | 28 of 200 (14%) | **4.4%** | 8.0% |
 
-North is better at both, and only looks worse because it got the teapots. The app charts both rates, highlights each such pair, names the product to blame, and warns when the gap could be chance, or the shared products cover under half of either line's work. It also marks a fair rate that rests on few pieces. Checkers see what's still to check, and can amend their own tallies until a quality lead closes the week.
+North is better at both, and only looks worse because it got the teapots. The app charts both rates, highlights each such pair of lines, and names the product to blame.
 
-Samples of one size hide who got the difficult work. So under Made, a lead records each week's *figures*: how many pieces of each product a line made. Compare can then go "By pieces made", over the weeks in which every tally has a figure. A week that's closed without them only ever counts "By pieces examined".
+## Trying it
+The app is written in Stet, and you need `stet` and Node 22.15 or later. These steps enter the table above.
 
-Was it one bad batch, or every week? Pressing a count in Compare's product table lists the tallies behind it. A lead sees each one. A checker sees their own, and everyone else's added up for each week and line. NOTES.md has the rules.
+1. Start the server from this folder.
 
-On Tallies and on Made, a search keeps a row exactly when the whole of what's typed, trimmed and ignoring case, is within the text of one of its cells, as a wide screen shows them. Buttons don't count. Words aren't matched one by one, so use the filters to combine a line with a product.
+       ADMIN_EMAIL=you@example.com ADMIN_PASSWORD=a-long-password stet run --watch
 
-## Starting it
-It's written in Stet. Its tests and `stet run --watch` need Node 22.15 or later. Its scripts need Python 3, and some tests need Chromium, unless you pass `--skip-without-chromium`.
+2. Open http://127.0.0.1:8081, and sign in with that email address and password.
+3. Press **Workshop**. Add the lines North and South, and the products Mugs and Teapots.
+4. Press **Tallies**. For each of these rows, fill in the form and press **Add tally**.
 
-    ADMIN_EMAIL=you@example.com ADMIN_PASSWORD=a-long-password stet run --watch
+   | Line | Product | Pieces examined | Faulty pieces |
+   |-|-|-|-|
+   | North | Mugs | 200 | 2 |
+   | North | Teapots | 800 | 80 |
+   | South | Mugs | 800 | 16 |
+   | South | Teapots | 200 | 28 |
 
-Open http://127.0.0.1:8081 and sign in with those. List your lines and products under Workshop, and invite leads and checkers under People. `stet run` prints each invitation in place of mailing it. The server also starts with no settings, but nobody can sign in until it's been given an admin. Admins can demote or disable each other.
+5. Press **Compare**. The verdict above the chart reads:
 
-A line's or a product's name is refused if it differs from another of its kind only in case, in the length or kind of its white space, or in zero-width spaces. Other look-alikes aren't caught, such as a Cyrillic "о" for a Latin "o" or a soft hyphen, and their tallies are counted apart.
+   > North looks worse than South, but does better with the same mix. That could still be chance. See why
+
+The chart gives North 8.20% raw and 5.50% fair, and South 4.40% and 8.00%. The card below it says "Teapots made North look worse than South".
+
+## Using it in a workshop
+- **Invite the others under People.** A checker reports tallies. A quality lead also keeps the lists, enters figures and closes weeks. An admin also gives out roles, and admins can demote or disable each other. `stet run` prints each invitation in place of mailing it.
+- **Report under Tallies,** which also lists what's still to check that week. Checkers can amend or withdraw their own tallies until a lead closes the week.
+- **Read the result under Compare.** It warns when a gap could be chance, when the shared products cover under half of a line's work, and when a rate rests on few pieces. To see whether it was one bad batch, press a count in the product table, which lists the tallies behind it.
+- **Record what was made under Made,** since samples of one size hide who got the difficult work. A lead enters each week's *figures*, which say how many pieces of each product a line made. Compare can then go "By pieces made", over the weeks in which every tally has a figure.
+- **Close a week under Weeks** once it's all in. That can't be undone.
+
+NOTES.md has the exact rules.
+
+## Its limits
+- Nobody can remove a wrong tally whose checker has left, not even an admin. It counts in every period that has its week.
+- Withdrawing a tally leaves no trace on any screen, although amending one does.
+- One bad batch can remove the warning about chance, since that takes each examined piece for an independent sample.
+- A checker sees everyone else's tallies added up as "Other checkers", but that row can be a single tally. In a small workshop, they may know whose it is.
+- An invitation that can no longer work, such as one that's over a week old, still reads "invited" under People.
+- Names that only look alike, as with a Cyrillic "о" for a Latin "o" or a soft hyphen, are accepted, and their tallies are counted apart.
 
 ## What's proved, and what's only tested
-Run `stet prove --thorough`, and then `stet test --thorough --scripts`. These limits apply to every proof below:
-- The proofs cover what the server saves and sends. The page, signing in and giving out roles are only tested, and so is working out the current week from the clock.
-- They take Stet's libraries on trust, including the store and the rounding of an exact fraction to the number that's sent. They say nothing of a call that panics.
+To check it all, run `stet prove --thorough`, and then `stet test --thorough --scripts`. The scripts need Python 3. Some tests need Chromium, unless you pass `--skip-without-chromium`.
 
-**Proved for every change to the saved data** (src/state.stet):
-- Nobody adds, amends or withdraws a tally that isn't their own.
-- Only a lead or an admin enters, changes or clears a figure.
-- Only a lead or an admin closes a week, and it stays closed.
-- A closed week's tallies and figures never change, though their lines and products can still be renamed.
-- Only a lead or an admin changes the products and lines, and none ever leaves the list.
-- A tally or a figure is for a listed product on a listed line.
-- Only a lead or an admin sets someone else's name.
+The proofs cover what the server saves and sends. They take Stet's libraries on trust, including its store and its rounding, and they say nothing of a call that panics.
 
-**Proved of tallies, figures and closings** (src/tallies.stet, src/figures.stet, src/weeks.stet):
+**These are proved of the saved data.**
+- Nobody adds, amends or withdraws a tally that isn't their own. Only a lead or an admin changes the products, the lines or the figures, closes a week, or sets someone else's name.
+- A closed week stays closed, and its tallies and figures never change.
+- Every tally and figure is for a listed product on a listed line, and neither ever leaves the list.
+- A change to tallies or figures, or a closing, is accepted exactly when the rules on roles, weeks, lines and products allow it, and the caller saw the latest of what it replaces. For a closing, that's the week's summary. The change is then saved as given, and nothing else changes.
+- A checker's list for a week has all of their own tallies and no others. A lead's has everyone's.
 
-| Proved | Only tested |
-|-|-|
-| A tally is accepted exactly when its week has begun and is open, and its line and product are listed and not retired | |
-| A checker can amend or withdraw a tally exactly when it's their own, its week is open, and it hasn't changed since they saw it. They can't move it to a retired line or product | The time that an amendment is stamped with |
-| A lead or an admin can close a week exactly when it has begun and is open, and the summary of it that they were sent is still current | That the summary's totals are right, and that any change to a tally or a figure makes it out of date |
-| A lead or an admin can save figures exactly when the week has begun and is open, and each figure that they change is for a listed line and product, comes once, and is still what they saw. A new figure for a retired line or product also needs a tally of that week | That a refused save leaves nothing behind |
-| Whatever is accepted is saved in full, as given, and changes nothing else. An amended tally keeps what it first said | That it outlasts a crash, and that a repeated request counts once |
-| A figure is missing exactly when the week has a tally for that line and product, and no figure | That Made, Weeks, Compare and the warning on closing name or count the missing ones |
-| A checker's list for a week has all of their own tallies and no others. A lead's has everyone's | The names, the rate and the first report that come with each. That no reply of any kind tells a checker who reported another's tally, when, or what its note says |
+**These are proved of the comparison.**
+- Each tally of the chosen weeks is counted exactly once. By pieces made, that goes for just the complete weeks, and for their figures too.
+- The mix and its weights, the raw and fair rates, the coverages, and the product table's counts and outputs are as NOTES.md defines them. The lines are placed in the order of their exact rates.
+- What wasn't checked never counts as faultless. A line that's at least as good as another at every product of the mix never gets the higher fair rate.
+- A pair is called reversed exactly when its raw and fair orders are opposite, and is sent with a warning exactly when either coverage is under half. A line is marked for few pieces exactly when a product of the mix has under 30 examined there.
+- There's always a product to blame. It's one that the rule in NOTES.md picks, and it had faults on the better line.
+- If Compare counts no week of its period as open, every one that has begun is closed.
+- The tallies behind a count add up to that count, if both are asked for at the same moment. A lead gets each of them once. A checker gets each of their own once, and no other row has a checker, a time or a note.
 
-**Proved of the comparison** (src/comparison.stet, src/comparison_rules.stet). It uses three terms:
-- A week is *complete* if none of its figures is missing.
-- A line's *output* of a product is the pieces examined. By pieces made, it's the sum of the figures, or the pieces examined if that's more.
-- The *mix* is the products that the fair rates use, each with a weight.
+**These are checked at every save, and not proved.** A tally's counts and a figure are within their limits. No two lines or products share a name, which the comparison relies on to keep them apart.
 
-| Proved | Only tested |
-|-|-|
-| By pieces examined, all of the chosen weeks count, and no figure does. By pieces made, just the complete weeks count, and the others are listed | That both ways give the same rates, pairs and named products if the figures are just the pieces examined |
-| Each tally of the weeks that count is counted exactly once, under its line and product, and no other tally is. By pieces made, so is each figure (src/pooling.stet) | That a figure of zero is told apart from no figure. "Not made" relies on that, and so does "More examined than made" where the figures are zero |
-| If Compare counts no week of the period as open, every one that has begun is closed | The exact number of open weeks, and which weeks the Weeks screen lists |
-| The compared lines are those that have tallies and aren't set aside | The reason that's given for a line that isn't compared |
-| The mix has just the products that were checked on every compared line. Every other product is listed as left out, unless it's retired and has no output (src/fairness.stet) | |
-| A left-out product is called "Made but not checked" on just the lines that have output of it and no tally | The lines that it's called "Not made" on |
-| A product's weight is the whole workshop's output of it, checked or not, including the lines that aren't compared (src/fairness.stet) | |
-| The counts and outputs in the product table are right, and so is each line's total count. A line's output is marked exactly when more was examined than made over the period. The whole workshop's is never marked | The rate beside each count |
-| What wasn't checked on a line is never sent as a count, and is never part of a fair rate (src/fairness.stet) | The checkers' list of what's still to check |
-| By pieces examined, a raw rate is the line's faulty over its examined. By pieces made, it's the line's rates for the products that were checked on it, averaged by its output of each. So what wasn't checked can't lower it (src/fairness.stet) | |
-| A fair rate is the line's own rates, averaged with the mix's weights. A line that's at least as good as another at every product of the mix never gets the higher fair rate. A line with one rate for them all gets that rate (src/fairness.stet) | |
-| A line is placed ahead of another exactly when its rate is lower, with no rounding. The lines come in the order of their fair places (src/ranking.stet) | |
-| A pair is called reversed exactly when its raw and fair orders are opposite (src/explanations.stet) | The order of the pairs, and the warning about chance |
-| A line's coverage is the share of its output that is of products in the mix. A reversed pair gets a warning exactly when either line's coverage is under half, with no rounding (src/explanations.stet) | |
-| A line is marked for few pieces exactly when some product of the mix has fewer than 30 examined there (src/fairness.stet) | The share of the mix that's given with the mark |
-| Each reversal names the product that the rule in NOTES.md picks, which had faults on the better line. If it's called difficult, its rate there is above the average for the work that the other line had instead, and the harder products together added at least half of the raw gap, with no rounding. If it isn't, its rate there is above the other line's (src/blame_rules.stet). There's always such a product (src/proofs/blame.stet) | Which of two products that tie is named |
+**Everything else is only tested.** That includes:
+- the whole page, with its searches and what it does at midnight on Sunday;
+- signing in, giving out roles, tidying names, and working out the current week;
+- that a change outlasts a crash, counts once if it's sent twice, and leaves nothing behind if it's refused;
+- that a week's summary is right, and that any change to its tallies or figures makes it out of date;
+- that no reply of any kind tells a checker who reported another's tally, when, or what its note says;
+- the warning about chance, the order of the pairs, and which of two products that tie is blamed;
+- Still to check, the lists of weeks and of missing figures, and where "Not made" is shown.
 
-**Proved of the tallies behind a count** (src/breakdown.stet, src/breakdown_rules.stet):
-
-| Proved | Only tested |
-|-|-|
-| A list's rows add up to its total, and that's the table's count if both are asked for at the same moment. This holds for a line or the whole workshop, and by either kind of pieces (src/proofs/breakdown.stet) | That the page asks for the count that was pressed, and keeps both up to date |
-| A lead's list has each tally behind the count exactly once, and nothing else. A checker's has each of their own exactly once. Each has its week, line, counts, time and note as they're saved | Their order, their rates, the checker's name, and what an amended one first said |
-| In a checker's list, no other row has a checker, a time or a note | That those rows add up the others' tallies for each week and line, and tell nothing more about them |
-
-**Checked at every save, and not proved:**
-- A tally's counts are possible, and a figure is from 0 to 100,000,000.
-- No two lines, or two products, share a name. The comparison and its lists go by name, so they rely on this to keep two lines or products apart, and to show each line and pair just once. Tidying a name's spaces, and refusing one that then matches another, are only tested.
-
-**The tests.** Scenes read back the figures and drawings, measure whether long names fit, and try stale screens, lost replies, crashes and callers without the page. src/races.tests races a closing against a tally, an amendment and a withdrawal, starting them in all 24 orders, with a sample of the server's schedules for each. It also races a closing against a save of figures. src/midnight.tests checks generated typing, sending and closing around midnight on Sunday against a model. src/searching.tests checks generated searches against the text that's drawn, and that whatever a toolbar hides can be brought back. src/workshops.tests looks for panics in generated workshops. test/large_workshop.py gives the built server 20 lines, 200 products and 8,000 tallies with their figures, and checks its rates, its pairs and two lists of tallies both ways. slow/largest_workshops.sh, which the gate leaves out, tries 40 lines that each make 1,000 products, whose comparison takes about 2.5 s by pieces examined and 4 s by pieces made, 100 lines that each make 200, and 20,000 tallies behind one count, which are sent in about 0.2 s.
+Most tests are scenes that run the real page against the real server, with stale screens, lost replies, crashes and races. Others compare generated workshops with plain models. test/large_workshop.py gives the built server 8,000 tallies. slow/largest_workshops.sh, which you run by hand, goes up to 40 lines that each make 1,000 products, whose comparison takes a few seconds. AGENTS.md says where the claims and the tests are.
 
 ## The page's parts
-It uses Stet's look, icons, avatar, data_table, dialog and toasts. The charts are drawn by hand, since Stet has no part for them. These might have fitted, and were left:
-- combobox and its MultiSelect. A phone's own select needs no typing, and checkboxes show which lines are left out as well as which are in.
-- tabs, since the buttons for the period and the kind of pieces are filters, and don't switch between panels.
-- menus and tooltips. A row's few buttons fit beside it, and every figure is printed on its chart.
-- data_table's Search, and so the Toolbar that holds it. It matches word by word, in the saved values and not in what the cells show. The filters and the choice of columns are still data_table's.
-- data_table's grid. A tally's two counts have to be amended together, which a form does better. So do a line's figures, which are saved all or none, on a phone too.
+The page uses Stet's look, icons, avatar, data_table, dialog and toasts. The charts are drawn by hand, since Stet has no part for them. These parts might have fitted, and were left:
+- It has no combobox or MultiSelect, since a phone's own select needs no typing, and checkboxes show which lines are left out as well as which are in.
+- It has no tabs, since the buttons for the period and the kind of pieces are filters, and don't switch between panels.
+- It has no menus or tooltips, since a row's few buttons fit beside it, and every rate is printed on its chart.
+- It has its own search and toolbar, since data_table's search goes word by word through the saved values, and not by what the cells show. The filters and the choice of columns are still data_table's.
+- It doesn't use data_table's grid. A tally's two counts are amended together, and a line's figures are saved all or none, which a form does better, on a phone too.
 
 ## Putting it online
 Stet's pages are experimental.
@@ -103,6 +99,6 @@ For a hosting service, run `stet release --verify --target x86_64-linux-gnu` and
 - HOST=0.0.0.0 serves other machines, and PORT is 8080 by default. HOSTS lists the names that people call it by, separated by commas, such as notes.example.com or a router's nas.lan or nas.fritz.box. The server refuses any other, apart from an address or a local name such as localhost.
 - STET_BEHIND_PROXY=https says that a proxy in front of it handles TLS. With no proxy, as on a local network, set it to `none`. Passwords and cookies then travel unencrypted.
 - DATA is the folder that it saves in, which has to be on a disk that lasts. After the first start, set DATA_THERE=1, so that it won't start empty if that disk is missing. Back it up with `out/backup --from FOLDER --to NEW_FOLDER`, and never with cp.
-- ADMIN_EMAIL and ADMIN_PASSWORD add an admin. Use an address that's yours, since its mail can reset the password. If no admin can sign in, a new address adds another.
+- ADMIN_EMAIL and ADMIN_PASSWORD add an admin, without whom nobody can sign in. Use an address that's yours, since its mail can reset the password. If no admin can sign in, a new address adds another.
 - TZ is the workshop's time zone, such as Europe/Berlin, which decides when a week turns. Without it, the machine's is used.
 - SMTP is the mail relay's HOST:PORT, and SMTP_LOGIN is user:password@HOST if it needs a login. MAIL_FROM is the sender's address, and SITE_URL is where a mail's links lead. Nobody can be invited without these.
