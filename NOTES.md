@@ -17,7 +17,7 @@
 - Closing a week is final, even for an admin and even if the week isn't over, and it closes no other.
 - If Compare mentions no open week for a period whose weeks have all begun, all of them are closed.
 - **Midnight on Sunday** never drops what's being typed, or saves it in a week other than the one that its
-  form names. If that week has been closed meanwhile, the person is told, and nothing is saved.
+  form names. If that week has been closed since it turned, the person is told, and nothing is saved.
   - A screen that's showing the current week moves on, and Still to check with it.
   - A tally's form stays on the week in which it was begun, even through a reload, once it has a count or a
     note. Spaces alone aren't a note. When it's sent, or its counts and note are emptied, the form is the new
@@ -48,8 +48,8 @@
 - A line's *raw rate* averages its rates by its own output, over all the products that were checked on it.
   So a product that's left out of the mix can be why a pair reverses.
 - A line's *fair rate* averages them by the *mix*, which is the same for every compared line.
-  - The mix has just the products that were checked on every compared line. Every other product is listed as
-    left out, unless it's retired and has no output in those weeks.
+  - The mix has just the products that were checked on every compared line, which is what SPEC.md means by
+    "made". Every other product is listed as left out, unless it's retired and has no output in those weeks.
   - A product's weight is its output on every line, checked or not. That includes a line that's retired, or
     that isn't compared because it's set aside or has no tallies in those weeks.
 - A pair of lines is highlighted exactly when its raw order and its fair order are opposite, by however
@@ -115,8 +115,7 @@
   workshop's is never marked.
 - A rate that rests on fewer than 30 examined pieces is marked, but counts in full. So is a line's fair rate if
   any product of the mix has that few there, with the share of the mix that those products make up together.
-- A reversal has a warning about chance if its fair gap is inside a 95% margin of error. That margin takes each
-  examined piece for an independent sample.
+- A reversal has a warning about chance if its fair gap is inside a 95% margin of error.
 - A list of tallies has the latest week first, and within a week the latest report. Amending a tally doesn't move
   it. In a checker's list, each week ends with "Other checkers", in the order of the lines' names.
 - A cell with no tally opens nothing. An open list follows changes, renaming included, and stays open to say so

@@ -64,7 +64,7 @@ The proofs cover what the server saves and sends. They take Stet's libraries on 
 
 **These are proved of the comparison.**
 - Each tally of the chosen weeks is counted exactly once. By pieces made, that goes for just the complete weeks, and for their figures too.
-- The mix and its weights, the raw and fair rates, the coverages, and the product table's counts and outputs are as NOTES.md defines them. The lines are placed in the order of their exact rates.
+- The compared lines, the mix and its weights, the products that are left out, the raw and fair rates, the coverages, and the product table's counts and outputs are as NOTES.md defines them. The lines are placed in the order of their exact rates.
 - What wasn't checked never counts as faultless. A line that's at least as good as another at every product of the mix never gets the higher fair rate.
 - A pair is called reversed exactly when its raw and fair orders are opposite, and is sent with a warning exactly when either coverage is under half. A line is marked for few pieces exactly when a product of the mix has under 30 examined there.
 - There's always a product to blame. It's one that the rule in NOTES.md picks, and it had faults on the better line.
@@ -73,13 +73,14 @@ The proofs cover what the server saves and sends. They take Stet's libraries on 
 
 **These are checked at every save, and not proved.** A tally's counts and a figure are within their limits. No two lines or products share a name, which the comparison relies on to keep them apart.
 
-**Everything else is only tested.** That includes:
+**The rest is only tested,** including:
 - the whole page, with its searches and what it does at midnight on Sunday;
 - signing in, giving out roles, tidying names, and working out the current week;
 - that a change outlasts a crash, counts once if it's sent twice, and leaves nothing behind if it's refused;
 - that a week's summary is right, and that any change to its tallies or figures makes it out of date;
 - that no reply of any kind tells a checker who reported another's tally, when, or what its note says;
 - the warning about chance, the order of the pairs, and which of two products that tie is blamed;
+- the rate beside each count, and the names, the order and each row of "Other checkers" in a list of tallies;
 - Still to check, the lists of weeks and of missing figures, and where "Not made" is shown.
 
 Most tests are scenes that run the real page against the real server, with stale screens, lost replies, crashes and races. Others compare generated workshops with plain models. test/large_workshop.py gives the built server 8,000 tallies. slow/largest_workshops.sh, which you run by hand, goes up to 40 lines that each make 1,000 products, whose comparison takes a few seconds. AGENTS.md says where the claims and the tests are.

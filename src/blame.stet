@@ -53,7 +53,8 @@ pub fn cause(pool: Pool, products: [Text], better: Standing, worse: Standing) ->
 // How one product figures in a pair's work. A share is the part of a line's checked output that was
 // this product. `rate` is the better line's own, since only its own faults can make it look bad, or
 // the other's if it wasn't checked there. `shortfall` is how much lower the better line's raw rate
-// would be if it had made the product as well as the other did, or zero unless both were checked on it.
+// would be if it had made the product as well as the other did, or zero unless it was checked on
+// both.
 pub data Load {
   product: Text,
   better_share: Fraction,

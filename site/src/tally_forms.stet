@@ -2,7 +2,7 @@
 import editing { Draft }
 import widgets/dialog
 import widgets/toasts
-import ../../share/calendar { Week, week_name }
+import ../../share/calendar { week_name }
 import ../../src/catalog { Catalog, Entry }
 import ../../src/tallies { Report, Tally }
 import ./layout { Field }
